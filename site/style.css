@@ -21,3 +21,7 @@
 .sign-in-again > .row { order: -1 }
 .sign-in-again::backdrop { background: var(--background) }
 fieldset[name=code] { display: contents }
+
+/* A song */
+.song-notes { white-space: pre-wrap; overflow-wrap: anywhere; max-width: 42rem; line-height: 1.7 }
+h1 [lang=ka] { color: var(--muted-foreground); font-weight: 400; font-size: .8em }

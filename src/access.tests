@@ -4,6 +4,7 @@ import server/two_worlds
 import ./account { joined, signed_in }
 import ./main { play }
 import ./people { invited }
+import ./songs { add_song }
 
 // This fails if a singer can see or change what's another's, or use what's only for teachers. It
 // finds each export by itself. What everyone is meant to share is listed here.
@@ -13,6 +14,7 @@ test "each route keeps users apart" with scenarios {
     :shared("/_calls/account/join"),
     :shared("/_calls/reset/*"),
     :shared("/_calls/songs/list"),
+    :shared("/_calls/songs/one"),
   ])
 }
 
@@ -37,10 +39,11 @@ fn set_up_users(name: Str) -> Customer {
   (singer, signed_out, tamar) = (joined(name), joined("old-{name}"), signed_in("tamar"))
   expect signed_out.post("/_calls/sign_out", "").status() == 204
   (leaver, leaver_id) = invited("left-{name}", :teacher)
+  _ = add_song(tamar, "Song of {name}")
   Customer {
     people: [singer],
     staff: [copy tamar],
-    staff_only: ["/_calls/people/*", "/_calls/songs/add"],
+    staff_only: ["/_calls/people/*", "/_calls/songs/* except /_calls/songs/list /_calls/songs/one"],
     refused: [(signed_out, "/_calls/account/me")],
     leavers: [(leaver, tamar.new_call(Server.people.set_disabled(leaver_id, true)))],
   }

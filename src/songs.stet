@@ -1,5 +1,5 @@
 // The choir's songs. Everyone may read them, and a teacher keeps them.
-import calls
+import calls { Edit }
 import unicode
 import extra/text_order
 import server/backend { Staff, Tx, User }
@@ -8,11 +8,17 @@ import ./state { State }
 pub type SongDetails = state.SongDetails
 
 // What a list shows of a song.
-pub data SongName { key id: Text, title: Text, georgian_title: Text, region: Text }
+pub data SongName {
+  key id: Text,
+  title: Text,
+  georgian_title: Text,
+  region: Text,
+  is_put_away: Bool,
+}
 
 fn SongName.new(id: Str, song: state.Song) -> SongName {
   SongDetails { title, georgian_title, region, .. } = song.details
-  SongName { id, title, georgian_title, region }
+  SongName { id, title, georgian_title, region, is_put_away: song.is_put_away }
 }
 
 export query list(_: User, db: State) -> List<SongName> {
@@ -23,12 +29,40 @@ export query list(_: User, db: State) -> List<SongName> {
 
 fn sort_key(text: Str) -> Text { text_order.sort_key(unicode.name_key(text)) }
 
+pub fn saved_song(db: State, id: Str) -> state.Song {
+  db.songs.get(id) else fail calls.not_found("There's no such song.")
+}
+
+pub data SongPage { id: Text, details: SongDetails, is_put_away: Bool }
+
+export query one(_: User, db: State, id: Text) -> SongPage {
+  song = saved_song(db, id)
+  SongPage { id, details: song.details, is_put_away: song.is_put_away }
+}
+
 // Returns the new song's id.
 export mutation add(_: Staff, edit db: State, edit tx: Tx, details: SongDetails) -> Text {
   id = tx.new_id()
   check_name_is_free(db, id, details)
   db.songs.insert(id, state.Song { details })
   id
+}
+
+export mutation update(
+  _: Staff,
+  edit db: State,
+  id: Text,
+  change: Edit<SongDetails>,
+) -> SongDetails {
+  var song = saved_song(db, id)
+  song.details = change.over(song.details)
+  check_name_is_free(db, id, song.details)
+  db.songs.put(id, song)
+  song.details
+}
+
+export mutation set_put_away(_: Staff, edit db: State, id: Text, is_put_away: Bool) {
+  db.songs.put(id, state.Song { ..saved_song(db, id), is_put_away })
 }
 
 fn check_name_is_free(db: State, id: Str, details: SongDetails) {

@@ -1,5 +1,5 @@
 import test_tabs { css, open_tab }
-import server/scenarios { TestClient, anonymous, kill, start }
+import server/scenarios { TestClient, anonymous, becomes_true, kill, start }
 import ./account { join_by_form, joined, signed_in }
 import ./main { play }
 
@@ -56,5 +56,57 @@ test "a song is added once, even if it's sent again after the server is killed" 
     start([])
     expect add_song(same_call, "Suliko") == id
     expect tamar.send(Server.songs.list()).size == 1
+  })
+}
+
+test "a teacher edits a song, and a singer reads it but can't change it" with scenarios, test_tabs {
+  play(() => {
+    (tamar, ana) = (signed_in("tamar"), joined("ana"))
+    id = add_song(tamar, "Tsintskaro")
+    (teacher, singer) = (tamar.open_tab("/songs/{id}"), ana.open_tab("/songs/{id}"))
+    teacher.click("Edit")
+    teacher.type("Title in Georgian", "წინწყარო")
+    teacher.type("Words and notes", "Tsintskaro chamoviare")
+    teacher.type("Link to a recording", "javascript:alert(1)")
+    teacher.click("Save")
+    expect teacher.is_visible("Enter a link that starts with https://")
+    teacher.type("Link to a recording", "https://example.com/tsintskaro")
+    teacher.click("Save")
+
+    expect becomes_true(5s, () => singer.is_visible("Tsintskaro chamoviare"))
+    expect singer.texts(css("h1")) == ["Tsintskaro წინწყარო"]
+    expect singer.attribute("Listen", "href") == "https://example.com/tsintskaro"
+    expect not singer.is_visible("Edit") and not singer.is_visible("Put away")
+
+    seen = ana.send(Server.songs.one(id)).details
+    expect ana.send(Server.songs.update(id, Edit.of(seen, seen))) fails e and e.kind is :forbidden
+    expect ana.send(Server.songs.set_put_away(id, true)) fails e and e.kind is :forbidden
+  })
+}
+
+test "an edit can't overwrite one that it hasn't seen, or take another song's name" with scenarios {
+  play(() => {
+    tamar = signed_in("tamar")
+    (id, _) = (add_song(tamar, "Nana"), add_song(tamar, "Suliko"))
+    (first, second) = (SongDetails { title: "Nana" }, SongDetails { title: "Iavnana" })
+    _ = tamar.send(Server.songs.update(id, Edit.of(first, second)))
+    expect tamar.send(Server.songs.update(id, Edit.of(first, SongDetails {
+      title: "Nanina",
+    }))) fails e and e.code == "changed_elsewhere"
+
+    expect tamar.send(Server.songs.update(id, Edit.of(second, SongDetails {
+      title: "Suliko",
+    }))) fails e and e.message == "There's already a song with this title and region."
+  })
+}
+
+test "a teacher puts a song away, and brings it back" with scenarios, test_tabs {
+  play(() => {
+    tamar = signed_in("tamar")
+    tab = tamar.open_tab("/songs/{add_song(tamar, "Suliko")}")
+    tab.click("Put away")
+    expect tab.has_text(css(".alert"), "This song has been put away")
+    tab.click("Bring back")
+    expect tab.count(css(".alert")) == 0
   })
 }

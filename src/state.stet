@@ -24,14 +24,20 @@ pub type Title = Text
 pub type ShortText = Text where it.char_count() <= 80, "Keep this to 80 characters."
 pub type SongNotes = Text where it.char_count() <= 4_000, "Keep this to 4,000 characters."
 
+pub type RecordingLink = Text
+  where it.size <= 500 and (it.starts_with("https://") or it.starts_with("http://")),
+    "Enter a link that starts with https://"
+
 pub data SongDetails {
   title: Title,
   georgian_title: ShortText = "",
   region: ShortText = "",
   notes: SongNotes = "",
+  recording: RecordingLink? = none,
 }
 
-pub data Song { details: SongDetails }
+// A song is never deleted, so that one which is brought back still has everyone's standing.
+pub data Song { details: SongDetails, is_put_away: Bool = false }
 
 // Many regions have a song of their own under the same title, so it takes both to tell songs apart.
 pub fn SongDetails.name_key(self) -> (Text, Text) {

@@ -1,7 +1,7 @@
-// The dialog in which a teacher adds a song.
+// The dialogs in which a teacher adds a song and edits one.
 import editing { Draft }
 import widgets/dialog
-import ../../src/songs { SongDetails }
+import ../../src/songs { SongDetails, SongPage }
 import ./layout { Field }
 
 const regions: [Str] = [
@@ -31,6 +31,28 @@ pub view NewSongDialog(on.close) {
   </dialog.Dialog>
 }
 
+pub view EditSongDialog(song: SongPage, on.close) {
+  var draft = Draft.of(song.details)
+
+  <dialog.Dialog aria-label="Edit this song" on.close={on.close()}>
+    <h2>"Edit this song"</h2>
+    <form
+      edits={edit @draft}
+      key={song.id}
+      on.submit={
+        await Server.songs.update(song.id, form)
+        on.close()
+      }
+    >
+      <SongFields song={edit @draft}/>
+      <footer>
+        <button type="button" on.click={on.close()}>"Cancel"</button>
+        <button class="primary">"Save"</button>
+      </footer>
+    </form>
+  </dialog.Dialog>
+}
+
 view SongFields(edit song: Draft<SongDetails>) {
   <Field label="Title" value={edit @song.title} required autofocus autocomplete="off"/>
   <div class="field-pair">
@@ -45,6 +67,12 @@ view SongFields(edit song: Draft<SongDetails>) {
   <datalist id="regions">
     for region in regions { <option value={region}></option> }
   </datalist>
+  <Field
+    label="Link to a recording"
+    value={edit @song.recording}
+    inputmode="url"
+    autocomplete="off"
+  />
   <div>
     <label>"Words and notes" <textarea rows="4" value={edit @song.notes}></textarea></label>
   </div>

@@ -22,7 +22,7 @@ view SongsScreen() at "/" in Shell {
   if @names.is_empty() { <p class="empty">"There are no songs yet."</p> }
   <ul class="list">
     for song in @names {
-      <li><div>{song.title} <small>{song.region}</small></div></li>
+      <li><div><a href="/songs/{song.id}">{song.title}</a> <small>{song.region}</small></div></li>
     }
   </ul>
   if @is_adding { <NewSongDialog on.close={@is_adding = false}/> }

@@ -1,0 +1,50 @@
+// One song.
+import icons { Icon }
+import ../../src/account
+import ../../src/songs { SongPage }
+import ./layout { Shell }
+import ./song_forms { EditSongDialog }
+
+view SongScreen(id: Text) at "/songs/{id}" in Shell {
+  live me = await Server.account.me()
+  live song = await Server.songs.one(id)
+  live details = @song.details
+
+  <title>{@details.title}</title>
+  <header>
+    <hgroup>
+      <h1>"{@details.title} " <span lang="ka">{@details.georgian_title}</span></h1>
+      if not @details.region.is_blank() { <p>"From {@details.region}"</p> }
+    </hgroup>
+    if @details.recording is some(recording) and safe_href(recording) is some(link) {
+      <a class="button" href={link} target="_blank" rel="noreferrer">
+        <Icon name={icons.headphones}/>"Listen"
+      </a>
+    }
+    if @me.is_teacher { <TeacherButtons song={@song}/> }
+  </header>
+  if @song.is_put_away {
+    <p class="alert">
+      "This song has been put away for now. It gets no trios or new requests, and everyone's standing is kept."
+    </p>
+  }
+  if not @details.notes.is_blank() {
+    <section>
+      <h2>"Words and notes"</h2>
+      <p class="song-notes">{@details.notes}</p>
+    </section>
+  }
+}
+
+view TeacherButtons(song: SongPage) {
+  var is_editing = false
+
+  <button on.click={@is_editing = true}><Icon name={icons.pencil}/>"Edit"</button>
+  <button class="ghost" on.click={await Server.songs.set_put_away(song.id, not song.is_put_away)}>
+    <Icon name={icons.archive}/>
+    if song.is_put_away { "Bring back" } else { "Put away" }
+  </button>
+  if @is_editing {
+    <EditSongDialog song={song} on.close={@is_editing = false}/>
+  }
+}
