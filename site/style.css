@@ -25,3 +25,26 @@ fieldset[name=code] { display: contents }
 /* A song */
 .song-notes { white-space: pre-wrap; overflow-wrap: anywhere; max-width: 42rem; line-height: 1.7 }
 h1 [lang=ka] { color: var(--muted-foreground); font-weight: 400; font-size: .8em }
+
+/* Green always means steady, and amber always means learning. */
+:root {
+  --steady: light-dark(#1f5c42, #9bdcbb);
+  --steady-fill: light-dark(#e0f0e6, #1b3529);
+  --learning: light-dark(#7a4a00, #f6cd85);
+  --learning-fill: light-dark(#fdeecd, #3f2f12);
+}
+
+.standing {
+  display: inline-flex; align-items: center; gap: .35em;
+  padding: .2em .7em; border-radius: 1em;
+  color: var(--muted-foreground); font-size: .875rem; font-weight: 500; white-space: nowrap;
+}
+.standing[data-standing=steady] { color: var(--steady); background: var(--steady-fill) }
+.standing[data-standing=learning] { color: var(--learning); background: var(--learning-fill) }
+.my-part { display: inline-flex; align-items: center; gap: .125rem }
+.my-part .ask { color: var(--muted-foreground); font-weight: 400 }
+
+.song-link { display: grid }
+.song-link a { font-family: var(--font-heading); font-size: 1.05rem; font-weight: 600; color: inherit; text-decoration: none }
+.song-link a:hover { text-decoration: underline }
+.song-link small { color: var(--muted-foreground); font-weight: 400 }

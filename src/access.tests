@@ -13,7 +13,8 @@ test "each route keeps users apart" with scenarios {
   access_test.run(play, set_up_users, [
     :shared("/_calls/account/join"),
     :shared("/_calls/reset/*"),
-    :shared("/_calls/songs/list"),
+    :shared_reply("/_calls/my_parts/list"),
+    :shared_input("/_calls/my_parts/*", "song_id"),
     :shared("/_calls/songs/one"),
   ])
 }
@@ -43,7 +44,7 @@ fn set_up_users(name: Str) -> Customer {
   Customer {
     people: [singer],
     staff: [copy tamar],
-    staff_only: ["/_calls/people/*", "/_calls/songs/* except /_calls/songs/list /_calls/songs/one"],
+    staff_only: ["/_calls/people/*", "/_calls/songs/* except /_calls/songs/one"],
     refused: [(signed_out, "/_calls/account/me")],
     leavers: [(leaver, tamar.new_call(Server.people.set_disabled(leaver_id, true)))],
   }

@@ -9,7 +9,7 @@ pub State is saved_state.Stored {
 
   fn rules(before: State, after: State, edit tx: saved_state.Tx) {
     // A new table won't compile until it's listed here.
-    State { singers, songs } = after
+    State { singers, songs, standings } = after
     is_teacher = tx.role >= Role.teacher.rank()
 
     only_own_name = singers.all_changes(before.singers, (id, _, _) => id == tx.user_id)
@@ -18,5 +18,18 @@ pub State is saved_state.Stored {
     same_songs = songs.all_changes(before.songs, (_, _, _) => false)
     kept_songs = tx.keeps_rule("only a teacher changes the songs", is_teacher or same_songs)
     proved require kept_songs
+
+    same_steady = standings.all_changes(before.standings, (_, old_standing, new_standing) => {
+      (old_standing == some(:steady)) == (new_standing == some(:steady))
+    })
+
+    kept_steady = tx.keeps_rule("only a teacher says who is steady", is_teacher or same_steady)
+    proved require kept_steady
+
+    own_requests =
+      standings.all_changes(before.standings, ((singer, _, _), _, _) => singer == tx.user_id)
+    kept_requests =
+      tx.keeps_rule("a singer changes only their own requests", is_teacher or own_requests)
+    proved require kept_requests
   }
 }

@@ -1,12 +1,20 @@
 // These tests break each rule on purpose. The mutations never do, so nothing else would notice if a
 // rule were weakened or removed.
 
+import ../share/voices { Voice }
+
+// Ana is learning the middle voice of a song. Nino is steady in its top, and Gio in its bass.
 fn sample_state() -> State {
   var sample = State {}
   for id in ["tamar", "ana", "nino", "gio"] { sample.singers.put(id, Singer { name: "Someone" }) }
   sample.songs.put("song", Song { details: SongDetails { title: "Tsintskaro" } })
+  sample.set_standing(part_of("nino", :top), :steady)
+  sample.set_standing(part_of("ana", :middle), :learning)
+  sample.set_standing(part_of("gio", :bass), :steady)
   sample
 }
+
+fn part_of(singer: Str, voice: Voice) -> Part { Part { singer, song: "song", voice } }
 
 // Returns whether the rules let `user_id` make this edit to the sample. Tamar is the teacher.
 fn is_allowed(user_id: Str, make_edit: fn(edit State)) -> Bool {
@@ -30,4 +38,22 @@ test "only a teacher changes the songs" {
   expect is_allowed("tamar", db => db.songs.put(id, song))
   expect not is_allowed("ana", db => db.songs.put(id, song))
   expect not is_allowed("ana", db => db.songs.remove("song"))
+}
+
+test "only a teacher says who is steady" {
+  (anas, gios) = (part_of("ana", each(:middle, :top)), part_of("gio", :bass))
+  expect is_allowed("tamar", db => db.set_standing(anas, :steady))
+  expect not is_allowed("ana", db => db.set_standing(anas, :steady))
+
+  lower: Standing = each(:learning, :not_started)
+  expect is_allowed("tamar", db => db.set_standing(gios, lower))
+  expect not is_allowed("gio", db => db.set_standing(gios, lower))
+}
+
+test "a singer changes only their own requests" {
+  (top, middle) = (part_of("ana", :top), part_of("ana", :middle))
+  expect is_allowed(each("ana", "tamar"), db => db.set_standing(top, :learning))
+  expect is_allowed("ana", db => db.set_standing(middle, :not_started))
+  expect not is_allowed("gio", db => db.set_standing(top, :learning))
+  expect not is_allowed("gio", db => db.set_standing(middle, :not_started))
 }

@@ -16,14 +16,15 @@ pub data SongName {
   is_put_away: Bool,
 }
 
-fn SongName.new(id: Str, song: state.Song) -> SongName {
+pub fn SongName.new(id: Str, song: state.Song) -> SongName {
   SongDetails { title, georgian_title, region, .. } = song.details
   SongName { id, title, georgian_title, region, is_put_away: song.is_put_away }
 }
 
-export query list(_: User, db: State) -> List<SongName> {
+// In alphabetical order, with those that have been put away last.
+pub fn all_names(db: State) -> List<SongName> {
   var names = db.songs.all().map(row => SongName(row.key(), row.value()))
-  names.sort_by(name => (sort_key(name.title), sort_key(name.region)))
+  names.sort_by(name => (name.is_put_away, sort_key(name.title), sort_key(name.region)))
   names
 }
 

@@ -2,6 +2,7 @@ import test_tabs { css, open_tab }
 import server/scenarios { TestClient, anonymous, becomes_true, kill, start }
 import ./account { join_by_form, joined, signed_in }
 import ./main { play }
+import ./my_parts
 
 // Returns the new song's id.
 pub fn add_song(teacher: TestClient, title: Str, region: Str = "") -> Text {
@@ -19,7 +20,7 @@ test "a teacher adds songs, and a singer who joins sees them in order" with scen
 
     singer = open_tab("/", browser: "phone")
     join_by_form(singer, "ana")
-    expect singer.texts(css("main li")) == ["chakrulo", "Naduri", "Tsintskaro"]
+    expect singer.texts(css(".song-link a")) == ["chakrulo", "Naduri", "Tsintskaro"]
     expect not singer.is_visible("Add a song")
   })
 }
@@ -36,14 +37,14 @@ test "two songs may share a title only if their regions differ" with scenarios, 
     expect tab.is_visible("There's already a song with this title and region.")
     tab.type("Region", "Racha")
     tab.click("Add song")
-    expect tamar.send(Server.songs.list()).map(song => song.region) == ["Kakheti", "Racha"]
+    expect tamar.send(Server.my_parts.list()).map(row => row.song.region) == ["Kakheti", "Racha"]
   })
 }
 
 test "a singer can't add a song, and a visitor can't list them" with scenarios {
   play(() => {
     expect add_song(joined("ana"), "Suliko") fails e and e.kind is :forbidden
-    expect anonymous().send(Server.songs.list()) fails e and e.kind is :signed_out
+    expect anonymous().send(Server.my_parts.list()) fails e and e.kind is :signed_out
   })
 }
 
@@ -55,7 +56,7 @@ test "a song is added once, even if it's sent again after the server is killed" 
     kill()
     start([])
     expect add_song(same_call, "Suliko") == id
-    expect tamar.send(Server.songs.list()).size == 1
+    expect tamar.send(Server.my_parts.list()).size == 1
   })
 }
 

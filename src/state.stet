@@ -5,6 +5,7 @@ import unicode
 import server/members
 import server/saved_state
 import server/store
+import ../share/voices { Part, Standing }
 import ./roles { Role }
 
 // ## Singers
@@ -55,9 +56,23 @@ pub SongIndexes is store.Indexes<Text, Song> {
 pub type State {
   pub singers: store.Table<Text, Singer> = store.Table(),                           // by account id
   pub songs: store.Table<Text, Song, store.InMemory, SongIndexes> = store.Table(),  // by id
+
+  // By singer, song and the voice's name. A part that hasn't been started has no row.
+  pub standings: store.Table<(Text, Text, Text), Standing> = store.Table(),
 }
 
 pub State is store.Tables
+
+fn key_of(part: Part) -> (Text, Text, Text) { (part.singer, part.song, part.voice.name) }
+
+pub fn State.standing(self, part: Part) -> Standing {
+  @standings.get(key_of(part)) else :not_started
+}
+
+pub fn State.set_standing(edit self, part: Part, standing: Standing) {
+  key = key_of(part)
+  if standing is :not_started { @standings.remove(key) } else { @standings.put(key, standing) }
+}
 
 pub const database = saved_state.Database<State>.new()
 

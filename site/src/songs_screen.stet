@@ -1,13 +1,15 @@
 // The list of songs.
 import icons { Icon }
 import ../../src/account
-import ../../src/songs
+import ../../src/my_parts
 import ./layout { Shell }
+import ./my_part { MyPart }
 import ./song_forms { NewSongDialog }
+import ./standing_table { StandingTable }
 
 view SongsScreen() at "/" in Shell {
   live me = await Server.account.me()
-  live names = await Server.songs.list()
+  live rows = await Server.my_parts.list()
   var is_adding = false
 
   <title>"Songs"</title>
@@ -19,11 +21,10 @@ view SongsScreen() at "/" in Shell {
       </button>
     }
   </header>
-  if @names.is_empty() { <p class="empty">"There are no songs yet."</p> }
-  <ul class="list">
-    for song in @names {
-      <li><div><a href="/songs/{song.id}">{song.title}</a> <small>{song.region}</small></div></li>
+  <StandingTable rows={@rows}>
+    view part(song, voice, standing) {
+      <MyPart song={song} voice={voice} standing={standing}/>
     }
-  </ul>
+  </StandingTable>
   if @is_adding { <NewSongDialog on.close={@is_adding = false}/> }
 }
