@@ -16,3 +16,18 @@ pub table Standing | label: Str {
 
 // One voice of one song, as one singer has it.
 pub data Part { singer: Text, song: Text, voice: Voice }
+
+// One value for each of the three voices.
+pub data ByVoice<T> { top: T, middle: T, bass: T }
+
+pub fn by_voice<T: Owned>(value_for: fn(Voice) -> T) -> ByVoice<T> {
+  ByVoice { top: value_for(:top), middle: value_for(:middle), bass: value_for(:bass) }
+}
+
+pub fn ByVoice.of(self, voice: Voice) -> read T {
+  match voice {
+    :top => @top
+    :middle => @middle
+    :bass => @bass
+  }
+}

@@ -26,12 +26,14 @@ fieldset[name=code] { display: contents }
 .song-notes { white-space: pre-wrap; overflow-wrap: anywhere; max-width: 42rem; line-height: 1.7 }
 h1 [lang=ka] { color: var(--muted-foreground); font-weight: 400; font-size: .8em }
 
-/* Green always means steady, and amber always means learning. */
+/* Green always means steady, amber means learning, and red means that a voice is lacking. */
 :root {
   --steady: light-dark(#1f5c42, #9bdcbb);
   --steady-fill: light-dark(#e0f0e6, #1b3529);
   --learning: light-dark(#7a4a00, #f6cd85);
   --learning-fill: light-dark(#fdeecd, #3f2f12);
+  --lacking: light-dark(#9c1f35, #ffb3be);
+  --lacking-fill: light-dark(#fbe7e9, #431c23);
 }
 
 .standing {
@@ -41,6 +43,9 @@ h1 [lang=ka] { color: var(--muted-foreground); font-weight: 400; font-size: .8em
 }
 .standing[data-standing=steady] { color: var(--steady); background: var(--steady-fill) }
 .standing[data-standing=learning] { color: var(--learning); background: var(--learning-fill) }
+.standing[data-standing=lacking] { color: var(--lacking); background: var(--lacking-fill) }
+.cover { display: inline-flex; flex-wrap: wrap; gap: .25rem }
+.standing-menu { padding-inline: 0 }
 .my-part { display: inline-flex; align-items: center; gap: .125rem }
 .my-part .ask { color: var(--muted-foreground); font-weight: 400 }
 
@@ -48,3 +53,6 @@ h1 [lang=ka] { color: var(--muted-foreground); font-weight: 400; font-size: .8em
 .song-link a { font-family: var(--font-heading); font-size: 1.05rem; font-weight: 600; color: inherit; text-decoration: none }
 .song-link a:hover { text-decoration: underline }
 .song-link small { color: var(--muted-foreground); font-weight: 400 }
+
+.voice-cards { display: grid; grid-template-columns: repeat(auto-fit, minmax(15rem, 1fr)); gap: 1rem }
+.voice-card { display: grid; gap: .75rem; align-content: start; justify-items: start }

@@ -44,7 +44,11 @@ fn set_up_users(name: Str) -> Customer {
   Customer {
     people: [singer],
     staff: [copy tamar],
-    staff_only: ["/_calls/people/*", "/_calls/songs/* except /_calls/songs/one"],
+    staff_only: [
+      "/_calls/people/*",
+      "/_calls/standings/*",
+      "/_calls/songs/* except /_calls/songs/one",
+    ],
     refused: [(signed_out, "/_calls/account/me")],
     leavers: [(leaver, tamar.new_call(Server.people.set_disabled(leaver_id, true)))],
   }

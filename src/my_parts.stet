@@ -2,22 +2,20 @@
 import calls
 import fields
 import server/backend { User }
-import ../share/voices { Standing, Voice }
+import ../share/voices { ByVoice, Standing, Voice, by_voice }
 import ./access
 import ./songs { SongName }
 import ./state { State }
 
 // One singer's standing in the three voices of a song.
-pub data SongStanding { song: SongName, top: Standing, middle: Standing, bass: Standing }
+pub data SongStanding { song: SongName, voices: ByVoice<Standing> }
 
 pub SongStanding is fields.Fields
 
 export query list(user: User, db: State) -> List<SongStanding> {
   songs.all_names(db).map(song => SongStanding {
     song,
-    top: access.own_standing(db, user, song.id, :top),
-    middle: access.own_standing(db, user, song.id, :middle),
-    bass: access.own_standing(db, user, song.id, :bass),
+    voices: by_voice(voice => access.own_standing(db, user, song.id, voice)),
   })
 }
 

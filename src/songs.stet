@@ -1,8 +1,7 @@
 // The choir's songs. Everyone may read them, and a teacher keeps them.
 import calls { Edit }
-import unicode
-import extra/text_order
 import server/backend { Staff, Tx, User }
+import ./alphabet { sort_key }
 import ./state { State }
 
 pub type SongDetails = state.SongDetails
@@ -27,8 +26,6 @@ pub fn all_names(db: State) -> List<SongName> {
   names.sort_by(name => (name.is_put_away, sort_key(name.title), sort_key(name.region)))
   names
 }
-
-fn sort_key(text: Str) -> Text { text_order.sort_key(unicode.name_key(text)) }
 
 pub fn saved_song(db: State, id: Str) -> state.Song {
   db.songs.get(id) else fail calls.not_found("There's no such song.")

@@ -1,13 +1,19 @@
 // One song.
 import icons { Icon }
+import ../../share/voices { Voice }
 import ../../src/account
+import ../../src/my_parts { SongStanding }
 import ../../src/songs { SongPage }
 import ./layout { Shell }
+import ./my_part { MyPart }
 import ./song_forms { EditSongDialog }
+import ./song_singers { SongSingers }
+import ./voice_parts { VoiceCard }
 
 view SongScreen(id: Text) at "/songs/{id}" in Shell {
   live me = await Server.account.me()
   live song = await Server.songs.one(id)
+  live my_songs = await Server.my_parts.list()
   live details = @song.details
 
   <title>{@details.title}</title>
@@ -28,12 +34,27 @@ view SongScreen(id: Text) at "/songs/{id}" in Shell {
       "This song has been put away for now. It gets no trios or new requests, and everyone's standing is kept."
     </p>
   }
+  if @me.is_teacher {
+    <SongSingers song_id={id}/>
+  } else if @my_songs.first_where(row => row.song.id == id) is some(mine) {
+    <MyVoices mine={mine}/>
+  }
   if not @details.notes.is_blank() {
     <section>
       <h2>"Words and notes"</h2>
       <p class="song-notes">{@details.notes}</p>
     </section>
   }
+}
+
+view MyVoices(mine: SongStanding) {
+  <div class="voice-cards">
+    for voice in Voice.all {
+      <VoiceCard voice={voice}>
+        <MyPart song={mine.song} voice={voice} standing={mine.voices.of(voice)}/>
+      </VoiceCard>
+    }
+  </div>
 }
 
 view TeacherButtons(song: SongPage) {

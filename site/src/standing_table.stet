@@ -4,6 +4,7 @@ import extra/data_table
 import ../../share/voices { Standing, Voice }
 import ../../src/my_parts { SongStanding }
 import ../../src/songs { SongName }
+import ./table_parts { Pages, voice_columns, voice_of_column }
 
 // `part` draws one voice of one song.
 pub view StandingTable(rows: List<SongStanding>?, part: view(SongName, Voice, Standing)) {
@@ -12,25 +13,27 @@ pub view StandingTable(rows: List<SongStanding>?, part: view(SongName, Voice, St
       "song.georgian_title",
     ]),
     data_table.column("song.region", "Region", cell_class: "wide-only"),
-    data_table.column("top", "Top", searchable: false),
-    data_table.column("middle", "Middle", searchable: false),
-    data_table.column("bass", "Bass", searchable: false),
-  ]
+  ] + voice_columns()
   live table = data_table.table(rows, row => row.song.id, @columns)
 
   <data_table.Search table={@table}/>
-  <data_table.Table table={@table} label="Songs" empty="There are no songs yet." class="song-table">
+  <data_table.Table
+    table={@table}
+    label="Songs"
+    empty="There are no songs yet."
+    class="voice-table"
+  >
     view cell(row, field) {
-      match field {
-        "song.title" => <SongLink song={row.song}/>
-        "top" => part(row.song, :top, row.top)
-        "middle" => part(row.song, :middle, row.middle)
-        "bass" => part(row.song, :bass, row.bass)
-        else => "{row.song.region}"
+      if voice_of_column(field) is some(voice) {
+        part(row.song, voice, row.voices.of(voice))
+      } else if field == "song.title" {
+        <SongLink song={row.song}/>
+      } else {
+        {row.song.region}
       }
     }
   </data_table.Table>
-  if @table.page_count > 1 { <data_table.Footer table={@table}/> }
+  <Pages table={@table}/>
 }
 
 pub view SongLink(song: SongName) {

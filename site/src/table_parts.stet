@@ -1,0 +1,19 @@
+// What the tables share.
+import fields
+import extra/data_table { Column }
+import ../../share/voices { Voice }
+
+// The buttons for paging, which a short table does without.
+pub view Pages<T: fields.Fields + Owned + Copy>(table: data_table.table<T>) {
+  if (table.total else 0) > 25 { <data_table.Footer table={table}/> }
+}
+
+// A column for each voice, in a table whose rows have the field `voices`.
+pub fn voice_columns(sortable: Bool = true) -> List<Column> {
+  Voice.all.map(voice => {
+    data_table.column("voices.{voice.name}", voice.label, sortable: sortable, searchable: false)
+  })
+}
+
+// Returns none for any other column.
+pub fn voice_of_column(field: Str) -> Voice? { Voice.from_name(try field.strip_prefix("voices.")) }

@@ -1,0 +1,19 @@
+// The choir's singers, as a teacher's screens name them.
+import calls
+import server/backend { Staff }
+import ./alphabet
+import ./state { State }
+
+pub data Person { key id: Text, name: Text }
+
+pub fn person(_: Staff, db: State, id: Str) -> Person {
+  singer = db.singers.get(id) else fail calls.not_found("There's no such singer.")
+  Person { id, name: singer.name }
+}
+
+// In alphabetical order.
+pub fn everyone(_: Staff, db: State) -> List<Person> {
+  var people = db.singers.all().map(row => Person { id: row.key(), name: row.value().name })
+  people.sort_by(it => alphabet.sort_key(it.name))
+  people
+}

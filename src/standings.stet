@@ -1,0 +1,32 @@
+// The teacher's record of who can hold each part.
+import calls { Seen }
+import fields
+import server/backend { Staff }
+import ../share/voices { ByVoice, Part, Standing, by_voice }
+import ./roster { Person }
+import ./songs
+import ./state { State }
+
+// One singer's standing in the three voices of a song.
+pub data SingerStanding { singer: Person, voices: ByVoice<Standing> }
+
+pub SingerStanding is fields.Fields
+
+export query in_song(staff: Staff, db: State, song_id: Text) -> List<SingerStanding> {
+  _ = songs.saved_song(db, song_id)
+  roster.everyone(staff, db).map(singer => SingerStanding {
+    singer,
+    voices: by_voice(voice => db.standing(Part { singer: singer.id, song: song_id, voice })),
+  })
+}
+
+// A part, and the standing that a teacher saw it have.
+pub data Mark { part: Part, standing: Standing }
+
+export mutation set(staff: Staff, edit db: State, seen: Seen<Mark>, standing: Standing) {
+  part = seen.value.part
+  _ = (roster.person(staff, db, part.singer), songs.saved_song(db, part.song))
+  if db.standing(part) == standing { return }
+  seen.check_unchanged(Mark { part, standing: db.standing(part) })
+  db.set_standing(part, standing)
+}
