@@ -31,3 +31,13 @@ pub fn ByVoice.of(self, voice: Voice) -> read T {
     :bass => @bass
   }
 }
+
+// How many singers one voice of a song has.
+pub data Cover { steady: Int, learning: Int }
+
+pub fn Cover.new(standings: [Standing]) -> Cover {
+  Cover {
+    steady: standings.count(it => it is :steady),
+    learning: standings.count(it => it is :learning),
+  }
+}

@@ -1,22 +1,13 @@
 // A singer's own standing in each song, and their requests to learn a voice.
 import calls
-import fields
 import server/backend { User }
-import ../share/voices { ByVoice, Standing, Voice, by_voice }
+import ../share/voices { Standing, Voice }
 import ./access
-import ./songs { SongName }
+import ./songs { SongRow }
 import ./state { State }
 
-// One singer's standing in the three voices of a song.
-pub data SongStanding { song: SongName, voices: ByVoice<Standing> }
-
-pub SongStanding is fields.Fields
-
-export query list(user: User, db: State) -> List<SongStanding> {
-  songs.all_names(db).map(song => SongStanding {
-    song,
-    voices: by_voice(voice => access.own_standing(db, user, song.id, voice)),
-  })
+export query list(user: User, db: State) -> List<SongRow<Standing>> {
+  songs.rows(db, (song_id, voice) => access.own_standing(db, user, song_id, voice))
 }
 
 export mutation ask(user: User, edit db: State, song_id: Text, voice: Voice) {

@@ -1,6 +1,8 @@
 // The choir's songs. Everyone may read them, and a teacher keeps them.
 import calls { Edit }
+import fields
 import server/backend { Staff, Tx, User }
+import ../share/voices { ByVoice, Voice, by_voice }
 import ./alphabet { sort_key }
 import ./state { State }
 
@@ -25,6 +27,16 @@ pub fn all_names(db: State) -> List<SongName> {
   var names = db.songs.all().map(row => SongName(row.key(), row.value()))
   names.sort_by(name => (name.is_put_away, sort_key(name.title), sort_key(name.region)))
   names
+}
+
+// A song, and something about each of its voices.
+pub data SongRow<T> { song: SongName, voices: ByVoice<T> }
+
+pub SongRow<T: fields.Fields> is fields.Fields
+
+// `value_for` is given a song's id and a voice.
+pub fn rows<T: Owned>(db: State, value_for: fn(Str, Voice) -> T) -> List<SongRow<T>> {
+  all_names(db).map(song => SongRow { song, voices: by_voice(voice => value_for(song.id, voice)) })
 }
 
 pub fn saved_song(db: State, id: Str) -> state.Song {

@@ -2,9 +2,9 @@
 import calls { Seen }
 import fields
 import server/backend { Staff }
-import ../share/voices { ByVoice, Part, Standing, by_voice }
+import ../share/voices { ByVoice, Cover, Part, Standing, by_voice }
 import ./roster { Person }
-import ./songs
+import ./songs { SongRow }
 import ./state { State }
 
 // One singer's standing in the three voices of a song.
@@ -17,6 +17,22 @@ export query in_song(staff: Staff, db: State, song_id: Text) -> List<SingerStand
   roster.everyone(staff, db).map(singer => SingerStanding {
     singer,
     voices: by_voice(voice => db.standing(Part { singer: singer.id, song: song_id, voice })),
+  })
+}
+
+pub data SingerPage { singer: Person, songs: List<SongRow<Standing>> }
+
+export query of_singer(staff: Staff, db: State, singer: Text) -> SingerPage {
+  SingerPage {
+    singer: roster.person(staff, db, singer),
+    songs: songs.rows(db, (song, voice) => db.standing(Part { singer, song, voice })),
+  }
+}
+
+export query repertoire(staff: Staff, db: State) -> List<SongRow<Cover>> {
+  everyone = roster.everyone(staff, db)
+  songs.rows(db, (song, voice) => {
+    Cover(everyone.map(singer => db.standing(Part { singer: singer.id, song, voice })))
   })
 }
 

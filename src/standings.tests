@@ -100,3 +100,28 @@ test "of a mark and a withdrawal that are sent at once, one is saved and the oth
     })
   })
 }
+
+test "a teacher sets a singer's standing from their page, and sees how each song is covered"
+    with scenarios, test_tabs {
+  play(() => {
+    (tamar, ana, gio) = (signed_in("tamar"), joined("ana"), joined("gio"))
+    (suliko, chakrulo) = (add_song(tamar, "Suliko"), add_song(tamar, "Chakrulo"))
+    mark(tamar, id_of(gio), suliko, :bass)
+    gio.send(Server.my_parts.ask(chakrulo, :top))
+    ana.send(Server.my_parts.ask(chakrulo, :top))
+
+    tab = tamar.open_tab("/singers/{id_of(ana)}")
+    tab.click("Suliko, bass: Not started")
+    tab.click(role(:menuitemradio, "Steady"))
+    none_yet = "Not started"
+    expect shown_standings(tab) == ["Learning", none_yet, none_yet, none_yet, none_yet, "Steady"]
+
+    tab.click("Songs")
+    nobody = "Nobody steady"
+    expect shown_standings(tab)
+      == [nobody, "2 learning", nobody, nobody, nobody, nobody, "2 steady"]
+
+    expect ana.send(Server.standings.repertoire()) fails e and e.kind is :forbidden
+    expect ana.send(Server.standings.of_singer(id_of(gio))) fails e and e.kind is :forbidden
+  })
+}

@@ -5,6 +5,7 @@ import ./layout { Layout }
 import ./account_screen
 import ./people_screen
 import ./reset_screens
+import ./singer_screen
 import ./song_screen
 import ./songs_screen
 import ./sign_in { SignInForm }

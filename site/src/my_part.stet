@@ -3,7 +3,7 @@ import icons { Icon }
 import ../../share/voices { Standing, Voice }
 import ../../src/my_parts
 import ../../src/songs { SongName }
-import ./standing_table { StandingBadge }
+import ./voice_parts { StandingBadge }
 
 pub view MyPart(song: SongName, voice: Voice, standing: Standing) {
   live name = "{voice.name} in {song.title}"

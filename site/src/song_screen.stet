@@ -1,9 +1,9 @@
 // One song.
 import icons { Icon }
-import ../../share/voices { Voice }
+import ../../share/voices { Standing, Voice }
 import ../../src/account
-import ../../src/my_parts { SongStanding }
-import ../../src/songs { SongPage }
+import ../../src/my_parts
+import ../../src/songs { SongPage, SongRow }
 import ./layout { Shell }
 import ./my_part { MyPart }
 import ./song_forms { EditSongDialog }
@@ -47,7 +47,7 @@ view SongScreen(id: Text) at "/songs/{id}" in Shell {
   }
 }
 
-view MyVoices(mine: SongStanding) {
+view MyVoices(mine: SongRow<Standing>) {
   <div class="voice-cards">
     for voice in Voice.all {
       <VoiceCard voice={voice}>

@@ -1,10 +1,10 @@
 // The teacher's half of a song's screen: who can hold each of its voices.
 import extra/data_table
-import ../../share/voices { Part, Voice }
+import ../../share/voices { Cover, Part, Voice }
 import ../../src/standings
 import ./standing_menu { StandingMenu }
 import ./table_parts { Pages, voice_columns, voice_of_column }
-import ./voice_parts { Cover, VoiceCard }
+import ./voice_parts { CoverBadges, VoiceCard }
 
 pub view SongSingers(song_id: Text) {
   live rows = Server.standings.in_song(song_id)
@@ -15,10 +15,7 @@ pub view SongSingers(song_id: Text) {
     for voice in Voice.all {
       <VoiceCard voice={voice}>
         if @rows is some(rows) {
-          <Cover
-            steady={rows.count(row => row.voices.of(voice) is :steady)}
-            learning={rows.count(row => row.voices.of(voice) is :learning)}
-          />
+          <CoverBadges cover={Cover(rows.map(row => row.voices.of(voice)))}/>
         }
       </VoiceCard>
     }
@@ -37,7 +34,7 @@ pub view SongSingers(song_id: Text) {
             name="{row.singer.name}, {voice.name}"
           />
         } else {
-          {row.singer.name}
+          <a href="/singers/{row.singer.id}">{row.singer.name}</a>
         }
       }
     </data_table.Table>

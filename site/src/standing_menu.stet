@@ -3,7 +3,7 @@ import calls { Seen }
 import widgets/menus
 import ../../share/voices { Part, Standing }
 import ../../src/standings { Mark }
-import ./standing_table { StandingBadge }
+import ./voice_parts { StandingBadge }
 
 // `name` says which part this is, for someone who can't see its row and column.
 pub view StandingMenu(part: Part, standing: Standing, name: Str) {

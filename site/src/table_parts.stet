@@ -11,7 +11,7 @@ pub view Pages<T: fields.Fields + Owned + Copy>(table: data_table.table<T>) {
 // A column for each voice, in a table whose rows have the field `voices`.
 pub fn voice_columns(sortable: Bool = true) -> List<Column> {
   Voice.all.map(voice => {
-    data_table.column("voices.{voice.name}", voice.label, sortable: sortable, searchable: false)
+    data_table.column("voices.{voice.name}", voice.label, searchable: false, has_data: sortable)
   })
 }
 

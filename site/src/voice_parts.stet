@@ -1,5 +1,6 @@
 // Small views of a voice, which several screens draw.
-import ../../share/voices { Voice }
+import icons { Icon }
+import ../../share/voices { Cover, Standing, Voice }
 
 pub view VoiceCard(voice: Voice, children: view()) {
   <div class="card voice-card">
@@ -11,8 +12,9 @@ pub view VoiceCard(voice: Voice, children: view()) {
   </div>
 }
 
-// How many singers a voice has.
-pub view Cover(steady: Int, learning: Int) {
+pub view CoverBadges(cover: Cover) {
+  Cover { steady, learning } = cover
+
   <span class="cover">
     if steady == 0 {
       <span class="standing" data-standing="lacking">"Nobody steady"</span>
@@ -22,5 +24,16 @@ pub view Cover(steady: Int, learning: Int) {
     if learning > 0 {
       <span class="standing" data-standing="learning">"{learning} learning"</span>
     }
+  </span>
+}
+
+pub view StandingBadge(standing: Standing) {
+  <span class="standing" data-standing={standing.name}>
+    match standing {
+      :steady => <Icon name={icons.anchor}/>
+      :learning => <Icon name={icons.sprout}/>
+      :not_started => {}
+    }
+    {standing.label}
   </span>
 }
