@@ -56,3 +56,6 @@ h1 [lang=ka] { color: var(--muted-foreground); font-weight: 400; font-size: .8em
 
 .voice-cards { display: grid; grid-template-columns: repeat(auto-fit, minmax(15rem, 1fr)); gap: 1rem }
 .voice-card { display: grid; gap: .75rem; align-content: start; justify-items: start }
+
+.account-name { display: inline-flex; flex-wrap: wrap; align-items: center; gap: .25rem .6rem }
+.settings { max-width: 30rem }

@@ -1,6 +1,6 @@
 // Joining, signing in, and a user's own account.
-import calls
-import server/backend { Password, Session, User }
+import calls { Edit }
+import server/backend { Password, Session, Tx, User }
 import ../share/joining { anyone_may_join }
 import ./account_mail
 import ./roles
@@ -14,6 +14,13 @@ pub fn name_of(db: State, id: Str) -> Text { db.singers.get(id)?.name else "" }
 
 export query me(user: User, db: State) -> Me {
   Me { id: user.id, name: name_of(db, user.id), is_teacher: roles.with_rank(user.role) is :teacher }
+}
+
+export mutation rename(edit db: State, edit tx: Tx, name: Edit<UserName>) -> UserName {
+  var singer = db.singers.get(tx.user_id) else fail calls.not_found()
+  singer.name = name.over(singer.name)
+  db.singers.put(tx.user_id, singer)
+  singer.name
 }
 
 // The page calls this twice: the first call mails a code, and the second brings it. Without that, a

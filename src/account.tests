@@ -80,3 +80,13 @@ test "nobody joins without the code that was mailed to their address" with scena
     expect anonymous().send(Server.account.sign_in("bo@example.com", "a-password")) fails _
   })
 }
+
+test "anyone can change their own name" with scenarios, test_tabs {
+  play(() => {
+    tamar = signed_in("tamar")
+    tab = tamar.open_tab("/account")
+    tab.type("Your name", "თამარ")
+    tab.click("Save name")
+    expect tamar.send(Server.account.me()).name == "თამარ"
+  })
+}

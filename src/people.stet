@@ -3,9 +3,11 @@
 //
 // Nothing here sets a password or an address, since whoever can do that can sign in as anyone, and
 // read what's private to them. People choose their own passwords, by a link that's mailed to them.
+import fields
 import server/backend { After, Staff, Tx }
 import server/members
 import server/password_reset
+import ../share/voices { Cover }
 import ./account
 import ./account { UserName }
 import ./account_mail
@@ -27,7 +29,7 @@ pub fn add_first_teacher() {
   )
 }
 
-pub data Person {
+pub data Account {
   key id: Text,
   name: Text,
   email: Text,
@@ -35,17 +37,22 @@ pub data Person {
   is_invited: Bool,
   is_disabled: Bool,
   may_change: Bool,
+  cover: Cover,  // how many parts they have
 }
 
-export query list(staff: Staff) -> List<Person> {
-  database.members().list().items.map(member => Person {
+pub Account is fields.Fields
+
+export query list(staff: Staff) -> List<Account> {
+  db = database.state()
+  database.members().list().items.map(member => Account {
     id: member.id,
-    name: account.name_of(database.state(), member.id),
+    name: account.name_of(db, member.id),
     email: member.name,
     role: roles.with_rank(member.role),
     is_invited: member.invited,
     is_disabled: member.disabled,
     may_change: member.id != staff.id,
+    cover: Cover(db.standings.all().under(member.id).values()),
   })
 }
 
@@ -70,7 +77,7 @@ Invitation is backend.Change {
 // Removes someone who hasn't accepted, which ends their link and frees their address.
 export mutation withdraw(staff: Staff, edit db: State, edit tx: Tx, id: Text) {
   members.withdraw_invitation(edit tx, id, members.as_staff(staff), database)
-  db.singers.remove(id)
+  _ = db.singers.update(id, singer => { singer.has_left = true })
 }
 
 export mutation set_role(staff: Staff, edit _db: State, edit tx: Tx, id: Text, role: Role) {
@@ -80,11 +87,12 @@ export mutation set_role(staff: Staff, edit _db: State, edit tx: Tx, id: Text, r
 // For someone who has left. They're signed out and can't sign in, and their rows stay.
 export mutation set_disabled(
   staff: Staff,
-  edit _db: State,
+  edit db: State,
   edit tx: Tx,
   id: Text,
   is_disabled: Bool,
 ) {
+  _ = db.singers.update(id, singer => { singer.has_left = is_disabled })
   if is_disabled {
     members.disable(edit tx, id, members.as_staff(staff), database)
   } else {

@@ -1,10 +1,13 @@
-import test_tabs { open_tab }
+import test_tabs { css }
 import server/scenarios { TestClient, anonymous, checkpoint }
 import ./account { mailed_code, signed_in }
 import ./main { play }
 import ./people
 import ./reset
 import ./roles { Role }
+import ./songs { add_song }
+import ./standings { mark }
+import ./my_parts
 
 // Returns someone whom the teacher has invited, and their account's id.
 pub fn invited(name: Str, role: Role = :singer) -> (TestClient, Text) {
@@ -19,18 +22,21 @@ pub fn id_of(person: TestClient) -> Text { person.send(Server.account.me()).id }
 
 test "a teacher invites another, demotes them, and disables them" with scenarios, test_tabs {
   play(() => {
-    (tab, since) = (signed_in("tamar").open_tab("/people"), checkpoint())
+    (tab, since) = (signed_in("tamar").open_tab("/singers"), checkpoint())
+    tab.click("Invite someone")
     tab.type("Their name", "ann")
     tab.type("Their email", "ann@example.com")
-    tab.type("Their role", "teacher")
+    tab.type("Their role", "Teacher")
     tab.click("Invite")
     anonymous().send(Server.reset.set_password(mailed_code("ann", since), "a-password"))
 
     ann = signed_in("ann")
     expect ann.send(Server.people.list()).size == 2
-    tab.click("Make ann@example.com singer")
+    tab.click("Account of ann")
+    tab.click("Make a singer")
     expect ann.send(Server.people.list()) fails e and e.kind is :forbidden
-    tab.click("Disable ann@example.com")
+    tab.click("Account of ann")
+    tab.click("Disable")
     expect ann.send(Server.people.list()) fails e and e.kind is :signed_out
   })
 }
@@ -51,5 +57,49 @@ test "a teacher can disable another, even the first, but not themselves" with sc
     ann.send(Server.people.set_disabled(id_of(first), true))
     expect first.send(Server.people.list()) fails e and e.kind is :signed_out
     expect ann.send(Server.people.set_disabled(ann_id, true)) fails e and e.kind is :forbidden
+  })
+}
+
+test "the list counts each singer's steady parts, and those that they're learning"
+    with scenarios, test_tabs {
+  play(() => {
+    (tamar, (ana, ana_id)) = (signed_in("tamar"), invited("ana"))
+    (suliko, nana) = (add_song(tamar, "Suliko"), add_song(tamar, "Nana"))
+    for song in [copy suliko, nana] { mark(tamar, ana_id, song, :top) }
+    ana.send(Server.my_parts.ask(suliko, :bass))
+
+    tab = tamar.open_tab("/singers")
+    expect tab.texts(css(".account-name a")) == ["ana", "Teacher"]
+    expect tab.texts(css("td:nth-child(3), td:nth-child(4)")) == ["2", "1", "0", "0"]
+  })
+}
+
+test "someone who has left isn't counted, and has their standing again if they come back"
+    with scenarios {
+  play(() => {
+    (tamar, (_, ana_id)) = (signed_in("tamar"), invited("ana"))
+    mark(tamar, ana_id, add_song(tamar, "Suliko"), :top)
+    for is_disabled in [true, false] {
+      tamar.send(Server.people.set_disabled(ana_id, is_disabled))
+      expect tamar.send(Server.standings.repertoire())[0].voices.top.steady
+        == if is_disabled { 0 } else { 1 }
+    }
+  })
+}
+
+test "an invitee can be marked steady, and goes when the invitation is withdrawn"
+    with scenarios, test_tabs {
+  play(() => {
+    tamar = signed_in("tamar")
+    suliko = add_song(tamar, "Suliko")
+    tamar.send(Server.people.invite("Keti", "keti@example.com", :singer))
+    mark(tamar, tamar.send(Server.standings.in_song(suliko))[0].singer.id, suliko, :top)
+
+    tab = tamar.open_tab("/singers")
+    tab.click("Account of Keti")
+    tab.click("Withdraw the invitation")
+    tab.click("Withdraw")
+    expect tab.texts(css(".account-name a")) == ["Teacher"]
+    expect tamar.send(Server.standings.repertoire())[0].voices.top.steady == 0
   })
 }

@@ -11,9 +11,15 @@ pub fn person(_: Staff, db: State, id: Str) -> Person {
   Person { id, name: singer.name }
 }
 
-// In alphabetical order.
+// Those who haven't left, in alphabetical order.
 pub fn everyone(_: Staff, db: State) -> List<Person> {
-  var people = db.singers.all().map(row => Person { id: row.key(), name: row.value().name })
+  var people = List<Person>()
+  for row in db.singers.all() {
+    if not row.value().has_left {
+      people.push(Person { id: row.key(), name: row.value().name })
+    }
+  }
+
   people.sort_by(it => alphabet.sort_key(it.name))
   people
 }

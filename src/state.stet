@@ -14,8 +14,9 @@ import ./roles { Role }
 pub type UserName = Text
   where not it.is_blank() and it.char_count() <= 60, "Enter a name of up to 60 characters."
 
-// Everyone who has an account is a singer, and that includes the teachers.
-pub data Singer { name: UserName }
+// Everyone who has an account is a singer, and that includes the teachers. Someone who has left is
+// on no list and in no trio, but keeps their row, since past turns name them.
+pub data Singer { name: UserName, has_left: Bool = false }
 
 // ## Songs
 

@@ -3,9 +3,9 @@ import calls { CallError }
 import site
 import ./layout { Layout }
 import ./account_screen
-import ./people_screen
 import ./reset_screens
 import ./singer_screen
+import ./singers_screen
 import ./song_screen
 import ./songs_screen
 import ./sign_in { SignInForm }

@@ -39,7 +39,7 @@ pub view Shell(children: view()) in Layout {
           <Icon name={icons.music}/>"Songs"
         </a>
         if @me.is_teacher {
-          <a href="/people" aria-current={if @section == "people" { "page" }}>
+          <a href="/singers" aria-current={if @section == "singers" { "page" }}>
             <Icon name={icons.users}/>"Singers"
           </a>
         }
