@@ -59,3 +59,15 @@ h1 [lang=ka] { color: var(--muted-foreground); font-weight: 400; font-size: .8em
 
 .account-name { display: inline-flex; flex-wrap: wrap; align-items: center; gap: .25rem .6rem }
 .settings { max-width: 30rem }
+
+/* Rehearsals */
+.day-tile {
+  display: grid; flex: none; place-content: center; text-align: center; line-height: 1.1;
+  width: 3.25rem; height: 3.25rem; border-radius: var(--radius);
+  color: var(--primary-text); background: color-mix(in oklab, var(--primary) 10%, var(--background));
+}
+.day-tile small { color: inherit; font-size: .7rem; font-weight: 600; letter-spacing: .06em; text-transform: uppercase }
+.day-tile strong { font-family: var(--font-heading); font-size: 1.4rem }
+.rehearsal-words { display: grid; flex: 1 1 12rem; gap: .125rem; overflow-wrap: anywhere }
+.rehearsals h3 .badge { font-family: var(--font-sans); vertical-align: middle }
+.canceled .day-tile { color: var(--muted-foreground); background: var(--muted); text-decoration: line-through }

@@ -16,6 +16,7 @@ test "each route keeps users apart" with scenarios {
     :shared_reply("/_calls/my_parts/list"),
     :shared_input("/_calls/my_parts/*", "song_id"),
     :shared("/_calls/songs/one"),
+    :shared("/_calls/rehearsals/list"),
   ])
 }
 
@@ -47,6 +48,7 @@ fn set_up_users(name: Str) -> Customer {
     staff_only: [
       "/_calls/people/*",
       "/_calls/standings/*",
+      "/_calls/rehearsals/* except /_calls/rehearsals/list",
       "/_calls/songs/* except /_calls/songs/one",
     ],
     refused: [(signed_out, "/_calls/account/me")],

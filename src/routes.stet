@@ -5,6 +5,7 @@ import ./account
 import ./account_mail
 import ./my_parts
 import ./people
+import ./rehearsals
 import ./reset
 import ./songs
 import ./standings
@@ -22,6 +23,7 @@ pub fn add(edit router: backend.Router) {
   account.add_routes(edit router)
   my_parts.add_routes(edit router)
   people.add_routes(edit router)
+  rehearsals.add_routes(edit router)
   reset.add_routes(edit router)
   songs.add_routes(edit router)
   standings.add_routes(edit router)

@@ -9,7 +9,7 @@ pub State is saved_state.Stored {
 
   fn rules(before: State, after: State, edit tx: saved_state.Tx) {
     // A new table won't compile until it's listed here.
-    State { singers, songs, standings } = after
+    State { singers, songs, standings, rehearsals } = after
     is_teacher = tx.role >= Role.teacher.rank()
 
     only_own_name = singers.all_changes(before.singers, (id, _, _) => id == tx.user_id)
@@ -18,6 +18,11 @@ pub State is saved_state.Stored {
     same_songs = songs.all_changes(before.songs, (_, _, _) => false)
     kept_songs = tx.keeps_rule("only a teacher changes the songs", is_teacher or same_songs)
     proved require kept_songs
+
+    same_rehearsals = rehearsals.all_changes(before.rehearsals, (_, _, _) => false)
+    kept_rehearsals =
+      tx.keeps_rule("only a teacher changes the rehearsals", is_teacher or same_rehearsals)
+    proved require kept_rehearsals
 
     same_steady = standings.all_changes(before.standings, (_, old_standing, new_standing) => {
       (old_standing == some(:steady)) == (new_standing == some(:steady))

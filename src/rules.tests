@@ -11,7 +11,15 @@ fn sample_state() -> State {
   sample.set_standing(part_of("nino", :top), :steady)
   sample.set_standing(part_of("ana", :middle), :learning)
   sample.set_standing(part_of("gio", :bass), :steady)
+  sample.rehearsals.put(first_day, rehearsal_from(Moment.epoch()))
   sample
+}
+
+const first_day = Date { year: 1970, month: 1, day: 1 }
+
+fn rehearsal_from(day_begins: Moment) -> Rehearsal {
+  details = RehearsalDetails { starts: TimeOfDay { hour: 19, minute: 0, second: 0, ms: 0 } }
+  Rehearsal { details, day_begins, day_ends: day_begins + 24h }
 }
 
 fn part_of(singer: Str, voice: Voice) -> Part { Part { singer, song: "song", voice } }
@@ -38,6 +46,13 @@ test "only a teacher changes the songs" {
   expect is_allowed("tamar", db => db.songs.put(id, song))
   expect not is_allowed("ana", db => db.songs.put(id, song))
   expect not is_allowed("ana", db => db.songs.remove("song"))
+}
+
+test "only a teacher changes the rehearsals" {
+  later = rehearsal_from(Moment.epoch() + 1h)
+  expect is_allowed("tamar", db => db.rehearsals.put(first_day, later))
+  expect not is_allowed("ana", db => db.rehearsals.put(first_day, later))
+  expect not is_allowed("ana", db => db.rehearsals.remove(first_day))
 }
 
 test "only a teacher says who is steady" {

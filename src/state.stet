@@ -1,6 +1,7 @@
 // What the server saves. rules.stet has the rules that every change has to follow.
 part rules
 
+import time { Date, TimeOfDay }
 import unicode
 import server/members
 import server/saved_state
@@ -52,6 +53,20 @@ pub SongIndexes is store.Indexes<Text, Song> {
   fn add_keys(edit self, _id: Text, song: Song) { @name.add_unique(song.details.name_key()) }
 }
 
+// ## Rehearsals
+
+pub type Note = Text where it.char_count() <= 300, "Keep the note to 300 characters."
+
+pub data RehearsalDetails { starts: TimeOfDay, place: ShortText = "", note: Note = "" }
+
+// Its day runs from midnight to midnight, in the time zone of the teacher who scheduled it.
+pub data Rehearsal {
+  details: RehearsalDetails,
+  day_begins: Moment,
+  day_ends: Moment,
+  is_canceled: Bool = false,
+}
+
 // ## The store
 
 pub type State {
@@ -60,6 +75,7 @@ pub type State {
 
   // By singer, song and the voice's name. A part that hasn't been started has no row.
   pub standings: store.Table<(Text, Text, Text), Standing> = store.Table(),
+  pub rehearsals: store.Table<Date, Rehearsal> = store.Table(),
 }
 
 pub State is store.Tables

@@ -27,7 +27,6 @@ pub view Narrow(children: view()) in Layout { <main class="flow narrow">children
 // Goes around the screens that need an account.
 pub view Shell(children: view()) in Layout {
   live me = await Server.account.me()
-  live section = router.segments().first() else ""
 
   task live { await Server.follow_changes() }
 
@@ -35,13 +34,12 @@ pub view Shell(children: view()) in Layout {
     <header>
       <a class="brand" href="/"><Icon name={icons.waves}/>"Hold Your Own Voice"</a>
       <nav>
-        <a href="/" aria-current={if @section == "" { "page" }}>
-          <Icon name={icons.music}/>"Songs"
-        </a>
+        <NavLink href="/" section=""><Icon name={icons.music}/>"Songs"</NavLink>
+        <NavLink href="/rehearsals" section="rehearsals">
+          <Icon name={icons.calendar_days}/>"Rehearsals"
+        </NavLink>
         if @me.is_teacher {
-          <a href="/singers" aria-current={if @section == "singers" { "page" }}>
-            <Icon name={icons.users}/>"Singers"
-          </a>
+          <NavLink href="/singers" section="singers"><Icon name={icons.users}/>"Singers"</NavLink>
         }
       </nav>
       <div class="row">
@@ -61,6 +59,13 @@ pub view Shell(children: view()) in Layout {
     </header>
     <main class="flow">children()</main>
   </div>
+}
+
+// `section` is the first segment of the addresses that the link stands for.
+view NavLink(section: Str, children: view(), ...a) {
+  <a aria-current={if (router.segments().first() else "") == section { "page" }} ...>
+    children()
+  </a>
 }
 
 // An input and its label. If what's typed is refused, Stet puts the reason after the label, inside

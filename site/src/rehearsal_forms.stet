@@ -1,0 +1,76 @@
+// The dialogs in which a teacher schedules a rehearsal and edits one.
+import editing { Draft }
+import locale
+import time
+import widgets/dialog
+import ../../src/rehearsals { RehearsalDetails, RehearsalInfo }
+import ./layout { Field }
+import ./rehearsal_parts { day_name }
+
+// `usual` is another rehearsal's details, whose time and place are offered again.
+pub view ScheduleDialog(usual: RehearsalDetails?, on.close) {
+  var today = locale.local_date(Clock.now())
+
+  <dialog.Dialog aria-label="Schedule a rehearsal" on.close={on.close()}>
+    <h2>"Schedule a rehearsal"</h2>
+    <form
+      on.submit={
+        await Server.rehearsals.schedule(locale.zone_name() else "UTC", form)
+        on.close()
+      }
+    >
+      <div class="field-pair">
+        <Field label="Day" name="day" type="date" value={@today} required autofocus/>
+        <Field
+          label="Starts at"
+          name="starts"
+          type="time"
+          value="{usual?.starts else evening}"
+          required
+        />
+      </div>
+      <Field label="Place" name="place" value={usual?.place else ""} autocomplete="off"/>
+      <Field label="Note for the singers" name="note" autocomplete="off"/>
+      <label>
+        "Repeat"
+        <select name="weeks">
+          <option value="1">"Just this once"</option>
+          for weeks in [2, 4, 8, 12, 26] {
+            <option value="{weeks}">"Weekly, {weeks} times"</option>
+          }
+        </select>
+      </label>
+      <footer>
+        <button type="button" on.click={on.close()}>"Cancel"</button>
+        <button class="primary">"Schedule"</button>
+      </footer>
+    </form>
+  </dialog.Dialog>
+}
+
+const evening = time.TimeOfDay { hour: 19, minute: 0, second: 0, ms: 0 }
+
+pub view EditRehearsalDialog(rehearsal: RehearsalInfo, on.close) {
+  var draft = Draft.of(rehearsal.details)
+
+  <dialog.Dialog aria-label="Edit this rehearsal" on.close={on.close()}>
+    <h2>{day_name(rehearsal.day)}</h2>
+    <form
+      edits={edit @draft}
+      key={rehearsal.day}
+      on.submit={
+        await Server.rehearsals.update(rehearsal.day, form)
+        on.close()
+      }
+    >
+      <Field label="Starts at" type="time" value={edit @draft.starts} required/>
+      <Field label="Place" value={edit @draft.place} autocomplete="off"/>
+      <Field label="Note for the singers" value={edit @draft.note} autocomplete="off"/>
+      <p class="muted">"To move it to another day, cancel it and schedule a new one."</p>
+      <footer>
+        <button type="button" on.click={on.close()}>"Cancel"</button>
+        <button class="primary">"Save"</button>
+      </footer>
+    </form>
+  </dialog.Dialog>
+}

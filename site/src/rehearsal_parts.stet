@@ -1,0 +1,23 @@
+// Small views of a rehearsal, which several screens draw.
+import locale
+import time { Date }
+import ../../src/rehearsals { RehearsalDetails }
+
+// As in "Thursday, Mar 4".
+pub fn day_name(day: Date) -> Text {
+  "{locale.date(day, :weekday)}, {locale.date(day, :month_and_day)}"
+}
+
+// As in "7:00 PM · St Nino's hall".
+pub fn time_and_place(details: RehearsalDetails) -> Text {
+  starts = locale.time(details.starts)
+  if details.place.is_blank() { starts } else { "{starts} · {details.place}" }
+}
+
+// A leaf from a calendar. The words beside it say the same, so a screen reader skips it.
+pub view DayTile(day: Date) {
+  <span class="day-tile" aria-hidden="true">
+    <small>{locale.date(day, :short_month)}</small>
+    <strong>"{day.day}"</strong>
+  </span>
+}

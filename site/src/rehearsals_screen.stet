@@ -1,0 +1,75 @@
+// The rehearsals that are coming up.
+import icons { Icon }
+import widgets/menus
+import ../../src/account
+import ../../src/rehearsals { RehearsalInfo }
+import ./layout { Shell }
+import ./rehearsal_forms { EditRehearsalDialog, ScheduleDialog }
+import ./rehearsal_parts { DayTile, day_name, time_and_place }
+
+view RehearsalsScreen() at "/rehearsals" in Shell {
+  live me = await Server.account.me()
+  live coming_up = await Server.rehearsals.list()
+  var is_scheduling = false
+
+  <title>"Rehearsals"</title>
+  <header>
+    <h1>"Rehearsals"</h1>
+    if @me.is_teacher {
+      <button class="primary" on.click={@is_scheduling = true}>
+        <Icon name={icons.plus}/>"Schedule a rehearsal"
+      </button>
+    }
+  </header>
+  if @coming_up.is_empty() { <p class="empty">"No rehearsal is coming up."</p> }
+  <ul class="list rehearsals">
+    for rehearsal in @coming_up {
+      <RehearsalRow rehearsal={rehearsal} is_teacher={@me.is_teacher}/>
+    }
+  </ul>
+  if @is_scheduling {
+    <ScheduleDialog usual={@coming_up.last()?.details} on.close={@is_scheduling = false}/>
+  }
+}
+
+view RehearsalRow(rehearsal: RehearsalInfo, is_teacher: Bool) {
+  <li class.canceled={rehearsal.is_canceled}>
+    <DayTile day={rehearsal.day}/>
+    <div class="rehearsal-words">
+      <h3>
+        {day_name(rehearsal.day)}
+        if rehearsal.is_canceled {
+          " " <span class="badge danger">"Canceled"</span>
+        } else if rehearsal.timing is :today {
+          " " <span class="badge primary">"Today"</span>
+        }
+      </h3>
+      <p class="muted">{time_and_place(rehearsal.details)}</p>
+      if not rehearsal.details.note.is_blank() { <p>{rehearsal.details.note}</p> }
+    </div>
+    if is_teacher { <RehearsalMenu rehearsal={rehearsal}/> }
+  </li>
+}
+
+view RehearsalMenu(rehearsal: RehearsalInfo) {
+  live day = rehearsal.day
+  var is_editing = false
+
+  <menus.Menu class="ghost icon" aria-label="Change {day_name(@day)}">
+    view label() { <Icon name={icons.ellipsis}/> }
+    <menus.MenuItem on.click={@is_editing = true}>"Edit"</menus.MenuItem>
+    <menus.MenuItem
+      on.click={await Server.rehearsals.set_canceled(@day, not rehearsal.is_canceled)}
+    >
+      if rehearsal.is_canceled { "Put it back on" } else { "Cancel it" }
+    </menus.MenuItem>
+    if rehearsal.is_canceled {
+      <menus.MenuItem on.click={await Server.rehearsals.remove(@day)}>
+        "Remove it from the list"
+      </menus.MenuItem>
+    }
+  </menus.Menu>
+  if @is_editing {
+    <EditRehearsalDialog rehearsal={rehearsal} on.close={@is_editing = false}/>
+  }
+}

@@ -1,0 +1,109 @@
+// When and where the choir meets. Everyone may read that, and a teacher sets it.
+import calls { Edit }
+import time { Date }
+import tzdata
+import server/backend { Now, Staff, User }
+import ./state { Rehearsal, State }
+
+pub type RehearsalDetails = state.RehearsalDetails
+pub type Timing = upcoming | today | past
+
+pub data RehearsalInfo {
+  key day: Date,
+  details: RehearsalDetails,
+  timing: Timing,
+  is_canceled: Bool,
+}
+
+pub fn RehearsalInfo.new(day: Date, saved: Rehearsal, now: Moment) -> RehearsalInfo {
+  timing: Timing = if now < saved.day_begins {
+    :upcoming
+  } else if now < saved.day_ends {
+    :today
+  } else {
+    :past
+  }
+
+  RehearsalInfo { day, details: saved.details, timing, is_canceled: saved.is_canceled }
+}
+
+pub fn saved_rehearsal(db: State, day: Date) -> Rehearsal {
+  db.rehearsals.get(day) else fail calls.not_found("There's no rehearsal on that day.")
+}
+
+// Today's and the later ones, soonest first.
+pub fn coming_up(db: State, now: Moment) -> List<RehearsalInfo> {
+  // No time zone is a whole day behind UTC, so this start misses none.
+  walk = db.rehearsals.all().from(time.date(now - 24h))
+  walk.map(row => RehearsalInfo(row.key(), row.value(), now)).filter(it => it.timing is not :past)
+}
+
+export query list(_: User, db: State, now: Now) -> List<RehearsalInfo> { coming_up(db, now) }
+
+pub type Weeks = Int where 1 <= it <= 26, "Choose from 1 to 26 weeks."
+
+// Adds a rehearsal on `day`, and on the same weekday for `weeks` weeks in all. `zone` is the name
+// of the teacher's time zone, which says when each of those days begins and ends.
+export mutation schedule(
+  _: Staff,
+  edit db: State,
+  now: Now,
+  zone: Text,
+  day: Date,
+  weeks: Weeks,
+  details: RehearsalDetails,
+) {
+  clocks =
+    tzdata.load(zone) else fail calls.invalid("Your device's time zone isn't one that we know.")
+  check_day(day, today: clocks.to_local(now).date)
+  for week in 0..weeks {
+    date = days_after(day, 7 * week)
+    if db.rehearsals.has(date) {
+      fail calls.invalid(
+        "There's already a rehearsal on {time.month_names[date.month - 1]} {date.day}.",
+        field: "day",
+      )
+    }
+
+    (day_begins, day_ends) = (clocks.start_of_day(date), clocks.start_of_day(days_after(date, 1)))
+    db.rehearsals.insert(date, Rehearsal { details, day_begins, day_ends })
+  }
+}
+
+fn check_day(day: Date, today: Date) {
+  if day < today {
+    fail calls.invalid("That day has already passed.", field: "day")
+  }
+
+  if time.days_between(today, day) > 366 {
+    fail calls.invalid("That's more than a year away. Is the year right?", field: "day")
+  }
+}
+
+fn days_after(day: Date, count: Int) -> Date {
+  day.plus_days(count) else fail calls.invalid("That's too far ahead.", field: "day")
+}
+
+// The day can't be edited, since the singers' answers are about that day.
+export mutation update(
+  _: Staff,
+  edit db: State,
+  day: Date,
+  change: Edit<RehearsalDetails>,
+) -> RehearsalDetails {
+  var rehearsal = saved_rehearsal(db, day)
+  rehearsal.details = change.over(rehearsal.details)
+  db.rehearsals.put(day, rehearsal)
+  rehearsal.details
+}
+
+// A canceled rehearsal stays on the list, so that those who were coming find out.
+export mutation set_canceled(_: Staff, edit db: State, day: Date, is_canceled: Bool) {
+  db.rehearsals.put(day, Rehearsal { ..saved_rehearsal(db, day), is_canceled })
+}
+
+export mutation remove(_: Staff, edit db: State, day: Date) {
+  rehearsal = db.rehearsals.get(day) else return
+  if not rehearsal.is_canceled { fail calls.invalid("That rehearsal is on. Cancel it first.") }
+  db.rehearsals.remove(day)
+}

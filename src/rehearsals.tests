@@ -1,0 +1,97 @@
+import test_tabs { css }
+import server/scenarios { TestClient, wait }
+import ./account { joined, signed_in }
+import ./main { play }
+
+// A scene starts on Monday, March 1, just after 09:00 UTC.
+pub fn march(day: Int) -> Date { Date.of(2027, 3, day) else panic("March has no such day") }
+
+pub fn schedule_on(teacher: TestClient, day: Date, weeks: Weeks = 1, zone: Str = "UTC") -> Date {
+  starts = time.TimeOfDay { hour: 19, minute: 30, second: 0, ms: 0 }
+  details = RehearsalDetails { starts, place: "St Nino's hall" }
+  teacher.send(Server.rehearsals.schedule(zone, day, weeks, details))
+  day
+}
+
+fn timings(person: TestClient) -> List<Timing> {
+  person.send(Server.rehearsals.list()).map(it => it.timing)
+}
+
+test "a teacher schedules weekly rehearsals, edits one, and cancels another"
+    with scenarios, test_tabs {
+  play(() => {
+    tab = signed_in("tamar").open_tab("/rehearsals")
+    tab.click("Schedule a rehearsal")
+    tab.type("Place", "The hall")
+    tab.type("Repeat", "Weekly, 2 times")
+    tab.click("Schedule")
+    tab.click("Change Monday, Mar 1")
+    tab.click("Edit")
+    tab.type("Starts at", "18:15")
+    tab.type("Note for the singers", "Bring bread")
+    tab.click("Save")
+    tab.click("Change Monday, Mar 8")
+    tab.click("Cancel it")
+
+    singer = joined("ana").open_tab("/rehearsals")
+    expect singer.texts(css("h3")) == ["Monday, Mar 1 Today", "Monday, Mar 8 Canceled"]
+    expect singer.texts(css(".rehearsal-words p"))
+      == ["6:15 PM · The hall", "Bring bread", "7:00 PM · The hall"]
+    expect not singer.is_visible("Schedule a rehearsal")
+      and not singer.is_visible("Change Monday, Mar 1")
+
+    tab.click("Change Monday, Mar 8")
+    tab.click("Remove it from the list")
+    expect tab.count(css("h3")) == 1
+  })
+}
+
+test "a day that has passed, is far off or is taken is refused, with the rest of its series"
+    with scenarios {
+  play(() => {
+    tamar = signed_in("tamar")
+    _ = schedule_on(tamar, march(11))
+    expect schedule_on(tamar, Date { year: 2027, month: 2, day: 28 }) fails e
+      and e.message == "That day has already passed."
+    expect schedule_on(tamar, Date { year: 9999, month: 12, day: 31 }) fails e
+      and e.message.contains("more than a year away")
+    expect schedule_on(tamar, march(4), weeks: 3) fails e
+      and e.message == "There's already a rehearsal on March 11."
+    expect schedule_on(tamar, march(4), zone: "Mars/Olympus") fails e and e.kind is :invalid
+    expect tamar.send(Server.rehearsals.list()).map(it => it.day) == [march(11)]
+  })
+}
+
+test "a rehearsal's day begins and ends at midnight where the teacher is" with scenarios {
+  play(() => {
+    tamar = signed_in("tamar")
+
+    // Tbilisi is four hours ahead of UTC, and Honolulu is ten behind, so it's still February there.
+    _ = schedule_on(tamar, Date { year: 2027, month: 2, day: 28 }, zone: "Pacific/Honolulu")
+    _ = schedule_on(tamar, march(2), zone: "Asia/Tbilisi")
+    expect timings(tamar) == [:today, :upcoming]
+    wait(10h + 58m)
+    expect timings(tamar) == [:upcoming]
+    wait(2m)
+    expect timings(tamar) == [:today]
+    wait(23h + 58m)
+    expect timings(tamar) == [:today]
+    wait(2m)
+    expect timings(tamar).is_empty()
+  })
+}
+
+test "a singer can't change the rehearsals, and one that's on can't be removed" with scenarios {
+  play(() => {
+    (tamar, ana) = (signed_in("tamar"), joined("ana"))
+    day = schedule_on(tamar, march(4))
+    seen = copy ana.send(Server.rehearsals.list())[0].details
+    expect schedule_on(ana, march(5)) fails e and e.kind is :forbidden
+    expect ana.send(Server.rehearsals.update(day, Edit.of(seen, seen))) fails e
+      and e.kind is :forbidden
+    expect ana.send(Server.rehearsals.set_canceled(day, true)) fails e and e.kind is :forbidden
+    expect ana.send(Server.rehearsals.remove(day)) fails e and e.kind is :forbidden
+    expect tamar.send(Server.rehearsals.remove(day)) fails e
+      and e.message.contains("Cancel it first")
+  })
+}
