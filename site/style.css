@@ -71,3 +71,5 @@ h1 [lang=ka] { color: var(--muted-foreground); font-weight: 400; font-size: .8em
 .rehearsal-words { display: grid; flex: 1 1 12rem; gap: .125rem; overflow-wrap: anywhere }
 .rehearsals h3 .badge { font-family: var(--font-sans); vertical-align: middle }
 .canceled .day-tile { color: var(--muted-foreground); background: var(--muted); text-decoration: line-through }
+.answer .yes[aria-pressed=true] { color: var(--steady); background: var(--steady-fill) }
+.answer .no[aria-pressed=true] { color: var(--lacking); background: var(--lacking-fill) }

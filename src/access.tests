@@ -3,7 +3,9 @@ import server/scenarios { anonymous }
 import server/two_worlds
 import ./account { joined, signed_in }
 import ./main { play }
+import ./my_rehearsals
 import ./people { invited }
+import ./rehearsals { march, schedule_on }
 import ./songs { add_song }
 
 // This fails if a singer can see or change what's another's, or use what's only for teachers. It
@@ -16,7 +18,8 @@ test "each route keeps users apart" with scenarios {
     :shared_reply("/_calls/my_parts/list"),
     :shared_input("/_calls/my_parts/*", "song_id"),
     :shared("/_calls/songs/one"),
-    :shared("/_calls/rehearsals/list"),
+    :shared_reply("/_calls/my_rehearsals/list"),
+    :shared_input("/_calls/my_rehearsals/answer", "day"),
   ])
 }
 
@@ -42,13 +45,19 @@ fn set_up_users(name: Str) -> Customer {
   expect signed_out.post("/_calls/sign_out", "").status() == 204
   (leaver, leaver_id) = invited("left-{name}", :teacher)
   _ = add_song(tamar, "Song of {name}")
+  first = if name == access_test.names[0] { 1 } else { 2 }
+  (day, spare_day) = (schedule_on(tamar, march(first)), schedule_on(tamar, march(first + 7)))
+  tamar.send(Server.rehearsals.set_canceled(day, false))
+  tamar.send(Server.rehearsals.set_canceled(spare_day, true))
+  tamar.send(Server.rehearsals.remove(spare_day))
+  singer.send(Server.my_rehearsals.answer(day, :coming))
   Customer {
     people: [singer],
     staff: [copy tamar],
     staff_only: [
       "/_calls/people/*",
       "/_calls/standings/*",
-      "/_calls/rehearsals/* except /_calls/rehearsals/list",
+      "/_calls/rehearsals/*",
       "/_calls/songs/* except /_calls/songs/one",
     ],
     refused: [(signed_out, "/_calls/account/me")],

@@ -1,8 +1,8 @@
-// When and where the choir meets. Everyone may read that, and a teacher sets it.
+// When and where the choir meets. A teacher sets that.
 import calls { Edit }
 import time { Date }
 import tzdata
-import server/backend { Now, Staff, User }
+import server/backend { Now, Staff }
 import ./state { Rehearsal, State }
 
 pub type RehearsalDetails = state.RehearsalDetails
@@ -37,8 +37,6 @@ pub fn coming_up(db: State, now: Moment) -> List<RehearsalInfo> {
   walk = db.rehearsals.all().from(time.date(now - 24h))
   walk.map(row => RehearsalInfo(row.key(), row.value(), now)).filter(it => it.timing is not :past)
 }
-
-export query list(_: User, db: State, now: Now) -> List<RehearsalInfo> { coming_up(db, now) }
 
 pub type Weeks = Int where 1 <= it <= 26, "Choose from 1 to 26 weeks."
 
@@ -106,4 +104,5 @@ export mutation remove(_: Staff, edit db: State, day: Date) {
   rehearsal = db.rehearsals.get(day) else return
   if not rehearsal.is_canceled { fail calls.invalid("That rehearsal is on. Cancel it first.") }
   db.rehearsals.remove(day)
+  for key in db.attendances.all().under(day).keys() { db.attendances.remove(key) }
 }

@@ -2,6 +2,7 @@ import test_tabs { css }
 import server/scenarios { TestClient, wait }
 import ./account { joined, signed_in }
 import ./main { play }
+import ./my_rehearsals
 
 // A scene starts on Monday, March 1, just after 09:00 UTC.
 pub fn march(day: Int) -> Date { Date.of(2027, 3, day) else panic("March has no such day") }
@@ -14,7 +15,7 @@ pub fn schedule_on(teacher: TestClient, day: Date, weeks: Weeks = 1, zone: Str =
 }
 
 fn timings(person: TestClient) -> List<Timing> {
-  person.send(Server.rehearsals.list()).map(it => it.timing)
+  person.send(Server.my_rehearsals.list()).map(it => it.info.timing)
 }
 
 test "a teacher schedules weekly rehearsals, edits one, and cancels another"
@@ -58,7 +59,7 @@ test "a day that has passed, is far off or is taken is refused, with the rest of
     expect schedule_on(tamar, march(4), weeks: 3) fails e
       and e.message == "There's already a rehearsal on March 11."
     expect schedule_on(tamar, march(4), zone: "Mars/Olympus") fails e and e.kind is :invalid
-    expect tamar.send(Server.rehearsals.list()).map(it => it.day) == [march(11)]
+    expect tamar.send(Server.my_rehearsals.list()).map(it => it.info.day) == [march(11)]
   })
 }
 
@@ -85,7 +86,7 @@ test "a singer can't change the rehearsals, and one that's on can't be removed" 
   play(() => {
     (tamar, ana) = (signed_in("tamar"), joined("ana"))
     day = schedule_on(tamar, march(4))
-    seen = copy ana.send(Server.rehearsals.list())[0].details
+    seen = copy ana.send(Server.my_rehearsals.list())[0].info.details
     expect schedule_on(ana, march(5)) fails e and e.kind is :forbidden
     expect ana.send(Server.rehearsals.update(day, Edit.of(seen, seen))) fails e
       and e.kind is :forbidden

@@ -4,6 +4,7 @@ import server/http
 import ./account
 import ./account_mail
 import ./my_parts
+import ./my_rehearsals
 import ./people
 import ./rehearsals
 import ./reset
@@ -22,6 +23,7 @@ pub fn config() -> http.Config {
 pub fn add(edit router: backend.Router) {
   account.add_routes(edit router)
   my_parts.add_routes(edit router)
+  my_rehearsals.add_routes(edit router)
   people.add_routes(edit router)
   rehearsals.add_routes(edit router)
   reset.add_routes(edit router)

@@ -9,7 +9,7 @@ pub State is saved_state.Stored {
 
   fn rules(before: State, after: State, edit tx: saved_state.Tx) {
     // A new table won't compile until it's listed here.
-    State { singers, songs, standings, rehearsals } = after
+    State { singers, songs, standings, rehearsals, attendances } = after
     is_teacher = tx.role >= Role.teacher.rank()
 
     only_own_name = singers.all_changes(before.singers, (id, _, _) => id == tx.user_id)
@@ -36,5 +36,17 @@ pub State is saved_state.Stored {
     kept_requests =
       tx.keeps_rule("a singer changes only their own requests", is_teacher or own_requests)
     proved require kept_requests
+
+    own_answers = attendances.all_changes(before.attendances, ((day, singer), _, _) => {
+      singer == tx.user_id
+        and rehearsals.get(day) is some(rehearsal)
+        and tx.now < rehearsal.day_ends
+    })
+
+    kept_answers = tx.keeps_rule(
+      "a singer changes only their own attendance, and only until the day is over",
+      is_teacher or own_answers,
+    )
+    proved require kept_answers
   }
 }

@@ -3,7 +3,8 @@
 
 import ../share/voices { Voice }
 
-// Ana is learning the middle voice of a song. Nino is steady in its top, and Gio in its bass.
+// Ana is learning the middle voice of a song. Nino is steady in its top, and Gio in its bass. All
+// three are coming to a rehearsal.
 fn sample_state() -> State {
   var sample = State {}
   for id in ["tamar", "ana", "nino", "gio"] { sample.singers.put(id, Singer { name: "Someone" }) }
@@ -12,6 +13,7 @@ fn sample_state() -> State {
   sample.set_standing(part_of("ana", :middle), :learning)
   sample.set_standing(part_of("gio", :bass), :steady)
   sample.rehearsals.put(first_day, rehearsal_from(Moment.epoch()))
+  for id in ["ana", "nino", "gio"] { sample.attendances.put((first_day, id), :coming) }
   sample
 }
 
@@ -25,10 +27,10 @@ fn rehearsal_from(day_begins: Moment) -> Rehearsal {
 fn part_of(singer: Str, voice: Voice) -> Part { Part { singer, song: "song", voice } }
 
 // Returns whether the rules let `user_id` make this edit to the sample. Tamar is the teacher.
-fn is_allowed(user_id: Str, make_edit: fn(edit State)) -> Bool {
+fn is_allowed(user_id: Str, now: Moment = Moment.epoch(), make_edit: fn(edit State)) -> Bool {
   role: Role = if user_id == "tamar" { :teacher } else { :singer }
   before = sample_state()
-  var after = copy before, tx = saved_state.fake_tx(user_id, Moment.epoch(), role.rank())
+  var after = copy before, tx = saved_state.fake_tx(user_id, now, role.rank())
   make_edit(edit after)
   saved_state.run_rules(before, after, edit tx)
   tx.broken_rule is none
@@ -71,4 +73,15 @@ test "a singer changes only their own requests" {
   expect is_allowed("ana", db => db.set_standing(middle, :not_started))
   expect not is_allowed("gio", db => db.set_standing(top, :learning))
   expect not is_allowed("gio", db => db.set_standing(middle, :not_started))
+}
+
+test "a singer changes only their own attendance, and only until the day is over" {
+  anas = (first_day, "ana")
+  expect is_allowed(each("ana", "tamar"), db => db.attendances.put(anas, :away))
+  expect not is_allowed("gio", db => db.attendances.put(anas, :away))
+  expect not is_allowed("gio", db => db.attendances.remove(anas))
+
+  midnight = Moment.epoch() + 24h
+  expect not is_allowed("ana", midnight, db => db.attendances.put(anas, :away))
+  expect is_allowed("tamar", midnight, db => db.attendances.put(anas, :away))
 }

@@ -6,6 +6,7 @@ import unicode
 import server/members
 import server/saved_state
 import server/store
+import ../share/attendance { Attendance }
 import ../share/voices { Part, Standing }
 import ./roles { Role }
 
@@ -76,6 +77,7 @@ pub type State {
   // By singer, song and the voice's name. A part that hasn't been started has no row.
   pub standings: store.Table<(Text, Text, Text), Standing> = store.Table(),
   pub rehearsals: store.Table<Date, Rehearsal> = store.Table(),
+  pub attendances: store.Table<(Date, Text), Attendance> = store.Table(),  // by day and singer
 }
 
 pub State is store.Tables
@@ -89,6 +91,10 @@ pub fn State.standing(self, part: Part) -> Standing {
 pub fn State.set_standing(edit self, part: Part, standing: Standing) {
   key = key_of(part)
   if standing is :not_started { @standings.remove(key) } else { @standings.put(key, standing) }
+}
+
+pub fn State.attendance(self, day: Date, singer: Str) -> Attendance {
+  @attendances.get((day, singer)) else :unanswered
 }
 
 pub const database = saved_state.Database<State>.new()

@@ -15,6 +15,7 @@ pub view ScheduleDialog(usual: RehearsalDetails?, on.close) {
     <h2>"Schedule a rehearsal"</h2>
     <form
       on.submit={
+        // allow(unchecked-edit): It only suggests the usual time and place, and replaces nothing.
         await Server.rehearsals.schedule(locale.zone_name() else "UTC", form)
         on.close()
       }

@@ -2,14 +2,16 @@
 import icons { Icon }
 import widgets/menus
 import ../../src/account
+import ../../src/my_rehearsals { MyRehearsal }
 import ../../src/rehearsals { RehearsalInfo }
 import ./layout { Shell }
+import ./my_answer { MyAnswer }
 import ./rehearsal_forms { EditRehearsalDialog, ScheduleDialog }
 import ./rehearsal_parts { DayTile, day_name, time_and_place }
 
 view RehearsalsScreen() at "/rehearsals" in Shell {
   live me = await Server.account.me()
-  live coming_up = await Server.rehearsals.list()
+  live coming_up = await Server.my_rehearsals.list()
   var is_scheduling = false
 
   <title>"Rehearsals"</title>
@@ -23,16 +25,18 @@ view RehearsalsScreen() at "/rehearsals" in Shell {
   </header>
   if @coming_up.is_empty() { <p class="empty">"No rehearsal is coming up."</p> }
   <ul class="list rehearsals">
-    for rehearsal in @coming_up {
-      <RehearsalRow rehearsal={rehearsal} is_teacher={@me.is_teacher}/>
+    for mine in @coming_up key mine.info.day {
+      <RehearsalRow mine={mine} is_teacher={@me.is_teacher}/>
     }
   </ul>
   if @is_scheduling {
-    <ScheduleDialog usual={@coming_up.last()?.details} on.close={@is_scheduling = false}/>
+    <ScheduleDialog usual={@coming_up.last()?.info.details} on.close={@is_scheduling = false}/>
   }
 }
 
-view RehearsalRow(rehearsal: RehearsalInfo, is_teacher: Bool) {
+view RehearsalRow(mine: MyRehearsal, is_teacher: Bool) {
+  rehearsal = mine.info
+
   <li class.canceled={rehearsal.is_canceled}>
     <DayTile day={rehearsal.day}/>
     <div class="rehearsal-words">
@@ -47,6 +51,7 @@ view RehearsalRow(rehearsal: RehearsalInfo, is_teacher: Bool) {
       <p class="muted">{time_and_place(rehearsal.details)}</p>
       if not rehearsal.details.note.is_blank() { <p>{rehearsal.details.note}</p> }
     </div>
+    if not rehearsal.is_canceled { <MyAnswer rehearsal={mine}/> }
     if is_teacher { <RehearsalMenu rehearsal={rehearsal}/> }
   </li>
 }

@@ -1,5 +1,5 @@
 // The menu with which a teacher sets a singer's standing in one part.
-import calls { Seen }
+import calls
 import widgets/menus
 import ../../share/voices { Part, Standing }
 import ../../src/standings { Mark }
@@ -7,12 +7,14 @@ import ./voice_parts { StandingBadge }
 
 // `name` says which part this is, for someone who can't see its row and column.
 pub view StandingMenu(part: Part, standing: Standing, name: Str) {
+  live decision = calls.deciding_on(Mark { part, standing })
+
   <menus.Menu class="ghost small standing-menu" aria-label="{name}: {standing.label}">
     view label() { <StandingBadge standing={standing}/> }
     for choice in Standing.all {
       <menus.RadioItem
         checked={choice == standing}
-        on.click={await Server.standings.set(Seen.of(Mark { part, standing }), choice)}
+        on.click={await Server.standings.set(@decision.seen, choice)}
       >
         {choice.label}
       </menus.RadioItem>

@@ -1,0 +1,23 @@
+// The rehearsals that are coming up, and a singer's own answer to each.
+import calls
+import time { Date }
+import server/backend { Tx, Now, User }
+import ../share/attendance { Attendance }
+import ./access
+import ./rehearsals { RehearsalInfo }
+import ./state { State }
+
+pub data MyRehearsal { info: RehearsalInfo, attendance: Attendance }
+
+export query list(user: User, db: State, now: Now) -> List<MyRehearsal> {
+  rehearsals.coming_up(db, now).map(info => {
+    MyRehearsal { info, attendance: access.own_attendance(db, user, info.day) }
+  })
+}
+
+export mutation answer(edit db: State, edit tx: Tx, day: Date, attendance: Attendance) {
+  rehearsal = rehearsals.saved_rehearsal(db, day)
+  if rehearsal.is_canceled { fail calls.invalid("That rehearsal has been canceled.") }
+  if tx.now >= rehearsal.day_ends { fail calls.invalid("That rehearsal is over.") }
+  db.attendances.put((day, tx.user_id), attendance)
+}
