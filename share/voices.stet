@@ -41,3 +41,11 @@ pub fn Cover.new(standings: [Standing]) -> Cover {
     learning: standings.count(it => it is :learning),
   }
 }
+
+// Who takes each voice of a song. The one in the voice `learning` is the learner.
+pub data Trio { song: Text, learning: Voice, singers: ByVoice<Text> }
+
+// The part that the learner is practicing.
+pub fn Trio.part(self) -> Part {
+  Part { singer: @singers.of(@learning), song: @song, voice: @learning }
+}

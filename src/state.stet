@@ -7,7 +7,7 @@ import server/members
 import server/saved_state
 import server/store
 import ../share/attendance { Attendance }
-import ../share/voices { Part, Standing }
+import ../share/voices { ByVoice, Part, Standing, Trio, Voice }
 import ./roles { Role }
 
 // ## Singers
@@ -95,6 +95,28 @@ pub fn State.set_standing(edit self, part: Part, standing: Standing) {
 
 pub fn State.attendance(self, day: Date, singer: Str) -> Attendance {
   @attendances.get((day, singer)) else :unanswered
+}
+
+pub fn State.is_present(self, day: Date, singer: Str) -> Bool {
+  @attendance(day, singer) is :coming and @singers.get(singer) is some(row) and not row.has_left
+}
+
+// The brief's rule for a trio: three different people, all present, of whom one is learning their
+// voice and the other two are steady in theirs.
+pub fn State.is_sound(self, day: Date, trio: Trio) -> Bool {
+  ByVoice { top, middle, bass } = trio.singers
+  top != middle
+    and top != bass
+    and middle != bass
+    and @can_take(day, trio, :top)
+    and @can_take(day, trio, :middle)
+    and @can_take(day, trio, :bass)
+}
+
+fn State.can_take(self, day: Date, trio: Trio, voice: Voice) -> Bool {
+  part = Part { singer: trio.singers.of(voice), song: trio.song, voice }
+  needed: Standing = if voice == trio.learning { :learning } else { :steady }
+  @is_present(day, part.singer) and @standing(part) == needed
 }
 
 pub const database = saved_state.Database<State>.new()

@@ -1,0 +1,67 @@
+// Finding the trios that put a learner between two steady singers.
+import time { Date }
+import ../share/voices { ByVoice, Part, Standing, Trio, Voice }
+import ./state { State }
+
+// Every trio in which this learner could practice their part on that day.
+pub fn possible(db: State, day: Date, part: Part) -> List<Trio> {
+  // Every trio that's listed is sound, and none that's sound is left out.
+  claim every trio in result { trio.part() == part and db.is_sound(day, trio) }
+  claim every trio: Trio {
+    if trio.part() == part and db.is_sound(day, trio) { result.has(trio) }
+  }
+
+  // A learner is never left leaning on someone who isn't there or can't hold their voice.
+  claim every trio in result {
+    (part.voice is :top or can_be_leaned_on(db, day, part, "top", trio.singers.top))
+      and (part.voice is :middle or can_be_leaned_on(db, day, part, "middle", trio.singers.middle))
+      and (part.voice is :bass or can_be_leaned_on(db, day, part, "bass", trio.singers.bass))
+  }
+
+  tops = candidates(db, day, part, :top)
+  middles = candidates(db, day, part, :middle)
+  basses = candidates(db, day, part, :bass)
+  line_ups(tops, middles, basses)
+    .filter(it => it.top != it.middle and it.top != it.bass and it.middle != it.bass)
+    .map(singers => Trio { song: part.song, learning: part.voice, singers })
+}
+
+// This reads the saved rows itself, so that it shares no mistake with the code that it checks.
+spec fn can_be_leaned_on(db: State, day: Date, learner: Part, voice: Text, singer: Text) -> Bool {
+  singer != learner.singer
+    and db.singers.row(singer)?.has_left == false
+    and db.attendances.row((day, singer)) == some(:coming)
+    and db.standings.row((singer, learner.song, voice)) == some(:steady)
+}
+
+// Every way to choose one singer from each list.
+fn line_ups(tops: [Text], middles: [Text], basses: [Text]) -> List<ByVoice<Text>> {
+  claim every line_up: ByVoice<Text> {
+    result.has(line_up)
+      == (tops.has(line_up.top) and middles.has(line_up.middle) and basses.has(line_up.bass))
+  }
+
+  tops.flat_map(top => middles.flat_map(middle => basses.map(bass => ByVoice {
+    top,
+    middle,
+    bass,
+  })))
+}
+
+// Those who are there and could take `voice` in a trio for this learner. In the learner's own
+// voice, that can only be the learner.
+pub fn candidates(db: State, day: Date, part: Part, voice: Voice) -> List<Text> {
+  claim every singer: Text {
+    result.has(singer) == is_candidate(db, day, part, voice, singer)
+  }
+
+  db.singers.all().keys().filter(singer => is_candidate(db, day, part, voice, singer))
+}
+
+fn is_candidate(db: State, day: Date, part: Part, voice: Voice, singer: Str) -> Bool {
+  is_learner = singer == part.singer
+  needed: Standing = if is_learner { :learning } else { :steady }
+  is_learner == (voice == part.voice)
+    and db.is_present(day, singer)
+    and db.standing(Part { singer, song: part.song, voice }) == needed
+}
