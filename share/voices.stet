@@ -8,6 +8,8 @@ pub table Voice | label: Str | romanized: Str | georgian: Str {
   bass          | "Bass"     | "bani"         | "ბანი"
 }
 
+pub fn Voice.others(self) -> List<Voice> { Voice.all.filter(voice => voice != self) }
+
 pub table Standing | label: Str {
   not_started      | "Not started"
   learning         | "Learning"

@@ -55,6 +55,7 @@ fn set_up_users(name: Str) -> Customer {
     people: [singer],
     staff: [copy tamar],
     staff_only: [
+      "/_calls/board/*",
       "/_calls/people/*",
       "/_calls/standings/*",
       "/_calls/rehearsals/*",

@@ -12,9 +12,9 @@ pub data SingerStanding { singer: Person, voices: ByVoice<Standing> }
 
 pub SingerStanding is fields.Fields
 
-export query in_song(staff: Staff, db: State, song_id: Text) -> List<SingerStanding> {
+export query in_song(_: Staff, db: State, song_id: Text) -> List<SingerStanding> {
   _ = songs.saved_song(db, song_id)
-  roster.everyone(staff, db).map(singer => SingerStanding {
+  roster.everyone(db).map(singer => SingerStanding {
     singer,
     voices: by_voice(voice => db.standing(Part { singer: singer.id, song: song_id, voice })),
   })
@@ -22,15 +22,15 @@ export query in_song(staff: Staff, db: State, song_id: Text) -> List<SingerStand
 
 pub data SingerPage { singer: Person, songs: List<SongRow<Standing>> }
 
-export query of_singer(staff: Staff, db: State, singer: Text) -> SingerPage {
+export query of_singer(_: Staff, db: State, singer: Text) -> SingerPage {
   SingerPage {
-    singer: roster.person(staff, db, singer),
+    singer: roster.person(db, singer),
     songs: songs.rows(db, (song, voice) => db.standing(Part { singer, song, voice })),
   }
 }
 
-export query repertoire(staff: Staff, db: State) -> List<SongRow<Cover>> {
-  everyone = roster.everyone(staff, db)
+export query repertoire(_: Staff, db: State) -> List<SongRow<Cover>> {
+  everyone = roster.everyone(db)
   songs.rows(db, (song, voice) => {
     Cover(everyone.map(singer => db.standing(Part { singer: singer.id, song, voice })))
   })
@@ -39,9 +39,9 @@ export query repertoire(staff: Staff, db: State) -> List<SongRow<Cover>> {
 // A part, and the standing that a teacher saw it have.
 pub data Mark { part: Part, standing: Standing }
 
-export mutation set(staff: Staff, edit db: State, seen: Seen<Mark>, standing: Standing) {
+export mutation set(_: Staff, edit db: State, seen: Seen<Mark>, standing: Standing) {
   part = seen.value.part
-  _ = (roster.person(staff, db, part.singer), songs.saved_song(db, part.song))
+  _ = (roster.person(db, part.singer), songs.saved_song(db, part.song))
   if db.standing(part) == standing { return }
   seen.check_unchanged(Mark { part, standing: db.standing(part) })
   db.set_standing(part, standing)

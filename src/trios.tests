@@ -1,6 +1,6 @@
 import ../share/attendance { Attendance }
 import ../share/voices { by_voice }
-import ./state { Singer }
+import ./state { Singer, Song, SongDetails }
 
 pub const day = Date { year: 2027, month: 3, day: 4 }
 
@@ -14,6 +14,7 @@ pub data Member {
 // Each singer's id is their place in the list.
 pub fn choir_of(members: [Member]) -> State {
   var db = State {}
+  db.songs.put("song", Song { details: SongDetails { title: "Suliko" } })
   for i, member in members {
     singer: Text = "{i}"
     db.singers.put(singer, Singer { name: "Singer {i}", has_left: member.has_left })

@@ -1,0 +1,118 @@
+// The plan for a rehearsal: a trio for each learner who is there, or else what they lack.
+import time { Date }
+import ../share/voices { ByVoice, Part, Trio, Voice, by_voice }
+import ./roster { Person, RollEntry }
+import ./songs { SongName }
+import ./state { State }
+import ./trios
+
+// A learner who can practice a part. `choices` has everyone who takes each voice in one of their
+// possible trios.
+pub data Practice {
+  part: Part,
+  song: SongName,
+  suggested: ByVoice<Person>,
+  choices: ByVoice<List<Person>>,
+  trio_count: Int,
+}
+
+// A voice in which a learner lacks support, and the steady singers who could give it if they came.
+pub data Gap { key voice: Voice, absent: List<RollEntry> }
+
+// A learner who has no trio. `only_supporter` is someone who is the only one there for both of the
+// other voices, and can't sing both at once.
+pub data Shortage {
+  part: Part,
+  song: SongName,
+  learner: Person,
+  gaps: List<Gap>,
+  only_supporter: Person?,
+}
+
+// Both lists go by song, then by the learner's name, and then from the top voice down.
+pub data Plan { practices: List<Practice> = [], shortages: List<Shortage> = [] }
+
+pub fn for_day(db: State, day: Date) -> Plan {
+  roll = roster.roll(db, day)
+  var plan = Plan {}, loads = Map<Text, Int>()
+  for song in songs.all_names(db) {
+    if song.is_put_away { continue }
+    for part in parts_being_learned(db, roll, song.id) {
+      possible = trios.possible(db, day, part)
+      if lightest(possible, loads) is some(suggested) {
+        for singer in supporters(suggested) { loads.get_or_insert(singer, 0) += 1 }
+        plan.practices.push(practice(roll, song, suggested, possible))
+      } else {
+        plan.shortages.push(shortage(db, day, roll, song, part))
+      }
+    }
+  }
+
+  plan
+}
+
+fn parts_being_learned(db: State, roll: [RollEntry], song: Str) -> List<Part> {
+  roll
+    .filter(entry => entry.attendance is :coming)
+    .flat_map(entry => Voice.all.map(voice => Part { singer: entry.person.id, song, voice }))
+    .filter(part => db.standing(part) is :learning)
+}
+
+// The trio whose supporters have been suggested least so far, so that the work is shared out.
+fn lightest(possible: [Trio], loads: Map<Text, Int>) -> Trio? {
+  claim if result is some(trio) { possible.has(trio) } else { possible.is_empty() }
+
+  possible.min_by(trio => supporters(trio).sum(singer => loads.get(singer) else 0))
+}
+
+fn supporters(trio: Trio) -> List<Text> {
+  trio.learning.others().map(voice => trio.singers.of(voice))
+}
+
+fn practice(roll: [RollEntry], song: SongName, suggested: Trio, possible: [Trio]) -> Practice {
+  Practice {
+    part: suggested.part(),
+    song,
+    suggested: by_voice(voice => person_on(roll, suggested.singers.of(voice))),
+    choices: by_voice(voice => {
+      ids = Set.of(possible.map(trio => trio.singers.of(voice)))
+      roll.filter(entry => ids.has(entry.person.id)).map(entry => entry.person)
+    }),
+    trio_count: possible.size,
+  }
+}
+
+fn shortage(db: State, day: Date, roll: [RollEntry], song: SongName, part: Part) -> Shortage {
+  others = part.voice.others()
+  unsung = others.filter(voice => trios.candidates(db, day, part, voice).is_empty())
+
+  // If each voice has someone and there's still no trio, they're one and the same person.
+  only_supporter = if unsung.is_empty() {
+    trios.candidates(db, day, part, others[0]).first()
+  } else {
+    none
+  }
+
+  lacking = if unsung.is_empty() { others } else { unsung }
+  Shortage {
+    part,
+    song,
+    learner: person_on(roll, part.singer),
+    gaps: lacking.map(voice => gap(db, roll, song.id, voice)),
+    only_supporter: only_supporter.map(id => person_on(roll, id)),
+  }
+}
+
+fn gap(db: State, roll: [RollEntry], song: Str, voice: Voice) -> Gap {
+  absent = roll.filter(entry => {
+    entry.attendance is not :coming
+      and db.standing(Part { singer: entry.person.id, song, voice }) is :steady
+  })
+
+  Gap { voice, absent }
+}
+
+fn person_on(roll: [RollEntry], id: Str) -> Person {
+  roll.first_where(entry => entry.person.id == id)?.person
+    else panic("whoever is present is on the roll")
+}

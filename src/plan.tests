@@ -1,0 +1,104 @@
+import ../share/voices { Standing }
+import ./state { Song, SongDetails }
+import ./trios { Member, choir_of, day, learner, steady_in }
+
+fn ids(singers: ByVoice<Person>) -> Text {
+  "{singers.top.id} {singers.middle.id} {singers.bass.id}"
+}
+
+// As in "top: 2 3", where singers 2 and 3 are steady on top but aren't there.
+fn gap_texts(shortage: Shortage) -> List<Text> {
+  shortage.gaps.map(gap => "{gap.voice.name}: {gap.absent.map(it => it.person.id).join(" ")}")
+}
+
+test "the suggestions share the work among the steady singers" {
+  (top, bass) = (steady_in([:top]), steady_in([:bass]))
+  plan = for_day(choir_of([learner, learner, learner, top, bass, bass]), day)
+  expect plan.practices.map(it => ids(it.suggested)) == ["3 0 4", "3 1 5", "3 2 4"]
+  expect plan.practices.map(it => it.trio_count) == [2, 2, 2]
+}
+
+test "someone who is needed on top isn't offered for the bass" {
+  plan = for_day(choir_of([learner, steady_in([:top, :bass]), steady_in([:bass])]), day)
+  expect plan.practices[0].choices.bass.map(it => it.id) == ["2"]
+}
+
+test "a shortage names just the lacking voice, and those who could fill it" {
+  (top, bass) = (steady_in([:top]), steady_in([:bass]))
+  absent = [
+    Member { ..bass, attendance: :away },
+    Member { ..bass, attendance: :unanswered },
+    Member { ..bass, attendance: :away, has_left: true },
+    Member { ..top, attendance: :away },
+  ]
+  shortage = copy for_day(choir_of([learner, top] + absent), day).shortages[0]
+  expect gap_texts(shortage) == ["bass: 2 3"] and shortage.only_supporter is none
+}
+
+test "a shortage says when one person is all there is for both voices" {
+  away = Member { ..steady_in([:bass]), attendance: :away }
+  shortage = copy for_day(choir_of([learner, steady_in([:top, :bass]), away]), day).shortages[0]
+  expect gap_texts(shortage) == ["top: ", "bass: 2"] and shortage.only_supporter?.id == "1"
+}
+
+test "a song that's been put away has no trios and no shortages" {
+  var db = choir_of([learner, steady_in([:top]), steady_in([each(Voice.bass, Voice.top)])])
+  db.songs.put("song", Song { details: SongDetails { title: "Suliko" }, is_put_away: true })
+  expect for_day(db, day) == Plan {}
+}
+
+// ## Against a plain model
+
+// The model's trios for a learner, each as the places in the list of its top, middle and bass.
+fn model_trios(members: [Member], learner_at: Int, voice: Voice) -> List<List<Int>> {
+  var found = List<List<Int>>()
+  for top in 0..members.size {
+    for middle in 0..members.size {
+      for bass in 0..members.size {
+        places: List<Int> = [top, middle, bass]
+        fits = Voice.all.all(sung => {
+          member = members[places[Int(sung)]]
+          is_here(member) and (sung == voice or member.voices.of(sung) is :steady)
+        })
+
+        if fits and Set.of(places).size == 3 and places[Int(voice)] == learner_at {
+          found.push(places)
+        }
+      }
+    }
+  }
+
+  found
+}
+
+fn is_here(member: Member) -> Bool { member.attendance is :coming and not member.has_left }
+
+fn check_part(plan: Plan, members: [Member], learner_at: Int, voice: Voice) {
+  part = Part { singer: "{learner_at}", song: "song", voice }
+  member = members[learner_at]
+  is_planned = is_here(member) and member.voices.of(voice) is :learning
+  expected = if is_planned { model_trios(members, learner_at, voice) } else { [] }
+  expect plan.shortages.count(it => it.part == part)
+    == if is_planned and expected.is_empty() { 1 } else { 0 }
+  expect plan.practices.count(it => it.part == part) == if expected.is_empty() { 0 } else { 1 }
+
+  practice = plan.practices.first_where(it => it.part == part) else return
+  expect practice.trio_count == expected.size
+  expect expected.any(places => "{places[0]} {places[1]} {places[2]}" == ids(practice.suggested))
+  for sung in Voice.all {
+    offered = practice.choices.of(sung).map(it => it.id)
+    expect Set.of(offered) == Set.of(expected.map(places => "{places[Int(sung)]}"))
+  }
+}
+
+// Three members always come, since a choir that's all drawn at random seldom has a trio.
+test "each learner who is there gets the model's trios, or a shortage if it has none" (
+  regulars: [ByVoice<Standing>; 3],
+  others: [Member; 4],
+) {
+  members = regulars.map(voices => Member { voices }) + others
+  plan = for_day(choir_of(members), day)
+  for learner_at in 0..members.size {
+    for voice in Voice.all { check_part(plan, members, learner_at, voice) }
+  }
+}
