@@ -69,7 +69,44 @@ h1 [lang=ka] { color: var(--muted-foreground); font-weight: 400; font-size: .8em
 .day-tile small { color: inherit; font-size: .7rem; font-weight: 600; letter-spacing: .06em; text-transform: uppercase }
 .day-tile strong { font-family: var(--font-heading); font-size: 1.4rem }
 .rehearsal-words { display: grid; flex: 1 1 12rem; gap: .125rem; overflow-wrap: anywhere }
-.rehearsals h3 .badge { font-family: var(--font-sans); vertical-align: middle }
+.timing { font-family: var(--font-sans); vertical-align: middle }
 .canceled .day-tile { color: var(--muted-foreground); background: var(--muted); text-decoration: line-through }
-.answer .yes[aria-pressed=true] { color: var(--steady); background: var(--steady-fill) }
-.answer .no[aria-pressed=true] { color: var(--lacking); background: var(--lacking-fill) }
+.answer [data-attendance=coming][aria-pressed=true] { color: var(--steady); background: var(--steady-fill) }
+.answer [data-attendance=away][aria-pressed=true] { color: var(--lacking); background: var(--lacking-fill) }
+
+/* The teacher's board */
+.board-header { display: flex; flex-wrap: nowrap; align-items: center; gap: 1rem }
+.lacking { color: var(--lacking) }
+
+.plan { display: grid; gap: 2rem; align-items: start }
+@media (min-width: 60rem) {
+  .plan { grid-template-columns: 1fr 19rem }
+  .shortages { order: 1 }
+}
+.plan-songs { display: grid; gap: 2rem }
+.song-trios, .shortages { display: grid; gap: .75rem }
+.song-trios h2 a { color: inherit; text-decoration: none }
+.song-trios h2 small { font-family: var(--font-sans); font-weight: 400; color: var(--muted-foreground) }
+.trio-cards { display: grid; grid-template-columns: repeat(auto-fill, minmax(min(19rem, 100%), 1fr)); gap: 1rem }
+.trio-card { display: grid; grid-template-rows: 1fr auto; gap: .5rem; padding: .75rem }
+.trio-card footer { display: flex; flex-wrap: wrap; align-items: center; gap: .5rem; padding-inline-start: .625rem }
+
+/* A trio is drawn as a score is, with the top voice above and the bass below. */
+.stave { display: grid; gap: 0; align-content: start; margin: 0 }
+.stave > div { display: grid; grid-template-columns: 4rem 1fr; align-items: baseline; padding: .45rem .625rem; border-radius: calc(var(--radius) - 2px) }
+.stave dt { color: var(--muted-foreground); font-size: .72rem; font-weight: 600; letter-spacing: .06em; text-transform: uppercase }
+.stave dd { display: flex; flex-wrap: wrap; align-items: baseline; gap: 0 .5rem; margin: 0; overflow-wrap: anywhere }
+.stave strong { color: var(--steady); font-weight: 600 }
+.stave small { color: var(--muted-foreground) }
+.stave .learner { background: var(--learning-fill) }
+.stave .learner :is(dt, strong, small) { color: var(--learning) }
+
+.shortage { display: grid; gap: .125rem; padding: .75rem 1rem; border-radius: var(--radius); border-inline-start: 3px solid var(--lacking); background: color-mix(in oklab, var(--lacking-fill) 55%, var(--background)); overflow-wrap: anywhere }
+.shortage .lacking { margin-top: .375rem; font-weight: 600 }
+.shortage .muted { font-size: .875rem }
+.all-supported { display: flex; gap: .5rem; align-items: center; color: var(--steady) }
+
+.roll { display: grid; grid-template-columns: repeat(auto-fill, minmax(min(20rem, 100%), 1fr)); gap: 0 3rem; padding: 0; list-style: none }
+.roll li { display: flex; align-items: center; gap: .75rem; min-height: 3.5rem; margin: 0; border-bottom: 1px solid var(--border) }
+.roll li > div { display: grid; flex: 1; overflow-wrap: anywhere }
+.roll small { color: var(--muted-foreground) }

@@ -3,6 +3,7 @@ import calls { CallError }
 import site
 import ./layout { Layout }
 import ./account_screen
+import ./board_screen
 import ./rehearsals_screen
 import ./reset_screens
 import ./singer_screen

@@ -11,7 +11,7 @@ pub view MyAnswer(rehearsal: MyRehearsal) {
 
   <div class="segmented answer">
     <button
-      class="yes"
+      data-attendance="coming"
       aria-label="I'm coming on {day_name(@day)}"
       aria-pressed={@shown is :coming}
       on.click={Server.my_rehearsals.answer(@day, :coming)}
@@ -19,7 +19,7 @@ pub view MyAnswer(rehearsal: MyRehearsal) {
       <Icon name={icons.check}/>"I'm coming"
     </button>
     <button
-      class="no"
+      data-attendance="away"
       aria-label="I can't come on {day_name(@day)}"
       aria-pressed={@shown is :away}
       on.click={Server.my_rehearsals.answer(@day, :away)}

@@ -1,7 +1,7 @@
 // Small views of a rehearsal, which several screens draw.
 import locale
 import time { Date }
-import ../../src/rehearsals { RehearsalDetails }
+import ../../src/rehearsals { RehearsalDetails, RehearsalInfo }
 
 // As in "Thursday, Mar 4".
 pub fn day_name(day: Date) -> Text {
@@ -20,4 +20,14 @@ pub view DayTile(day: Date) {
     <small>{locale.date(day, :short_month)}</small>
     <strong>"{day.day}"</strong>
   </span>
+}
+
+pub view TimingBadge(rehearsal: RehearsalInfo) {
+  if rehearsal.is_canceled {
+    <span class="badge danger timing">"Canceled"</span>
+  } else if rehearsal.timing is :today {
+    <span class="badge primary timing">"Today"</span>
+  } else if rehearsal.timing is :past {
+    <span class="badge timing">"Over"</span>
+  }
 }

@@ -7,7 +7,7 @@ import ../../src/rehearsals { RehearsalInfo }
 import ./layout { Shell }
 import ./my_answer { MyAnswer }
 import ./rehearsal_forms { EditRehearsalDialog, ScheduleDialog }
-import ./rehearsal_parts { DayTile, day_name, time_and_place }
+import ./rehearsal_parts { DayTile, TimingBadge, day_name, time_and_place }
 
 view RehearsalsScreen() at "/rehearsals" in Shell {
   live me = await Server.account.me()
@@ -41,12 +41,13 @@ view RehearsalRow(mine: MyRehearsal, is_teacher: Bool) {
     <DayTile day={rehearsal.day}/>
     <div class="rehearsal-words">
       <h3>
-        {day_name(rehearsal.day)}
-        if rehearsal.is_canceled {
-          " " <span class="badge danger">"Canceled"</span>
-        } else if rehearsal.timing is :today {
-          " " <span class="badge primary">"Today"</span>
+        if is_teacher {
+          <a href="/rehearsals/{rehearsal.day}">{day_name(rehearsal.day)}</a>
+        } else {
+          {day_name(rehearsal.day)}
         }
+        " "
+        <TimingBadge rehearsal={rehearsal}/>
       </h3>
       <p class="muted">{time_and_place(rehearsal.details)}</p>
       if not rehearsal.details.note.is_blank() { <p>{rehearsal.details.note}</p> }

@@ -1,0 +1,60 @@
+// The teacher's view of one rehearsal.
+import time { Date }
+import widgets/tabs
+import ../../src/board { Board }
+import ./layout { Shell }
+import ./plan_panel { PlanPanel }
+import ./rehearsal_parts { DayTile, TimingBadge, day_name, time_and_place }
+import ./roll_panel { RollPanel }
+
+view BoardScreen(day: Date) at "/rehearsals/{day}" in Shell {
+  live board = await Server.board.on_day(day)
+
+  <title>{day_name(day)}</title>
+  <BoardView board={@board}/>
+}
+
+table Section | label: Str {
+  trios       | "Trios"
+  roll        | "Who's coming"
+}
+
+pub view BoardView(board: Board) {
+  live rehearsal = board.rehearsal
+  var section = Section.trios
+
+  <header class="board-header">
+    <DayTile day={@rehearsal.day}/>
+    <hgroup>
+      <h1>"{day_name(@rehearsal.day)} " <TimingBadge rehearsal={@rehearsal}/></h1>
+      <p>{time_and_place(@rehearsal.details)}</p>
+    </hgroup>
+  </header>
+  <Figures board={board}/>
+  <tabs.Tabs
+    id="board"
+    aria-label="This rehearsal"
+    items={Section.all}
+    selected={@section}
+    on.select={@section = value}
+  >
+    view label(tab) { {tab.label} }
+  </tabs.Tabs>
+  <tabs.Panel id="board">
+    match @section {
+      :trios => <PlanPanel board={board}/>
+      :roll => <RollPanel day={@rehearsal.day} roll={board.roll}/>
+    }
+  </tabs.Panel>
+}
+
+view Figures(board: Board) {
+  coming = board.roll.count(entry => entry.attendance is :coming)
+  lacking = board.plan.shortages.size
+
+  <dl class="stats">
+    <div><dt>"Coming"</dt><dd>"{coming} of {board.roll.size}"</dd></div>
+    <div><dt>"Trios ready"</dt><dd>"{board.plan.practices.size}"</dd></div>
+    <div><dt>"Lacking support"</dt><dd class.lacking={lacking > 0}>"{lacking}"</dd></div>
+  </dl>
+}
