@@ -2,9 +2,11 @@
 // only for teachers. Any other export gets what it knows about a singer from this file.
 import time { Date }
 import server/backend { User }
+import server/private_rows { Private }
 import ../share/attendance { Attendance }
 import ../share/voices { Part, Standing, Voice }
-import ./state { State }
+import ./roles { Role }
+import ./state { State, Turn }
 
 pub fn own_part(user: User, song: Str, voice: Voice) -> Part {
   Part { singer: user.id, song, voice }
@@ -16,4 +18,28 @@ pub fn own_standing(db: State, user: User, song: Str, voice: Voice) -> Standing 
 
 pub fn own_attendance(db: State, user: User, day: Date) -> Attendance {
   db.attendance(day, user.id)
+}
+
+// This is the only way for a query to look inside a turn (see the claim in main.stet).
+pub fn open_turn(user: User, stored: Private<Turn>) -> Turn? {
+  claim (result is not none) == (stored.owner == user.id or user.role >= Role.teacher.rank())
+
+  reads_for = if user.role >= Role.teacher.rank() { stored.owner } else { user.id }
+  stored.read(private_rows.read_as(reads_for))
+}
+
+pub data FoundTurn { day: Date, id: Text, turn: Turn }
+
+// Those of a learner's turns that the user may see, oldest first.
+pub fn turns_of(db: State, user: User, learner: Str) -> List<FoundTurn> {
+  open_all(user, db.turns.all_with_key(it => it.learner, learner).to_list())
+}
+
+// Those of a rehearsal's turns that the user may see, oldest first.
+pub fn turns_on(db: State, user: User, day: Date) -> List<FoundTurn> {
+  open_all(user, db.turns.all().under(day).to_list())
+}
+
+fn open_all(user: User, rows: [((Date, Text), Private<Turn>)]) -> List<FoundTurn> {
+  rows.filter_map((((day, id), stored)) => FoundTurn { day, id, turn: try open_turn(user, stored) })
 }

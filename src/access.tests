@@ -57,6 +57,7 @@ fn set_up_users(name: Str) -> Customer {
     staff_only: [
       "/_calls/board/*",
       "/_calls/people/*",
+      "/_calls/turns/* except /_calls/turns/mine",
       "/_calls/standings/*",
       "/_calls/rehearsals/*",
       "/_calls/songs/* except /_calls/songs/one",

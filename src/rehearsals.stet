@@ -97,6 +97,10 @@ export mutation update(
 
 // A canceled rehearsal stays on the list, so that those who were coming find out.
 export mutation set_canceled(_: Staff, edit db: State, day: Date, is_canceled: Bool) {
+  if is_canceled and db.turns.count_under(day) > 0 {
+    fail calls.invalid("Turns have been sung at that rehearsal, so it can't be canceled.")
+  }
+
   db.rehearsals.put(day, Rehearsal { ..saved_rehearsal(db, day), is_canceled })
 }
 

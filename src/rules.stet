@@ -9,7 +9,7 @@ pub State is saved_state.Stored {
 
   fn rules(before: State, after: State, edit tx: saved_state.Tx) {
     // A new table won't compile until it's listed here.
-    State { singers, songs, standings, rehearsals, attendances } = after
+    State { singers, songs, standings, rehearsals, attendances, turns } = after
     is_teacher = tx.role >= Role.teacher.rank()
 
     only_own_name = singers.all_changes(before.singers, (id, _, _) => id == tx.user_id)
@@ -48,5 +48,22 @@ pub State is saved_state.Stored {
       is_teacher or own_answers,
     )
     proved require kept_answers
+
+    same_turns = turns.all_changes(before.turns, (_, _, _) => false)
+    kept_turns = tx.keeps_rule("only a teacher records or removes a turn", is_teacher or same_turns)
+    proved require kept_turns
+
+    sound_turns = turns.all_changes(before.turns, ((day, _), _, new_turn) => {
+      stored = new_turn else return true
+      turn = stored.read(private_rows.read_as(stored.owner)) else return false
+      after.is_sound(day, turn.trio)
+        and stored.owner == turn.trio.part().singer
+        and rehearsals.get(day) is some(rehearsal)
+        and rehearsal.day_begins <= tx.now
+    })
+
+    kept_sound =
+      tx.keeps_rule("a turn is its learner's, in a sound trio, and not before the day", sound_turns)
+    proved require kept_sound
   }
 }

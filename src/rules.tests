@@ -85,3 +85,29 @@ test "a singer changes only their own attendance, and only until the day is over
   expect not is_allowed("ana", midnight, db => db.attendances.put(anas, :away))
   expect is_allowed("tamar", midnight, db => db.attendances.put(anas, :away))
 }
+
+fn record(edit db: State, top: Str = "nino", bass: Str = "gio", owner: Str = "ana") {
+  singers = ByVoice<Text> { top, middle: "ana", bass }
+  turn = Turn { trio: Trio { song: "song", learning: :middle, singers }, outcome: :held, note: "" }
+  db.turns.put((first_day, "new"), Private(owner, turn))
+}
+
+test "only a teacher records or removes a turn" {
+  expect is_allowed("tamar", db => record(edit db))
+  expect not is_allowed(each("ana", "gio"), db => record(edit db))
+}
+
+test "a turn is its learner's, in a sound trio, and not before the day" {
+  expect not is_allowed("tamar", db => record(edit db, owner: "gio"))
+  expect not is_allowed("tamar", db => record(edit db, top: "gio", bass: "nino"))
+  expect not is_allowed("tamar", Moment.epoch() - 1s, db => record(edit db))
+  expect not is_allowed("tamar", db => {
+    db.attendances.put((first_day, each("ana", "nino", "gio")), :away)
+    record(edit db)
+  })
+
+  expect not is_allowed("tamar", db => {
+    db.set_standing(part_of("nino", :bass), :steady)
+    record(edit db, bass: "nino")
+  })
+}

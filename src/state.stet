@@ -4,9 +4,11 @@ part rules
 import time { Date, TimeOfDay }
 import unicode
 import server/members
+import server/private_rows { Private }
 import server/saved_state
 import server/store
 import ../share/attendance { Attendance }
+import ../share/progress { Outcome }
 import ../share/voices { ByVoice, Part, Standing, Trio, Voice }
 import ./roles { Role }
 
@@ -68,6 +70,17 @@ pub data Rehearsal {
   is_canceled: Bool = false,
 }
 
+// ## Turns
+
+// The note is the teacher's, for the learner to read.
+pub data Turn { trio: Trio, outcome: Outcome, note: Note }
+
+pub data TurnIndexes { learner: store.Index<Text> }
+
+pub TurnIndexes is store.Indexes<(Date, Text), Private<Turn>> {
+  fn add_keys(edit self, _key: (Date, Text), turn: Private<Turn>) { @learner.add(turn.owner) }
+}
+
 // ## The store
 
 pub type State {
@@ -78,6 +91,9 @@ pub type State {
   pub standings: store.Table<(Text, Text, Text), Standing> = store.Table(),
   pub rehearsals: store.Table<Date, Rehearsal> = store.Table(),
   pub attendances: store.Table<(Date, Text), Attendance> = store.Table(),  // by day and singer
+
+  // By day and id. Each turn's owner is its learner, and only access.stet can look inside one.
+  pub turns: store.Table<(Date, Text), Private<Turn>, store.InMemory, TurnIndexes> = store.Table(),
 }
 
 pub State is store.Tables

@@ -1,0 +1,101 @@
+// A learner's turns in a trio, and whether they held their part.
+import calls
+import time { Date }
+import server/backend { Staff, Tx, User }
+import server/private_rows { Private }
+import ../share/progress { Outcome, Progress }
+import ../share/voices { ByVoice, Part, Trio, Voice, by_voice }
+import ./access
+import ./account
+import ./rehearsals
+import ./roster
+import ./songs { SongName }
+import ./state { State, Turn }
+
+pub type Note = state.Note
+
+// `names` are those of the three who sang.
+pub data TurnInfo {
+  key id: Text,
+  day: Date,
+  part: Part,
+  song: SongName,
+  names: ByVoice<Text>,
+  outcome: Outcome,
+  note: Text,
+}
+
+fn TurnInfo.new(db: State, found: access.FoundTurn) -> TurnInfo {
+  Turn { trio, outcome, note } = found.turn
+  TurnInfo {
+    id: found.id,
+    day: found.day,
+    part: trio.part(),
+    song: SongName(trio.song, songs.saved_song(db, trio.song)),
+    names: by_voice(voice => account.name_of(db, trio.singers.of(voice))),
+    outcome,
+    note,
+  }
+}
+
+// Newest first.
+pub fn of_learner(db: State, user: User, learner: Str) -> List<TurnInfo> {
+  access.turns_of(db, user, learner).reversed().map(found => TurnInfo(db, found))
+}
+
+// Newest first.
+pub fn on_day(db: State, user: User, day: Date) -> List<TurnInfo> {
+  access.turns_on(db, user, day).reversed().map(found => TurnInfo(db, found))
+}
+
+pub fn progress_in(db: State, user: User, part: Part) -> Progress {
+  in_part = access.turns_of(db, user, part.singer).filter(it => it.turn.trio.part() == part)
+  Progress(in_part.map(it => it.turn.outcome))
+}
+
+export query mine(user: User, db: State) -> List<TurnInfo> { of_learner(db, user, user.id) }
+
+export mutation record(
+  _: Staff,
+  edit db: State,
+  edit tx: Tx,
+  day: Date,
+  trio: Trio,
+  outcome: Outcome,
+  note: Note,
+) {
+  rehearsal = rehearsals.saved_rehearsal(db, day)
+  if rehearsal.is_canceled { fail calls.invalid("That rehearsal has been canceled.") }
+  if tx.now < rehearsal.day_begins {
+    fail calls.invalid("Turns can be recorded from the day of the rehearsal.")
+  }
+
+  if songs.saved_song(db, trio.song).is_put_away {
+    fail calls.invalid("That song has been put away for now.")
+  }
+
+  if not db.is_sound(day, trio) { fail calls.invalid(what_is_wrong(db, day, trio)) }
+
+  db.turns.insert((day, tx.new_id()), Private(trio.part().singer, Turn { trio, outcome, note }))
+}
+
+// Says why a trio isn't sound, which is usually that something has changed since it was suggested.
+fn what_is_wrong(db: State, day: Date, trio: Trio) -> Text {
+  for voice in Voice.all {
+    part = Part { singer: trio.singers.of(voice), song: trio.song, voice }
+    name = roster.person(db, part.singer).name
+    if not db.is_present(day, part.singer) { return "{name} isn't marked as coming." }
+    if voice == trio.learning and db.standing(part) is not :learning {
+      return "{name} isn't learning the {voice.name} voice of this song."
+    }
+
+    if voice != trio.learning and db.standing(part) is not :steady {
+      return "{name} isn't steady in the {voice.name} voice of this song."
+    }
+  }
+
+  "A trio takes three different people."
+}
+
+// For a turn that was recorded by mistake. A turn is never edited, so its id says what was seen.
+export mutation remove(_: Staff, edit db: State, day: Date, id: Text) { db.turns.remove((day, id)) }

@@ -1,0 +1,126 @@
+import tasks
+import server/scenarios { TestClient, wait }
+import ../share/voices { Standing }
+import ./main { play }
+import ./my_rehearsals
+import ./rehearsals { march }
+import ./sample_choir { Choir, gather }
+import ./standings { mark }
+import ./my_parts
+
+// Ana on the middle voice of Suliko, between Nino and Gio.
+pub fn anas_trio(choir: Choir) -> Trio {
+  singers = ByVoice { top: choir.nino.id, middle: choir.ana.id, bass: choir.gio.id }
+  Trio { song: choir.suliko, learning: :middle, singers }
+}
+
+pub fn record_turn(choir: Choir, outcome: Outcome = :held, note: Str = "") {
+  choir.tamar.send(Server.turns.record(choir.day, anas_trio(choir), outcome, note))
+}
+
+fn refusal(choir: Choir, trio: Trio? = none) -> Text {
+  choir.tamar.send(Server.turns.record(choir.day, trio else anas_trio(choir), :held, "")) catch e {
+    return e.message
+  }
+
+  "It was recorded."
+}
+
+test "a turn is the learner's alone, and holding a part makes nobody steady" with scenarios {
+  play(() => {
+    choir = gather()
+    record_turn(choir, :not_yet, "Listen to the bass")
+    for _ in 0..3 { record_turn(choir) }
+
+    anas = choir.ana.client.send(Server.turns.mine())
+    expect anas.map(it => it.outcome) == [:held, :held, :held, :not_yet]
+    expect anas[3].note == "Listen to the bass"
+    expect anas[3].names == ByVoice<Text> { top: "Nino", middle: "Ana", bass: "Gio" }
+    expect choir.gio.client.send(Server.turns.mine()).is_empty()
+    expect choir.tamar.send(Server.turns.mine()).is_empty()
+    expect choir.ana.client.send(Server.my_parts.list())[0].voices.middle is :learning
+  })
+}
+
+test "a trio that's no longer sound is refused, with the reason" with scenarios {
+  play(() => {
+    choir = gather()
+    Choir { tamar, ana, nino, gio, suliko, day, .. } = choir
+    mark(tamar, nino.id, suliko, :bass)
+    var doubled = anas_trio(choir)
+    doubled.singers.bass = nino.id
+    expect refusal(choir, doubled) == "A trio takes three different people."
+
+    gio.client.send(Server.my_rehearsals.answer(day, :away))
+    expect refusal(choir) == "Gio isn't marked as coming."
+    ana.client.send(Server.my_parts.withdraw(suliko, :middle))
+    expect refusal(choir) == "Ana isn't learning the middle voice of this song."
+    mark(tamar, nino.id, suliko, :top, :learning)
+    expect refusal(choir) == "Nino isn't steady in the top voice of this song."
+    tamar.send(Server.songs.set_put_away(suliko, true))
+    expect refusal(choir) == "That song has been put away for now."
+    tamar.send(Server.rehearsals.set_canceled(day, true))
+    expect refusal(choir) == "That rehearsal has been canceled."
+  })
+}
+
+test "a turn can't be recorded before its day, but can be afterward" with scenarios {
+  play(() => {
+    choir = gather(march(2))
+    expect refusal(choir) == "Turns can be recorded from the day of the rehearsal."
+    wait(15h)
+    record_turn(choir)
+    wait(48h)
+    record_turn(choir)
+    expect choir.ana.client.send(Server.turns.mine()).map(it => it.day) == [march(2), march(2)]
+  })
+}
+
+test "a rehearsal that has turns can't be canceled" with scenarios {
+  play(() => {
+    choir = gather()
+    record_turn(choir)
+    expect choir.tamar.send(Server.rehearsals.set_canceled(choir.day, true)) fails e
+      and e.message == "Turns have been sung at that rehearsal, so it can't be canceled."
+  })
+}
+
+test "a singer can't record a turn, or remove one" with scenarios {
+  play(() => {
+    choir = gather()
+    record_turn(choir, :not_yet)
+    ana = choir.ana.client
+    id = copy ana.send(Server.turns.mine())[0].id
+    expect ana.send(Server.turns.record(choir.day, anas_trio(choir), :held, "")) fails e
+      and e.kind is :forbidden
+    expect ana.send(Server.turns.remove(choir.day, id)) fails e and e.kind is :forbidden
+  })
+}
+
+test "a turn that races a supporter's leaving is either saved or refused for that" with scenarios {
+  play(() => {
+    choir = gather()
+    simulate(only: [], () => {
+      results = tasks.map_index(2, i => {
+        if i == 0 { return refusal(choir) }
+        choir.gio.client.send(Server.my_rehearsals.answer(choir.day, :away))
+        Text("")
+      })
+
+      saved = choir.ana.client.send(Server.turns.mine()).size
+      expect (results[0], saved) == ("It was recorded.", 1)
+        or (results[0], saved) == ("Gio isn't marked as coming.", 0)
+    })
+  })
+}
+
+test "a turn is saved once, even if the server crashes or its disk fails" with scenarios {
+  play(() => {
+    choir = gather()
+    same_call = choir.tamar.with_header("idempotency-key", "first-turn")
+    recording = Server.turns.record(choir.day, anas_trio(choir), :held, "")
+    _ = simulate(() => same_call.post_call(recording))
+    same_call.send(recording)
+    expect choir.ana.client.send(Server.turns.mine()).size == 1
+  })
+}
