@@ -88,7 +88,7 @@ h1 [lang=ka] { color: var(--muted-foreground); font-weight: 400; font-size: .8em
 .song-trios h2 a { color: inherit; text-decoration: none }
 .song-trios h2 small { font-family: var(--font-sans); font-weight: 400; color: var(--muted-foreground) }
 .trio-cards { display: grid; grid-template-columns: repeat(auto-fill, minmax(min(19rem, 100%), 1fr)); gap: 1rem }
-.trio-card { display: grid; grid-template-rows: 1fr auto; gap: .5rem; padding: .75rem }
+.trio-card { display: grid; grid-template-rows: 1fr; gap: .5rem; padding: .75rem }
 .trio-card footer { display: flex; flex-wrap: wrap; align-items: center; gap: .5rem; padding-inline-start: .625rem }
 
 /* A trio is drawn as a score is, with the top voice above and the bass below. */
@@ -110,3 +110,26 @@ h1 [lang=ka] { color: var(--muted-foreground); font-weight: 400; font-size: .8em
 .roll li { display: flex; align-items: center; gap: .75rem; min-height: 3.5rem; margin: 0; border-bottom: 1px solid var(--border) }
 .roll li > div { display: grid; flex: 1; overflow-wrap: anywhere }
 .roll small { color: var(--muted-foreground) }
+
+/* Turns */
+.trio-card footer > div { display: grid; flex: 1 }
+.trio-card footer small, .progress small { color: var(--muted-foreground) }
+.progress { display: inline-flex; align-items: center; gap: .5rem }
+.dots { display: inline-flex; gap: .2rem }
+.dots i { width: .65rem; height: .65rem; border: 1.5px solid var(--learning); border-radius: 50% }
+.dots [data-outcome=held] { border-color: var(--steady); background: var(--steady) }
+.looks-ready {
+  display: flex; flex-wrap: wrap; align-items: center; justify-content: space-between; gap: .5rem;
+  padding: .375rem .375rem .375rem .625rem; border-radius: calc(var(--radius) - 2px);
+  color: var(--steady); background: var(--steady-fill); font-size: .875rem; font-weight: 500;
+}
+
+.turn-dialog .stave > div { align-items: center; min-height: 3rem }
+.turn-dialog .stave dd { gap: .375rem }
+.choice[aria-pressed=true] { color: var(--steady); border-color: var(--steady); background: var(--steady-fill) }
+
+.turns li > div { overflow-wrap: anywhere }
+.turn-title { font-weight: 500 }
+.turns q, .latest-note { display: block; margin-top: .25rem; font-family: var(--font-heading); font-style: italic; white-space: pre-line }
+.outcome { display: inline-flex; align-items: center; gap: .3em; color: var(--learning); font-size: .875rem; font-weight: 600; white-space: nowrap }
+.outcome[data-outcome=held] { color: var(--steady) }

@@ -1,20 +1,36 @@
 // The teacher's view of one rehearsal.
 import time { Date }
-import server/backend { Now, Staff }
+import server/backend { Now, Staff, User }
 import ../share/attendance { Attendance }
 import ./plan { Plan }
 import ./rehearsals { RehearsalInfo }
 import ./roster { RollEntry }
 import ./state { State }
+import ./turns { TurnInfo }
 
-pub data Board { rehearsal: RehearsalInfo, roll: List<RollEntry>, plan: Plan }
+pub data Board {
+  rehearsal: RehearsalInfo,
+  roll: List<RollEntry>,
+  plan: Plan,
+  turns: List<TurnInfo>,
+}
 
-export query on_day(_: Staff, db: State, now: Now, day: Date) -> Board {
-  rehearsal = RehearsalInfo(day, rehearsals.saved_rehearsal(db, day), now)
+export query on_day(staff: Staff, db: State, now: Now, day: Date) -> Board {
+  board_for(User.of_staff(staff), db, RehearsalInfo(day, rehearsals.saved_rehearsal(db, day), now))
+}
+
+fn board_for(teacher: User, db: State, rehearsal: RehearsalInfo) -> Board {
+  day = rehearsal.day
+  var days_plan = if rehearsal.is_canceled { Plan {} } else { plan.for_day(db, day) }
+  for edit practice in days_plan.practices {
+    practice.progress = turns.progress_in(db, teacher, practice.part)
+  }
+
   Board {
     rehearsal,
     roll: roster.roll(db, day),
-    plan: if rehearsal.is_canceled { Plan {} } else { plan.for_day(db, day) },
+    plan: days_plan,
+    turns: turns.on_day(db, teacher, day),
   }
 }
 

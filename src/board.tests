@@ -1,5 +1,6 @@
 import test_tabs { BrowserTab, css }
-import server/scenarios { anonymous, becomes_true }
+import server/scenarios { anonymous, becomes_true, wait }
+import ../share/voices { ByVoice, Trio }
 import ./main { play }
 import ./my_parts
 import ./my_rehearsals
@@ -8,6 +9,7 @@ import ./rehearsals { march }
 import ./sample_choir { Choir, gather }
 import ./songs { add_song }
 import ./standings { mark }
+import ./turns { record_turn }
 
 pub fn open_board(choir: Choir) -> BrowserTab { choir.tamar.open_tab("/rehearsals/{choir.day}") }
 
@@ -93,5 +95,115 @@ test "only a teacher sees the board, or answers for someone else" with scenarios
       and e.kind is :forbidden
     expect ana.client.open_tab("/rehearsals/{day}").texts(css("h1"))
       == ["You don't have permission to do that."]
+  })
+}
+
+// ## Turns
+
+const sing = "Sing with Ana, middle in Suliko"
+
+fn turn_lines(tab: BrowserTab) -> List<Text> {
+  tab.texts(css(".turn-title, .turns small, .turns q, .outcome"))
+}
+
+test "a teacher records turns with the supporters that they choose, and removes one"
+    with scenarios, test_tabs {
+  play(() => {
+    tab = open_board(gather())
+    expect tab.is_visible("No turns yet")
+    tab.click(sing)
+    tab.click("Luka sings bass")
+    tab.type("A note for Ana, if you like", "Listen to the bass")
+    tab.click("Not yet")
+    for _ in 0..2 {
+      tab.click(sing)
+      tab.click("Held it")
+    }
+
+    expect tab.texts(css(".trio-card footer small")) == ["Held 2 of 3", "2 possible trios · 3 sung"]
+    expect tab.name_of(css(".dots")) == "Latest turns: Not yet, Held it, Held it"
+    expect tab.count(css(".dots [data-outcome=held]")) == 2
+    expect tab.texts(css(".stats dd"))[3] == "2 of 3"
+
+    tab.click("Turns")
+    title = "Ana · Middle in Suliko"
+    expect turn_lines(tab)[..3] == [title, "Mar 1, 2027, with Nino and Gio", "Held it"]
+    expect turn_lines(tab)[6..]
+      == [title, "Mar 1, 2027, with Nino and Luka", "Listen to the bass", "Not yet"]
+    tab.click(css(".turns li:last-child button"))
+    tab.click("Remove")
+    expect tab.texts(css(".outcome")) == ["Held it", "Held it"]
+  })
+}
+
+test "choosing one singer for both voices moves someone else into the other"
+    with scenarios, test_tabs {
+  play(() => {
+    choir = gather()
+    mark(choir.tamar, choir.nino.id, choir.suliko, :bass)
+    mark(choir.tamar, choir.gio.id, choir.suliko, :top)
+    tab = open_board(choir)
+    tab.click(sing)
+    expect tab.texts(css(".choice[aria-pressed=true]")) == ["Nino", "Gio"]
+    tab.click("Nino sings bass")
+    expect tab.texts(css(".choice[aria-pressed=true]")) == ["Gio", "Nino"]
+  })
+}
+
+test "if a supporter leaves in mid-song, the teacher is told, and keeps the note"
+    with scenarios, test_tabs {
+  play(() => {
+    choir = gather()
+    tab = open_board(choir)
+    tab.click(sing)
+    tab.type("A note for Ana, if you like", "Lovely")
+    choir.gio.client.send(Server.my_rehearsals.answer(choir.day, :away))
+    wait(5s)
+    tab.click("Held it")
+    expect tab.is_visible("Gio isn't marked as coming.")
+    tab.click("Luka sings bass")
+    tab.click("Held it")
+    turn = copy choir.ana.client.send(Server.turns.mine())[0]
+    expect turn.names.bass == "Luka" and turn.note == "Lovely"
+  })
+}
+
+test "a turn is recorded once, whatever the network does" with scenarios, test_tabs {
+  play(() => {
+    choir = gather()
+    tab = open_board(choir)
+    tab.click(sing)
+    tab.set_network(each(:lost_request(1), :lost_reply(1), :repeat(5s)))
+    tab.click("Held it")
+    wait(45s)
+    expect choir.ana.client.send(Server.turns.mine()).size == 1 and not tab.is_visible("Cancel")
+  })
+}
+
+test "after three held turns in one part, the teacher can mark its learner steady, and undo that"
+    with scenarios, test_tabs {
+  play(() => {
+    choir = gather()
+    for _ in 0..2 { record_turn(choir) }
+
+    // Her turn in another voice doesn't count.
+    choir.ana.client.send(Server.my_parts.ask(choir.suliko, :top))
+    mark(choir.tamar, choir.nino.id, choir.suliko, :middle)
+    singers = ByVoice { top: choir.ana.id, middle: choir.nino.id, bass: choir.gio.id }
+    on_top = Trio { song: choir.suliko, learning: :top, singers }
+    choir.tamar.send(Server.turns.record(choir.day, on_top, :held, ""))
+
+    (tab, button) = (open_board(choir), "Mark steady: Ana, middle in Suliko")
+    expect tab.texts(css(".progress small")) == ["Held 1 of 1", "Held 2 of 2"]
+    expect tab.texts(css(".trio-count"))
+      == ["2 possible trios · 1 sung", "2 possible trios · 2 sung"]
+    expect not tab.is_visible(button)
+    tab.click(sing)
+    tab.click("Held it")
+    tab.click(button)
+    expect choir.ana.client.send(Server.my_parts.list())[0].voices.middle is :steady
+    expect not tab.is_visible(sing)
+    tab.click("Undo")
+    expect tab.is_visible(sing)
   })
 }

@@ -1,5 +1,6 @@
 // The plan for a rehearsal: a trio for each learner who is there, or else what they lack.
 import time { Date }
+import ../share/progress { Progress }
 import ../share/voices { ByVoice, Part, Trio, Voice, by_voice }
 import ./roster { Person, RollEntry }
 import ./songs { SongName }
@@ -7,13 +8,14 @@ import ./state { State }
 import ./trios
 
 // A learner who can practice a part. `choices` has everyone who takes each voice in one of their
-// possible trios.
+// possible trios. `progress` comes from private rows, so the board fills it in.
 pub data Practice {
   part: Part,
   song: SongName,
   suggested: ByVoice<Person>,
   choices: ByVoice<List<Person>>,
   trio_count: Int,
+  progress: Progress = Progress {},
 }
 
 // A voice in which a learner lacks support, and the steady singers who could give it if they came.

@@ -6,6 +6,7 @@ import ./layout { Shell }
 import ./plan_panel { PlanPanel }
 import ./rehearsal_parts { DayTile, TimingBadge, day_name, time_and_place }
 import ./roll_panel { RollPanel }
+import ./turn_parts { TurnList }
 
 view BoardScreen(day: Date) at "/rehearsals/{day}" in Shell {
   live board = await Server.board.on_day(day)
@@ -17,11 +18,12 @@ view BoardScreen(day: Date) at "/rehearsals/{day}" in Shell {
 table Section | label: Str {
   trios       | "Trios"
   roll        | "Who's coming"
+  turns       | "Turns"
 }
 
 pub view BoardView(board: Board) {
   live rehearsal = board.rehearsal
-  var section = Section.trios
+  var section = if board.rehearsal.timing is :past { Section.turns } else { Section.trios }
 
   <header class="board-header">
     <DayTile day={@rehearsal.day}/>
@@ -44,6 +46,11 @@ pub view BoardView(board: Board) {
     match @section {
       :trios => <PlanPanel board={board}/>
       :roll => <RollPanel day={@rehearsal.day} roll={board.roll}/>
+      :turns => <TurnList
+        turns={board.turns}
+        is_teacher={true}
+        empty="No turns have been sung at this rehearsal."
+      />
     }
   </tabs.Panel>
 }
@@ -52,9 +59,12 @@ view Figures(board: Board) {
   coming = board.roll.count(entry => entry.attendance is :coming)
   lacking = board.plan.shortages.size
 
+  held = board.turns.count(turn => turn.outcome is :held)
+
   <dl class="stats">
     <div><dt>"Coming"</dt><dd>"{coming} of {board.roll.size}"</dd></div>
     <div><dt>"Trios ready"</dt><dd>"{board.plan.practices.size}"</dd></div>
     <div><dt>"Lacking support"</dt><dd class.lacking={lacking > 0}>"{lacking}"</dd></div>
+    <div><dt>"Turns held"</dt><dd>"{held} of {board.turns.size}"</dd></div>
   </dl>
 }

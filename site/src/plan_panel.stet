@@ -1,12 +1,14 @@
 // A rehearsal's trios, song by song, beside the learners who lack support.
-import ../../share/voices { Voice }
 import ../../src/board { Board }
 import ../../src/plan { Practice }
 import ../../src/songs { SongName }
 import ./shortage_list { ShortageList }
+import ./trio_card { TrioCard }
+import ./turn_dialog { TurnDialog }
 
 pub view PlanPanel(board: Board) {
   live plan = board.plan
+  var singing: Practice? = none
 
   if board.rehearsal.is_canceled {
     <p class="empty">"This rehearsal has been canceled, so it has no trios."</p>
@@ -22,10 +24,13 @@ pub view PlanPanel(board: Board) {
           <p class="empty">"No trio can be made from those who are coming."</p>
         }
         for song in songs_of(@plan.practices) {
-          <SongTrios song={song} practices={@plan.practices.filter(it => it.song.id == song.id)}/>
+          <SongTrios song={song} board={board} on.sing={@singing = value}/>
         }
       </div>
     </div>
+  }
+  if @singing is some(practice) {
+    <TurnDialog day={board.rehearsal.day} practice={practice} on.close={@singing = none}/>
   }
 }
 
@@ -33,7 +38,9 @@ fn songs_of(practices: [Practice]) -> List<SongName> {
   Map.of(practices, it => (it.song.id, it.song)).values()
 }
 
-view SongTrios(song: SongName, practices: List<Practice>) {
+view SongTrios(song: SongName, board: Board, on.sing: Practice) {
+  practices = board.plan.practices.filter(it => it.song.id == song.id)
+
   <div class="song-trios">
     <h2>
       <a href="/songs/{song.id}">{song.title}</a>
@@ -42,38 +49,13 @@ view SongTrios(song: SongName, practices: List<Practice>) {
     </h2>
     <div class="trio-cards">
       for practice in practices key "{practice.part.singer} {practice.part.voice.name}" {
-        <TrioCard practice={practice}/>
+        <TrioCard
+          practice={practice}
+          sung_here={board.turns.count(turn => turn.part == practice.part)}
+          can_sing={board.rehearsal.timing is not :upcoming}
+          on.sing={on.sing(practice)}
+        />
       }
     </div>
   </div>
-}
-
-view TrioCard(practice: Practice) {
-  <article class="card trio-card">
-    <dl class="stave">
-      for voice in Voice.all {
-        <div class.learner={voice == practice.part.voice}>
-          <dt>{voice.label}</dt>
-          <dd>
-            <strong>{practice.suggested.of(voice).name}</strong>
-            if voice == practice.part.voice {
-              <small>"is learning"</small>
-            } else {
-              <StandIns practice={practice} voice={voice}/>
-            }
-          </dd>
-        </div>
-      }
-    </dl>
-    <footer>
-      <small>{practice.trio_count.with_noun("possible trio", "possible trios")}</small>
-    </footer>
-  </article>
-}
-
-// The others who could take a supporting voice.
-view StandIns(practice: Practice, voice: Voice) {
-  others = practice.choices.of(voice).filter(it => it.id != practice.suggested.of(voice).id)
-
-  if not others.is_empty() { <small>"or {others.map(it => it.name).join(", ")}"</small> }
 }

@@ -1,0 +1,80 @@
+// The trio that's suggested for one learner, and how that learner is getting on.
+import calls { Seen }
+import icons { Icon }
+import widgets/toasts
+import ../../share/voices { Voice }
+import ../../src/plan { Practice }
+import ../../src/standings { Mark }
+import ./turn_parts { ProgressLine }
+
+pub view TrioCard(practice: Practice, sung_here: Int, can_sing: Bool, on.sing) {
+  live learner = practice.suggested.of(practice.part.voice).name
+  live name = "{@learner}, {practice.part.voice.name} in {practice.song.title}"
+  live decision = calls.deciding_on(Mark { part: practice.part, standing: :learning })
+
+  <article class="card trio-card">
+    <Stave practice={practice}/>
+    if practice.progress.looks_ready() {
+      <p class="looks-ready">
+        "Held the last three"
+        <button
+          class="small"
+          aria-label="Mark steady: {@name}"
+          on.click={mark_steady(@decision.seen, @learner)}
+        >
+          <Icon name={icons.anchor}/>"Mark steady"
+        </button>
+      </p>
+    }
+    <footer>
+      <div>
+        <ProgressLine progress={practice.progress}/>
+        <small class="trio-count">
+          {practice.trio_count.with_noun("possible trio", "possible trios")}
+          if sung_here > 0 { " · {sung_here} sung" }
+        </small>
+      </div>
+      if can_sing {
+        <button aria-label="Sing with {@name}" on.click={on.sing()}>
+          <Icon name={icons.mic_vocal}/>"Sing"
+        </button>
+      }
+    </footer>
+  </article>
+}
+
+// This is outside the card, since the card goes once its learner is steady.
+action mark_steady(seen: Seen<Mark>, learner: Text) {
+  overlap if running
+
+  await Server.standings.set(seen, :steady)
+  if await toasts.show_with_button("{learner} is now steady.", "Undo", kind: :success) {
+    // allow(unchecked-edit): Undo is about the mark that has just been made.
+    await Server.standings.set(Seen.of(Mark { ..seen.value, standing: :steady }), :learning)
+  }
+}
+
+view Stave(practice: Practice) {
+  <dl class="stave">
+    for voice in Voice.all {
+      <div class.learner={voice == practice.part.voice}>
+        <dt>{voice.label}</dt>
+        <dd>
+          <strong>{practice.suggested.of(voice).name}</strong>
+          if voice == practice.part.voice {
+            <small>"is learning"</small>
+          } else {
+            <StandIns practice={practice} voice={voice}/>
+          }
+        </dd>
+      </div>
+    }
+  </dl>
+}
+
+// The others who could take a supporting voice.
+view StandIns(practice: Practice, voice: Voice) {
+  others = practice.choices.of(voice).filter(it => it.id != practice.suggested.of(voice).id)
+
+  if not others.is_empty() { <small>"or {others.map(it => it.name).join(", ")}"</small> }
+}

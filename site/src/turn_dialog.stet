@@ -1,0 +1,82 @@
+// The dialog that's open while a trio sings, in which the teacher says how it went.
+import icons { Icon }
+import time { Date }
+import widgets/dialog
+import widgets/toasts
+import ../../share/progress { Outcome }
+import ../../share/voices { ByVoice, Trio, Voice, by_voice }
+import ../../src/plan { Practice }
+import ../../src/turns
+
+// `practice` is as it was when the dialog opened, so that the trio doesn't change in mid-song.
+pub view TurnDialog(day: Date, practice: Practice, on.close) {
+  var singers = by_voice(voice => practice.suggested.of(voice).id)
+  live learner = practice.suggested.of(practice.part.voice).name
+
+  fn record(outcome: Outcome, note: turns.Note) {
+    trio = Trio { song: practice.part.song, learning: practice.part.voice, singers: @singers }
+    await Server.turns.record(day, trio, outcome, note)
+    toasts.show("{@learner}'s turn has been recorded.", kind: :success)
+    await on.close()
+  }
+
+  <dialog.AlertDialog aria-label="{@learner}'s turn" class="turn-dialog" on.close={on.close()}>
+    <hgroup>
+      <h2>"{@learner}'s turn"</h2>
+      <p>"{practice.part.voice.label} in {practice.song.title}"</p>
+    </hgroup>
+    <form on.submit={await record(form)}>
+      <dl class="stave">
+        for voice in Voice.all {
+          <div class.learner={voice == practice.part.voice}>
+            <dt>{voice.label}</dt>
+            <dd>
+              if voice == practice.part.voice {
+                <strong>{@learner}</strong>
+              } else {
+                for person in practice.choices.of(voice) {
+                  <button
+                    type="button"
+                    class="small choice"
+                    aria-label="{person.name} sings {voice.name}"
+                    aria-pressed={@singers.of(voice) == person.id}
+                    on.click={@singers = with_supporter(practice, @singers, voice, person.id)}
+                  >
+                    {person.name}
+                  </button>
+                }
+              }
+            </dd>
+          </div>
+        }
+      </dl>
+      <div>
+        <label>
+          "A note for {@learner}, if you like" <textarea name="note" rows="2"></textarea>
+        </label>
+      </div>
+      <footer>
+        <button type="button" class="ghost" on.click={on.close()}>"Cancel"</button>
+        <button name="outcome" value="not_yet">"Not yet"</button>
+        <button name="outcome" value="held" class="primary">
+          <Icon name={icons.check}/>"Held it"
+        </button>
+      </footer>
+    </form>
+  </dialog.AlertDialog>
+}
+
+// Gives `voice` to `singer`. If they had the other supporting voice, that goes to someone else.
+fn with_supporter(
+  practice: Practice,
+  singers: ByVoice<Text>,
+  voice: Voice,
+  singer: Str,
+) -> ByVoice<Text> {
+  by_voice(other => {
+    if other == voice { return Text(singer) }
+    if singers.of(other) != singer { return singers.of(other) }
+    practice.choices.of(other).first_where(it => it.id != singer)?.id
+      else panic("each choice is in a trio, so the other voice has someone else")
+  })
+}
