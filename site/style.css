@@ -133,3 +133,12 @@ h1 [lang=ka] { color: var(--muted-foreground); font-weight: 400; font-size: .8em
 .turns q, .latest-note { display: block; margin-top: .25rem; font-family: var(--font-heading); font-style: italic; white-space: pre-line }
 .outcome { display: inline-flex; align-items: center; gap: .3em; color: var(--learning); font-size: .875rem; font-weight: 600; white-space: nowrap }
 .outcome[data-outcome=held] { color: var(--steady) }
+
+/* The first screen */
+.next-rehearsal { display: flex; flex-wrap: wrap; align-items: center; gap: 1rem }
+.next-rehearsal .rehearsal-words > small { color: var(--primary-text); font-size: .72rem; font-weight: 600; letter-spacing: .06em; text-transform: uppercase }
+.learning-card { display: grid; gap: .5rem; align-content: start; justify-items: start; overflow-wrap: anywhere }
+
+.first-steps { display: grid; grid-template-columns: repeat(auto-fit, minmax(15rem, 1fr)); gap: 1rem; padding: 0; list-style: none; counter-reset: step }
+.first-steps li { display: grid; gap: .375rem; align-content: start; margin: 0; counter-increment: step }
+.first-steps li::before { content: counter(step); color: var(--primary-text); font: 2.25rem/1 var(--font-heading) }

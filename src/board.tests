@@ -5,7 +5,7 @@ import ./main { play }
 import ./my_parts
 import ./my_rehearsals
 import ./people { id_of }
-import ./rehearsals { march }
+import ./rehearsals { march, schedule_on }
 import ./sample_choir { Choir, gather }
 import ./songs { add_song }
 import ./standings { mark }
@@ -205,5 +205,25 @@ test "after three held turns in one part, the teacher can mark its learner stead
     expect not tab.is_visible(sing)
     tab.click("Undo")
     expect tab.is_visible(sing)
+  })
+}
+
+// ## The teacher's first screen
+
+test "the first screen is the next rehearsal that's on, and follows the clock with no reload"
+    with scenarios, test_tabs {
+  play(() => {
+    choir = gather(march(2))
+    choir.tamar.send(Server.rehearsals.set_canceled(schedule_on(choir.tamar, march(1)), true))
+    wait(14h + 50m)
+    tab = choir.tamar.open_tab("/")
+    expect tab.texts(css("h1")) == ["Tuesday, Mar 2"]
+    expect trio_names(tab) == ["Nino", "Ana", "Gio"] and not tab.is_visible(sing)
+    wait(16m)
+    expect tab.texts(css("h1")) == ["Tuesday, Mar 2 Today"] and tab.is_visible(sing)
+
+    tab.close()
+    wait(24h)
+    expect choir.tamar.open_tab("/").texts(css("h1")) == ["No rehearsal is coming up"]
   })
 }

@@ -12,13 +12,13 @@ test "a singer asks to learn a voice and withdraws, and nobody else's standing c
   play(() => {
     (tamar, ana, gio) = (signed_in("tamar"), joined("ana"), joined("gio"))
     for title in ["Suliko", "Chakrulo"] { _ = add_song(tamar, title) }
-    (tab, ask) = (ana.open_tab("/"), "Ask to learn")
+    (tab, ask) = (ana.open_tab("/songs"), "Ask to learn")
     tab.click("Ask to learn middle in Suliko")
     tab.click("Ask to learn bass in Chakrulo")
     expect shown_standings(tab) == [ask, ask, "Learning", ask, "Learning", ask]
     tab.click("Stop learning bass in Chakrulo")
     expect shown_standings(tab) == [ask, ask, ask, ask, "Learning", ask]
-    expect shown_standings(gio.open_tab("/")) == [ask, ask, ask, ask, ask, ask]
+    expect shown_standings(gio.open_tab("/songs")) == [ask, ask, ask, ask, ask, ask]
   })
 }
 
@@ -30,7 +30,7 @@ test "a song that's been put away is listed last, and takes no new requests"
     ana.send(Server.my_parts.ask(chakrulo, :top))
     tamar.send(Server.songs.set_put_away(chakrulo, true))
 
-    tab = ana.open_tab("/")
+    tab = ana.open_tab("/songs")
     expect tab.texts(css(".song-link a")) == ["Suliko", "Chakrulo"]
     expect shown_standings(tab)[3..] == ["Learning", "Not started", "Not started"]
     expect ana.send(Server.my_parts.ask(chakrulo, :bass)) fails e

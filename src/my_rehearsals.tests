@@ -72,3 +72,20 @@ test "answers are kept while a rehearsal is canceled, and go when it's removed" 
     expect answers(ana) == [:unanswered]
   })
 }
+
+test "a singer's first screen asks about the next rehearsal, and says if one before it is canceled"
+    with scenarios, test_tabs {
+  play(() => {
+    (tamar, ana) = (signed_in("tamar"), joined("ana"))
+    expect ana.open_tab("/").is_visible("No rehearsal is coming up.")
+    _ = schedule_on(tamar, march(4), weeks: 3)
+    for day in [4, 18] { tamar.send(Server.rehearsals.set_canceled(march(day), true)) }
+
+    tab = ana.open_tab("/")
+    expect tab.texts(css(".alert")) == ["The rehearsal on Thursday, Mar 4 has been canceled."]
+    expect tab.texts(css(".next-rehearsal :is(h2, p)"))
+      == ["Thursday, Mar 11", "7:30 PM · St Nino's hall"]
+    tab.click("I'm coming on Thursday, Mar 11")
+    expect answers(ana) == [:unanswered, :coming, :unanswered]
+  })
+}

@@ -11,14 +11,14 @@ pub fn add_song(teacher: TestClient, title: Str, region: Str = "") -> Text {
 
 test "a teacher adds songs, and a singer who joins sees them in order" with scenarios, test_tabs {
   play(() => {
-    teacher = signed_in("tamar").open_tab("/")
+    teacher = signed_in("tamar").open_tab("/songs")
     for title in ["Tsintskaro", "chakrulo", "Naduri"] {
       teacher.click("Add a song")
       teacher.type("Title", title)
       teacher.click("Add song")
     }
 
-    singer = open_tab("/", browser: "phone")
+    singer = open_tab("/songs", browser: "phone")
     join_by_form(singer, "ana")
     expect singer.texts(css(".song-link a")) == ["chakrulo", "Naduri", "Tsintskaro"]
     expect not singer.is_visible("Add a song")
@@ -29,7 +29,7 @@ test "two songs may share a title only if their regions differ" with scenarios, 
   play(() => {
     tamar = signed_in("tamar")
     _ = add_song(tamar, "Mravalzhamier", "Kakheti")
-    tab = tamar.open_tab("/")
+    tab = tamar.open_tab("/songs")
     tab.click("Add a song")
     tab.type("Title", "mravalzhamier ")
     tab.type("Region", "Kakheti")

@@ -1,10 +1,12 @@
 import tasks
+import test_tabs { css }
 import server/scenarios { TestClient, wait }
 import ../share/voices { Standing }
 import ./main { play }
 import ./my_rehearsals
 import ./rehearsals { march }
 import ./sample_choir { Choir, gather }
+import ./songs { add_song }
 import ./standings { mark }
 import ./my_parts
 
@@ -122,5 +124,44 @@ test "a turn is saved once, even if the server crashes or its disk fails" with s
     _ = simulate(() => same_call.post_call(recording))
     same_call.send(recording)
     expect choir.ana.client.send(Server.turns.mine()).size == 1
+  })
+}
+
+// ## A singer's first screen
+
+test "a singer's first screen has their parts, their progress and the latest note"
+    with scenarios, test_tabs {
+  play(() => {
+    choir = gather()
+    Choir { tamar, ana, suliko, .. } = choir
+    (nana, shelved) = (add_song(tamar, "Nana"), add_song(tamar, "Shelved"))
+    for song in [copy suliko, copy shelved] { ana.client.send(Server.my_parts.ask(song, :top)) }
+    for voice in [Voice.top, Voice.bass] { mark(tamar, ana.id, nana, voice) }
+    tamar.send(Server.songs.set_put_away(shelved, true))
+    record_turn(choir, :not_yet, "Listen to the bass")
+    record_turn(choir, :not_yet, "Nearly")
+    record_turn(choir, :held)
+
+    tab = ana.client.open_tab("/")
+    expect tab.texts(css(".learning-card > *")) == [
+      "Suliko", "Top · pirveli", "No turns yet",
+      "Suliko", "Middle · meore", "Held 1 of 3", "Nearly",
+    ]
+    expect tab.name_of(css(".dots")) == "Latest turns: Not yet, Not yet, Held it"
+    expect tab.texts(css(".steady-in a, .steady-in .standing")) == ["Nana", "Top", "Bass"]
+    expect tab.texts(css(".outcome")) == ["Held it", "Not yet", "Not yet"]
+    expect not tab.is_visible("Remove Ana's turn") and not tab.is_visible("Singers")
+  })
+}
+
+test "a long list of turns shows the latest eight, and the rest when asked"
+    with scenarios, test_tabs {
+  play(() => {
+    choir = gather()
+    for number in 1..=9 { record_turn(choir, :held, "{number}") }
+    tab = choir.ana.client.open_tab("/")
+    expect tab.texts(css(".turns q")) == ["9", "8", "7", "6", "5", "4", "3", "2"]
+    tab.click("Show all 9 turns")
+    expect tab.count(css(".turns q")) == 9
   })
 }

@@ -4,6 +4,7 @@ import site
 import ./layout { Layout }
 import ./account_screen
 import ./board_screen
+import ./home_screen
 import ./rehearsals_screen
 import ./reset_screens
 import ./singer_screen

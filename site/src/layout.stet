@@ -30,11 +30,20 @@ pub view Shell(children: view()) in Layout {
 
   task live { await Server.follow_changes() }
 
+  // A day can begin or end without anything being saved.
+  task follow_clock {
+    loop {
+      await sleep(5m)
+      Server.refresh()
+    }
+  }
+
   <div class="shell">
     <header>
       <a class="brand" href="/"><Icon name={icons.waves}/>"Hold Your Own Voice"</a>
       <nav>
-        <NavLink href="/" section=""><Icon name={icons.music}/>"Songs"</NavLink>
+        <NavLink href="/" section=""><Icon name={icons.house}/>"Home"</NavLink>
+        <NavLink href="/songs" section="songs"><Icon name={icons.music}/>"Songs"</NavLink>
         <NavLink href="/rehearsals" section="rehearsals">
           <Icon name={icons.calendar_days}/>"Rehearsals"
         </NavLink>

@@ -9,7 +9,7 @@ import ./song_forms { NewSongDialog }
 import ./song_table { SongTable }
 import ./voice_parts { CoverBadges }
 
-view SongsScreen() at "/" in Shell {
+view SongsScreen() at "/songs" in Shell {
   live me = await Server.account.me()
   live my_songs = await Server.my_parts.list()
 
