@@ -78,6 +78,7 @@ h1 [lang=ka] { color: var(--muted-foreground); font-weight: 400; font-size: .8em
 .board-header { display: flex; flex-wrap: nowrap; align-items: center; gap: 1rem }
 .lacking { color: var(--lacking) }
 
+.plan-notice { margin-bottom: 1.5rem }
 .plan { display: grid; gap: 2rem; align-items: start }
 @media (min-width: 60rem) {
   .plan { grid-template-columns: 1fr 19rem }

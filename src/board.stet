@@ -1,4 +1,5 @@
 // The teacher's view of one rehearsal.
+import fields
 import time { Date }
 import server/backend { Now, Staff, User }
 import ../share/attendance { Attendance }
@@ -32,6 +33,23 @@ fn board_for(teacher: User, db: State, rehearsal: RehearsalInfo) -> Board {
     plan: days_plan,
     turns: turns.on_day(db, teacher, day),
   }
+}
+
+pub data EarlierRehearsal { key day: Date, came: Int, turns: Int }
+
+pub EarlierRehearsal is fields.Fields
+
+// The rehearsals that have been held, latest first.
+export query earlier(_: Staff, db: State, now: Now) -> List<EarlierRehearsal> {
+  held = db.rehearsals.all()
+    .reversed()
+    .to_list()
+    .filter(((_, it)) => it.day_ends <= now and not it.is_canceled)
+  held.map(((day, _)) => EarlierRehearsal {
+    day,
+    came: db.attendances.all().under(day).values().count(it => it is :coming),
+    turns: db.turns.count_under(day),
+  })
 }
 
 // For someone who stays away after all, or turns up unannounced. It also works once the day is

@@ -227,3 +227,23 @@ test "the first screen is the next rehearsal that's on, and follows the clock wi
     expect choir.tamar.open_tab("/").texts(css("h1")) == ["No rehearsal is coming up"]
   })
 }
+
+test "earlier rehearsals are listed with who came and what was sung" with scenarios, test_tabs {
+  play(() => {
+    choir = gather()
+    record_turn(choir, :not_yet)
+    record_turn(choir, :held)
+    choir.luka.client.send(Server.my_rehearsals.answer(choir.day, :away))
+    for day in 2..=4 { _ = schedule_on(choir.tamar, march(day)) }
+    choir.tamar.send(Server.rehearsals.set_canceled(march(2), true))
+    wait(72h)
+
+    tab = choir.tamar.open_tab("/rehearsals")
+    expect tab.texts(css("td"))
+      == ["Wednesday, March 3, 2027", "0", "0", "Monday, March 1, 2027", "3", "2"]
+    tab.click("Monday, March 1, 2027")
+    expect tab.texts(css(".stats dd")) == ["3 of 5", "1 of 2"]
+    expect tab.texts(css(".outcome")) == ["Held it", "Not yet"]
+    expect choir.ana.client.send(Server.board.earlier()) fails e and e.kind is :forbidden
+  })
+}

@@ -1,11 +1,12 @@
 // The teacher's record of who can hold each part.
 import calls { Seen }
 import fields
-import server/backend { Staff }
+import server/backend { Staff, User }
 import ../share/voices { ByVoice, Cover, Part, Standing, by_voice }
 import ./roster { Person }
 import ./songs { SongRow }
 import ./state { State }
+import ./turns { TurnInfo }
 
 // One singer's standing in the three voices of a song.
 pub data SingerStanding { singer: Person, voices: ByVoice<Standing> }
@@ -20,12 +21,13 @@ export query in_song(_: Staff, db: State, song_id: Text) -> List<SingerStanding>
   })
 }
 
-pub data SingerPage { singer: Person, songs: List<SongRow<Standing>> }
+pub data SingerPage { singer: Person, songs: List<SongRow<Standing>>, turns: List<TurnInfo> }
 
-export query of_singer(_: Staff, db: State, singer: Text) -> SingerPage {
+export query of_singer(staff: Staff, db: State, singer: Text) -> SingerPage {
   SingerPage {
     singer: roster.person(db, singer),
     songs: songs.rows(db, (song, voice) => db.standing(Part { singer, song, voice })),
+    turns: turns.of_learner(db, User.of_staff(staff), singer),
   }
 }
 

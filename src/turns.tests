@@ -165,3 +165,16 @@ test "a long list of turns shows the latest eight, and the rest when asked"
     expect tab.count(css(".turns q")) == 9
   })
 }
+
+test "a song's screen has the singer's turns in it, and a singer's has all of theirs"
+    with scenarios, test_tabs {
+  play(() => {
+    choir = gather()
+    record_turn(choir, :held, "Lovely")
+    nana = add_song(choir.tamar, "Nana")
+    expect choir.ana.client.open_tab("/songs/{choir.suliko}").texts(css(".turns q")) == ["Lovely"]
+    expect choir.ana.client.open_tab("/songs/{nana}").count(css(".turns")) == 0
+    expect choir.tamar.open_tab("/singers/{choir.ana.id}").texts(css(".turns q")) == ["Lovely"]
+    expect choir.tamar.open_tab("/singers/{choir.gio.id}").count(css(".turns")) == 0
+  })
+}

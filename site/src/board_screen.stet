@@ -56,15 +56,24 @@ pub view BoardView(board: Board) {
 }
 
 view Figures(board: Board) {
+  is_over = board.rehearsal.timing is :past
   coming = board.roll.count(entry => entry.attendance is :coming)
   lacking = board.plan.shortages.size
-
   held = board.turns.count(turn => turn.outcome is :held)
 
   <dl class="stats">
-    <div><dt>"Coming"</dt><dd>"{coming} of {board.roll.size}"</dd></div>
-    <div><dt>"Trios ready"</dt><dd>"{board.plan.practices.size}"</dd></div>
-    <div><dt>"Lacking support"</dt><dd class.lacking={lacking > 0}>"{lacking}"</dd></div>
-    <div><dt>"Turns held"</dt><dd>"{held} of {board.turns.size}"</dd></div>
+    <div>
+      <dt>
+        if is_over { "Came" } else { "Coming" }
+      </dt>
+      <dd>"{coming} of {board.roll.size}"</dd>
+    </div>
+    if not is_over {
+      <div><dt>"Trios ready"</dt><dd>"{board.plan.practices.size}"</dd></div>
+      <div><dt>"Lacking support"</dt><dd class.lacking={lacking > 0}>"{lacking}"</dd></div>
+    }
+    if board.rehearsal.timing is not :upcoming {
+      <div><dt>"Turns held"</dt><dd>"{held} of {board.turns.size}"</dd></div>
+    }
   </dl>
 }

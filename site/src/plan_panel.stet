@@ -17,6 +17,15 @@ pub view PlanPanel(board: Board) {
       "Nobody who is coming has asked to learn a voice yet. Trios appear here as the answers come in."
     </p>
   } else {
+    if board.rehearsal.timing is :past {
+      <p class="alert plan-notice">
+        "This rehearsal is over. These trios go by today's standings, in case you have a turn to record late."
+      </p>
+    } else if board.rehearsal.timing is :upcoming {
+      <p class="muted plan-notice">
+        "These go by the answers so far. You can record turns on the day."
+      </p>
+    }
     <div class="plan">
       <ShortageList shortages={@plan.shortages}/>
       <div class="plan-songs">

@@ -4,6 +4,7 @@ import widgets/menus
 import ../../src/account
 import ../../src/my_rehearsals { MyRehearsal }
 import ../../src/rehearsals { RehearsalInfo }
+import ./earlier_rehearsals { EarlierRehearsals }
 import ./layout { Shell }
 import ./my_answer { MyAnswer }
 import ./rehearsal_forms { EditRehearsalDialog, ScheduleDialog }
@@ -29,6 +30,7 @@ view RehearsalsScreen() at "/rehearsals" in Shell {
       <RehearsalRow mine={mine} is_teacher={@me.is_teacher}/>
     }
   </ul>
+  if @me.is_teacher { <EarlierRehearsals/> }
   if @is_scheduling {
     <ScheduleDialog usual={@coming_up.last()?.info.details} on.close={@is_scheduling = false}/>
   }

@@ -4,6 +4,7 @@ import ../../src/standings
 import ./layout { Shell }
 import ./song_table { SongTable }
 import ./standing_menu { StandingMenu }
+import ./turn_parts { TurnList }
 
 view SingerScreen(id: Text) at "/singers/{id}" in Shell {
   live page = await Server.standings.of_singer(id)
@@ -24,4 +25,8 @@ view SingerScreen(id: Text) at "/singers/{id}" in Shell {
       />
     }
   </SongTable>
+  <section>
+    <h2>"Their turns"</h2>
+    <TurnList turns={@page.turns} is_teacher={true} empty="They haven't had a turn yet."/>
+  </section>
 }

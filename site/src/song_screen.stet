@@ -4,16 +4,20 @@ import ../../share/voices { Standing, Voice }
 import ../../src/account
 import ../../src/my_parts
 import ../../src/songs { SongPage, SongRow }
+import ../../src/turns
 import ./layout { Shell }
 import ./my_part { MyPart }
 import ./song_forms { EditSongDialog }
 import ./song_singers { SongSingers }
+import ./turn_parts { TurnList }
 import ./voice_parts { VoiceCard }
 
 view SongScreen(id: Text) at "/songs/{id}" in Shell {
   live me = await Server.account.me()
   live song = await Server.songs.one(id)
   live my_songs = await Server.my_parts.list()
+  live my_turns = await Server.turns.mine()
+  live turns_here = @my_turns.filter(turn => turn.song.id == id)
   live details = @song.details
 
   <title>{@details.title}</title>
@@ -38,6 +42,9 @@ view SongScreen(id: Text) at "/songs/{id}" in Shell {
     <SongSingers song_id={id}/>
   } else if @my_songs.first_where(row => row.song.id == id) is some(mine) {
     <MyVoices mine={mine}/>
+  }
+  if not @turns_here.is_empty() {
+    <section><h2>"Your turns"</h2><TurnList turns={@turns_here}/></section>
   }
   if not @details.notes.is_blank() {
     <section>

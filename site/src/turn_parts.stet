@@ -26,7 +26,7 @@ pub view ProgressLine(progress: Progress) {
 const first_shown = 8
 
 // A teacher's list names each learner, and can have turns removed from it.
-pub view TurnList(turns: List<TurnInfo>, empty: Str, is_teacher: Bool = false) {
+pub view TurnList(turns: List<TurnInfo>, empty: Str = "", is_teacher: Bool = false) {
   var shows_all = false
 
   if turns.is_empty() {
