@@ -5,16 +5,26 @@
 
 :root {
   --font-heading: "Iowan Old Style", "Palatino Linotype", Palatino, Georgia, "Noto Serif", serif;
+  --font-size: 15px;
   --radius: 10px;
 }
+
+h2 { font-family: var(--font-heading); font-size: 1.3rem }
+main.flow section { border-top-color: var(--border) }
+:is(h2, h3, td, .steady-in) a { color: inherit; text-decoration-color: var(--border) }
+:is(h2, h3, td, .steady-in) a:hover { text-decoration-color: currentColor }
+
+/* These space what's in them with a gap. */
+:is(.rehearsal-words, .trio-card, .learning-card, .shortage) > * { margin: 0 }
 
 /* The frame */
 .brand { font-family: var(--font-heading) }
 .account-link { display: flex; align-items: center; gap: .5rem; color: inherit; text-decoration: none }
+.error-page { display: grid; justify-items: center; gap: 1rem; padding: 4rem 1rem; text-align: center }
 .field-pair { display: grid; grid-template-columns: repeat(auto-fit, minmax(10rem, 1fr)); gap: 1rem }
 
 /* Signing in */
-.sign-in { width: 100%; max-width: 24rem; margin-inline: auto }
+.sign-in { width: calc(100% - 2rem); max-width: 24rem; margin-inline: auto }
 .signed-out { visibility: hidden }
 .sign-in-again { width: 26rem; border: 0; background: none; box-shadow: none }
 .sign-in-again[open] { display: grid; gap: 1rem }
@@ -45,9 +55,17 @@ h1 [lang=ka] { color: var(--muted-foreground); font-weight: 400; font-size: .8em
 .standing[data-standing=learning] { color: var(--learning); background: var(--learning-fill) }
 .standing[data-standing=lacking] { color: var(--lacking); background: var(--lacking-fill) }
 .cover { display: inline-flex; flex-wrap: wrap; gap: .25rem }
-.standing-menu { padding-inline: 0 }
+.standing-menu { padding-inline: 0; border-radius: 1em }
+.standing-menu [data-standing=not_started], .my-part .ask { border: 1px dashed color-mix(in oklab, var(--muted-foreground) 45%, transparent) }
 .my-part { display: inline-flex; align-items: center; gap: .125rem }
-.my-part .ask { color: var(--muted-foreground); font-weight: 400 }
+.my-part .ask { border-radius: 1em; color: var(--muted-foreground); font-weight: 400 }
+
+/* On a phone, each row is a card with its three voices side by side. */
+@media (max-width: 40rem) {
+  .voice-table tbody tr { display: grid; grid-template-columns: repeat(3, 1fr); column-gap: .25rem }
+  .voice-table tbody td:first-child { grid-column: 1 / -1 }
+  .voice-table tbody tr::before, .voice-table tbody tr::after, .voice-table .standing svg { display: none }
+}
 
 .song-link { display: grid }
 .song-link a { font-family: var(--font-heading); font-size: 1.05rem; font-weight: 600; color: inherit; text-decoration: none }
@@ -55,9 +73,11 @@ h1 [lang=ka] { color: var(--muted-foreground); font-weight: 400; font-size: .8em
 .song-link small { color: var(--muted-foreground); font-weight: 400 }
 
 .voice-cards { display: grid; grid-template-columns: repeat(auto-fit, minmax(15rem, 1fr)); gap: 1rem }
-.voice-card { display: grid; gap: .75rem; align-content: start; justify-items: start }
+.voice-card { display: flex; flex-wrap: wrap; align-items: center; justify-content: space-between; gap: .5rem 1rem }
+.voice-card > * { margin: 0 }
 
 .account-name { display: inline-flex; flex-wrap: wrap; align-items: center; gap: .25rem .6rem }
+.account-name small { display: block; color: var(--muted-foreground); font-weight: 400 }
 .settings { max-width: 30rem }
 
 /* Rehearsals */
@@ -70,11 +90,20 @@ h1 [lang=ka] { color: var(--muted-foreground); font-weight: 400; font-size: .8em
 .day-tile strong { font-family: var(--font-heading); font-size: 1.4rem }
 .rehearsal-words { display: grid; flex: 1 1 12rem; gap: .125rem; overflow-wrap: anywhere }
 .timing { font-family: var(--font-sans); vertical-align: middle }
+.rehearsals li { gap: .75rem 1rem }
 .canceled .day-tile { color: var(--muted-foreground); background: var(--muted); text-decoration: line-through }
+@media (max-width: 40rem) {
+  :is(.rehearsals, .next-rehearsal) .answer { flex: 1 1 auto }
+}
 .answer [data-attendance=coming][aria-pressed=true] { color: var(--steady); background: var(--steady-fill) }
 .answer [data-attendance=away][aria-pressed=true] { color: var(--lacking); background: var(--lacking-fill) }
 
 /* The teacher's board */
+@media (max-width: 40rem) {
+  .stats { grid-template-columns: repeat(4, auto); gap: .75rem }
+  .stats dt { font-size: .75rem }
+  .stats dd { font-size: 1.25rem }
+}
 .board-header { display: flex; flex-wrap: nowrap; align-items: center; gap: 1rem }
 .lacking { color: var(--lacking) }
 
@@ -87,7 +116,7 @@ h1 [lang=ka] { color: var(--muted-foreground); font-weight: 400; font-size: .8em
 .plan-songs { display: grid; gap: 2rem }
 .song-trios, .shortages { display: grid; gap: .75rem }
 .song-trios h2 a { color: inherit; text-decoration: none }
-.song-trios h2 small { font-family: var(--font-sans); font-weight: 400; color: var(--muted-foreground) }
+.song-trios h2 small { margin-inline-start: .25rem; font-family: var(--font-sans); font-weight: 400; color: var(--muted-foreground) }
 .trio-cards { display: grid; grid-template-columns: repeat(auto-fill, minmax(min(19rem, 100%), 1fr)); gap: 1rem }
 .trio-card { display: grid; grid-template-rows: 1fr; gap: .5rem; padding: .75rem }
 .trio-card footer { display: flex; flex-wrap: wrap; align-items: center; gap: .5rem; padding-inline-start: .625rem }
@@ -102,7 +131,7 @@ h1 [lang=ka] { color: var(--muted-foreground); font-weight: 400; font-size: .8em
 .stave .learner { background: var(--learning-fill) }
 .stave .learner :is(dt, strong, small) { color: var(--learning) }
 
-.shortage { display: grid; gap: .125rem; padding: .75rem 1rem; border-radius: var(--radius); border-inline-start: 3px solid var(--lacking); background: color-mix(in oklab, var(--lacking-fill) 55%, var(--background)); overflow-wrap: anywhere }
+.shortage { display: grid; gap: .125rem; padding: .75rem 1rem; border-radius: var(--radius); background: color-mix(in oklab, var(--lacking-fill) 55%, var(--background)); overflow-wrap: anywhere }
 .shortage .lacking { margin-top: .375rem; font-weight: 600 }
 .shortage .muted { font-size: .875rem }
 .all-supported { display: flex; gap: .5rem; align-items: center; color: var(--steady) }
@@ -119,6 +148,7 @@ h1 [lang=ka] { color: var(--muted-foreground); font-weight: 400; font-size: .8em
 .dots { display: inline-flex; gap: .2rem }
 .dots i { width: .65rem; height: .65rem; border: 1.5px solid var(--learning); border-radius: 50% }
 .dots [data-outcome=held] { border-color: var(--steady); background: var(--steady) }
+.looks-ready button { background: var(--card) }
 .looks-ready {
   display: flex; flex-wrap: wrap; align-items: center; justify-content: space-between; gap: .5rem;
   padding: .375rem .375rem .375rem .625rem; border-radius: calc(var(--radius) - 2px);
@@ -127,9 +157,9 @@ h1 [lang=ka] { color: var(--muted-foreground); font-weight: 400; font-size: .8em
 
 .turn-dialog .stave > div { align-items: center; min-height: 3rem }
 .turn-dialog .stave dd { gap: .375rem }
-.choice[aria-pressed=true] { color: var(--steady); border-color: var(--steady); background: var(--steady-fill) }
+.choice[aria-pressed=true] { color: var(--background); background: var(--steady) }
 
-.turns li > div { overflow-wrap: anywhere }
+.turns li > div, .turns small { overflow-wrap: anywhere; white-space: normal }
 .turn-title { font-weight: 500 }
 .turns q, .latest-note { display: block; margin-top: .25rem; font-family: var(--font-heading); font-style: italic; white-space: pre-line }
 .outcome { display: inline-flex; align-items: center; gap: .3em; color: var(--learning); font-size: .875rem; font-weight: 600; white-space: nowrap }
@@ -138,6 +168,9 @@ h1 [lang=ka] { color: var(--muted-foreground); font-weight: 400; font-size: .8em
 /* The first screen */
 .next-rehearsal { display: flex; flex-wrap: wrap; align-items: center; gap: 1rem }
 .next-rehearsal .rehearsal-words > small { color: var(--primary-text); font-size: .72rem; font-weight: 600; letter-spacing: .06em; text-transform: uppercase }
+.learning-cards { display: grid; grid-template-columns: repeat(auto-fill, minmax(14rem, 1fr)); gap: 1rem }
+.learning-card h3 { font-family: var(--font-heading); font-size: 1.15rem }
+.steady-in li { align-items: center }
 .learning-card { display: grid; gap: .5rem; align-content: start; justify-items: start; overflow-wrap: anywhere }
 
 .first-steps { display: grid; grid-template-columns: repeat(auto-fit, minmax(15rem, 1fr)); gap: 1rem; padding: 0; list-style: none; counter-reset: step }

@@ -70,7 +70,7 @@ test "the list counts each singer's steady parts, and those that they're learnin
 
     tab = tamar.open_tab("/singers")
     expect tab.texts(css(".account-name a")) == ["ana", "Teacher"]
-    expect tab.texts(css("td:nth-child(3), td:nth-child(4)")) == ["2", "1", "0", "0"]
+    expect tab.texts(css("td:nth-child(2), td:nth-child(3)")) == ["2", "1", "0", "0"]
   })
 }
 

@@ -11,7 +11,7 @@ import ./singer_screen
 import ./singers_screen
 import ./song_screen
 import ./songs_screen
-import ./sign_in { SignInForm }
+import ./welcome { Welcome }
 
 // The page's settings, which an ordinary app leaves as they are.
 const config = site.Config {}
@@ -21,11 +21,11 @@ const config = site.Config {}
 view ErrorPage(error: CallError) at else in Layout {
   // If a session has just ended, the layout is already offering a sign-in.
   if error.kind is :signed_out and not Server.session_ended {
-    <main class="flow narrow"><SignInForm/></main>
+    <Welcome/>
   } else {
-    <main class="flow narrow">
+    <div class="error-page">
       <h1>{error.message}</h1>
-      <a href="/">"Go to the first page"</a>
-    </main>
+      <a href="/">"Go to the first screen"</a>
+    </div>
   }
 }

@@ -9,7 +9,7 @@ pub view MyAnswer(rehearsal: MyRehearsal) {
   // An answer shows at once, and goes back if the server refuses it.
   live shown = Server.my_rehearsals.answer.pending_for(@day)?.attendance else rehearsal.attendance
 
-  <div class="segmented answer">
+  <span class="segmented answer">
     <button
       data-attendance="coming"
       aria-label="I'm coming on {day_name(@day)}"
@@ -26,5 +26,5 @@ pub view MyAnswer(rehearsal: MyRehearsal) {
     >
       <Icon name={icons.x}/>"I can't come"
     </button>
-  </div>
+  </span>
 }

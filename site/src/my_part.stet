@@ -15,7 +15,7 @@ pub view MyPart(song: SongName, voice: Voice, standing: Standing) {
         aria-label="Ask to learn {@name}"
         on.click={await Server.my_parts.ask(song.id, voice)}
       >
-        <Icon name={icons.plus}/>"Ask to learn"
+        "Ask to learn"
       </button>
     } else {
       <StandingBadge standing={standing}/>

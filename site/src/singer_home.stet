@@ -21,7 +21,9 @@ pub view SingerHome(
   <header>
     <hgroup>
       <h1>"Gamarjoba, {name}"</h1>
-      <p>"Say when you're coming, and you'll be put between two steady voices."</p>
+      <p>
+        "Say when you're coming, so that your teacher can find you two steady voices to sing with."
+      </p>
     </hgroup>
   </header>
   <NextRehearsal rehearsals={rehearsals}/>
@@ -65,7 +67,7 @@ view Learning(songs: List<SongRow<Standing>>, turns: List<TurnInfo>) {
   if songs.all(row => voices_with(row, :learning).is_empty()) {
     <p class="empty">"Choose a song and a voice, and ask to learn it."</p>
   }
-  <div class="trio-cards">
+  <div class="learning-cards">
     for row in songs key row.song.id {
       for voice in voices_with(row, :learning) {
         <LearningCard

@@ -13,8 +13,7 @@ import ./table_parts { Pages }
 view SingersScreen() at "/singers" in Shell {
   live accounts = await Server.people.list()
   live columns = [
-    data_table.column("name", "Name"),
-    data_table.column("email", "Email"),
+    data_table.column("name", "Name", also_shows: ["email"]),
     data_table.column("cover.steady", "Steady parts"),
     data_table.column("cover.learning", "Learning"),
     data_table.actions_column("Account"),
@@ -49,7 +48,7 @@ view SingersScreen() at "/singers" in Shell {
 view AccountName(account: Account) {
   <span class="account-name">
     <Avatar name={account.name}/>
-    <a href="/singers/{account.id}">{account.name}</a>
+    <span><a href="/singers/{account.id}">{account.name}</a><small>{account.email}</small></span>
     if account.role is :teacher { <span class="badge primary">"Teacher"</span> }
     if account.is_invited { <span class="badge">"Invited"</span> }
     if account.is_disabled { <span class="badge">"Disabled"</span> }

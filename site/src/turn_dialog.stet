@@ -42,6 +42,7 @@ pub view TurnDialog(day: Date, practice: Practice, on.close) {
                     aria-pressed={@singers.of(voice) == person.id}
                     on.click={@singers = with_supporter(practice, @singers, voice, person.id)}
                   >
+                    if @singers.of(voice) == person.id { <Icon name={icons.check}/> }
                     {person.name}
                   </button>
                 }
