@@ -8,23 +8,27 @@ import ./state { State }
 
 pub type SongDetails = state.SongDetails
 
-// What a list shows of a song.
+// What a list shows of a song. `label` is its title, with its region if another song has that
+// title.
 pub data SongName {
   key id: Text,
+  label: Text,
   title: Text,
   georgian_title: Text,
   region: Text,
   is_put_away: Bool,
 }
 
-pub fn SongName.new(id: Str, song: state.Song) -> SongName {
+pub fn SongName.new(db: State, id: Str, song: state.Song) -> SongName {
   SongDetails { title, georgian_title, region, .. } = song.details
-  SongName { id, title, georgian_title, region, is_put_away: song.is_put_away }
+  is_shared = db.songs.count_by(it => it.title, song.details.name_key().0) > 1
+  label: Text = if is_shared and not region.is_blank() { "{title} ({region})" } else { title }
+  SongName { id, label, title, georgian_title, region, is_put_away: song.is_put_away }
 }
 
 // In alphabetical order, with those that have been put away last.
 pub fn all_names(db: State) -> List<SongName> {
-  var names = db.songs.all().map(row => SongName(row.key(), row.value()))
+  var names = db.songs.all().map(row => SongName(db, row.key(), row.value()))
   names.sort_by(name => (name.is_put_away, sort_key(name.title), sort_key(name.region)))
   names
 }

@@ -41,6 +41,21 @@ test "two songs may share a title only if their regions differ" with scenarios, 
   })
 }
 
+test "a song is named with its region only when another has its title" with scenarios, test_tabs {
+  play(() => {
+    tamar = signed_in("tamar")
+    for (title, region) in [("Nana", "Racha"), ("Nana", "Guria"), ("Lile", "Svaneti")] {
+      _ = add_song(tamar, title, region)
+    }
+
+    tab = joined("ana").open_tab("/songs")
+    expect tab.texts(css(".song-link a")) == ["Lile", "Nana (Guria)", "Nana (Racha)"]
+    tab.click("Ask to learn top in Nana (Racha)")
+    tab.click("Home")
+    expect tab.texts(css(".learning-card h3")) == ["Nana (Racha)"]
+  })
+}
+
 test "a singer can't add a song, and a visitor can't list them" with scenarios {
   play(() => {
     expect add_song(joined("ana"), "Suliko") fails e and e.kind is :forbidden

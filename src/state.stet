@@ -50,10 +50,13 @@ pub fn SongDetails.name_key(self) -> (Text, Text) {
   (unicode.name_key(@title), unicode.name_key(@region))
 }
 
-pub data SongIndexes { name: store.Index<(Text, Text)> }
+pub data SongIndexes { name: store.Index<(Text, Text)>, title: store.Index<Text> }
 
 pub SongIndexes is store.Indexes<Text, Song> {
-  fn add_keys(edit self, _id: Text, song: Song) { @name.add_unique(song.details.name_key()) }
+  fn add_keys(edit self, _id: Text, song: Song) {
+    @name.add_unique(song.details.name_key())
+    @title.add(song.details.name_key().0)
+  }
 }
 
 // ## Rehearsals

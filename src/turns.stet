@@ -31,7 +31,7 @@ fn TurnInfo.new(db: State, found: access.FoundTurn) -> TurnInfo {
     id: found.id,
     day: found.day,
     part: trio.part(),
-    song: SongName(trio.song, songs.saved_song(db, trio.song)),
+    song: SongName(db, trio.song, songs.saved_song(db, trio.song)),
     names: by_voice(voice => account.name_of(db, trio.singers.of(voice))),
     outcome,
     note,

@@ -6,7 +6,7 @@ import ../../src/songs { SongName }
 import ./voice_parts { StandingBadge }
 
 pub view MyPart(song: SongName, voice: Voice, standing: Standing) {
-  live name = "{voice.name} in {song.title}"
+  live name = "{voice.name} in {song.label}"
 
   <span class="my-part">
     if standing is :not_started and not song.is_put_away {

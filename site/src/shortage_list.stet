@@ -22,7 +22,7 @@ view ShortageCard(shortage: Shortage) {
     <h3>{shortage.learner.name}</h3>
     <p>
       "{shortage.part.voice.label} in "
-      <a href="/songs/{shortage.song.id}">{shortage.song.title}</a>
+      <a href="/songs/{shortage.song.id}">{shortage.song.label}</a>
     </p>
     <p class="lacking">{what_is_lacking(shortage)}</p>
     for gap in shortage.gaps { <p class="muted">{who_could_help(gap)}</p> }

@@ -83,7 +83,7 @@ view Learning(songs: List<SongRow<Standing>>, turns: List<TurnInfo>) {
 // `turns` are those in this part, newest first.
 view LearningCard(song: SongName, voice: Voice, turns: List<TurnInfo>) {
   <article class="card learning-card">
-    <h3><a href="/songs/{song.id}">{song.title}</a></h3>
+    <h3><a href="/songs/{song.id}">{song.label}</a></h3>
     <span class="standing" data-standing="learning">"{voice.label} · {voice.romanized}"</span>
     <ProgressLine progress={Progress(turns.reversed().map(it => it.outcome))}/>
     if turns.first_where(it => not it.note.is_blank()) is some(noted) {
@@ -102,7 +102,7 @@ view SteadyIn(songs: List<SongRow<Standing>>) {
   <ul class="list steady-in">
     for row in steady key row.song.id {
       <li>
-        <div><a href="/songs/{row.song.id}">{row.song.title}</a></div>
+        <div><a href="/songs/{row.song.id}">{row.song.label}</a></div>
         <span class="cover">
           for voice in voices_with(row, :steady) {
             <span class="standing" data-standing="steady">{voice.label}</span>

@@ -21,7 +21,7 @@ view SingerScreen(id: Text) at "/singers/{id}" in Shell {
       <StandingMenu
         part={Part { singer: id, song: song.id, voice }}
         standing={standing}
-        name="{song.title}, {voice.name}"
+        name="{song.label}, {voice.name}"
       />
     }
   </SongTable>

@@ -36,7 +36,7 @@ pub view SongTable<T: fields.Fields + Owned + Copy>(
 
 view SongLink(song: SongName) {
   <span class="song-link">
-    <a href="/songs/{song.id}">{song.title}</a>
+    <a href="/songs/{song.id}">{song.label}</a>
     if song.is_put_away {
       <small>"Put away"</small>
     } else if not song.georgian_title.is_blank() {

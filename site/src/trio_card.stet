@@ -9,7 +9,7 @@ import ./turn_parts { ProgressLine }
 
 pub view TrioCard(practice: Practice, sung_here: Int, can_sing: Bool, on.sing) {
   live learner = practice.suggested.of(practice.part.voice).name
-  live name = "{@learner}, {practice.part.voice.name} in {practice.song.title}"
+  live name = "{@learner}, {practice.part.voice.name} in {practice.song.label}"
   live decision = calls.deciding_on(Mark { part: practice.part, standing: :learning })
 
   <article class="card trio-card">

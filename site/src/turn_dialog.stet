@@ -23,7 +23,7 @@ pub view TurnDialog(day: Date, practice: Practice, on.close) {
   <dialog.AlertDialog aria-label="{@learner}'s turn" class="turn-dialog" on.close={on.close()}>
     <hgroup>
       <h2>"{@learner}'s turn"</h2>
-      <p>"{practice.part.voice.label} in {practice.song.title}"</p>
+      <p>"{practice.part.voice.label} in {practice.song.label}"</p>
     </hgroup>
     <form on.submit={await record(form)}>
       <dl class="stave">

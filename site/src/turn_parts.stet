@@ -47,7 +47,7 @@ pub view TurnList(turns: List<TurnInfo>, empty: Str = "", is_teacher: Bool = fal
 
 view TurnRow(turn: TurnInfo, is_teacher: Bool) {
   live learner = turn.names.of(turn.part.voice)
-  live part_name = "{turn.part.voice.label} in {turn.song.title}"
+  live part_name = "{turn.part.voice.label} in {turn.song.label}"
   live supporters = turn.part.voice.others().map(voice => turn.names.of(voice)).join(" and ")
 
   action remove() {
