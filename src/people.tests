@@ -103,3 +103,29 @@ test "an invitee can be marked steady, and goes when the invitation is withdrawn
     expect tamar.send(Server.standings.repertoire())[0].voices.top.steady == 0
   })
 }
+
+test "making someone a teacher asks first" with scenarios, test_tabs {
+  play(() => {
+    ((ana, _), tab) = (invited("ana"), signed_in("tamar").open_tab("/singers"))
+    for (answer, is_teacher) in [("Cancel", false), ("Yes, make them one", true)] {
+      tab.click("Account of ana")
+      tab.click("Make a teacher")
+      tab.click(answer)
+      expect ana.send(Server.account.me()).is_teacher == is_teacher
+    }
+  })
+}
+
+test "inviting someone again doesn't bring them back if they've been disabled" with scenarios {
+  play(() => {
+    tamar = signed_in("tamar")
+    (suliko, inviting) =
+      (add_song(tamar, "Suliko"), Server.people.invite("Keti", "keti@example.com", :singer))
+    tamar.send(inviting)
+    tamar.send(
+      Server.people.set_disabled(tamar.send(Server.standings.in_song(suliko))[0].singer.id, true)
+    )
+    expect tamar.send(inviting) fails _
+    expect tamar.send(Server.standings.in_song(suliko)).map(row => row.singer.name) == ["Teacher"]
+  })
+}

@@ -60,7 +60,7 @@ view AccountMenu(account: Account) {
 
   <menus.Menu class="ghost icon small" aria-label="Account of {account.name}">
     view label() { <Icon name={icons.ellipsis}/> }
-    <menus.MenuItem on.click={await Server.people.set_role(account.id, @other_role)}>
+    <menus.MenuItem on.click={give_role(account, @other_role)}>
       "Make a {@other_role.name}"
     </menus.MenuItem>
     <menus.MenuItem
@@ -72,6 +72,15 @@ view AccountMenu(account: Account) {
       <menus.MenuItem on.click={withdraw(account)}>"Withdraw the invitation"</menus.MenuItem>
     }
   </menus.Menu>
+}
+
+action give_role(account: Account, role: Role) {
+  skip if running
+
+  detail = "They'll see everyone's standing and notes, and can demote or disable any other teacher, including you."
+  if role is :singer or await dialog.confirm("Make {account.name} a teacher?", detail, accept: "Yes, make them one") {
+    await Server.people.set_role(account.id, role)
+  }
 }
 
 action withdraw(account: Account) {
