@@ -41,15 +41,15 @@ pub EarlierRehearsal is fields.Fields
 
 // The rehearsals that have been held, latest first.
 export query earlier(_: Staff, db: State, now: Now) -> List<EarlierRehearsal> {
-  held = db.rehearsals.all()
-    .reversed()
-    .to_list()
-    .filter(((_, it)) => it.day_ends <= now and not it.is_canceled)
-  held.map(((day, _)) => EarlierRehearsal {
-    day,
-    came: db.attendances.all().under(day).values().count(it => it is :coming),
-    turns: db.turns.count_under(day),
-  })
+  var found = List<EarlierRehearsal>()
+  for row in db.rehearsals.all().reversed() {
+    (day, rehearsal) = (row.key(), row.value())
+    if now < rehearsal.day_ends or rehearsal.is_canceled { continue }
+    came = db.singers.all().keys().count(singer => db.is_present(day, singer))
+    found.push(EarlierRehearsal { day, came, turns: db.turns.count_under(day) })
+  }
+
+  found
 }
 
 // For someone who stays away after all, or turns up unannounced. It also works once the day is

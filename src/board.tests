@@ -244,6 +244,11 @@ test "earlier rehearsals are listed with who came and what was sung" with scenar
     tab.click("Monday, March 1, 2027")
     expect tab.texts(css(".stats dd")) == ["3 of 5", "1 of 2"]
     expect tab.texts(css(".outcome")) == ["Held it", "Not yet"]
+
+    // The list and the board still agree once someone has left.
+    choir.tamar.send(Server.people.set_disabled(choir.gio.id, true))
+    expect becomes_true(5s, () => tab.texts(css(".stats dd")) == ["2 of 4", "1 of 2"])
+    expect choir.tamar.send(Server.board.earlier())[1].came == 2
     expect choir.ana.client.send(Server.board.earlier()) fails e and e.kind is :forbidden
   })
 }
