@@ -35,6 +35,10 @@ pub data Shortage {
 pub data Plan { practices: List<Practice> = [], shortages: List<Shortage> = [] }
 
 pub fn for_day(db: State, day: Date) -> Plan {
+  // Every trio that's suggested is sound, and nobody is said to lack support if they have a trio.
+  claim every practice in result.practices { db.is_sound(day, suggested_trio(practice)) }
+  claim every shortage in result.shortages { has_no_trio(db, day, shortage.part) }
+
   roll = roster.roll(db, day)
   var plan = Plan {}, loads = Map<Text, Int>()
   for song in songs.all_names(db) {
@@ -43,14 +47,26 @@ pub fn for_day(db: State, day: Date) -> Plan {
       possible = trios.possible(db, day, part)
       if lightest(possible, loads) is some(suggested) {
         for singer in supporters(suggested) { loads.get_or_insert(singer, 0) += 1 }
-        plan.practices.push(practice(roll, song, suggested, possible))
+        plan.practices.push(practice_for(roll, song, suggested, possible))
       } else {
-        plan.shortages.push(shortage(db, day, roll, song, part))
+        plan.shortages.push(shortage_for(db, day, roll, song, part))
       }
     }
   }
 
   plan
+}
+
+spec fn suggested_trio(practice: Practice) -> Trio {
+  ByVoice { top, middle, bass } = practice.suggested
+  singers = ByVoice { top: top.id, middle: middle.id, bass: bass.id }
+  Trio { song: practice.part.song, learning: practice.part.voice, singers }
+}
+
+spec fn has_no_trio(db: State, day: Date, part: Part) -> Bool {
+  every trio: Trio {
+    if trio.part() == part { not db.is_sound(day, trio) }
+  }
 }
 
 fn parts_being_learned(db: State, roll: [RollEntry], song: Str) -> List<Part> {
@@ -71,7 +87,7 @@ fn supporters(trio: Trio) -> List<Text> {
   trio.learning.others().map(voice => trio.singers.of(voice))
 }
 
-fn practice(roll: [RollEntry], song: SongName, suggested: Trio, possible: [Trio]) -> Practice {
+fn practice_for(roll: [RollEntry], song: SongName, suggested: Trio, possible: [Trio]) -> Practice {
   Practice {
     part: suggested.part(),
     song,
@@ -84,7 +100,7 @@ fn practice(roll: [RollEntry], song: SongName, suggested: Trio, possible: [Trio]
   }
 }
 
-fn shortage(db: State, day: Date, roll: [RollEntry], song: SongName, part: Part) -> Shortage {
+fn shortage_for(db: State, day: Date, roll: [RollEntry], song: SongName, part: Part) -> Shortage {
   others = part.voice.others()
   unsung = others.filter(voice => trios.candidates(db, day, part, voice).is_empty())
 

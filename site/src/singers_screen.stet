@@ -78,7 +78,12 @@ action give_role(account: Account, role: Role) {
   skip if running
 
   detail = "They'll see everyone's standing and notes, and can demote or disable any other teacher, including you."
-  if role is :singer or await dialog.confirm("Make {account.name} a teacher?", detail, accept: "Yes, make them one") {
+  if role is :singer
+      or await dialog.confirm(
+        "Make {account.name} a teacher?",
+        detail,
+        accept: "Yes, make them one",
+      ) {
     await Server.people.set_role(account.id, role)
   }
 }
