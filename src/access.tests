@@ -1,18 +1,26 @@
+import calls { Seen }
 import server/access_test { Customer }
-import server/scenarios { anonymous }
+import server/request_search
+import server/scenarios { TestClient, anonymous }
 import server/two_worlds
+import ../share/voices { ByVoice, Trio }
 import ./account { joined, signed_in }
+import ./board
 import ./main { play }
+import ./my_parts
 import ./my_rehearsals
-import ./people { invited }
+import ./people { id_of, invited }
 import ./rehearsals { march, schedule_on }
+import ./sample_choir { Choir, gather }
 import ./songs { add_song }
+import ./standings { Mark, mark }
+import ./turns { anas_trio }
 
 // This fails if a singer can see or change what's another's, or use what's only for teachers. It
 // finds each export by itself. What everyone is meant to share is listed here.
 test "each route keeps users apart" with scenarios {
   set_time_limit(5m)
-  access_test.run(play, set_up_users, [
+  access_test.run(play_on_a_rehearsal_day, set_up_users, [
     :shared("/_calls/account/join"),
     :shared("/_calls/reset/*"),
     :shared_reply("/_calls/my_parts/list"),
@@ -23,34 +31,33 @@ test "each route keeps users apart" with scenarios {
   ])
 }
 
-// The test above lets a `:shared` route send anything. This one plays a scene twice, changing only
-// a secret, and fails if any route then sends an outsider something different.
-test "only a teacher can tell what a singer's email address is" with scenarios {
+test "no request breaks a rule" (seed: request_search.Seed) with scenarios {
   set_time_limit(5m)
-  two_worlds.run(play, worlds => {
-    (tamar, (bo, _)) = (signed_in("tamar"), invited("bo"))
-    _ = worlds.secretly_either(
-      owner: tamar,
-      outsiders: [bo, anonymous()],
-      () => tamar.post_call(Server.people.invite("Ann", "ann@example.com", :singer)),
-      () => tamar.post_call(Server.people.invite("Ann", "amy@example.com", :singer)),
-    )
+  request_search.run(play_on_a_rehearsal_day, seed, set_up_users, requests: 150)
+}
+
+fn play_on_a_rehearsal_day(scene: fn()) {
+  play(() => {
+    _ = schedule_on(signed_in("tamar"), march(1))
+    scene()
   })
 }
 
-// This is called for each of two users, on one server. If the test can't make an export work, it
-// prints a line to add here, and a release waits for that.
+// This is called for each of two singers, on one server. It sends the requests that the tests
+// couldn't make up by themselves.
 fn set_up_users(name: Str) -> Customer {
   (singer, signed_out, tamar) = (joined(name), joined("old-{name}"), signed_in("tamar"))
-  expect signed_out.post("/_calls/sign_out", "").status() == 204
   (leaver, leaver_id) = invited("left-{name}", :teacher)
-  _ = add_song(tamar, "Song of {name}")
-  first = if name == access_test.names[0] { 1 } else { 2 }
-  (day, spare_day) = (schedule_on(tamar, march(first)), schedule_on(tamar, march(first + 7)))
+  day = march(1)
+  singer.send(Server.my_rehearsals.answer(day, :coming))
+  sing_a_turn(tamar, name, learner: id_of(singer), top: id_of(signed_out), bass: leaver_id)
+  expect signed_out.post("/_calls/sign_out", "").status() == 204
+  tamar.send(Server.people.invite("Guest of {name}", "guest-{name}@example.com", :singer))
+
+  spare_day = schedule_on(tamar, march(if name == access_test.names[0] { 8 } else { 9 }))
   tamar.send(Server.rehearsals.set_canceled(day, false))
   tamar.send(Server.rehearsals.set_canceled(spare_day, true))
   tamar.send(Server.rehearsals.remove(spare_day))
-  singer.send(Server.my_rehearsals.answer(day, :coming))
   Customer {
     people: [singer],
     staff: [copy tamar],
@@ -65,4 +72,107 @@ fn set_up_users(name: Str) -> Customer {
     refused: [(signed_out, "/_calls/account/me")],
     leavers: [(leaver, tamar.new_call(Server.people.set_disabled(leaver_id, true)))],
   }
+}
+
+fn sing_a_turn(teacher: TestClient, name: Str, learner: Str, top: Str, bass: Str) {
+  song = add_song(teacher, "Song of {name}")
+  singers = ByVoice<Text> { top, middle: learner, bass }
+  for voice in Voice.all {
+    teacher.send(Server.board.set_attendance(singers.of(voice), march(1), :coming))
+    mark(
+      teacher,
+      singers.of(voice),
+      song,
+      voice,
+      if voice is :middle { :learning } else { :steady },
+    )
+  }
+
+  teacher.send(
+    Server.turns.record(
+      march(1),
+      Trio { song, learning: :middle, singers },
+      :held,
+      "Well done, {name}",
+    )
+  )
+}
+
+// ## Secrets
+// The first test lets a `:shared` route send anything. Each of these plays a scene twice, changing
+// only a secret, and fails if any route then sends an outsider something different.
+
+// No outsider can call these. Two are only for teachers, as the first test checks, and the last
+// takes a mailed code.
+const closed_writes: [Str] = [
+  "POST /_calls/rehearsals/schedule",
+  "POST /_calls/rehearsals/update",
+  "POST /_calls/reset/set_password",
+]
+
+test "only a teacher can tell what a singer's email address is" with scenarios {
+  set_time_limit(5m)
+  two_worlds.run(play, worlds => {
+    (tamar, (bo, _)) = (signed_in("tamar"), invited("bo"))
+    _ = worlds.secretly_either(
+      owner: tamar,
+      outsiders: [bo, anonymous()],
+      () => tamar.post_call(Server.people.invite("Ann", "ann@example.com", :singer)),
+      () => tamar.post_call(Server.people.invite("Ann", "amy@example.com", :singer)),
+    )
+  }, except: closed_writes)
+}
+
+test "another singer can't tell what Ana has asked to learn, or whether she's coming"
+    with scenarios {
+  set_time_limit(5m)
+  is_request = each(true, false)
+  two_worlds.run(play, worlds => {
+    Choir { ana, gio, suliko, day, .. } = gather()
+    secret = if is_request {
+      Server.my_parts.ask(suliko, :top)
+    } else {
+      Server.my_rehearsals.answer(day, :away)
+    }
+
+    _ = worlds.secretly(
+      owner: ana.client,
+      outsiders: [gio.client, anonymous()],
+      () => ana.client.post_call(secret),
+    )
+  }, except: closed_writes)
+}
+
+test "another singer can't tell that Ana is steady" with scenarios {
+  set_time_limit(5m)
+  two_worlds.run(play, worlds => {
+    Choir { tamar, ana, gio, suliko, .. } = gather()
+    seen = Seen.of(Mark {
+      part: Part { singer: ana.id, song: suliko, voice: :middle },
+      standing: :learning,
+    })
+
+    _ = worlds.secretly(
+      owner: ana.client,
+      outsiders: [gio.client],
+      () => tamar.post_call(Server.standings.set(seen, :steady)),
+    )
+  }, except: closed_writes)
+}
+
+test "even a supporter can't read how Ana's turn went" with scenarios {
+  set_time_limit(5m)
+  two_worlds.run(play, worlds => {
+    choir = gather()
+    _ = worlds.secretly_either(
+      owner: choir.ana.client,
+      outsiders: [choir.gio.client, anonymous()],
+      () => choir.tamar.post_call(
+        Server.turns.record(choir.day, anas_trio(choir), :held, "Lovely")
+      ),
+      () => choir.tamar.post_call(
+        Server.turns.record(choir.day, anas_trio(choir), :not_yet, "Flat")
+      ),
+    )
+  }, except: closed_writes)
 }
