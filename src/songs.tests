@@ -126,3 +126,22 @@ test "a teacher puts a song away, and brings it back" with scenarios, test_tabs 
     expect tab.count(css(".alert")) == 0
   })
 }
+
+test "the songs can be searched and paged, and the table says when it has none"
+    with scenarios, test_tabs {
+  play(() => {
+    tamar = signed_in("tamar")
+    tab = joined("ana").open_tab("/songs")
+    expect tab.is_visible("Your teacher hasn't added any songs yet.")
+    for number in 1..=26 {
+      _ = add_song(tamar, "Song {number}", if number == 7 { "Guria" } else { "" })
+    }
+
+    tab.reload()
+    expect tab.count(css(".song-link")) == 25
+    tab.click("Next page")
+    expect tab.texts(css(".song-link a")) == ["Song 26"]
+    tab.type("Search", "guria")
+    expect becomes_true(2s, () => tab.texts(css(".song-link a")) == ["Song 7"])
+  })
+}

@@ -21,13 +21,20 @@ pub view SongTable<T: fields.Fields + Owned + Copy>(
 
   <data_table.Search table={@table}/>
   <data_table.Table table={@table} label="Songs" empty={empty} class="voice-table">
-    view cell(row, field) {
-      if voice_of_column(field) is some(voice) {
-        part(row.song, voice, row.voices.of(voice))
-      } else if field == "song.title" {
-        <SongLink song={row.song}/>
-      } else {
-        {row.song.region}
+    // A build refuses a Table whose own `cell` draws `part`, so this draws the rows itself.
+    view body() {
+      for index, shown in @table.page key shown.id {
+        <data_table.TableRow table={@table} index={index} row={shown}>
+          view cell(row, field) {
+            if voice_of_column(field) is some(voice) {
+              part(row.song, voice, row.voices.of(voice))
+            } else if field == "song.title" {
+              <SongLink song={row.song}/>
+            } else {
+              {row.song.region}
+            }
+          }
+        </data_table.TableRow>
       }
     }
   </data_table.Table>
