@@ -1,0 +1,88 @@
+#!/usr/bin/env python3
+"""Fills the built server with a very large choir, and checks its board's figures and its speed.
+
+Of 60 singers, 54 are each steady in one voice of 40 songs, and 6 are learning a voice of each song.
+"""
+import http.cookiejar
+import json
+import os
+import subprocess
+import time
+import urllib.error
+import urllib.request
+from datetime import datetime, timedelta, timezone
+
+VOICES = ["top", "middle", "bass"]
+SINGERS, LEARNERS, SONGS = 60, 6, 40
+TEACHER = {"email": "tamar@example.com", "password": "three-voices-one-song"}
+DAY = str(datetime.now(timezone.utc).date() + timedelta(days=2))
+
+browser = urllib.request.build_opener(
+    urllib.request.ProxyHandler({}), urllib.request.HTTPCookieProcessor(http.cookiejar.CookieJar())
+)
+
+
+def call(export, **arguments):
+    request = urllib.request.Request(
+        f"{os.environ['URL']}/_calls/{export}",
+        json.dumps(arguments).encode(),
+        {"content-type": "application/json"},
+    )
+    with browser.open(request, timeout=60) as reply:
+        return json.loads(reply.read() or "null")
+
+
+def sign_in_once_started():
+    for _ in range(300):
+        try:
+            return call("account/sign_in", **TEACHER)
+        except urllib.error.URLError:
+            time.sleep(0.1)
+    raise SystemExit("the server didn't start")
+
+
+def fill():
+    call("rehearsals/schedule", zone="UTC", day=DAY, weeks=1, details={"starts": "19:00"})
+    songs = [call("songs/add", details={"title": f"Song {n}"}) for n in range(SONGS)]
+    for n in range(SINGERS):
+        call("people/invite", name=f"Singer {n}", email=f"singer{n}@example.com", role="singer")
+
+    singers = [account["id"] for account in call("people/list") if account["role"] == "singer"]
+    for n, singer in enumerate(singers):
+        call("board/set_attendance", singer=singer, day=DAY, attendance="coming")
+        for song in songs:
+            part = {"singer": singer, "song": song, "voice": VOICES[n % 3]}
+            standing = "learning" if n < LEARNERS else "steady"
+            call("standings/set", seen={"part": part, "standing": "not_started"}, standing=standing)
+
+
+def check_board():
+    started = time.monotonic()
+    plan = call("board/on_day", day=DAY)["plan"]
+    seconds = time.monotonic() - started
+    print(f"the board took {seconds:.2f} s")
+
+    steady_in_each_voice = (SINGERS - LEARNERS) // 3
+    assert len(plan["practices"]) == LEARNERS * SONGS and not plan["shortages"]
+    assert all(it["trio_count"] == steady_in_each_voice**2 for it in plan["practices"])
+    assert seconds < 5
+
+
+def main():
+    settings = os.environ | {
+        "ADMIN_EMAIL": TEACHER["email"],
+        "ADMIN_PASSWORD": TEACHER["password"],
+        "SMTP": "log",
+    }
+    with open("server.log", "w") as log:
+        server = subprocess.Popen([os.environ["PROGRAM"]], env=settings, stdout=log, stderr=log)
+    try:
+        sign_in_once_started()
+        fill()
+        check_board()
+    finally:
+        server.terminate()
+        server.wait()
+
+
+main()
