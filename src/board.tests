@@ -6,7 +6,7 @@ import ./my_parts
 import ./my_rehearsals
 import ./people { id_of }
 import ./rehearsals { march, schedule_on }
-import ./sample_choir { Choir, gather }
+import ./sample_choir { Choir, coming, gather }
 import ./songs { add_song }
 import ./standings { mark }
 import ./turns { record_turn }
@@ -45,6 +45,21 @@ test "the board has each song's trios, the others who could support, and who lac
       "Middle: ask Teacher (no answer).",
       "Nobody else is steady in the bass voice.",
     ]
+  })
+}
+
+test "a long list of others who could support is cut short until it's asked for"
+    with scenarios, test_tabs {
+  play(() => {
+    choir = gather()
+    for name in ["Beka", "Dato", "Zaza"] {
+      mark(choir.tamar, coming(name, choir.day).id, choir.suliko, :bass)
+    }
+
+    tab = open_board(choir)
+    expect tab.texts(css(".stave small"))[1] == "or Beka, Dato, Luka and 1 more"
+    tab.click("and 1 more")
+    expect tab.texts(css(".stave small"))[1] == "or Beka, Dato, Luka, Zaza"
   })
 }
 
@@ -165,6 +180,20 @@ test "if a supporter leaves in mid-song, the teacher is told, and keeps the note
     tab.click("Held it")
     turn = copy choir.ana.client.send(Server.turns.mine())[0]
     expect turn.names.bass == "Luka" and turn.note == "Lovely"
+  })
+}
+
+test "a note that was begun for one learner isn't offered for another" with scenarios, test_tabs {
+  play(() => {
+    choir = gather()
+    choir.luka.client.send(Server.my_parts.ask(choir.suliko, :middle))
+    tab = open_board(choir)
+    tab.click(sing)
+    tab.type("A note for Ana, if you like", "Flat throughout")
+    wait(2s)
+    if each(true, false) { tab.reload() } else { tab.click("Cancel") }
+    tab.click("Sing with Luka, middle in Suliko")
+    expect tab.value("A note for Luka, if you like") == ""
   })
 }
 

@@ -36,7 +36,7 @@ pub fn gather(day: Date = march(1)) -> Choir {
   Choir { tamar, ana, nino, gio, luka, suliko, day }
 }
 
-fn coming(name: Str, day: Date) -> Singer {
+pub fn coming(name: Str, day: Date) -> Singer {
   client = joined(name)
   client.send(Server.my_rehearsals.answer(day, :coming))
   Singer { client, id: id_of(client) }

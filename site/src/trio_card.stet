@@ -72,9 +72,20 @@ view Stave(practice: Practice) {
   </dl>
 }
 
+const first_named = 3
+
 // The others who could take a supporting voice.
 view StandIns(practice: Practice, voice: Voice) {
-  others = practice.choices.of(voice).filter(it => it.id != practice.suggested.of(voice).id)
+  var names_all = false
 
-  if not others.is_empty() { <small>"or {others.map(it => it.name).join(", ")}"</small> }
+  others = practice.choices.of(voice).filter(it => it.id != practice.suggested.of(voice).id)
+  named = if @names_all { others.size } else { min(others.size, first_named) }
+  if named > 0 {
+    <small>
+      "or {others[..named].map(it => it.name).join(", ")} "
+      if named < others.size {
+        <button class="link" on.click={@names_all = true}>"and {others.size - named} more"</button>
+      }
+    </small>
+  }
 }
