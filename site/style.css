@@ -20,6 +20,7 @@ main.flow section { border-top-color: var(--border) }
 /* The frame */
 .brand { font-family: var(--font-heading) }
 .account-link { display: flex; align-items: center; gap: .5rem; color: inherit; text-decoration: none }
+p.empty { max-width: none; padding: 1.75rem 1rem; border: 1px dashed var(--border); border-radius: var(--radius) }
 .error-page { display: grid; justify-items: center; gap: 1rem; padding: 4rem 1rem; text-align: center }
 .field-pair { display: grid; grid-template-columns: repeat(auto-fit, minmax(10rem, 1fr)); gap: 1rem }
 
@@ -175,4 +176,6 @@ h1 [lang=ka] { color: var(--muted-foreground); font-weight: 400; font-size: .8em
 
 .first-steps { display: grid; grid-template-columns: repeat(auto-fit, minmax(15rem, 1fr)); gap: 1rem; padding: 0; list-style: none; counter-reset: step }
 .first-steps li { display: grid; gap: .375rem; align-content: start; margin: 0; counter-increment: step }
-.first-steps li::before { content: counter(step); color: var(--primary-text); font: 2.25rem/1 var(--font-heading) }
+.first-steps li > * { margin: 0 }
+.first-steps h2 a { color: var(--primary-text); text-decoration-color: currentColor }
+.first-steps li::before { content: counter(step); color: var(--muted-foreground); font: 2.25rem/1 var(--font-heading) }
