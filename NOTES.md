@@ -31,3 +31,15 @@ A *part* is one voice of one song: top, middle or bass. In each part, a singer h
 
 ## Other rules
 - A teacher sings too, and supports a learner on the same terms as anyone else.
+- A learner may be given any of the three voices, and may learn several at once. Each part gets a trio of its own.
+- The suggestions share the work among the steady singers, and the teacher may pick any other sound trio. One singer can be in several suggestions, since trios sing one after another.
+- Someone who hasn't answered isn't present.
+- There's at most one rehearsal a day. It can be scheduled from today to a year ahead, and repeated weekly up to 26 times. If one day of a series is taken, none is added.
+- A rehearsal's day runs from midnight to midnight, in the time zone of the device that scheduled it.
+- A rehearsal can't be moved to another day, since the answers were about that day. A canceled one stays listed, and keeps its answers, until its day is over or a teacher removes it. One that has turns can't be canceled.
+- After the day, a teacher can still correct the roll and record a turn, which goes by the standings as they are then.
+- A turn can be removed but not edited. It stays if a standing or an answer changes later.
+- Two songs may share a title if their regions differ, and are then named with their regions.
+- A song is put away, and never deleted. It then gets no trios, turns or new requests from singers, and everyone keeps their standing.
+- Someone whose account is disabled is on no roll, in no trio and in no count of singers, even for an earlier rehearsal. Their standing comes back if they're enabled, and past turns still name them.
+- Someone who has been invited can be given a standing, and be marked as coming, before they accept.
