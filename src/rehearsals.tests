@@ -1,6 +1,6 @@
-import test_tabs { css }
+import test_tabs { css, open_blank_tab }
 import server/scenarios { TestClient, wait }
-import ./account { joined, signed_in }
+import ./account { joined, sign_in_by_form, signed_in }
 import ./main { play }
 import ./my_rehearsals
 
@@ -79,6 +79,19 @@ test "a rehearsal's day begins and ends at midnight where the teacher is" with s
     expect timings(tamar) == [:today]
     wait(2m)
     expect timings(tamar).is_empty()
+  })
+}
+
+test "the form goes by the day and the time zone of the teacher's device"
+    with scenarios, test_tabs {
+  play(() => {
+    tab = open_blank_tab()
+    tab.set_time_zone("Pacific/Honolulu")
+    tab.visit("/rehearsals")
+    sign_in_by_form(tab, "tamar", "a-password")
+    tab.click("Schedule a rehearsal")
+    tab.click("Schedule")
+    expect tab.texts(css("h3")) == ["Sunday, Feb 28 Today"]
   })
 }
 

@@ -178,3 +178,12 @@ test "a song's screen has the singer's turns in it, and a singer's has all of th
     expect choir.tamar.open_tab("/singers/{choir.gio.id}").count(css(".turns")) == 0
   })
 }
+
+test "turns in one song don't count toward the same voice of another" with scenarios, test_tabs {
+  play(() => {
+    choir = gather()
+    record_turn(choir)
+    choir.ana.client.send(Server.my_parts.ask(add_song(choir.tamar, "Nana"), :middle))
+    expect choir.ana.client.open_tab("/").texts(css(".progress")) == ["No turns yet", "Held 1 of 1"]
+  })
+}

@@ -80,6 +80,7 @@ view StandIns(practice: Practice, voice: Voice) {
 
   others = practice.choices.of(voice).filter(it => it.id != practice.suggested.of(voice).id)
   named = if @names_all { others.size } else { min(others.size, first_named) }
+
   if named > 0 {
     <small>
       "or {others[..named].map(it => it.name).join(", ")} "
