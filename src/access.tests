@@ -3,7 +3,8 @@ import server/access_test { Customer }
 import server/request_search
 import server/scenarios { TestClient, anonymous }
 import server/two_worlds
-import ../share/voices { ByVoice, Trio }
+import ../share/progress { Outcome }
+import ../share/voices { Trio, by_voice }
 import ./account { joined, signed_in }
 import ./board
 import ./main { play }
@@ -50,7 +51,9 @@ fn set_up_users(name: Str) -> Customer {
   (leaver, leaver_id) = invited("left-{name}", :teacher)
   day = march(1)
   singer.send(Server.my_rehearsals.answer(day, :coming))
-  sing_a_turn(tamar, name, learner: id_of(singer), top: id_of(signed_out), bass: leaver_id)
+  supporters = [id_of(signed_out), copy leaver_id]
+  sing_a_turn(tamar, name, id_of(singer), supporters, :middle, :held)
+  sing_a_turn(tamar, name, id_of(singer), supporters, :bass, :not_yet)
   expect signed_out.post("/_calls/sign_out", "").status() == 204
   tamar.send(Server.people.invite("Guest of {name}", "guest-{name}@example.com", :singer))
 
@@ -74,28 +77,27 @@ fn set_up_users(name: Str) -> Customer {
   }
 }
 
-fn sing_a_turn(teacher: TestClient, name: Str, learner: Str, top: Str, bass: Str) {
-  song = add_song(teacher, "Song of {name}")
-  singers = ByVoice<Text> { top, middle: learner, bass }
+// The learner sings one turn in `learning`, in a song of its own, between the two supporters.
+fn sing_a_turn(
+  teacher: TestClient,
+  name: Str,
+  learner: Str,
+  supporters: [Text],
+  learning: Voice,
+  outcome: Outcome,
+) {
+  song = add_song(teacher, "{learning.label} song of {name}")
+  var in_order = List<Text>() + supporters
+  in_order.insert(Int(learning), learner)
+  singers = by_voice(voice => in_order[Int(voice)])
   for voice in Voice.all {
+    standing: Standing = if voice == learning { :learning } else { :steady }
     teacher.send(Server.board.set_attendance(singers.of(voice), march(1), :coming))
-    mark(
-      teacher,
-      singers.of(voice),
-      song,
-      voice,
-      if voice is :middle { :learning } else { :steady },
-    )
+    mark(teacher, singers.of(voice), song, voice, standing)
   }
 
-  teacher.send(
-    Server.turns.record(
-      march(1),
-      Trio { song, learning: :middle, singers },
-      :held,
-      "Well done, {name}",
-    )
-  )
+  trio = Trio { song, learning, singers }
+  teacher.send(Server.turns.record(march(1), trio, outcome, "A note for {name}"))
 }
 
 // ## Secrets

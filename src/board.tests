@@ -151,6 +151,28 @@ test "a teacher records turns with the supporters that they choose, and removes 
   })
 }
 
+test "a teacher records a bass learner's turn, which that learner then sees"
+    with scenarios, test_tabs {
+  play(() => {
+    choir = gather()
+    Choir { tamar, ana, luka, suliko, .. } = choir
+    mark(tamar, ana.id, suliko, :middle)
+    mark(tamar, luka.id, suliko, :bass, :learning)
+    tab = open_board(choir)
+    expect trio_names(tab) == ["Nino", "Ana", "Luka"]
+    tab.click("Sing with Luka, bass in Suliko")
+    tab.type("A note for Luka, if you like", "Keep the drone")
+    tab.click("Not yet")
+    expect tab.texts(css(".trio-card footer small")) == ["Held 0 of 1", "1 possible trio · 1 sung"]
+
+    tab.click("Turns")
+    expect turn_lines(tab)
+      == ["Luka · Bass in Suliko", "Mar 1, 2027, with Nino and Ana", "Keep the drone", "Not yet"]
+    expect luka.client.open_tab("/").texts(css(".learning-card > *"))
+      == ["Suliko", "Bass · bani", "Held 0 of 1", "Keep the drone"]
+  })
+}
+
 test "choosing one singer for both voices moves someone else into the other"
     with scenarios, test_tabs {
   play(() => {

@@ -44,6 +44,27 @@ test "a turn is the learner's alone, and holding a part makes nobody steady" wit
   })
 }
 
+test "a turn in any voice is saved for whoever is learning that voice" with scenarios {
+  play(() => {
+    Choir { tamar, ana, nino, gio, day, .. } = gather()
+    (nana, learning) = (add_song(tamar, "Nana"), each(Voice.top, Voice.middle, Voice.bass))
+    line_up = ByVoice { top: nino, middle: ana, bass: gio }
+    learner = line_up.of(learning)
+    learner.client.send(Server.my_parts.ask(nana, learning))
+    for voice in learning.others() { mark(tamar, line_up.of(voice).id, nana, voice) }
+    trio = Trio { song: nana, learning, singers: by_voice(voice => line_up.of(voice).id) }
+    tamar.send(Server.turns.record(day, trio, :not_yet, "Lower"))
+
+    [turn] = learner.client.send(Server.turns.mine()) else panic("the learner has one turn")
+    expect turn.part == Part { singer: learner.id, song: nana, voice: learning }
+    expect (turn.outcome, turn.note) == (:not_yet, "Lower")
+    expect turn.names == ByVoice<Text> { top: "Nino", middle: "Ana", bass: "Gio" }
+    for voice in learning.others() {
+      expect line_up.of(voice).client.send(Server.turns.mine()).is_empty()
+    }
+  })
+}
+
 test "a trio that's no longer sound is refused, with the reason" with scenarios {
   play(() => {
     choir = gather()
