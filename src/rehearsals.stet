@@ -55,6 +55,11 @@ export mutation schedule(
     tzdata.load(zone) else fail calls.invalid("Your device's time zone isn't one that we know.")
   check_day(day, today: clocks.to_local(now).date)
   for week in 0..weeks {
+    // A rehearsal that was already there is left as it was.
+    invariant every other: Date {
+      if (old db).rehearsals.row(other) is some(was) { db.rehearsals.row(other) == some(was) }
+    }
+
     date = days_after(day, 7 * week)
     if db.rehearsals.has(date) {
       fail calls.invalid(
@@ -108,5 +113,5 @@ export mutation remove(_: Staff, edit db: State, day: Date) {
   rehearsal = db.rehearsals.get(day) else return
   if not rehearsal.is_canceled { fail calls.invalid("That rehearsal is on. Cancel it first.") }
   db.rehearsals.remove(day)
-  for key in db.attendances.all().under(day).keys() { db.attendances.remove(key) }
+  _ = db.attendances.remove_range(:under(day))
 }

@@ -65,5 +65,72 @@ pub State is saved_state.Stored {
     kept_sound =
       tx.keeps_rule("a turn is its learner's, in a sound trio, and not before the day", sound_turns)
     proved require kept_sound
+
+    // This is no invariant, since a turn stays if its song is put away later.
+    songs_in_use = turns.all_changes(before.turns, (_, _, new_turn) => {
+      stored = new_turn else return true
+      turn = stored.read(private_rows.read_as(stored.owner)) else return false
+      songs.get(turn.trio.song)?.is_put_away == false
+    })
+
+    kept_in_use = tx.keeps_rule("a song that's put away gets no turns", songs_in_use)
+    proved require kept_in_use
+
+    unedited = turns.all_changes(
+      before.turns,
+      (_, old_turn, new_turn) => old_turn is none or new_turn is none,
+    )
+    kept_unedited = tx.keeps_rule("a turn is never edited", unedited)
+    proved require kept_unedited
+  }
+
+  // These are true of all the rows, so a release also tests them on those that it starts with.
+  fn invariants(before: State, after: State, edit checks: saved_state.Checks) {
+    State { rehearsals, attendances, turns, .. } = after
+
+    turns_have_rehearsals = turns.all_changes(before.turns, ((day, _), _, new_turn) => {
+      new_turn is none or rehearsals.get(day)?.is_canceled == false
+    })
+
+    kept_turns = checks.keeps_rule("a turn is in a rehearsal that's on", turns_have_rehearsals)
+    proved require kept_turns
+
+    still_on = rehearsals.all_changes(before.rehearsals, (day, old_rehearsal, new_rehearsal) => {
+      is_called_off = old_rehearsal?.is_canceled == false and new_rehearsal?.is_canceled != false
+      not is_called_off or turns.count_under(day) == 0
+    })
+
+    kept_on = checks.keeps_rule("a rehearsal that has turns isn't canceled or removed", still_on)
+    proved require kept_on
+
+    // An answer that was left behind would count for a new rehearsal on the same day.
+    answers_have_rehearsals = attendances.all_changes(before.attendances, ((day, _), _, answer) => {
+      answer is none or rehearsals.has(day)
+    })
+
+    kept_answers = checks.keeps_rule("an answer is about a rehearsal", answers_have_rehearsals)
+    proved require kept_answers
+
+    none_left = rehearsals.all_changes(before.rehearsals, (day, _, new_rehearsal) => {
+      new_rehearsal is not none or attendances.count_under(day) == 0
+    })
+
+    kept_none_left = checks.keeps_rule("a rehearsal's answers are removed with it", none_left)
+    proved require kept_none_left
+
+    // Those four rules are about the rows that change. This shows that they cover all the rows.
+    all_hold = turns_have_rehearsals and still_on and answers_have_rehearsals and none_left
+    proved require if before.is_valid() and checks.have_passed() and all_hold { after.is_valid() }
   }
 }
+
+// Every turn is in a rehearsal that exists and isn't canceled, and every answer is about one that
+// exists.
+spec fn State.is_valid(self) -> Bool {
+  every key: (Date, Text) {
+    (@turns.row(key) is none or @rehearsals.row(key.0)?.is_canceled == false)
+      and (@attendances.row(key) is none or @rehearsals.row(key.0) is not none)
+  }
+}
+
+pub proof fn new_state_is_valid() { claim State {}.is_valid() }

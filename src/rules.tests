@@ -26,14 +26,30 @@ fn rehearsal_from(day_begins: Moment) -> Rehearsal {
 
 fn part_of(singer: Str, voice: Voice) -> Part { Part { singer, song: "song", voice } }
 
-// Returns whether the rules let `user_id` make this edit to the sample. Tamar is the teacher.
-fn is_allowed(user_id: Str, now: Moment = Moment.epoch(), make_edit: fn(edit State)) -> Bool {
+// Returns the name of the rule that refuses this edit by `user_id`, if one does. Tamar is the
+// teacher.
+fn broken_rule(
+  user_id: Str,
+  before: State,
+  now: Moment = Moment.epoch(),
+  make_edit: fn(edit State),
+) -> Text? {
   role: Role = if user_id == "tamar" { :teacher } else { :singer }
-  before = sample_state()
   var after = copy before, tx = saved_state.fake_tx(user_id, now, role.rank())
   make_edit(edit after)
   saved_state.run_rules(before, after, edit tx)
-  tx.broken_rule is none
+  tx.broken_rule.map(rule => "{rule.text()}")
+}
+
+// Returns whether the rules let `user_id` make this edit to the sample.
+fn is_allowed(user_id: Str, now: Moment = Moment.epoch(), make_edit: fn(edit State)) -> Bool {
+  broken_rule(user_id, sample_state(), now, make_edit) is none
+}
+
+fn sample_after(make_edit: fn(edit State)) -> State {
+  var sample = sample_state()
+  make_edit(edit sample)
+  sample
 }
 
 test "a singer changes only their own name" {
@@ -54,7 +70,8 @@ test "only a teacher changes the rehearsals" {
   later = rehearsal_from(Moment.epoch() + 1h)
   expect is_allowed("tamar", db => db.rehearsals.put(first_day, later))
   expect not is_allowed("ana", db => db.rehearsals.put(first_day, later))
-  expect not is_allowed("ana", db => db.rehearsals.remove(first_day))
+  expect broken_rule("ana", sample_state(), db => db.rehearsals.remove(first_day))
+    == "only a teacher changes the rehearsals"
 }
 
 test "only a teacher says who is steady" {
@@ -95,6 +112,11 @@ fn record(edit db: State, top: Str = "nino", bass: Str = "gio", owner: Str = "an
 test "only a teacher records or removes a turn" {
   expect is_allowed("tamar", db => record(edit db))
   expect not is_allowed(each("ana", "gio"), db => record(edit db))
+
+  sung = sample_after(db => record(edit db))
+  expect broken_rule("tamar", sung, db => db.turns.remove((first_day, "new"))) is none
+  expect broken_rule("ana", sung, db => db.turns.remove((first_day, "new")))
+    == "only a teacher records or removes a turn"
 }
 
 test "a turn is its learner's, in a sound trio, and not before the day" {
@@ -110,4 +132,58 @@ test "a turn is its learner's, in a sound trio, and not before the day" {
     db.set_standing(part_of("nino", :bass), :steady)
     record(edit db, bass: "nino")
   })
+}
+
+fn put_song_away(edit db: State) {
+  _ = db.songs.update("song", song => { song.is_put_away = true })
+}
+
+fn cancel(edit db: State) {
+  _ = db.rehearsals.update(first_day, rehearsal => { rehearsal.is_canceled = true })
+}
+
+fn remove_with_answers(edit db: State) {
+  db.rehearsals.remove(first_day)
+  _ = db.attendances.remove_range(:under(first_day))
+}
+
+test "a song that's put away gets no turns, but keeps those that it has" {
+  expect broken_rule("tamar", sample_after(db => put_song_away(edit db)), db => record(edit db))
+    == "a song that's put away gets no turns"
+  expect broken_rule("tamar", sample_after(db => record(edit db)), db => put_song_away(edit db))
+    is none
+}
+
+test "a turn is never edited" {
+  sung = sample_after(db => {
+    db.set_standing(part_of("tamar", :top), :steady)
+    db.attendances.put((first_day, "tamar"), :coming)
+    record(edit db)
+  })
+
+  expect broken_rule("tamar", sung, db => record(edit db, top: "tamar")) == "a turn is never edited"
+}
+
+test "a canceled rehearsal gets no turns" {
+  expect broken_rule("tamar", sample_after(db => cancel(edit db)), db => record(edit db))
+    == "a turn is in a rehearsal that's on"
+}
+
+test "a rehearsal can be canceled or removed only while it has no turns" {
+  expect is_allowed("tamar", db => cancel(edit db))
+  expect is_allowed("tamar", db => remove_with_answers(edit db))
+
+  sung = sample_after(db => record(edit db))
+  rule = "a rehearsal that has turns isn't canceled or removed"
+  expect broken_rule("tamar", sung, db => cancel(edit db)) == rule
+  expect broken_rule("tamar", sung, db => remove_with_answers(edit db)) == rule
+}
+
+test "no answer is left without its rehearsal" {
+  expect broken_rule("tamar", sample_state(), db => db.rehearsals.remove(first_day))
+    == "a rehearsal's answers are removed with it"
+
+  next_day = Date { ..first_day, day: 2 }
+  expect broken_rule("tamar", sample_state(), db => db.attendances.put((next_day, "ana"), :coming))
+    == "an answer is about a rehearsal"
 }
