@@ -10,6 +10,7 @@ import server/compression
 import server/config
 import server/earlier_pages
 import server/http
+import server/members
 import server/private_rows
 import server/saved_state
 import ./access
@@ -19,6 +20,12 @@ import ./state { database }
 
 // Only access.open_turn and the rules can look inside a saved turn.
 claim never uses private_rows.read_as except [access.open_turn, state.State.rules]
+
+// Only these two shut an account out or let it back in, and each keeps `has_left` in step with it.
+claim never uses members.disable except [people.set_disabled]
+claim never uses members.enable except [people.set_disabled]
+claim never uses members.withdraw_invitation except [people.withdraw]
+claim never uses members.remove_account except [members.withdraw_invitation]
 
 fn main() {
   system.private_file_modes()  // so that this machine's other users can't read what it saves

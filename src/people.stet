@@ -76,6 +76,12 @@ Invitation is backend.Change {
 
 // Removes someone who hasn't accepted, which ends their link and frees their address.
 export mutation withdraw(staff: Staff, edit db: State, edit tx: Tx, id: Text) {
+  // The account that's removed is that of the singer who leaves.
+  claim before members.withdraw_invitation(id: removed) { removed == id }
+  claim if succeeds {
+    members.withdraw_invitation returned _ and is_marked(db, id, has_left: true)
+  }
+
   members.withdraw_invitation(edit tx, id, members.as_staff(staff), database)
   _ = db.singers.update(id, singer => { singer.has_left = true })
 }
@@ -92,10 +98,20 @@ export mutation set_disabled(
   id: Text,
   is_disabled: Bool,
 ) {
+  // The account and the singer's row change together, and in the same direction.
+  claim before members.disable(id: disabled) { disabled == id and is_disabled }
+  claim before members.enable(id: enabled) { enabled == id and not is_disabled }
+  claim if succeeds { members.disable returned _ or members.enable returned _ }
+  claim if succeeds { is_marked(db, id, has_left: is_disabled) }
+
   _ = db.singers.update(id, singer => { singer.has_left = is_disabled })
   if is_disabled {
     members.disable(edit tx, id, members.as_staff(staff), database)
   } else {
     members.enable(edit tx, id, members.as_staff(staff), database)
   }
+}
+
+spec fn is_marked(db: State, id: Text, has_left: Bool) -> Bool {
+  if db.singers.row(id) is some(singer) { singer.has_left == has_left }
 }

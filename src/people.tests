@@ -129,3 +129,24 @@ test "inviting someone again doesn't bring them back if they've been disabled" w
     expect tamar.send(Server.standings.in_song(suliko)).map(row => row.singer.name) == ["Teacher"]
   })
 }
+
+fn names_on_lists(teacher: TestClient, song: Str) -> List<Text> {
+  teacher.send(Server.standings.in_song(song)).map(row => row.singer.name)
+}
+
+test "a change to an account that's refused puts nobody on the lists, and takes nobody off"
+    with scenarios {
+  play(() => {
+    (tamar, (_, ana_id)) = (signed_in("tamar"), invited("ana"))
+    suliko = add_song(tamar, "Suliko")
+    tamar.send(Server.people.invite("Keti", "keti@example.com", :singer))
+    keti_id = copy tamar.send(Server.standings.in_song(suliko))[1].singer.id
+    tamar.send(Server.people.withdraw(keti_id))
+
+    expect tamar.send(Server.people.set_disabled(keti_id, false)) fails e and e.kind is :not_found
+    expect tamar.send(Server.people.withdraw(ana_id)) fails e and e.code == "in_use"
+    expect tamar.send(Server.people.set_disabled(id_of(tamar), true)) fails e
+      and e.kind is :forbidden
+    expect names_on_lists(tamar, suliko) == ["ana", "Teacher"]
+  })
+}

@@ -12,8 +12,28 @@ pub State is saved_state.Stored {
     State { singers, songs, standings, rehearsals, attendances, turns } = after
     is_teacher = tx.role >= Role.teacher.rank()
 
-    only_own_name = singers.all_changes(before.singers, (id, _, _) => id == tx.user_id)
-    tx.guard_rule("a singer changes only their own name", is_teacher or only_own_name)
+    // Someone who joins adds their own row, which starts out with nothing but their name.
+    only_own_name = singers.all_changes(before.singers, (id, old_singer, new_singer) => {
+      singer = new_singer else return false
+      was = old_singer else Singer { name: singer.name }
+      id == tx.user_id and singer == Singer { ..was, name: singer.name }
+    })
+
+    kept_name = tx.keeps_rule("a singer changes only their own name", is_teacher or only_own_name)
+    proved require kept_name
+
+    rows_stay = singers.all_changes(before.singers, (_, _, new_singer) => new_singer is not none)
+    kept_rows = tx.keeps_rule("a singer's row is never removed", rows_stay)
+    proved require kept_rows
+
+    // A proof can't see into the accounts, so this is only checked. It misses an account that
+    // changes while its row doesn't, which the claims in people.stet rule out.
+    follows_account = singers.all_changes(before.singers, (id, old_singer, new_singer) => {
+      is_shut_out = tx.members.get(id)?.disabled else true
+      new_singer?.has_left == old_singer?.has_left or new_singer?.has_left == is_shut_out
+    })
+
+    tx.guard_rule("a singer has left just when their account is disabled or gone", follows_account)
 
     same_songs = songs.all_changes(before.songs, (_, _, _) => false)
     kept_songs = tx.keeps_rule("only a teacher changes the songs", is_teacher or same_songs)

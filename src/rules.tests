@@ -58,6 +58,52 @@ test "a singer changes only their own name" {
   expect not is_allowed("gio", db => db.singers.put("ana", renamed))
 }
 
+fn set_has_left(edit db: State, id: Str, has_left: Bool) {
+  _ = db.singers.update(id, singer => { singer.has_left = has_left })
+}
+
+test "a singer can't mark themselves as having left or come back, or remove their own row" {
+  rule = "a singer changes only their own name"
+  has_left = each(true, false)
+  before = sample_after(db => set_has_left(edit db, "ana", not has_left))
+  expect broken_rule("ana", before, db => set_has_left(edit db, "ana", has_left)) == rule
+  expect broken_rule("ana", before, db => db.singers.remove("ana")) == rule
+
+  newcomer = Singer { name: "Keti", has_left: true }
+  expect broken_rule("keti", before, db => db.singers.put("keti", newcomer)) == rule
+}
+
+test "even a teacher can't remove a singer's row" {
+  expect broken_rule("tamar", sample_state(), db => db.singers.remove("ana"))
+    == "a singer's row is never removed"
+}
+
+type AccountState = enabled | disabled | gone
+
+test "a singer has left just when their account is disabled or gone" {
+  account = each(AccountState.enabled, AccountState.disabled, AccountState.gone)
+  (has_left, is_new) = (each(true, false), each(true, false))
+  var tx = saved_state.fake_tx("tamar", Moment.epoch(), Role.teacher.rank())
+  id = copy members.add_account(edit tx, "keti@example.com", members.no_password(), database).id
+  if account is :disabled {
+    members.disable(edit tx, id, members.allowed_by_app(), database)
+  }
+
+  if account is :gone {
+    members.remove_account(edit tx, id, members.allowed_by_app(), database)
+  }
+
+  var before = State {}
+  if not is_new {
+    before.singers.put(id, Singer { name: "Keti", has_left: not has_left })
+  }
+
+  var after = copy before
+  after.singers.put(id, Singer { name: "Keti", has_left })
+  saved_state.run_rules(before, after, edit tx)
+  expect (tx.broken_rule is none) == (has_left == (account is not :enabled))
+}
+
 test "only a teacher changes the songs" {
   song = Song { details: SongDetails { title: "Chakrulo" } }
   id = each("song", "another")
