@@ -1,5 +1,6 @@
 // The rules about saved data. They run after every change, and if one is broken, nothing is saved.
-// `stet prove` also shows that no mutation can break one, including any that's added later.
+// For a `keeps_rule`, `stet prove` also shows that no mutation can break it, including any that's
+// added later.
 part of state
 
 pub State is saved_state.Stored {
@@ -11,6 +12,8 @@ pub State is saved_state.Stored {
     // A new table won't compile until it's listed here.
     State { singers, songs, standings, rehearsals, attendances, turns } = after
     is_teacher = tx.role >= Role.teacher.rank()
+
+    // ## Singers
 
     // Someone who joins adds their own row, which starts out with nothing but their name.
     only_own_name = singers.all_changes(before.singers, (id, old_singer, new_singer) => {
@@ -35,14 +38,31 @@ pub State is saved_state.Stored {
 
     tx.guard_rule("a singer has left just when their account is disabled or gone", follows_account)
 
+    // ## Songs and rehearsals
+
     same_songs = songs.all_changes(before.songs, (_, _, _) => false)
     kept_songs = tx.keeps_rule("only a teacher changes the songs", is_teacher or same_songs)
     proved require kept_songs
+
+    songs_stay = songs.all_changes(before.songs, (_, _, new_song) => new_song is not none)
+    kept_songs_stay = tx.keeps_rule("a song is never deleted", songs_stay)
+    proved require kept_songs_stay
 
     same_rehearsals = rehearsals.all_changes(before.rehearsals, (_, _, _) => false)
     kept_rehearsals =
       tx.keeps_rule("only a teacher changes the rehearsals", is_teacher or same_rehearsals)
     proved require kept_rehearsals
+
+    // The deadlines for answers and turns go by these two moments.
+    same_days = rehearsals.all_changes(before.rehearsals, (_, old_rehearsal, new_rehearsal) => {
+      (some(was), some(rehearsal)) = (old_rehearsal, new_rehearsal) else return true
+      rehearsal.day_begins == was.day_begins and rehearsal.day_ends == was.day_ends
+    })
+
+    kept_days = tx.keeps_rule("a rehearsal's day is never moved", same_days)
+    proved require kept_days
+
+    // ## Standing
 
     same_steady = standings.all_changes(before.standings, (_, old_standing, new_standing) => {
       (old_standing == some(:steady)) == (new_standing == some(:steady))
@@ -57,6 +77,16 @@ pub State is saved_state.Stored {
       tx.keeps_rule("a singer changes only their own requests", is_teacher or own_requests)
     proved require kept_requests
 
+    open_requests = standings.all_changes(before.standings, ((_, song, _), _, new_standing) => {
+      new_standing is none or songs.get(song)?.is_put_away == false
+    })
+
+    kept_open =
+      tx.keeps_rule("a song that's put away gets no requests", is_teacher or open_requests)
+    proved require kept_open
+
+    // ## Attendance
+
     own_answers = attendances.all_changes(before.attendances, ((day, singer), _, _) => {
       singer == tx.user_id
         and rehearsals.get(day) is some(rehearsal)
@@ -68,6 +98,16 @@ pub State is saved_state.Stored {
       is_teacher or own_answers,
     )
     proved require kept_answers
+
+    open_answers = attendances.all_changes(before.attendances, ((day, _), _, _) => {
+      rehearsals.get(day)?.is_canceled == false
+    })
+
+    kept_canceled =
+      tx.keeps_rule("a singer doesn't answer for a canceled rehearsal", is_teacher or open_answers)
+    proved require kept_canceled
+
+    // ## Turns
 
     same_turns = turns.all_changes(before.turns, (_, _, _) => false)
     kept_turns = tx.keeps_rule("only a teacher records or removes a turn", is_teacher or same_turns)

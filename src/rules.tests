@@ -109,11 +109,13 @@ test "only a teacher changes the songs" {
   id = each("song", "another")
   expect is_allowed("tamar", db => db.songs.put(id, song))
   expect not is_allowed("ana", db => db.songs.put(id, song))
-  expect not is_allowed("ana", db => db.songs.remove("song"))
+  expect broken_rule("ana", sample_state(), db => db.songs.remove("song"))
+    == "only a teacher changes the songs"
 }
 
 test "only a teacher changes the rehearsals" {
-  later = rehearsal_from(Moment.epoch() + 1h)
+  var later = rehearsal_from(Moment.epoch())
+  later.details.starts.hour = 20
   expect is_allowed("tamar", db => db.rehearsals.put(first_day, later))
   expect not is_allowed("ana", db => db.rehearsals.put(first_day, later))
   expect broken_rule("ana", sample_state(), db => db.rehearsals.remove(first_day))
@@ -232,4 +234,33 @@ test "no answer is left without its rehearsal" {
   next_day = Date { ..first_day, day: 2 }
   expect broken_rule("tamar", sample_state(), db => db.attendances.put((next_day, "ana"), :coming))
     == "an answer is about a rehearsal"
+}
+
+test "a song is never deleted" {
+  expect broken_rule("tamar", sample_state(), db => db.songs.remove("song"))
+    == "a song is never deleted"
+}
+
+test "a rehearsal's day is never moved" {
+  var moved = rehearsal_from(Moment.epoch())
+  if each(true, false) { moved.day_begins += 1h } else { moved.day_ends += 1h }
+  expect broken_rule("tamar", sample_state(), db => db.rehearsals.put(first_day, moved))
+    == "a rehearsal's day is never moved"
+}
+
+test "a song that's put away gets no requests, though one can be withdrawn or a mark given" {
+  (shelved, top) = (sample_after(db => put_song_away(edit db)), part_of("ana", :top))
+  expect broken_rule("ana", shelved, db => db.set_standing(top, :learning))
+    == "a song that's put away gets no requests"
+  expect broken_rule("ana", shelved, db => db.set_standing(part_of("ana", :middle), :not_started))
+    is none
+  expect broken_rule("tamar", shelved, db => db.set_standing(top, :steady)) is none
+}
+
+test "a singer doesn't answer for a canceled rehearsal" {
+  canceled = sample_after(db => cancel(edit db))
+  anas = (first_day, "ana")
+  expect broken_rule("ana", canceled, db => db.attendances.put(anas, :away))
+    == "a singer doesn't answer for a canceled rehearsal"
+  expect broken_rule("tamar", canceled, db => db.attendances.put(anas, :away)) is none
 }
