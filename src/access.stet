@@ -6,7 +6,7 @@ import server/private_rows { Private }
 import ../share/attendance { Attendance }
 import ../share/voices { Part, Standing, Voice }
 import ./roles { Role }
-import ./state { State, Turn }
+import ./state { State, Turn, TurnRow }
 
 pub fn own_part(user: User, song: Str, voice: Voice) -> Part {
   Part { singer: user.id, song, voice }
@@ -30,16 +30,19 @@ pub fn open_turn(user: User, stored: Private<Turn>) -> Turn? {
 
 pub data FoundTurn { day: Date, id: Text, turn: Turn }
 
+// Oldest first.
+pub fn own_turns(db: State, user: User) -> List<FoundTurn> { turns_of(db, user, user.id) }
+
 // Those of a learner's turns that the user may see, oldest first.
 pub fn turns_of(db: State, user: User, learner: Str) -> List<FoundTurn> {
-  open_all(user, db.turns.all_with_key(it => it.learner, learner).to_list())
+  open_all(user, db.turns_of(learner))
 }
 
 // Those of a rehearsal's turns that the user may see, oldest first.
 pub fn turns_on(db: State, user: User, day: Date) -> List<FoundTurn> {
-  open_all(user, db.turns.all().under(day).to_list())
+  open_all(user, db.turns_on(day))
 }
 
-fn open_all(user: User, rows: [((Date, Text), Private<Turn>)]) -> List<FoundTurn> {
+fn open_all(user: User, rows: [TurnRow]) -> List<FoundTurn> {
   rows.filter_map((((day, id), stored)) => FoundTurn { day, id, turn: try open_turn(user, stored) })
 }

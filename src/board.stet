@@ -46,7 +46,7 @@ export query earlier(_: Staff, db: State, now: Now) -> List<EarlierRehearsal> {
     (day, rehearsal) = (row.key(), row.value())
     if now < rehearsal.day_ends or rehearsal.is_canceled { continue }
     came = db.singers.all().keys().count(singer => db.is_present(day, singer))
-    found.push(EarlierRehearsal { day, came, turns: db.turns.count_under(day) })
+    found.push(EarlierRehearsal { day, came, turns: db.turn_count(day) })
   }
 
   found
@@ -62,5 +62,5 @@ export mutation set_attendance(
   attendance: Attendance,
 ) {
   _ = (roster.person(db, singer), rehearsals.saved_rehearsal(db, day))
-  db.attendances.put((day, singer), attendance)
+  db.set_attendance(day, singer, attendance)
 }

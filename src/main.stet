@@ -14,12 +14,38 @@ import server/members
 import server/private_rows
 import server/saved_state
 import ./access
+import ./board
 import ./people
+import ./rehearsals
 import ./routes
-import ./state { database }
+import ./standings
+import ./state { State, database }
+import ./turns
+
+// Whatever else is added, a singer's call can only read their own standing, answers and turns. Each
+// function that's listed here either takes `Staff`, or is in access.stet and reads for the user
+// alone, or is the rules. Any code may call a listed function, so list no other kind.
+claim never uses State.standing except [
+  access.own_standing, board.on_day, standings.in_song, standings.of_singer, standings.repertoire,
+  standings.set, turns.record, State.rules,
+]
+
+claim never uses State.standings_of except [people.list]
+
+claim never uses State.attendance except [
+  access.own_attendance,
+  board.on_day,
+  board.earlier,
+  turns.record,
+  State.rules,
+]
+
+claim never uses State.turns_of except [access.own_turns, board.on_day, standings.of_singer]
+claim never uses State.turns_on except [board.on_day]
+claim never uses State.turn_count except [board.earlier, rehearsals.set_canceled]
 
 // Only access.open_turn and the rules can look inside a saved turn.
-claim never uses private_rows.read_as except [access.open_turn, state.State.rules]
+claim never uses private_rows.read_as except [access.open_turn, State.rules]
 
 // Only these two shut an account out or let it back in, and each keeps `has_left` in step with it.
 claim never uses members.disable except [people.set_disabled]

@@ -19,5 +19,5 @@ export mutation answer(edit db: State, edit tx: Tx, day: Date, attendance: Atten
   rehearsal = rehearsals.saved_rehearsal(db, day)
   if rehearsal.is_canceled { fail calls.invalid("That rehearsal has been canceled.") }
   if tx.now >= rehearsal.day_ends { fail calls.invalid("That rehearsal is over.") }
-  db.attendances.put((day, tx.user_id), attendance)
+  db.set_attendance(day, tx.user_id, attendance)
 }

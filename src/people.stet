@@ -52,7 +52,7 @@ export query list(staff: Staff) -> List<Account> {
     is_invited: member.invited,
     is_disabled: member.disabled,
     may_change: member.id != staff.id,
-    cover: Cover(db.standings.all().under(member.id).values()),
+    cover: Cover(db.standings_of(member.id)),
   })
 }
 

@@ -102,7 +102,7 @@ export mutation update(
 
 // A canceled rehearsal stays on the list, so that those who were coming find out.
 export mutation set_canceled(_: Staff, edit db: State, day: Date, is_canceled: Bool) {
-  if is_canceled and db.turns.count_under(day) > 0 {
+  if is_canceled and db.turn_count(day) > 0 {
     fail calls.invalid("Turns have been sung at that rehearsal, so it can't be canceled.")
   }
 
@@ -113,5 +113,5 @@ export mutation remove(_: Staff, edit db: State, day: Date) {
   rehearsal = db.rehearsals.get(day) else return
   if not rehearsal.is_canceled { fail calls.invalid("That rehearsal is on. Cancel it first.") }
   db.rehearsals.remove(day)
-  _ = db.attendances.remove_range(:under(day))
+  db.remove_attendances(day)
 }

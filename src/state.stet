@@ -84,22 +84,28 @@ pub TurnIndexes is store.Indexes<(Date, Text), Private<Turn>> {
   fn add_keys(edit self, _key: (Date, Text), turn: Private<Turn>) { @learner.add(turn.owner) }
 }
 
-// ## The store
+// ## The tables
 
+// Other modules reach the last three tables only through the methods in this file, and main.stet
+// says who may call those that read. `Private` rows wouldn't be enough, since a key alone gives
+// away what someone is learning, or that they were there.
 pub type State {
   pub singers: store.Table<Text, Singer> = store.Table(),                           // by account id
   pub songs: store.Table<Text, Song, store.InMemory, SongIndexes> = store.Table(),  // by id
+  pub rehearsals: store.Table<Date, Rehearsal> = store.Table(),
 
   // By singer, song and the voice's name. A part that hasn't been started has no row.
-  pub standings: store.Table<(Text, Text, Text), Standing> = store.Table(),
-  pub rehearsals: store.Table<Date, Rehearsal> = store.Table(),
-  pub attendances: store.Table<(Date, Text), Attendance> = store.Table(),  // by day and singer
+  standings: store.Table<(Text, Text, Text), Standing> = store.Table(),
+  attendances: store.Table<(Date, Text), Attendance> = store.Table(),  // by day and singer
 
   // By day and id. Each turn's owner is its learner, and only access.stet can look inside one.
-  pub turns: store.Table<(Date, Text), Private<Turn>, store.InMemory, TurnIndexes> = store.Table(),
+  turns: store.Table<(Date, Text), Private<Turn>, store.InMemory, TurnIndexes> = store.Table(),
 }
 
 pub State is store.Tables
+
+// ## Reading what's private
+// Give a method that's added here a claim in main.stet, unless it only calls these.
 
 fn key_of(part: Part) -> (Text, Text, Text) { (part.singer, part.song, part.voice.name) }
 
@@ -107,14 +113,48 @@ pub fn State.standing(self, part: Part) -> Standing {
   @standings.get(key_of(part)) else :not_started
 }
 
-pub fn State.set_standing(edit self, part: Part, standing: Standing) {
-  key = key_of(part)
-  if standing is :not_started { @standings.remove(key) } else { @standings.put(key, standing) }
+// The standing in each part that this singer has started.
+pub fn State.standings_of(self, singer: Str) -> List<Standing> {
+  @standings.all().under(singer).values()
 }
 
 pub fn State.attendance(self, day: Date, singer: Str) -> Attendance {
   @attendances.get((day, singer)) else :unanswered
 }
+
+pub type TurnRow = ((Date, Text), Private<Turn>)
+
+// Oldest first.
+pub fn State.turns_of(self, learner: Str) -> List<TurnRow> {
+  @turns.all_with_key(it => it.learner, learner).to_list()
+}
+
+// Oldest first.
+pub fn State.turns_on(self, day: Date) -> List<TurnRow> { @turns.all().under(day).to_list() }
+
+pub fn State.turn_count(self, day: Date) -> Int { @turns.count_under(day) }
+
+// ## Changing what's private
+// These return nothing, so that they give nothing away.
+
+pub fn State.set_standing(edit self, part: Part, standing: Standing) {
+  key = key_of(part)
+  if standing is :not_started { @standings.remove(key) } else { @standings.put(key, standing) }
+}
+
+pub fn State.set_attendance(edit self, day: Date, singer: Str, attendance: Attendance) {
+  @attendances.put((day, singer), attendance)
+}
+
+pub fn State.remove_attendances(edit self, day: Date) { _ = @attendances.remove_range(:under(day)) }
+
+pub fn State.add_turn(edit self, day: Date, id: Str, turn: Turn) {
+  @turns.insert((day, id), Private(turn.trio.part().singer, turn))
+}
+
+pub fn State.remove_turn(edit self, day: Date, id: Str) { @turns.remove((day, id)) }
+
+// ## Sound trios
 
 pub fn State.is_present(self, day: Date, singer: Str) -> Bool {
   @attendance(day, singer) is :coming and @singers.get(singer) is some(row) and not row.has_left
@@ -132,11 +172,28 @@ pub fn State.is_sound(self, day: Date, trio: Trio) -> Bool {
     and @can_take(day, trio, :bass)
 }
 
+// Whether someone is present, and has this standing in a voice of a song. It's for claims, and
+// reads the saved rows itself, so that it shares no mistake with the code that they check.
+pub spec fn State.is_there_as(
+  self,
+  day: Date,
+  singer: Text,
+  song: Text,
+  voice: Text,
+  standing: Standing,
+) -> Bool {
+  @singers.row(singer)?.has_left == false
+    and @attendances.row((day, singer)) == some(:coming)
+    and @standings.row((singer, song, voice)) == some(standing)
+}
+
 fn State.can_take(self, day: Date, trio: Trio, voice: Voice) -> Bool {
   part = Part { singer: trio.singers.of(voice), song: trio.song, voice }
   needed: Standing = if voice == trio.learning { :learning } else { :steady }
   @is_present(day, part.singer) and @standing(part) == needed
 }
+
+// ## Opening the store
 
 pub const database = saved_state.Database<State>.new()
 

@@ -26,12 +26,8 @@ pub fn possible(db: State, day: Date, part: Part) -> List<Trio> {
     .map(singers => Trio { song: part.song, learning: part.voice, singers })
 }
 
-// This reads the saved rows itself, so that it shares no mistake with the code that it checks.
 spec fn can_be_leaned_on(db: State, day: Date, learner: Part, voice: Text, singer: Text) -> Bool {
-  singer != learner.singer
-    and db.singers.row(singer)?.has_left == false
-    and db.attendances.row((day, singer)) == some(:coming)
-    and db.standings.row((singer, learner.song, voice)) == some(:steady)
+  singer != learner.singer and db.is_there_as(day, singer, learner.song, voice, :steady)
 }
 
 // Every way to choose one singer from each list.

@@ -1,6 +1,6 @@
 import ../share/attendance { Attendance }
 import ../share/voices { by_voice }
-import ./state { Singer, Song, SongDetails }
+import ./state { Singer, Song, SongDetails, empty_state }
 
 pub const day = Date { year: 2027, month: 3, day: 4 }
 
@@ -13,12 +13,12 @@ pub data Member {
 
 // Each singer's id is their place in the list.
 pub fn choir_of(members: [Member]) -> State {
-  var db = State {}
+  var db = empty_state()
   db.songs.put("song", Song { details: SongDetails { title: "Suliko" } })
   for i, member in members {
     singer: Text = "{i}"
     db.singers.put(singer, Singer { name: "Singer {i}", has_left: member.has_left })
-    db.attendances.put((day, singer), member.attendance)
+    db.set_attendance(day, singer, member.attendance)
     for voice in Voice.all {
       db.set_standing(Part { singer, song: "song", voice }, member.voices.of(voice))
     }

@@ -2,7 +2,6 @@
 import calls
 import time { Date }
 import server/backend { Staff, Tx, User }
-import server/private_rows { Private }
 import ../share/progress { Outcome, Progress }
 import ../share/voices { ByVoice, Part, Trio, Voice, by_voice }
 import ./access
@@ -38,14 +37,16 @@ fn TurnInfo.new(db: State, found: access.FoundTurn) -> TurnInfo {
   }
 }
 
-// Newest first.
-pub fn of_learner(db: State, user: User, learner: Str) -> List<TurnInfo> {
-  access.turns_of(db, user, learner).reversed().map(found => TurnInfo(db, found))
+fn newest_first(db: State, oldest_first: [access.FoundTurn]) -> List<TurnInfo> {
+  oldest_first.reversed().map(found => TurnInfo(db, found))
 }
 
-// Newest first.
+pub fn of_learner(db: State, user: User, learner: Str) -> List<TurnInfo> {
+  newest_first(db, access.turns_of(db, user, learner))
+}
+
 pub fn on_day(db: State, user: User, day: Date) -> List<TurnInfo> {
-  access.turns_on(db, user, day).reversed().map(found => TurnInfo(db, found))
+  newest_first(db, access.turns_on(db, user, day))
 }
 
 pub fn progress_in(db: State, user: User, part: Part) -> Progress {
@@ -53,7 +54,9 @@ pub fn progress_in(db: State, user: User, part: Part) -> Progress {
   Progress(in_part.map(it => it.turn.outcome))
 }
 
-export query mine(user: User, db: State) -> List<TurnInfo> { of_learner(db, user, user.id) }
+export query mine(user: User, db: State) -> List<TurnInfo> {
+  newest_first(db, access.own_turns(db, user))
+}
 
 export mutation record(
   _: Staff,
@@ -76,7 +79,7 @@ export mutation record(
 
   if not db.is_sound(day, trio) { fail calls.invalid(what_is_wrong(db, day, trio)) }
 
-  db.turns.insert((day, tx.new_id()), Private(trio.part().singer, Turn { trio, outcome, note }))
+  db.add_turn(day, tx.new_id(), Turn { trio, outcome, note })
 }
 
 // Says why a trio isn't sound, which is usually that something has changed since it was suggested.
@@ -98,4 +101,4 @@ fn what_is_wrong(db: State, day: Date, trio: Trio) -> Text {
 }
 
 // For a turn that was recorded by mistake. A turn is never edited, so its id says what was seen.
-export mutation remove(_: Staff, edit db: State, day: Date, id: Text) { db.turns.remove((day, id)) }
+export mutation remove(_: Staff, edit db: State, day: Date, id: Text) { db.remove_turn(day, id) }
