@@ -31,7 +31,11 @@ pub fn open_turn(user: User, stored: Private<Turn>) -> Turn? {
 pub data FoundTurn { day: Date, id: Text, turn: Turn }
 
 // Oldest first.
-pub fn own_turns(db: State, user: User) -> List<FoundTurn> { turns_of(db, user, user.id) }
+pub fn own_turns(db: State, user: User) -> List<FoundTurn> {
+  claim every found in result { db.learner_in(found.day, found.id) == user.id }
+
+  turns_of(db, user, user.id)
+}
 
 // Those of a learner's turns that the user may see, oldest first.
 pub fn turns_of(db: State, user: User, learner: Str) -> List<FoundTurn> {

@@ -16,6 +16,7 @@ import server/saved_state
 import ./access
 import ./board
 import ./people
+import ./privacy
 import ./rehearsals
 import ./routes
 import ./standings

@@ -132,6 +132,9 @@ pub fn State.turns_of(self, learner: Str) -> List<TurnRow> {
 // Oldest first.
 pub fn State.turns_on(self, day: Date) -> List<TurnRow> { @turns.all().under(day).to_list() }
 
+// Whose turn this is, for claims.
+pub spec fn State.learner_in(self, day: Date, id: Text) -> Text? { @turns.row((day, id))?.owner }
+
 pub fn State.turn_count(self, day: Date) -> Int { @turns.count_under(day) }
 
 // ## Changing what's private
