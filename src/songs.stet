@@ -28,9 +28,22 @@ pub fn SongName.new(db: State, id: Str, song: state.Song) -> SongName {
 
 // In alphabetical order, with those that have been put away last.
 pub fn all_names(db: State) -> List<SongName> {
-  var names = db.songs.all().map(row => SongName(db, row.key(), row.value()))
+  claim result.all_distinct(it => it.id)
+  claim every id: Text {
+    result.any(it => it.id == id) == (db.songs.row(id) is not none)
+  }
+
+  claim every name in result { is_named_right(db, name) }
+
+  var names = db.songs.all().to_list().map(((id, song)) => SongName(db, id, song))
   names.sort_by(name => (name.is_put_away, sort_key(name.title), sort_key(name.region)))
   names
+}
+
+pub spec fn is_named_right(db: State, name: SongName) -> Bool {
+  db.songs.row(name.id) is some(song)
+    and name.title == song.details.title
+    and name.is_put_away == song.is_put_away
 }
 
 // A song, and something about each of its voices.

@@ -166,6 +166,22 @@ pub fn State.is_present(self, day: Date, singer: Str) -> Bool {
 // The brief's rule for a trio: three different people, all present, of whom one is learning their
 // voice and the other two are steady in theirs.
 pub fn State.is_sound(self, day: Date, trio: Trio) -> Bool {
+  // The rules, the plan and their claims all call this, so only this would notice a mistake in it.
+  spec singers = trio.singers
+  claim result
+    == (singers.top != singers.middle
+      and singers.top != singers.bass
+      and singers.middle != singers.bass
+      and @is_there_as(day, singers.top, trio.song, "top", needed_if(trio.learning is :top))
+      and @is_there_as(
+        day,
+        singers.middle,
+        trio.song,
+        "middle",
+        needed_if(trio.learning is :middle),
+      )
+      and @is_there_as(day, singers.bass, trio.song, "bass", needed_if(trio.learning is :bass)))
+
   ByVoice { top, middle, bass } = trio.singers
   top != middle
     and top != bass
@@ -188,6 +204,10 @@ pub spec fn State.is_there_as(
   @singers.row(singer)?.has_left == false
     and @attendances.row((day, singer)) == some(:coming)
     and @standings.row((singer, song, voice)) == some(standing)
+}
+
+spec fn needed_if(is_learner: Bool) -> Standing {
+  if is_learner { :learning } else { :steady }
 }
 
 fn State.can_take(self, day: Date, trio: Trio, voice: Voice) -> Bool {
