@@ -39,11 +39,27 @@ pub fn for_day(db: State, day: Date) -> Plan {
   claim every practice in result.practices { db.is_sound(day, suggested_trio(practice)) }
   claim every shortage in result.shortages { has_no_trio(db, day, shortage.part) }
 
+  // Each learner who is there is on the plan once for each part, and nobody else is on it.
+  claim every part: Part { times_listed(result, part) == Int(is_due(db, day, part)) }
+
   roll = roster.roll(db, day)
+  names = songs.all_names(db)
   var plan = Plan {}, loads = Map<Text, Int>()
-  for song in songs.all_names(db) {
+  for songs_done, song in names {
+    invariant every part: Part {
+      times_listed(plan, part)
+        == Int(is_due(db, day, part) and names[..songs_done].any(it => it.id == part.song))
+    }
+
     if song.is_put_away { continue }
-    for part in parts_being_learned(db, roll, song.id) {
+    parts = parts_being_learned(db, day, roll, song.id)
+    spec earlier = plan
+    for parts_done, part in parts {
+      invariant every other: Part {
+        times_listed(plan, other)
+          == times_listed(earlier, other) + Int(parts[..parts_done].has(other))
+      }
+
       possible = trios.possible(db, day, part)
       if lightest(possible, loads) is some(suggested) {
         for singer in supporters(suggested) { loads.get_or_insert(singer, 0) += 1 }
@@ -55,6 +71,16 @@ pub fn for_day(db: State, day: Date) -> Plan {
   }
 
   plan
+}
+
+// Whether this is a part that someone who is there is learning, in a song that isn't put away.
+pub spec fn is_due(db: State, day: Date, part: Part) -> Bool {
+  db.songs.row(part.song)?.is_put_away == false
+    and db.is_there_as(day, part.singer, part.song, part.voice.name, :learning)
+}
+
+pub spec fn times_listed(plan: Plan, part: Part) -> Int {
+  plan.practices.count(it => it.part == part) + plan.shortages.count(it => it.part == part)
 }
 
 spec fn suggested_trio(practice: Practice) -> Trio {
@@ -69,10 +95,40 @@ spec fn has_no_trio(db: State, day: Date, part: Part) -> Bool {
   }
 }
 
-fn parts_being_learned(db: State, roll: [RollEntry], song: Str) -> List<Part> {
-  roll
-    .filter(entry => entry.attendance is :coming)
-    .flat_map(entry => Voice.all.map(voice => Part { singer: entry.person.id, song, voice }))
+fn parts_being_learned(db: State, day: Date, roll: [RollEntry], song: Str) -> List<Part> {
+  proved require roster.is_roll(roll, db, day)
+  claim result.all_distinct(it => it)
+  claim every part: Part {
+    result.has(part)
+      == (part.song == song and db.is_there_as(day, part.singer, song, part.voice.name, :learning))
+  }
+
+  var parts = List<Part>()
+  for done, entry in roll {
+    invariant parts.all_distinct(it => it)
+    invariant every part: Part {
+      parts.has(part)
+        == (part.song == song
+          and db.is_there_as(day, part.singer, song, part.voice.name, :learning)
+          and roll[..done].any(it => it.person.id == part.singer))
+    }
+
+    if entry.attendance is not :coming { continue }
+    parts.append(learned_by(db, entry.person.id, song))
+  }
+
+  parts
+}
+
+fn learned_by(db: State, singer: Str, song: Str) -> List<Part> {
+  claim result.all_distinct(it => it)
+  claim every part: Part {
+    result.has(part)
+      == (part.singer == singer and part.song == song and db.standing(part) is :learning)
+  }
+
+  Voice.all
+    .map(voice => Part { singer, song, voice })
     .filter(part => db.standing(part) is :learning)
 }
 
