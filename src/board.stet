@@ -5,6 +5,7 @@ import server/backend { Now, Staff, User }
 import ../share/attendance { Attendance }
 import ./plan { Plan }
 import ./rehearsals { RehearsalInfo }
+import ./right_plan
 import ./roster { RollEntry }
 import ./state { State }
 import ./turns { TurnInfo }
@@ -17,6 +18,17 @@ pub data Board {
 }
 
 export query on_day(staff: Staff, db: State, now: Now, day: Date) -> Board {
+  // This is what the teacher gets. A canceled rehearsal has a roll, but nobody on its plan.
+  claim if succeeds {
+    roster.is_roll(result.roll, db, day)
+      and db.rehearsals.row(day) is some(rehearsal)
+      and if rehearsal.is_canceled {
+        result.plan == Plan {}
+      } else {
+        right_plan.is_right(result.plan, db, day)
+      }
+  }
+
   board_for(User.of_staff(staff), db, RehearsalInfo(day, rehearsals.saved_rehearsal(db, day), now))
 }
 

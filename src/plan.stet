@@ -2,6 +2,7 @@
 import time { Date }
 import ../share/progress { Progress }
 import ../share/voices { ByVoice, Part, Trio, Voice, by_voice }
+import ./right_plan { is_due, is_trio_for, names_song_of, times_listed }
 import ./roster { Person, RollEntry }
 import ./songs { SongName }
 import ./state { State }
@@ -35,12 +36,7 @@ pub data Shortage {
 pub data Plan { practices: List<Practice> = [], shortages: List<Shortage> = [] }
 
 pub fn for_day(db: State, day: Date) -> Plan {
-  // Every trio that's suggested is sound, and nobody is said to lack support if they have a trio.
-  claim every practice in result.practices { db.is_sound(day, suggested_trio(practice)) }
-  claim every shortage in result.shortages { has_no_trio(db, day, shortage.part) }
-
-  // Each learner who is there is on the plan once for each part, and nobody else is on it.
-  claim every part: Part { times_listed(result, part) == Int(is_due(db, day, part)) }
+  claim right_plan.is_right(result, db, day)
 
   roll = roster.roll(db, day)
   names = songs.all_names(db)
@@ -63,7 +59,7 @@ pub fn for_day(db: State, day: Date) -> Plan {
       possible = trios.possible(db, day, part)
       if lightest(possible, loads) is some(suggested) {
         for singer in supporters(suggested) { loads.get_or_insert(singer, 0) += 1 }
-        plan.practices.push(practice_for(roll, song, suggested, possible))
+        plan.practices.push(practice_for(db, day, roll, song, suggested, possible))
       } else {
         plan.shortages.push(shortage_for(db, day, roll, song, part))
       }
@@ -71,28 +67,6 @@ pub fn for_day(db: State, day: Date) -> Plan {
   }
 
   plan
-}
-
-// Whether this is a part that someone who is there is learning, in a song that isn't put away.
-pub spec fn is_due(db: State, day: Date, part: Part) -> Bool {
-  db.songs.row(part.song)?.is_put_away == false
-    and db.is_there_as(day, part.singer, part.song, part.voice.name, :learning)
-}
-
-pub spec fn times_listed(plan: Plan, part: Part) -> Int {
-  plan.practices.count(it => it.part == part) + plan.shortages.count(it => it.part == part)
-}
-
-spec fn suggested_trio(practice: Practice) -> Trio {
-  ByVoice { top, middle, bass } = practice.suggested
-  singers = ByVoice { top: top.id, middle: middle.id, bass: bass.id }
-  Trio { song: practice.part.song, learning: practice.part.voice, singers }
-}
-
-spec fn has_no_trio(db: State, day: Date, part: Part) -> Bool {
-  every trio: Trio {
-    if trio.part() == part { not db.is_sound(day, trio) }
-  }
 }
 
 fn parts_being_learned(db: State, day: Date, roll: [RollEntry], song: Str) -> List<Part> {
@@ -143,20 +117,62 @@ fn supporters(trio: Trio) -> List<Text> {
   trio.learning.others().map(voice => trio.singers.of(voice))
 }
 
-fn practice_for(roll: [RollEntry], song: SongName, suggested: Trio, possible: [Trio]) -> Practice {
+fn practice_for(
+  db: State,
+  day: Date,
+  roll: [RollEntry],
+  song: SongName,
+  suggested: Trio,
+  possible: [Trio],
+) -> Practice {
+  proved require roster.is_roll(roll, db, day) and names_song_of(suggested.part(), song, db)
+  proved require possible.has(suggested)
+  proved require every trio: Trio {
+    possible.has(trio) == is_trio_for(suggested.part(), trio, db, day)
+  }
+
+  claim result.part == suggested.part() and right_plan.is_right_practice(result, db, day)
+
+  choices = by_voice(voice => takers(roll, possible, voice))
+  prove every voice: Voice {
+    right_plan.are_right_choices(choices.of(voice), db, day, suggested.part(), voice)
+  } by {
+    spec offered = choices.of(voice)
+    prove every trio in possible { roster.is_in_choir(db, trio.singers.of(voice)) }
+    prove every trio in possible { offered.any(it => it.id == trio.singers.of(voice)) }
+    prove every person in offered { possible.any(it => it.singers.of(voice) == person.id) }
+  }
+
   Practice {
     part: suggested.part(),
     song,
     suggested: by_voice(voice => person_on(roll, suggested.singers.of(voice))),
-    choices: by_voice(voice => {
-      ids = Set.of(possible.map(trio => trio.singers.of(voice)))
-      roll.filter(entry => ids.has(entry.person.id)).map(entry => entry.person)
-    }),
+    choices,
     trio_count: possible.size,
   }
 }
 
+// Those on the roll who take `voice` in any of these trios.
+fn takers(roll: [RollEntry], possible: [Trio], voice: Voice) -> List<Person> {
+  claim every person in result {
+    roll.any(it => it.person == person) and possible.any(it => it.singers.of(voice) == person.id)
+  }
+
+  claim every trio in possible {
+    if roll.any(it => it.person.id == trio.singers.of(voice)) {
+      result.any(it => it.id == trio.singers.of(voice))
+    }
+  }
+
+  ids = Set.of(possible.map(trio => trio.singers.of(voice)))
+  roll.filter(entry => ids.has(entry.person.id)).map(entry => entry.person)
+}
+
 fn shortage_for(db: State, day: Date, roll: [RollEntry], song: SongName, part: Part) -> Shortage {
+  proved require roster.is_roll(roll, db, day) and names_song_of(part, song, db)
+  proved require right_plan.has_no_trio(db, day, part)
+  claim result.part == part and right_plan.is_right_shortage(result, db, day)
+
   others = part.voice.others()
   unsung = others.filter(voice => trios.candidates(db, day, part, voice).is_empty())
 
@@ -187,6 +203,8 @@ fn gap(db: State, roll: [RollEntry], song: Str, voice: Voice) -> Gap {
 }
 
 fn person_on(roll: [RollEntry], id: Str) -> Person {
+  claim result.id == id and roll.any(it => it.person == result)
+
   roll.first_where(entry => entry.person.id == id)?.person
     else panic("whoever is present is on the roll")
 }
