@@ -2,7 +2,7 @@
 import time { Date }
 import ../share/progress { Progress }
 import ../share/voices { ByVoice, Part, Trio, Voice, by_voice }
-import ./right_plan { is_due, is_trio_for, names_song_of, times_listed }
+import ./right_plan { is_due, is_trio_for, is_unsung, names_song_of, times_listed }
 import ./roster { Person, RollEntry }
 import ./songs { SongName }
 import ./state { State }
@@ -170,30 +170,34 @@ fn takers(roll: [RollEntry], possible: [Trio], voice: Voice) -> List<Person> {
 
 fn shortage_for(db: State, day: Date, roll: [RollEntry], song: SongName, part: Part) -> Shortage {
   proved require roster.is_roll(roll, db, day) and names_song_of(part, song, db)
-  proved require right_plan.has_no_trio(db, day, part)
+  proved require is_due(db, day, part) and right_plan.has_no_trio(db, day, part)
   claim result.part == part and right_plan.is_right_shortage(result, db, day)
 
   others = part.voice.others()
-  unsung = others.filter(voice => trios.candidates(db, day, part, voice).is_empty())
+  there = by_voice(voice => trios.candidates(db, day, part, voice))
+  unsung = others.filter(voice => there.of(voice).is_empty())
+  proof right_plan.why_there_is_no_trio(db, day, part, there, others)
 
   // If each voice has someone and there's still no trio, they're one and the same person.
-  only_supporter = if unsung.is_empty() {
-    trios.candidates(db, day, part, others[0]).first()
-  } else {
-    none
-  }
-
+  only_supporter = if unsung.is_empty() { there.of(others[0]).first() } else { none }
   lacking = if unsung.is_empty() { others } else { unsung }
+  gaps = lacking.map(voice => gap(db, day, roll, song.id, voice))
+  prove every voice: Voice { gaps.any(it => it.voice == voice) == lacking.has(voice) }
+  prove every voice: Voice { unsung.has(voice) == is_unsung(db, day, part, voice) }
+
   Shortage {
     part,
     song,
     learner: person_on(roll, part.singer),
-    gaps: lacking.map(voice => gap(db, roll, song.id, voice)),
+    gaps,
     only_supporter: only_supporter.map(id => person_on(roll, id)),
   }
 }
 
-fn gap(db: State, roll: [RollEntry], song: Str, voice: Voice) -> Gap {
+fn gap(db: State, day: Date, roll: [RollEntry], song: Str, voice: Voice) -> Gap {
+  proved require roster.is_roll(roll, db, day)
+  claim result.voice == voice and right_plan.says_whom_to_call(result, db, day, song)
+
   absent = roll.filter(entry => {
     entry.attendance is not :coming
       and db.standing(Part { singer: entry.person.id, song, voice }) is :steady
