@@ -73,6 +73,9 @@ export mutation set_attendance(
   day: Date,
   attendance: Attendance,
 ) {
+  claim succeeds == (db.singers.row(singer) is not none and db.rehearsals.row(day) is not none)
+  claim if succeeds { db.attendance(day, singer) == attendance }
+
   _ = (roster.person(db, singer), rehearsals.saved_rehearsal(db, day))
   db.set_attendance(day, singer, attendance)
 }

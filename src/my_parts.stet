@@ -1,7 +1,7 @@
 // A singer's own standing in each song, and their requests to learn a voice.
 import calls
 import server/backend { User }
-import ../share/voices { Standing, Voice }
+import ../share/voices { Part, Standing, Voice }
 import ./access
 import ./songs { SongRow }
 import ./state { State }
@@ -11,6 +11,11 @@ export query list(user: User, db: State) -> List<SongRow<Standing>> {
 }
 
 export mutation ask(user: User, edit db: State, song_id: Text, voice: Voice) {
+  spec part = Part { singer: user.id, song: song_id, voice }
+  claim succeeds
+    == (db.songs.row(song_id)?.is_put_away == false and (old db).standing(part) is not :steady)
+  claim if succeeds { db.standing(part) is :learning }
+
   if songs.saved_song(db, song_id).is_put_away {
     fail calls.invalid("That song has been put away for now.")
   }
@@ -19,6 +24,10 @@ export mutation ask(user: User, edit db: State, song_id: Text, voice: Voice) {
 }
 
 export mutation withdraw(user: User, edit db: State, song_id: Text, voice: Voice) {
+  spec part = Part { singer: user.id, song: song_id, voice }
+  claim succeeds == (db.songs.row(song_id) is not none and (old db).standing(part) is not :steady)
+  claim if succeeds { db.standing(part) is :not_started }
+
   _ = songs.saved_song(db, song_id)
   change_request(user, edit db, song_id, voice, :not_started)
 }

@@ -42,6 +42,18 @@ export query repertoire(_: Staff, db: State) -> List<SongRow<Cover>> {
 pub data Mark { part: Part, standing: Standing }
 
 export mutation set(_: Staff, edit db: State, seen: Seen<Mark>, standing: Standing) {
+  // A teacher whose screen is up to date is never refused, and sets just the one part.
+  claim if db.singers.row(seen.value.part.singer) is not none
+      and db.songs.row(seen.value.part.song) is not none
+      and (old db).standing(seen.value.part) == seen.value.standing {
+    succeeds
+  }
+
+  claim if succeeds { db.standing(seen.value.part) == standing }
+  claim every other: Part {
+    other == seen.value.part or db.standing(other) == (old db).standing(other)
+  }
+
   part = seen.value.part
   _ = (roster.person(db, part.singer), songs.saved_song(db, part.song))
   if db.standing(part) == standing { return }

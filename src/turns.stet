@@ -67,6 +67,15 @@ export mutation record(
   outcome: Outcome,
   note: Note,
 ) {
+  // The rules keep bad turns out. This says that every other turn gets in.
+  claim succeeds
+    == (db.rehearsals.row(day) is some(saved)
+      and not saved.is_canceled
+      and saved.day_begins <= tx.now
+      and db.songs.row(trio.song)?.is_put_away == false
+      and (old db).is_sound(day, trio))
+  claim if succeeds { db.turn_count(day) == (old db).turn_count(day) + 1 }
+
   rehearsal = rehearsals.saved_rehearsal(db, day)
   if rehearsal.is_canceled { fail calls.invalid("That rehearsal has been canceled.") }
   if tx.now < rehearsal.day_begins {
