@@ -1,0 +1,373 @@
+// Takes generated steps on the real server and on a plain model of NOTES.md. After each, it
+// compares whether the step was accepted, and what the teacher and each singer are shown.
+import calls { Seen }
+import time { Date }
+import server/scenarios { TestClient, kill, start, wait }
+import ../share/attendance { Attendance }
+import ../share/progress { Outcome }
+import ../share/voices { ByVoice, Part, Standing, Trio, Voice, by_voice }
+import ./account { signed_in }
+import ./board
+import ./main { play }
+import ./my_parts
+import ./my_rehearsals
+import ./people
+import ./rehearsals { march, schedule_on }
+import ./sample_choir { Singer, coming }
+import ./songs { add_song }
+import ./standings { Mark }
+import ./turns
+
+// With so few of each, the steps often meet. Singers and songs are in alphabetical order.
+type Who = ana | gio | luka | nino
+type Song = nana | suliko
+type Day = first | second
+
+data ModelPart { who: Who, song: Song, voice: Voice }
+data ModelTrio { song: Song, learning: Voice, singers: ByVoice<Who> }
+data ModelTurn { day: Day, trio: ModelTrio, outcome: Outcome }
+
+type Step =
+  | ask(ModelPart)
+  | withdraw(ModelPart)
+  | mark(ModelPart, Standing)
+  | answer(Who, Day, Attendance)
+  | correct(Who, Day, Attendance)
+  | set_disabled(Who, Bool)
+  | set_put_away(Song, Bool)
+  | schedule(Day)
+  | set_canceled(Day, Bool)
+  | remove_rehearsal(Day)
+  | record(ModelTurn)
+  | record_sound(day: Day, pick: u8, outcome: Outcome)  // since a drawn trio is seldom sound
+  | remove_newest_turn(Day)
+  | wait_a_day
+  | restart
+
+type Steps = List<Step> where it.size <= 16
+
+// ## The model
+
+data Model {
+  standings: Map<ModelPart, Standing> = Map(),
+  answers: Map<(Day, Who), Attendance> = Map(),
+  is_canceled: Map<Day, Bool> = Map(),  // for the days that have a rehearsal
+  disabled: Set<Who> = Set(),
+  put_away: Set<Song> = Set(),
+  turns: List<ModelTurn> = [],
+  today: Int = 0,
+}
+
+fn Model.standing(self, part: ModelPart) -> Standing { @standings.get(part) else :not_started }
+
+fn Model.answer(self, day: Day, who: Who) -> Attendance {
+  @answers.get((day, who)) else :unanswered
+}
+
+fn Model.is_on(self, day: Day) -> Bool { @is_canceled.get(day) == false }
+
+fn Model.is_there(self, day: Day, who: Who) -> Bool {
+  @answer(day, who) is :coming and not @disabled.has(who)
+}
+
+fn learners_part(trio: ModelTrio) -> ModelPart {
+  ModelPart { who: trio.singers.of(trio.learning), song: trio.song, voice: trio.learning }
+}
+
+// Every trio that could sing on that day.
+fn Model.trios(self, day: Day) -> List<ModelTrio> {
+  var found = List<ModelTrio>()
+  if not @is_on(day) { return found }
+  there = Who.all.filter(who => @is_there(day, who))
+  for top in there {
+    for middle in there {
+      for bass in there {
+        if Set.of([top, middle, bass]).size < 3 { continue }
+        singers = ByVoice { top, middle, bass }
+        for song in Song.all {
+          standings =
+            Voice.all.map(voice => @standing(ModelPart { who: singers.of(voice), song, voice }))
+          learner_at = standings.find(:learning) else continue
+          if standings.count(it => it is :steady) == 2 and not @put_away.has(song) {
+            found.push(ModelTrio { song, learning: Voice.all[learner_at], singers })
+          }
+        }
+      }
+    }
+  }
+
+  found
+}
+
+fn Model.allows(self, step: Step) -> Bool {
+  match step {
+    :ask(part) => @allows_request(part) and not @put_away.has(part.song)
+    :withdraw(part) => @allows_request(part)
+    :answer(who, day, _) => not @disabled.has(who) and @is_on(day) and @today <= Int(day)
+    :correct(_, day, _) => @is_canceled.has(day)
+    :schedule(day) => not @is_canceled.has(day) and @today <= Int(day)
+    :set_canceled(day, is_canceled) =>
+      @is_canceled.has(day) and not (is_canceled and @turns.any(it => it.day == day))
+    :remove_rehearsal(day) => not @is_on(day)
+    :record(turn) => @today >= Int(turn.day) and @trios(turn.day).has(turn.trio)
+    else => true
+  }
+}
+
+fn Model.allows_request(self, part: ModelPart) -> Bool {
+  not @disabled.has(part.who) and @standing(part) is not :steady
+}
+
+fn Model.apply(edit self, step: Step) {
+  match step {
+    :ask(part) => @standings[part] = :learning
+    :withdraw(part) => @standings[part] = :not_started
+    :mark(part, standing) => @standings[part] = standing
+    :answer(who, day, answer) | :correct(who, day, answer) => @answers[(day, who)] = answer
+    :set_disabled(who, is_disabled) => _ = if is_disabled {
+      @disabled.add(who)
+    } else {
+      @disabled.swap_remove(who)
+    }
+    :set_put_away(song, is_put_away) => _ = if is_put_away {
+      @put_away.add(song)
+    } else {
+      @put_away.swap_remove(song)
+    }
+    :schedule(day) => @is_canceled[day] = false
+    :set_canceled(day, is_canceled) => @is_canceled[day] = is_canceled
+    :remove_rehearsal(day) => {
+      _ = @is_canceled.swap_remove(day)
+      for who in Who.all { @answers[(day, who)] = :unanswered }
+    }
+    :record(turn) => @turns.push(turn)
+    :remove_newest_turn(day) => if @turns.find_last_where(it => it.day == day) is some(at) {
+      _ = @turns.remove(at)
+    }
+    :wait_a_day => @today += 1
+    :record_sound(..) | :restart => {}
+  }
+}
+
+// ## The server
+
+data Choir { tamar: TestClient, singers: List<Singer>, song_ids: List<Text> }
+
+fn date_of(day: Day) -> Date { march(1 + Int(day)) }
+fn Choir.id(self, who: Who) -> Text { @singers[Int(who)].id }
+fn Choir.client(self, who: Who) -> TestClient { @singers[Int(who)].client }
+fn Choir.song(self, song: Song) -> Text { @song_ids[Int(song)] }
+
+fn Choir.part(self, part: ModelPart) -> Part {
+  Part { singer: @id(part.who), song: @song(part.song), voice: part.voice }
+}
+
+// `model` is as it was before this step.
+fn Choir.send(edit self, model: Model, step: Step) {
+  match step {
+    :ask(part) => @client(part.who).send(Server.my_parts.ask(@song(part.song), part.voice))
+    :withdraw(part) =>
+      @client(part.who).send(Server.my_parts.withdraw(@song(part.song), part.voice))
+    :mark(part, standing) => {
+      seen = Seen.of(Mark { part: @part(part), standing: model.standing(part) })
+      @tamar.send(Server.standings.set(seen, standing))
+    }
+    :answer(who, day, answer) =>
+      @client(who).send(Server.my_rehearsals.answer(date_of(day), answer))
+    :correct(who, day, answer) =>
+      @tamar.send(Server.board.set_attendance(@id(who), date_of(day), answer))
+    :set_disabled(who, is_disabled) => {
+      @tamar.send(Server.people.set_disabled(@id(who), is_disabled))
+      if model.disabled.has(who) and not is_disabled {
+        @singers[Int(who)].client = signed_in(who.name)
+      }
+    }
+    :set_put_away(song, is_put_away) =>
+      @tamar.send(Server.songs.set_put_away(@song(song), is_put_away))
+    :schedule(day) => _ = schedule_on(@tamar, date_of(day))
+    :set_canceled(day, is_canceled) =>
+      @tamar.send(Server.rehearsals.set_canceled(date_of(day), is_canceled))
+    :remove_rehearsal(day) => @tamar.send(Server.rehearsals.remove(date_of(day)))
+    :record(ModelTurn { day, trio, outcome }) => {
+      singers = by_voice(voice => @id(trio.singers.of(voice)))
+      sent = Trio { song: @song(trio.song), learning: trio.learning, singers }
+      @tamar.send(Server.turns.record(date_of(day), sent, outcome, ""))
+    }
+    :remove_newest_turn(day) => if model.turns.any(it => it.day == day) {
+      newest = copy @tamar.send(Server.board.on_day(date_of(day))).turns[0].id
+      @tamar.send(Server.turns.remove(date_of(day), newest))
+    }
+    :wait_a_day => wait(24h)
+    :restart => {
+      kill()
+      start([])
+    }
+    :record_sound(..) => {}
+  }
+}
+
+// ## Comparing them
+
+fn Choir.check_turns(self, shown: [turns.TurnInfo], expected: [ModelTurn]) {
+  expect shown.map(it => (it.day, it.part, it.names, it.outcome))
+    == expected.sorted_by(it => Int(it.day)).reversed().map(turn => {
+      names = by_voice(voice => Text(turn.trio.singers.of(voice).name))
+      (date_of(turn.day), @part(learners_part(turn.trio)), names, turn.outcome)
+    })
+}
+
+fn Choir.check_board(self, model: Model, day: Day) {
+  if not model.is_canceled.has(day) {
+    expect @tamar.send(Server.board.on_day(date_of(day))) fails e and e.kind is :not_found
+    return
+  }
+
+  shown = @tamar.send(Server.board.on_day(date_of(day)))
+  in_choir = Who.all.filter(who => not model.disabled.has(who))
+  expect shown.roll
+      .filter(it => it.person.name != "Teacher")
+      .map(it => (it.person.id, it.attendance))
+    == in_choir.map(who => (@id(who), model.answer(day, who)))
+  @check_turns(shown.turns, model.turns.filter(it => it.day == day))
+
+  possible = model.trios(day)
+  var practices = List<(Part, Int, Int, Int)>(), shortages = List<Part>()
+  for song in Song.all {
+    if model.put_away.has(song) or not model.is_on(day) { continue }
+    for who in Who.all {
+      for voice in Voice.all {
+        part = ModelPart { who, song, voice }
+        if model.standing(part) is not :learning or not model.is_there(day, who) { continue }
+        trio_count = possible.count(it => learners_part(it) == part)
+        sung = model.turns.filter(it => learners_part(it.trio) == part)
+        held = sung.count(it => it.outcome is :held)
+        if trio_count == 0 {
+          shortages.push(@part(part))
+        } else {
+          practices.push((@part(part), trio_count, held, sung.size))
+        }
+      }
+    }
+  }
+
+  expect shown.plan.practices.map(
+    it => (it.part, it.trio_count, it.progress.held, it.progress.total)
+  ) == practices
+  expect shown.plan.shortages.map(it => it.part) == shortages
+}
+
+fn Choir.check_singer(self, model: Model, who: Who) {
+  singer = @client(who)
+  if model.disabled.has(who) {
+    expect singer.send(Server.my_parts.list()) fails e and e.kind is :signed_out
+    return
+  }
+
+  expect singer.send(Server.my_parts.list()).map(it => (it.song.id, it.voices))
+    == Song.all.sorted_by(song => model.put_away.has(song)).map(song => {
+      (@song(song), by_voice(voice => model.standing(ModelPart { who, song, voice })))
+    })
+
+  coming_up = Day.all.filter(day => model.is_canceled.has(day) and model.today <= Int(day))
+  expect singer.send(Server.my_rehearsals.list())
+      .map(it => (it.info.day, it.info.is_canceled, it.attendance))
+    == coming_up.map(day => (date_of(day), not model.is_on(day), model.answer(day, who)))
+  @check_turns(
+    singer.send(Server.turns.mine()),
+    model.turns.filter(it => learners_part(it.trio).who == who),
+  )
+}
+
+fn take_step(edit choir: Choir, edit model: Model, drawn: Step) {
+  step = if drawn is :record_sound(day, pick, outcome) {
+    possible = model.trios(day)
+    if possible.is_empty() { return }
+    Step.record(ModelTurn { day, trio: possible[Int(pick) % possible.size], outcome })
+  } else {
+    drawn
+  }
+
+  choir.send(model, step) catch e {
+    expect not model.allows(step)
+    expect e.kind is :invalid | :not_found | :signed_out
+    return
+  }
+
+  expect model.allows(step)
+  model.apply(step)
+}
+
+// Everyone is coming on both days, and there's a trio for a learner in each of the three voices.
+fn start_choir(edit model: Model) -> Choir {
+  tamar = signed_in("tamar")
+  _ = schedule_on(tamar, date_of(:first))
+  var choir = Choir {
+    tamar,
+    singers: Who.all.map(who => coming(who.name, date_of(:first))),
+    song_ids: Song.all.map(song => add_song(tamar, song.name)),
+  }
+
+  model.apply(:schedule(:first))
+  take_step(edit choir, edit model, :schedule(:second))
+  for who in Who.all {
+    model.apply(:answer(who, :first, :coming))
+    take_step(edit choir, edit model, :answer(who, :second, :coming))
+  }
+
+  for (who, song, voice, standing) in first_standings {
+    take_step(edit choir, edit model, :mark(ModelPart { who, song, voice }, standing))
+  }
+
+  choir
+}
+
+const first_standings: List<(Who, Song, Voice, Standing)> = [
+  (:ana, :suliko, :middle, :learning),
+  (:nino, :suliko, :top, :steady),
+  (:gio, :suliko, :bass, :steady),
+  (:luka, :suliko, :bass, :steady),
+  (:gio, :nana, :top, :learning),
+  (:luka, :nana, :bass, :learning),
+  (:ana, :nana, :top, :steady),
+  (:ana, :nana, :bass, :steady),
+  (:nino, :nana, :middle, :steady),
+]
+
+fn compare(steps: [Step]) {
+  play(() => {
+    var model = Model {}
+    var choir = start_choir(edit model)
+    for step in steps {
+      take_step(edit choir, edit model, step)
+      for day in Day.all { choir.check_board(model, day) }
+      for who in Who.all { choir.check_singer(model, who) }
+    }
+  })
+}
+
+test "the server agrees with the model, whatever steps are taken" (steps: Steps) with scenarios {
+  set_time_limit(2m)
+  compare(steps)
+}
+
+// These take more steps in a row than a draw is likely to.
+test "the server agrees with the model over the life of a rehearsal" with scenarios {
+  compare([
+    :record_sound(:first, 0, :held),
+    :record_sound(:second, 0, :held),
+    :set_canceled(:first, true),
+    :remove_newest_turn(:first),
+    :set_canceled(:first, true),
+    :remove_rehearsal(:first),
+    :schedule(:first),
+    :wait_a_day,
+    :answer(:ana, :first, :coming),
+    :record_sound(:second, 1, :not_yet),
+    :record_sound(:second, 2, :held),
+    :set_disabled(:gio, true),
+    :set_put_away(:nana, true),
+    :restart,
+    :set_disabled(:gio, false),
+    :set_put_away(:nana, false),
+  ])
+}
