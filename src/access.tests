@@ -12,6 +12,7 @@ import ./my_parts
 import ./my_rehearsals
 import ./people { id_of, invited }
 import ./rehearsals { march, schedule_on }
+import ./roles { Role }
 import ./sample_choir { Choir, gather }
 import ./songs { add_song }
 import ./standings { Mark, mark }
@@ -48,14 +49,15 @@ fn play_on_a_rehearsal_day(scene: fn()) {
 // couldn't make up by themselves.
 fn set_up_users(name: Str) -> Customer {
   (singer, signed_out, tamar) = (joined(name), joined("old-{name}"), signed_in("tamar"))
+  tamar.send(Server.people.invite("Guest of {name}", "guest-{name}@example.com", :singer))
   (leaver, leaver_id) = invited("left-{name}", :teacher)
+  for role in [Role.singer, Role.teacher] { tamar.send(Server.people.set_role(leaver_id, role)) }
   day = march(1)
   singer.send(Server.my_rehearsals.answer(day, :coming))
   supporters = [id_of(signed_out), copy leaver_id]
   sing_a_turn(tamar, name, id_of(singer), supporters, :middle, :held)
   sing_a_turn(tamar, name, id_of(singer), supporters, :bass, :not_yet)
   expect signed_out.post("/_calls/sign_out", "").status() == 204
-  tamar.send(Server.people.invite("Guest of {name}", "guest-{name}@example.com", :singer))
 
   spare_day = schedule_on(tamar, march(if name == access_test.names[0] { 8 } else { 9 }))
   tamar.send(Server.rehearsals.set_canceled(day, false))

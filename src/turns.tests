@@ -137,6 +137,29 @@ test "a turn that races a supporter's leaving is either saved or refused for tha
   })
 }
 
+test "of a turn and a cancellation that are sent at once, just one is saved" with scenarios {
+  play(() => {
+    choir = gather()
+    Choir { tamar, day, .. } = choir
+    trio = anas_trio(choir)
+    simulate(only: [], () => {
+      calls_made = [
+        Server.turns.record(day, trio, :held, ""),
+        Server.rehearsals.set_canceled(day, true),
+        Server.rehearsals.remove(day),
+      ]
+      statuses = tasks.map_index(3, i => tamar.post_call(calls_made[i]).status())
+      expect statuses.all(it => it < 500)
+      (is_sung, is_canceled, is_removed) = (statuses[0] < 300, statuses[1] < 300, statuses[2] < 300)
+      expect is_sung != is_canceled and (is_canceled or not is_removed)
+
+      expect choir.ana.client.send(Server.turns.mine()).size == Int(is_sung)
+      listed = tamar.send(Server.my_rehearsals.list()).map(it => it.info.is_canceled)
+      expect listed == if is_removed { [] } else { [is_canceled] }
+    })
+  })
+}
+
 test "a turn is saved once, even if the server crashes or its disk fails" with scenarios {
   play(() => {
     choir = gather()
