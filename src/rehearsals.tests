@@ -82,6 +82,31 @@ test "a rehearsal's day begins and ends at midnight where the teacher is" with s
   })
 }
 
+test "a day on which the clocks change still ends at midnight, and so do its answers"
+    with scenarios {
+  play(() => {
+    // New York's clocks go forward on March 14, so that day ends at 04:00 UTC and not at 05:00.
+    _ = schedule_on(signed_in("tamar"), march(7), weeks: 2, zone: "America/New_York")
+    wait(24h * 13 + 18h + 58m)
+    ana = joined("ana")
+    expect timings(ana) == [:today]
+    ana.send(Server.my_rehearsals.answer(march(14), :coming))
+    wait(2m)
+    expect timings(ana).is_empty()
+    expect ana.send(Server.my_rehearsals.answer(march(14), :away)) fails e
+      and e.message == "That rehearsal is over."
+  })
+}
+
+test "a rehearsal can be a year ahead, but not a day more" with scenarios {
+  play(() => {
+    tamar = signed_in("tamar")
+    _ = schedule_on(tamar, Date { year: 2028, month: 3, day: 1 })
+    expect schedule_on(tamar, Date { year: 2028, month: 3, day: 2 }) fails e
+      and e.message.contains("more than a year away")
+  })
+}
+
 test "the form goes by the day and the time zone of the teacher's device"
     with scenarios, test_tabs {
   play(() => {
