@@ -12,13 +12,14 @@ The brief leaves these open. Each says what the app does for now.
 A *part* is one voice of one song: top, middle or bass. In each part, a singer has not started, is learning, or is steady. A *turn* is one learner singing their part in a trio.
 
 1. A suggested trio has three different people, all present. One is learning their voice, and the other two are steady in the other two voices of that song.
-2. A learner is only said to lack support when no such trio can be made.
+2. Each learner who is present is on the board once for each part. They're only said to lack support when no such trio can be made, and whoever is offered as a supporter is in one.
 3. Only a teacher marks someone steady, or takes that mark away.
 4. A singer changes only their own requests, their own attendance and their own name.
 5. A singer can't change their answer once the rehearsal's day is over.
 6. Only a teacher changes the songs and the rehearsals, and records or removes a turn.
-7. A turn is only recorded for a trio that meets rule 1 at that moment, and never before the rehearsal's day.
+7. A turn is only recorded for a trio that meets rule 1 at that moment, and never before the rehearsal's day or for a song that's put away. No turn is ever in a rehearsal that's been canceled or removed.
 8. A singer can't find out another's standing, attendance, results or notes, except that the two who supported them were there and steady.
+9. A singer has left just when their account is disabled, or their invitation has been withdrawn.
 
 | | A visitor | A singer | A teacher |
 |-|-|-|-|
@@ -38,6 +39,7 @@ A *part* is one voice of one song: top, middle or bass. In each part, a singer h
 - A rehearsal's day runs from midnight to midnight, in the time zone of the device that scheduled it.
 - A rehearsal can't be moved to another day, since the answers were about that day. A canceled one stays listed, and keeps its answers, until its day is over or a teacher removes it. One that has turns can't be canceled.
 - After the day, a teacher can still correct the roll and record a turn, which goes by the standings as they are then.
+- A singer can't answer for a canceled rehearsal, though a teacher can still correct its roll. Removing a rehearsal removes its answers.
 - A turn can be removed but not edited. It stays if a standing or an answer changes later.
 - Two songs may share a title if their regions differ, and are then named with their regions.
 - A song is put away, and never deleted. It then gets no trios, turns or new requests from singers, and everyone keeps their standing.
