@@ -110,6 +110,9 @@ pub State is store.Tables
 fn key_of(part: Part) -> (Text, Text, Text) { (part.singer, part.song, part.voice.name) }
 
 pub fn State.standing(self, part: Part) -> Standing {
+  // Many claims call this and `attendance`, so each is tied to the saved rows.
+  claim result == (@standings.row((part.singer, part.song, part.voice.name)) else :not_started)
+
   @standings.get(key_of(part)) else :not_started
 }
 
@@ -119,6 +122,8 @@ pub fn State.standings_of(self, singer: Str) -> List<Standing> {
 }
 
 pub fn State.attendance(self, day: Date, singer: Str) -> Attendance {
+  claim result == (@attendances.row((day, singer)) else :unanswered)
+
   @attendances.get((day, singer)) else :unanswered
 }
 
