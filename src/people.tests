@@ -150,3 +150,24 @@ test "a change to an account that's refused puts nobody on the lists, and takes 
     expect names_on_lists(tamar, suliko) == ["ana", "Teacher"]
   })
 }
+
+test "inviting someone else at an invitee's address is refused, and the invitee keeps their parts"
+    with scenarios {
+  play(() => {
+    (tamar, since) = (signed_in("tamar"), checkpoint())
+    suliko = add_song(tamar, "Suliko")
+    tamar.send(Server.people.invite("Keti", "family@example.com", :singer))
+    code = mailed_code("family", since)
+    mark(tamar, tamar.send(Server.standings.in_song(suliko))[0].singer.id, suliko, :top)
+
+    expect tamar.send(Server.people.invite("Gio", "family@example.com", :teacher)) fails e
+      and e.message.contains("already been invited as Keti")
+    expect names_on_lists(tamar, suliko) == ["Keti", "Teacher"]
+
+    // Her link still works, and her role hasn't changed.
+    anonymous().send(Server.reset.set_password(code, "a-password"))
+    keti = signed_in("family")
+    expect not keti.send(Server.account.me()).is_teacher
+    expect keti.send(Server.my_parts.list())[0].voices.top is :steady
+  })
+}
