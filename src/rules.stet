@@ -25,6 +25,15 @@ pub State is saved_state.Stored {
     kept_name = tx.keeps_rule("a singer changes only their own name", is_teacher or only_own_name)
     proved require kept_name
 
+    // The teacher knows a singer by name, so a new name would hand their standing to someone else.
+    names_stay = singers.all_changes(before.singers, (id, old_singer, new_singer) => {
+      (some(was), some(singer)) = (old_singer, new_singer) else return true
+      id == tx.user_id or singer.name == was.name
+    })
+
+    kept_names = tx.keeps_rule("not even a teacher changes another's name", names_stay)
+    proved require kept_names
+
     rows_stay = singers.all_changes(before.singers, (_, _, new_singer) => new_singer is not none)
     kept_rows = tx.keeps_rule("a singer's row is never removed", rows_stay)
     proved require kept_rows

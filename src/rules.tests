@@ -52,10 +52,10 @@ fn sample_after(make_edit: fn(edit State)) -> State {
   sample
 }
 
-test "a singer changes only their own name" {
+test "everyone changes only their own name" {
   renamed = Singer { name: "Anano" }
-  expect is_allowed(each("ana", "tamar"), db => db.singers.put("ana", renamed))
-  expect not is_allowed("gio", db => db.singers.put("ana", renamed))
+  for id in ["ana", "tamar"] { expect is_allowed(id, db => db.singers.put(id, renamed)) }
+  expect not is_allowed(each("gio", "tamar"), db => db.singers.put("ana", renamed))
 }
 
 fn set_has_left(edit db: State, id: Str, has_left: Bool) {
