@@ -14,7 +14,7 @@ A *part* is one voice of one song: top, middle or bass. In each part, a singer h
 1. A suggested trio has three different people, all present. One is learning their voice, and the other two are steady in the other two voices of that song.
 2. Each learner who is present is on the board once for each part. They're only said to lack support when no such trio can be made, and whoever is offered as a supporter is in one.
 3. Only a teacher marks someone steady, or takes that mark away.
-4. A singer changes only their own requests, their own attendance and their own name.
+4. A singer changes only their own requests, their own attendance and their own name. Not even a teacher changes another's name.
 5. A singer can't change their answer once the rehearsal's day is over.
 6. Only a teacher changes the songs and the rehearsals, and records or removes a turn.
 7. A turn is only recorded for a trio that meets rule 1 at that moment, and never before the rehearsal's day or for a song that's put away. No turn is ever in a rehearsal that's been canceled or removed.
@@ -44,4 +44,4 @@ A *part* is one voice of one song: top, middle or bass. In each part, a singer h
 - Two songs may share a title if their regions differ, and are then named with their regions.
 - A song is put away, and never deleted. It then gets no trios, turns or new requests from singers, and everyone keeps their standing.
 - Someone whose account is disabled is on no roll, in no trio and in no count of singers, even for an earlier rehearsal. Their standing comes back if they're enabled, and past turns still name them.
-- Someone who has been invited can be given a standing, and be marked as coming, before they accept.
+- Someone who has been invited can be given a standing, and be marked as coming, before they accept. Inviting their address again sends a new link if the name is the same, and is refused if it isn't.

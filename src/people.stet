@@ -3,7 +3,9 @@
 //
 // Nothing here sets a password or an address, since whoever can do that can sign in as anyone, and
 // read what's private to them. People choose their own passwords, by a link that's mailed to them.
+import calls
 import fields
+import unicode
 import server/backend { After, Staff, Tx }
 import server/members
 import server/password_reset
@@ -70,7 +72,18 @@ Invitation is backend.Change {
   fn save(self, staff: Staff, edit db: State, edit tx: Tx) {
     member = password_reset.invite(edit tx, @email, members.as_staff(staff), database)
     members.set_role(edit tx, member.id, @role.rank(), members.as_staff(staff), database)
-    db.singers.put(member.id, Singer { name: @name })
+    invitee = db.singers.get(member.id) else {
+      db.singers.insert(member.id, Singer { name: @name })
+      return
+    }
+
+    // Under another name it may be another person, who would get this one's standing and turns.
+    if unicode.name_key(invitee.name) != unicode.name_key(@name) {
+      fail calls.invalid(
+        "That address has already been invited as {invitee.name}. Use that name to send a new link, or withdraw the invitation first.",
+        field: "email",
+      )
+    }
   }
 }
 

@@ -1,5 +1,5 @@
 import test_tabs { css }
-import server/scenarios { TestClient, anonymous, checkpoint }
+import server/scenarios { TestClient, anonymous, checkpoint, wait }
 import ./account { mailed_code, signed_in }
 import ./main { play }
 import ./people
@@ -168,6 +168,21 @@ test "inviting someone else at an invitee's address is refused, and the invitee 
     anonymous().send(Server.reset.set_password(code, "a-password"))
     keti = signed_in("family")
     expect not keti.send(Server.account.me()).is_teacher
+    expect keti.send(Server.my_parts.list())[0].voices.top is :steady
+  })
+}
+
+test "inviting someone again by the same name sends a new link, and keeps their parts"
+    with scenarios {
+  play(() => {
+    tamar = signed_in("tamar")
+    suliko = add_song(tamar, "Suliko")
+    tamar.send(Server.people.invite("Keti", "keti@example.com", :singer))
+    mark(tamar, tamar.send(Server.standings.in_song(suliko))[0].singer.id, suliko, :top)
+    wait(24h * 8)
+
+    (keti, _) = invited("keti")
+    expect names_on_lists(tamar, suliko) == ["Keti", "Teacher"]
     expect keti.send(Server.my_parts.list())[0].voices.top is :steady
   })
 }
