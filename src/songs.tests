@@ -145,3 +145,21 @@ test "the songs can be searched and paged, and the table says when it has none"
     expect becomes_true(2s, () => tab.texts(css(".song-link a")) == ["Song 7"])
   })
 }
+
+test "a stray tap beside the form doesn't lose a song's words" with scenarios, test_tabs {
+  play(() => {
+    tamar = signed_in("tamar")
+    tab = tamar.open_tab("/songs")
+    tab.click("Add a song")
+    tab.type("Title", "Suliko")
+    tab.type("Words and notes", "Saqvarlis saplavs vedzebdi")
+    tab.point_at(css("dialog"), -10.0, 10.0)
+    tab.pointer_down()
+    tab.pointer_up()
+    expect tab.is_visible("Add song")
+
+    tab.click("Add song")
+    id = copy tamar.send(Server.my_parts.list())[0].song.id
+    expect tamar.send(Server.songs.one(id)).details.notes == "Saqvarlis saplavs vedzebdi"
+  })
+}
