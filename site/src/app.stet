@@ -1,6 +1,7 @@
 // The page. Each screen is a view with an address, in one of the files that's imported here.
 import calls { CallError }
 import site
+import widgets/dialog
 import ./layout { Layout }
 import ./account_screen
 import ./board_screen
@@ -12,6 +13,10 @@ import ./singers_screen
 import ./song_screen
 import ./songs_screen
 import ./welcome { Welcome }
+
+// These two close at a tap beside them, which throws away what's been typed. An AlertDialog doesn't.
+claim never uses dialog.Dialog
+claim never uses dialog.Sheet
 
 // The page's settings, which an ordinary app leaves as they are.
 const config = site.Config {}
