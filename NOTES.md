@@ -45,3 +45,4 @@ A *part* is one voice of one song: top, middle or bass. In each part, a singer h
 - A song is put away, and never deleted. It then gets no trios, turns or new requests from singers, and everyone keeps their standing.
 - Someone whose account is disabled is on no roll, in no trio and in no count of singers, even for an earlier rehearsal. Their standing comes back if they're enabled, and past turns still name them.
 - Someone who has been invited can be given a standing, and be marked as coming, before they accept. Inviting their address again sends a new link if the name is the same, and is refused if it isn't.
+- A form in a dialog stays open at a tap beside it. Only Cancel or Escape throws away what's typed.

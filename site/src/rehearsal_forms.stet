@@ -11,7 +11,7 @@ import ./rehearsal_parts { day_name }
 pub view ScheduleDialog(usual: RehearsalDetails?, on.close) {
   var today = locale.local_date(Clock.now())
 
-  <dialog.Dialog aria-label="Schedule a rehearsal" on.close={on.close()}>
+  <dialog.AlertDialog aria-label="Schedule a rehearsal" on.close={on.close()}>
     <h2>"Schedule a rehearsal"</h2>
     <form
       on.submit={
@@ -46,7 +46,7 @@ pub view ScheduleDialog(usual: RehearsalDetails?, on.close) {
         <button class="primary">"Schedule"</button>
       </footer>
     </form>
-  </dialog.Dialog>
+  </dialog.AlertDialog>
 }
 
 const evening = time.TimeOfDay { hour: 19, minute: 0, second: 0, ms: 0 }
@@ -54,7 +54,7 @@ const evening = time.TimeOfDay { hour: 19, minute: 0, second: 0, ms: 0 }
 pub view EditRehearsalDialog(rehearsal: RehearsalInfo, on.close) {
   var draft = Draft.of(rehearsal.details)
 
-  <dialog.Dialog aria-label="Edit this rehearsal" on.close={on.close()}>
+  <dialog.AlertDialog aria-label="Edit this rehearsal" on.close={on.close()}>
     <h2>{day_name(rehearsal.day)}</h2>
     <form
       edits={edit @draft}
@@ -73,5 +73,5 @@ pub view EditRehearsalDialog(rehearsal: RehearsalInfo, on.close) {
         <button class="primary">"Save"</button>
       </footer>
     </form>
-  </dialog.Dialog>
+  </dialog.AlertDialog>
 }

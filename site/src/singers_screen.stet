@@ -99,7 +99,7 @@ action withdraw(account: Account) {
 }
 
 view InviteDialog(on.close) {
-  <dialog.Dialog aria-label="Invite someone" on.close={on.close()}>
+  <dialog.AlertDialog aria-label="Invite someone" on.close={on.close()}>
     <h2>"Invite someone"</h2>
     <form
       on.submit={
@@ -123,5 +123,5 @@ view InviteDialog(on.close) {
         <button class="primary">"Invite"</button>
       </footer>
     </form>
-  </dialog.Dialog>
+  </dialog.AlertDialog>
 }

@@ -12,7 +12,7 @@ const regions: [Str] = [
 pub view NewSongDialog(on.close) {
   var draft = Draft<SongDetails>.blank()
 
-  <dialog.Dialog aria-label="Add a song" on.close={on.close()}>
+  <dialog.AlertDialog aria-label="Add a song" on.close={on.close()}>
     <h2>"Add a song"</h2>
     <form
       edits={edit @draft}
@@ -28,13 +28,13 @@ pub view NewSongDialog(on.close) {
         <button class="primary">"Add song"</button>
       </footer>
     </form>
-  </dialog.Dialog>
+  </dialog.AlertDialog>
 }
 
 pub view EditSongDialog(song: SongPage, on.close) {
   var draft = Draft.of(song.details)
 
-  <dialog.Dialog aria-label="Edit this song" on.close={on.close()}>
+  <dialog.AlertDialog aria-label="Edit this song" on.close={on.close()}>
     <h2>"Edit this song"</h2>
     <form
       edits={edit @draft}
@@ -50,7 +50,7 @@ pub view EditSongDialog(song: SongPage, on.close) {
         <button class="primary">"Save"</button>
       </footer>
     </form>
-  </dialog.Dialog>
+  </dialog.AlertDialog>
 }
 
 view SongFields(edit song: Draft<SongDetails>) {
