@@ -134,3 +134,20 @@ test "a singer can't change the rehearsals, and one that's on can't be removed" 
       and e.message.contains("Cancel it first")
   })
 }
+
+test "removing a canceled rehearsal asks first, since its answers go too"
+    with scenarios, test_tabs {
+  play(() => {
+    (tamar, ana) = (signed_in("tamar"), joined("ana"))
+    day = schedule_on(tamar, march(4))
+    ana.send(Server.my_rehearsals.answer(day, :coming))
+    tamar.send(Server.rehearsals.set_canceled(day, true))
+
+    tab = tamar.open_tab("/rehearsals")
+    tab.click("Change Thursday, Mar 4")
+    tab.click("Remove it from the list")
+    expect ana.send(Server.my_rehearsals.list()).map(it => it.attendance) == [:coming]
+    tab.click("Keep it")
+    expect ana.send(Server.my_rehearsals.list()).map(it => it.attendance) == [:coming]
+  })
+}
