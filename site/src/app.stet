@@ -2,6 +2,9 @@
 import calls { CallError }
 import site
 import widgets/dialog
+import ../../src/people
+import ../../src/rehearsals
+import ../../src/turns
 import ./layout { Layout }
 import ./account_screen
 import ./board_screen
@@ -14,9 +17,14 @@ import ./song_screen
 import ./songs_screen
 import ./welcome { Welcome }
 
-// These two close at a tap beside them, which throws away what's been typed. An AlertDialog doesn't.
+// Use an AlertDialog, since these close at a tap beside them, and lose what's been typed.
 claim never uses dialog.Dialog
 claim never uses dialog.Sheet
+
+// What can't be undone is only sent once the teacher has said yes to a question.
+claim before Server.rehearsals.remove(_) { dialog.confirm returned true }
+claim before Server.turns.remove(_, _) { dialog.confirm returned true }
+claim before Server.people.withdraw(_) { dialog.confirm returned true }
 
 // The page's settings, which an ordinary app leaves as they are.
 const config = site.Config {}
