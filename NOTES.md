@@ -39,7 +39,7 @@ A *part* is one voice of one song: top, middle or bass. In each part, a singer h
 - A rehearsal's day runs from midnight to midnight, in the time zone of the device that scheduled it.
 - A rehearsal can't be moved to another day, since the answers were about that day. A canceled one stays listed, and keeps its answers, until its day is over or a teacher removes it. One that has turns can't be canceled.
 - After the day, a teacher can still correct the roll and record a turn, which goes by the standings as they are then.
-- A singer can't answer for a canceled rehearsal, though a teacher can still correct its roll. Removing a rehearsal removes its answers.
+- A singer can't answer for a canceled rehearsal, though a teacher can still correct its roll. Removing a rehearsal removes its answers, so the page asks first.
 - A turn can be removed but not edited. It stays if a standing or an answer changes later.
 - Two songs may share a title if their regions differ, and are then named with their regions.
 - A song is put away, and never deleted. It then gets no trios, turns or new requests from singers, and everyone keeps their standing.

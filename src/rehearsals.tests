@@ -43,6 +43,7 @@ test "a teacher schedules weekly rehearsals, edits one, and cancels another"
 
     tab.click("Change Monday, Mar 8")
     tab.click("Remove it from the list")
+    tab.click("Remove")
     expect tab.count(css("h3")) == 1
   })
 }

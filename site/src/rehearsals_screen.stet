@@ -1,5 +1,7 @@
 // The rehearsals that are coming up.
 import icons { Icon }
+import time { Date }
+import widgets/dialog
 import widgets/menus
 import ../../src/account
 import ../../src/my_rehearsals { MyRehearsal }
@@ -72,12 +74,20 @@ view RehearsalMenu(rehearsal: RehearsalInfo) {
       if rehearsal.is_canceled { "Put it back on" } else { "Cancel it" }
     </menus.MenuItem>
     if rehearsal.is_canceled {
-      <menus.MenuItem on.click={await Server.rehearsals.remove(@day)}>
-        "Remove it from the list"
-      </menus.MenuItem>
+      <menus.MenuItem on.click={remove(@day)}>"Remove it from the list"</menus.MenuItem>
     }
   </menus.Menu>
   if @is_editing {
     <EditRehearsalDialog rehearsal={rehearsal} on.close={@is_editing = false}/>
+  }
+}
+
+action remove(day: Date) {
+  skip if running
+
+  question = "Remove the rehearsal on {day_name(day)}?"
+  detail = "Everyone's answers go too, and the singers will no longer see that it was canceled. This can't be undone."
+  if await dialog.confirm(question, detail, accept: "Remove", decline: "Keep it", is_destructive: true) {
+    await Server.rehearsals.remove(day)
   }
 }
