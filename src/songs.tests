@@ -1,5 +1,5 @@
 import test_tabs { css, open_tab }
-import server/scenarios { TestClient, anonymous, becomes_true, kill, start }
+import server/scenarios { TestClient, anonymous, becomes_true, kill, start, wait }
 import ./account { join_by_form, joined, signed_in }
 import ./main { play }
 import ./my_parts
@@ -161,5 +161,22 @@ test "a stray tap beside the form doesn't lose a song's words" with scenarios, t
     tab.click("Add song")
     id = copy tamar.send(Server.my_parts.list())[0].song.id
     expect tamar.send(Server.songs.one(id)).details.notes == "Saqvarlis saplavs vedzebdi"
+  })
+}
+
+test "with ten songs to a page, a search that finds fifteen has a second page"
+    with scenarios, test_tabs {
+  play(() => {
+    tamar = signed_in("tamar")
+    for number in 1..=30 {
+      _ = add_song(tamar, "Song {number}", if number <= 15 { "Guria" } else { "" })
+    }
+
+    tab = joined("ana").open_tab("/songs")
+    tab.type("Rows per page", "10")
+    tab.type("Search", "guria")
+    wait(2s)
+    tab.click("Next page")
+    expect tab.count(css(".song-link")) == 5
   })
 }
