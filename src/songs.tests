@@ -3,6 +3,7 @@ import server/scenarios { TestClient, anonymous, becomes_true, kill, start, wait
 import ./account { join_by_form, joined, signed_in }
 import ./main { play }
 import ./my_parts
+import ./people
 
 // Returns the new song's id.
 pub fn add_song(teacher: TestClient, title: Str, region: Str = "") -> Text {
@@ -178,5 +179,37 @@ test "with ten songs to a page, a search that finds fifteen has a second page"
     wait(2s)
     tab.click("Next page")
     expect tab.count(css(".song-link")) == 5
+  })
+}
+
+// Enough songs and singers that their tables offer a choice of page size.
+const row_count = 26
+
+test "paging reaches every row that a search finds, in each table and at any page size"
+    with scenarios, test_tabs {
+  set_time_limit(2m)
+  (matches, page_size) = (each(0, 10, 11, 25, 26), each("10", "25", "50"))
+  play(() => {
+    tamar = signed_in("tamar")
+    names = List.filled_by(row_count, i => "{if i < matches { "Wanted" } else { "Other" }} {i}")
+    songs = names.map(name => add_song(tamar, name))
+    for i, name in names {
+      tamar.send(Server.people.invite(name, "s{i}@example.com", :singer))
+    }
+
+    tab = tamar.open_tab("/")
+    for address in [Text("/songs"), "/songs/{songs[0]}", "/singers"] {
+      tab.visit(address)
+      tab.type("Rows per page", page_size)
+      tab.type("Search", "wanted")
+      wait(2s)
+      var found = tab.texts(css("tbody a"))
+      while tab.is_visible("Next page") and tab.is_enabled("Next page") {
+        tab.click("Next page")
+        found += tab.texts(css("tbody a"))
+      }
+
+      expect found == names[..matches]
+    }
   })
 }
