@@ -3,9 +3,9 @@ import fields
 import extra/data_table { Column }
 import ../../share/voices { Voice }
 
-// The buttons for paging, which a short table does without.
+// The buttons for paging, which a short table does without if it's all on one page.
 pub view Pages<T: fields.Fields + Owned + Copy>(table: data_table.table<T>) {
-  if (table.total else 0) > 25 { <data_table.Footer table={table}/> }
+  if table.page_count > 1 or (table.total else 0) > 25 { <data_table.Footer table={table}/> }
 }
 
 // A column for each voice, in a table whose rows have the field `voices`.
