@@ -213,3 +213,27 @@ test "paging reaches every row that a search finds, in each table and at any pag
     }
   })
 }
+
+test "a link that can't be opened, or is too long, is refused with that reason"
+    with scenarios, test_tabs {
+  play(() => {
+    tamar = signed_in("tamar")
+    tab = tamar.open_tab(each("/songs", "/songs/{add_song(tamar, "Nana")}"))
+    (open, save) = if tab.is_visible("Edit") {
+      ("Edit", "Save")
+    } else {
+      ("Add a song", "Add song")
+    }
+
+    tab.click(open)
+    tab.type("Title", "Suliko")
+    tab.type("Link to a recording", "https://www.example,com/suliko")
+    tab.click(save)
+    expect tab.is_visible("That link can't be opened. Check it for a typing mistake.")
+
+    // A Georgian letter takes nine characters in a link that's copied from a browser.
+    tab.type("Link to a recording", "https://example.com/{"%E1%83%A1".repeat(60)}")
+    tab.click(save)
+    expect tab.is_visible("That link is too long. Is there a shorter one?")
+  })
+}
