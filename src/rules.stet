@@ -57,6 +57,15 @@ pub State is saved_state.Stored {
     kept_songs_stay = tx.keeps_rule("a song is never deleted", songs_stay)
     proved require kept_songs_stay
 
+    // The page only offers a link that `safe_href` accepts. One that's already saved may stay.
+    links_open = songs.all_changes(before.songs, (_, old_song, new_song) => {
+      link = new_song?.details.recording else return true
+      old_song?.details.recording == link or safe_href(link) is not none
+    })
+
+    kept_links = tx.keeps_rule("a song's new link is one that can be opened", links_open)
+    proved require kept_links
+
     same_rehearsals = rehearsals.all_changes(before.rehearsals, (_, _, _) => false)
     kept_rehearsals =
       tx.keeps_rule("only a teacher changes the rehearsals", is_teacher or same_rehearsals)

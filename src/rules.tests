@@ -104,6 +104,16 @@ test "a singer has left just when their account is disabled or gone" {
   expect (tx.broken_rule is none) == (has_left == (account is not :enabled))
 }
 
+test "a song isn't given a link that can't be opened, though it may keep one" {
+  song = Song { details: SongDetails { title: "Chakrulo", recording: "https://a,b" } }
+  expect broken_rule("tamar", sample_state(), db => db.songs.put(each("song", "another"), song))
+    == "a song's new link is one that can be opened"
+
+  (before, put_away) =
+    (sample_after(db => db.songs.put("song", song)), Song { ..song, is_put_away: true })
+  expect broken_rule("tamar", before, db => db.songs.put("song", put_away)) is none
+}
+
 test "only a teacher changes the songs" {
   song = Song { details: SongDetails { title: "Chakrulo" } }
   id = each("song", "another")
