@@ -42,6 +42,7 @@ A *part* is one voice of one song: top, middle or bass. In each part, a singer h
 - A singer can't answer for a canceled rehearsal, though a teacher can still correct its roll. Removing a rehearsal removes its answers, so the page asks first.
 - A turn can be removed but not edited. It stays if a standing or an answer changes later.
 - Two songs may share a title if their regions differ, and are then named with their regions.
+- A song's link to a recording has to be a web address that can be opened, of up to 500 bytes.
 - A song is put away, and never deleted. It then gets no trios, turns or new requests from singers, and everyone keeps their standing.
 - Someone whose account is disabled is on no roll, in no trio and in no count of singers, even for an earlier rehearsal. Their standing comes back if they're enabled, and past turns still name them.
 - Someone who has been invited can be given a standing, and be marked as coming, before they accept. Inviting their address again sends a new link if the name is the same, and is refused if it isn't.

@@ -71,6 +71,7 @@ export query one(_: User, db: State, id: Text) -> SongPage {
 export mutation add(_: Staff, edit db: State, edit tx: Tx, details: SongDetails) -> Text {
   id = tx.new_id()
   check_name_is_free(db, id, details)
+  check_link_opens(details)
   db.songs.insert(id, state.Song { details })
   id
 }
@@ -84,6 +85,7 @@ export mutation update(
   var song = saved_song(db, id)
   song.details = change.over(song.details)
   check_name_is_free(db, id, song.details)
+  check_link_opens(song.details)
   db.songs.put(id, song)
   song.details
 }
@@ -95,5 +97,14 @@ export mutation set_put_away(_: Staff, edit db: State, id: Text, is_put_away: Bo
 fn check_name_is_free(db: State, id: Str, details: SongDetails) {
   if db.songs.find(it => it.name, details.name_key()) is some((other_id, _)) and other_id != id {
     fail calls.invalid("There's already a song with this title and region.", field: "title")
+  }
+}
+
+fn check_link_opens(details: SongDetails) {
+  if details.recording is some(link) and safe_href(link) is none {
+    fail calls.invalid(
+      "That link can't be opened. Check it for a typing mistake.",
+      field: "recording",
+    )
   }
 }

@@ -30,9 +30,11 @@ pub type Title = Text
 pub type ShortText = Text where it.char_count() <= 80, "Keep this to 80 characters."
 pub type SongNotes = Text where it.char_count() <= 4_000, "Keep this to 4,000 characters."
 
-pub type RecordingLink = Text
-  where it.size <= 500 and (it.starts_with("https://") or it.starts_with("http://")),
+pub type WebLink = Text
+  where it.starts_with("https://") or it.starts_with("http://"),
     "Enter a link that starts with https://"
+
+pub type RecordingLink = WebLink where it.size <= 500, "That link is too long. Is there a shorter one?"
 
 pub data SongDetails {
   title: Title,
