@@ -1,6 +1,8 @@
+import calls { Edit }
 import test_tabs { BrowserTab, css }
 import server/scenarios { anonymous, becomes_true, wait }
 import ../share/voices { ByVoice, Trio }
+import ./account
 import ./main { play }
 import ./my_parts
 import ./my_rehearsals
@@ -184,6 +186,19 @@ test "choosing one singer for both voices moves someone else into the other"
     expect tab.texts(css(".choice[aria-pressed=true]")) == ["Nino", "Gio"]
     tab.click("Nino sings bass")
     expect tab.texts(css(".choice[aria-pressed=true]")) == ["Gio", "Nino"]
+  })
+}
+
+test "on a phone, a supporter's long name fits in the turn's dialog" with scenarios, test_tabs {
+  play(() => {
+    choir = gather()
+    _ = choir.nino.client.send(
+      Server.account.rename(Edit.of("Nino", "Nino Gvaramadze-Mchedlishvili"))
+    )
+    tab = open_board(choir)
+    tab.resize(360, 800)
+    tab.click(sing)
+    expect not tab.overflows_horizontally(css("dialog"))
   })
 }
 
