@@ -202,6 +202,49 @@ test "on a phone, a supporter's long name fits in the turn's dialog" with scenar
   })
 }
 
+test "the longest names, title and note fit a phone's width, on each screen that shows them"
+    with scenarios, test_tabs {
+  set_time_limit(2m)
+  play(() => {
+    choir = gather()
+    Choir { tamar, ana, nino, gio, luka, suliko, .. } = choir
+    for singer in [copy ana, nino, gio, luka] {
+      name = singer.client.send(Server.account.me()).name
+      _ = singer.client.send(Server.account.rename(Edit.of(name, name.pad_end(60, 'w'))))
+    }
+
+    long_song = add_song(tamar, "W".repeat(80))
+    ana.client.send(Server.my_parts.ask(long_song, :top))
+    record_turn(choir, :held, "w".repeat(300))
+
+    teacher = open_board(choir)
+    teacher.resize(360, 800)
+    teacher.click(css(".trio-card footer button"))
+    expect not teacher.overflows_horizontally(css("dialog"))
+    teacher.click("Cancel")
+    for section in ["Trios", "Who's coming", "Turns"] {
+      teacher.click(section)
+      expect not teacher.overflows_horizontally(css("html"))
+    }
+
+    singer = ana.client.open_tab("/")
+    singer.resize(360, 800)
+    for address in [
+      Text("/"),
+      "/songs",
+      "/songs/{long_song}",
+      "/songs/{suliko}",
+      "/singers",
+      "/singers/{ana.id}",
+    ] {
+      for tab in [copy teacher, copy singer] {
+        tab.visit(address)
+        expect not tab.overflows_horizontally(css("html"))
+      }
+    }
+  })
+}
+
 test "if a supporter leaves in mid-song, the teacher is told, and keeps the note"
     with scenarios, test_tabs {
   play(() => {
