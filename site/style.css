@@ -9,6 +9,7 @@
   --radius: 10px;
 }
 
+h1, h2, dialog label { overflow-wrap: anywhere }
 h2 { font-family: var(--font-heading); font-size: 1.3rem }
 main.flow section { border-top-color: var(--border) }
 :is(h2, h3, td, .steady-in) a { color: inherit; text-decoration-color: var(--border) }
@@ -124,7 +125,7 @@ h1 [lang=ka] { color: var(--muted-foreground); font-weight: 400; font-size: .8em
 
 /* A trio is drawn as a score is, with the top voice above and the bass below. */
 .stave { display: grid; gap: 0; align-content: start; margin: 0 }
-.stave > div { display: grid; grid-template-columns: 4rem 1fr; align-items: baseline; padding: .45rem .625rem; border-radius: calc(var(--radius) - 2px) }
+.stave > div { display: grid; grid-template-columns: 4rem minmax(0, 1fr); align-items: baseline; padding: .45rem .625rem; border-radius: calc(var(--radius) - 2px) }
 .stave dt { color: var(--muted-foreground); font-size: .72rem; font-weight: 600; letter-spacing: .06em; text-transform: uppercase }
 .stave dd { display: flex; flex-wrap: wrap; align-items: baseline; gap: 0 .5rem; margin: 0; overflow-wrap: anywhere }
 .stave strong { color: var(--steady); font-weight: 600 }
@@ -158,6 +159,7 @@ h1 [lang=ka] { color: var(--muted-foreground); font-weight: 400; font-size: .8em
 
 .turn-dialog .stave > div { align-items: center; min-height: 3rem }
 .turn-dialog .stave dd { gap: .375rem }
+.choice { flex-shrink: 1; height: auto; white-space: normal; text-align: start }
 .choice[aria-pressed=true] { color: var(--background); background: var(--steady) }
 
 .turns li > div, .turns small { overflow-wrap: anywhere; white-space: normal }
