@@ -34,7 +34,8 @@ pub type WebLink = Text
   where it.starts_with("https://") or it.starts_with("http://"),
     "Enter a link that starts with https://"
 
-pub type RecordingLink = WebLink where it.size <= 500, "That link is too long. Is there a shorter one?"
+pub type RecordingLink = WebLink
+  where it.size <= 500, "That link is too long. Is there a shorter one?"
 
 pub data SongDetails {
   title: Title,

@@ -87,7 +87,13 @@ action remove(day: Date) {
 
   question = "Remove the rehearsal on {day_name(day)}?"
   detail = "Everyone's answers go too, and the singers will no longer see that it was canceled. This can't be undone."
-  if await dialog.confirm(question, detail, accept: "Remove", decline: "Keep it", is_destructive: true) {
+  if await dialog.confirm(
+    question,
+    detail,
+    accept: "Remove",
+    decline: "Keep it",
+    is_destructive: true,
+  ) {
     await Server.rehearsals.remove(day)
   }
 }
