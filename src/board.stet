@@ -75,6 +75,10 @@ export mutation set_attendance(
 ) {
   claim succeeds == (db.singers.row(singer) is not none and db.rehearsals.row(day) is not none)
   claim if succeeds { db.attendance(day, singer) == attendance }
+  claim every other_day: Date, other: Text {
+    (other_day == day and other == singer)
+      or db.attendance(other_day, other) == (old db).attendance(other_day, other)
+  }
 
   _ = (roster.person(db, singer), rehearsals.saved_rehearsal(db, day))
   db.set_attendance(day, singer, attendance)

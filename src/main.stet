@@ -15,6 +15,7 @@ import server/private_rows
 import server/saved_state
 import ./access
 import ./board
+import ./my_parts
 import ./people
 import ./privacy
 import ./rehearsals
@@ -44,6 +45,9 @@ claim never uses State.attendance except [
 claim never uses State.turns_of except [access.own_turns, board.on_day, standings.of_singer]
 claim never uses State.turns_on except [board.on_day]
 claim never uses State.turn_count except [board.earlier, rehearsals.set_canceled]
+
+// A standing only changes by a teacher's mark or a singer's request, so never by holding a part.
+claim never uses State.set_standing except [standings.set, my_parts.ask, my_parts.withdraw]
 
 // Only access.open_turn and the rules can look inside a saved turn.
 claim never uses private_rows.read_as except [access.open_turn, State.rules]

@@ -7,6 +7,21 @@ import ./songs { SongRow }
 import ./state { State }
 
 export query list(user: User, db: State) -> List<SongRow<Standing>> {
+  // A singer is sent every song, with their own standing in each of its voices.
+  claim if succeeds {
+    every id: Text {
+      result.any(it => it.song.id == id) == (db.songs.row(id) is not none)
+    }
+  }
+
+  claim if succeeds {
+    every row in result {
+      every voice: Voice {
+        row.voices.of(voice) == db.standing(Part { singer: user.id, song: row.song.id, voice })
+      }
+    }
+  }
+
   songs.rows(db, (song_id, voice) => access.own_standing(db, user, song_id, voice))
 }
 

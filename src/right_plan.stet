@@ -121,12 +121,16 @@ pub spec fn can_support(db: State, day: Date, part: Part, voice: Voice, singer: 
 
 // Those to call are just the ones in the choir who are steady in that voice and aren't coming.
 pub spec fn says_whom_to_call(gap: Gap, db: State, day: Date, song: Text) -> Bool {
-  (every entry in gap.absent { roster.is_named_right(db, entry.person) }) and every singer: Text {
-    gap.absent.any(it => it.person.id == singer)
-      == (roster.is_in_choir(db, singer)
-        and db.attendance(day, singer) is not :coming
-        and db.standing(Part { singer, song, voice: gap.voice }) is :steady)
-  }
+  (every entry in gap.absent {
+    roster.is_named_right(db, entry.person)
+      and entry.attendance == db.attendance(day, entry.person.id)
+  })
+    and every singer: Text {
+      gap.absent.any(it => it.person.id == singer)
+        == (roster.is_in_choir(db, singer)
+          and db.attendance(day, singer) is not :coming
+          and db.standing(Part { singer, song, voice: gap.voice }) is :steady)
+    }
 }
 
 pub spec fn has_no_trio(db: State, day: Date, part: Part) -> Bool {

@@ -75,6 +75,9 @@ export mutation record(
       and db.songs.row(trio.song)?.is_put_away == false
       and (old db).is_sound(day, trio))
   claim if succeeds { db.turn_count(day) == (old db).turn_count(day) + 1 }
+  claim before State.add_turn(day: saved_day, turn: saved_turn) {
+    saved_day == day and saved_turn == Turn { trio, outcome, note }
+  }
 
   rehearsal = rehearsals.saved_rehearsal(db, day)
   if rehearsal.is_canceled { fail calls.invalid("That rehearsal has been canceled.") }
