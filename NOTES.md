@@ -3,10 +3,12 @@
 ## Open questions
 The brief leaves these open. Each says what the app does for now.
 
-- **Does "present" mean "said they're coming"?** It does, until the teacher corrects it. The teacher may change anyone's answer, for someone who stays away or turns up unannounced.
+- **May two singers have the same name?** They may, and a singer can take another's name at any time. Only the Singers screen, which shows email addresses, tells them apart. On the board, the roll and a song's screen they look alike, so the teacher can mark the wrong Nino steady, or send her the other's note, and can't rename either. The app could refuse a name that's taken, which would tell a newcomer who is in the choir, or show the teacher an email address beside a shared name. Settle this before a class uses it.
+- **Whose time zone does a rehearsal go by?** That of the device that scheduled it, which isn't shown and can't be changed. If the teacher schedules a New York class while in Tbilisi, each rehearsal is over by about 4 PM, before it starts. Singers can then no longer answer, and the first screen has the next week's trios. The choir could have one zone instead, which a teacher sets.
+- **Does "present" mean "said they're coming"?** It does. The teacher may change anyone's answer, for someone who stays away or turns up unannounced. The latest change counts, so until the day is over a singer can undo that, and be back in the trios. The teacher's word could be final instead.
 - **Does holding a part make someone steady?** No. After three held turns in a row the app says that the learner looks ready, and the teacher decides.
 - **May singers see each other's standing?** No. A singer only sees the names of the two who sang beside them in their own turns.
-- **May anyone join?** Yes, with an email address that's theirs. A newcomer sees the songs, and when and where the rehearsals are. To have the teacher invite everyone, change share/joining.stet.
+- **May anyone join?** Yes, with an email address that's theirs. A newcomer sees the songs, and when and where the rehearsals are, and is on the roll at once. A stranger can fill the board with requests until a teacher disables them. To have the teacher invite everyone, change share/joining.stet.
 
 ## Rules that always hold
 A *part* is one voice of one song: top, middle or bass. In each part, a singer has not started, is learning, or is steady. A *turn* is one learner singing their part in a trio.
@@ -36,8 +38,8 @@ A *part* is one voice of one song: top, middle or bass. In each part, a singer h
 - The suggestions share the work among the steady singers, and the teacher may pick any other sound trio. One singer can be in several suggestions, since trios sing one after another.
 - Someone who hasn't answered isn't present.
 - There's at most one rehearsal a day. It can be scheduled from today to a year ahead, and repeated weekly up to 26 times. If one day of a series is taken, none is added.
-- A rehearsal's day runs from midnight to midnight, in the time zone of the device that scheduled it.
-- A rehearsal can't be moved to another day, since the answers were about that day. A canceled one stays listed, and keeps its answers, until its day is over or a teacher removes it. One that has turns can't be canceled.
+- A rehearsal's day runs from midnight to midnight, in the time zone of the device that scheduled it, or in UTC if that device names none.
+- A rehearsal can't be moved to another day, since the answers were about that day. A canceled one keeps its answers, and stays listed until its day is over or a teacher removes it. One that has turns can't be canceled, and the page can't cancel one, or put it back on, once its day is over.
 - After the day, a teacher can still correct the roll and record a turn, which goes by the standings as they are then.
 - A singer can't answer for a canceled rehearsal, though a teacher can still correct its roll. Removing a rehearsal removes its answers, so the page asks first.
 - A turn can be removed but not edited. It stays if a standing or an answer changes later.

@@ -1,4 +1,4 @@
-// Whether a singer is at a rehearsal. It's their own answer, unless a teacher has corrected it.
+// Whether a singer is at a rehearsal. They or a teacher can say, and the latest answer counts.
 pub table Attendance | label: Str {
   unanswered         | "No answer"
   coming             | "Coming"

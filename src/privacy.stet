@@ -1,6 +1,6 @@
 // Proves that what a singer is sent doesn't depend on another's standing, answers or turns, even if
 // it's a refusal. Nothing calls this code. It has the four exports for singers that read a standing
-// or an answer, and the claims in main.stet show that no other does.
+// or an answer. Nothing notices if another is left out, so add any new one here.
 import time { Date }
 import server/backend { Now, User }
 import ../share/attendance { Attendance }
