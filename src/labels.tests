@@ -1,14 +1,18 @@
 import calls { Edit }
 import test_tabs { BrowserTab, css }
 import time { Date }
-import server/scenarios { TestClient }
+import server/scenarios { TestClient, wait }
+import ../share/voices { ByVoice, Trio, Voice }
 import ./account { signed_in }
 import ./main { play }
 import ./my_parts
+import ./my_rehearsals
+import ./people { id_of }
 import ./rehearsals { march, schedule_on }
 import ./sample_choir { Singer, coming }
 import ./songs { add_song }
 import ./standings { mark }
+import ./turns
 
 pub data Class {
   tamar: TestClient,
@@ -82,5 +86,82 @@ test "a teacher tells two Ninos apart by their addresses, which a singer is neve
     }
 
     expect anas.received_text().contains("Nino") and not anas.received_text().contains("nino.")
+  })
+}
+
+// ## Everywhere that a teacher looks
+
+// Everyone is called Nino, even the teacher, and there's something for each part of a screen to
+// show.
+fn all_called_nino() -> Class {
+  class = two_ninos()
+  Class { tamar, ana, gio, nino_k, nino_b, suliko, day } = class
+  for person in [copy tamar, copy ana.client, copy gio.client] { rename(person, "Nino") }
+  singers = ByVoice { top: nino_k.id, middle: ana.id, bass: gio.id }
+  trio = Trio { song: suliko, learning: :middle, singers }
+  for _ in 0..3 { tamar.send(Server.turns.record(day, trio, :held, "")) }
+
+  // The teacher has had a turn too, and then gone home.
+  mark(tamar, id_of(tamar), suliko, :middle, :learning)
+  tamar.send(Server.my_rehearsals.answer(day, :coming))
+  own_trio = Trio { ..trio, singers: ByVoice { ..singers, middle: id_of(tamar) } }
+  tamar.send(Server.turns.record(day, own_trio, :held, ""))
+  tamar.send(Server.my_rehearsals.answer(day, :away))
+
+  // In Nana, one singer is all there is for two voices, and the teacher could be called.
+  nana = add_song(tamar, "Nana")
+  mark(tamar, nino_b.id, nana, :top, :learning)
+  for voice in [Voice.middle, Voice.bass] { mark(tamar, gio.id, nana, voice) }
+  mark(tamar, id_of(tamar), nana, :bass)
+  class
+}
+
+// Calls `look` on each screen, dialog, question and notice that names a singer to a teacher.
+fn tour(class: Class, tab: BrowserTab, look: fn()) {
+  open_turn = css(".trio-card footer button")
+  look()
+  tab.click(open_turn)
+  look()
+  class.gio.client.send(Server.my_rehearsals.answer(class.day, :away))
+  tab.click("Held it")
+  expect tab.has_text(css("dialog"), "isn't marked as coming.")
+  look()
+  class.gio.client.send(Server.my_rehearsals.answer(class.day, :coming))
+  wait(5s)
+  tab.click("Held it")
+  expect tab.has_text(css(".toasts"), "turn has been recorded.")
+  look()
+  wait(1m)
+  tab.click(css(".looks-ready button"))
+  expect tab.has_text(css(".toasts"), "is now steady.")
+  look()
+  wait(1m)
+  tab.click("Who's coming")
+  look()
+  tab.click("Turns")
+  look()
+  tab.click(css(".turns li:last-child button"))
+  look()
+  tab.click("Cancel")
+  for address in ["/songs/{class.suliko}", "/singers/{class.ana.id}"] {
+    tab.visit(address)
+    expect tab.count(css(".turns")) == 1
+    look()
+  }
+}
+
+test "no screen, question or notice shows a teacher a shared name without its address"
+    with scenarios, test_tabs {
+  set_time_limit(2m)
+  play(() => {
+    class = all_called_nino()
+    tab = class.tamar.open_tab("/")
+    tour(class, tab, () => {
+      // `screen` has what a screen reader says too. The link to one's own account is for no choice.
+      shown = "{tab.title()} {tab.screen()}".replace("[Your account: NNino]", "")
+      after_names = shown.replace("St Nino's", "").split_text("Nino").list()[1..]
+      expect not after_names.is_empty()
+      expect after_names.all(it => it.starts_with(" (") and it.cut(')').0.ends_with("@example.com"))
+    })
   })
 }

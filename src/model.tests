@@ -7,7 +7,9 @@ import ../share/attendance { Attendance }
 import ../share/progress { Outcome }
 import ../share/voices { ByVoice, Part, Standing, Trio, Voice, by_voice }
 import ./account { signed_in }
+import ./alphabet
 import ./board
+import ./labels { rename }
 import ./main { play }
 import ./my_parts
 import ./my_rehearsals
@@ -18,10 +20,23 @@ import ./songs { add_song }
 import ./standings { Mark }
 import ./turns
 
-// With so few of each, the steps often meet. Singers and songs are in alphabetical order.
+// With so few of each, the steps often meet. Songs are in alphabetical order.
 type Who = ana | gio | luka | nino
 type Song = nana | suliko
 type Day = first | second
+
+// Names that are the same have the same `reads_as`. The first four are those that they join with.
+table Name | typed: Str                | reads_as: Str {
+  ana      | "ana"                     | "ana"
+  gio      | "gio"                     | "gio"
+  luka     | "luka"                    | "luka"
+  nino     | "nino"                    | "nino"
+  shouted  | " NINO "                  | "nino"
+  nino_b   | "Nino B"                  | "nino b"
+  spaced   | "nino  b"                 | "nino b"
+  forged   | "nino (nino@example.com)" | "nino (nino@example.com)"
+  teacher  | "teacher"                 | "teacher"
+}
 
 data ModelPart { who: Who, song: Song, voice: Voice }
 data ModelTrio { song: Song, learning: Voice, singers: ByVoice<Who> }
@@ -33,6 +48,7 @@ type Step =
   | mark(ModelPart, Standing)
   | answer(Who, Day, Attendance)
   | correct(Who, Day, Attendance)
+  | rename(Who, Name)
   | set_disabled(Who, Bool)
   | set_put_away(Song, Bool)
   | schedule(Day)
@@ -52,6 +68,7 @@ data Model {
   standings: Map<ModelPart, Standing> = Map(),
   answers: Map<(Day, Who), Attendance> = Map(),
   is_canceled: Map<Day, Bool> = Map(),  // for the days that have a rehearsal
+  names: List<Name> = [:ana, :gio, :luka, :nino],
   disabled: Set<Who> = Set(),
   put_away: Set<Song> = Set(),
   turns: List<ModelTurn> = [],
@@ -68,6 +85,31 @@ fn Model.is_on(self, day: Day) -> Bool { @is_canceled.get(day) == false }
 
 fn Model.is_there(self, day: Day, who: Who) -> Bool {
   @answer(day, who) is :coming and not @disabled.has(who)
+}
+
+fn Model.name(self, who: Who) -> Name { @names[Int(who)] }
+
+// The teacher is called "Teacher", and never leaves.
+fn Model.is_shared(self, who: Who) -> Bool {
+  @name(who) is :forged | :teacher or Who.all.any(other => {
+    other != who and not @disabled.has(other) and @name(other).reads_as == @name(who).reads_as
+  })
+}
+
+fn Model.label(self, who: Who) -> Text {
+  typed = @name(who).typed
+  if @is_shared(who) { "{typed} ({who.name}@example.com)" } else { Text(typed) }
+}
+
+fn Model.label_in_turn(self, who: Who) -> Text {
+  if @is_shared(who) and @disabled.has(who) { "{@name(who).typed} (left)" } else { @label(who) }
+}
+
+// Those who haven't left, as they're listed.
+fn Model.in_choir(self) -> List<Who> {
+  Who.all
+    .filter(who => not @disabled.has(who))
+    .sorted_by(who => alphabet.sort_key(@name(who).typed))
 }
 
 fn learners_part(trio: ModelTrio) -> ModelPart {
@@ -105,6 +147,7 @@ fn Model.allows(self, step: Step) -> Bool {
     :withdraw(part) => @allows_request(part)
     :answer(who, day, _) => not @disabled.has(who) and @is_on(day) and @today <= Int(day)
     :correct(_, day, _) => @is_canceled.has(day)
+    :rename(who, _) => not @disabled.has(who)
     :schedule(day) => not @is_canceled.has(day) and @today <= Int(day)
     :set_canceled(day, is_canceled) =>
       @is_canceled.has(day) and not (is_canceled and @turns.any(it => it.day == day))
@@ -124,6 +167,7 @@ fn Model.apply(edit self, step: Step) {
     :withdraw(part) => @standings[part] = :not_started
     :mark(part, standing) => @standings[part] = standing
     :answer(who, day, answer) | :correct(who, day, answer) => @answers[(day, who)] = answer
+    :rename(who, name) => @names[Int(who)] = name
     :set_disabled(who, is_disabled) => _ = if is_disabled {
       @disabled.add(who)
     } else {
@@ -176,6 +220,7 @@ fn Choir.send(edit self, model: Model, step: Step) {
       @client(who).send(Server.my_rehearsals.answer(date_of(day), answer))
     :correct(who, day, answer) =>
       @tamar.send(Server.board.set_attendance(@id(who), date_of(day), answer))
+    :rename(who, name) => rename(@client(who), name.typed)
     :set_disabled(who, is_disabled) => {
       @tamar.send(Server.people.set_disabled(@id(who), is_disabled))
       if model.disabled.has(who) and not is_disabled {
@@ -208,10 +253,15 @@ fn Choir.send(edit self, model: Model, step: Step) {
 
 // ## Comparing them
 
-fn Choir.check_turns(self, shown: [turns.TurnInfo], expected: [ModelTurn]) {
+fn Choir.check_turns(
+  self,
+  shown: [turns.TurnInfo],
+  expected: [ModelTurn],
+  name_for: fn(Who) -> Text,
+) {
   expect shown.map(it => (it.day, it.part, it.names, it.outcome))
     == expected.sorted_by(it => Int(it.day)).reversed().map(turn => {
-      names = by_voice(voice => Text(turn.trio.singers.of(voice).name))
+      names = by_voice(voice => name_for(turn.trio.singers.of(voice)))
       (date_of(turn.day), @part(learners_part(turn.trio)), names, turn.outcome)
     })
 }
@@ -223,18 +273,22 @@ fn Choir.check_board(self, model: Model, day: Day) {
   }
 
   shown = @tamar.send(Server.board.on_day(date_of(day)))
-  in_choir = Who.all.filter(who => not model.disabled.has(who))
+  expect Set.of(shown.roll.map(it => it.person.name)).size == shown.roll.size
   expect shown.roll
-      .filter(it => it.person.name != "Teacher")
-      .map(it => (it.person.id, it.attendance))
-    == in_choir.map(who => (@id(who), model.answer(day, who)))
-  @check_turns(shown.turns, model.turns.filter(it => it.day == day))
+      .filter(it => not it.person.name.starts_with("Teacher"))
+      .map(it => (it.person.id, it.person.name, it.attendance))
+    == model.in_choir().map(who => (@id(who), model.label(who), model.answer(day, who)))
+  @check_turns(
+    shown.turns,
+    model.turns.filter(it => it.day == day),
+    who => model.label_in_turn(who),
+  )
 
   possible = model.trios(day)
   var practices = List<(Part, Int, Int, Int)>(), shortages = List<Part>()
   for song in Song.all {
     if model.put_away.has(song) or not model.is_on(day) { continue }
-    for who in Who.all {
+    for who in model.in_choir() {
       for voice in Voice.all {
         part = ModelPart { who, song, voice }
         if model.standing(part) is not :learning or not model.is_there(day, who) { continue }
@@ -257,6 +311,11 @@ fn Choir.check_board(self, model: Model, day: Day) {
 }
 
 fn Choir.check_singer(self, model: Model, who: Who) {
+  sung = model.turns.filter(it => learners_part(it.trio).who == who)
+  page = @tamar.send(Server.standings.of_singer(@id(who)))
+  expect page.singer.name == model.label(who)
+  @check_turns(page.turns, sung, other => model.label_in_turn(other))
+
   singer = @client(who)
   if model.disabled.has(who) {
     expect singer.send(Server.my_parts.list()) fails e and e.kind is :signed_out
@@ -272,10 +331,7 @@ fn Choir.check_singer(self, model: Model, who: Who) {
   expect singer.send(Server.my_rehearsals.list())
       .map(it => (it.info.day, it.info.is_canceled, it.attendance))
     == coming_up.map(day => (date_of(day), not model.is_on(day), model.answer(day, who)))
-  @check_turns(
-    singer.send(Server.turns.mine()),
-    model.turns.filter(it => learners_part(it.trio).who == who),
-  )
+  @check_turns(singer.send(Server.turns.mine()), sung, other => Text(model.name(other).typed))
 }
 
 fn take_step(edit choir: Choir, edit model: Model, drawn: Step) {
@@ -369,5 +425,23 @@ test "the server agrees with the model over the life of a rehearsal" with scenar
     :restart,
     :set_disabled(:gio, false),
     :set_put_away(:nana, false),
+  ])
+}
+
+test "the server agrees with the model as names come to be shared, and cease to be" with scenarios {
+  set_time_limit(2m)
+  compare([
+    :record_sound(:first, 0, :held),
+    :record_sound(:first, 3, :held),
+    :rename(:gio, :shouted),
+    :rename(:ana, :forged),
+    :set_disabled(:gio, true),
+    :set_disabled(:nino, true),
+    :set_disabled(:ana, true),
+    :rename(:luka, :teacher),
+    :set_disabled(:gio, false),
+    :rename(:luka, :nino_b),
+    :rename(:gio, :spaced),
+    :restart,
   ])
 }
