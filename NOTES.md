@@ -3,7 +3,6 @@
 ## Open questions
 The brief leaves these open. Each says what the app does for now.
 
-- **May two singers have the same name?** They may, and a singer can take another's name at any time. Only the Singers screen, which shows email addresses, tells them apart. On the board, the roll and a song's screen they look alike, so the teacher can mark the wrong Nino steady, or send her the other's note, and can't rename either. The app could refuse a name that's taken, which would tell a newcomer who is in the choir, or show the teacher an email address beside a shared name. Settle this before a class uses it.
 - **Whose time zone does a rehearsal go by?** That of the device that scheduled it, which isn't shown and can't be changed. If the teacher schedules a New York class while in Tbilisi, each rehearsal is over by about 4 PM, before it starts. Singers can then no longer answer, and the first screen has the next week's trios. The choir could have one zone instead, which a teacher sets.
 - **Does "present" mean "said they're coming"?** It does. The teacher may change anyone's answer, for someone who stays away or turns up unannounced. The latest change counts, so until the day is over a singer can undo that, and be back in the trios. The teacher's word could be final instead.
 - **Does holding a part make someone steady?** No. After three held turns in a row the app says that the learner looks ready, and the teacher decides.
@@ -22,6 +21,8 @@ A *part* is one voice of one song: top, middle or bass. In each part, a singer h
 7. A turn is only recorded for a trio that meets rule 1 at that moment, and never before the rehearsal's day or for a song that's put away. No turn is ever in a rehearsal that's been canceled or removed.
 8. A singer can't find out another's standing, attendance, results or notes, except that the two who supported them were there and steady.
 9. A singer has left just when their account is disabled, or their invitation has been withdrawn.
+10. A teacher is never shown two current singers under the same label, and a label's address is that person's own.
+11. A singer can't find out another's email address.
 
 | | A visitor | A singer | A teacher |
 |-|-|-|-|
@@ -33,6 +34,10 @@ A *part* is one voice of one song: top, middle or bass. In each part, a singer h
 | Accounts | joins, signs in | changes their name and password | also invites, disables and gives roles |
 
 ## Other rules
+- No name is refused for being another's. A name is *shared* when someone else who hasn't left has the same one, ignoring capitals, extra spaces and characters that don't show. Teachers and open invitations count, and a name with an @ in it is always shared.
+- A teacher is shown a shared name with its address, as "Nino (nino.k@example.com)", and any other name alone. That's a *label*, and it follows the names as they are now. A singer who isn't a teacher sees plain names.
+- In a past turn, someone who has left and whose name is shared is "Nino (left)". Elsewhere they keep their address, unless it went with a withdrawn invitation.
+- The Singers screen has each address under its name, and uses plain names in its menus and questions. The link to one's own account has a plain name too.
 - A teacher sings too, and supports a learner on the same terms as anyone else.
 - A learner may be given any of the three voices, and may learn several at once. Each part gets a trio of its own.
 - The suggestions share the work among the steady singers, and the teacher may pick any other sound trio. One singer can be in several suggestions, since trios sing one after another.

@@ -7,6 +7,7 @@ import ../share/progress { Outcome }
 import ../share/voices { Trio, by_voice }
 import ./account { joined, signed_in }
 import ./board
+import ./labels { Class, two_ninos }
 import ./main { play }
 import ./my_parts
 import ./my_rehearsals
@@ -124,6 +125,22 @@ test "only a teacher can tell what a singer's email address is" with scenarios {
       () => tamar.post_call(Server.people.invite("Ann", "ann@example.com", :singer)),
       () => tamar.post_call(Server.people.invite("Ann", "amy@example.com", :singer)),
     )
+  }, except: closed_writes)
+}
+
+test "a learner can't tell the address of a supporter whose name is shared" with scenarios {
+  set_time_limit(5m)
+  two_worlds.run(play, worlds => {
+    Class { tamar, ana, gio, suliko, .. } = two_ninos()
+    _ = worlds.secretly_either(
+      owner: tamar,
+      outsiders: [copy ana.client, anonymous()],
+      () => tamar.post_call(Server.people.invite("Nino", "nino.a@example.com", :singer)),
+      () => tamar.post_call(Server.people.invite("Nino", "nino.z@example.com", :singer)),
+    )
+
+    invitee = copy tamar.send(Server.standings.in_song(suliko))[4].singer.id
+    sing_a_turn(tamar, "Ana", ana.id, [invitee, copy gio.id], :middle, :held)
   }, except: closed_writes)
 }
 

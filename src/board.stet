@@ -2,12 +2,13 @@
 import fields
 import time { Date }
 import server/backend { Now, Staff, User }
+import server/members { Members }
 import ../share/attendance { Attendance }
 import ./plan { Plan }
 import ./rehearsals { RehearsalInfo }
 import ./right_plan
 import ./roster { RollEntry }
-import ./state { State }
+import ./state { State, database }
 import ./turns { TurnInfo }
 
 pub data Board {
@@ -17,34 +18,34 @@ pub data Board {
   turns: List<TurnInfo>,
 }
 
-export query on_day(staff: Staff, db: State, now: Now, day: Date) -> Board {
+// A query that takes `db` can't read the accounts, so this reads both for itself.
+export query on_day(staff: Staff, now: Now, day: Date) -> Board {
+  claim if succeeds { board_for(day: day) returned result }
+
+  board_for(User.of_staff(staff), database.state(), database.members(), now, day)
+}
+
+fn board_for(teacher: User, db: State, accounts: Members, now: Moment, day: Date) -> Board {
   // This is what the teacher gets. A canceled rehearsal has a roll, but nobody on its plan.
   claim if succeeds {
     roster.is_roll(result.roll, db, day)
-      and db.rehearsals.row(day) is some(rehearsal)
-      and if rehearsal.is_canceled {
+      and roster.has_right_labels(result.roll, db, accounts)
+      and db.rehearsals.row(day) is some(saved)
+      and if saved.is_canceled {
         result.plan == Plan {}
       } else {
-        right_plan.is_right(result.plan, db, day)
+        right_plan.is_right(result.plan, db, day, result.roll)
       }
   }
 
-  board_for(User.of_staff(staff), db, RehearsalInfo(day, rehearsals.saved_rehearsal(db, day), now))
-}
-
-fn board_for(teacher: User, db: State, rehearsal: RehearsalInfo) -> Board {
-  day = rehearsal.day
-  var days_plan = if rehearsal.is_canceled { Plan {} } else { plan.for_day(db, day) }
+  rehearsal = RehearsalInfo(day, rehearsals.saved_rehearsal(db, day), now)
+  roll = roster.roll(db, accounts, day)
+  var days_plan = if rehearsal.is_canceled { Plan {} } else { plan.for_day(db, day, roll) }
   for edit practice in days_plan.practices {
     practice.progress = turns.progress_in(db, teacher, practice.part)
   }
 
-  Board {
-    rehearsal,
-    roll: roster.roll(db, day),
-    plan: days_plan,
-    turns: turns.on_day(db, teacher, day),
-  }
+  Board { rehearsal, roll, plan: days_plan, turns: turns.on_day(db, accounts, teacher, day) }
 }
 
 pub data EarlierRehearsal { key day: Date, came: Int, turns: Int }
@@ -80,6 +81,6 @@ export mutation set_attendance(
       or db.attendance(other_day, other) == (old db).attendance(other_day, other)
   }
 
-  _ = (roster.person(db, singer), rehearsals.saved_rehearsal(db, day))
+  _ = (roster.saved_singer(db, singer), rehearsals.saved_rehearsal(db, day))
   db.set_attendance(day, singer, attendance)
 }

@@ -150,6 +150,10 @@ fn tour(class: Class, tab: BrowserTab, look: fn()) {
   }
 }
 
+fn starts_with_address(text: Str) -> Bool {
+  text.starts_with(" (") and text.cut(')').0.ends_with("@example.com")
+}
+
 test "no screen, question or notice shows a teacher a shared name without its address"
     with scenarios, test_tabs {
   set_time_limit(2m)
@@ -157,11 +161,96 @@ test "no screen, question or notice shows a teacher a shared name without its ad
     class = all_called_nino()
     tab = class.tamar.open_tab("/")
     tour(class, tab, () => {
-      // `screen` has what a screen reader says too. The link to one's own account is for no choice.
-      shown = "{tab.title()} {tab.screen()}".replace("[Your account: NNino]", "")
+      // `screen` has what a screen reader says too. The link to one's own account has a plain name.
+      shown = "{tab.title()} {tab.screen()}".replace("Your account: NNino", "")
       after_names = shown.replace("St Nino's", "").split_text("Nino").list()[1..]
       expect not after_names.is_empty()
-      expect after_names.all(it => it.starts_with(" (") and it.cut(')').0.ends_with("@example.com"))
+      expect after_names.filter(it => not starts_with_address(it)) == []
     })
   })
+}
+
+// ## Coming and going
+
+test "a teacher is told to ask each Nino by her own address" with scenarios, test_tabs {
+  play(() => {
+    Class { tamar, nino_k, nino_b, day, .. } = two_ninos()
+    for nino in [nino_k, nino_b] { nino.client.send(Server.my_rehearsals.answer(day, :away)) }
+    expect tamar.open_tab("/").texts(css(".shortage > *")) == [
+      "Ana",
+      "Middle in Suliko",
+      "Needs a steady top",
+      "Top: ask {k_label} (away) or {b_label} (away).",
+    ]
+  })
+}
+
+test "addresses come and go as people rename themselves, and nobody can imitate a label"
+    with scenarios, test_tabs {
+  play(() => {
+    Class { tamar, ana, gio, nino_b, .. } = two_ninos()
+    tab = tamar.open_tab("/")
+    rename(nino_b.client, "Nino B")
+    wait(5s)
+    expect roll(tab) == ["Ana", "Gio", "Nino", "Nino B", "Teacher"]
+    rename(gio.client, " NINO ")
+    wait(5s)
+    expect roll(tab) == ["Ana", "NINO (gio@example.com)", k_label, "Nino B", "Teacher"]
+    rename(ana.client, k_label)
+    wait(5s)
+    expect roll(tab)
+      == ["NINO (gio@example.com)", k_label, "{k_label} (ana@example.com)", "Nino B", "Teacher"]
+  })
+}
+
+fn record_with_nino_b(class: Class) {
+  singers = ByVoice { top: class.nino_b.id, middle: class.ana.id, bass: class.gio.id }
+  trio = Trio { song: class.suliko, learning: :middle, singers }
+  class.tamar.send(Server.turns.record(class.day, trio, :held, ""))
+}
+
+test "a Nino who has left is marked so in a teacher's turns, until she comes back"
+    with scenarios, test_tabs {
+  play(() => {
+    class = two_ninos()
+    Class { tamar, ana, nino_b, .. } = class
+    record_with_nino_b(class)
+    tamar.send(Server.people.set_disabled(nino_b.id, true))
+    tab = tamar.open_tab("/")
+    expect roll(tab) == ["Ana", "Gio", "Nino", "Teacher"]
+    expect card(tab) == ["Nino", "Ana", "is learning", "Gio"]
+    tab.click("Turns")
+    expect turn_lines(tab)[1] == "Mar 1, 2027, with Nino (left) and Gio"
+    expect turn_lines(ana.client.open_tab("/"))[1] == "Mar 1, 2027, with Nino and Gio"
+    expect tamar.send(Server.standings.of_singer(nino_b.id)).singer.label == b_label
+
+    tamar.send(Server.people.set_disabled(nino_b.id, false))
+    wait(5s)
+    expect turn_lines(tab)[1] == "Mar 1, 2027, with {b_label} and Gio"
+    expect roll(tab) == ["Ana", "Gio", k_label, b_label, "Teacher"]
+    expect card(tab) == [k_label, "or {b_label}", "Ana", "is learning", "Gio"]
+  })
+}
+
+test "an open invitation shares a name, and a withdrawn one doesn't" with scenarios {
+  play(() => {
+    Class { tamar, ana, suliko, .. } = two_ninos()
+    tamar.send(Server.people.invite("ana", "ana.t@example.com", :singer))
+    listed = tamar.send(Server.standings.in_song(suliko)).map(it => it.singer)
+    expect listed[..2].map(it => it.label) == ["Ana (ana@example.com)", "ana (ana.t@example.com)"]
+
+    tamar.send(Server.people.withdraw(listed[1].id))
+    expect tamar.send(Server.standings.of_singer(ana.id)).singer.label == "Ana"
+    expect tamar.send(Server.standings.of_singer(listed[1].id)).singer.label == "ana (left)"
+  })
+}
+
+fn are_same(one: state.UserName, other: state.UserName) -> Bool {
+  state.Singer { name: one }.name_key() == state.Singer { name: other }.name_key()
+}
+
+test "capitals, spaces and characters that don't show make no new name, but other letters do" {
+  expect are_same("Nino B", each("nino b", " NINO\tB\n", "Nino \u{a0} B", "Ni\u{200b}no B"))
+  expect are_same("ნინო", "ᲜᲘᲜᲝ") and are_same("Zo\u{eb}", "Zoe\u{308}")
+  expect not are_same("Nino B", each("NinoB", "Niño B", "Nin\u{43e} B"))
 }

@@ -15,6 +15,7 @@ import server/private_rows
 import server/saved_state
 import ./access
 import ./board
+import ./labels
 import ./my_parts
 import ./people
 import ./privacy
@@ -45,6 +46,14 @@ claim never uses State.attendance except [
 claim never uses State.turns_of except [access.own_turns, board.on_day, standings.of_singer]
 claim never uses State.turns_on except [board.on_day]
 claim never uses State.turn_count except [board.earlier, rehearsals.set_canceled]
+
+// A label may have an email address in it, so only these, which take `Staff`, may make one.
+claim never uses labels.label except [
+  board.on_day,
+  standings.in_song,
+  standings.of_singer,
+  turns.record,
+]
 
 // A standing only changes by a teacher's mark or a singer's request, so never by holding a part.
 claim never uses State.set_standing except [standings.set, my_parts.ask, my_parts.withdraw]

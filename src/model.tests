@@ -273,10 +273,10 @@ fn Choir.check_board(self, model: Model, day: Day) {
   }
 
   shown = @tamar.send(Server.board.on_day(date_of(day)))
-  expect Set.of(shown.roll.map(it => it.person.name)).size == shown.roll.size
+  expect Set.of(shown.roll.map(it => it.person.label)).size == shown.roll.size
   expect shown.roll
-      .filter(it => not it.person.name.starts_with("Teacher"))
-      .map(it => (it.person.id, it.person.name, it.attendance))
+      .filter(it => not it.person.label.starts_with("Teacher"))
+      .map(it => (it.person.id, it.person.label, it.attendance))
     == model.in_choir().map(who => (@id(who), model.label(who), model.answer(day, who)))
   @check_turns(
     shown.turns,
@@ -313,7 +313,7 @@ fn Choir.check_board(self, model: Model, day: Day) {
 fn Choir.check_singer(self, model: Model, who: Who) {
   sung = model.turns.filter(it => learners_part(it.trio).who == who)
   page = @tamar.send(Server.standings.of_singer(@id(who)))
-  expect page.singer.name == model.label(who)
+  expect page.singer.label == model.label(who)
   @check_turns(page.turns, sung, other => model.label_in_turn(other))
 
   singer = @client(who)

@@ -126,12 +126,12 @@ test "inviting someone again doesn't bring them back if they've been disabled" w
       Server.people.set_disabled(tamar.send(Server.standings.in_song(suliko))[0].singer.id, true)
     )
     expect tamar.send(inviting) fails _
-    expect tamar.send(Server.standings.in_song(suliko)).map(row => row.singer.name) == ["Teacher"]
+    expect tamar.send(Server.standings.in_song(suliko)).map(row => row.singer.label) == ["Teacher"]
   })
 }
 
 fn names_on_lists(teacher: TestClient, song: Str) -> List<Text> {
-  teacher.send(Server.standings.in_song(song)).map(row => row.singer.name)
+  teacher.send(Server.standings.in_song(song)).map(row => row.singer.label)
 }
 
 test "a change to an account that's refused puts nobody on the lists, and takes nobody off"

@@ -35,10 +35,10 @@ pub data Shortage {
 // Both lists go by song, then by the learner's name, and then from the top voice down.
 pub data Plan { practices: List<Practice> = [], shortages: List<Shortage> = [] }
 
-pub fn for_day(db: State, day: Date) -> Plan {
-  claim right_plan.is_right(result, db, day)
+pub fn for_day(db: State, day: Date, roll: [RollEntry]) -> Plan {
+  proved require roster.is_roll(roll, db, day)
+  claim right_plan.is_right(result, db, day, roll)
 
-  roll = roster.roll(db, day)
   names = songs.all_names(db)
   var plan = Plan {}, loads = Map<Text, Int>()
   for songs_done, song in names {
@@ -131,11 +131,11 @@ fn practice_for(
     possible.has(trio) == is_trio_for(suggested.part(), trio, db, day)
   }
 
-  claim result.part == suggested.part() and right_plan.is_right_practice(result, db, day)
+  claim result.part == suggested.part() and right_plan.is_right_practice(result, db, day, roll)
 
   choices = by_voice(voice => takers(roll, possible, voice))
   prove every voice: Voice {
-    right_plan.are_right_choices(choices.of(voice), db, day, suggested.part(), voice)
+    right_plan.are_right_choices(choices.of(voice), db, day, roll, suggested.part(), voice)
   } by {
     spec offered = choices.of(voice)
     prove every trio in possible { roster.is_in_choir(db, trio.singers.of(voice)) }
@@ -171,7 +171,7 @@ fn takers(roll: [RollEntry], possible: [Trio], voice: Voice) -> List<Person> {
 fn shortage_for(db: State, day: Date, roll: [RollEntry], song: SongName, part: Part) -> Shortage {
   proved require roster.is_roll(roll, db, day) and names_song_of(part, song, db)
   proved require is_due(db, day, part) and right_plan.has_no_trio(db, day, part)
-  claim result.part == part and right_plan.is_right_shortage(result, db, day)
+  claim result.part == part and right_plan.is_right_shortage(result, db, day, roll)
 
   others = part.voice.others()
   there = by_voice(voice => trios.candidates(db, day, part, voice))
@@ -196,7 +196,7 @@ fn shortage_for(db: State, day: Date, roll: [RollEntry], song: SongName, part: P
 
 fn gap(db: State, day: Date, roll: [RollEntry], song: Str, voice: Voice) -> Gap {
   proved require roster.is_roll(roll, db, day)
-  claim result.voice == voice and right_plan.says_whom_to_call(result, db, day, song)
+  claim result.voice == voice and right_plan.says_whom_to_call(result, db, day, roll, song)
 
   absent = roll.filter(entry => {
     entry.attendance is not :coming

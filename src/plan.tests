@@ -1,6 +1,13 @@
+import server/saved_state
 import ../share/voices { Standing }
 import ./state { Song, SongDetails }
 import ./trios { Member, choir_of, day, learner, steady_in }
+
+// No name here is shared, so nobody needs an account.
+fn plan_of(db: State) -> Plan {
+  accounts = saved_state.fake_tx("", Moment.epoch(), 0).members
+  for_day(db, day, roster.roll(db, accounts, day))
+}
 
 fn ids(singers: ByVoice<Person>) -> Text {
   "{singers.top.id} {singers.middle.id} {singers.bass.id}"
@@ -13,13 +20,13 @@ fn gap_texts(shortage: Shortage) -> List<Text> {
 
 test "the suggestions share the work among the steady singers" {
   (top, bass) = (steady_in([:top]), steady_in([:bass]))
-  plan = for_day(choir_of([learner, learner, learner, top, bass, bass]), day)
+  plan = plan_of(choir_of([learner, learner, learner, top, bass, bass]))
   expect plan.practices.map(it => ids(it.suggested)) == ["3 0 4", "3 1 5", "3 2 4"]
   expect plan.practices.map(it => it.trio_count) == [2, 2, 2]
 }
 
 test "someone who is needed on top isn't offered for the bass" {
-  plan = for_day(choir_of([learner, steady_in([:top, :bass]), steady_in([:bass])]), day)
+  plan = plan_of(choir_of([learner, steady_in([:top, :bass]), steady_in([:bass])]))
   expect plan.practices[0].choices.bass.map(it => it.id) == ["2"]
 }
 
@@ -31,20 +38,20 @@ test "a shortage names just the lacking voice, and those who could fill it" {
     Member { ..bass, attendance: :away, has_left: true },
     Member { ..top, attendance: :away },
   ]
-  shortage = copy for_day(choir_of([learner, top] + absent), day).shortages[0]
+  shortage = copy plan_of(choir_of([learner, top] + absent)).shortages[0]
   expect gap_texts(shortage) == ["bass: 2 3"] and shortage.only_supporter is none
 }
 
 test "a shortage says when one person is all there is for both voices" {
   away = Member { ..steady_in([:bass]), attendance: :away }
-  shortage = copy for_day(choir_of([learner, steady_in([:top, :bass]), away]), day).shortages[0]
+  shortage = copy plan_of(choir_of([learner, steady_in([:top, :bass]), away])).shortages[0]
   expect gap_texts(shortage) == ["top: ", "bass: 2"] and shortage.only_supporter?.id == "1"
 }
 
 test "a song that's been put away has no trios and no shortages" {
   var db = choir_of([learner, steady_in([:top]), steady_in([each(Voice.bass, Voice.top)])])
   db.songs.put("song", Song { details: SongDetails { title: "Suliko" }, is_put_away: true })
-  expect for_day(db, day) == Plan {}
+  expect plan_of(db) == Plan {}
 }
 
 // ## Against a plain model
@@ -97,7 +104,7 @@ test "each learner who is there gets the model's trios, or a shortage if it has 
   others: [Member; 4],
 ) {
   members = regulars.map(voices => Member { voices }) + others
-  plan = for_day(choir_of(members), day)
+  plan = plan_of(choir_of(members))
   for learner_at in 0..members.size {
     for voice in Voice.all { check_part(plan, members, learner_at, voice) }
   }

@@ -3,14 +3,14 @@
 import time { Date }
 import ../share/voices { ByVoice, Part, Trio, Voice, by_voice }
 import ./plan { Gap, Plan, Practice, Shortage }
-import ./roster { Person }
+import ./roster { Person, RollEntry }
 import ./songs { SongName }
 import ./state { State }
 
-pub spec fn is_right(plan: Plan, db: State, day: Date) -> Bool {
+pub spec fn is_right(plan: Plan, db: State, day: Date, roll: [RollEntry]) -> Bool {
   lists_each_learner_once(plan, db, day)
-    and (every practice in plan.practices { is_right_practice(practice, db, day) })
-    and (every shortage in plan.shortages { is_right_shortage(shortage, db, day) })
+    and (every practice in plan.practices { is_right_practice(practice, db, day, roll) })
+    and (every shortage in plan.shortages { is_right_shortage(shortage, db, day, roll) })
 }
 
 // ## Who is on it
@@ -34,12 +34,12 @@ pub spec fn times_listed(plan: Plan, part: Part) -> Int {
 
 // The suggested trio is sound, and is this learner's. The teacher picks by name, so those are right
 // too.
-pub spec fn is_right_practice(practice: Practice, db: State, day: Date) -> Bool {
+pub spec fn is_right_practice(practice: Practice, db: State, day: Date, roll: [RollEntry]) -> Bool {
   is_trio_for(practice.part, suggested_trio(practice), db, day)
     and names_song_of(practice.part, practice.song, db)
     and every voice: Voice {
-      roster.is_named_right(db, practice.suggested.of(voice))
-        and are_right_choices(practice.choices.of(voice), db, day, practice.part, voice)
+      roster.is_named_as_on(roll, practice.suggested.of(voice))
+        and are_right_choices(practice.choices.of(voice), db, day, roll, practice.part, voice)
     }
 }
 
@@ -48,11 +48,12 @@ pub spec fn are_right_choices(
   offered: [Person],
   db: State,
   day: Date,
+  roll: [RollEntry],
   part: Part,
   voice: Voice,
 ) -> Bool {
   (every person in offered {
-    roster.is_named_right(db, person) and any trio: Trio {
+    roster.is_named_as_on(roll, person) and any trio: Trio {
       is_trio_for(part, trio, db, day) and trio.singers.of(voice) == person.id
     }
   })
@@ -77,21 +78,21 @@ pub spec fn names_song_of(part: Part, song: SongName, db: State) -> Bool {
 
 // ## A learner who lacks support
 
-pub spec fn is_right_shortage(shortage: Shortage, db: State, day: Date) -> Bool {
+pub spec fn is_right_shortage(shortage: Shortage, db: State, day: Date, roll: [RollEntry]) -> Bool {
   has_no_trio(db, day, shortage.part)
     and names_song_of(shortage.part, shortage.song, db)
     and shortage.learner.id == shortage.part.singer
-    and roster.is_named_right(db, shortage.learner)
-    and says_what_is_lacking(shortage, db, day)
-    and every gap in shortage.gaps { says_whom_to_call(gap, db, day, shortage.part.song) }
+    and roster.is_named_as_on(roll, shortage.learner)
+    and says_what_is_lacking(shortage, db, day, roll)
+    and every gap in shortage.gaps { says_whom_to_call(gap, db, day, roll, shortage.part.song) }
 }
 
 // The gaps are the voices that nobody is there to support. If there's no such voice, then one
 // person is all there is for both, and the gaps are both of them.
-spec fn says_what_is_lacking(shortage: Shortage, db: State, day: Date) -> Bool {
+spec fn says_what_is_lacking(shortage: Shortage, db: State, day: Date, roll: [RollEntry]) -> Bool {
   part = shortage.part
   if shortage.only_supporter is some(only) {
-    roster.is_named_right(db, only)
+    roster.is_named_as_on(roll, only)
       and is_only_supporter(db, day, part, only.id)
       and every voice: Voice {
         shortage.gaps.any(it => it.voice == voice) == (voice != part.voice)
@@ -120,9 +121,15 @@ pub spec fn can_support(db: State, day: Date, part: Part, voice: Voice, singer: 
 }
 
 // Those to call are just the ones in the choir who are steady in that voice and aren't coming.
-pub spec fn says_whom_to_call(gap: Gap, db: State, day: Date, song: Text) -> Bool {
+pub spec fn says_whom_to_call(
+  gap: Gap,
+  db: State,
+  day: Date,
+  roll: [RollEntry],
+  song: Text,
+) -> Bool {
   (every entry in gap.absent {
-    roster.is_named_right(db, entry.person)
+    roster.is_named_as_on(roll, entry.person)
       and entry.attendance == db.attendance(day, entry.person.id)
   })
     and every singer: Text {

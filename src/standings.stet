@@ -5,7 +5,7 @@ import server/backend { Staff, User }
 import ../share/voices { ByVoice, Cover, Part, Standing, by_voice }
 import ./roster { Person }
 import ./songs { SongRow }
-import ./state { State }
+import ./state { State, database }
 import ./turns { TurnInfo }
 
 // One singer's standing in the three voices of a song.
@@ -13,28 +13,30 @@ pub data SingerStanding { singer: Person, voices: ByVoice<Standing> }
 
 pub SingerStanding is fields.Fields
 
-export query in_song(_: Staff, db: State, song_id: Text) -> List<SingerStanding> {
+export query in_song(_: Staff, song_id: Text) -> List<SingerStanding> {
+  (db, accounts) = (database.state(), database.members())
   _ = songs.saved_song(db, song_id)
-  roster.everyone(db).map(singer => SingerStanding {
-    singer,
-    voices: by_voice(voice => db.standing(Part { singer: singer.id, song: song_id, voice })),
+  roster.everyone(db).map(((singer, _)) => SingerStanding {
+    singer: roster.person(db, accounts, singer),
+    voices: by_voice(voice => db.standing(Part { singer, song: song_id, voice })),
   })
 }
 
 pub data SingerPage { singer: Person, songs: List<SongRow<Standing>>, turns: List<TurnInfo> }
 
-export query of_singer(staff: Staff, db: State, singer: Text) -> SingerPage {
+export query of_singer(staff: Staff, singer: Text) -> SingerPage {
+  (db, accounts) = (database.state(), database.members())
   SingerPage {
-    singer: roster.person(db, singer),
+    singer: roster.person(db, accounts, singer),
     songs: songs.rows(db, (song, voice) => db.standing(Part { singer, song, voice })),
-    turns: turns.of_learner(db, User.of_staff(staff), singer),
+    turns: turns.of_learner(db, accounts, User.of_staff(staff), singer),
   }
 }
 
 export query repertoire(_: Staff, db: State) -> List<SongRow<Cover>> {
   everyone = roster.everyone(db)
   songs.rows(db, (song, voice) => {
-    Cover(everyone.map(singer => db.standing(Part { singer: singer.id, song, voice })))
+    Cover(everyone.map(((singer, _)) => db.standing(Part { singer, song, voice })))
   })
 }
 
@@ -55,7 +57,7 @@ export mutation set(_: Staff, edit db: State, seen: Seen<Mark>, standing: Standi
   }
 
   part = seen.value.part
-  _ = (roster.person(db, part.singer), songs.saved_song(db, part.song))
+  _ = (roster.saved_singer(db, part.singer), songs.saved_song(db, part.song))
   if db.standing(part) == standing { return }
   seen.check_unchanged(Mark { part, standing: db.standing(part) })
   db.set_standing(part, standing)

@@ -22,6 +22,20 @@ pub type UserName = Text
 // on no list and in no trio, but keeps their row, since past turns name them.
 pub data Singer { name: UserName, has_left: Bool = false }
 
+// Names are the same if they differ only in capitals, extra spaces or characters that don't show.
+pub fn Singer.name_key(self) -> Text {
+  shown = unicode.split_where(@name, unicode.is_default_ignorable).join("")
+  unicode.name_key(unicode.words(shown).join(" "))
+}
+
+pub data SingerIndexes { name: store.Index<Text> }
+
+pub SingerIndexes is store.Indexes<Text, Singer> {
+  fn add_keys(edit self, _id: Text, singer: Singer) {
+    if not singer.has_left { @name.add(singer.name_key()) }
+  }
+}
+
 // ## Songs
 
 pub type Title = Text
@@ -93,7 +107,8 @@ pub TurnIndexes is store.Indexes<(Date, Text), Private<Turn>> {
 // says who may call those that read. `Private` rows wouldn't be enough, since a key alone gives
 // away what someone is learning, or that they were there.
 pub type State {
-  pub singers: store.Table<Text, Singer> = store.Table(),                           // by account id
+  // By account id.
+  pub singers: store.Table<Text, Singer, store.InMemory, SingerIndexes> = store.Table(),
   pub songs: store.Table<Text, Song, store.InMemory, SongIndexes> = store.Table(),  // by id
   pub rehearsals: store.Table<Date, Rehearsal> = store.Table(),
 

@@ -2,10 +2,12 @@
 import calls
 import time { Date }
 import server/backend { Staff, Tx, User }
+import server/members { Members }
 import ../share/progress { Outcome, Progress }
 import ../share/voices { ByVoice, Part, Trio, Voice, by_voice }
 import ./access
 import ./account
+import ./labels
 import ./rehearsals
 import ./roster
 import ./songs { SongName }
@@ -13,7 +15,7 @@ import ./state { State, Turn }
 
 pub type Note = state.Note
 
-// `names` are those of the three who sang.
+// `names` are those of the three who sang, or in a teacher's list, their labels.
 pub data TurnInfo {
   key id: Text,
   day: Date,
@@ -24,29 +26,37 @@ pub data TurnInfo {
   note: Text,
 }
 
-fn TurnInfo.new(db: State, found: access.FoundTurn) -> TurnInfo {
+fn TurnInfo.new(db: State, found: access.FoundTurn, name_of: fn(Str) -> Text) -> TurnInfo {
   Turn { trio, outcome, note } = found.turn
   TurnInfo {
     id: found.id,
     day: found.day,
     part: trio.part(),
     song: SongName(db, trio.song, songs.saved_song(db, trio.song)),
-    names: by_voice(voice => account.name_of(db, trio.singers.of(voice))),
+    names: by_voice(voice => name_of(trio.singers.of(voice))),
     outcome,
     note,
   }
 }
 
-fn newest_first(db: State, oldest_first: [access.FoundTurn]) -> List<TurnInfo> {
-  oldest_first.reversed().map(found => TurnInfo(db, found))
+fn newest_first(
+  db: State,
+  oldest_first: [access.FoundTurn],
+  name_of: fn(Str) -> Text,
+) -> List<TurnInfo> {
+  oldest_first.reversed().map(found => TurnInfo(db, found, name_of))
 }
 
-pub fn of_learner(db: State, user: User, learner: Str) -> List<TurnInfo> {
-  newest_first(db, access.turns_of(db, user, learner))
+pub fn of_learner(db: State, accounts: Members, teacher: User, learner: Str) -> List<TurnInfo> {
+  newest_first(
+    db,
+    access.turns_of(db, teacher, learner),
+    id => labels.label_in_turn(db, accounts, id),
+  )
 }
 
-pub fn on_day(db: State, user: User, day: Date) -> List<TurnInfo> {
-  newest_first(db, access.turns_on(db, user, day))
+pub fn on_day(db: State, accounts: Members, teacher: User, day: Date) -> List<TurnInfo> {
+  newest_first(db, access.turns_on(db, teacher, day), id => labels.label_in_turn(db, accounts, id))
 }
 
 pub fn progress_in(db: State, user: User, part: Part) -> Progress {
@@ -55,7 +65,7 @@ pub fn progress_in(db: State, user: User, part: Part) -> Progress {
 }
 
 export query mine(user: User, db: State) -> List<TurnInfo> {
-  newest_first(db, access.own_turns(db, user))
+  newest_first(db, access.own_turns(db, user), id => account.name_of(db, id))
 }
 
 export mutation record(
@@ -89,16 +99,16 @@ export mutation record(
     fail calls.invalid("That song has been put away for now.")
   }
 
-  if not db.is_sound(day, trio) { fail calls.invalid(what_is_wrong(db, day, trio)) }
+  if not db.is_sound(day, trio) { fail calls.invalid(what_is_wrong(db, tx.members, day, trio)) }
 
   db.add_turn(day, tx.new_id(), Turn { trio, outcome, note })
 }
 
 // Says why a trio isn't sound, which is usually that something has changed since it was suggested.
-fn what_is_wrong(db: State, day: Date, trio: Trio) -> Text {
+fn what_is_wrong(db: State, accounts: Members, day: Date, trio: Trio) -> Text {
   for voice in Voice.all {
     part = Part { singer: trio.singers.of(voice), song: trio.song, voice }
-    name = roster.person(db, part.singer).name
+    name = roster.person(db, accounts, part.singer).label
     if not db.is_present(day, part.singer) { return "{name} isn't marked as coming." }
     if voice == trio.learning and db.standing(part) is not :learning {
       return "{name} isn't learning the {voice.name} voice of this song."

@@ -21,9 +21,9 @@ view RollRow(day: Date, entry: RollEntry) {
   live shown = Server.board.set_attendance.pending_for(@person.id)?.attendance else entry.attendance
 
   <li>
-    <Avatar name={@person.name}/>
+    <Avatar name={entry.avatar_name} aria-hidden="true"/>
     <div>
-      {@person.name}
+      {@person.label}
       if @shown is :unanswered { <small>"No answer yet"</small> }
     </div>
     <span class="segmented answer">
@@ -31,7 +31,7 @@ view RollRow(day: Date, entry: RollEntry) {
         <button
           class="small"
           data-attendance={choice.name}
-          aria-label="{@person.name} is {choice.name}"
+          aria-label="{@person.label} is {choice.name}"
           aria-pressed={@shown == choice}
           on.click={Server.board.set_attendance(@person.id, day, choice)}
         >

@@ -19,7 +19,7 @@ pub view ShortageList(shortages: List<Shortage>) {
 
 view ShortageCard(shortage: Shortage) {
   <article class="shortage">
-    <h3>{shortage.learner.name}</h3>
+    <h3>{shortage.learner.label}</h3>
     <p>
       "{shortage.part.voice.label} in "
       <a href="/songs/{shortage.song.id}">{shortage.song.label}</a>
@@ -32,7 +32,7 @@ view ShortageCard(shortage: Shortage) {
 fn what_is_lacking(shortage: Shortage) -> Text {
   voices = shortage.gaps.map(gap => Text(gap.voice.name))
   if shortage.only_supporter is some(person) {
-    "{person.name} can't sing both {voices.join(" and ")}"
+    "{person.label} can't sing both {voices.join(" and ")}"
   } else {
     "Needs a steady {voices.join(" and a steady ")}"
   }
@@ -43,6 +43,6 @@ fn who_could_help(gap: Gap) -> Text {
     return "Nobody else is steady in the {gap.voice.name} voice."
   }
 
-  names = gap.absent.map(it => "{it.person.name} ({it.attendance.label.lower_ascii()})")
+  names = gap.absent.map(it => "{it.person.label} ({it.attendance.label.lower_ascii()})")
   "{gap.voice.label}: ask {names.join(" or ")}."
 }

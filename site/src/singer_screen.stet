@@ -9,10 +9,10 @@ import ./turn_parts { TurnList }
 view SingerScreen(id: Text) at "/singers/{id}" in Shell {
   live page = await Server.standings.of_singer(id)
 
-  <title>{@page.singer.name}</title>
+  <title>{@page.singer.label}</title>
   <header>
     <hgroup>
-      <h1>{@page.singer.name}</h1>
+      <h1>{@page.singer.label}</h1>
       <p>"Their standing in every song. Press one to change it."</p>
     </hgroup>
   </header>

@@ -4,7 +4,8 @@ import ../../share/voices { Standing, Voice }
 import ../../src/account
 import ../../src/my_parts
 import ../../src/songs { SongPage, SongRow }
-import ../../src/turns
+import ../../src/standings
+import ../../src/turns { TurnInfo }
 import ./layout { Shell }
 import ./my_part { MyPart }
 import ./song_forms { EditSongDialog }
@@ -17,7 +18,6 @@ view SongScreen(id: Text) at "/songs/{id}" in Shell {
   live song = await Server.songs.one(id)
   live my_songs = await Server.my_parts.list()
   live my_turns = await Server.turns.mine()
-  live turns_here = @my_turns.filter(turn => turn.song.id == id)
   live details = @song.details
 
   <title>{@details.title}</title>
@@ -43,8 +43,12 @@ view SongScreen(id: Text) at "/songs/{id}" in Shell {
   } else if @my_songs.first_where(row => row.song.id == id) is some(mine) {
     <MyVoices mine={mine}/>
   }
-  if not @turns_here.is_empty() {
-    <section><h2>"Your turns"</h2><TurnList turns={@turns_here}/></section>
+  if @my_turns.any(turn => turn.song.id == id) {
+    if @me.is_teacher {
+      <TeachersTurns teacher={@me.id} song={id}/>
+    } else {
+      <MyTurns turns={@my_turns} song={id}/>
+    }
   }
   if not @details.notes.is_blank() {
     <section>
@@ -62,6 +66,20 @@ view MyVoices(mine: SongRow<Standing>) {
       </VoiceCard>
     }
   </div>
+}
+
+view MyTurns(turns: List<TurnInfo>, song: Str) {
+  <section>
+    <h2>"Your turns"</h2>
+    <TurnList turns={turns.filter(turn => turn.song.id == song)}/>
+  </section>
+}
+
+// `turns.mine` has only plain names, so a teacher's own turns come from their page as a singer.
+view TeachersTurns(teacher: Text, song: Str) {
+  live loaded = Server.standings.of_singer(teacher)
+
+  if @loaded is some(page) { <MyTurns turns={page.turns} song={song}/> }
 }
 
 view TeacherButtons(song: SongPage) {

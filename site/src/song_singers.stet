@@ -8,7 +8,7 @@ import ./voice_parts { CoverBadges, VoiceCard }
 
 pub view SongSingers(song_id: Text) {
   live rows = Server.standings.in_song(song_id)
-  live columns = [data_table.column("singer.name", "Singer")] + voice_columns()
+  live columns = [data_table.column("singer.label", "Singer")] + voice_columns()
   live table = data_table.table(@rows, row => row.singer.id, @columns)
 
   <div class="voice-cards">
@@ -31,10 +31,10 @@ pub view SongSingers(song_id: Text) {
           <StandingMenu
             part={Part { singer: row.singer.id, song: song_id, voice }}
             standing={row.voices.of(voice)}
-            name="{row.singer.name}, {voice.name}"
+            name="{row.singer.label}, {voice.name}"
           />
         } else {
-          <a href="/singers/{row.singer.id}">{row.singer.name}</a>
+          <a href="/singers/{row.singer.id}">{row.singer.label}</a>
         }
       }
     </data_table.Table>

@@ -8,7 +8,7 @@ import ../../src/standings { Mark }
 import ./turn_parts { ProgressLine }
 
 pub view TrioCard(practice: Practice, sung_here: Int, can_sing: Bool, on.sing) {
-  live learner = practice.suggested.of(practice.part.voice).name
+  live learner = practice.suggested.of(practice.part.voice).label
   live name = "{@learner}, {practice.part.voice.name} in {practice.song.label}"
   live decision = calls.deciding_on(Mark { part: practice.part, standing: :learning })
 
@@ -60,7 +60,7 @@ view Stave(practice: Practice) {
       <div class.learner={voice == practice.part.voice}>
         <dt>{voice.label}</dt>
         <dd>
-          <strong>{practice.suggested.of(voice).name}</strong>
+          <strong>{practice.suggested.of(voice).label}</strong>
           if voice == practice.part.voice {
             <small>"is learning"</small>
           } else {
@@ -83,7 +83,7 @@ view StandIns(practice: Practice, voice: Voice) {
 
   if named > 0 {
     <small>
-      "or {others[..named].map(it => it.name).join(", ")} "
+      "or {others[..named].map(it => it.label).join(", ")} "
       if named < others.size {
         <button class="link" on.click={@names_all = true}>"and {others.size - named} more"</button>
       }

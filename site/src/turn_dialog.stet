@@ -11,7 +11,7 @@ import ../../src/turns
 // `practice` is as it was when the dialog opened, so that the trio doesn't change in mid-song.
 pub view TurnDialog(day: Date, practice: Practice, on.close) {
   var singers = by_voice(voice => practice.suggested.of(voice).id)
-  live learner = practice.suggested.of(practice.part.voice).name
+  live learner = practice.suggested.of(practice.part.voice).label
 
   fn record(outcome: Outcome, note: turns.Note) {
     trio = Trio { song: practice.part.song, learning: practice.part.voice, singers: @singers }
@@ -38,12 +38,12 @@ pub view TurnDialog(day: Date, practice: Practice, on.close) {
                   <button
                     type="button"
                     class="small choice"
-                    aria-label="{person.name} sings {voice.name}"
+                    aria-label="{person.label} sings {voice.name}"
                     aria-pressed={@singers.of(voice) == person.id}
                     on.click={@singers = with_supporter(practice, @singers, voice, person.id)}
                   >
                     if @singers.of(voice) == person.id { <Icon name={icons.check}/> }
-                    {person.name}
+                    {person.label}
                   </button>
                 }
               }
