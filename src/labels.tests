@@ -254,3 +254,20 @@ test "capitals, spaces and characters that don't show make no new name, but othe
   expect are_same("ნინო", "ᲜᲘᲜᲝ") and are_same("Zo\u{eb}", "Zoe\u{308}")
   expect not are_same("Nino B", each("NinoB", "Niño B", "Nin\u{43e} B"))
 }
+
+test "a turn's dialog follows the names while it's open, and keeps its trio"
+    with scenarios, test_tabs {
+  play(() => {
+    Class { tamar, gio, nino_b, .. } = two_ninos()
+    tab = tamar.open_tab("/")
+    tab.click(sing)
+    tab.click("{b_label} sings top")
+    rename(nino_b.client, "Ana")
+    tamar.send(Server.people.set_disabled(gio.id, true))
+    wait(5s)
+    (learner, supporter) = ("Ana (ana@example.com)", "Ana (nino.b@example.com)")
+    expect tab.texts(css("dialog :is(h2, strong, .choice)"))
+      == ["{learner}'s turn", "Nino", supporter, learner, "Gio"]
+    expect tab.texts(css(".choice[aria-pressed=true]")) == [supporter, "Gio"]
+  })
+}

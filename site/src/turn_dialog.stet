@@ -6,12 +6,14 @@ import widgets/toasts
 import ../../share/progress { Outcome }
 import ../../share/voices { ByVoice, Trio, Voice, by_voice }
 import ../../src/plan { Practice }
+import ../../src/roster { Person, RollEntry }
 import ../../src/turns
 
-// `practice` is as it was when the dialog opened, so that the trio doesn't change in mid-song.
-pub view TurnDialog(day: Date, practice: Practice, on.close) {
+// `practice` is as it was when the dialog opened, so that the trio doesn't change in mid-song. The
+// labels follow `roll`.
+pub view TurnDialog(day: Date, practice: Practice, roll: List<RollEntry>, on.close) {
   var singers = by_voice(voice => practice.suggested.of(voice).id)
-  live learner = practice.suggested.of(practice.part.voice).label
+  live learner = label_now(roll, practice.suggested.of(practice.part.voice))
 
   fn record(outcome: Outcome, note: turns.Note) {
     trio = Trio { song: practice.part.song, learning: practice.part.voice, singers: @singers }
@@ -35,15 +37,16 @@ pub view TurnDialog(day: Date, practice: Practice, on.close) {
                 <strong>{@learner}</strong>
               } else {
                 for person in practice.choices.of(voice) {
+                  label = label_now(roll, person)
                   <button
                     type="button"
                     class="small choice"
-                    aria-label="{person.label} sings {voice.name}"
+                    aria-label="{label} sings {voice.name}"
                     aria-pressed={@singers.of(voice) == person.id}
                     on.click={@singers = with_supporter(practice, @singers, voice, person.id)}
                   >
                     if @singers.of(voice) == person.id { <Icon name={icons.check}/> }
-                    {person.label}
+                    {label}
                   </button>
                 }
               }
@@ -65,6 +68,11 @@ pub view TurnDialog(day: Date, practice: Practice, on.close) {
       </footer>
     </form>
   </dialog.AlertDialog>
+}
+
+// Someone who has left since the dialog opened keeps the label that they had.
+fn label_now(roll: [RollEntry], person: Person) -> Text {
+  roll.first_where(entry => entry.person.id == person.id)?.person.label else person.label
 }
 
 // Gives `voice` to `singer`. If they had the other supporting voice, that goes to someone else.
