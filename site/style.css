@@ -9,7 +9,7 @@
   --radius: 10px;
 }
 
-h1, h2, dialog label { overflow-wrap: anywhere }
+h1, h2, dialog, .toast { overflow-wrap: anywhere }
 h2 { font-family: var(--font-heading); font-size: 1.3rem }
 main.flow section { border-top-color: var(--border) }
 :is(h2, h3, td, .steady-in) a { color: inherit; text-decoration-color: var(--border) }
@@ -69,6 +69,7 @@ h1 [lang=ka] { color: var(--muted-foreground); font-weight: 400; font-size: .8em
   .voice-table tbody tr::before, .voice-table tbody tr::after, .voice-table .standing svg { display: none }
 }
 
+.singer-link { overflow-wrap: anywhere }
 .song-link { display: grid }
 .song-link a { font-family: var(--font-heading); font-size: 1.05rem; font-weight: 600; color: inherit; text-decoration: none }
 .song-link a:hover { text-decoration: underline }
@@ -139,8 +140,10 @@ h1 [lang=ka] { color: var(--muted-foreground); font-weight: 400; font-size: .8em
 .all-supported { display: flex; gap: .5rem; align-items: center; color: var(--steady) }
 
 .roll { display: grid; grid-template-columns: repeat(auto-fill, minmax(min(20rem, 100%), 1fr)); gap: 0 3rem; padding: 0; list-style: none }
-.roll li { display: flex; align-items: center; gap: .75rem; min-height: 3.5rem; margin: 0; border-bottom: 1px solid var(--border) }
-.roll li > div { display: grid; flex: 1; overflow-wrap: anywhere }
+.roll li { display: flex; flex-wrap: wrap; align-items: center; align-content: center; gap: .25rem .75rem; min-height: 3.5rem; margin: 0; padding-block: .375rem; border-bottom: 1px solid var(--border) }
+/* The buttons move down to keep an address whole, if that's enough. */
+.roll li > div { display: grid; grid-template-columns: 100%; flex: 1 1 min-content; max-width: calc(100% - 3.5rem); overflow-wrap: break-word }
+.roll .answer { margin-inline-start: auto }
 .roll small { color: var(--muted-foreground) }
 
 /* Turns */

@@ -26,11 +26,13 @@ pub data Class {
 
 // In Suliko, Ana is learning the middle, Gio is steady in the bass, and two who are called Nino are
 // steady on top. All four are coming today.
-pub fn two_ninos() -> Class {
+pub fn two_ninos(mailbox_end: Str = "") -> Class {
   tamar = signed_in("tamar")
   (suliko, day) = (add_song(tamar, "Suliko"), schedule_on(tamar, march(1)))
-  (ana, gio) = (coming_as("ana", "Ana", day), coming_as("gio", "Gio", day))
-  (nino_k, nino_b) = (coming_as("nino.k", "Nino", day), coming_as("nino.b", "Nino", day))
+  ana = coming_as("ana{mailbox_end}", "Ana", day)
+  gio = coming_as("gio{mailbox_end}", "Gio", day)
+  nino_k = coming_as("nino.k{mailbox_end}", "Nino", day)
+  nino_b = coming_as("nino.b{mailbox_end}", "Nino", day)
   ana.client.send(Server.my_parts.ask(suliko, :middle))
   mark(tamar, gio.id, suliko, :bass)
   for id in [copy nino_k.id, copy nino_b.id] { mark(tamar, id, suliko, :top) }
@@ -93,8 +95,8 @@ test "a teacher tells two Ninos apart by their addresses, which a singer is neve
 
 // Everyone is called Nino, even the teacher, and there's something for each part of a screen to
 // show.
-fn all_called_nino() -> Class {
-  class = two_ninos()
+fn all_called_nino(mailbox_end: Str = "") -> Class {
+  class = two_ninos(mailbox_end)
   Class { tamar, ana, gio, nino_k, nino_b, suliko, day } = class
   for person in [copy tamar, copy ana.client, copy gio.client] { rename(person, "Nino") }
   singers = ByVoice { top: nino_k.id, middle: ana.id, bass: gio.id }
@@ -166,6 +168,23 @@ test "no screen, question or notice shows a teacher a shared name without its ad
       after_names = shown.replace("St Nino's", "").split_text("Nino").list()[1..]
       expect not after_names.is_empty()
       expect after_names.filter(it => not starts_with_address(it)) == []
+    })
+  })
+}
+
+test "long addresses fit a phone's width, wherever they're shown" with scenarios, test_tabs {
+  set_time_limit(2m)
+  play(() => {
+    class = all_called_nino("w".repeat(54))
+    tab = class.tamar.open_tab("/")
+    tab.resize(360, 800)
+    tour(class, tab, () => {
+      for part in [css("html"), css("dialog"), css(".toasts"), css(".voice-table")] {
+        expect tab.count(part) != 1 or not tab.overflows_horizontally(part)
+      }
+
+      boxes = tab.bounding_boxes(css("main a, main button, .toast, .toast *"))
+      expect boxes.filter(box => box.x < 0.0 or box.x + box.width > 360.0) == []
     })
   })
 }

@@ -8,7 +8,7 @@ import ./voice_parts { CoverBadges, VoiceCard }
 
 pub view SongSingers(song_id: Text) {
   live rows = Server.standings.in_song(song_id)
-  live columns = [data_table.column("singer.label", "Singer")] + voice_columns()
+  live columns = [data_table.column("singer.label", "Singer", cell_class: "wrap")] + voice_columns()
   live table = data_table.table(@rows, row => row.singer.id, @columns)
 
   <div class="voice-cards">
@@ -34,7 +34,7 @@ pub view SongSingers(song_id: Text) {
             name="{row.singer.label}, {voice.name}"
           />
         } else {
-          <a href="/singers/{row.singer.id}">{row.singer.label}</a>
+          <a class="singer-link" href="/singers/{row.singer.id}">{row.singer.label}</a>
         }
       }
     </data_table.Table>
