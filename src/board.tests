@@ -189,6 +189,15 @@ test "choosing one singer for both voices moves someone else into the other"
   })
 }
 
+test "the chosen supporter's button is level with the one beside it" with scenarios, test_tabs {
+  play(() => {
+    tab = open_board(gather())
+    tab.click(sing)
+    (chosen, other) = (tab.bounding_box("Gio sings bass"), tab.bounding_box("Luka sings bass"))
+    expect (chosen.y, chosen.height) == (other.y, other.height)
+  })
+}
+
 test "on a phone, a supporter's long name fits in the turn's dialog" with scenarios, test_tabs {
   play(() => {
     choir = gather()
