@@ -1,5 +1,5 @@
 import calls { Edit }
-import test_tabs { BrowserTab, css }
+import test_tabs { BoundingBox, BrowserTab, css }
 import server/scenarios { anonymous, becomes_true, wait }
 import ../share/voices { ByVoice, Trio }
 import ./account
@@ -195,6 +195,37 @@ test "the chosen supporter's button is level with the one beside it" with scenar
     tab.click(sing)
     (chosen, other) = (tab.bounding_box("Gio sings bass"), tab.bounding_box("Luka sings bass"))
     expect (chosen.y, chosen.height) == (other.y, other.height)
+  })
+}
+
+// The pairs of buttons that are side by side, but whose middles aren't at the same height.
+fn crooked_buttons(tab: BrowserTab, buttons: Str) -> List<(BoundingBox, BoundingBox)> {
+  boxes = tab.bounding_boxes(css(buttons))
+  boxes.flat_map(one => boxes.map(other => (one, other))).filter(((one, other)) => {
+    gap = ((one.y + one.height / 2.0) - (other.y + other.height / 2.0)).abs()
+    0.1 < gap < (one.height + other.height) / 2.0
+  })
+}
+
+test "buttons that are side by side are level, whichever is chosen" with scenarios, test_tabs {
+  set_time_limit(2m)
+  play(() => {
+    choir = gather()
+    for name in ["Beka", "Dato", "Zaza"] {
+      mark(choir.tamar, coming(name, choir.day).id, choir.suliko, :bass)
+    }
+
+    tab = open_board(choir)
+    tab.resize(each(360, 1280), 800)
+    tab.click(sing)
+    for name in ["Beka", "Dato", "Gio", "Luka", "Zaza"] {
+      tab.click("{name} sings bass")
+      expect crooked_buttons(tab, "dialog button") == []
+    }
+
+    tab.click("Cancel")
+    tab.click("Who's coming")
+    expect crooked_buttons(tab, ".roll button") == []
   })
 }
 
