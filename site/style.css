@@ -161,8 +161,8 @@ h1 [lang=ka] { color: var(--muted-foreground); font-weight: 400; font-size: .8em
 }
 
 .turn-dialog .stave > div { align-items: center; min-height: 3rem }
-.turn-dialog .stave dd { gap: .375rem }
-.choice { flex-shrink: 1; height: auto; white-space: normal; text-align: start }
+.turn-dialog .stave dd { align-items: center; gap: .375rem }
+.choice { flex-shrink: 1; height: auto; padding-block: .125rem; white-space: normal; text-align: start }
 .choice[aria-pressed=true] { color: var(--background); background: var(--steady) }
 
 .turns li > div, .turns small { overflow-wrap: anywhere; white-space: normal }
