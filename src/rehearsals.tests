@@ -1,8 +1,14 @@
-import test_tabs { css, open_blank_tab }
+import test_tabs { BrowserTab, css, open_blank_tab }
 import server/scenarios { TestClient, wait }
+import ../share/voices { ByVoice, Trio }
 import ./account { joined, sign_in_by_form, signed_in }
 import ./main { play }
+import ./my_parts
 import ./my_rehearsals
+import ./sample_choir { coming }
+import ./songs { add_song }
+import ./standings { mark }
+import ./turns
 
 // A scene starts on Monday, March 1, just after 09:00 UTC.
 pub fn march(day: Int) -> Date { Date.of(2027, 3, day) else panic("March has no such day") }
@@ -150,5 +156,67 @@ test "removing a canceled rehearsal asks first, since its answers go too"
     expect ana.send(Server.my_rehearsals.list()).map(it => it.attendance) == [:coming]
     tab.click("Keep it")
     expect ana.send(Server.my_rehearsals.list()).map(it => it.attendance) == [:coming]
+  })
+}
+
+// ## Time zones
+
+// Opens the list of rehearsals on a device of its own.
+fn device_in(zone: Str, person: Str) -> BrowserTab {
+  tab = open_blank_tab(browser: "{person} in {zone}")
+  tab.set_time_zone(zone)
+  tab.visit("/rehearsals")
+  sign_in_by_form(tab, person, "a-password")
+  tab
+}
+
+// Fills in the open form for 7:30 PM, and sends it.
+fn schedule_by_form(tab: BrowserTab, day: Date, zone: Str) {
+  tab.type("Day", "{day}")
+  tab.type("Starts at", "19:30")
+  tab.type("Time zone", zone)
+  tab.click("Schedule")
+}
+
+fn wait_until(day: Date, hour: Int, minute: Int) {
+  moment =
+    time.parse("{day}T{hour.zero_pad(2)}:{minute.zero_pad(2)}:00Z") else panic("that's a time")
+  wait(moment - Clock.now())
+}
+
+fn times(tab: BrowserTab) -> List<Text> { tab.texts(css(".rehearsal-words .muted")) }
+
+test "a New York class that's scheduled from Tbilisi goes by New York's clock"
+    with scenarios, test_tabs {
+  play(() => {
+    (tab, day) = (device_in("Asia/Tbilisi", "tamar"), march(2))
+    tab.click("Schedule a rehearsal")
+    expect tab.value("Time zone") == "Asia/Tbilisi"
+    schedule_by_form(tab, day, "America/New_York")
+    expect times(tab) == ["7:30 PM (America/New_York)"]
+    in_new_york = device_in("America/New_York", "tamar")
+    expect times(in_new_york) == ["7:30 PM"]
+    for open in [tab, in_new_york] { open.close() }
+
+    tamar = signed_in("tamar")
+    (ana, nino, gio) = (coming("ana", day), coming("nino", day), coming("gio", day))
+    suliko = add_song(tamar, "Suliko")
+    ana.client.send(Server.my_parts.ask(suliko, :middle))
+    mark(tamar, nino.id, suliko, :top)
+    mark(tamar, gio.id, suliko, :bass)
+    singers = ByVoice { top: nino.id, middle: ana.id, bass: gio.id }
+    recording =
+      Server.turns.record(day, Trio { song: suliko, learning: :middle, singers }, :held, "")
+
+    wait_until(day, 4, 59)
+    expect tamar.send(recording) fails e
+      and e.message == "Turns can be recorded from the day of the rehearsal."
+    wait_until(day, 5, 1)
+    tamar.send(recording)
+    wait_until(march(3), 4, 59)
+    ana.client.send(Server.my_rehearsals.answer(day, :away))
+    wait_until(march(3), 5, 1)
+    expect ana.client.send(Server.my_rehearsals.answer(day, :coming)) fails e
+      and e.message == "That rehearsal is over."
   })
 }
