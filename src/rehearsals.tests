@@ -220,3 +220,58 @@ test "a New York class that's scheduled from Tbilisi goes by New York's clock"
       and e.message == "That rehearsal is over."
   })
 }
+
+// When March 14 begins and ends in each place, in UTC. New York's clocks go forward on that day.
+table Place  | zone: Str            | begins: (Int, Int) | ends: (Int, Int) {
+  kiritimati | "Pacific/Kiritimati" | (13, 10)           | (14, 10)
+  tbilisi    | "Asia/Tbilisi"       | (13, 20)           | (14, 20)
+  new_york   | "America/New_York"   | (14, 5)            | (15, 4)
+  pago_pago  | "Pacific/Pago_Pago"  | (14, 11)           | (15, 11)
+}
+
+fn each_place() -> Place { Place.all[each(0..Place.all.size)] }
+
+test "each day of a series goes by the chosen zone, wherever the teacher's device is"
+    with scenarios, test_tabs {
+  set_time_limit(2m)
+  (device, class) = (each_place(), each_place())
+  play(() => {
+    tab = device_in(device.zone, "tamar")
+    tab.click("Schedule a rehearsal")
+    tab.type("Repeat", "Weekly, 2 times")
+    schedule_by_form(tab, march(7), class.zone)
+    tab.close()
+
+    midnights: List<((Int, Int), List<Timing>, List<Timing>)> = [
+      (class.begins, [:upcoming], [:today]),
+      (class.ends, [:today], []),
+    ]
+    for ((day, hour), before, after) in midnights {
+      wait_until(march(day), hour - 1, 59)
+      expect timings(signed_in("tamar")) == before
+      wait_until(march(day), hour, 1)
+      expect timings(signed_in("tamar")) == after
+    }
+  })
+}
+
+test "a starting time is either by the viewer's own clock, or says whose it's by"
+    with scenarios, test_tabs {
+  set_time_limit(2m)
+  (device, class) = (each_place(), each_place())
+  play(() => {
+    _ = (schedule_on(signed_in("tamar"), march(4), zone: class.zone), joined("ana"))
+    zone = if device == class { "" } else { " ({class.zone})" }
+    (teacher, singer) = (device_in(device.zone, "tamar"), device_in(device.zone, "ana"))
+    for address in [Text("/"), "/rehearsals"] {
+      for tab in [copy teacher, copy singer] {
+        tab.visit(address)
+        expect tab.is_visible("7:30 PM{zone} · St Nino's hall")
+      }
+    }
+
+    teacher.click("Change Thursday, Mar 4")
+    teacher.click("Edit")
+    expect teacher.has_text(css("dialog"), class.zone) == (device != class)
+  })
+}
