@@ -3,7 +3,6 @@
 ## Open questions
 The brief leaves these open. Each says what the app does for now.
 
-- **Whose time zone does a rehearsal go by?** That of the device that scheduled it, which isn't shown and can't be changed. If the teacher schedules a New York class while in Tbilisi, each rehearsal is over by about 4 PM, before it starts. Singers can then no longer answer, and the first screen has the next week's trios. The choir could have one zone instead, which a teacher sets.
 - **Does "present" mean "said they're coming"?** It does. The teacher may change anyone's answer, for someone who stays away or turns up unannounced. The latest change counts, so until the day is over a singer can undo that, and be back in the trios. The teacher's word could be final instead.
 - **Does holding a part make someone steady?** No. After three held turns in a row the app says that the learner looks ready, and the teacher decides.
 - **May singers see each other's standing?** No. A singer only sees the names of the two who sang beside them in their own turns.
@@ -23,6 +22,7 @@ A *part* is one voice of one song: top, middle or bass. In each part, a singer h
 9. A singer has left just when their account is disabled, or their invitation has been withdrawn.
 10. A teacher is never shown two current singers under the same label, and a label's address is that person's own.
 11. A singer can't find out another's email address.
+12. Scheduling a rehearsal never changes when another's day begins or ends.
 
 | | A visitor | A singer | A teacher |
 |-|-|-|-|
@@ -43,7 +43,10 @@ A *part* is one voice of one song: top, middle or bass. In each part, a singer h
 - The suggestions share the work among the steady singers, and the teacher may pick any other sound trio. One singer can be in several suggestions, since trios sing one after another.
 - Someone who hasn't answered isn't present.
 - There's at most one rehearsal a day. It can be scheduled from today to a year ahead, and repeated weekly up to 26 times. If one day of a series is taken, none is added.
-- A rehearsal's day runs from midnight to midnight, in the time zone of the device that scheduled it, or in UTC if that device names none.
+- A rehearsal's day runs from midnight to midnight in the time zone that the teacher chose for its series. That zone also says which days are past or too far ahead, and can't be edited. An unknown zone is refused.
+- The form offers the zone in which any teacher last scheduled, even if that rehearsal has been removed, and today's date there. If none is saved, it offers the device's, or UTC if that names none. A scheduling that's refused saves no zone. The list has UTC and the zones that are named for places, such as America/New_York.
+- Where a rehearsal's zone isn't the device's, its starting time is followed by the zone's name, and isn't converted. Zones are compared by name, so a device that says Asia/Calcutta is shown "(Asia/Kolkata)".
+- A rehearsal that was saved before there were zones keeps its day, and shows no zone.
 - A rehearsal can't be moved to another day, since the answers were about that day. A canceled one keeps its answers, and stays listed until its day is over or a teacher removes it. One that has turns can't be canceled, and the page can't cancel one, or put it back on, once its day is over.
 - After the day, a teacher can still correct the roll and record a turn, which goes by the standings as they are then.
 - A singer can't answer for a canceled rehearsal, though a teacher can still correct its roll. Removing a rehearsal removes its answers, so the page asks first.

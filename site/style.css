@@ -92,6 +92,7 @@ h1 [lang=ka] { color: var(--muted-foreground); font-weight: 400; font-size: .8em
 .day-tile small { color: inherit; font-size: .7rem; font-weight: 600; letter-spacing: .06em; text-transform: uppercase }
 .day-tile strong { font-family: var(--font-heading); font-size: 1.4rem }
 .rehearsal-words { display: grid; flex: 1 1 12rem; gap: .125rem; overflow-wrap: anywhere }
+input.zone { width: 100% }
 .timing { font-family: var(--font-sans); vertical-align: middle }
 .rehearsals li { gap: .75rem 1rem }
 .canceled .day-tile { color: var(--muted-foreground); background: var(--muted); text-decoration: line-through }

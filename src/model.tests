@@ -25,6 +25,12 @@ type Who = ana | gio | luka | nino
 type Song = nana | suliko
 type Day = first | second
 
+// Every step is taken soon after 09:00 UTC, when it's still the day before in Honolulu.
+table Zone | iana: Str          | days_behind: Int {
+  utc      | "UTC"              | 0
+  honolulu | "Pacific/Honolulu" | 1
+}
+
 // Names that are the same have the same `reads_as`. The first four are those that they join with.
 table Name | typed: Str                | reads_as: Str {
   ana      | "ana"                     | "ana"
@@ -51,7 +57,7 @@ type Step =
   | rename(Who, Name)
   | set_disabled(Who, Bool)
   | set_put_away(Song, Bool)
-  | schedule(Day)
+  | schedule(Day, Zone)
   | set_canceled(Day, Bool)
   | remove_rehearsal(Day)
   | record(ModelTurn)
@@ -68,6 +74,8 @@ data Model {
   standings: Map<ModelPart, Standing> = Map(),
   answers: Map<(Day, Who), Attendance> = Map(),
   is_canceled: Map<Day, Bool> = Map(),  // for the days that have a rehearsal
+  zones: List<Zone> = [:utc, :utc],     // by day
+  last_zone: Zone = :utc,
   names: List<Name> = [:ana, :gio, :luka, :nino],
   disabled: Set<Who> = Set(),
   put_away: Set<Song> = Set(),
@@ -82,6 +90,9 @@ fn Model.answer(self, day: Day, who: Who) -> Attendance {
 }
 
 fn Model.is_on(self, day: Day) -> Bool { @is_canceled.get(day) == false }
+
+// How many days it is until a rehearsal, by its own clock.
+fn Model.days_until(self, day: Day) -> Int { Int(day) - @today + @zones[Int(day)].days_behind }
 
 fn Model.is_there(self, day: Day, who: Who) -> Bool {
   @answer(day, who) is :coming and not @disabled.has(who)
@@ -145,14 +156,14 @@ fn Model.allows(self, step: Step) -> Bool {
   match step {
     :ask(part) => @allows_request(part) and not @put_away.has(part.song)
     :withdraw(part) => @allows_request(part)
-    :answer(who, day, _) => not @disabled.has(who) and @is_on(day) and @today <= Int(day)
+    :answer(who, day, _) => not @disabled.has(who) and @is_on(day) and @days_until(day) >= 0
     :correct(_, day, _) => @is_canceled.has(day)
     :rename(who, _) => not @disabled.has(who)
-    :schedule(day) => not @is_canceled.has(day) and @today <= Int(day)
+    :schedule(day, zone) => not @is_canceled.has(day) and @today - zone.days_behind <= Int(day)
     :set_canceled(day, is_canceled) =>
       @is_canceled.has(day) and not (is_canceled and @turns.any(it => it.day == day))
     :remove_rehearsal(day) => not @is_on(day)
-    :record(turn) => @today >= Int(turn.day) and @trios(turn.day).has(turn.trio)
+    :record(turn) => @days_until(turn.day) <= 0 and @trios(turn.day).has(turn.trio)
     else => true
   }
 }
@@ -178,7 +189,11 @@ fn Model.apply(edit self, step: Step) {
     } else {
       @put_away.swap_remove(song)
     }
-    :schedule(day) => @is_canceled[day] = false
+    :schedule(day, zone) => {
+      @is_canceled[day] = false
+      @zones[Int(day)] = zone
+      @last_zone = zone
+    }
     :set_canceled(day, is_canceled) => @is_canceled[day] = is_canceled
     :remove_rehearsal(day) => {
       _ = @is_canceled.swap_remove(day)
@@ -229,7 +244,7 @@ fn Choir.send(edit self, model: Model, step: Step) {
     }
     :set_put_away(song, is_put_away) =>
       @tamar.send(Server.songs.set_put_away(@song(song), is_put_away))
-    :schedule(day) => _ = schedule_on(@tamar, date_of(day))
+    :schedule(day, zone) => _ = schedule_on(@tamar, date_of(day), zone: zone.iana)
     :set_canceled(day, is_canceled) =>
       @tamar.send(Server.rehearsals.set_canceled(date_of(day), is_canceled))
     :remove_rehearsal(day) => @tamar.send(Server.rehearsals.remove(date_of(day)))
@@ -327,10 +342,17 @@ fn Choir.check_singer(self, model: Model, who: Who) {
       (@song(song), by_voice(voice => model.standing(ModelPart { who, song, voice })))
     })
 
-  coming_up = Day.all.filter(day => model.is_canceled.has(day) and model.today <= Int(day))
+  coming_up = Day.all.filter(day => model.is_canceled.has(day) and model.days_until(day) >= 0)
   expect singer.send(Server.my_rehearsals.list())
-      .map(it => (it.info.day, it.info.is_canceled, it.attendance))
-    == coming_up.map(day => (date_of(day), not model.is_on(day), model.answer(day, who)))
+      .map(it => (it.info.day, it.info.zone, it.info.is_canceled, it.attendance))
+    == coming_up.map(
+      day => (
+        date_of(day),
+        some(Text(model.zones[Int(day)].iana)),
+        not model.is_on(day),
+        model.answer(day, who),
+      )
+    )
   @check_turns(singer.send(Server.turns.mine()), sung, other => Text(model.name(other).typed))
 }
 
@@ -363,8 +385,8 @@ fn start_choir(edit model: Model) -> Choir {
     song_ids: Song.all.map(song => add_song(tamar, song.name)),
   }
 
-  model.apply(:schedule(:first))
-  take_step(edit choir, edit model, :schedule(:second))
+  model.apply(:schedule(:first, :utc))
+  take_step(edit choir, edit model, :schedule(:second, :utc))
   for who in Who.all {
     model.apply(:answer(who, :first, :coming))
     take_step(edit choir, edit model, :answer(who, :second, :coming))
@@ -395,6 +417,7 @@ fn compare(steps: [Step]) {
     var choir = start_choir(edit model)
     for step in steps {
       take_step(edit choir, edit model, step)
+      expect choir.tamar.send(Server.rehearsals.zones()).last == model.last_zone.iana
       for day in Day.all { choir.check_board(model, day) }
       for who in Who.all { choir.check_singer(model, who) }
     }
@@ -415,7 +438,7 @@ test "the server agrees with the model over the life of a rehearsal" with scenar
     :remove_newest_turn(:first),
     :set_canceled(:first, true),
     :remove_rehearsal(:first),
-    :schedule(:first),
+    :schedule(:first, :utc),
     :wait_a_day,
     :answer(:ana, :first, :coming),
     :record_sound(:second, 1, :not_yet),
@@ -443,5 +466,20 @@ test "the server agrees with the model as names come to be shared, and cease to 
     :rename(:luka, :nino_b),
     :rename(:gio, :spaced),
     :restart,
+  ])
+}
+
+test "the server agrees with the model about a rehearsal in another zone" with scenarios {
+  compare([
+    :schedule(:first, :honolulu),
+    :set_canceled(:first, true),
+    :remove_rehearsal(:first),
+    :wait_a_day,
+    :schedule(:first, :utc),
+    :schedule(:first, :honolulu),
+    :answer(:ana, :first, :coming),
+    :restart,
+    :wait_a_day,
+    :answer(:ana, :first, :away),
   ])
 }

@@ -11,6 +11,7 @@ pub type Timing = upcoming | today | past
 pub data RehearsalInfo {
   key day: Date,
   details: RehearsalDetails,
+  zone: Text?,
   timing: Timing,
   is_canceled: Bool,
 }
@@ -24,7 +25,13 @@ pub fn RehearsalInfo.new(day: Date, saved: Rehearsal, now: Moment) -> RehearsalI
     :past
   }
 
-  RehearsalInfo { day, details: saved.details, timing, is_canceled: saved.is_canceled }
+  RehearsalInfo {
+    day,
+    details: saved.details,
+    zone: saved.zone,
+    timing,
+    is_canceled: saved.is_canceled,
+  }
 }
 
 pub fn saved_rehearsal(db: State, day: Date) -> Rehearsal {
@@ -38,10 +45,24 @@ pub fn coming_up(db: State, now: Moment) -> List<RehearsalInfo> {
   walk.map(row => RehearsalInfo(row.key(), row.value(), now)).filter(it => it.timing is not :past)
 }
 
+// What the scheduling form offers. `last` is the zone in which any teacher last scheduled.
+pub data Zones { last: Text?, listed: List<Text> }
+
+// The list leaves out names such as EST, which has no summer time, and Etc/GMT+5, which is behind
+// Greenwich.
+const areas: List<Text> = [
+  "Africa", "America", "Antarctica", "Arctic", "Asia", "Atlantic", "Australia", "Europe", "Indian",
+  "Pacific", "UTC",
+]
+
+export query zones(_: Staff, db: State) -> Zones {
+  Zones { last: db.last_zone, listed: tzdata.names().filter(name => areas.has(name.cut('/').0)) }
+}
+
 pub type Weeks = Int where 1 <= it <= 26, "Choose from 1 to 26 weeks."
 
 // Adds a rehearsal on `day`, and on the same weekday for `weeks` weeks in all. `zone` is the name
-// of the teacher's time zone, which says when each of those days begins and ends.
+// of the class's time zone, which says when each of those days begins and ends.
 export mutation schedule(
   _: Staff,
   edit db: State,
@@ -51,15 +72,21 @@ export mutation schedule(
   weeks: Weeks,
   details: RehearsalDetails,
 ) {
-  clocks =
-    tzdata.load(zone) else fail calls.invalid("Your device's time zone isn't one that we know.")
-  check_day(day, today: clocks.to_local(now).date)
-  for week in 0..weeks {
-    // A rehearsal that was already there is left as it was.
-    invariant every other: Date {
-      if (old db).rehearsals.row(other) is some(was) { db.rehearsals.row(other) == some(was) }
+  // Scheduling never changes another rehearsal, and what it adds is in the zone that was chosen.
+  claim every other: Date {
+    if (old db).rehearsals.row(other) is some(was) {
+      db.rehearsals.row(other) == some(was)
+    } else if db.rehearsals.row(other) is some(added) {
+      added.zone == zone and db.last_zone == zone
     }
+  }
 
+  clocks = tzdata.load(zone)
+    else fail calls.invalid("That time zone isn't one that we know. Choose another.", field: "zone")
+
+  check_day(day, today: clocks.to_local(now).date)
+  db.last_zone = zone
+  for week in 0..weeks {
     date = days_after(day, 7 * week)
     if db.rehearsals.has(date) {
       fail calls.invalid(
@@ -69,7 +96,7 @@ export mutation schedule(
     }
 
     (day_begins, day_ends) = (clocks.start_of_day(date), clocks.start_of_day(days_after(date, 1)))
-    db.rehearsals.insert(date, Rehearsal { details, day_begins, day_ends })
+    db.rehearsals.insert(date, Rehearsal { details, day_begins, day_ends, zone })
   }
 }
 

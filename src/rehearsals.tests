@@ -1,10 +1,12 @@
-import test_tabs { BrowserTab, css, open_blank_tab }
-import server/scenarios { TestClient, wait }
+import tasks
+import test_tabs { BrowserTab, css, open_blank_tab, role }
+import server/scenarios { TestClient, kill, start, wait }
 import ../share/voices { ByVoice, Trio }
 import ./account { joined, sign_in_by_form, signed_in }
-import ./main { play }
+import ./main { play, play_on }
 import ./my_parts
 import ./my_rehearsals
+import ./people { invited }
 import ./sample_choir { coming }
 import ./songs { add_song }
 import ./standings { mark }
@@ -70,7 +72,7 @@ test "a day that has passed, is far off or is taken is refused, with the rest of
   })
 }
 
-test "a rehearsal's day begins and ends at midnight where the teacher is" with scenarios {
+test "a rehearsal's day begins and ends at midnight in its own zone" with scenarios {
   play(() => {
     tamar = signed_in("tamar")
 
@@ -114,7 +116,7 @@ test "a rehearsal can be a year ahead, but not a day more" with scenarios {
   })
 }
 
-test "the form goes by the day and the time zone of the teacher's device"
+test "the first form offers the day and the time zone of the teacher's device"
     with scenarios, test_tabs {
   play(() => {
     tab = open_blank_tab()
@@ -170,11 +172,16 @@ fn device_in(zone: Str, person: Str) -> BrowserTab {
   tab
 }
 
+fn choose_zone(tab: BrowserTab, zone: Str) {
+  tab.type("Time zone", zone)
+  tab.click(role(:option, zone))
+}
+
 // Fills in the open form for 7:30 PM, and sends it.
 fn schedule_by_form(tab: BrowserTab, day: Date, zone: Str) {
   tab.type("Day", "{day}")
   tab.type("Starts at", "19:30")
-  tab.type("Time zone", zone)
+  choose_zone(tab, zone)
   tab.click("Schedule")
 }
 
@@ -262,16 +269,142 @@ test "a starting time is either by the viewer's own clock, or says whose it's by
   play(() => {
     _ = (schedule_on(signed_in("tamar"), march(4), zone: class.zone), joined("ana"))
     zone = if device == class { "" } else { " ({class.zone})" }
-    (teacher, singer) = (device_in(device.zone, "tamar"), device_in(device.zone, "ana"))
+    person = each("tamar", "ana")
+    tab = device_in(device.zone, person)
     for address in [Text("/"), "/rehearsals"] {
-      for tab in [copy teacher, copy singer] {
-        tab.visit(address)
-        expect tab.is_visible("7:30 PM{zone} · St Nino's hall")
-      }
+      tab.visit(address)
+      expect tab.is_visible("7:30 PM{zone} · St Nino's hall")
     }
 
-    teacher.click("Change Thursday, Mar 4")
-    teacher.click("Edit")
-    expect teacher.has_text(css("dialog"), class.zone) == (device != class)
+    if person == "ana" { return }
+    tab.click("Change Thursday, Mar 4")
+    tab.click("Edit")
+    expect tab.has_text(css("dialog"), class.zone) == (device != class)
+  })
+}
+
+fn offered_zone(tab: BrowserTab) -> Text {
+  tab.click("Schedule a rehearsal")
+  tab.value("Time zone")
+}
+
+test "the form offers the zone in which any teacher last scheduled, and no other day moves"
+    with scenarios, test_tabs {
+  play(() => {
+    _ = schedule_on(signed_in("tamar"), march(2), zone: "America/New_York")
+    (beka, _) = invited("beka", :teacher)
+    kill()
+    start([])
+    tab = device_in("Europe/London", "beka")
+    expect offered_zone(tab) == "America/New_York"
+    schedule_by_form(tab, march(2), "Europe/Berlin")
+    expect tab.is_visible("There's already a rehearsal on March 2.")
+    if each(true, false) { tab.reload() } else { tab.click("Cancel") }
+    expect offered_zone(tab) == "America/New_York"
+    schedule_by_form(tab, march(9), "Europe/Berlin")
+    expect offered_zone(tab) == "Europe/Berlin"
+    tab.close()
+
+    wait_until(march(3), 4, 59)
+    expect timings(beka) == [:today, :upcoming]
+    wait_until(march(3), 5, 1)
+    expect timings(beka) == [:upcoming]
+    wait_until(march(9), 22, 59)
+    expect timings(beka) == [:today]
+    wait_until(march(9), 23, 1)
+    expect timings(beka).is_empty()
+  })
+}
+
+test "the last zone is kept when its rehearsal is removed, and an unknown one isn't saved"
+    with scenarios {
+  play(() => {
+    tamar = signed_in("tamar")
+    _ = schedule_on(tamar, march(9), zone: "Asia/Tbilisi")
+    _ = schedule_on(tamar, march(2), zone: "Europe/Berlin")
+    tamar.send(Server.rehearsals.set_canceled(march(2), true))
+    tamar.send(Server.rehearsals.remove(march(2)))
+    expect schedule_on(tamar, march(4), zone: each("", "Mars/Olympus", "europe/paris")) fails e
+      and e.message.contains("isn't one that we know")
+    expect tamar.send(Server.rehearsals.zones()).last == "Europe/Berlin"
+  })
+}
+
+test "of two teachers who schedule one day at once, only the one who gets it saves a zone"
+    with scenarios {
+  play(() => {
+    teachers = [signed_in("tamar"), invited("beka", :teacher).0]
+    chosen = ["Asia/Tbilisi", "America/New_York"]
+    simulate(only: [], () => {
+      is_saved = tasks.map_index(2, i => {
+        _ = schedule_on(teachers[i], march(2), zone: chosen[i]) catch _ { return false }
+        true
+      })
+
+      expect is_saved[0] != is_saved[1]
+      zone = chosen[if is_saved[0] { 0 } else { 1 }]
+      expect teachers[0].send(Server.rehearsals.zones()).last == zone
+      expect teachers[0].send(Server.my_rehearsals.list())[0].info.zone == zone
+    })
+  })
+}
+
+test "the chosen zone says which days are past, and which are too far ahead"
+    with scenarios, test_tabs {
+  play(() => {
+    wait_until(march(1), 21, 0)
+    tab = device_in("Asia/Tbilisi", "tamar")
+    tab.click("Schedule a rehearsal")
+    schedule_by_form(tab, march(1), "Asia/Tbilisi")
+    expect tab.is_visible("That day has already passed.")
+    choose_zone(tab, "America/New_York")
+    tab.click("Schedule")
+    expect tab.texts(css("h3")) == ["Monday, Mar 1 Today"]
+
+    // The form begins with today in the zone that it offers.
+    expect offered_zone(tab) == "America/New_York" and tab.value("Day") == "2027-03-01"
+
+    (tamar, last_day) = (signed_in("tamar"), Date { year: 2028, month: 3, day: 2 })
+    expect schedule_on(tamar, last_day, zone: "America/New_York") fails e
+      and e.message.contains("more than a year away")
+    _ = schedule_on(tamar, last_day, zone: "Asia/Tbilisi")
+  })
+}
+
+test "a zone is found by its city, and an open form keeps its own" with scenarios, test_tabs {
+  play(() => {
+    tamar = signed_in("tamar")
+    tab = tamar.open_tab("/rehearsals")
+    expect offered_zone(tab) == "UTC"
+    _ = schedule_on(tamar, march(9), zone: "Asia/Tbilisi")
+    wait(5s)
+    expect tab.value("Time zone") == "UTC"
+    tab.type("Time zone", "new york")
+    expect tab.texts(role(:option)).filter(it => it.contains("/")) == ["America/New_York"]
+  })
+}
+
+// The release before zones saved these, after Tamar scheduled March 2 from Tbilisi.
+const old_0: [u8] = embed "../test/before_zones/state.0"
+const old_1: [u8] = embed "../test/before_zones/state.1"
+const old_end: [u8] = embed "../test/before_zones/state.end"
+
+test "a rehearsal that was saved before zones keeps its day, and shows none"
+    with scenarios, test_tabs {
+  play_on([("data/state.0", old_0), ("data/state.1", old_1), ("data/state.end", old_end)], () => {
+    wait(1m)
+    zone = each("Asia/Tbilisi", "America/New_York")
+    tab = device_in(zone, "tamar")
+    tab.click("Change Tuesday, Mar 2")
+    tab.click("Edit")
+    tab.type("Place", "The hall")
+    tab.click("Save")
+    expect times(tab) == ["7:30 PM · The hall"] and offered_zone(tab) == zone
+    tab.close()
+
+    wait_until(march(2), 19, 59)
+    expect timings(signed_in("tamar")) == [:today]
+    wait_until(march(2), 20, 1)
+    expect timings(signed_in("tamar")).is_empty()
   })
 }

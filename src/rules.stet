@@ -10,7 +10,7 @@ pub State is saved_state.Stored {
 
   fn rules(before: State, after: State, edit tx: saved_state.Tx) {
     // A new table won't compile until it's listed here.
-    State { singers, songs, standings, rehearsals, attendances, turns } = after
+    State { singers, songs, standings, rehearsals, last_zone, attendances, turns } = after
     is_teacher = tx.role >= Role.teacher.rank()
 
     // ## Singers
@@ -71,14 +71,28 @@ pub State is saved_state.Stored {
       tx.keeps_rule("only a teacher changes the rehearsals", is_teacher or same_rehearsals)
     proved require kept_rehearsals
 
-    // The deadlines for answers and turns go by these two moments.
+    same_zone = last_zone == before.last_zone
+    kept_zone = tx.keeps_rule("only a teacher changes the offered zone", is_teacher or same_zone)
+    proved require kept_zone
+
+    // The deadlines for answers and turns go by these two moments, and the zone says why.
     same_days = rehearsals.all_changes(before.rehearsals, (_, old_rehearsal, new_rehearsal) => {
       (some(was), some(rehearsal)) = (old_rehearsal, new_rehearsal) else return true
-      rehearsal.day_begins == was.day_begins and rehearsal.day_ends == was.day_ends
+      rehearsal.day_begins == was.day_begins
+        and rehearsal.day_ends == was.day_ends
+        and rehearsal.zone == was.zone
     })
 
     kept_days = tx.keeps_rule("a rehearsal's day is never moved", same_days)
     proved require kept_days
+
+    zones_named = rehearsals.all_changes(before.rehearsals, (_, old_rehearsal, new_rehearsal) => {
+      (none, some(rehearsal)) = (old_rehearsal, new_rehearsal) else return true
+      rehearsal.zone is not none and rehearsal.zone == last_zone
+    })
+
+    kept_named = tx.keeps_rule("a new rehearsal has a zone, which is offered next", zones_named)
+    proved require kept_named
 
     // ## Standing
 

@@ -258,6 +258,29 @@ test "a rehearsal's day is never moved" {
     == "a rehearsal's day is never moved"
 }
 
+test "a rehearsal's zone is never changed" {
+  moved = Rehearsal { ..rehearsal_from(Moment.epoch()), zone: "Europe/London" }
+  expect broken_rule("tamar", sample_state(), db => db.rehearsals.put(first_day, moved))
+    == "a rehearsal's day is never moved"
+}
+
+test "only a teacher changes the offered zone" {
+  expect is_allowed("tamar", db => { db.last_zone = "UTC" })
+  expect not is_allowed("ana", db => { db.last_zone = "UTC" })
+}
+
+test "a new rehearsal has a zone, which is offered next" {
+  zones: List<Text?> = [none, "UTC", "Europe/London"]
+  (zone, offered) = (zones[each(0..3)], zones[each(0..3)])
+  is_saved = is_allowed("tamar", db => {
+    rehearsal = Rehearsal { ..rehearsal_from(Moment.epoch() + 24h), zone }
+    db.rehearsals.put(Date { ..first_day, day: 2 }, rehearsal)
+    db.last_zone = offered
+  })
+
+  expect is_saved == (zone is not none and zone == offered)
+}
+
 test "a song that's put away gets no requests, though one can be withdrawn or a mark given" {
   (shelved, top) = (sample_after(db => put_song_away(edit db)), part_of("ana", :top))
   expect broken_rule("ana", shelved, db => db.set_standing(top, :learning))

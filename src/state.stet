@@ -82,11 +82,13 @@ pub type Note = Text where it.char_count() <= 300, "Keep the note to 300 charact
 
 pub data RehearsalDetails { starts: TimeOfDay, place: ShortText = "", note: Note = "" }
 
-// Its day runs from midnight to midnight, in the time zone of the teacher who scheduled it.
+// Its day runs from midnight to midnight in `zone`, which is a name such as "Asia/Tbilisi". The
+// first releases saved only the two moments.
 pub data Rehearsal {
   details: RehearsalDetails,
   day_begins: Moment,
   day_ends: Moment,
+  zone: Text? = none,
   is_canceled: Bool = false,
 }
 
@@ -111,6 +113,7 @@ pub type State {
   pub singers: store.Table<Text, Singer, store.InMemory, SingerIndexes> = store.Table(),
   pub songs: store.Table<Text, Song, store.InMemory, SongIndexes> = store.Table(),  // by id
   pub rehearsals: store.Table<Date, Rehearsal> = store.Table(),
+  pub last_zone: Text? = none,  // the zone in which any teacher last scheduled
 
   // By singer, song and the voice's name. A part that hasn't been started has no row.
   standings: store.Table<(Text, Text, Text), Standing> = store.Table(),

@@ -29,7 +29,7 @@ pub view BoardView(board: Board) {
     <DayTile day={@rehearsal.day}/>
     <hgroup>
       <h1>"{day_name(@rehearsal.day)} " <TimingBadge rehearsal={@rehearsal}/></h1>
-      <p>{time_and_place(@rehearsal.details)}</p>
+      <p>{time_and_place(@rehearsal)}</p>
     </hgroup>
   </header>
   <Figures board={board}/>

@@ -39,7 +39,12 @@ pub view PlanPanel(board: Board) {
     </div>
   }
   if @singing is some(practice) {
-    <TurnDialog day={board.rehearsal.day} practice={practice} roll={board.roll} on.close={@singing = none}/>
+    <TurnDialog
+      day={board.rehearsal.day}
+      practice={practice}
+      roll={board.roll}
+      on.close={@singing = none}
+    />
   }
 }
 

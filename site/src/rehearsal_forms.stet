@@ -1,22 +1,25 @@
 // The dialogs in which a teacher schedules a rehearsal and edits one.
 import editing { Draft }
 import locale
+import text_search
 import time
+import widgets/combobox
 import widgets/dialog
-import ../../src/rehearsals { RehearsalDetails, RehearsalInfo }
+import ../../src/rehearsals { RehearsalDetails, RehearsalInfo, Zones }
 import ./layout { Field }
-import ./rehearsal_parts { day_name }
+import ./rehearsal_parts { day_name, other_zone }
 
 // `usual` is another rehearsal's details, whose time and place are offered again.
-pub view ScheduleDialog(usual: RehearsalDetails?, on.close) {
-  var today = locale.local_date(Clock.now())
+pub view ScheduleDialog(usual: RehearsalDetails?, zones: Zones, on.close) {
+  var offered = zones.last else locale.zone_name() else "UTC"
+  var today = locale.local_date(Clock.now(), @offered)
 
   <dialog.AlertDialog aria-label="Schedule a rehearsal" on.close={on.close()}>
     <h2>"Schedule a rehearsal"</h2>
     <form
       on.submit={
         // allow(unchecked-edit): It only suggests the usual time and place, and replaces nothing.
-        await Server.rehearsals.schedule(locale.zone_name() else "UTC", form)
+        await Server.rehearsals.schedule(form)
         on.close()
       }
     >
@@ -30,6 +33,7 @@ pub view ScheduleDialog(usual: RehearsalDetails?, on.close) {
           required
         />
       </div>
+      <ZoneField offered={@offered} listed={zones.listed}/>
       <Field label="Place" name="place" value={usual?.place else ""} autocomplete="off"/>
       <Field label="Note for the singers" name="note" autocomplete="off"/>
       <label>
@@ -49,6 +53,29 @@ pub view ScheduleDialog(usual: RehearsalDetails?, on.close) {
   </dialog.AlertDialog>
 }
 
+view ZoneField(offered: Text, listed: List<Text>) {
+  var typed = ""
+  live matches = listed.filter(zone => text_search.contains(zone, @typed.trim().replace(" ", "_")))
+
+  <div>
+    <label>
+      "Time zone"
+      <combobox.SearchableSelect
+        name="zone"
+        class="zone"
+        placeholder="Type a city"
+        initial={zone_option(offered)}
+        options={@matches.map(zone => zone_option(zone))}
+        no_options="No such zone. Try a large city near the class."
+        on.search={@typed = value}
+        required
+      />
+    </label>
+  </div>
+}
+
+fn zone_option(zone: Str) -> combobox.Option { combobox.Option { value: zone, label: zone } }
+
 const evening = time.TimeOfDay { hour: 19, minute: 0, second: 0, ms: 0 }
 
 pub view EditRehearsalDialog(rehearsal: RehearsalInfo, on.close) {
@@ -65,6 +92,7 @@ pub view EditRehearsalDialog(rehearsal: RehearsalInfo, on.close) {
       }
     >
       <Field label="Starts at" type="time" value={edit @draft.starts} required/>
+      if other_zone(rehearsal) is some(zone) { <p class="muted">"That's the time in {zone}."</p> }
       <Field label="Place" value={edit @draft.place} autocomplete="off"/>
       <Field label="Note for the singers" value={edit @draft.note} autocomplete="off"/>
       <p class="muted">"To move it to another day, cancel it and schedule a new one."</p>

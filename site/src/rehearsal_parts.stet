@@ -1,16 +1,23 @@
 // Small views of a rehearsal, which several screens draw.
 import locale
 import time { Date }
-import ../../src/rehearsals { RehearsalDetails, RehearsalInfo }
+import ../../src/rehearsals { RehearsalInfo }
 
 // As in "Thursday, Mar 4".
 pub fn day_name(day: Date) -> Text {
   "{locale.date(day, :weekday)}, {locale.date(day, :month_and_day)}"
 }
 
-// As in "7:00 PM · St Nino's hall".
-pub fn time_and_place(details: RehearsalDetails) -> Text {
-  starts = locale.time(details.starts)
+// The rehearsal's time zone, if it has one and that isn't this device's.
+pub fn other_zone(rehearsal: RehearsalInfo) -> Text? {
+  if rehearsal.zone == locale.zone_name() { none } else { rehearsal.zone }
+}
+
+// As in "7:00 PM · St Nino's hall", or "7:00 PM (America/New_York)" for someone who is elsewhere.
+pub fn time_and_place(rehearsal: RehearsalInfo) -> Text {
+  details = rehearsal.details
+  var starts = locale.time(details.starts)
+  if other_zone(rehearsal) is some(zone) { starts.add(" ({zone})") }
   if details.place.is_blank() { starts } else { "{starts} · {details.place}" }
 }
 

@@ -5,7 +5,7 @@ import widgets/dialog
 import widgets/menus
 import ../../src/account
 import ../../src/my_rehearsals { MyRehearsal }
-import ../../src/rehearsals { RehearsalInfo }
+import ../../src/rehearsals { RehearsalInfo, Zones }
 import ./earlier_rehearsals { EarlierRehearsals }
 import ./layout { Shell }
 import ./my_answer { MyAnswer }
@@ -15,13 +15,15 @@ import ./rehearsal_parts { DayTile, TimingBadge, day_name, time_and_place }
 view RehearsalsScreen() at "/rehearsals" in Shell {
   live me = await Server.account.me()
   live coming_up = await Server.my_rehearsals.list()
-  var is_scheduling = false
+
+  // This is fetched as the form opens, so that another teacher can't change its zone meanwhile.
+  var scheduling: Zones? = none
 
   <title>"Rehearsals"</title>
   <header>
     <h1>"Rehearsals"</h1>
     if @me.is_teacher {
-      <button class="primary" on.click={@is_scheduling = true}>
+      <button class="primary" on.click={@scheduling = await Server.rehearsals.zones()}>
         <Icon name={icons.plus}/>"Schedule a rehearsal"
       </button>
     }
@@ -33,8 +35,12 @@ view RehearsalsScreen() at "/rehearsals" in Shell {
     }
   </ul>
   if @me.is_teacher { <EarlierRehearsals/> }
-  if @is_scheduling {
-    <ScheduleDialog usual={@coming_up.last()?.info.details} on.close={@is_scheduling = false}/>
+  if @scheduling is some(zones) {
+    <ScheduleDialog
+      usual={@coming_up.last()?.info.details}
+      zones={zones}
+      on.close={@scheduling = none}
+    />
   }
 }
 
@@ -53,7 +59,7 @@ view RehearsalRow(mine: MyRehearsal, is_teacher: Bool) {
         " "
         <TimingBadge rehearsal={rehearsal}/>
       </h3>
-      <p class="muted">{time_and_place(rehearsal.details)}</p>
+      <p class="muted">{time_and_place(rehearsal)}</p>
       if not rehearsal.details.note.is_blank() { <p>{rehearsal.details.note}</p> }
     </div>
     if not rehearsal.is_canceled { <MyAnswer rehearsal={mine}/> }

@@ -49,7 +49,7 @@ view NextRehearsal(rehearsals: List<MyRehearsal>) {
       <div class="rehearsal-words">
         <small>"Next rehearsal"</small>
         <h2>"{day_name(next.info.day)} " <TimingBadge rehearsal={next.info}/></h2>
-        <p class="muted">{time_and_place(next.info.details)}</p>
+        <p class="muted">{time_and_place(next.info)}</p>
         if not next.info.details.note.is_blank() { <p>{next.info.details.note}</p> }
       </div>
       <MyAnswer rehearsal={next}/>
