@@ -1,12 +1,7 @@
 # Notes
 
 ## Open questions
-The brief leaves these open. Each says what the app does for now.
-
-- **Does "present" mean "said they're coming"?** It does. The teacher may change anyone's answer, for someone who stays away or turns up unannounced. The latest change counts, so until the day is over a singer can undo that, and be back in the trios. The teacher's word could be final instead.
-- **Does holding a part make someone steady?** No. After three held turns in a row the app says that the learner looks ready, and the teacher decides.
-- **May singers see each other's standing?** No. A singer only sees the names of the two who sang beside them in their own turns.
-- **May anyone join?** Yes, with an email address that's theirs. A newcomer sees the songs, and when and where the rehearsals are, and is on the roll at once. A stranger can fill the board with requests until a teacher disables them. To have the teacher invite everyone, change share/joining.stet.
+None.
 
 ## Rules that always hold
 A *part* is one voice of one song: top, middle or bass. In each part, a singer has not started, is learning, or is steady. A *turn* is one learner singing their part in a trio.
@@ -18,7 +13,7 @@ A *part* is one voice of one song: top, middle or bass. In each part, a singer h
 5. A singer can't change their answer once the rehearsal's day is over.
 6. Only a teacher changes the songs and the rehearsals, and records or removes a turn.
 7. A turn is only recorded for a trio that meets rule 1 at that moment, and never before the rehearsal's day or for a song that's put away. No turn is ever in a rehearsal that's been canceled or removed.
-8. A singer can't find out another's standing, attendance, results or notes, except that the two who supported them were there and steady.
+8. Singers don't see each other's standing. A singer can't find out another's standing, attendance, results or notes, except that the two who supported them were there and steady.
 9. A singer has left just when their account is disabled, or their invitation has been withdrawn.
 10. A teacher is never shown two current singers under the same label, and a label's address is that person's own.
 11. A singer can't find out another's email address.
@@ -34,6 +29,7 @@ A *part* is one voice of one song: top, middle or bass. In each part, a singer h
 | Accounts | joins, signs in | changes their name and password | also invites, disables and gives roles |
 
 ## Other rules
+- Anyone may join, with an email address that's theirs, and is on the roll at once. To have the teacher invite everyone, change share/joining.stet.
 - No name is refused for being another's. A name is *shared* when someone else who hasn't left has the same one, ignoring capitals, extra spaces and characters that don't show. Teachers and open invitations count, and a name with an @ in it is always shared.
 - A teacher is shown a shared name with its address, as "Nino (nino.k@example.com)", and any other name alone. That's a *label*, and it follows the names as they are now. A singer who isn't a teacher sees plain names.
 - In a past turn, someone who has left and whose name is shared is "Nino (left)". Elsewhere they keep their address, unless it went with a withdrawn invitation.
@@ -41,7 +37,8 @@ A *part* is one voice of one song: top, middle or bass. In each part, a singer h
 - A teacher sings too, and supports a learner on the same terms as anyone else.
 - A learner may be given any of the three voices, and may learn several at once. Each part gets a trio of its own.
 - The suggestions share the work among the steady singers, and the teacher may pick any other sound trio. One singer can be in several suggestions, since trios sing one after another.
-- Someone who hasn't answered isn't present.
+- *Present* means marked as coming, so someone who hasn't answered isn't. The latest change counts, whether it's the singer's or a teacher's.
+- Holding a part never makes someone steady. After three held turns in a row the app says that the learner looks ready, and the teacher decides.
 - There's at most one rehearsal a day. It can be scheduled from today to a year ahead, and repeated weekly up to 26 times. If one day of a series is taken, none is added.
 - A rehearsal's day runs from midnight to midnight in the time zone that the teacher chose for its series. That zone also says which days are past or too far ahead, and can't be edited. An unknown zone is refused.
 - The form offers the zone in which any teacher last scheduled, even if that rehearsal has been removed, and today's date there. If none is saved, it offers the device's, or UTC if that names none. A scheduling that's refused saves no zone. The list has UTC and the zones that are named for places, such as America/New_York.
