@@ -2,6 +2,7 @@
 """Fills the built server with a very large choir, and checks its board's figures and its speed.
 
 Of 60 singers, 54 are each steady in one voice of 40 songs, and 6 are learning a voice of each song.
+They share 20 names, so each is shown with an address.
 """
 import http.cookiejar
 import json
@@ -13,7 +14,7 @@ import urllib.request
 from datetime import datetime, timedelta, timezone
 
 VOICES = ["top", "middle", "bass"]
-SINGERS, LEARNERS, SONGS = 60, 6, 40
+SINGERS, LEARNERS, SONGS, NAMES = 60, 6, 40, 20
 TEACHER = {"email": "tamar@example.com", "password": "three-voices-one-song"}
 DAY = str(datetime.now(timezone.utc).date() + timedelta(days=2))
 
@@ -45,7 +46,7 @@ def fill():
     call("rehearsals/schedule", zone="UTC", day=DAY, weeks=1, details={"starts": "19:00"})
     songs = [call("songs/add", details={"title": f"Song {n}"}) for n in range(SONGS)]
     for n in range(SINGERS):
-        call("people/invite", name=f"Singer {n}", email=f"singer{n}@example.com", role="singer")
+        call("people/invite", name=f"Singer {n % NAMES}", email=f"singer{n}@example.com", role="singer")
 
     singers = [account["id"] for account in call("people/list") if account["role"] == "singer"]
     for n, singer in enumerate(singers):
@@ -58,10 +59,14 @@ def fill():
 
 def check_board():
     started = time.monotonic()
-    plan = call("board/on_day", day=DAY)["plan"]
+    board = call("board/on_day", day=DAY)
     seconds = time.monotonic() - started
     print(f"the board took {seconds:.2f} s")
 
+    labels = {f"Singer {n % NAMES} (singer{n}@example.com)" for n in range(SINGERS)}
+    assert {entry["person"]["label"] for entry in board["roll"]} == labels | {"Teacher"}
+
+    plan = board["plan"]
     steady_in_each_voice = (SINGERS - LEARNERS) // 3
     assert len(plan["practices"]) == LEARNERS * SONGS and not plan["shortages"]
     assert all(it["trio_count"] == steady_in_each_voice**2 for it in plan["practices"])
