@@ -4,7 +4,7 @@
 None.
 
 ## Rules that always hold
-A *part* is one voice of one song: top, middle or bass. In each part, a singer has not started, is learning, or is steady. A *turn* is one learner singing their part in a trio.
+A *part* is one voice of one song: top, middle or bass. In each part, a singer has not started, is learning, or is steady. A *turn* is one learner singing their part in a trio. A *slot* is one trio, in one room of one round of a rehearsal's running order.
 
 1. A suggested trio has three different people, all present. One is learning their voice, and the other two are steady in the other two voices of that song.
 2. Each learner who is present is on the board once for each part. They're only said to lack support when no such trio can be made, and whoever is offered as a supporter is in one.
@@ -13,11 +13,15 @@ A *part* is one voice of one song: top, middle or bass. In each part, a singer h
 5. A singer can't change their answer once the rehearsal's day is over.
 6. Only a teacher changes the songs and the rehearsals, and records or removes a turn.
 7. A turn is only recorded for a trio that meets rule 1 at that moment, and never before the rehearsal's day or for a song that's put away. No turn is ever in a rehearsal that's been canceled or removed.
-8. Singers don't see each other's standing. A singer can't find out another's standing, attendance, results or notes, except that the two who supported them were there and steady.
+8. Singers don't see each other's standing. A singer can't find out another's standing, attendance, results or notes, except that the two who supported them were there and steady, and what they can guess from their own waiting slots alone.
 9. A singer has left just when their account is disabled, or their invitation has been withdrawn.
 10. A teacher is never shown two current singers under the same label, and a label's address is that person's own.
 11. A singer can't find out another's email address.
 12. Scheduling a rehearsal never changes when another's day begins or ends.
+13. Nobody is planned into two slots of one round, and no part has two slots in an order.
+14. A slot that's shown as waiting is a sound trio, which is one that meets rule 1. Planning and repairing change no standing, answer or turn.
+15. The order never tells a singer who else is in a slot, or how another's turn went.
+16. Only a teacher plans or repairs, and only until the rehearsal's day is over, and not while it's canceled. Nothing else moves a slot, and an order is removed with its rehearsal.
 
 | | A visitor | A singer | A teacher |
 |-|-|-|-|
@@ -25,6 +29,7 @@ A *part* is one voice of one song: top, middle or bass. In each part, a singer h
 | Standing | nothing | sees their own, asks to learn a part, and withdraws | sees and sets everyone's |
 | Attendance | nothing | sees and gives their own answer | sees and sets everyone's |
 | Trios, and who lacks support | nothing | nothing | sees them |
+| Running order | nothing | sees their own waiting slots, with no names | sees, plans and repairs it |
 | Turns, with results and notes | nothing | sees their own | sees, records and removes everyone's |
 | Accounts | joins, signs in | changes their name and password | also invites, disables and gives roles |
 
@@ -33,7 +38,7 @@ A *part* is one voice of one song: top, middle or bass. In each part, a singer h
 - No name is refused for being another's. A name is *shared* when someone else who hasn't left has the same one, ignoring capitals, extra spaces and characters that don't show. Teachers and open invitations count, and a name with an @ in it is always shared.
 - A teacher is shown a shared name with its address, as "Nino (nino.k@example.com)", and any other name alone. That's a *label*, and it follows the names as they are now. A singer who isn't a teacher sees plain names.
 - In a past turn, someone who has left and whose name is shared is "Nino (left)". Elsewhere they keep their address, unless it went with a withdrawn invitation.
-- The Singers screen has each address under its name, and uses plain names in its menus and questions. The link to one's own account has a plain name too.
+- The Singers screen has each address under its name, and uses labels in its menus and questions. The link to one's own account has a plain name.
 - A teacher sings too, and supports a learner on the same terms as anyone else.
 - A learner may be given any of the three voices, and may learn several at once. Each part gets a trio of its own.
 - The suggestions share the work among the steady singers, and the teacher may pick any other sound trio. One singer can be in several suggestions, since trios sing one after another.
@@ -46,7 +51,7 @@ A *part* is one voice of one song: top, middle or bass. In each part, a singer h
 - A rehearsal that was saved before there were zones keeps its day, and shows no zone.
 - A rehearsal can't be moved to another day, since the answers were about that day. A canceled one keeps its answers, and stays listed until its day is over or a teacher removes it. One that has turns can't be canceled, and the page can't cancel one, or put it back on, once its day is over.
 - After the day, a teacher can still correct the roll and record a turn, which goes by the standings as they are then.
-- A singer can't answer for a canceled rehearsal, though a teacher can still correct its roll. Removing a rehearsal removes its answers, so the page asks first.
+- A singer can't answer for a canceled rehearsal, though a teacher can still correct its roll. Removing a rehearsal removes its answers and its running order, so the page asks first.
 - A turn can be removed but not edited. It stays if a standing or an answer changes later.
 - Two songs may share a title if their regions differ, and are then named with their regions.
 - A song's link to a recording has to be a web address that can be opened, of up to 500 bytes.
@@ -54,3 +59,18 @@ A *part* is one voice of one song: top, middle or bass. In each part, a singer h
 - Someone whose account is disabled is on no roll, in no trio and in no count of singers, even for an earlier rehearsal. Their standing comes back if they're enabled, and past turns still name them.
 - Someone who has been invited can be given a standing, and be marked as coming, before they accept. Inviting their address again sends a new link if the name is the same, and is refused if it isn't.
 - A form in a dialog stays open at a tap beside it. Only Cancel or Escape throws away what's typed.
+
+## The running order
+- A teacher chooses 1 to 30 rounds and 1 to 6 rooms. Planning again asks first, and replaces the whole order. If another teacher has planned since the screen was drawn, a plan that wasn't asked about is refused.
+- It's filled round by round, room by room. A part can be chosen if it has no slot or turn at this rehearsal, its song isn't put away, and it has a sound trio among those still free in that round. If none can, the room stays empty. *Tonight* counts this rehearsal's recorded turns and waiting slots.
+  1. The learner has the fewest turns tonight as a learner. Next, their last turn at an earlier rehearsal is on the oldest day, with never first. Next, the roll's order.
+  2. The part is the one that they last sang on the oldest earlier day, with never first. Next, the board's order.
+  3. The supporters are the pair with the fewest supporting turns tonight, added together. Next, the roll's order, for the higher voice first.
+- In 1 and 2, only turns as the learner count, held or not. Having supported someone last week doesn't move anyone down.
+- A slot is *sung* if its part has a turn at this rehearsal, however that was recorded, and shows the latest one's result and singers. Otherwise it's *broken* if its trio isn't sound or its song is put away, and gives one reason. Otherwise it's *waiting*, and from the rehearsal's day it opens the turn's dialog with its supporters chosen.
+- The first round with a waiting slot is marked "Next". Empty rounds at the end aren't shown.
+- Once there's an order, "Left out" has each learner who has a trio card but no turn tonight as a learner, in the roll's order.
+- "Repair" empties all broken slots, and then refills those in order. Each keeps its part if that can be chosen, with supporters by 3, and is otherwise filled as above, so it may take the part of a later broken slot. No other slot changes, and a sung slot's planned three still aren't free in its round.
+- "Repair" is offered while a slot is broken, and doesn't ask first. It never fills a room that was already empty, even one that an earlier repair emptied.
+- A canceled rehearsal shows nobody its order until it's put back on. After its day, a teacher still sees the order, which goes by the standings and answers as they are then.
+- With each rehearsal that's coming up, everyone sees their own waiting slots: the round, room, song, their voice, and whether they're learning or supporting. That includes a teacher, on the Rehearsals screen.
