@@ -91,6 +91,28 @@ test "a teacher tells two Ninos apart by their addresses, which a singer is neve
   })
 }
 
+test "the Singers screen's menus and questions say which Nino they're about"
+    with scenarios, test_tabs {
+  play(() => {
+    Class { tamar, nino_k, nino_b, .. } = two_ninos()
+    tamar.send(Server.people.invite("Nino", "nino.z@example.com", :singer))
+    tab = tamar.open_tab("/singers")
+    expect tab.texts(css(".account-name a")) == ["Ana", "Gio", "Nino", "Nino", "Nino", "Teacher"]
+    expect tab.is_visible("Account of Ana")
+
+    tab.click("Account of {b_label}")
+    tab.click("Make a teacher")
+    expect tab.is_visible("Make {b_label} a teacher?")
+    tab.click("Yes, make them one")
+    expect [nino_k, nino_b].map(it => it.client.send(Server.account.me()).is_teacher)
+      == [false, true]
+
+    tab.click("Account of Nino (nino.z@example.com)")
+    tab.click("Withdraw the invitation")
+    expect tab.is_visible("Withdraw Nino (nino.z@example.com)'s invitation?")
+  })
+}
+
 // ## Everywhere that a teacher looks
 
 // Everyone is called Nino, even the teacher, and there's something for each part of a screen to

@@ -50,6 +50,7 @@ claim never uses State.turn_count except [board.earlier, rehearsals.set_canceled
 // A label may have an email address in it, so only these, which take `Staff`, may make one.
 claim never uses labels.label except [
   board.on_day,
+  people.list,
   standings.in_song,
   standings.of_singer,
   turns.record,

@@ -13,6 +13,7 @@ import ../share/voices { Cover }
 import ./account
 import ./account { UserName }
 import ./account_mail
+import ./labels
 import ./roles
 import ./roles { Role }
 import ./state { database, Singer, State }
@@ -34,6 +35,7 @@ pub fn add_first_teacher() {
 pub data Account {
   key id: Text,
   name: Text,
+  label: Text,
   email: Text,
   role: Role,
   is_invited: Bool,
@@ -45,10 +47,12 @@ pub data Account {
 pub Account is fields.Fields
 
 export query list(staff: Staff) -> List<Account> {
-  db = database.state()
-  database.members().list().items.map(member => Account {
+  // The accounts are read first, so that someone who joins just now can't be without their row.
+  (accounts, db) = (database.members(), database.state())
+  accounts.list().items.map(member => Account {
     id: member.id,
     name: account.name_of(db, member.id),
+    label: labels.label(db, accounts, member.id),
     email: member.name,
     role: roles.with_rank(member.role),
     is_invited: member.invited,

@@ -58,7 +58,7 @@ view AccountName(account: Account) {
 view AccountMenu(account: Account) {
   live other_role = if account.role is :teacher { Role.singer } else { Role.teacher }
 
-  <menus.Menu class="ghost icon small" aria-label="Account of {account.name}">
+  <menus.Menu class="ghost icon small" aria-label="Account of {account.label}">
     view label() { <Icon name={icons.ellipsis}/> }
     <menus.MenuItem on.click={give_role(account, @other_role)}>
       "Make a {@other_role.name}"
@@ -80,7 +80,7 @@ action give_role(account: Account, role: Role) {
   detail = "They'll see everyone's standing and notes, and can demote or disable any other teacher, including you."
   if role is :singer
       or await dialog.confirm(
-        "Make {account.name} a teacher?",
+        "Make {account.label} a teacher?",
         detail,
         accept: "Yes, make them one",
       ) {
@@ -92,7 +92,7 @@ action withdraw(account: Account) {
   skip if running
 
   detail = "Their link stops working, and they're taken off every list. This can't be undone."
-  question = "Withdraw {account.name}'s invitation?"
+  question = "Withdraw {account.label}'s invitation?"
   if await dialog.confirm(question, detail, accept: "Withdraw", is_destructive: true) {
     await Server.people.withdraw(account.id)
   }
