@@ -51,3 +51,7 @@ pub data Trio { song: Text, learning: Voice, singers: ByVoice<Text> }
 pub fn Trio.part(self) -> Part {
   Part { singer: @singers.of(@learning), song: @song, voice: @learning }
 }
+
+pub fn Trio.has(self, singer: Str) -> Bool {
+  @singers.top == singer or @singers.middle == singer or @singers.bass == singer
+}

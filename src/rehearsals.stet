@@ -141,4 +141,5 @@ export mutation remove(_: Staff, edit db: State, day: Date) {
   if not rehearsal.is_canceled { fail calls.invalid("That rehearsal is on. Cancel it first.") }
   db.rehearsals.remove(day)
   db.remove_attendances(day)
+  db.remove_order(day)
 }

@@ -10,7 +10,7 @@ pub State is saved_state.Stored {
 
   fn rules(before: State, after: State, edit tx: saved_state.Tx) {
     // A new table won't compile until it's listed here.
-    State { singers, songs, standings, rehearsals, last_zone, attendances, turns } = after
+    State { singers, songs, standings, rehearsals, last_zone, attendances, turns, orders } = after
     is_teacher = tx.role >= Role.teacher.rank()
 
     // ## Singers
@@ -174,11 +174,50 @@ pub State is saved_state.Stored {
     )
     kept_unedited = tx.keeps_rule("a turn is never edited", unedited)
     proved require kept_unedited
+
+    // ## Running orders
+
+    same_orders = orders.all_changes(before.orders, (_, _, _) => false)
+    kept_orders = tx.keeps_rule("only a teacher changes an order", is_teacher or same_orders)
+    proved require kept_orders
+
+    in_time = orders.all_changes(before.orders, (day, _, new_order) => {
+      rehearsal = rehearsals.get(day) else return true
+      new_order is not none and not rehearsal.is_canceled and tx.now < rehearsal.day_ends
+    })
+
+    kept_in_time = tx.keeps_rule(
+      "an order only changes while its rehearsal is on and isn't over, and only goes with it",
+      in_time,
+    )
+    proved require kept_in_time
+
+    // This is no invariant, since a slot stays when it breaks.
+    sound_slots = orders.all_changes(before.orders, (day, old_order, new_order) => {
+      order = new_order else return true
+      order.slots.all(slot => {
+        (old_order is some(was) and was.slots.has(slot))
+          or (after.is_sound(day, slot.trio) and songs.get(slot.trio.song)?.is_put_away == false)
+      })
+    })
+
+    kept_slots = tx.keeps_rule("a new slot is a sound trio, in a song that's in use", sound_slots)
+    proved require kept_slots
+
+    none_saved = orders.all_changes(before.orders, (_, _, new_order) => new_order is none)
+    same_records = same_turns
+      and standings.all_changes(before.standings, (_, _, _) => false)
+      and attendances.all_changes(before.attendances, (_, _, _) => false)
+    kept_records = tx.keeps_rule(
+      "saving an order changes no standing, answer or turn",
+      none_saved or same_records,
+    )
+    proved require kept_records
   }
 
   // These are true of all the rows, so a release also tests them on those that it starts with.
   fn invariants(before: State, after: State, edit checks: saved_state.Checks) {
-    State { rehearsals, attendances, turns, .. } = after
+    State { rehearsals, attendances, turns, orders, .. } = after
 
     turns_have_rehearsals = turns.all_changes(before.turns, ((day, _), _, new_turn) => {
       new_turn is none or rehearsals.get(day)?.is_canceled == false
@@ -210,19 +249,72 @@ pub State is saved_state.Stored {
     kept_none_left = checks.keeps_rule("a rehearsal's answers are removed with it", none_left)
     proved require kept_none_left
 
-    // Those four rules are about the rows that change. This shows that they cover all the rows.
-    all_hold = turns_have_rehearsals and still_on and answers_have_rehearsals and none_left
+    // So would an order.
+    orders_have_rehearsals = orders.all_changes(before.orders, (day, _, new_order) => {
+      new_order is none or rehearsals.has(day)
+    })
+
+    kept_orders = checks.keeps_rule("an order is for a rehearsal", orders_have_rehearsals)
+    proved require kept_orders
+
+    no_order_left = rehearsals.all_changes(before.rehearsals, (day, _, new_rehearsal) => {
+      new_rehearsal is not none or not orders.has(day)
+    })
+
+    kept_no_order = checks.keeps_rule("a rehearsal's order is removed with it", no_order_left)
+    proved require kept_no_order
+
+    no_clashes = orders.all_changes(before.orders, (_, _, new_order) => {
+      order = new_order else return true
+      has_no_clash(order.slots)
+    })
+
+    kept_apart = checks.keeps_rule(
+      "nobody has two slots in a round, no room has two, and no part has two in an order",
+      no_clashes,
+    )
+    proved require kept_apart
+
+    // Those rules are about the rows that change. This shows that they cover all the rows.
+    all_hold = turns_have_rehearsals
+      and still_on
+      and answers_have_rehearsals
+      and none_left
+      and orders_have_rehearsals
+      and no_order_left
+      and no_clashes
     proved require if before.is_valid() and checks.have_passed() and all_hold { after.is_valid() }
   }
 }
 
-// Every turn is in a rehearsal that exists and isn't canceled, and every answer is about one that
-// exists.
-spec fn State.is_valid(self) -> Bool {
-  every key: (Date, Text) {
-    (@turns.row(key) is none or @rehearsals.row(key.0)?.is_canceled == false)
-      and (@attendances.row(key) is none or @rehearsals.row(key.0) is not none)
+pub fn has_no_clash(slots: [Slot]) -> Bool {
+  every i in 0..slots.size {
+    every j in 0..i { are_apart(slots[i], slots[j]) }
   }
+}
+
+pub fn are_apart(one: Slot, other: Slot) -> Bool {
+  ByVoice { top, middle, bass } = other.trio.singers
+  one.trio.part() != other.trio.part()
+    and (one.round != other.round
+      or (one.room != other.room
+        and not one.trio.has(top)
+        and not one.trio.has(middle)
+        and not one.trio.has(bass)))
+}
+
+// Every turn is in a rehearsal that exists and isn't canceled, and every answer and order is about
+// one that exists. No order has a clash.
+spec fn State.is_valid(self) -> Bool {
+  (every day: Date {
+    if @orders.row(day) is some(order) {
+      @rehearsals.row(day) is not none and has_no_clash(order.slots)
+    }
+  })
+    and every key: (Date, Text) {
+      (@turns.row(key) is none or @rehearsals.row(key.0)?.is_canceled == false)
+        and (@attendances.row(key) is none or @rehearsals.row(key.0) is not none)
+    }
 }
 
 pub proof fn new_state_is_valid() { claim State {}.is_valid() }

@@ -297,3 +297,108 @@ test "a singer doesn't answer for a canceled rehearsal" {
     == "a singer doesn't answer for a canceled rehearsal"
   expect broken_rule("tamar", canceled, db => db.attendances.put(anas, :away)) is none
 }
+
+// ## Running orders
+
+fn slot_in(
+  round: Int,
+  room: Int,
+  top: Str = "nino",
+  middle: Str = "ana",
+  bass: Str = "gio",
+) -> Slot {
+  singers = ByVoice<Text> { top, middle, bass }
+  Slot { round, room, trio: Trio { song: "song", learning: :middle, singers } }
+}
+
+fn save_order(edit db: State, slots: [Slot] = [slot_in(1, 1)], day: Date = first_day) {
+  db.set_order(day, Order { rounds: 2, rooms: 2, slots })
+}
+
+test "only a teacher changes an order" {
+  expect is_allowed("tamar", db => save_order(edit db))
+  expect broken_rule("ana", sample_state(), db => save_order(edit db))
+    == "only a teacher changes an order"
+}
+
+test "an order isn't saved late or for a canceled rehearsal, nor removed by itself" {
+  rule = "an order only changes while its rehearsal is on and isn't over, and only goes with it"
+  midnight = Moment.epoch() + 24h
+  expect is_allowed("tamar", midnight - 1ms, db => save_order(edit db))
+  expect broken_rule("tamar", sample_state(), midnight, db => save_order(edit db)) == rule
+  expect broken_rule("tamar", sample_after(db => cancel(edit db)), db => save_order(edit db))
+    == rule
+  expect broken_rule(
+    "tamar",
+    sample_after(db => save_order(edit db)),
+    db => db.remove_order(first_day),
+  ) == rule
+}
+
+test "a new slot is sound, though one that has broken may stay" {
+  is_put_away = each(true, false)
+  var broken = sample_state()
+  if is_put_away {
+    put_song_away(edit broken)
+  } else {
+    broken.set_attendance(first_day, "gio", :away)
+  }
+
+  expect broken_rule("tamar", broken, db => save_order(edit db))
+    == "a new slot is a sound trio, in a song that's in use"
+
+  save_order(edit broken, [slot_in(1, 1), slot_in(2, 1, middle: "tamar")])
+  expect broken_rule("tamar", broken, db => save_order(edit db)) is none
+}
+
+test "saving an order changes no standing, answer or turn" {
+  expect broken_rule("tamar", sample_state(), db => {
+    save_order(edit db)
+    match each(0..3) {
+      0 => db.set_standing(part_of("tamar", :top), :steady)
+      1 => db.set_attendance(first_day, "tamar", :coming)
+      else => record(edit db)
+    }
+  }) == "saving an order changes no standing, answer or turn"
+}
+
+test "no order is left without its rehearsal" {
+  planned = sample_after(db => save_order(edit db))
+  expect broken_rule("tamar", planned, db => remove_with_answers(edit db))
+    == "a rehearsal's order is removed with it"
+  expect broken_rule("tamar", planned, db => {
+    remove_with_answers(edit db)
+    db.remove_order(first_day)
+  }) is none
+
+  expect broken_rule("tamar", sample_state(), db => save_order(edit db, [], Date {
+    ..first_day,
+    day: 2,
+  })) == "an order is for a rehearsal"
+}
+
+test "nobody has two slots in a round, no room has two, and no part has two in an order" {
+  // With these, there's a second trio that has none of the first's singers.
+  larger = sample_after(db => {
+    for (id, voice) in [(Text("eka"), Voice.top), ("dato", :middle), ("luka", :bass)] {
+      db.singers.put(id, Singer { name: "Someone" })
+      db.set_attendance(first_day, id, :coming)
+      db.set_standing(part_of(id, voice), if voice is :middle { :learning } else { :steady })
+    }
+
+    for voice in [Voice.top, Voice.bass] { db.set_standing(part_of("ana", voice), :steady) }
+  })
+
+  fair = each(slot_in(1, 2, "eka", "dato", "luka"), slot_in(2, 1, middle: "dato"))
+  expect broken_rule("tamar", larger, db => save_order(edit db, [slot_in(1, 1), fair])) is none
+
+  clashing = each(
+    slot_in(1, 1, "eka", "dato", "luka"),
+    slot_in(1, 2, "nino", "dato", "luka"),
+    slot_in(1, 2, "eka", "dato", "gio"),
+    slot_in(1, 2, "ana", "dato", "luka"),
+    slot_in(2, 1, "eka", "ana", "luka"),
+  )
+  expect broken_rule("tamar", larger, db => save_order(edit db, [slot_in(1, 1), clashing]))
+    == "nobody has two slots in a round, no room has two, and no part has two in an order"
+}

@@ -103,9 +103,21 @@ pub TurnIndexes is store.Indexes<(Date, Text), Private<Turn>> {
   fn add_keys(edit self, _key: (Date, Text), turn: Private<Turn>) { @learner.add(turn.owner) }
 }
 
+// ## Running orders
+
+pub type Rounds = Int where 1 <= it <= 30, "Choose from 1 to 30 rounds."
+pub type Rooms = Int where 1 <= it <= 6, "Choose from 1 to 6 rooms."
+
+// Rounds and rooms are counted from 1.
+pub data Slot { round: Int, room: Int, trio: Trio }
+
+// `rounds` and `rooms` are what the teacher chose. The slots go by round and then by room, and an
+// empty room has none. Whether one is sung, broken or waiting isn't saved.
+pub data Order { rounds: Rounds, rooms: Rooms, slots: List<Slot> }
+
 // ## The tables
 
-// Other modules reach the last three tables only through the methods in this file, and main.stet
+// Other modules reach the last four tables only through the methods in this file, and main.stet
 // says who may call those that read. `Private` rows wouldn't be enough, since a key alone gives
 // away what someone is learning, or that they were there.
 pub type State {
@@ -121,6 +133,7 @@ pub type State {
 
   // By day and id. Each turn's owner is its learner, and only access.stet can look inside one.
   turns: store.Table<(Date, Text), Private<Turn>, store.InMemory, TurnIndexes> = store.Table(),
+  orders: store.Table<Date, Order> = store.Table(),
 }
 
 pub State is store.Tables
@@ -163,6 +176,8 @@ pub spec fn State.learner_in(self, day: Date, id: Text) -> Text? { @turns.row((d
 
 pub fn State.turn_count(self, day: Date) -> Int { @turns.count_under(day) }
 
+pub fn State.order_on(self, day: Date) -> Order? { @orders.get(day) }
+
 // ## Changing what's private
 // These return nothing, so that they give nothing away.
 
@@ -182,6 +197,10 @@ pub fn State.add_turn(edit self, day: Date, id: Str, turn: Turn) {
 }
 
 pub fn State.remove_turn(edit self, day: Date, id: Str) { @turns.remove((day, id)) }
+
+pub fn State.set_order(edit self, day: Date, order: Order) { @orders.put(day, order) }
+
+pub fn State.remove_order(edit self, day: Date) { @orders.remove(day) }
 
 // ## Sound trios
 

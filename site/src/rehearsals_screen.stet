@@ -92,7 +92,7 @@ action remove(day: Date) {
   skip if running
 
   question = "Remove the rehearsal on {day_name(day)}?"
-  detail = "Everyone's answers go too, and the singers will no longer see that it was canceled. This can't be undone."
+  detail = "Everyone's answers and any running order go too, and the singers will no longer see that it was canceled. This can't be undone."
   if await dialog.confirm(
     question,
     detail,
