@@ -94,7 +94,7 @@ fn parts_being_learned(db: State, day: Date, roll: [RollEntry], song: Str) -> Li
   parts
 }
 
-fn learned_by(db: State, singer: Str, song: Str) -> List<Part> {
+pub fn learned_by(db: State, singer: Str, song: Str) -> List<Part> {
   claim result.all_distinct(it => it)
   claim every part: Part {
     result.has(part)
@@ -107,13 +107,13 @@ fn learned_by(db: State, singer: Str, song: Str) -> List<Part> {
 }
 
 // The trio whose supporters have been suggested least so far, so that the work is shared out.
-fn lightest(possible: [Trio], loads: Map<Text, Int>) -> Trio? {
+pub fn lightest(possible: [Trio], loads: Map<Text, Int>) -> Trio? {
   claim if result is some(trio) { possible.has(trio) } else { possible.is_empty() }
 
   possible.min_by(trio => supporters(trio).sum(singer => loads.get(singer) else 0))
 }
 
-fn supporters(trio: Trio) -> List<Text> {
+pub fn supporters(trio: Trio) -> List<Text> {
   trio.learning.others().map(voice => trio.singers.of(voice))
 }
 

@@ -97,10 +97,14 @@ pub data Rehearsal {
 // The note is the teacher's, for the learner to read.
 pub data Turn { trio: Trio, outcome: Outcome, note: Note }
 
-pub data TurnIndexes { learner: store.Index<Text> }
+// `part` lets a singer's query ask whether a slot has been sung, without opening anyone's turn.
+pub data TurnIndexes { learner: store.Index<Text>, part: store.Index<(Text, Text, Text)> }
 
 pub TurnIndexes is store.Indexes<(Date, Text), Private<Turn>> {
-  fn add_keys(edit self, _key: (Date, Text), turn: Private<Turn>) { @learner.add(turn.owner) }
+  fn add_keys(edit self, _key: (Date, Text), turn: Private<Turn>) {
+    @learner.add(turn.owner)
+    @part.add(key_of(turn.read_for_index(@part).trio.part()))
+  }
 }
 
 // ## Running orders
@@ -170,6 +174,11 @@ pub fn State.turns_of(self, learner: Str) -> List<TurnRow> {
 
 // Oldest first.
 pub fn State.turns_on(self, day: Date) -> List<TurnRow> { @turns.all().under(day).to_list() }
+
+// The day of each turn in this part, oldest first.
+pub fn State.days_sung(self, part: Part) -> List<Date> {
+  @turns.all_with_key(it => it.part, key_of(part)).keys().map(((day, _)) => day)
+}
 
 // Whose turn this is, for claims.
 pub spec fn State.learner_in(self, day: Date, id: Text) -> Text? { @turns.row((day, id))?.owner }

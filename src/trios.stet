@@ -1,6 +1,6 @@
 // Finding the trios that put a learner between two steady singers.
 import time { Date }
-import ../share/voices { ByVoice, Part, Standing, Trio, Voice }
+import ../share/voices { ByVoice, Part, Standing, Trio, Voice, by_voice }
 import ./state { State }
 
 // Every trio in which this learner could practice their part on that day.
@@ -18,10 +18,13 @@ pub fn possible(db: State, day: Date, part: Part) -> List<Trio> {
       and (part.voice is :bass or can_be_leaned_on(db, day, part, "bass", trio.singers.bass))
   }
 
-  tops = candidates(db, day, part, :top)
-  middles = candidates(db, day, part, :middle)
-  basses = candidates(db, day, part, :bass)
-  line_ups(tops, middles, basses)
+  among(part, by_voice(voice => candidates(db, day, part, voice)))
+}
+
+// The trios of three different people that these candidates can make. They're in the candidates'
+// order, for the higher voice first.
+pub fn among(part: Part, there: ByVoice<List<Text>>) -> List<Trio> {
+  line_ups(there.top, there.middle, there.bass)
     .filter(it => it.top != it.middle and it.top != it.bass and it.middle != it.bass)
     .map(singers => Trio { song: part.song, learning: part.voice, singers })
 }
@@ -54,7 +57,7 @@ pub fn candidates(db: State, day: Date, part: Part, voice: Voice) -> List<Text> 
   db.singers.all().keys().filter(singer => is_candidate(db, day, part, voice, singer))
 }
 
-fn is_candidate(db: State, day: Date, part: Part, voice: Voice, singer: Str) -> Bool {
+pub fn is_candidate(db: State, day: Date, part: Part, voice: Voice, singer: Str) -> Bool {
   is_learner = singer == part.singer
   needed: Standing = if is_learner { :learning } else { :steady }
   is_learner == (voice == part.voice)
