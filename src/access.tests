@@ -69,6 +69,7 @@ fn set_up_users(name: Str) -> Customer {
     staff: [copy tamar],
     staff_only: [
       "/_calls/board/*",
+      "/_calls/orders/*",
       "/_calls/people/*",
       "/_calls/turns/* except /_calls/turns/mine",
       "/_calls/standings/*",

@@ -4,10 +4,12 @@ import time { Date }
 import server/backend { Now, Staff, User }
 import server/members { Members }
 import ../share/attendance { Attendance }
+import ./access
 import ./plan { Plan }
 import ./rehearsals { RehearsalInfo }
 import ./right_plan
 import ./roster { RollEntry }
+import ./running_order { RunningOrder }
 import ./state { State, database }
 import ./turns { TurnInfo }
 
@@ -15,6 +17,7 @@ pub data Board {
   rehearsal: RehearsalInfo,
   roll: List<RollEntry>,
   plan: Plan,
+  order: RunningOrder?,  // none until it's planned, and while the rehearsal is canceled
   turns: List<TurnInfo>,
 }
 
@@ -45,7 +48,12 @@ fn board_for(teacher: User, db: State, accounts: Members, now: Moment, day: Date
     practice.progress = turns.progress_in(db, teacher, practice.part)
   }
 
-  Board { rehearsal, roll, plan: days_plan, turns: turns.on_day(db, accounts, teacher, day) }
+  saved_order = if rehearsal.is_canceled { none } else { db.order_on(day) }
+  order = saved_order.map(it => {
+    running_order.show(db, accounts, day, it, access.turns_on(db, teacher, day), roll, days_plan)
+  })
+
+  Board { rehearsal, roll, plan: days_plan, order, turns: turns.on_day(db, accounts, teacher, day) }
 }
 
 pub data EarlierRehearsal { key day: Date, came: Int, turns: Int }

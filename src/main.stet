@@ -17,6 +17,7 @@ import ./access
 import ./board
 import ./labels
 import ./my_parts
+import ./orders
 import ./people
 import ./privacy
 import ./rehearsals
@@ -25,11 +26,11 @@ import ./standings
 import ./state { State, database }
 import ./turns
 
-// Whatever else is added, a singer's call can only read their own standing, answers and turns. Each
-// function that's listed here either takes `Staff`, or is in access.stet and reads for the user
+// Whatever else is added, a singer's call can only read their own standing, answers, turns and
+// slots. Each function that's listed here either takes `Staff`, or is in access.stet and reads for the user
 // alone, or is the rules. Any code may call a listed function, so list no other kind.
 claim never uses State.standing except [
-  access.own_standing, board.on_day, standings.in_song, standings.of_singer, standings.repertoire,
+  access.own_standing, board.on_day, orders.plan, standings.in_song, standings.of_singer, standings.repertoire,
   standings.set, turns.record, State.rules,
 ]
 
@@ -39,13 +40,16 @@ claim never uses State.attendance except [
   access.own_attendance,
   board.on_day,
   board.earlier,
+  orders.plan,
   turns.record,
   State.rules,
 ]
 
-claim never uses State.turns_of except [access.own_turns, board.on_day, standings.of_singer]
-claim never uses State.turns_on except [board.on_day]
+claim never uses State.turns_of except [access.own_turns, board.on_day, orders.plan, standings.of_singer]
+claim never uses State.turns_on except [board.on_day, orders.plan]
+claim never uses State.days_sung except [board.on_day, orders.plan]
 claim never uses State.turn_count except [board.earlier, rehearsals.set_canceled]
+claim never uses State.order_on except [board.on_day, orders.plan]
 
 // A label may have an email address in it, so only these, which take `Staff`, may make one.
 claim never uses labels.label except [
@@ -58,6 +62,9 @@ claim never uses labels.label except [
 
 // A standing only changes by a teacher's mark or a singer's request, so never by holding a part.
 claim never uses State.set_standing except [standings.set, my_parts.ask, my_parts.withdraw]
+
+// Slots never move by themselves.
+claim never uses State.set_order except [orders.plan]
 
 // Only access.open_turn and the rules can look inside a saved turn.
 claim never uses private_rows.read_as except [access.open_turn, State.rules]

@@ -31,7 +31,7 @@ fn unsung_cards(db: State, day: Date) -> List<Card> {
   learners.flat_map(learner => {
     in_use
       .flat_map(song => plan.learned_by(db, learner, song.id))
-      .filter(part => not db.days_sung(part).has(day))
+      .filter(part => not db.is_sung(day, part))
       .sorted_by(part => last_before(day, db.days_sung(part)))
       .map(part => Card {
         part,

@@ -270,6 +270,15 @@ fn State.can_take(self, day: Date, trio: Trio, voice: Voice) -> Bool {
   @is_present(day, part.singer) and @standing(part) == needed
 }
 
+// ## How a slot stands
+// One that's neither sung nor waiting is broken.
+
+pub fn State.is_sung(self, day: Date, part: Part) -> Bool { @days_sung(part).has(day) }
+
+pub fn State.is_waiting(self, day: Date, trio: Trio) -> Bool {
+  not @is_sung(day, trio.part()) and @is_sound(day, trio) and @songs.get(trio.song)?.is_put_away == false
+}
+
 // ## Opening the store
 
 pub const database = saved_state.Database<State>.new()

@@ -105,7 +105,7 @@ export mutation record(
 }
 
 // Says why a trio isn't sound, which is usually that something has changed since it was suggested.
-fn what_is_wrong(db: State, accounts: Members, day: Date, trio: Trio) -> Text {
+pub fn what_is_wrong(db: State, accounts: Members, day: Date, trio: Trio) -> Text {
   for voice in Voice.all {
     part = Part { singer: trio.singers.of(voice), song: trio.song, voice }
     name = roster.person(db, accounts, part.singer).label

@@ -1,0 +1,41 @@
+// A teacher plans a rehearsal's running order.
+import calls
+import time { Date }
+import server/backend { Staff, Tx, User }
+import ../share/voices { Trio }
+import ./access
+import ./planner
+import ./rehearsals
+import ./state { State }
+
+pub type Rounds = state.Rounds
+pub type Rooms = state.Rooms
+
+// `may_replace` says that the teacher has been asked, and has agreed to lose the order that's
+// saved.
+export mutation plan(
+  staff: Staff,
+  edit db: State,
+  edit tx: Tx,
+  day: Date,
+  rounds: Rounds,
+  rooms: Rooms,
+  may_replace: Bool,
+) {
+  check_is_open(db, day, tx.now)
+  if not may_replace and db.order_on(day) is not none {
+    fail calls.invalid("A running order has just been planned for this rehearsal.")
+  }
+
+  db.set_order(day, planner.new_order(db, day, recorded_trios(db, staff, day), rounds, rooms))
+}
+
+fn check_is_open(db: State, day: Date, now: Moment) {
+  rehearsal = rehearsals.saved_rehearsal(db, day)
+  if rehearsal.is_canceled { fail calls.invalid("That rehearsal has been canceled.") }
+  if now >= rehearsal.day_ends { fail calls.invalid("That rehearsal is over.") }
+}
+
+fn recorded_trios(db: State, staff: Staff, day: Date) -> List<Trio> {
+  access.turns_on(db, User.of_staff(staff), day).map(found => found.turn.trio)
+}
