@@ -147,6 +147,23 @@ input.zone { width: 100% }
 .roll .answer { margin-inline-start: auto }
 .roll small { color: var(--muted-foreground) }
 
+/* The running order */
+.order { display: grid; grid-template-columns: 100%; gap: 1.25rem; overflow-wrap: anywhere }
+.order > header { display: flex; flex-wrap: wrap; align-items: center; justify-content: space-between; gap: .5rem 1rem }
+:is(.order, .order > header, .round, .slot, .slot header) > * { margin: 0 }
+.round { display: grid; gap: .5rem }
+.round .next { color: var(--primary-foreground); background: var(--primary) }
+.round .trio-cards { gap: .5rem 1rem }
+.slot { display: grid; gap: .25rem; align-content: start; padding: .625rem .75rem }
+.slot header { display: flex; flex-wrap: nowrap; align-items: center; justify-content: space-between; gap: .5rem; min-height: 2.25rem; padding-inline-start: .625rem }
+.slot header > :not(h3) { flex: none }
+.slot h3 small { color: var(--muted-foreground); font-weight: 400 }
+.slot .stave > div { padding-block: .25rem }
+.slot .lacking { padding-inline: .625rem; font-weight: 600 }
+.slot.broken { border-color: var(--lacking) }
+.slot.sung { background: var(--muted); box-shadow: none }
+.empty-room { display: grid; place-content: center; max-width: none; margin: 0; padding: .25rem; border: 1px dashed var(--border); border-radius: var(--radius); color: var(--muted-foreground); font-size: .875rem }
+
 /* Turns */
 .trio-card footer > div { display: grid; flex: 1 }
 .trio-card footer small, .progress small { color: var(--muted-foreground) }

@@ -7,6 +7,7 @@ import ./account { signed_in }
 import ./main { play }
 import ./my_parts
 import ./my_rehearsals
+import ./orders
 import ./people { id_of }
 import ./rehearsals { march, schedule_on }
 import ./sample_choir { Singer, coming }
@@ -170,6 +171,32 @@ fn tour(class: Class, tab: BrowserTab, look: fn()) {
   for address in ["/songs/{class.suliko}", "/singers/{class.ana.id}"] {
     tab.visit(address)
     expect tab.count(css(".turns")) == 1
+    look()
+  }
+
+  tour_order(class, tab, look)
+}
+
+// One Nino has a slot, which is waiting, then broken and then sung. Another is left out.
+fn tour_order(class: Class, tab: BrowserTab, look: fn()) {
+  Class { tamar, ana, gio, nino_k, nino_b, day, .. } = class
+  chakrulo = add_song(tamar, "Chakrulo")
+  for id in [copy nino_k.id, copy nino_b.id] { mark(tamar, id, chakrulo, :top, :learning) }
+  mark(tamar, ana.id, chakrulo, :middle)
+  mark(tamar, gio.id, chakrulo, :bass)
+  tamar.send(Server.orders.plan(day, 1, 1, false))
+  tab.visit("/")
+  tab.click("Running order")
+  expect tab.has_text(css(".left-out"), "Left out: Nino")
+  look()
+  gio.client.send(Server.my_rehearsals.answer(day, :away))
+  wait(5s)
+  expect tab.has_text(css(".slot"), "isn't coming.")
+  look()
+  gio.client.send(Server.my_rehearsals.answer(day, :coming))
+  wait(5s)
+  for button in ["Sing round 1, room 1", "Held it"] {
+    tab.click(button)
     look()
   }
 }

@@ -27,11 +27,18 @@ import ./state { State, database }
 import ./turns
 
 // Whatever else is added, a singer's call can only read their own standing, answers, turns and
-// slots. Each function that's listed here either takes `Staff`, or is in access.stet and reads for the user
-// alone, or is the rules. Any code may call a listed function, so list no other kind.
+// slots. Each function that's listed here either takes `Staff`, or is in access.stet and reads for
+// the user alone, or is the rules. Any code may call a listed function, so list no other kind.
 claim never uses State.standing except [
-  access.own_standing, board.on_day, orders.plan, standings.in_song, standings.of_singer, standings.repertoire,
-  standings.set, turns.record, State.rules,
+  access.own_standing,
+  board.on_day,
+  orders.plan,
+  standings.in_song,
+  standings.of_singer,
+  standings.repertoire,
+  standings.set,
+  turns.record,
+  State.rules,
 ]
 
 claim never uses State.standings_of except [people.list]
@@ -45,7 +52,13 @@ claim never uses State.attendance except [
   State.rules,
 ]
 
-claim never uses State.turns_of except [access.own_turns, board.on_day, orders.plan, standings.of_singer]
+claim never uses State.turns_of except [
+  access.own_turns,
+  board.on_day,
+  orders.plan,
+  standings.of_singer,
+]
+
 claim never uses State.turns_on except [board.on_day, orders.plan]
 claim never uses State.days_sung except [board.on_day, orders.plan]
 claim never uses State.turn_count except [board.earlier, rehearsals.set_canceled]

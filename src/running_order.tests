@@ -1,9 +1,11 @@
-import server/scenarios
+import test_tabs { BrowserTab, css }
+import server/scenarios { kill, start, wait }
 import ../share/attendance { Attendance }
 import ./main { play }
 import ./board
 import ./labels { rename }
 import ./people
+import ./rehearsals { schedule_on }
 import ./sample_class { Class, enroll, four_rounds }
 import ./songs
 import ./standings { mark }
@@ -66,5 +68,146 @@ test "the order has labels, and only a sung slot says (left)" with scenarios {
       "2.1 Beka/Chakrulo ({ninos}, {gios}) {ninos} has left.",
     ]
     expect class.left_out() == ["Nino (Dato@example.com)"]
+  })
+}
+
+// ## The tab
+
+pub fn open_order(class: Class) -> BrowserTab {
+  tab = class.tamar.open_tab("/rehearsals/{class.day}")
+  tab.click("Running order")
+  tab
+}
+
+pub fn rounds(tab: BrowserTab) -> List<Text> { tab.texts(css(".round h2")) }
+pub fn left_out(tab: BrowserTab) -> Text { tab.texts(css(".left-out"))[0] }
+
+// A round's rooms, each with its three singers from the top down.
+pub fn rooms_in(tab: BrowserTab, round: Int) -> Text {
+  shown = ":is(h3, strong, button, .outcome, .lacking, .empty-room)"
+  tab.texts(css(".round:nth-of-type({round}) {shown}")).join(", ")
+}
+
+fn plan_by_form(tab: BrowserTab, rounds: Int, rooms: Int) {
+  tab.type("Rounds", "{rounds}")
+  tab.type("Rooms", "{rooms}")
+  tab.click("Plan")
+}
+
+test "a teacher plans two rounds in three rooms, and is asked before planning again"
+    with scenarios, test_tabs {
+  play(() => {
+    class = enroll()
+    tab = open_order(class)
+    expect tab.is_visible("No running order has been planned for this rehearsal.")
+    cards = class.tamar.send(Server.board.on_day(class.day)).plan
+    tab.click("Plan the evening")
+    plan_by_form(tab, 31, 0)
+    expect tab.is_visible("Choose from 1 to 30 rounds.")
+      and tab.is_visible("Choose from 1 to 6 rooms.")
+    plan_by_form(tab, 2, 3)
+    expect rounds(tab) == ["Round 1 Next", "Round 2"] and left_out(tab) == "Nobody is left out."
+    expect rooms_in(tab, 1)
+      == "Room 1 · Chakrulo, Sing, Ana, Nino, Gio, Room 2 · Suliko, Sing, Eka, Dato, Luka, Room 3 is empty"
+    expect rooms_in(tab, 2)
+      == "Room 1 · Chakrulo, Sing, Beka, Nino, Gio, Room 2 · Suliko, Sing, Eka, Ana, Luka, Room 3 is empty"
+    expect tab.texts(css(".slot .learner strong")) == ["Ana", "Dato", "Beka", "Ana"]
+    expect class.tamar.send(Server.board.on_day(class.day)).plan == cards
+
+    tab.click("Plan again")
+    expect (tab.value("Rounds"), tab.value("Rooms")) == ("2", "3")
+    plan_by_form(tab, 2, 1)
+    tab.click("Keep it")
+    expect class.slots().size == 4
+    tab.click("Plan")
+    tab.click("Replace")
+    expect class.slots() == four_rounds[..2] and left_out(tab) == "Left out: Dato"
+  })
+}
+
+test "slots follow the turns, however those are recorded or removed" with scenarios, test_tabs {
+  play(() => {
+    class = enroll()
+    class.plan(30, 1)
+    tab = open_order(class)
+    tab.click("Sing round 1, room 1")
+    tab.click("Held it")
+    tab.click("Trios")
+    tab.click("Sing with Dato, middle in Suliko")
+    for choice in ["Eka sings top", "Gio sings bass", "Not yet"] { tab.click(choice) }
+    tab.click("Running order")
+    expect rounds(tab) == ["Round 1", "Round 2 Next", "Round 3", "Round 4"]
+    expect rooms_in(tab, 1) == "Room 1 · Chakrulo, Held it, Ana, Nino, Gio"
+    expect rooms_in(tab, 3) == "Room 1 · Suliko, Not yet, Eka, Dato, Gio"
+
+    for button in ["Turns", "Remove Dato's turn", "Remove", "Running order"] { tab.click(button) }
+    expect rooms_in(tab, 3) == "Room 1 · Suliko, Sing, Eka, Dato, Luka"
+  })
+}
+
+test "a slot opens the turn's dialog with its own supporters, and not the card's"
+    with scenarios, test_tabs {
+  play(() => {
+    class = enroll()
+    card = copy class.tamar.send(Server.board.on_day(class.day)).plan.practices[3]
+    expect card.part.singer == class.dato.id and card.suggested.bass.label == "Luka"
+    class.record(class.in_chakrulo(class.beka))
+    for _ in 0..2 {
+      class.record(class.in_suliko(class.ana, class.eka, class.luka))
+    }
+
+    class.plan(1, 1)
+    tab = open_order(class)
+    tab.click("Sing round 1, room 1")
+    expect tab.texts(css("dialog :is(h2, .choice[aria-pressed=true])"))
+      == ["Dato's turn", "Nino", "Gio"]
+    tab.click("Luka sings bass")
+    tab.click("Held it")
+    expect class.slots() == ["1.1 Dato/Suliko (Nino, Luka) Held it"] and rounds(tab) == ["Round 1"]
+  })
+}
+
+test "an order outlasts a restart, a cancellation and its day" with scenarios, test_tabs {
+  play(() => {
+    class = enroll(today: 14)
+    Class { tamar, day, .. } = class
+    class.plan(30, 1)
+    kill()
+    start([])
+    expect class.slots() == four_rounds
+    tab = open_order(class)
+    expect rooms_in(tab, 1) == "Room 1 · Chakrulo, Ana, Nino, Gio"
+      and tab.count(css(".slot button")) == 0
+
+    tamar.send(Server.rehearsals.set_canceled(day, true))
+    wait(5s)
+    expect class.order() is none and tab.count(css(".order :is(.round, button)")) == 0
+    expect class.plan(2, 1) fails e and e.message == "That rehearsal has been canceled."
+    tamar.send(Server.rehearsals.set_canceled(day, false))
+    expect class.slots() == four_rounds
+    tab.close()
+
+    wait(48h)
+    expect class.plan(2, 1) fails e and e.message == "That rehearsal is over."
+    late = open_order(class)
+    expect rounds(late).size == 4 and not late.is_visible("Plan again")
+    late.click("Sing round 3, room 1")
+    late.click("Held it")
+    expect class.slots()[2] == "{four_rounds[2]} Held it"
+  })
+}
+
+test "a rehearsal that's removed and scheduled again has no order, and may get an empty one"
+    with scenarios, test_tabs {
+  play(() => {
+    class = enroll()
+    Class { tamar, day, .. } = class
+    class.plan(30, 1)
+    tamar.send(Server.rehearsals.set_canceled(day, true))
+    tamar.send(Server.rehearsals.remove(day))
+    _ = schedule_on(tamar, day)
+    expect class.order() is none
+    class.plan(30, 1)
+    expect open_order(class).is_visible("This running order has no slots.")
   })
 }

@@ -37,9 +37,9 @@ pub fn enroll(today: Int = 15) -> Class {
 
   // These are added backward, so that their ids aren't in the order of their names.
   (suliko, chakrulo) = (add_song(tamar, "Suliko"), add_song(tamar, "Chakrulo"))
-  [nino, luka, gio, eka, dato, beka, ana] =
-    ["Nino", "Luka", "Gio", "Eka", "Dato", "Beka", "Ana"].map(name => coming(name, day))
-    else panic("there are seven")
+  [nino, luka, gio, eka, dato, beka, ana] = [
+    "Nino", "Luka", "Gio", "Eka", "Dato", "Beka", "Ana",
+  ].map(name => coming(name, day)) else panic("there are seven")
   for id in [copy ana.id, copy beka.id] { mark(tamar, id, chakrulo, :top, :learning) }
   mark(tamar, nino.id, chakrulo, :middle)
   mark(tamar, gio.id, chakrulo, :bass)

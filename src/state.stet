@@ -276,7 +276,9 @@ fn State.can_take(self, day: Date, trio: Trio, voice: Voice) -> Bool {
 pub fn State.is_sung(self, day: Date, part: Part) -> Bool { @days_sung(part).has(day) }
 
 pub fn State.is_waiting(self, day: Date, trio: Trio) -> Bool {
-  not @is_sung(day, trio.part()) and @is_sound(day, trio) and @songs.get(trio.song)?.is_put_away == false
+  not @is_sung(day, trio.part())
+    and @is_sound(day, trio)
+    and @songs.get(trio.song)?.is_put_away == false
 }
 
 // ## Opening the store

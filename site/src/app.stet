@@ -2,6 +2,7 @@
 import calls { CallError }
 import site
 import widgets/dialog
+import ../../src/orders
 import ../../src/people
 import ../../src/rehearsals
 import ../../src/turns
@@ -25,6 +26,10 @@ claim never uses dialog.Sheet
 claim before Server.rehearsals.remove(_) { dialog.confirm returned true }
 claim before Server.turns.remove(_, _) { dialog.confirm returned true }
 claim before Server.people.withdraw(_) { dialog.confirm returned true }
+
+claim before Server.orders.plan(_, _, _, may_replace) {
+  not may_replace or dialog.confirm returned true
+}
 
 // The page's settings, which an ordinary app leaves as they are.
 const config = site.Config {}

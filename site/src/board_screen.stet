@@ -3,6 +3,7 @@ import time { Date }
 import widgets/tabs
 import ../../src/board { Board }
 import ./layout { Shell }
+import ./order_panel { OrderPanel }
 import ./plan_panel { PlanPanel }
 import ./rehearsal_parts { DayTile, TimingBadge, day_name, time_and_place }
 import ./roll_panel { RollPanel }
@@ -17,6 +18,7 @@ view BoardScreen(day: Date) at "/rehearsals/{day}" in Shell {
 
 table Section | label: Str {
   trios       | "Trios"
+  order       | "Running order"
   roll        | "Who's coming"
   turns       | "Turns"
 }
@@ -45,6 +47,7 @@ pub view BoardView(board: Board) {
   <tabs.Panel id="board">
     match @section {
       :trios => <PlanPanel board={board}/>
+      :order => <OrderPanel board={board}/>
       :roll => <RollPanel day={@rehearsal.day} roll={board.roll}/>
       :turns => <TurnList
         turns={board.turns}

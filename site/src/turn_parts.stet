@@ -2,7 +2,7 @@
 import icons { Icon }
 import locale
 import widgets/dialog
-import ../../share/progress { Progress }
+import ../../share/progress { Outcome, Progress }
 import ../../src/turns { TurnInfo }
 
 // A dot for each of the latest turns, which is filled if it was held, and the same in words.
@@ -73,14 +73,18 @@ view TurnRow(turn: TurnInfo, is_teacher: Bool) {
       <small>"{locale.date(turn.day)}, with {@supporters}"</small>
       if not turn.note.is_blank() { <q>{turn.note}</q> }
     </div>
-    <span class="outcome" data-outcome={turn.outcome.name}>
-      <Icon name={if turn.outcome is :held { icons.check } else { icons.repeat }}/>
-      {turn.outcome.label}
-    </span>
+    <OutcomeBadge outcome={turn.outcome}/>
     if is_teacher {
       <button class="ghost icon small" aria-label="Remove {@learner}'s turn" on.click={remove()}>
         <Icon name={icons.trash_2}/>
       </button>
     }
   </li>
+}
+
+pub view OutcomeBadge(outcome: Outcome) {
+  <span class="outcome" data-outcome={outcome.name}>
+    <Icon name={if outcome is :held { icons.check } else { icons.repeat }}/>
+    {outcome.label}
+  </span>
 }

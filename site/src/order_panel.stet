@@ -1,0 +1,146 @@
+// A rehearsal's running order, round by round.
+import icons { Icon }
+import time { Date }
+import widgets/dialog
+import ../../src/board { Board }
+import ../../src/orders { Rooms, Rounds }
+import ../../src/plan { Practice }
+import ../../src/running_order { RunningOrder, ShownSlot }
+import ./layout { Field }
+import ./slot_card { SlotCard }
+import ./turn_dialog { TurnDialog }
+
+pub view OrderPanel(board: Board) {
+  live rehearsal = board.rehearsal
+  var is_planning = false
+  var singing: Practice? = none
+
+  <div class="order">
+    if @rehearsal.is_canceled {
+      <p class="empty">"This rehearsal has been canceled, so it has no running order."</p>
+    } else {
+      <header>
+        if board.order is some(order) {
+          <LeftOut order={order}/>
+        } else {
+          <p class="muted">"No running order has been planned for this rehearsal."</p>
+        }
+        if @rehearsal.timing is not :past {
+          <button class.primary={board.order is none} on.click={@is_planning = true}>
+            <Icon name={icons.list_ordered}/>
+            if board.order is none { "Plan the evening" } else { "Plan again" }
+          </button>
+        }
+      </header>
+      if board.order is some(order) {
+        <RoundList
+          order={order}
+          can_sing={@rehearsal.timing is not :upcoming}
+          on.sing={@singing = practice_in(board, value)}
+        />
+      }
+    }
+  </div>
+  if @is_planning {
+    <PlanDialog day={@rehearsal.day} saved={board.order} on.close={@is_planning = false}/>
+  }
+  if @singing is some(practice) {
+    <TurnDialog
+      day={@rehearsal.day}
+      practice={practice}
+      roll={board.roll}
+      on.close={@singing = none}
+    />
+  }
+}
+
+// A waiting slot's trio card, with the slot's supporters in place of those that it suggests.
+fn practice_in(board: Board, slot: ShownSlot) -> Practice {
+  card = board.plan.practices.first_where(it => it.part == slot.part)
+    else panic("a waiting slot is a sound trio, so its part has a card")
+  Practice { ..card, suggested: slot.singers }
+}
+
+view LeftOut(order: RunningOrder) {
+  if order.left_out.is_empty() {
+    <p class="left-out all-supported"><Icon name={icons.circle_check}/>"Nobody is left out."</p>
+  } else {
+    <p class="left-out">
+      <strong class="lacking">"Left out: "</strong>
+      {order.left_out.map(it => it.label).join(", ")}
+    </p>
+  }
+}
+
+view RoundList(order: RunningOrder, can_sing: Bool, on.sing: ShownSlot) {
+  last_round = order.slots.last()?.round else 0
+
+  if last_round == 0 { <p class="empty">"This running order has no slots."</p> }
+  for round in 1..=last_round {
+    <div class="round">
+      <h2>
+        "Round {round} "
+        if order.next_round == round { <span class="badge timing next">"Next"</span> }
+      </h2>
+      <div class="trio-cards">
+        for room in 1..=order.rooms {
+          if order.slots.first_where(it => it.round == round and it.room == room) is some(slot) {
+            <SlotCard slot={slot} can_sing={can_sing} on.sing={on.sing(slot)}/>
+          } else {
+            <p class="empty-room">"Room {room} is empty"</p>
+          }
+        }
+      </div>
+    </div>
+  }
+}
+
+view PlanDialog(day: Date, saved: RunningOrder?, on.close) {
+  fn plan(rounds: Rounds, rooms: Rooms) {
+    may_replace = saved is not none
+    if may_replace
+        and not await dialog.confirm(
+          "Replace the running order?",
+          "Every slot is planned afresh. The turns that have been recorded stay.",
+          accept: "Replace",
+          decline: "Keep it",
+          is_destructive: true,
+        ) {
+      return
+    }
+
+    await Server.orders.plan(day, rounds, rooms, may_replace)
+    await on.close()
+  }
+
+  <dialog.AlertDialog aria-label="Rounds and rooms" on.close={on.close()}>
+    <h2>"Rounds and rooms"</h2>
+    // allow(unchecked-edit): It only suggests the last numbers, and `plan` asks before replacing.
+    <form on.submit={await plan(form)}>
+      <p class="muted">"In each round, one trio sings in each room."</p>
+      <div class="field-pair">
+        <Field
+          label="Rounds"
+          name="rounds"
+          inputmode="numeric"
+          value="{saved?.rounds else 12}"
+          required
+          autofocus
+          autocomplete="off"
+        />
+        <Field
+          label="Rooms"
+          name="rooms"
+          inputmode="numeric"
+          value="{saved?.rooms else 1}"
+          required
+          autocomplete="off"
+        />
+      </div>
+      <footer>
+        <button type="button" on.click={on.close()}>"Cancel"</button>
+        <button class="primary">"Plan"</button>
+      </footer>
+    </form>
+  </dialog.AlertDialog>
+}

@@ -1,0 +1,38 @@
+// One slot of a running order, as a teacher sees it.
+import icons { Icon }
+import ../../share/voices { Voice }
+import ../../src/running_order { ShownSlot }
+import ./turn_parts { OutcomeBadge }
+
+pub view SlotCard(slot: ShownSlot, can_sing: Bool, on.sing) {
+  <article
+    class="card slot"
+    class.broken={slot.status is :broken(_)}
+    class.sung={slot.status is :sung(_)}
+  >
+    <header>
+      <h3><small>"Room {slot.room} · "</small>{slot.song.label}</h3>
+      match slot.status {
+        :sung(outcome) => <OutcomeBadge outcome={outcome}/>
+        :broken(_) => <span class="badge danger">"Broken"</span>
+        :waiting => if can_sing {
+          <button aria-label="Sing round {slot.round}, room {slot.room}" on.click={on.sing()}>
+            <Icon name={icons.mic_vocal}/>"Sing"
+          </button>
+        }
+      }
+    </header>
+    <dl class="stave">
+      for voice in Voice.all {
+        <div class.learner={voice == slot.part.voice}>
+          <dt>{voice.label}</dt>
+          <dd>
+            <strong>{slot.singers.of(voice).label}</strong>
+            if voice == slot.part.voice { <small>"learner"</small> }
+          </dd>
+        </div>
+      }
+    </dl>
+    if slot.status is :broken(why) { <p class="lacking">{why}</p> }
+  </article>
+}
