@@ -151,6 +151,11 @@ input.zone { width: 100% }
 .order { display: grid; grid-template-columns: 100%; gap: 1.25rem; overflow-wrap: anywhere }
 .order > header { display: flex; flex-wrap: wrap; align-items: center; justify-content: space-between; gap: .5rem 1rem }
 :is(.order, .order > header, .round, .slot, .slot header) > * { margin: 0 }
+.repair {
+  display: flex; align-items: center; justify-content: space-between; gap: .5rem; max-width: none;
+  padding: .5rem .5rem .5rem 1rem; border-radius: var(--radius);
+  color: var(--lacking); background: var(--lacking-fill); font-weight: 500;
+}
 .round { display: grid; gap: .5rem }
 .round .next { color: var(--primary-foreground); background: var(--primary) }
 .round .trio-cards { gap: .5rem 1rem }

@@ -33,6 +33,7 @@ claim never uses State.standing except [
   access.own_standing,
   board.on_day,
   orders.plan,
+  orders.repair,
   standings.in_song,
   standings.of_singer,
   standings.repertoire,
@@ -48,6 +49,7 @@ claim never uses State.attendance except [
   board.on_day,
   board.earlier,
   orders.plan,
+  orders.repair,
   turns.record,
   State.rules,
 ]
@@ -56,13 +58,14 @@ claim never uses State.turns_of except [
   access.own_turns,
   board.on_day,
   orders.plan,
+  orders.repair,
   standings.of_singer,
 ]
 
-claim never uses State.turns_on except [board.on_day, orders.plan]
-claim never uses State.days_sung except [board.on_day, orders.plan]
+claim never uses State.turns_on except [board.on_day, orders.plan, orders.repair]
+claim never uses State.days_sung except [board.on_day, orders.plan, orders.repair]
 claim never uses State.turn_count except [board.earlier, rehearsals.set_canceled]
-claim never uses State.order_on except [board.on_day, orders.plan]
+claim never uses State.order_on except [board.on_day, orders.plan, orders.repair]
 
 // A label may have an email address in it, so only these, which take `Staff`, may make one.
 claim never uses labels.label except [
@@ -77,7 +80,7 @@ claim never uses labels.label except [
 claim never uses State.set_standing except [standings.set, my_parts.ask, my_parts.withdraw]
 
 // Slots never move by themselves.
-claim never uses State.set_order except [orders.plan]
+claim never uses State.set_order except [orders.plan, orders.repair]
 
 // Only access.open_turn and the rules can look inside a saved turn.
 claim never uses private_rows.read_as except [access.open_turn, State.rules]

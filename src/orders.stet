@@ -1,4 +1,4 @@
-// A teacher plans a rehearsal's running order.
+// A teacher plans a rehearsal's running order, and repairs it.
 import calls
 import time { Date }
 import server/backend { Staff, Tx, User }
@@ -28,6 +28,12 @@ export mutation plan(
   }
 
   db.set_order(day, planner.new_order(db, day, recorded_trios(db, staff, day), rounds, rooms))
+}
+
+export mutation repair(staff: Staff, edit db: State, edit tx: Tx, day: Date) {
+  check_is_open(db, day, tx.now)
+  order = db.order_on(day) else fail calls.invalid("That rehearsal has no running order.")
+  db.set_order(day, planner.repaired(db, day, recorded_trios(db, staff, day), order))
 }
 
 fn check_is_open(db: State, day: Date, now: Moment) {

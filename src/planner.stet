@@ -9,13 +9,22 @@ import ./trios
 
 // `recorded` has the trio of each turn at this rehearsal.
 pub fn new_order(db: State, day: Date, recorded: [Trio], rounds: Rounds, rooms: Rooms) -> Order {
-  var planner = Planner { cards: unsung_cards(db, day) }
-  for trio in recorded { planner.count(trio) }
+  var planner = Planner(db, day, recorded, [])
   for round in 1..=rounds {
     for room in 1..=rooms { planner.fill(round, room) }
   }
 
   Order { rounds, rooms, slots: planner.slots }
+}
+
+// Empties all the broken slots, and then refills those in order.
+pub fn repaired(db: State, day: Date, recorded: [Trio], order: Order) -> Order {
+  var planner = Planner(db, day, recorded, order.slots.filter(it => not db.is_broken(day, it.trio)))
+  for slot in order.slots {
+    if db.is_broken(day, slot.trio) { planner.fill(slot.round, slot.room, slot.trio.part()) }
+  }
+
+  Order { ..order, slots: planner.slots.sorted_by(it => (it.round, it.room)) }
 }
 
 // A part that someone is learning, and who is there for each of its voices, in the roll's order.
@@ -49,10 +58,25 @@ fn last_before(day: Date, oldest_first: [Date]) -> List<Date> {
 
 // `cards` has the parts that have no slot or turn. The two maps count each singer's turns tonight.
 type Planner {
-  slots: List<Slot> = [],
+  slots: List<Slot>,
   cards: List<Card>,
   as_learner: Map<Text, Int> = Map(),
   as_supporter: Map<Text, Int> = Map(),
+}
+
+fn Planner.new(db: State, day: Date, recorded: [Trio], slots: [Slot]) -> Planner {
+  planned = Set.of(slots.map(it => it.trio.part()))
+  var planner = Planner {
+    slots,
+    cards: unsung_cards(db, day).filter(it => not planned.has(it.part)),
+  }
+
+  for trio in recorded { planner.count(trio) }
+  for slot in slots {
+    if db.is_waiting(day, slot.trio) { planner.count(slot.trio) }
+  }
+
+  planner
 }
 
 fn Planner.count(edit self, trio: Trio) {
@@ -60,9 +84,16 @@ fn Planner.count(edit self, trio: Trio) {
   for singer in plan.supporters(trio) { @as_supporter.get_or_insert(singer, 0) += 1 }
 }
 
-fn Planner.fill(edit self, round: Int, room: Int) {
+// The room keeps the part that it `had` if that can be chosen, and stays empty if no part can.
+fn Planner.fill(edit self, round: Int, room: Int, had: Part? = none) {
   busy = @slots.filter(it => it.round == round).map(it => it.trio)
-  trio = @next_trio(busy) else return
+  kept = if @cards.first_where(it => it.part == had) is some(card) {
+    @trio_for(card, busy)
+  } else {
+    none
+  }
+
+  trio = kept else @next_trio(busy) else return
   part = trio.part()
   @cards.retain(card => card.part != part)
   @count(trio)

@@ -93,3 +93,25 @@ test "a song that's put away, and anyone who is away or has left, gets no slot" 
   db.singers.put("Gio", Singer { name: "Gio", has_left: true })
   expect lines(new_order(db, today, [], 30, 6)) == ["1.1 Beka/Suliko (Eka, Luka)"]
 }
+
+test "a repair keeps a part even if another is more due, and counts the slots that are waiting" {
+  var db = sample_state()
+  slots = [
+    Slot { round: 1, room: 1, trio: trio_of("Beka", "Suliko", "Nino", "Luka") },
+    Slot { round: 2, room: 1, trio: trio_of("Beka", "Nana") },
+  ]
+  db.set_attendance(today, "Luka", :away)
+  expect lines(repaired(db, today, [], Order { rounds: 3, rooms: 2, slots }))
+    == ["1.1 Beka/Suliko (Nino, Gio)", "2.1 Beka/Nana (Eka, Gio)"]
+}
+
+test "a broken slot may take the part of a later one, which is then filled afresh" {
+  var db = sample_state()
+  slots = [
+    Slot { round: 1, room: 1, trio: trio_of("Beka", "Nana") },
+    Slot { round: 2, room: 1, trio: trio_of("Ana", "Nana") },
+  ]
+  for id in ["Beka", "Gio"] { db.set_attendance(today, id, :away) }
+  expect lines(repaired(db, today, [], Order { rounds: 2, rooms: 1, slots }))
+    == ["1.1 Ana/Nana (Eka, Luka)", "2.1 Ana/Suliko (Nino, Luka)"]
+}

@@ -183,14 +183,18 @@ test "an order outlasts a restart, a cancellation and its day" with scenarios, t
     wait(5s)
     expect class.order() is none and tab.count(css(".order :is(.round, button)")) == 0
     expect class.plan(2, 1) fails e and e.message == "That rehearsal has been canceled."
+    expect class.repair() fails e and e.message == "That rehearsal has been canceled."
     tamar.send(Server.rehearsals.set_canceled(day, false))
     expect class.slots() == four_rounds
     tab.close()
 
     wait(48h)
     expect class.plan(2, 1) fails e and e.message == "That rehearsal is over."
+    expect class.repair() fails e and e.message == "That rehearsal is over."
+    tamar.send(Server.board.set_attendance(class.beka.id, day, :away))
     late = open_order(class)
-    expect rounds(late).size == 4 and not late.is_visible("Plan again")
+    expect rounds(late).size == 4 and late.count(css(".slot.broken")) == 1
+    expect not late.is_visible("Plan again") and not late.is_visible("Repair")
     late.click("Sing round 3, room 1")
     late.click("Held it")
     expect class.slots()[2] == "{four_rounds[2]} Held it"
@@ -207,6 +211,7 @@ test "a rehearsal that's removed and scheduled again has no order, and may get a
     tamar.send(Server.rehearsals.remove(day))
     _ = schedule_on(tamar, day)
     expect class.order() is none
+    expect class.repair() fails e and e.message == "That rehearsal has no running order."
     class.plan(30, 1)
     expect open_order(class).is_visible("This running order has no slots.")
   })

@@ -53,6 +53,8 @@ pub fn Class.plan(self, rounds: Rounds, rooms: Rooms) {
   @tamar.send(Server.orders.plan(@day, rounds, rooms, true))
 }
 
+pub fn Class.repair(self) { @tamar.send(Server.orders.repair(@day)) }
+
 pub fn Class.order(self) -> RunningOrder? { @tamar.send(Server.board.on_day(@day)).order }
 
 // As in "2.1 Beka/Chakrulo (Nino, Gio)", for round 2 and room 1. One that isn't waiting says why.

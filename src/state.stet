@@ -271,7 +271,6 @@ fn State.can_take(self, day: Date, trio: Trio, voice: Voice) -> Bool {
 }
 
 // ## How a slot stands
-// One that's neither sung nor waiting is broken.
 
 pub fn State.is_sung(self, day: Date, part: Part) -> Bool { @days_sung(part).has(day) }
 
@@ -279,6 +278,10 @@ pub fn State.is_waiting(self, day: Date, trio: Trio) -> Bool {
   not @is_sung(day, trio.part())
     and @is_sound(day, trio)
     and @songs.get(trio.song)?.is_put_away == false
+}
+
+pub fn State.is_broken(self, day: Date, trio: Trio) -> Bool {
+  not @is_sung(day, trio.part()) and not @is_waiting(day, trio)
 }
 
 // ## Opening the store

@@ -33,6 +33,7 @@ pub view OrderPanel(board: Board) {
         }
       </header>
       if board.order is some(order) {
+        if @rehearsal.timing is not :past { <RepairNotice day={@rehearsal.day} order={order}/> }
         <RoundList
           order={order}
           can_sing={@rehearsal.timing is not :upcoming}
@@ -68,6 +69,19 @@ view LeftOut(order: RunningOrder) {
     <p class="left-out">
       <strong class="lacking">"Left out: "</strong>
       {order.left_out.map(it => it.label).join(", ")}
+    </p>
+  }
+}
+
+view RepairNotice(day: Date, order: RunningOrder) {
+  broken = order.slots.count(it => it.status is :broken(_))
+
+  if broken > 0 {
+    <p class="repair">
+      "{broken.with_noun("slot is", "slots are")} broken."
+      <button class="primary" on.click={await Server.orders.repair(day)}>
+        <Icon name={icons.wrench}/>"Repair"
+      </button>
     </p>
   }
 }
