@@ -94,7 +94,7 @@ h1 [lang=ka] { color: var(--muted-foreground); font-weight: 400; font-size: .8em
 .rehearsal-words { display: grid; flex: 1 1 12rem; gap: .125rem; overflow-wrap: anywhere }
 input.zone { width: 100% }
 .timing { font-family: var(--font-sans); vertical-align: middle }
-.rehearsals li { gap: .75rem 1rem }
+.rehearsals > li { gap: .75rem 1rem }
 .canceled .day-tile { color: var(--muted-foreground); background: var(--muted); text-decoration: line-through }
 @media (max-width: 40rem) {
   :is(.rehearsals, .next-rehearsal) .answer { flex: 1 1 auto }
@@ -168,6 +168,9 @@ input.zone { width: 100% }
 .slot.broken { border-color: var(--lacking) }
 .slot.sung { background: var(--muted); box-shadow: none }
 .empty-room { display: grid; place-content: center; max-width: none; margin: 0; padding: .25rem; border: 1px dashed var(--border); border-radius: var(--radius); color: var(--muted-foreground); font-size: .875rem }
+.my-slots { display: grid; flex: 1 1 100%; gap: .25rem; margin: 0; padding: 0; list-style: none; overflow-wrap: anywhere }
+.my-slots li { display: flex; flex-wrap: wrap; gap: 0 .75rem; margin: 0; padding: .375rem .625rem; border-radius: calc(var(--radius) - 2px); color: var(--steady); background: var(--steady-fill) }
+.my-slots .learner { color: var(--learning); background: var(--learning-fill) }
 
 /* Turns */
 .trio-card footer > div { display: grid; flex: 1 }

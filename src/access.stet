@@ -6,7 +6,8 @@ import server/private_rows { Private }
 import ../share/attendance { Attendance }
 import ../share/voices { Part, Standing, Voice }
 import ./roles { Role }
-import ./state { State, Turn, TurnRow }
+import ./songs { SongName }
+import ./state { Slot, State, Turn, TurnRow }
 
 pub fn own_part(user: User, song: Str, voice: Voice) -> Part {
   Part { singer: user.id, song, voice }
@@ -49,4 +50,35 @@ pub fn turns_on(db: State, user: User, day: Date) -> List<FoundTurn> {
 
 fn open_all(user: User, rows: [TurnRow]) -> List<FoundTurn> {
   rows.filter_map((((day, id), stored)) => FoundTurn { day, id, turn: try open_turn(user, stored) })
+}
+
+// All that a singer is told of a slot. It has no place for a person.
+pub data OwnSlot {
+  day: Date,
+  round: Int,
+  room: Int,
+  song: SongName,
+  voice: Voice,
+  is_learning: Bool,
+}
+
+// The waiting slots that the user is in, by round.
+pub fn own_slots(db: State, user: User, day: Date) -> List<OwnSlot> {
+  order = db.order_on(day) else return []
+  order.slots.filter_map(slot => own_slot(db, user, day, slot))
+}
+
+fn own_slot(db: State, user: User, day: Date, slot: Slot) -> OwnSlot? {
+  Slot { round, room, trio } = slot
+  voice = try Voice.all.first_where(it => trio.singers.of(it) == user.id)
+  if not db.is_waiting(day, trio) { return none }
+  song = db.songs.get(trio.song) else panic("a waiting slot has a song")
+  OwnSlot {
+    day,
+    round,
+    room,
+    song: SongName(db, trio.song, song),
+    voice,
+    is_learning: voice == trio.learning,
+  }
 }

@@ -11,10 +11,12 @@ import ./labels { Class, two_ninos }
 import ./main { play }
 import ./my_parts
 import ./my_rehearsals
+import ./orders
 import ./people { id_of, invited }
 import ./rehearsals { march, schedule_on }
 import ./roles { Role }
 import ./sample_choir { Choir, gather }
+import ./sample_class { enroll }
 import ./songs { add_song }
 import ./standings { Mark, mark }
 import ./turns { anas_trio }
@@ -60,7 +62,10 @@ fn set_up_users(name: Str) -> Customer {
   sing_a_turn(tamar, name, id_of(singer), supporters, :bass, :not_yet)
   expect signed_out.post("/_calls/sign_out", "").status() == 204
 
+  leave_a_slot_waiting(tamar, name, id_of(singer), supporters)
+
   spare_day = schedule_on(tamar, march(if name == access_test.names[0] { 8 } else { 9 }))
+  tamar.send(Server.orders.plan(spare_day, 1, 1, false))
   tamar.send(Server.rehearsals.set_canceled(day, false))
   tamar.send(Server.rehearsals.set_canceled(spare_day, true))
   tamar.send(Server.rehearsals.remove(spare_day))
@@ -90,6 +95,23 @@ fn sing_a_turn(
   learning: Voice,
   outcome: Outcome,
 ) {
+  trio = form_trio(teacher, name, learner, supporters, learning)
+  teacher.send(Server.turns.record(march(1), trio, outcome, "A note for {name}"))
+}
+
+fn leave_a_slot_waiting(teacher: TestClient, name: Str, learner: Str, supporters: [Text]) {
+  _ = form_trio(teacher, name, learner, supporters, :top)
+  teacher.send(Server.orders.plan(march(1), 2, 1, true))
+  teacher.send(Server.orders.repair(march(1)))
+}
+
+fn form_trio(
+  teacher: TestClient,
+  name: Str,
+  learner: Str,
+  supporters: [Text],
+  learning: Voice,
+) -> Trio {
   song = add_song(teacher, "{learning.label} song of {name}")
   var in_order = List<Text>() + supporters
   in_order.insert(Int(learning), learner)
@@ -100,8 +122,7 @@ fn sing_a_turn(
     mark(teacher, singers.of(voice), song, voice, standing)
   }
 
-  trio = Trio { song, learning, singers }
-  teacher.send(Server.turns.record(march(1), trio, outcome, "A note for {name}"))
+  Trio { song, learning, singers }
 }
 
 // ## Secrets
@@ -196,5 +217,40 @@ test "even a supporter can't read how Ana's turn went" with scenarios {
         Server.turns.record(choir.day, anas_trio(choir), :not_yet, "Flat")
       ),
     )
+  }, except: closed_writes)
+}
+
+test "a singer can't tell who else is in their slots" with scenarios {
+  set_time_limit(5m)
+  two_worlds.run(play, worlds => {
+    class = enroll()
+    _ = worlds.secretly_either(
+      owner: class.tamar,
+      outsiders: [copy class.ana.client, anonymous()],
+      () => class.tamar.post_call(Server.board.set_attendance(class.gio.id, class.day, :coming)),
+      () => class.tamar.post_call(Server.board.set_attendance(class.luka.id, class.day, :away)),
+    )
+
+    // Ana's fourth round has Luka in the bass, or else Gio.
+    class.plan(4, 1)
+  }, except: closed_writes)
+}
+
+test "the order doesn't tell a supporter how a turn went, even once it's planned again"
+    with scenarios {
+  set_time_limit(5m)
+  is_planned_again = each(false, true)
+  two_worlds.run(play, worlds => {
+    class = enroll()
+    class.plan(4, 1)
+    trio = class.in_chakrulo(class.ana)
+    _ = worlds.secretly_either(
+      owner: class.ana.client,
+      outsiders: [copy class.gio.client],
+      () => class.tamar.post_call(Server.turns.record(class.day, trio, :held, "Lovely")),
+      () => class.tamar.post_call(Server.turns.record(class.day, trio, :not_yet, "Flat")),
+    )
+
+    if is_planned_again { class.plan(4, 2) }
   }, except: closed_writes)
 }

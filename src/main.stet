@@ -30,6 +30,7 @@ import ./turns
 // slots. Each function that's listed here either takes `Staff`, or is in access.stet and reads for
 // the user alone, or is the rules. Any code may call a listed function, so list no other kind.
 claim never uses State.standing except [
+  access.own_slots,
   access.own_standing,
   board.on_day,
   orders.plan,
@@ -46,6 +47,7 @@ claim never uses State.standings_of except [people.list]
 
 claim never uses State.attendance except [
   access.own_attendance,
+  access.own_slots,
   board.on_day,
   board.earlier,
   orders.plan,
@@ -63,9 +65,9 @@ claim never uses State.turns_of except [
 ]
 
 claim never uses State.turns_on except [board.on_day, orders.plan, orders.repair]
-claim never uses State.days_sung except [board.on_day, orders.plan, orders.repair]
+claim never uses State.days_sung except [access.own_slots, board.on_day, orders.plan, orders.repair]
 claim never uses State.turn_count except [board.earlier, rehearsals.set_canceled]
-claim never uses State.order_on except [board.on_day, orders.plan, orders.repair]
+claim never uses State.order_on except [access.own_slots, board.on_day, orders.plan, orders.repair]
 
 // A label may have an email address in it, so only these, which take `Staff`, may make one.
 claim never uses labels.label except [

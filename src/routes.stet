@@ -6,6 +6,7 @@ import ./account_mail
 import ./board
 import ./my_parts
 import ./my_rehearsals
+import ./my_slots
 import ./orders
 import ./people
 import ./rehearsals
@@ -28,6 +29,7 @@ pub fn add(edit router: backend.Router) {
   board.add_routes(edit router)
   my_parts.add_routes(edit router)
   my_rehearsals.add_routes(edit router)
+  my_slots.add_routes(edit router)
   orders.add_routes(edit router)
   people.add_routes(edit router)
   rehearsals.add_routes(edit router)

@@ -4,6 +4,7 @@ import ../../src/account
 import ../../src/board
 import ../../src/my_parts
 import ../../src/my_rehearsals
+import ../../src/my_slots
 import ../../src/turns
 import ./board_screen { BoardView }
 import ./layout { Shell }
@@ -12,11 +13,18 @@ import ./singer_home { SingerHome }
 view HomeScreen() at "/" in Shell {
   live me = await Server.account.me()
   live my_days = await Server.my_rehearsals.list()
+  live slots = await Server.my_slots.list()
   live my_songs = await Server.my_parts.list()
   live my_turns = await Server.turns.mine()
 
   if not @me.is_teacher {
-    <SingerHome name={@me.name} rehearsals={@my_days} songs={@my_songs} turns={@my_turns}/>
+    <SingerHome
+      name={@me.name}
+      rehearsals={@my_days}
+      slots={@slots}
+      songs={@my_songs}
+      turns={@my_turns}
+    />
   } else if @my_days.first_where(it => not it.info.is_canceled) is some(next) {
     <NextBoard key={next.info.day} day={next.info.day}/>
   } else {

@@ -3,18 +3,22 @@ import icons { Icon }
 import time { Date }
 import widgets/dialog
 import widgets/menus
+import ../../src/access { OwnSlot }
 import ../../src/account
 import ../../src/my_rehearsals { MyRehearsal }
+import ../../src/my_slots
 import ../../src/rehearsals { RehearsalInfo, Zones }
 import ./earlier_rehearsals { EarlierRehearsals }
 import ./layout { Shell }
 import ./my_answer { MyAnswer }
 import ./rehearsal_forms { EditRehearsalDialog, ScheduleDialog }
 import ./rehearsal_parts { DayTile, TimingBadge, day_name, time_and_place }
+import ./slot_list { MySlots }
 
 view RehearsalsScreen() at "/rehearsals" in Shell {
   live me = await Server.account.me()
   live coming_up = await Server.my_rehearsals.list()
+  live slots = await Server.my_slots.list()
 
   // This is fetched as the form opens, so that another teacher can't change its zone meanwhile.
   var scheduling: Zones? = none
@@ -31,7 +35,7 @@ view RehearsalsScreen() at "/rehearsals" in Shell {
   if @coming_up.is_empty() { <p class="empty">"No rehearsal is coming up."</p> }
   <ul class="list rehearsals">
     for mine in @coming_up key mine.info.day {
-      <RehearsalRow mine={mine} is_teacher={@me.is_teacher}/>
+      <RehearsalRow mine={mine} slots={@slots} is_teacher={@me.is_teacher}/>
     }
   </ul>
   if @me.is_teacher { <EarlierRehearsals/> }
@@ -44,7 +48,7 @@ view RehearsalsScreen() at "/rehearsals" in Shell {
   }
 }
 
-view RehearsalRow(mine: MyRehearsal, is_teacher: Bool) {
+view RehearsalRow(mine: MyRehearsal, slots: List<OwnSlot>, is_teacher: Bool) {
   rehearsal = mine.info
 
   <li class.canceled={rehearsal.is_canceled}>
@@ -64,6 +68,7 @@ view RehearsalRow(mine: MyRehearsal, is_teacher: Bool) {
     </div>
     if not rehearsal.is_canceled { <MyAnswer rehearsal={mine}/> }
     if is_teacher { <RehearsalMenu rehearsal={rehearsal}/> }
+    <MySlots day={rehearsal.day} slots={slots}/>
   </li>
 }
 

@@ -2,16 +2,19 @@
 import icons { Icon }
 import ../../share/progress { Progress }
 import ../../share/voices { Standing, Voice }
+import ../../src/access { OwnSlot }
 import ../../src/my_rehearsals { MyRehearsal }
 import ../../src/songs { SongName, SongRow }
 import ../../src/turns { TurnInfo }
 import ./my_answer { MyAnswer }
 import ./rehearsal_parts { DayTile, TimingBadge, day_name, time_and_place }
+import ./slot_list { MySlots }
 import ./turn_parts { ProgressLine, TurnList }
 
 pub view SingerHome(
   name: Str,
   rehearsals: List<MyRehearsal>,
+  slots: List<OwnSlot>,
   songs: List<SongRow<Standing>>,
   turns: List<TurnInfo>,
 ) {
@@ -26,7 +29,7 @@ pub view SingerHome(
       </p>
     </hgroup>
   </header>
-  <NextRehearsal rehearsals={rehearsals}/>
+  <NextRehearsal rehearsals={rehearsals} slots={slots}/>
   <div class="columns">
     <section class="wide"><Learning songs={@current} turns={turns}/></section>
     <section><SteadyIn songs={@current}/></section>
@@ -37,7 +40,7 @@ pub view SingerHome(
   </section>
 }
 
-view NextRehearsal(rehearsals: List<MyRehearsal>) {
+view NextRehearsal(rehearsals: List<MyRehearsal>, slots: List<OwnSlot>) {
   next_at = rehearsals.find_where(it => not it.info.is_canceled) else rehearsals.size
 
   for canceled in rehearsals[..next_at] key canceled.info.day {
@@ -53,6 +56,7 @@ view NextRehearsal(rehearsals: List<MyRehearsal>) {
         if not next.info.details.note.is_blank() { <p>{next.info.details.note}</p> }
       </div>
       <MyAnswer rehearsal={next}/>
+      <MySlots day={next.info.day} slots={slots}/>
     </div>
   } else {
     <p class="empty">"No rehearsal is coming up."</p>
