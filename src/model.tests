@@ -13,11 +13,16 @@ import ./labels { rename }
 import ./main { play }
 import ./my_parts
 import ./my_rehearsals
+import ./my_slots
+import ./order_model { Evening }
+import ./orders { Rooms, Rounds }
 import ./people
 import ./rehearsals { march, schedule_on }
+import ./running_order
 import ./sample_choir { Singer, coming }
 import ./songs { add_song }
 import ./standings { Mark }
+import ./state { Slot }
 import ./turns
 
 // With so few of each, the steps often meet. Songs are in alphabetical order.
@@ -63,6 +68,8 @@ type Step =
   | record(ModelTurn)
   | record_sound(day: Day, pick: u8, outcome: Outcome)  // since a drawn trio is seldom sound
   | remove_newest_turn(Day)
+  | plan(day: Day, rounds: Rounds, rooms: Rooms, may_replace: Bool)
+  | repair(Day)
   | wait_a_day
   | restart
 
@@ -80,6 +87,7 @@ data Model {
   disabled: Set<Who> = Set(),
   put_away: Set<Song> = Set(),
   turns: List<ModelTurn> = [],
+  orders: Map<Day, List<Slot>> = Map(),
   today: Int = 0,
 }
 
@@ -152,6 +160,32 @@ fn Model.trios(self, day: Day) -> List<ModelTrio> {
   found
 }
 
+// In an order, the names of the cases stand for the ids.
+fn with_ids(trio: ModelTrio) -> Trio {
+  singers = by_voice(voice => Text(trio.singers.of(voice).name))
+  Trio { song: trio.song.name, learning: trio.learning, singers }
+}
+
+fn who_is(id: Str) -> Who { Who.from_name(id) else panic("that's nobody") }
+
+fn without_ids(trio: Trio) -> ModelTrio {
+  song = Song.from_name(trio.song) else panic("that's no song")
+  ModelTrio {
+    song,
+    learning: trio.learning,
+    singers: by_voice(voice => who_is(trio.singers.of(voice))),
+  }
+}
+
+fn Model.evening(self, day: Day) -> Evening {
+  Evening {
+    day: Int(day),
+    roll: @in_choir().map(who => Text(who.name)),
+    sound: @trios(day).map(with_ids),
+    turns: @turns.map(it => (Int(it.day), with_ids(it.trio))),
+  }
+}
+
 fn Model.allows(self, step: Step) -> Bool {
   match step {
     :ask(part) => @allows_request(part) and not @put_away.has(part.song)
@@ -164,6 +198,9 @@ fn Model.allows(self, step: Step) -> Bool {
       @is_canceled.has(day) and not (is_canceled and @turns.any(it => it.day == day))
     :remove_rehearsal(day) => not @is_on(day)
     :record(turn) => @days_until(turn.day) <= 0 and @trios(turn.day).has(turn.trio)
+    :plan(day, _, _, may_replace) =>
+      @is_on(day) and @days_until(day) >= 0 and (may_replace or not @orders.has(day))
+    :repair(day) => @is_on(day) and @days_until(day) >= 0 and @orders.has(day)
     else => true
   }
 }
@@ -196,13 +233,15 @@ fn Model.apply(edit self, step: Step) {
     }
     :set_canceled(day, is_canceled) => @is_canceled[day] = is_canceled
     :remove_rehearsal(day) => {
-      _ = @is_canceled.swap_remove(day)
+      _ = (@is_canceled.swap_remove(day), @orders.swap_remove(day))
       for who in Who.all { @answers[(day, who)] = :unanswered }
     }
     :record(turn) => @turns.push(turn)
     :remove_newest_turn(day) => if @turns.find_last_where(it => it.day == day) is some(at) {
       _ = @turns.remove(at)
     }
+    :plan(day, rounds, rooms, _) => @orders[day] = @evening(day).plan(rounds, rooms)
+    :repair(day) => @orders[day] = @evening(day).repair(@orders.get(day) else panic("it has one"))
     :wait_a_day => @today += 1
     :record_sound(..) | :restart => {}
   }
@@ -257,6 +296,9 @@ fn Choir.send(edit self, model: Model, step: Step) {
       newest = copy @tamar.send(Server.board.on_day(date_of(day))).turns[0].id
       @tamar.send(Server.turns.remove(date_of(day), newest))
     }
+    :plan(day, rounds, rooms, may_replace) =>
+      @tamar.send(Server.orders.plan(date_of(day), rounds, rooms, may_replace))
+    :repair(day) => @tamar.send(Server.orders.repair(date_of(day)))
     :wait_a_day => wait(24h)
     :restart => {
       kill()
@@ -323,6 +365,56 @@ fn Choir.check_board(self, model: Model, day: Day) {
     it => (it.part, it.trio_count, it.progress.held, it.progress.total)
   ) == practices
   expect shown.plan.shortages.map(it => it.part) == shortages
+  @check_order(shown.order, model, day)
+}
+
+fn Choir.check_order(self, shown: running_order.RunningOrder?, model: Model, day: Day) {
+  expect (shown is not none) == (model.orders.has(day) and model.is_on(day))
+  (some(order), some(slots)) = (shown, model.orders.get(day)) else return
+  evening = model.evening(day)
+  expect order.next_round
+    == slots.filter(it => evening.status(it) is :waiting).map(it => it.round).min()
+  expect order.left_out.map(it => it.label)
+    == evening.left_out(slots).map(id => model.label(who_is(id)))
+  expect order.slots.size == slots.size
+  for i, slot in slots {
+    (sent, trio) = (order.slots[i], without_ids(slot.trio))
+    expect (sent.round, sent.room, sent.part, sent.song.title)
+      == (slot.round, slot.room, @part(learners_part(trio)), Text(trio.song.name))
+    labels = by_voice(voice => sent.singers.of(voice).label)
+    latest =
+      model.turns.last_where(it => it.day == day and learners_part(it.trio) == learners_part(trio))
+    if latest is some(turn) {
+      expect sent.status == :sung(turn.outcome)
+      expect labels == by_voice(voice => model.label_in_turn(turn.trio.singers.of(voice)))
+    } else {
+      expect if evening.status(slot) is :waiting {
+        sent.status is :waiting
+      } else {
+        sent.status is :broken(_)
+      }
+
+      expect labels == by_voice(voice => model.label(trio.singers.of(voice)))
+    }
+  }
+}
+
+fn Choir.check_own_slots(self, model: Model, who: Who, coming_up: [Day]) {
+  var expected = List<(Date, Int, Int, Text, Voice, Bool)>()
+  for day in coming_up.filter(day => model.is_on(day)) {
+    for slot in model.orders.get(day) else [] {
+      voice = Voice.all.first_where(it => slot.trio.singers.of(it) == who.name) else continue
+      if model.evening(day).status(slot) is not :waiting { continue }
+      expected.push(
+        (date_of(day), slot.round, slot.room, slot.trio.song, voice, voice == slot.trio.learning)
+      )
+    }
+  }
+
+  expect @client(who)
+      .send(Server.my_slots.list())
+      .map(it => (it.day, it.round, it.room, it.song.title, it.voice, it.is_learning))
+    == expected
 }
 
 fn Choir.check_singer(self, model: Model, who: Who) {
@@ -354,6 +446,7 @@ fn Choir.check_singer(self, model: Model, who: Who) {
       )
     )
   @check_turns(singer.send(Server.turns.mine()), sung, other => Text(model.name(other).typed))
+  @check_own_slots(model, who, coming_up)
 }
 
 fn take_step(edit choir: Choir, edit model: Model, drawn: Step) {
@@ -376,6 +469,7 @@ fn take_step(edit choir: Choir, edit model: Model, drawn: Step) {
 }
 
 // Everyone is coming on both days, and there's a trio for a learner in each of the three voices.
+// The first day has a running order.
 fn start_choir(edit model: Model) -> Choir {
   tamar = signed_in("tamar")
   _ = schedule_on(tamar, date_of(:first))
@@ -396,6 +490,7 @@ fn start_choir(edit model: Model) -> Choir {
     take_step(edit choir, edit model, :mark(ModelPart { who, song, voice }, standing))
   }
 
+  take_step(edit choir, edit model, :plan(:first, 3, 1, false))
   choir
 }
 
@@ -481,5 +576,27 @@ test "the server agrees with the model about a rehearsal in another zone" with s
     :restart,
     :wait_a_day,
     :answer(:ana, :first, :away),
+  ])
+}
+
+test "the server agrees with the model over the life of a running order" with scenarios {
+  set_time_limit(2m)
+  compare([
+    :plan(:first, 2, 2, false),
+    :plan(:first, 2, 2, true),
+    :record_sound(:first, 0, :held),
+    :set_put_away(:nana, true),
+    :repair(:first),
+    :set_disabled(:gio, true),
+    :repair(:first),
+    :set_put_away(:nana, false),
+    :set_disabled(:gio, false),
+    :repair(:second),
+    :wait_a_day,
+    :repair(:first),
+    :plan(:second, 30, 6, false),
+    :set_canceled(:second, true),
+    :remove_rehearsal(:second),
+    :schedule(:second, :utc),
   ])
 }

@@ -1,4 +1,5 @@
 import ../share/voices { Standing }
+import ./order_model { Evening }
 import ./state { Singer, Song, SongDetails, Turn, empty_state }
 
 const today = Date { year: 2027, month: 3, day: 15 }
@@ -114,4 +115,106 @@ test "a broken slot may take the part of a later one, which is then filled afres
   for id in ["Beka", "Gio"] { db.set_attendance(today, id, :away) }
   expect lines(repaired(db, today, [], Order { rounds: 2, rooms: 1, slots }))
     == ["1.1 Ana/Nana (Eka, Luka)", "2.1 Ana/Suliko (Nino, Luka)"]
+}
+
+// ## Against a plain model
+
+type Rank = Int where 0 <= it <= 9
+type DayOfMarch = Int where 12 <= it <= 16
+type FewRounds = Int where 1 <= it <= 8
+
+// Names sort by `rank`, and the two songs are "0" and "1".
+data Member { rank: Rank, songs: [ByVoice<Standing>; 2] }
+
+// `pick` chooses among the members, or among the sound trios.
+type Event =
+  | turn(pick: u8, day: DayOfMarch)
+  | drop_out(pick: u8)
+  | mark(pick: u8, Standing)
+  | put_away
+
+fn state_of(members: [Member]) -> State {
+  var db = empty_state()
+  for i, member in members {
+    db.singers.put("{i}", Singer { name: "Singer {member.rank}" })
+    db.set_attendance(today, "{i}", :coming)
+    for song, voices in member.songs {
+      db.songs.put("{song}", Song { details: SongDetails { title: "Song {song}" } })
+      for voice in Voice.all {
+        db.set_standing(Part { singer: "{i}", song: "{song}", voice }, voices.of(voice))
+      }
+    }
+  }
+
+  db
+}
+
+fn sound_trios(db: State, ids: [Text]) -> List<Trio> {
+  var found = List<Trio>()
+  for song in ["0", "1"] {
+    if db.songs.get(song)?.is_put_away == true { continue }
+    for top in ids {
+      for middle in ids {
+        for bass in ids {
+          singers = ByVoice { top, middle, bass }
+          in_each_voice = Voice.all.map(learning => Trio { song, learning, singers })
+          found.append(in_each_voice.filter(trio => db.is_sound(today, trio)))
+        }
+      }
+    }
+  }
+
+  found
+}
+
+fn happen(events: [Event], edit db: State, edit evening: Evening) {
+  for event in events {
+    match event {
+      :turn(pick, day) => if not evening.sound.is_empty() {
+        trio = copy evening.sound[Int(pick) % evening.sound.size]
+        sing(edit db, day, trio)
+        evening.turns.push((day, trio))
+      }
+      :drop_out(pick) => db.set_attendance(today, "{pick % 9}", :away)
+      :mark(pick, standing) => {
+        part = Part {
+          singer: "{pick / 6 % 9}",
+          song: "{pick % 2}",
+          voice: Voice.all[Int(pick % 3)],
+        }
+
+        db.set_standing(part, standing)
+      }
+      :put_away => _ = db.songs.update("0", song => { song.is_put_away = true })
+    }
+  }
+
+  evening.sound = sound_trios(db, evening.roll)
+}
+
+fn recorded_in(evening: Evening) -> List<Trio> {
+  evening.turns.filter(it => it.0 == today.day).map(it => it.1)
+}
+
+test "planning and repairing agree with the model" (
+  members: [Member; 9],
+  history: [(u8, DayOfMarch); 8],
+  rounds: FewRounds,
+  rooms: Rooms,
+  changes: [[Event; 3]; 2],
+) {
+  set_time_limit(2m)
+  var db = state_of(members)
+  roll = List.filled_by(9, i => i).sorted_by(i => members[i].rank).map(i => "{i}")
+  var evening = Evening { day: today.day, roll, sound: sound_trios(db, roll), turns: [] }
+  happen(history.map(((pick, day)) => Event.turn(pick, day)), edit db, edit evening)
+  var order = new_order(db, today, recorded_in(evening), rounds, rooms)
+  expect order.slots == evening.plan(rounds, rooms)
+
+  for events in changes {
+    happen(events, edit db, edit evening)
+    expected = evening.repair(order.slots)
+    order = repaired(db, today, recorded_in(evening), order)
+    expect order.slots == expected and state.has_no_clash(order.slots)
+  }
 }
