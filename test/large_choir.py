@@ -1,5 +1,5 @@
 #!/usr/bin/env python3
-"""Fills the built server with a very large choir, and checks its board's figures and its speed.
+"""Fills the built server with a very large choir, and checks its board and its running order.
 
 Of 60 singers, 54 are each steady in one voice of 40 songs, and 6 are learning a voice of each song.
 They share 20 names, so each is shown with an address.
@@ -15,6 +15,7 @@ from datetime import datetime, timedelta, timezone
 
 VOICES = ["top", "middle", "bass"]
 SINGERS, LEARNERS, SONGS, NAMES = 60, 6, 40, 20
+ROUNDS, ROOMS = 30, 6
 TEACHER = {"email": "tamar@example.com", "password": "three-voices-one-song"}
 DAY = str(datetime.now(timezone.utc).date() + timedelta(days=2))
 
@@ -57,11 +58,17 @@ def fill():
             call("standings/set", seen={"part": part, "standing": "not_started"}, standing=standing)
 
 
-def check_board():
+def timed(export, **arguments):
     started = time.monotonic()
-    board = call("board/on_day", day=DAY)
+    reply = call(export, **arguments)
     seconds = time.monotonic() - started
-    print(f"the board took {seconds:.2f} s")
+    print(f"{export} took {seconds:.3f} s")
+    assert seconds < 5
+    return reply
+
+
+def check_board():
+    board = timed("board/on_day", day=DAY)
 
     labels = {f"Singer {n % NAMES} (singer{n}@example.com)" for n in range(SINGERS)}
     assert {entry["person"]["label"] for entry in board["roll"]} == labels | {"Teacher"}
@@ -70,7 +77,31 @@ def check_board():
     steady_in_each_voice = (SINGERS - LEARNERS) // 3
     assert len(plan["practices"]) == LEARNERS * SONGS and not plan["shortages"]
     assert all(it["trio_count"] == steady_in_each_voice**2 for it in plan["practices"])
-    assert seconds < 5
+
+
+def singers_in(slot):
+    return [slot["singers"][voice]["id"] for voice in VOICES]
+
+
+def full_order():
+    slots = timed("board/on_day", day=DAY)["order"]["slots"]
+    assert len(slots) == ROUNDS * ROOMS and all(slot["status"] == "waiting" for slot in slots)
+    assert len({json.dumps(slot["part"]) for slot in slots}) == len(slots)
+    assert len({(slot["round"], id) for slot in slots for id in singers_in(slot)}) == 3 * len(slots)
+    return slots
+
+
+def check_order():
+    timed("orders/plan", day=DAY, rounds=ROUNDS, rooms=ROOMS, may_replace=False)
+    planned = full_order()
+    leavers = {id for slot in planned[:ROOMS] for id in singers_in(slot) if id != slot["part"]["singer"]}
+    for singer in leavers:
+        call("board/set_attendance", singer=singer, day=DAY, attendance="away")
+
+    timed("orders/repair", day=DAY)
+    for was, slot in zip(planned, full_order()):
+        assert slot["part"] == was["part"]
+        assert (slot == was) == leavers.isdisjoint(singers_in(was))
 
 
 def main():
@@ -85,6 +116,7 @@ def main():
         sign_in_once_started()
         fill()
         check_board()
+        check_order()
     finally:
         server.terminate()
         server.wait()
