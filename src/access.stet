@@ -5,6 +5,7 @@ import server/backend { User }
 import server/private_rows { Private }
 import ../share/attendance { Attendance }
 import ../share/voices { Part, Standing, Voice }
+import ./right_order { tells_of }
 import ./roles { Role }
 import ./songs { SongName }
 import ./state { Slot, State, Turn, TurnRow }
@@ -64,6 +65,19 @@ pub data OwnSlot {
 
 // The waiting slots that the user is in, by round.
 pub fn own_slots(db: State, user: User, day: Date) -> List<OwnSlot> {
+  claim every told in result {
+    db.order_on(day) is some(saved)
+      and any slot in saved.slots { tells_of(told, slot, user.id, db, day) }
+  }
+
+  claim if db.order_on(day) is some(saved) {
+    every slot in saved.slots {
+      if slot.trio.has(user.id) and db.waits(day, slot.trio) {
+        any told in result { tells_of(told, slot, user.id, db, day) }
+      }
+    }
+  }
+
   order = db.order_on(day) else return []
   order.slots.filter_map(slot => own_slot(db, user, day, slot))
 }

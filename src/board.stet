@@ -7,6 +7,7 @@ import ../share/attendance { Attendance }
 import ./access
 import ./plan { Plan }
 import ./rehearsals { RehearsalInfo }
+import ./right_order
 import ./right_plan
 import ./roster { RollEntry }
 import ./running_order { RunningOrder }
@@ -39,6 +40,16 @@ fn board_for(teacher: User, db: State, accounts: Members, now: Moment, day: Date
       } else {
         right_plan.is_right(result.plan, db, day, result.roll)
       }
+  }
+
+  claim if succeeds {
+    if db.order_on(day) is some(saved) and db.rehearsals.row(day)?.is_canceled == false {
+      result.order is some(shown)
+        and right_order.is_shown(shown, saved, db, accounts, day)
+        and every slot in shown.slots { right_order.is_sound_if_waiting(slot, db, day) }
+    } else {
+      result.order is none
+    }
   }
 
   rehearsal = RehearsalInfo(day, rehearsals.saved_rehearsal(db, day), now)

@@ -86,6 +86,7 @@ claim never uses State.set_order except [orders.plan, orders.repair]
 
 // Only access.open_turn and the rules can look inside a saved turn.
 claim never uses private_rows.read_as except [access.open_turn, State.rules]
+claim never uses private_rows.Private.read_for_index except [state.TurnIndexes.add_keys]
 
 // Only these two shut an account out or let it back in, and each keeps `has_left` in step with it.
 claim never uses members.disable except [people.set_disabled]

@@ -6,6 +6,7 @@ import ../share/voices { Trio }
 import ./access
 import ./planner
 import ./rehearsals
+import ./right_order
 import ./state { State }
 
 pub type Rounds = state.Rounds
@@ -22,6 +23,18 @@ export mutation plan(
   rooms: Rooms,
   may_replace: Bool,
 ) {
+  claim succeeds == (is_open(db, day, tx.now) and (may_replace or (old db).order_on(day) is none))
+  claim if succeeds {
+    db.order_on(day) is some(saved)
+      and saved.rounds == rounds
+      and saved.rooms == rooms
+      and right_order.is_fresh(saved, old db, day)
+  }
+
+  claim every other: Date {
+    other == day or db.order_on(other) == (old db).order_on(other)
+  }
+
   check_is_open(db, day, tx.now)
   if not may_replace and db.order_on(day) is not none {
     fail calls.invalid("A running order has just been planned for this rehearsal.")
@@ -31,9 +44,24 @@ export mutation plan(
 }
 
 export mutation repair(staff: Staff, edit db: State, edit tx: Tx, day: Date) {
+  claim succeeds == (is_open(db, day, tx.now) and (old db).order_on(day) is not none)
+  claim if succeeds {
+    (old db).order_on(day) is some(was)
+      and db.order_on(day) is some(saved)
+      and right_order.is_repair_of(was.slots, saved.slots, old db, day)
+  }
+
+  claim every other: Date {
+    other == day or db.order_on(other) == (old db).order_on(other)
+  }
+
   check_is_open(db, day, tx.now)
   order = db.order_on(day) else fail calls.invalid("That rehearsal has no running order.")
   db.set_order(day, planner.repaired(db, day, recorded_trios(db, staff, day), order))
+}
+
+spec fn is_open(db: State, day: Date, now: Moment) -> Bool {
+  db.rehearsals.row(day) is some(saved) and not saved.is_canceled and now < saved.day_ends
 }
 
 fn check_is_open(db: State, day: Date, now: Moment) {

@@ -40,6 +40,10 @@ pub fn saved_rehearsal(db: State, day: Date) -> Rehearsal {
 
 // Today's and the later ones, soonest first.
 pub fn coming_up(db: State, now: Moment) -> List<RehearsalInfo> {
+  claim if succeeds {
+    every info in result { db.rehearsals.row(info.day)?.is_canceled == info.is_canceled }
+  }
+
   // No time zone is a whole day behind UTC, so this start misses none.
   walk = db.rehearsals.all().from(time.date(now - 24h))
   walk.map(row => RehearsalInfo(row.key(), row.value(), now)).filter(it => it.timing is not :past)

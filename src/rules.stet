@@ -264,9 +264,11 @@ pub State is saved_state.Stored {
     kept_no_order = checks.keeps_rule("a rehearsal's order is removed with it", no_order_left)
     proved require kept_no_order
 
-    no_clashes = orders.all_changes(before.orders, (_, _, new_order) => {
+    // A proof starts from any rows at all, so this lets off an order that already had a clash. The
+    // last line here shows that there never is one.
+    no_clashes = orders.all_changes(before.orders, (_, old_order, new_order) => {
       order = new_order else return true
-      has_no_clash(order.slots)
+      has_no_clash(order.slots) or (old_order is some(was) and not has_no_clash(was.slots))
     })
 
     kept_apart = checks.keeps_rule(

@@ -6,6 +6,7 @@ import ../share/voices { ByVoice, Part, Trio, Voice, by_voice }
 import ./access { FoundTurn }
 import ./labels
 import ./plan { Plan }
+import ./right_order
 import ./roster { Person, RollEntry }
 import ./songs { SongName }
 import ./state { Order, Slot, State }
@@ -42,6 +43,11 @@ pub fn show(
   roll: [RollEntry],
   cards: Plan,
 ) -> RunningOrder {
+  claim if succeeds { right_order.is_shown(result, order, db, accounts, day) }
+  claim if succeeds {
+    every slot in result.slots { right_order.is_sound_if_waiting(slot, db, day) }
+  }
+
   slots = order.slots.map(slot => show_slot(db, accounts, day, slot, recorded))
   waiting = slots.filter(slot => slot.status is :waiting)
   with_card = Set.of(cards.practices.map(it => it.part.singer))
@@ -66,6 +72,8 @@ fn show_slot(
   slot: Slot,
   recorded: [FoundTurn],
 ) -> ShownSlot {
+  claim if succeeds { right_order.is_slot_shown(result, slot, db, accounts, day) }
+
   Slot { round, room, trio } = slot
   part = trio.part()
   song = SongName(db, trio.song, songs.saved_song(db, trio.song))

@@ -177,7 +177,26 @@ pub fn State.turns_on(self, day: Date) -> List<TurnRow> { @turns.all().under(day
 
 // The day of each turn in this part, oldest first.
 pub fn State.days_sung(self, part: Part) -> List<Date> {
-  @turns.all_with_key(it => it.part, key_of(part)).keys().map(((day, _)) => day)
+  claim every day: Date { result.has(day) == @has_turn_in(day, part) }
+
+  keys = @turns.all_with_key(it => it.part, key_of(part)).keys()
+  prove every other: Part { (key_of(other) == key_of(part)) == (other == part) }
+  prove every key: (Date, Text) {
+    keys.has(key)
+      == (@turns.row(key) is some(stored)
+        and stored.read(private_rows.read_as(stored.owner)) is some(turn)
+        and key_of(turn.trio.part()) == key_of(part))
+  }
+
+  keys.map(((day, _)) => day)
+}
+
+// Whether a saved turn of that day is in this part, for claims.
+pub spec fn State.has_turn_in(self, day: Date, part: Part) -> Bool {
+  any id: Text {
+    @turns.row((day, id)) is some(stored)
+      and stored.read(private_rows.read_as(stored.owner))?.trio.part() == part
+  }
 }
 
 // Whose turn this is, for claims.
@@ -272,16 +291,37 @@ fn State.can_take(self, day: Date, trio: Trio, voice: Voice) -> Bool {
 
 // ## How a slot stands
 
-pub fn State.is_sung(self, day: Date, part: Part) -> Bool { @days_sung(part).has(day) }
+pub fn State.is_sung(self, day: Date, part: Part) -> Bool {
+  claim result == @has_turn_in(day, part)
+
+  @days_sung(part).has(day)
+}
 
 pub fn State.is_waiting(self, day: Date, trio: Trio) -> Bool {
+  claim result == @waits(day, trio)
+
   not @is_sung(day, trio.part())
     and @is_sound(day, trio)
     and @songs.get(trio.song)?.is_put_away == false
 }
 
 pub fn State.is_broken(self, day: Date, trio: Trio) -> Bool {
+  claim result == @has_broken(day, trio)
+
   not @is_sung(day, trio.part()) and not @is_waiting(day, trio)
+}
+
+// These two say the same for claims, from the saved turns and not from their index.
+pub spec fn State.waits(self, day: Date, trio: Trio) -> Bool {
+  not @has_turn_in(day, trio.part()) and @can_sing(day, trio)
+}
+
+pub spec fn State.has_broken(self, day: Date, trio: Trio) -> Bool {
+  not @has_turn_in(day, trio.part()) and not @can_sing(day, trio)
+}
+
+spec fn State.can_sing(self, day: Date, trio: Trio) -> Bool {
+  @is_sound(day, trio) and @songs.row(trio.song)?.is_put_away == false
 }
 
 // ## Opening the store

@@ -24,9 +24,23 @@ pub fn possible(db: State, day: Date, part: Part) -> List<Trio> {
 // The trios of three different people that these candidates can make. They're in the candidates'
 // order, for the higher voice first.
 pub fn among(part: Part, there: ByVoice<List<Text>>) -> List<Trio> {
+  claim every trio: Trio { result.has(trio) == is_among(trio, part, there) }
+
   line_ups(there.top, there.middle, there.bass)
     .filter(it => it.top != it.middle and it.top != it.bass and it.middle != it.bass)
     .map(singers => Trio { song: part.song, learning: part.voice, singers })
+}
+
+pub spec fn is_among(trio: Trio, part: Part, there: ByVoice<List<Text>>) -> Bool {
+  ByVoice { top, middle, bass } = trio.singers
+  trio.song == part.song
+    and trio.learning == part.voice
+    and there.top.has(top)
+    and there.middle.has(middle)
+    and there.bass.has(bass)
+    and top != middle
+    and top != bass
+    and middle != bass
 }
 
 spec fn can_be_leaned_on(db: State, day: Date, learner: Part, voice: Text, singer: Text) -> Bool {

@@ -1,0 +1,91 @@
+// What it takes for a running order to be planned, repaired and shown right. None of this is run.
+import time { Date }
+import server/members { Members }
+import ../share/voices { ByVoice, Trio, Voice }
+import ./access { OwnSlot }
+import ./labels
+import ./running_order { RunningOrder, ShownSlot }
+import ./songs
+import ./state { Order, Slot, State }
+
+// ## Planning and repairing
+
+// Every slot of a new order is waiting, and within the rounds and rooms that were chosen.
+pub spec fn is_fresh(order: Order, db: State, day: Date) -> Bool {
+  every slot in order.slots {
+    db.waits(day, slot.trio) and 1 <= slot.round <= order.rounds and 1 <= slot.room <= order.rooms
+  }
+}
+
+// The slots that weren't broken stay, and any other is a waiting one in a broken one's place.
+pub spec fn is_repair_of(was: [Slot], slots: [Slot], db: State, day: Date) -> Bool {
+  (every slot in was { db.has_broken(day, slot.trio) or slots.has(slot) })
+    and every slot in slots { is_kept_or_refilled(slot, was, db, day) }
+}
+
+pub spec fn is_kept_or_refilled(slot: Slot, was: [Slot], db: State, day: Date) -> Bool {
+  (was.has(slot) and not db.has_broken(day, slot.trio))
+    or (db.waits(day, slot.trio) and any gone in was {
+      db.has_broken(day, gone.trio) and gone.round == slot.round and gone.room == slot.room
+    })
+}
+
+// ## What a teacher is shown
+
+pub spec fn is_shown(
+  shown: RunningOrder,
+  order: Order,
+  db: State,
+  accounts: Members,
+  day: Date,
+) -> Bool {
+  shown.slots.size == order.slots.size and every i in 0..order.slots.size {
+    is_slot_shown(shown.slots[i], order.slots[i], db, accounts, day)
+  }
+}
+
+pub spec fn is_slot_shown(
+  shown: ShownSlot,
+  slot: Slot,
+  db: State,
+  accounts: Members,
+  day: Date,
+) -> Bool {
+  shown.round == slot.round
+    and shown.room == slot.room
+    and shown.part == slot.trio.part()
+    and shown.song.id == slot.trio.song
+    and (shown.status is :waiting) == db.waits(day, slot.trio)
+    and (shown.status is :sung(_)) == db.has_turn_in(day, slot.trio.part())
+    and (shown.status is :sung(_) or every voice: Voice {
+      shown.singers.of(voice).id == slot.trio.singers.of(voice)
+        and labels.is_label(
+          shown.singers.of(voice).label,
+          db,
+          accounts,
+          slot.trio.singers.of(voice),
+        )
+    })
+}
+
+// A teacher is never sent to hear three who can't sing together.
+pub spec fn is_sound_if_waiting(shown: ShownSlot, db: State, day: Date) -> Bool {
+  ByVoice { top, middle, bass } = shown.singers
+  singers = ByVoice { top: top.id, middle: middle.id, bass: bass.id }
+  shown.status is not :waiting
+    or db.is_sound(day, Trio { song: shown.song.id, learning: shown.part.voice, singers })
+}
+
+// ## What a singer is told
+
+// Nothing here depends on who takes the other two voices, or on which of them is learning.
+pub spec fn tells_of(told: OwnSlot, slot: Slot, singer: Text, db: State, day: Date) -> Bool {
+  db.waits(day, slot.trio)
+    and slot.trio.singers.of(told.voice) == singer
+    and told.day == day
+    and told.round == slot.round
+    and told.room == slot.room
+    and told.song.id == slot.trio.song
+    and songs.is_named_right(db, told.song)
+    and told.is_learning == (told.voice == slot.trio.learning)
+}
