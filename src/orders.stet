@@ -29,6 +29,7 @@ export mutation plan(
       and saved.rounds == rounds
       and saved.rooms == rooms
       and right_order.is_fresh(saved, old db, day)
+      and right_order.is_full(saved, old db, day)
   }
 
   claim every other: Date {

@@ -2,7 +2,7 @@
 import time { Date }
 import ../share/voices { ByVoice, Part, Trio, Voice, by_voice }
 import ./plan
-import ./right_order
+import ./right_order { has_slot, is_empty_room, is_settled }
 import ./roster
 import ./songs { SongName }
 import ./state { Order, Rooms, Rounds, Slot, State, has_no_clash }
@@ -12,15 +12,27 @@ import ./trios
 pub fn new_order(db: State, day: Date, recorded: [Trio], rounds: Rounds, rooms: Rooms) -> Order {
   claim result.rounds == rounds and result.rooms == rooms
   claim has_no_clash(result.slots) and right_order.is_fresh(result, db, day)
+  claim right_order.is_full(result, db, day)
 
   var planner = Planner(db, day, recorded, [])
   for round in 1..=rounds {
+    invariant planner.misses_none(db, day)
+    invariant every earlier in 1..round {
+      every room in 1..=rooms { is_settled(planner.slots, earlier, room, db, day) }
+    }
+
     invariant planner.offers_only_waiting(db, day) and has_no_clash(planner.slots)
     invariant every slot in planner.slots {
       db.waits(day, slot.trio) and 1 <= slot.round < round and 1 <= slot.room <= rooms
     }
 
     for room in 1..=rooms {
+      invariant planner.misses_none(db, day)
+      invariant every earlier in 1..round {
+        every other in 1..=rooms { is_settled(planner.slots, earlier, other, db, day) }
+      }
+
+      invariant every other in 1..room { is_settled(planner.slots, round, other, db, day) }
       invariant planner.offers_only_waiting(db, day) and has_no_clash(planner.slots)
       invariant every slot in planner.slots {
         db.waits(day, slot.trio)
@@ -65,6 +77,12 @@ type Card { part: Part, there: ByVoice<List<Text>> }
 
 fn Card.new(db: State, day: Date, part: Part, present: [Text]) -> Card {
   claim result.part == part
+  claim if every id: Text { present.has(id) == db.is_present(day, id) } {
+    every trio: Trio {
+      if trio.part() == part and db.is_sound(day, trio) { result.offers(trio) }
+    }
+  }
+
   claim every trio: Trio {
     if result.offers(trio) { db.is_sound(day, trio) }
   }
@@ -77,20 +95,51 @@ fn Card.new(db: State, day: Date, part: Part, present: [Text]) -> Card {
 // nobody has a turn tonight.
 fn unsung_cards(db: State, day: Date) -> List<Card> {
   claim every card in result { card.offers_only_waiting(db, day) }
+  claim every trio: Trio {
+    if db.waits(day, trio) {
+      any card in result { card.offers(trio) }
+    }
+  }
 
   present = roster.everyone(db).map(((id, _)) => id).filter(id => db.is_present(day, id))
   in_use = songs.all_names(db).filter(song => not song.is_put_away)
   var learners = copy present
   learners.sort_by(id => last_before(day, db.turns_of(id).map((((sung_on, _), _)) => sung_on)))
-  parts = learners.flat_map(learner => unsung_parts(db, day, learner, in_use))
-  prove every part in parts {
-    not db.has_turn_in(day, part) and db.songs.row(part.song)?.is_put_away == false
+  var parts = List<Part>()
+  for done, learner in learners {
+    invariant every part in parts {
+      not db.has_turn_in(day, part) and in_use.any(it => it.id == part.song)
+    }
+
+    invariant every part: Part {
+      if learners[..done].has(part.singer)
+          and db.standing(part) is :learning
+          and not db.has_turn_in(day, part)
+          and in_use.any(it => it.id == part.song) {
+        parts.has(part)
+      }
+    }
+
+    parts.append(unsung_parts(db, day, learner, in_use))
+  }
+
+  prove every trio: Trio {
+    if db.waits(day, trio) { parts.has(trio.part()) }
   }
 
   parts.map(part => Card(db, day, part, present))
 }
 
 fn unsung_parts(db: State, day: Date, learner: Str, in_use: [SongName]) -> List<Part> {
+  claim every part: Part {
+    if part.singer == learner
+        and db.standing(part) is :learning
+        and not db.has_turn_in(day, part)
+        and in_use.any(it => it.id == part.song) {
+      result.has(part)
+    }
+  }
+
   claim every part in result {
     not db.has_turn_in(day, part) and in_use.any(it => it.id == part.song)
   }
@@ -119,6 +168,7 @@ type Planner {
 
 fn Planner.new(db: State, day: Date, recorded: [Trio], slots: [Slot]) -> Planner {
   claim result.slots == slots and result.offers_only_waiting(db, day)
+  claim result.misses_none(db, day)
 
   planned = Set.of(slots.map(it => it.trio.part()))
   var planner = Planner {
@@ -144,6 +194,13 @@ fn Planner.count(edit self, trio: Trio) {
 // The room keeps the part that it `had` if that can be chosen, and stays empty if no part can.
 fn Planner.fill(edit self, round: Int, room: Int, had: Part? = none) {
   claim every card in @cards { (old @cards).has(card) }
+  claim every card in old @cards { @cards.has(card) or has_slot(@slots, card.part) }
+  claim not is_empty_room(@slots, round, room) or every card in @cards {
+    every trio: Trio {
+      if card.offers(trio) { right_order.is_busy(@slots, round, trio) }
+    }
+  }
+
   claim every slot in old @slots { @slots.has(slot) }
   claim every slot in @slots {
     (old @slots).has(slot)
@@ -172,12 +229,20 @@ fn Planner.fill(edit self, round: Int, room: Int, had: Part? = none) {
 
 // Of the cards that have a trio, this takes the first whose learner has the fewest turns tonight.
 fn Planner.next_trio(self, busy: [Trio]) -> Trio? {
+  claim if result is none {
+    every card in @cards { card.has_no_free_trio(busy) }
+  }
+
   claim if result is some(trio) {
     is_free(trio, busy) and any card in @cards { card.offers(trio) }
   }
 
   var best: Trio? = none, fewest = 0
-  for card in @cards {
+  for done, card in @cards {
+    invariant if best is none {
+      every other in @cards[..done] { other.has_no_free_trio(busy) }
+    }
+
     invariant if best is some(found) {
       is_free(found, busy) and any other in @cards { other.offers(found) }
     }
@@ -193,6 +258,7 @@ fn Planner.next_trio(self, busy: [Trio]) -> Trio? {
 
 // Rule 3, among those who aren't in a busy trio.
 fn Planner.trio_for(self, card: Card, busy: [Trio]) -> Trio? {
+  claim if result is none { card.has_no_free_trio(busy) }
   claim if result is some(trio) { card.offers(trio) and is_free(trio, busy) }
 
   free = by_voice(voice => card.there.of(voice).filter(id => not busy.any(it => it.has(id))))
@@ -215,13 +281,18 @@ spec fn Planner.offers_only_waiting(self, db: State, day: Date) -> Bool {
   every card in @cards { card.offers_only_waiting(db, day) }
 }
 
-spec fn is_free(trio: Trio, busy: [Trio]) -> Bool {
-  ByVoice { top, middle, bass } = trio.singers
-  every other in busy {
-    not other.has(top) and not other.has(middle) and not other.has(bass)
+spec fn Planner.misses_none(self, db: State, day: Date) -> Bool {
+  every trio: Trio {
+    if db.waits(day, trio) {
+      has_slot(@slots, trio.part()) or any card in @cards { card.offers(trio) }
+    }
   }
 }
 
-spec fn is_empty_room(slots: [Slot], round: Int, room: Int) -> Bool {
-  every slot in slots { slot.round != round or slot.room != room }
+spec fn is_free(trio: Trio, busy: [Trio]) -> Bool {
+  every other in busy { not right_order.overlap(other, trio) }
+}
+
+spec fn Card.has_no_free_trio(self, busy: [Trio]) -> Bool {
+  every trio: Trio { not (@offers(trio) and is_free(trio, busy)) }
 }

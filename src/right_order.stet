@@ -1,11 +1,11 @@
 // What it takes for a running order to be planned, repaired and shown right. None of this is run.
 import time { Date }
 import server/members { Members }
-import ../share/voices { ByVoice, Trio, Voice }
+import ../share/voices { ByVoice, Part, Trio, Voice }
 import ./access { OwnSlot }
 import ./labels
 import ./running_order { RunningOrder, ShownSlot }
-import ./songs
+import ./songs { SongName }
 import ./state { Order, Slot, State }
 
 // ## Planning and repairing
@@ -15,6 +15,36 @@ pub spec fn is_fresh(order: Order, db: State, day: Date) -> Bool {
   every slot in order.slots {
     db.waits(day, slot.trio) and 1 <= slot.round <= order.rounds and 1 <= slot.room <= order.rooms
   }
+}
+
+// No learner goes without a slot while there's a room, and a trio that's free to sing in it.
+pub spec fn is_full(order: Order, db: State, day: Date) -> Bool {
+  every round in 1..=order.rounds {
+    every room in 1..=order.rooms { is_settled(order.slots, round, room, db, day) }
+  }
+}
+
+// The room has a slot, or else no part can be chosen for it.
+pub spec fn is_settled(slots: [Slot], round: Int, room: Int, db: State, day: Date) -> Bool {
+  not is_empty_room(slots, round, room) or every trio: Trio {
+    not db.waits(day, trio) or has_slot(slots, trio.part()) or is_busy(slots, round, trio)
+  }
+}
+
+pub spec fn is_empty_room(slots: [Slot], round: Int, room: Int) -> Bool {
+  every slot in slots { slot.round != round or slot.room != room }
+}
+
+pub spec fn has_slot(slots: [Slot], part: Part) -> Bool {
+  any slot in slots { slot.trio.part() == part }
+}
+
+pub spec fn is_busy(slots: [Slot], round: Int, trio: Trio) -> Bool {
+  any slot in slots { slot.round == round and overlap(slot.trio, trio) }
+}
+
+pub spec fn overlap(one: Trio, other: Trio) -> Bool {
+  one.has(other.singers.top) or one.has(other.singers.middle) or one.has(other.singers.bass)
 }
 
 // The slots that weren't broken stay, and any other is a waiting one in a broken one's place.
@@ -85,7 +115,7 @@ pub spec fn tells_of(told: OwnSlot, slot: Slot, singer: Text, db: State, day: Da
     and told.day == day
     and told.round == slot.round
     and told.room == slot.room
-    and told.song.id == slot.trio.song
-    and songs.is_named_right(db, told.song)
+    and db.songs.row(slot.trio.song) is some(song)
+    and told.song == SongName(db, slot.trio.song, song)
     and told.is_learning == (told.voice == slot.trio.learning)
 }
