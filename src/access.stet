@@ -63,7 +63,8 @@ pub data OwnSlot {
   is_learning: Bool,
 }
 
-// The waiting slots that the user is in, by round.
+// The waiting slots that the user is in, by round. Whether one is waiting depends on the other two
+// singers, and the teacher accepts what can be guessed from that.
 pub fn own_slots(db: State, user: User, day: Date) -> List<OwnSlot> {
   claim every told in result {
     db.order_on(day) is some(saved)

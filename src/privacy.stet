@@ -1,6 +1,7 @@
 // Proves that what a singer is sent doesn't depend on another's standing, answers or turns, even if
 // it's a refusal. Nothing calls this code. It has the four exports for singers that read a standing
-// or an answer. Nothing notices if another is left out, so add any new one here.
+// or an answer. Nothing notices if another is left out, so add any new one here. `my_slots.list` is
+// left out on purpose, since a slot waits on other singers. It has claims of its own.
 import time { Date }
 import server/backend { Now, User }
 import ../share/attendance { Attendance }
