@@ -1,7 +1,7 @@
 # Notes
 
 ## Open questions
-None.
+- Should a move ever put someone in two rooms at once? The ticket on moving lets a slot go to any place that's empty or has a waiting slot, but with two or more rooms that can break rule 13. From 2 rounds in 3 rooms, moving Beka's Chakrulo to the empty room of round 1 would need Nino and Gio in rooms 1 and 3. For now rule 13 wins, and such a move is refused.
 
 ## Rules that always hold
 A *part* is one voice of one song: top, middle or bass. In each part, a singer has not started, is learning, or is steady. A *turn* is one learner singing their part in a trio. A *slot* is one trio, in one room of one round of a rehearsal's running order.
@@ -19,9 +19,10 @@ A *part* is one voice of one song: top, middle or bass. In each part, a singer h
 11. A singer can't find out another's email address.
 12. Scheduling a rehearsal never changes when another's day begins or ends.
 13. Nobody is planned into two slots of one round, and no part has two slots in an order.
-14. A slot that's shown as waiting is a sound trio, which is one that meets rule 1. Planning and repairing change no standing, answer or turn.
+14. A slot that's shown as waiting is a sound trio, which is one that meets rule 1. Planning, repairing and moving change no standing, answer or turn.
 15. The order never tells a singer who else is in a slot, or how another's turn went.
-16. Only a teacher plans or repairs, and only until the rehearsal's day is over, and not while it's canceled. Nothing else moves a slot, and an order is removed with its rehearsal.
+16. Only a teacher plans, repairs or moves a slot, and only until the rehearsal's day is over, and not while it's canceled. Nothing else changes an order, and an order is removed with its rehearsal.
+17. A move adds no trio to the order and loses none, and a sung slot never moves.
 
 | | A visitor | A singer | A teacher |
 |-|-|-|-|
@@ -29,7 +30,7 @@ A *part* is one voice of one song: top, middle or bass. In each part, a singer h
 | Standing | nothing | sees their own, asks to learn a part, and withdraws | sees and sets everyone's |
 | Attendance | nothing | sees and gives their own answer | sees and sets everyone's |
 | Trios, and who lacks support | nothing | nothing | sees them |
-| Running order | nothing | sees their own waiting slots, with no names | sees, plans and repairs it |
+| Running order | nothing | sees their own waiting slots, with no names | sees, plans and repairs it, and moves its slots |
 | Turns, with results and notes | nothing | sees their own | sees, records and removes everyone's |
 | Accounts | joins, signs in | changes their name and password | also invites, disables and gives roles |
 
@@ -61,7 +62,7 @@ A *part* is one voice of one song: top, middle or bass. In each part, a singer h
 - A form in a dialog stays open at a tap beside it. Only Cancel or Escape throws away what's typed.
 
 ## The running order
-- A teacher chooses 1 to 30 rounds and 1 to 6 rooms. Planning again asks first, and replaces the whole order. If another teacher has planned since the screen was drawn, a plan that wasn't asked about is refused.
+- A teacher chooses 1 to 30 rounds and 1 to 6 rooms. Planning again asks first, and replaces the whole order, moves and all. If another teacher has planned since the screen was drawn, a plan that wasn't asked about is refused.
 - It's filled round by round, room by room. A part can be chosen if it has no slot or turn at this rehearsal, its song isn't put away, and it has a sound trio among those still free in that round. If none can, the room stays empty. *Tonight* counts this rehearsal's recorded turns and waiting slots.
   1. The learner has the fewest turns tonight as a learner. Next, their last turn at an earlier rehearsal is on the oldest day, with never first. Next, the roll's order.
   2. The part is the one that they last sang on the oldest earlier day, with never first. Next, the board's order.
@@ -71,6 +72,10 @@ A *part* is one voice of one song: top, middle or bass. In each part, a singer h
 - The first round with a waiting slot is marked "Next". Empty rounds at the end aren't shown.
 - Once there's an order, "Left out" has each learner who has a trio card but no turn tonight as a learner, in the roll's order.
 - "Repair" empties all broken slots, and then refills those in order. Each keeps its part if that can be chosen, with supporters by 3, and is otherwise filled as above, so it may take the part of a later broken slot. No other slot changes, and a sung slot's planned three still aren't free in its round.
-- "Repair" is offered while a slot is broken, and doesn't ask first. It never fills a room that was already empty, even one that an earlier repair emptied.
+- "Repair" is offered while a slot is broken, and doesn't ask first. It never fills a room that was already empty, even one that a move or an earlier repair emptied.
+- Each waiting slot has "Move", which offers every round and room that was planned, including the empty rounds at the end. The slot goes to an empty place, or changes places with a waiting slot, which is shown first. It keeps its song and singers, and no other slot shifts. Moving it to where it is changes nothing.
+- A sung or broken slot can't be moved, and nothing can take its place. A move that's refused says why, and changes nothing.
+- A move is refused if either slot would share a singer with another slot of its new round, and the reason names one such singer. The planned three of a sung or broken slot count too.
+- A move is refused if either place no longer holds what was shown there, which includes the supporters. A change elsewhere in the order doesn't matter. The dialog follows its slot and the chosen place as they change, and stops the first press after either has.
 - A canceled rehearsal shows nobody its order until it's put back on. After its day, a teacher still sees the order, which goes by the standings and answers as they are then.
 - With each rehearsal that's coming up, everyone sees their own waiting slots: the round, room, song, their voice, and whether they're learning or supporting. That includes a teacher, on the Rehearsals screen.
