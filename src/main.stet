@@ -65,7 +65,7 @@ claim never uses State.turns_of except [
 ]
 
 claim never uses State.turns_on except [board.on_day, orders.plan, orders.repair]
-claim never uses State.days_sung except [access.own_slots, board.on_day, orders.plan, orders.repair]
+claim never uses State.days_sung except [access.own_slots, board.on_day, orders.plan, orders.repair, State.rules]
 claim never uses State.turn_count except [board.earlier, rehearsals.set_canceled]
 claim never uses State.order_on except [access.own_slots, board.on_day, orders.plan, orders.repair]
 

@@ -213,6 +213,17 @@ pub State is saved_state.Stored {
       none_saved or same_records,
     )
     proved require kept_records
+
+    // Planning again may drop a sung slot, but nothing puts one in another place.
+    sung_stay = orders.all_changes(before.orders, (day, old_order, new_order) => {
+      order = new_order else return true
+      order.slots.all(slot => {
+        (old_order is some(was) and was.slots.has(slot)) or not after.is_sung(day, slot.trio.part())
+      })
+    })
+
+    kept_sung = tx.keeps_rule("a sung slot never moves", sung_stay)
+    proved require kept_sung
   }
 
   // These are true of all the rows, so a release also tests them on those that it starts with.

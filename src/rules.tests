@@ -351,6 +351,20 @@ test "a new slot is sound, though one that has broken may stay" {
   expect broken_rule("tamar", broken, db => save_order(edit db)) is none
 }
 
+test "a sung slot never moves, though it may stay or be dropped" {
+  elsewhere = [each(slot_in(2, 1), slot_in(1, 2))]
+  var planned = sample_after(db => save_order(edit db))
+  expect broken_rule("tamar", planned, db => save_order(edit db, elsewhere)) is none
+
+  record(edit planned)
+  expect broken_rule("tamar", planned, db => save_order(edit db, elsewhere))
+    == "a sung slot never moves"
+  expect broken_rule("tamar", planned, db => save_order(edit db, [])) is none
+  expect broken_rule("tamar", planned, db => {
+    db.set_order(first_day, Order { rounds: 3, rooms: 1, slots: [slot_in(1, 1)] })
+  }) is none
+}
+
 test "saving an order changes no standing, answer or turn" {
   expect broken_rule("tamar", sample_state(), db => {
     save_order(edit db)
