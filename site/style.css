@@ -150,7 +150,7 @@ input.zone { width: 100% }
 /* The running order */
 .order { display: grid; grid-template-columns: 100%; gap: 1.25rem; overflow-wrap: anywhere }
 .order > header { display: flex; flex-wrap: wrap; align-items: center; justify-content: space-between; gap: .5rem 1rem }
-:is(.order, .order > header, .round, .slot, .slot header) > * { margin: 0 }
+:is(.order, .order > header, .round, .slot, .slot header) > :where(:not(dialog)) { margin: 0 }
 .repair {
   display: flex; align-items: center; justify-content: space-between; gap: .5rem; max-width: none;
   padding: .5rem .5rem .5rem 1rem; border-radius: var(--radius);
@@ -162,12 +162,20 @@ input.zone { width: 100% }
 .slot { display: grid; gap: .25rem; align-content: start; padding: .625rem .75rem }
 .slot header { display: flex; flex-wrap: nowrap; align-items: center; justify-content: space-between; gap: .5rem; min-height: 2.25rem; padding-inline-start: .625rem }
 .slot header > :not(h3) { flex: none }
+.slot header .row { --gap: .25rem }
 .slot h3 small { color: var(--muted-foreground); font-weight: 400 }
 .slot .stave > div { padding-block: .25rem }
 .slot .lacking { padding-inline: .625rem; font-weight: 600 }
 .slot.broken { border-color: var(--lacking) }
 .slot.sung { background: var(--muted); box-shadow: none }
 .empty-room { display: grid; place-content: center; max-width: none; margin: 0; padding: .25rem; border: 1px dashed var(--border); border-radius: var(--radius); color: var(--muted-foreground); font-size: .875rem }
+.move-dialog .place { display: grid; grid-template-columns: 1fr 1fr; gap: 1rem }
+/* It has room for a slot, so that the buttons stay under a thumb as the choice changes. */
+.move-dialog .preview { display: grid; gap: .375rem; align-content: start; min-height: 5.75rem }
+.move-dialog p { margin: 0 }
+.move-dialog .lacking { font-weight: 600 }
+.slot-summary { display: grid; max-width: none; padding: .5rem .75rem; border-radius: calc(var(--radius) - 2px); background: var(--learning-fill) }
+.slot-summary :is(strong, small) { color: var(--learning) }
 .my-slots { display: grid; flex: 1 1 100%; gap: .25rem; margin: 0; padding: 0; list-style: none; overflow-wrap: anywhere }
 .my-slots li { display: flex; flex-wrap: wrap; gap: 0 .75rem; margin: 0; padding: .375rem .625rem; border-radius: calc(var(--radius) - 2px); color: var(--steady); background: var(--steady-fill) }
 .my-slots .learner { color: var(--learning); background: var(--learning-fill) }

@@ -1,4 +1,5 @@
 import calls { Seen }
+import time { Date }
 import server/access_test { Customer }
 import server/request_search
 import server/scenarios { TestClient, anonymous }
@@ -9,6 +10,7 @@ import ./account { joined, signed_in }
 import ./board
 import ./labels { Class, two_ninos }
 import ./main { play }
+import ./moves { Move, Place, seen_move }
 import ./my_parts
 import ./my_rehearsals
 import ./orders
@@ -101,8 +103,9 @@ fn sing_a_turn(
 
 fn leave_a_slot_waiting(teacher: TestClient, name: Str, learner: Str, supporters: [Text]) {
   _ = form_trio(teacher, name, learner, supporters, :top)
-  teacher.send(Server.orders.plan(march(1), 2, 1, true))
+  teacher.send(Server.orders.plan(march(1), 3, 1, true))
   teacher.send(Server.orders.repair(march(1)))
+  teacher.send(Server.orders.move(march(1), seen_move(teacher, march(1), (1, 1), (3, 1))))
 }
 
 fn form_trio(
@@ -137,6 +140,12 @@ const closed_writes: [Str] = [
   "POST /_calls/reset/set_password",
 ]
 
+// two_worlds can't always make up a move, whose refusal might give something away.
+fn try_moving(singer: TestClient, day: Date, place: Place) {
+  call = Server.orders.move(day, Seen.of(Move { source: place, target: place }))
+  for client in [copy singer, anonymous()] { _ = client.post_call(call) }
+}
+
 test "only a teacher can tell what a singer's email address is" with scenarios {
   set_time_limit(5m)
   two_worlds.run(play, worlds => {
@@ -163,6 +172,7 @@ test "a learner can't tell the address of a supporter whose name is shared" with
 
     invitee = copy tamar.send(Server.standings.in_song(suliko))[4].singer.id
     sing_a_turn(tamar, "Ana", ana.id, [invitee, copy gio.id], :middle, :held)
+    try_moving(ana.client, march(1), Place { round: 1, room: 1, trio: none })
   }, except: closed_writes)
 }
 
@@ -233,6 +243,8 @@ test "a singer can't tell who else is in their slots" with scenarios {
 
     // Ana's fourth round has Luka in the bass, or else Gio.
     class.plan(4, 1)
+    guess = class.in_suliko(class.ana, class.eka, class.luka)
+    try_moving(class.ana.client, class.day, Place { round: 4, room: 1, trio: guess })
   }, except: closed_writes)
 }
 

@@ -177,16 +177,28 @@ fn tour(class: Class, tab: BrowserTab, look: fn()) {
   tour_order(class, tab, look)
 }
 
-// One Nino has a slot, which is waiting, then broken and then sung. Another is left out.
+// Two Ninos' slots are shown for a move. Then one has a slot, which is waiting, then broken and
+// then sung, and the other is left out.
 fn tour_order(class: Class, tab: BrowserTab, look: fn()) {
   Class { tamar, ana, gio, nino_k, nino_b, day, .. } = class
   chakrulo = add_song(tamar, "Chakrulo")
   for id in [copy nino_k.id, copy nino_b.id] { mark(tamar, id, chakrulo, :top, :learning) }
   mark(tamar, ana.id, chakrulo, :middle)
   mark(tamar, gio.id, chakrulo, :bass)
-  tamar.send(Server.orders.plan(day, 1, 1, false))
+  tamar.send(Server.orders.plan(day, 2, 2, false))
   tab.visit("/")
-  tab.click("Running order")
+  for button in ["Running order", "Move round 1, room 1"] { tab.click(button) }
+  tab.type("To round", "2")
+  expect tab.count(css(".slot-summary")) == 2
+  look()
+  tab.type("To room", "2")
+  tab.click("Move it")
+  expect tab.has_text(css("dialog"), "would be planned into two rooms")
+  look()
+  tab.click("Cancel")
+
+  tamar.send(Server.orders.plan(day, 1, 1, true))
+  wait(5s)
   expect tab.has_text(css(".left-out"), "Left out: Nino")
   look()
   gio.client.send(Server.my_rehearsals.answer(day, :away))

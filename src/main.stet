@@ -33,6 +33,7 @@ claim never uses State.standing except [
   access.own_slots,
   access.own_standing,
   board.on_day,
+  orders.move,
   orders.plan,
   orders.repair,
   standings.in_song,
@@ -50,6 +51,7 @@ claim never uses State.attendance except [
   access.own_slots,
   board.on_day,
   board.earlier,
+  orders.move,
   orders.plan,
   orders.repair,
   turns.record,
@@ -65,13 +67,30 @@ claim never uses State.turns_of except [
 ]
 
 claim never uses State.turns_on except [board.on_day, orders.plan, orders.repair]
-claim never uses State.days_sung except [access.own_slots, board.on_day, orders.plan, orders.repair, State.rules]
+
+claim never uses State.days_sung except [
+  access.own_slots,
+  board.on_day,
+  orders.move,
+  orders.plan,
+  orders.repair,
+  State.rules,
+]
+
 claim never uses State.turn_count except [board.earlier, rehearsals.set_canceled]
-claim never uses State.order_on except [access.own_slots, board.on_day, orders.plan, orders.repair]
+
+claim never uses State.order_on except [
+  access.own_slots,
+  board.on_day,
+  orders.move,
+  orders.plan,
+  orders.repair,
+]
 
 // A label may have an email address in it, so only these, which take `Staff`, may make one.
 claim never uses labels.label except [
   board.on_day,
+  orders.move,
   people.list,
   standings.in_song,
   standings.of_singer,
@@ -82,7 +101,7 @@ claim never uses labels.label except [
 claim never uses State.set_standing except [standings.set, my_parts.ask, my_parts.withdraw]
 
 // Slots never move by themselves.
-claim never uses State.set_order except [orders.plan, orders.repair]
+claim never uses State.set_order except [orders.move, orders.plan, orders.repair]
 
 // Only access.open_turn and the rules can look inside a saved turn.
 claim never uses private_rows.read_as except [access.open_turn, State.rules]

@@ -14,7 +14,7 @@ import ./songs { SongDetails }
 
 fn shown(tab: BrowserTab) -> List<Text> { tab.texts(css(".my-slots li > *")) }
 
-fn rounds_of(singer: Singer) -> List<Int> {
+pub fn rounds_of(singer: Singer) -> List<Int> {
   singer.client.send(Server.my_slots.list()).map(it => it.round)
 }
 

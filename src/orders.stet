@@ -1,13 +1,14 @@
-// A teacher plans a rehearsal's running order, and repairs it.
-import calls
+// A teacher plans a rehearsal's running order, repairs it, and moves its slots.
+import calls { Seen }
 import time { Date }
 import server/backend { Staff, Tx, User }
 import ../share/voices { Trio }
 import ./access
+import ./moves { Move }
 import ./planner
 import ./rehearsals
 import ./right_order
-import ./state { State }
+import ./state { Order, State }
 
 pub type Rounds = state.Rounds
 pub type Rooms = state.Rooms
@@ -57,8 +58,13 @@ export mutation repair(staff: Staff, edit db: State, edit tx: Tx, day: Date) {
   }
 
   check_is_open(db, day, tx.now)
-  order = db.order_on(day) else fail calls.invalid("That rehearsal has no running order.")
+  order = saved_order(db, day)
   db.set_order(day, planner.repaired(db, day, recorded_trios(db, staff, day), order))
+}
+
+export mutation move(_: Staff, edit db: State, edit tx: Tx, day: Date, seen: Seen<Move>) {
+  check_is_open(db, day, tx.now)
+  db.set_order(day, moves.moved(db, tx.members, day, saved_order(db, day), seen))
 }
 
 spec fn is_open(db: State, day: Date, now: Moment) -> Bool {
@@ -69,6 +75,10 @@ fn check_is_open(db: State, day: Date, now: Moment) {
   rehearsal = rehearsals.saved_rehearsal(db, day)
   if rehearsal.is_canceled { fail calls.invalid("That rehearsal has been canceled.") }
   if now >= rehearsal.day_ends { fail calls.invalid("That rehearsal is over.") }
+}
+
+fn saved_order(db: State, day: Date) -> Order {
+  db.order_on(day) else fail calls.invalid("That rehearsal has no running order.")
 }
 
 fn recorded_trios(db: State, staff: Staff, day: Date) -> List<Trio> {

@@ -135,7 +135,7 @@ test "a room is emptied if its only bass is in another, even in a slot that's be
     first = if is_sung { "{four_rounds[0]} Held it" } else { four_rounds[0] }
     expect class.slots() == [first, four_rounds[1]] and class.left_out() == ["Dato"]
     expect rooms_in(open_order(class), 2)
-      == "Room 1 · Chakrulo, Sing, Beka, Nino, Gio, Room 2 is empty, Room 3 is empty"
+      == "Room 1 · Chakrulo, Move, Sing, Beka, Nino, Gio, Room 2 is empty, Room 3 is empty"
   })
 }
 

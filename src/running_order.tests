@@ -108,9 +108,9 @@ test "a teacher plans two rounds in three rooms, and is asked before planning ag
     plan_by_form(tab, 2, 3)
     expect rounds(tab) == ["Round 1 Next", "Round 2"] and left_out(tab) == "Nobody is left out."
     expect rooms_in(tab, 1)
-      == "Room 1 · Chakrulo, Sing, Ana, Nino, Gio, Room 2 · Suliko, Sing, Eka, Dato, Luka, Room 3 is empty"
+      == "Room 1 · Chakrulo, Move, Sing, Ana, Nino, Gio, Room 2 · Suliko, Move, Sing, Eka, Dato, Luka, Room 3 is empty"
     expect rooms_in(tab, 2)
-      == "Room 1 · Chakrulo, Sing, Beka, Nino, Gio, Room 2 · Suliko, Sing, Eka, Ana, Luka, Room 3 is empty"
+      == "Room 1 · Chakrulo, Move, Sing, Beka, Nino, Gio, Room 2 · Suliko, Move, Sing, Eka, Ana, Luka, Room 3 is empty"
     expect tab.texts(css(".slot .learner strong")) == ["Ana", "Dato", "Beka", "Ana"]
     expect class.tamar.send(Server.board.on_day(class.day)).plan == cards
 
@@ -141,7 +141,7 @@ test "slots follow the turns, however those are recorded or removed" with scenar
     expect rooms_in(tab, 3) == "Room 1 · Suliko, Not yet, Eka, Dato, Gio"
 
     for button in ["Turns", "Remove Dato's turn", "Remove", "Running order"] { tab.click(button) }
-    expect rooms_in(tab, 3) == "Room 1 · Suliko, Sing, Eka, Dato, Luka"
+    expect rooms_in(tab, 3) == "Room 1 · Suliko, Move, Sing, Eka, Dato, Luka"
   })
 }
 
@@ -176,8 +176,8 @@ test "an order outlasts a restart, a cancellation and its day" with scenarios, t
     start([])
     expect class.slots() == four_rounds
     tab = open_order(class)
-    expect rooms_in(tab, 1) == "Room 1 · Chakrulo, Ana, Nino, Gio"
-      and tab.count(css(".slot button")) == 0
+    expect rooms_in(tab, 1) == "Room 1 · Chakrulo, Move, Ana, Nino, Gio"
+      and tab.texts(css(".slot button")) == ["Move", "Move", "Move", "Move"]
 
     tamar.send(Server.rehearsals.set_canceled(day, true))
     wait(5s)

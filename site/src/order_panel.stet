@@ -7,6 +7,7 @@ import ../../src/orders { Rooms, Rounds }
 import ../../src/plan { Practice }
 import ../../src/running_order { RunningOrder, ShownSlot }
 import ./layout { Field }
+import ./move_dialog { MoveDialog }
 import ./slot_card { SlotCard }
 import ./turn_dialog { TurnDialog }
 
@@ -35,7 +36,9 @@ pub view OrderPanel(board: Board) {
       if board.order is some(order) {
         if @rehearsal.timing is not :past { <RepairNotice day={@rehearsal.day} order={order}/> }
         <RoundList
+          day={@rehearsal.day}
           order={order}
+          can_move={@rehearsal.timing is not :past}
           can_sing={@rehearsal.timing is not :upcoming}
           on.sing={@singing = practice_in(board, value)}
         />
@@ -86,7 +89,8 @@ view RepairNotice(day: Date, order: RunningOrder) {
   }
 }
 
-view RoundList(order: RunningOrder, can_sing: Bool, on.sing: ShownSlot) {
+view RoundList(day: Date, order: RunningOrder, can_move: Bool, can_sing: Bool, on.sing: ShownSlot) {
+  var moving: ShownSlot? = none
   last_round = order.slots.last()?.round else 0
 
   if last_round == 0 { <p class="empty">"This running order has no slots."</p> }
@@ -99,13 +103,22 @@ view RoundList(order: RunningOrder, can_sing: Bool, on.sing: ShownSlot) {
       <div class="trio-cards">
         for room in 1..=order.rooms {
           if order.slots.first_where(it => it.round == round and it.room == room) is some(slot) {
-            <SlotCard slot={slot} can_sing={can_sing} on.sing={on.sing(slot)}/>
+            <SlotCard
+              slot={slot}
+              can_move={can_move}
+              can_sing={can_sing}
+              on.move={@moving = slot}
+              on.sing={on.sing(slot)}
+            />
           } else {
             <p class="empty-room">"Room {room} is empty"</p>
           }
         }
       </div>
     </div>
+  }
+  if @moving is some(slot) {
+    <MoveDialog day={day} order={order} pressed={slot} on.close={@moving = none}/>
   }
 }
 

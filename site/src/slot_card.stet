@@ -4,7 +4,7 @@ import ../../share/voices { Voice }
 import ../../src/running_order { ShownSlot }
 import ./turn_parts { OutcomeBadge }
 
-pub view SlotCard(slot: ShownSlot, can_sing: Bool, on.sing) {
+pub view SlotCard(slot: ShownSlot, can_move: Bool, can_sing: Bool, on.move, on.sing) {
   <article
     class="card slot"
     class.broken={slot.status is :broken(_)}
@@ -15,11 +15,22 @@ pub view SlotCard(slot: ShownSlot, can_sing: Bool, on.sing) {
       match slot.status {
         :sung(outcome) => <OutcomeBadge outcome={outcome}/>
         :broken(_) => <span class="badge danger">"Broken"</span>
-        :waiting => if can_sing {
-          <button aria-label="Sing round {slot.round}, room {slot.room}" on.click={on.sing()}>
-            <Icon name={icons.mic_vocal}/>"Sing"
-          </button>
-        }
+        :waiting => <div class="row">
+          if can_move {
+            <button
+              class="ghost"
+              aria-label="Move round {slot.round}, room {slot.room}"
+              on.click={on.move()}
+            >
+              <Icon name={icons.arrow_up_down}/>"Move"
+            </button>
+          }
+          if can_sing {
+            <button aria-label="Sing round {slot.round}, room {slot.room}" on.click={on.sing()}>
+              <Icon name={icons.mic_vocal}/>"Sing"
+            </button>
+          }
+        </div>
       }
     </header>
     <dl class="stave">
