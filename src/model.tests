@@ -11,6 +11,7 @@ import ./alphabet
 import ./board
 import ./labels { rename }
 import ./main { play }
+import ./moves { seen_move }
 import ./my_parts
 import ./my_rehearsals
 import ./my_slots
@@ -53,6 +54,11 @@ data ModelPart { who: Who, song: Song, voice: Voice }
 data ModelTrio { song: Song, learning: Voice, singers: ByVoice<Who> }
 data ModelTurn { day: Day, trio: ModelTrio, outcome: Outcome }
 
+// A round and a room. The first ones are where the slots are.
+type FirstRounds = Int where 1 <= it <= 4
+type FirstRooms = Int where 1 <= it <= 2
+type Spot = (FirstRounds, FirstRooms)
+
 type Step =
   | ask(ModelPart)
   | withdraw(ModelPart)
@@ -70,6 +76,7 @@ type Step =
   | remove_newest_turn(Day)
   | plan(day: Day, rounds: Rounds, rooms: Rooms, may_replace: Bool)
   | repair(Day)
+  | move(day: Day, source: Spot, target: Spot)
   | wait_a_day
   | restart
 
@@ -88,6 +95,7 @@ data Model {
   put_away: Set<Song> = Set(),
   turns: List<ModelTurn> = [],
   orders: Map<Day, List<Slot>> = Map(),
+  order_sizes: Map<Day, (Int, Int)> = Map(),  // rounds and rooms
   today: Int = 0,
 }
 
@@ -186,6 +194,10 @@ fn Model.evening(self, day: Day) -> Evening {
   }
 }
 
+fn Model.moved(self, day: Day, source: Spot, target: Spot) -> List<Slot>? {
+  @evening(day).move(try @orders.get(day), try @order_sizes.get(day), source, target)
+}
+
 fn Model.allows(self, step: Step) -> Bool {
   match step {
     :ask(part) => @allows_request(part) and not @put_away.has(part.song)
@@ -201,6 +213,8 @@ fn Model.allows(self, step: Step) -> Bool {
     :plan(day, _, _, may_replace) =>
       @is_on(day) and @days_until(day) >= 0 and (may_replace or not @orders.has(day))
     :repair(day) => @is_on(day) and @days_until(day) >= 0 and @orders.has(day)
+    :move(day, source, target) =>
+      @is_on(day) and @days_until(day) >= 0 and @moved(day, source, target) is not none
     else => true
   }
 }
@@ -240,7 +254,12 @@ fn Model.apply(edit self, step: Step) {
     :remove_newest_turn(day) => if @turns.find_last_where(it => it.day == day) is some(at) {
       _ = @turns.remove(at)
     }
-    :plan(day, rounds, rooms, _) => @orders[day] = @evening(day).plan(rounds, rooms)
+    :plan(day, rounds, rooms, _) => {
+      @orders[day] = @evening(day).plan(rounds, rooms)
+      @order_sizes[day] = (rounds, rooms)
+    }
+    :move(day, source, target) =>
+      @orders[day] = @moved(day, source, target) else panic("it's allowed")
     :repair(day) => @orders[day] = @evening(day).repair(@orders.get(day) else panic("it has one"))
     :wait_a_day => @today += 1
     :record_sound(..) | :restart => {}
@@ -299,6 +318,8 @@ fn Choir.send(edit self, model: Model, step: Step) {
     :plan(day, rounds, rooms, may_replace) =>
       @tamar.send(Server.orders.plan(date_of(day), rounds, rooms, may_replace))
     :repair(day) => @tamar.send(Server.orders.repair(date_of(day)))
+    :move(day, source, target) =>
+      @tamar.send(Server.orders.move(date_of(day), seen_move(@tamar, date_of(day), source, target)))
     :wait_a_day => wait(24h)
     :restart => {
       kill()
@@ -598,5 +619,25 @@ test "the server agrees with the model over the life of a running order" with sc
     :set_canceled(:second, true),
     :remove_rehearsal(:second),
     :schedule(:second, :utc),
+  ])
+}
+
+test "the server agrees with the model as slots are moved" with scenarios {
+  set_time_limit(2m)
+  compare([
+    :move(:second, (1, 1), (2, 1)),
+    :move(:first, (3, 1), (1, 1)),
+    :move(:first, (1, 1), (4, 1)),
+    :plan(:first, 4, 2, true),
+    :move(:first, (1, 1), (2, 2)),
+    :move(:first, (1, 1), (4, 2)),
+    :record_sound(:first, 0, :held),
+    :move(:first, (4, 2), (2, 1)),
+    :move(:first, (4, 2), (3, 1)),
+    :set_disabled(:gio, true),
+    :repair(:first),
+    :restart,
+    :wait_a_day,
+    :move(:first, (4, 2), (1, 1)),
   ])
 }

@@ -42,6 +42,34 @@ pub fn Evening.repair(self, before: [Slot]) -> List<Slot> {
   slots.sorted_by(it => it.round * 10 + it.room)
 }
 
+// Each place is a round and a room, and `size` is the last of each. This is none if it's refused.
+pub fn Evening.move(
+  self,
+  before: [Slot],
+  size: (Int, Int),
+  source: (Int, Int),
+  target: (Int, Int),
+) -> List<Slot>? {
+  at = Map.of(before, it => ((it.round, it.room), it))
+  if not (1 <= target.0 <= size.0 and 1 <= target.1 <= size.1) { return none }
+  if @status(try at.get(source)) is not :waiting { return none }
+  if at.get(target) is some(there) and @status(there) is not :waiting { return none }
+
+  var slots = List<Slot>()
+  for round in 1..=size.0 {
+    for room in 1..=size.1 {
+      here = (round, room)
+      was_in = if here == target { source } else if here == source { target } else { here }
+      if at.get(was_in) is some(slot) { slots.push(Slot { round, room, trio: slot.trio }) }
+    }
+
+    singing = slots.filter(it => it.round == round).flat_map(it => three_in(it.trio))
+    if Set.of(singing).size < singing.size { return none }
+  }
+
+  slots
+}
+
 pub fn Evening.left_out(self, slots: [Slot]) -> List<Text> {
   @roll.filter(who => {
     @sound.any(it => it.part().singer == who)

@@ -1,4 +1,7 @@
+import calls { Seen }
+import server/saved_state
 import ../share/voices { Standing }
+import ./moves { Move, Place }
 import ./order_model { Evening }
 import ./state { Singer, Song, SongDetails, Turn, empty_state }
 
@@ -216,5 +219,45 @@ test "planning and repairing agree with the model" (
     expected = evening.repair(order.slots)
     order = repaired(db, today, recorded_in(evening), order)
     expect order.slots == expected and state.has_no_clash(order.slots)
+  }
+}
+
+// Each move picks a slot, a round and a room.
+test "moving agrees with the model, and so does a repair that follows" (
+  members: [Member; 9],
+  rounds: FewRounds,
+  rooms: Rooms,
+  changes: [([Event; 2], [(u8, u8, u8); 8]); 2],
+) {
+  set_time_limit(2m)
+  var db = state_of(members)
+  roll = List.filled_by(9, i => i).sorted_by(i => members[i].rank).map(i => "{i}")
+  var evening = Evening { day: today.day, roll, sound: sound_trios(db, roll), turns: [] }
+  accounts = saved_state.fake_tx("tamar", Moment.epoch(), 0).members
+  var order = new_order(db, today, [], rounds, rooms)
+  for (events, picks) in changes {
+    happen(events, edit db, edit evening)
+    for (slot_pick, round_pick, room_pick) in picks {
+      if order.slots.is_empty() { return }
+      slot = copy order.slots[Int(slot_pick) % order.slots.size]
+      (round, room) = (1 + Int(round_pick) % rounds, 1 + Int(room_pick) % rooms)
+      there = order.slots.first_where(it => it.round == round and it.room == room)?.trio
+      seen = Seen.of(Move {
+        source: Place { round: slot.round, room: slot.room, trio: slot.trio },
+        target: Place { round, room, trio: there },
+      })
+
+      expected = evening.move(order.slots, (rounds, rooms), (slot.round, slot.room), (round, room))
+      order = moves.moved(db, accounts, today, order, seen) catch _ {
+        expect expected is none
+        continue
+      }
+
+      expect expected == order.slots and state.has_no_clash(order.slots)
+    }
+
+    repair = evening.repair(order.slots)
+    order = repaired(db, today, recorded_in(evening), order)
+    expect order.slots == repair
   }
 }
