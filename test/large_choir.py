@@ -104,6 +104,34 @@ def check_order():
         assert (slot == was) == leavers.isdisjoint(singers_in(was))
 
 
+def trio_in(slot):
+    singers = dict(zip(VOICES, singers_in(slot)))
+    return {"song": slot["part"]["song"], "learning": slot["part"]["voice"], "singers": singers}
+
+
+def move(source, target):
+    places = [{"round": it["round"], "room": it["room"], "trio": trio_in(it)} for it in (source, target)]
+    timed("orders/move", day=DAY, seen=dict(zip(["source", "target"], places)))
+
+
+def check_moves():
+    slots = full_order()
+    first, last = slots[-ROOMS], slots[-1]
+    move(last, first)
+    exchanged = slots[:-ROOMS] + [last] + slots[-ROOMS + 1 : -1] + [first]
+    assert [trio_in(it) for it in full_order()] == [trio_in(it) for it in exchanged]
+
+    # Every learner sings in every round, so none can go to another's place in a different one.
+    slots = full_order()
+    other = next(it for it in slots[:ROOMS] if it["part"]["singer"] != slots[-1]["part"]["singer"])
+    try:
+        move(slots[-1], other)
+        raise SystemExit("a learner was put in two rooms at once")
+    except urllib.error.HTTPError as refusal:
+        assert "would be planned into two rooms in round 1." in json.load(refusal)["message"]
+    assert full_order() == slots
+
+
 def main():
     settings = os.environ | {
         "ADMIN_EMAIL": TEACHER["email"],
@@ -117,6 +145,7 @@ def main():
         fill()
         check_board()
         check_order()
+        check_moves()
     finally:
         server.terminate()
         server.wait()
