@@ -2,9 +2,10 @@
 import calls { Seen }
 import time { Date }
 import server/members { Members }
-import ../share/voices { Trio, Voice }
+import ../share/voices { ByVoice, Trio }
 import ./labels
-import ./state { Order, Slot, State }
+import ./right_order
+import ./state { Order, Slot, State, has_no_clash }
 
 // One room of one round, and the trio that's planned there.
 pub data Place { round: Int, room: Int, trio: Trio? }
@@ -13,6 +14,20 @@ pub data Move { source: Place, target: Place }
 
 // The order once the two places have exchanged what they hold, or else why they can't.
 pub fn moved(db: State, accounts: Members, day: Date, order: Order, seen: Seen<Move>) -> Order {
+  claim if has_no_clash(order.slots) {
+    succeeds == right_order.can_move(seen.value, order, db, day)
+  }
+
+  claim if succeeds and has_no_clash(order.slots) {
+    has_no_clash(result.slots)
+      and right_order.is_after_move(result, order, seen.value)
+      and right_order.keeps_trios(result.slots, order.slots, db, day)
+  }
+
+  claim if succeeds {
+    every slot in result.slots { order.slots.has(slot) or db.waits(day, slot.trio) }
+  }
+
   Move { source, target } = seen.value
   seen.check_unchanged(
     Move {
@@ -31,11 +46,27 @@ pub fn moved(db: State, accounts: Members, day: Date, order: Order, seen: Seen<M
     }
   }
 
+  prove if has_no_clash(order.slots) { has_no_clash(slots) }
   Order { ..order, slots: slots.sorted_by(it => (it.round, it.room)) }
 }
 
 // A place as it is now. This fails unless it's empty or has a waiting slot.
 fn open_place(db: State, day: Date, order: Order, round: Int, room: Int) -> Place {
+  claim if succeeds {
+    result.round == round
+      and result.room == room
+      and right_order.is_as_shown(result, order, db, day)
+  }
+
+  claim every shown: Place {
+    if has_no_clash(order.slots)
+        and shown.round == round
+        and shown.room == room
+        and right_order.is_as_shown(shown, order, db, day) {
+      succeeds and result == shown
+    }
+  }
+
   if not (1 <= round <= order.rounds and 1 <= room <= order.rooms) {
     fail calls.invalid("This running order has no round {round}, room {room}.")
   }
@@ -50,22 +81,28 @@ fn open_place(db: State, day: Date, order: Order, round: Int, room: Int) -> Plac
 }
 
 fn after_exchange(slot: Slot, one: Place, other: Place) -> Slot {
-  if is_at(slot, one) { return Slot { ..slot, round: other.round, room: other.room } }
-  if is_at(slot, other) { return Slot { ..slot, round: one.round, room: one.room } }
+  place = Place { round: slot.round, room: slot.room, trio: slot.trio }
+  if place == one { return Slot { ..slot, round: other.round, room: other.room } }
+  if place == other { return Slot { ..slot, round: one.round, room: one.room } }
   slot
 }
 
-fn is_at(slot: Slot, place: Place) -> Bool { slot.round == place.round and slot.room == place.room }
-
 // The planned three of a sung or broken slot count too, since it may come to be waiting again.
 fn singer_in_two(slots: [Slot], round: Int) -> Text? {
-  for slot in slots {
-    if slot.round != round { continue }
-    for voice in Voice.all {
-      singer = slot.trio.singers.of(voice)
-      if slots.any(it => it.round == round and it.room != slot.room and it.trio.has(singer)) {
-        return singer
-      }
+  claim (result is none) == every one in slots {
+    every other in slots {
+      one.round != round
+        or other.round != round
+        or one.room == other.room
+        or not right_order.overlap(one.trio, other.trio)
+    }
+  }
+
+  in_round = slots.filter(it => it.round == round)
+  for slot in in_round {
+    ByVoice { top, middle, bass } = slot.trio.singers
+    for singer in [top, middle, bass] {
+      if in_round.any(it => it.room != slot.room and it.trio.has(singer)) { return singer }
     }
   }
 

@@ -8,7 +8,7 @@ import ./moves { Move }
 import ./planner
 import ./rehearsals
 import ./right_order
-import ./state { Order, State }
+import ./state { Order, State, has_no_clash }
 
 pub type Rounds = state.Rounds
 pub type Rooms = state.Rooms
@@ -63,6 +63,25 @@ export mutation repair(staff: Staff, edit db: State, edit tx: Tx, day: Date) {
 }
 
 export mutation move(_: Staff, edit db: State, edit tx: Tx, day: Date, seen: Seen<Move>) {
+  claim if succeeds {
+    is_open(db, day, tx.now) and (old db).order_on(day) is not none
+  }
+
+  // The rules see to it that no saved order has a clash.
+  claim if (old db).order_on(day) is some(was) and has_no_clash(was.slots) {
+    succeeds == (is_open(db, day, tx.now) and right_order.can_move(seen.value, was, old db, day))
+  }
+
+  claim if succeeds and (old db).order_on(day) is some(was) and has_no_clash(was.slots) {
+    db.order_on(day) is some(saved)
+      and right_order.is_after_move(saved, was, seen.value)
+      and right_order.keeps_trios(saved.slots, was.slots, old db, day)
+  }
+
+  claim every other: Date {
+    other == day or db.order_on(other) == (old db).order_on(other)
+  }
+
   check_is_open(db, day, tx.now)
   db.set_order(day, moves.moved(db, tx.members, day, saved_order(db, day), seen))
 }

@@ -1,9 +1,10 @@
-// What it takes for a running order to be planned, repaired and shown right. None of this is run.
+// What it takes for a running order to be planned, changed and shown right. None of this is run.
 import time { Date }
 import server/members { Members }
 import ../share/voices { ByVoice, Part, Trio, Voice }
 import ./access { OwnSlot }
 import ./labels
+import ./moves { Move, Place }
 import ./running_order { RunningOrder, ShownSlot }
 import ./songs { SongName }
 import ./state { Order, Slot, State }
@@ -58,6 +59,66 @@ pub spec fn is_kept_or_refilled(slot: Slot, was: [Slot], db: State, day: Date) -
     or (db.waits(day, slot.trio) and any gone in was {
       db.has_broken(day, gone.trio) and gone.round == slot.round and gone.room == slot.room
     })
+}
+
+// ## Moving
+
+pub spec fn can_move(move: Move, order: Order, db: State, day: Date) -> Bool {
+  move.source.trio is not none
+    and is_as_shown(move.source, order, db, day)
+    and is_as_shown(move.target, order, db, day)
+    and every slot in order.slots {
+      is_in(slot, move.source)
+        or is_in(slot, move.target)
+        or (leaves_free(slot, move.source.trio, move.target.round)
+          and leaves_free(slot, move.target.trio, move.source.round))
+    }
+}
+
+// The place was planned, and is still empty or still has the waiting trio that the teacher saw.
+pub spec fn is_as_shown(place: Place, order: Order, db: State, day: Date) -> Bool {
+  Place { round, room, trio } = place
+  1 <= round <= order.rounds
+    and 1 <= room <= order.rooms
+    and if trio is some(shown) {
+      order.slots.has(Slot { round, room, trio: shown }) and db.waits(day, shown)
+    } else {
+      is_empty_room(order.slots, round, room)
+    }
+}
+
+pub spec fn is_in(slot: Slot, place: Place) -> Bool {
+  slot.round == place.round and slot.room == place.room
+}
+
+pub spec fn leaves_free(slot: Slot, arriving: Trio?, round: Int) -> Bool {
+  if slot.round == round and arriving is some(trio) { not overlap(slot.trio, trio) } else { true }
+}
+
+// Each of the two places has what the other had, and every other place is as it was.
+pub spec fn is_after_move(saved: Order, was: Order, move: Move) -> Bool {
+  saved.rounds == was.rounds and saved.rooms == was.rooms and every slot: Slot {
+    saved.slots.has(slot)
+      == if is_in(slot, move.target) {
+        move.source.trio == slot.trio
+      } else if is_in(slot, move.source) {
+        move.target.trio == slot.trio
+      } else {
+        was.slots.has(slot)
+      }
+  }
+}
+
+// No trio is added or lost, and a slot that's sung or broken is where it was.
+pub spec fn keeps_trios(slots: [Slot], was: [Slot], db: State, day: Date) -> Bool {
+  slots.size == was.size
+    and (every slot in was {
+      any kept in slots { kept.trio == slot.trio }
+    })
+    and (every slot in slots {
+      any kept in was { kept.trio == slot.trio }
+    })
+    and every slot in was { db.waits(day, slot.trio) or slots.has(slot) }
 }
 
 // ## What a teacher is shown
