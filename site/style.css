@@ -163,6 +163,7 @@ input.zone { width: 100% }
 .slot header { display: flex; flex-wrap: nowrap; align-items: center; justify-content: space-between; gap: .5rem; min-height: 2.25rem; padding-inline-start: .625rem }
 .slot header > :not(h3) { flex: none }
 .slot header .row { --gap: .25rem }
+.slot header button { padding-inline: .5rem }
 .slot h3 small { color: var(--muted-foreground); font-weight: 400 }
 .slot .stave > div { padding-block: .25rem }
 .slot .lacking { padding-inline: .625rem; font-weight: 600 }
