@@ -46,8 +46,23 @@ pub fn moved(db: State, accounts: Members, day: Date, order: Order, seen: Seen<M
     }
   }
 
+  prove if has_no_clash(order.slots) {
+    every i in 0..slots.size {
+      every j in 0..i {
+        slots[i].round != slots[j].round or slots[i].room != slots[j].room
+      }
+    }
+  }
+
   prove if has_no_clash(order.slots) { has_no_clash(slots) }
-  Order { ..order, slots: slots.sorted_by(it => (it.round, it.room)) }
+  Order { ..order, slots: by_place(slots) }
+}
+
+fn by_place(slots: [Slot]) -> List<Slot> {
+  claim result.size == slots.size and every slot: Slot { result.has(slot) == slots.has(slot) }
+  claim if has_no_clash(slots) { has_no_clash(result) }
+
+  slots.sorted_by(it => (it.round, it.room))
 }
 
 // A place as it is now. This fails unless it's empty or has a waiting slot.
