@@ -1,10 +1,12 @@
 import test_tabs { css }
-import server/scenarios { TestClient, anonymous, checkpoint, wait }
+import server/scenarios { Checkpoint, TestClient, anonymous, checkpoint, wait }
 import ./account { mailed_code, signed_in }
+import ./board
 import ./main { play }
 import ./people
 import ./reset
 import ./roles { Role }
+import ./sample_class { Class, enroll }
 import ./songs { add_song }
 import ./standings { mark }
 import ./my_parts
@@ -184,5 +186,73 @@ test "inviting someone again by the same name sends a new link, and keeps their 
     (keti, _) = invited("keti")
     expect names_on_lists(tamar, suliko) == ["Keti", "Teacher"]
     expect keti.send(Server.my_parts.list())[0].voices.top is :steady
+  })
+}
+
+// ## Removing a teacher
+
+fn account_at(teacher: TestClient, mailbox: Str) -> Account {
+  teacher.send(Server.people.list()).first_where(it => it.email == "{mailbox}@example.com")
+    else panic("nobody has that address")
+}
+
+// Uses the newest link that they've been mailed.
+fn accept(mailbox: Str, since: Checkpoint) -> TestClient {
+  anonymous().send(Server.reset.set_password(mailed_code(mailbox, since), "a-password"))
+  signed_in(mailbox)
+}
+
+fn is_teacher(person: TestClient) -> Bool { person.send(Server.account.me()).is_teacher }
+
+// Eka is a teacher too. She has invited a second address of her own as a teacher, and Zaza as a
+// singer. Tamar has invited Mari as a teacher, who is steady in the bass of Suliko.
+fn with_invitations(first_role: Role = :teacher) -> Class {
+  class = enroll()
+  Class { tamar, eka, suliko, .. } = class
+  tamar.send(Server.people.set_role(eka.id, :teacher))
+  tamar.send(Server.people.invite("Mari", "mari@example.com", :teacher))
+  mark(tamar, account_at(tamar, "mari").id, suliko, :bass)
+  eka.client.send(Server.people.invite("Eka B", "eka.b@example.com", first_role))
+  eka.client.send(Server.people.invite("Zaza", "zaza@example.com", :singer))
+  if first_role is :singer {
+    eka.client.send(Server.people.set_role(account_at(tamar, "eka.b").id, :teacher))
+  }
+
+  class
+}
+
+test "a teacher who is removed can't get back in by a link that was open"
+    with scenarios, test_tabs {
+  (removal, first_role) = (each("Disable", "Make a singer"), each(Role.teacher, Role.singer))
+  play(() => {
+    since = checkpoint()
+    Class { tamar, eka, day, .. } = with_invitations(first_role)
+    tab = tamar.open_tab("/singers")
+    tab.click("Account of Eka")
+    tab.click(removal)
+
+    (eka_b, mari, zaza) = (accept("eka.b", since), accept("mari", since), accept("zaza", since))
+    expect eka_b.send(Server.people.set_disabled(id_of(tamar), true)) fails e
+      and e.kind is :forbidden
+    expect eka_b.send(Server.board.on_day(day)) fails e and e.kind is :forbidden
+    expect not is_teacher(eka_b) and not is_teacher(mari) and not is_teacher(zaza)
+    expect tab.texts(css(".toast")) == ["Eka B and Mari are now invited as singers."]
+
+    expect mari.send(Server.my_parts.list())[1].voices.bass is :steady
+    tamar.send(Server.people.set_role(id_of(mari), :teacher))
+    tamar.send(Server.people.set_disabled(eka.id, false))
+    expect not is_teacher(eka_b) and is_teacher(mari) and not is_teacher(zaza)
+  })
+}
+
+test "disabling a singer, or changing someone who's only invited, changes nobody else"
+    with scenarios, test_tabs {
+  (who, change) = each(("Luka", "Disable"), ("Eka B", "Make a singer"), ("Eka B", "Disable"))
+  play(() => {
+    since = checkpoint()
+    tab = with_invitations().tamar.open_tab("/singers")
+    tab.click("Account of {who}")
+    tab.click(change)
+    expect tab.count(css(".toast")) == 0 and is_teacher(accept("mari", since))
   })
 }
