@@ -1,3 +1,4 @@
+import tasks
 import test_tabs { css }
 import server/scenarios { Checkpoint, TestClient, anonymous, checkpoint, wait }
 import ./account { mailed_code, signed_in }
@@ -254,5 +255,101 @@ test "disabling a singer, or changing someone who's only invited, changes nobody
     tab.click("Account of {who}")
     tab.click(change)
     expect tab.count(css(".toast")) == 0 and is_teacher(accept("mari", since))
+  })
+}
+
+// Eka is a teacher, Luka is a singer, and Keti and Mari are invited to be teachers.
+type Who = eka | luka | keti | mari
+type Change = invite(Role) | set_role(Role) | disable | enable | accept
+type Steps = List<(Who, Change)> where it.size <= 10
+
+// Returns false if the change isn't one that can be made to that account.
+fn make_change(tamar: TestClient, account: Account, change: Change, since: Checkpoint) -> Bool {
+  match change {
+    :invite(role) => {
+      if not account.is_invited or account.is_disabled { return false }
+      tamar.send(Server.people.invite(account.name, account.email, role))
+      wait(1m)
+    }
+    :set_role(role) => _ = tamar.send(Server.people.set_role(account.id, role))
+    :disable | :enable => _ = tamar.send(Server.people.set_disabled(account.id, change is :disable))
+    :accept => {
+      if not account.is_invited or account.is_disabled { return false }
+
+      // Their link has ended if they were disabled since it was sent.
+      _ = accept(account.name, since) catch _ { return false }
+    }
+  }
+
+  true
+}
+
+fn check_roles_through(steps: [(Who, Change)]) {
+  play(() => {
+    (tamar, since) = (signed_in("tamar"), checkpoint())
+    ((eka, _), _) = (invited("eka", :teacher), invited("luka"))
+    eka.send(Server.people.invite("keti", "keti@example.com", :teacher))
+    tamar.send(Server.people.invite("mari", "mari@example.com", :teacher))
+    wait(1m)
+    for (who, change) in steps {
+      (before, changed) = (tamar.send(Server.people.list()), account_at(tamar, who.name))
+      if not make_change(tamar, changed, change, since) { continue }
+      removes_a_teacher = changed.role is :teacher
+        and not changed.is_invited
+        and (change is :set_role(:singer) or (change is :disable and not changed.is_disabled))
+      expect tamar.send(Server.people.list()).map(it => it.role) == before.map(it => {
+        if it.id == changed.id and change is :invite(role) | :set_role(role) { return role }
+        if it.is_invited and removes_a_teacher { Role.singer } else { it.role }
+      })
+    }
+  })
+}
+
+test "a role changes just when a teacher chooses it, or it's an invitee's and a teacher is removed" (
+  steps: Steps,
+) with scenarios {
+  set_time_limit(2m)
+
+  // A draw seldom removes a teacher by itself.
+  check_roles_through(steps + [(:eka, each(Change.disable, Change.set_role(:singer)))])
+}
+
+test "roles are right through every kind of change to a teacher, a singer and an invitee"
+    with scenarios {
+  check_roles_through([
+    (:luka, :set_role(:singer)),
+    (:eka, :set_role(:teacher)),
+    (:keti, :disable),
+    (:eka, :disable),
+    (:keti, :enable),
+    (:keti, :invite(:teacher)),
+    (:eka, :disable),
+    (:mari, :set_role(:teacher)),
+    (:mari, :accept),
+    (:eka, :set_role(:singer)),
+    (:keti, :accept),
+  ])
+}
+
+test "an invitation that's sent as its sender is removed is refused, or is to be a singer"
+    with scenarios {
+  is_disabling = each(true, false)
+  play(() => {
+    (tamar, (eka, eka_id)) = (signed_in("tamar"), invited("eka", :teacher))
+    simulate(only: [], () => {
+      statuses = tasks.map_index(2, i => {
+        if i == 0 {
+          eka.post_call(Server.people.invite("Eka B", "eka.b@example.com", :teacher)).status()
+        } else if is_disabling {
+          tamar.post_call(Server.people.set_disabled(eka_id, true)).status()
+        } else {
+          tamar.post_call(Server.people.set_role(eka_id, :singer)).status()
+        }
+      })
+
+      invitees = tamar.send(Server.people.list()).filter(it => it.is_invited)
+      expect statuses[1] == 200
+      expect invitees.map(it => it.role) == if statuses[0] == 200 { [Role.singer] } else { [] }
+    })
   })
 }

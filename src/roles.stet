@@ -1,5 +1,6 @@
 // Each account has one role, which is saved as its rank (`user.role`). An export that takes `Staff`
 // in place of `User` refuses anyone who isn't a teacher.
+import server/members { Member }
 
 pub type Role = singer | teacher
 
@@ -11,4 +12,9 @@ pub table Role.rank(self) -> Int {
 
 pub fn with_rank(rank: Int) -> Role {
   if rank >= Role.teacher.rank() { :teacher } else { :singer }
+}
+
+// Someone who is only invited to be a teacher isn't one yet. One who is disabled still is.
+pub fn is_teacher(member: Member) -> Bool {
+  with_rank(member.role) is :teacher and not member.invited
 }

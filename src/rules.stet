@@ -47,6 +47,24 @@ pub State is saved_state.Stored {
 
     tx.guard_rule("a singer has left just when their account is disabled or gone", follows_account)
 
+    // An invitation doesn't say who sent it, so any of them could be a way back in. A rule can't
+    // see the role that an account had, so giving someone who has joined a singer's role counts as
+    // removing a teacher.
+    no_teacher_leaves = singers.all_changes(before.singers, (id, old_singer, new_singer) => {
+      is_leaving = old_singer?.has_left == false and new_singer?.has_left == true
+      not (is_leaving and tx.members.get(id) is some(member) and roles.is_teacher(member))
+    })
+
+    nobody_steps_down = tx.members.new_roles().all(given => {
+      given.role >= Role.teacher.rank() or tx.members.get(given.id)?.invited != false
+    })
+
+    tx.guard_rule(
+      "removing a teacher leaves nobody invited to be one",
+      (no_teacher_leaves and nobody_steps_down)
+        or not tx.members.list().items.any(it => it.invited and it.role >= Role.teacher.rank()),
+    )
+
     // ## Songs and rehearsals
 
     same_songs = songs.all_changes(before.songs, (_, _, _) => false)

@@ -1,6 +1,7 @@
 // These tests break each rule on purpose. The mutations never do, so nothing else would notice if a
 // rule were weakened or removed.
 
+import system
 import ../share/voices { Voice }
 
 // Ana is learning the middle voice of a song. Nino is steady in its top, and Gio in its bass. All
@@ -102,6 +103,37 @@ test "a singer has left just when their account is disabled or gone" {
   after.singers.put(id, Singer { name: "Keti", has_left })
   saved_state.run_rules(before, after, edit tx)
   expect (tx.broken_rule is none) == (has_left == (account is not :enabled))
+}
+
+// An account with no password counts as invited, and making one takes a store.
+fn some_password() -> members.PasswordHash {
+  with Fs, Disk, FileInfo, FileControl = system.FakeDisk.new() {
+    with saved_state.Store = database.open(store_options) {
+      members.hash_password("a-password", database)
+    }
+  }
+}
+
+test "a teacher isn't disabled or made a singer while anyone is invited to be one" {
+  (is_disabling, invited_as) = (each(true, false), each(Role.singer, Role.teacher))
+  var tx = saved_state.fake_tx("tamar", Moment.epoch(), Role.teacher.rank())
+  eka = copy members.add_account(edit tx, "eka@example.com", some_password(), database).id
+  mari = copy members.add_account(edit tx, "mari@example.com", members.no_password(), database).id
+  members.set_role(edit tx, eka, Role.teacher.rank(), members.allowed_by_app(), database)
+  members.set_role(edit tx, mari, invited_as.rank(), members.allowed_by_app(), database)
+
+  var before = State {}
+  before.singers.put(eka, Singer { name: "Eka" })
+  var after = copy before
+  if is_disabling {
+    members.disable(edit tx, eka, members.allowed_by_app(), database)
+    set_has_left(edit after, eka, true)
+  } else {
+    members.set_role(edit tx, eka, Role.singer.rank(), members.allowed_by_app(), database)
+  }
+
+  saved_state.run_rules(before, after, edit tx)
+  expect (tx.broken_rule is none) == (invited_as is :singer)
 }
 
 test "a song isn't given a link that can't be opened, though it may keep one" {
