@@ -23,6 +23,7 @@ A *part* is one voice of one song: top, middle or bass. In each part, a singer h
 15. The order never tells a singer who else is in a slot, or how another's turn went.
 16. Only a teacher plans, repairs or moves a slot, and only until the rehearsal's day is over, and not while it's canceled. Nothing else changes an order, and an order is removed with its rehearsal.
 17. A move adds no trio to the order and loses none, and a sung slot never moves.
+18. Once a teacher is disabled or made a singer, no invitation that was open then makes anyone a teacher, unless a teacher chooses so afterward.
 
 | | A visitor | A singer | A teacher |
 |-|-|-|-|
@@ -59,6 +60,8 @@ A *part* is one voice of one song: top, middle or bass. In each part, a singer h
 - A song is put away, and never deleted. It then gets no trios, turns or new requests from singers, and everyone keeps their standing.
 - Someone whose account is disabled is on no roll, in no trio and in no count of singers, even for an earlier rehearsal. Their standing comes back if they're enabled, and past turns still name them.
 - Someone who has been invited can be given a standing, and be marked as coming, before they accept. Inviting their address again sends a new link if the name is the same, and is refused if it isn't.
+- When a teacher who has joined is disabled or made a singer, everyone who is invited as a teacher becomes invited as a singer, whoever invited them, and even if their link has ended. They keep their links and standings. The teacher who did it is told who they are, in a notice that stays until it's dismissed.
+- Making a disabled teacher a singer does that too. Disabling them a second time doesn't, and nor does any change to a singer or to someone who's only invited.
 - A form in a dialog stays open at a tap beside it. Only Cancel or Escape throws away what's typed.
 
 ## The running order

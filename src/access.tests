@@ -56,7 +56,10 @@ fn set_up_users(name: Str) -> Customer {
   (singer, signed_out, tamar) = (joined(name), joined("old-{name}"), signed_in("tamar"))
   tamar.send(Server.people.invite("Guest of {name}", "guest-{name}@example.com", :singer))
   (leaver, leaver_id) = invited("left-{name}", :teacher)
-  for role in [Role.singer, Role.teacher] { tamar.send(Server.people.set_role(leaver_id, role)) }
+  for role in [Role.singer, Role.teacher] {
+    _ = tamar.send(Server.people.set_role(leaver_id, role))
+  }
+
   day = march(1)
   singer.send(Server.my_rehearsals.answer(day, :coming))
   supporters = [id_of(signed_out), copy leaver_id]

@@ -91,7 +91,7 @@ test "someone who has left is in no trio, and a canceled rehearsal has none"
     with scenarios, test_tabs {
   play(() => {
     choir = gather()
-    choir.tamar.send(Server.people.set_disabled(choir.gio.id, true))
+    _ = choir.tamar.send(Server.people.set_disabled(choir.gio.id, true))
     tab = open_board(choir)
     expect trio_names(tab) == ["Nino", "Ana", "Luka"] and figures(tab) == ["3 of 4", "1", "0"]
     choir.tamar.send(Server.rehearsals.set_canceled(choir.day, true))
@@ -395,7 +395,7 @@ test "earlier rehearsals are listed with who came and what was sung" with scenar
     expect tab.texts(css(".outcome")) == ["Held it", "Not yet"]
 
     // The list and the board still agree once someone has left.
-    choir.tamar.send(Server.people.set_disabled(choir.gio.id, true))
+    _ = choir.tamar.send(Server.people.set_disabled(choir.gio.id, true))
     expect becomes_true(5s, () => tab.texts(css(".stats dd")) == ["2 of 4", "1 of 2"])
     expect choir.tamar.send(Server.board.earlier())[1].came == 2
     expect choir.ana.client.send(Server.board.earlier()) fails e and e.kind is :forbidden

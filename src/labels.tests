@@ -295,7 +295,7 @@ test "a Nino who has left is marked so in a teacher's turns, until she comes bac
     class = two_ninos()
     Class { tamar, ana, nino_b, .. } = class
     record_with_nino_b(class)
-    tamar.send(Server.people.set_disabled(nino_b.id, true))
+    _ = tamar.send(Server.people.set_disabled(nino_b.id, true))
     tab = tamar.open_tab("/")
     expect roll(tab) == ["Ana", "Gio", "Nino", "Teacher"]
     expect card(tab) == ["Nino", "Ana", "is learning", "Gio"]
@@ -304,7 +304,7 @@ test "a Nino who has left is marked so in a teacher's turns, until she comes bac
     expect turn_lines(ana.client.open_tab("/"))[1] == "Mar 1, 2027, with Nino and Gio"
     expect tamar.send(Server.standings.of_singer(nino_b.id)).singer.label == b_label
 
-    tamar.send(Server.people.set_disabled(nino_b.id, false))
+    _ = tamar.send(Server.people.set_disabled(nino_b.id, false))
     wait(5s)
     expect turn_lines(tab)[1] == "Mar 1, 2027, with {b_label} and Gio"
     expect roll(tab) == ["Ana", "Gio", k_label, b_label, "Teacher"]
@@ -343,7 +343,7 @@ test "a turn's dialog follows the names while it's open, and keeps its trio"
     tab.click(sing)
     tab.click("{b_label} sings top")
     rename(nino_b.client, "Ana")
-    tamar.send(Server.people.set_disabled(gio.id, true))
+    _ = tamar.send(Server.people.set_disabled(gio.id, true))
     wait(5s)
     (learner, supporter) = ("Ana (ana@example.com)", "Ana (nino.b@example.com)")
     expect tab.texts(css("dialog :is(h2, strong, .choice)"))

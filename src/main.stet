@@ -92,6 +92,8 @@ claim never uses labels.label except [
   board.on_day,
   orders.move,
   people.list,
+  people.set_disabled,
+  people.set_role,
   standings.in_song,
   standings.of_singer,
   turns.record,

@@ -295,7 +295,7 @@ fn Choir.send(edit self, model: Model, step: Step) {
       @tamar.send(Server.board.set_attendance(@id(who), date_of(day), answer))
     :rename(who, name) => rename(@client(who), name.typed)
     :set_disabled(who, is_disabled) => {
-      @tamar.send(Server.people.set_disabled(@id(who), is_disabled))
+      _ = @tamar.send(Server.people.set_disabled(@id(who), is_disabled))
       if model.disabled.has(who) and not is_disabled {
         @singers[Int(who)].client = signed_in(who.name)
       }

@@ -211,7 +211,7 @@ test "the planned three of a sung or broken slot aren't free in its round" with 
 // ## At the same time
 
 fn make_teacher(class: Class) -> TestClient {
-  class.tamar.send(Server.people.set_role(class.eka.id, :teacher))
+  _ = class.tamar.send(Server.people.set_role(class.eka.id, :teacher))
   signed_in("Eka")
 }
 

@@ -130,7 +130,7 @@ test "a room is emptied if its only bass is in another, even in a slot that's be
     class.plan(2, 3)
     is_sung = each(false, true)
     if is_sung { class.record(class.in_chakrulo(class.ana)) }
-    class.tamar.send(Server.people.set_disabled(class.luka.id, true))
+    _ = class.tamar.send(Server.people.set_disabled(class.luka.id, true))
     class.repair()
     first = if is_sung { "{four_rounds[0]} Held it" } else { four_rounds[0] }
     expect class.slots() == [first, four_rounds[1]] and class.left_out() == ["Dato"]

@@ -13,6 +13,7 @@ import ../share/voices { Cover }
 import ./account
 import ./account { UserName }
 import ./account_mail
+import ./alphabet
 import ./labels
 import ./roles
 import ./roles { Role }
@@ -103,30 +104,61 @@ export mutation withdraw(staff: Staff, edit db: State, edit tx: Tx, id: Text) {
   _ = db.singers.update(id, singer => { singer.has_left = true })
 }
 
-export mutation set_role(staff: Staff, edit _db: State, edit tx: Tx, id: Text, role: Role) {
+// Returns the labels of those who are no longer invited as teachers because of it.
+export mutation set_role(
+  staff: Staff,
+  edit db: State,
+  edit tx: Tx,
+  id: Text,
+  role: Role,
+) -> List<Text> {
+  // Setting a singer's role again would look to the rules like removing a teacher.
+  was = tx.members.get(id)
+  if role is :singer and was?.role == role.rank() { return [] }
+
   members.set_role(edit tx, id, role.rank(), members.as_staff(staff), database)
+  is_removing = role is :singer and was is some(member) and roles.is_teacher(member)
+  if is_removing { demote_invitees(staff, db, edit tx) } else { [] }
 }
 
-// For someone who has left. They're signed out and can't sign in, and their rows stay.
+// For someone who has left. They're signed out and can't sign in, and their rows stay. It returns
+// what `set_role` does.
 export mutation set_disabled(
   staff: Staff,
   edit db: State,
   edit tx: Tx,
   id: Text,
   is_disabled: Bool,
-) {
+) -> List<Text> {
   // The account and the singer's row change together, and in the same direction.
   claim before members.disable(id: disabled) { disabled == id and is_disabled }
   claim before members.enable(id: enabled) { enabled == id and not is_disabled }
   claim if succeeds { members.disable returned _ or members.enable returned _ }
   claim if succeeds { is_marked(db, id, has_left: is_disabled) }
 
+  was = tx.members.get(id)
   _ = db.singers.update(id, singer => { singer.has_left = is_disabled })
   if is_disabled {
     members.disable(edit tx, id, members.as_staff(staff), database)
   } else {
     members.enable(edit tx, id, members.as_staff(staff), database)
   }
+
+  is_removing =
+    is_disabled and was is some(member) and roles.is_teacher(member) and not member.disabled
+  if is_removing { demote_invitees(staff, db, edit tx) } else { [] }
+}
+
+// Any invitation to be a teacher could be a way back in for one who has been removed, so each
+// becomes one to be a singer. Returns those invitees' labels, in alphabetical order.
+fn demote_invitees(staff: Staff, db: State, edit tx: Tx) -> List<Text> {
+  invitees =
+    tx.members.list().items.filter(it => it.invited and roles.with_rank(it.role) is :teacher)
+  for invitee in invitees {
+    members.set_role(edit tx, invitee.id, Role.singer.rank(), members.as_staff(staff), database)
+  }
+
+  invitees.map(it => labels.label(db, tx.members, it.id)).sorted_by(it => alphabet.sort_key(it))
 }
 
 spec fn is_marked(db: State, id: Text, has_left: Bool) -> Bool {

@@ -57,7 +57,7 @@ test "a singer can't invite anyone, give a role or disable a teacher" with scena
 test "a teacher can disable another, even the first, but not themselves" with scenarios {
   play(() => {
     ((ann, ann_id), first) = (invited("ann", :teacher), signed_in("tamar"))
-    ann.send(Server.people.set_disabled(id_of(first), true))
+    _ = ann.send(Server.people.set_disabled(id_of(first), true))
     expect first.send(Server.people.list()) fails e and e.kind is :signed_out
     expect ann.send(Server.people.set_disabled(ann_id, true)) fails e and e.kind is :forbidden
   })
@@ -83,7 +83,7 @@ test "someone who has left isn't counted, and has their standing again if they c
     (tamar, (_, ana_id)) = (signed_in("tamar"), invited("ana"))
     mark(tamar, ana_id, add_song(tamar, "Suliko"), :top)
     for is_disabled in [true, false] {
-      tamar.send(Server.people.set_disabled(ana_id, is_disabled))
+      _ = tamar.send(Server.people.set_disabled(ana_id, is_disabled))
       expect tamar.send(Server.standings.repertoire())[0].voices.top.steady
         == if is_disabled { 0 } else { 1 }
     }
@@ -125,7 +125,7 @@ test "inviting someone again doesn't bring them back if they've been disabled" w
     (suliko, inviting) =
       (add_song(tamar, "Suliko"), Server.people.invite("Keti", "keti@example.com", :singer))
     tamar.send(inviting)
-    tamar.send(
+    _ = tamar.send(
       Server.people.set_disabled(tamar.send(Server.standings.in_song(suliko))[0].singer.id, true)
     )
     expect tamar.send(inviting) fails _
@@ -210,13 +210,13 @@ fn is_teacher(person: TestClient) -> Bool { person.send(Server.account.me()).is_
 fn with_invitations(first_role: Role = :teacher) -> Class {
   class = enroll()
   Class { tamar, eka, suliko, .. } = class
-  tamar.send(Server.people.set_role(eka.id, :teacher))
+  _ = tamar.send(Server.people.set_role(eka.id, :teacher))
   tamar.send(Server.people.invite("Mari", "mari@example.com", :teacher))
   mark(tamar, account_at(tamar, "mari").id, suliko, :bass)
   eka.client.send(Server.people.invite("Eka B", "eka.b@example.com", first_role))
   eka.client.send(Server.people.invite("Zaza", "zaza@example.com", :singer))
   if first_role is :singer {
-    eka.client.send(Server.people.set_role(account_at(tamar, "eka.b").id, :teacher))
+    _ = eka.client.send(Server.people.set_role(account_at(tamar, "eka.b").id, :teacher))
   }
 
   class
@@ -237,11 +237,11 @@ test "a teacher who is removed can't get back in by a link that was open"
       and e.kind is :forbidden
     expect eka_b.send(Server.board.on_day(day)) fails e and e.kind is :forbidden
     expect not is_teacher(eka_b) and not is_teacher(mari) and not is_teacher(zaza)
-    expect tab.texts(css(".toast")) == ["Eka B and Mari are now invited as singers."]
+    expect tab.texts(css(".toast")) == ["Eka B and Mari are now invited as singers. ×"]
 
     expect mari.send(Server.my_parts.list())[1].voices.bass is :steady
-    tamar.send(Server.people.set_role(id_of(mari), :teacher))
-    tamar.send(Server.people.set_disabled(eka.id, false))
+    _ = tamar.send(Server.people.set_role(id_of(mari), :teacher))
+    _ = tamar.send(Server.people.set_disabled(eka.id, false))
     expect not is_teacher(eka_b) and is_teacher(mari) and not is_teacher(zaza)
   })
 }
@@ -351,5 +351,23 @@ test "an invitation that's sent as its sender is removed is refused, or is to be
       expect statuses[1] == 200
       expect invitees.map(it => it.role) == if statuses[0] == 200 { [Role.singer] } else { [] }
     })
+  })
+}
+
+test "the notice gives a shared name's address, and waits to be read, but only by that teacher"
+    with scenarios, test_tabs {
+  play(() => {
+    (tamar, (eka, _), (keti, _)) =
+      (signed_in("tamar"), invited("eka", :teacher), invited("keti", :teacher))
+    eka.send(Server.people.invite("keti", "eka.b@example.com", :teacher))
+    tab = tamar.open_tab("/singers")
+    tab.click("Account of eka")
+    tab.click("Disable")
+    wait(10m)
+    expect tab.texts(css(".toast")) == ["keti (eka.b@example.com) is now invited as a singer. ×"]
+
+    _ = keti.send(Server.people.set_disabled(id_of(tamar), true))
+    wait(1m)
+    expect tab.is_visible("Your session has ended.") and not tab.screen().contains("eka.b@")
   })
 }

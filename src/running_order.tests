@@ -25,9 +25,9 @@ test "a slot says why it's broken, and is waiting again once that's put right" w
     }
 
     tamar.send(Server.board.set_attendance(luka.id, day, :coming))
-    tamar.send(Server.people.set_disabled(dato.id, true))
+    _ = tamar.send(Server.people.set_disabled(dato.id, true))
     expect class.slots()[2] == "{third} Dato has left."
-    tamar.send(Server.people.set_disabled(dato.id, false))
+    _ = tamar.send(Server.people.set_disabled(dato.id, false))
     mark(tamar, eka.id, suliko, :top, :learning)
     expect class.slots()[2] == "{third} Eka isn't steady in the top voice of this song."
     mark(tamar, eka.id, suliko, :top)
@@ -61,7 +61,7 @@ test "the order has labels, and only a sung slot says (left)" with scenarios {
       rename(client, "Nino")
     }
 
-    tamar.send(Server.people.set_disabled(nino.id, true))
+    _ = tamar.send(Server.people.set_disabled(nino.id, true))
     (ninos, gios) = ("Nino (Nino@example.com)", "Nino (Gio@example.com)")
     expect class.slots() == [
       "1.1 Ana/Chakrulo (Nino (left), {gios}) Held it",

@@ -64,7 +64,7 @@ view AccountMenu(account: Account) {
       "Make a {@other_role.name}"
     </menus.MenuItem>
     <menus.MenuItem
-      on.click={await Server.people.set_disabled(account.id, not account.is_disabled)}
+      on.click={tell_of(await Server.people.set_disabled(account.id, not account.is_disabled))}
     >
       if account.is_disabled { "Enable" } else { "Disable" }
     </menus.MenuItem>
@@ -84,8 +84,20 @@ action give_role(account: Account, role: Role) {
         detail,
         accept: "Yes, make them one",
       ) {
-    await Server.people.set_role(account.id, role)
+    tell_of(await Server.people.set_role(account.id, role))
   }
+}
+
+// Removing a teacher changes these invitations too. The notice stays until it's dismissed.
+fn tell_of(invitees: [Text]) {
+  last = invitees.last() else return
+  notice = if invitees.size == 1 {
+    "{last} is now invited as a singer."
+  } else {
+    "{invitees[..invitees.size - 1].join(", ")} and {last} are now invited as singers."
+  }
+
+  toasts.show(notice, duration: 0s)
 }
 
 action withdraw(account: Account) {
