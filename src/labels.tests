@@ -1,16 +1,19 @@
 import calls { Edit }
 import test_tabs { BrowserTab, css }
 import time { Date }
-import server/scenarios { TestClient, wait }
+import server/scenarios { TestClient, anonymous, wait }
 import ../share/voices { ByVoice, Trio, Voice }
 import ./account { signed_in }
-import ./main { play }
+import ./board
+import ./main { play, play_on }
 import ./my_parts
 import ./my_rehearsals
 import ./orders
 import ./people { id_of }
 import ./rehearsals { march, schedule_on }
+import ./running_order { open_order, rooms_in }
 import ./sample_choir { Singer, coming }
+import ./sample_class { enroll }
 import ./songs { add_song }
 import ./standings { mark }
 import ./turns
@@ -349,5 +352,93 @@ test "a turn's dialog follows the names while it's open, and keeps its trio"
     expect tab.texts(css("dialog :is(h2, strong, .choice)"))
       == ["{learner}'s turn", "Nino", supporter, learner, "Gio"]
     expect tab.texts(css(".choice[aria-pressed=true]")) == [supporter, "Gio"]
+  })
+}
+
+// ## Characters that don't show
+
+const ninos = "Nino (Nino@example.com)"
+const bekas = "Nino (Beka@example.com)"
+
+test "a blank braille cell makes no new name, and an override doesn't turn one around"
+    with scenarios, test_tabs {
+  play(() => {
+    class = enroll()
+    rename(class.beka.client, "Nino\u{2800}")
+    rename(class.dato.client, "\u{202e}oniN")
+    class.plan(4, 1)
+    tab = open_order(class)
+    expect rooms_in(tab, 2) == "Room 1 · Chakrulo, Move, Sing, {bekas}, {ninos}, Gio"
+    expect rooms_in(tab, 3) == "Room 1 · Suliko, Move, Sing, Eka, oniN, Luka"
+    expect roll(tab) == ["Ana", "Eka", "Gio", "Luka", ninos, bekas, "oniN", "Teacher"]
+
+    class.record(class.in_chakrulo(class.ana))
+    anas = class.ana.client.open_tab("/")
+    expect turn_lines(anas)[1] == "Mar 15, 2027, with Nino and Gio"
+    expect not anas.received_text().contains("@example.com")
+  })
+}
+
+test "names in other scripts read as they were typed" with scenarios, test_tabs {
+  play(() => {
+    Class { tamar, ana, .. } = two_ninos()
+    tab = tamar.open_tab("/")
+
+    // The last has a non-joiner, which doesn't show but changes the shape of its neighbors.
+    for name in ["ნინო", "Zoë", "نینو", "علی\u{200c}رضا"] {
+      rename(ana.client, name)
+      wait(5s)
+      expect roll(tab).has(name) and ana.client.send(Server.account.me()).name == name
+    }
+  })
+}
+
+test "a new name in which nothing shows is refused" with scenarios {
+  name = each("\u{2800}", "\u{202e}", " \u{2800}\u{ad}\u{200b}")
+  play(() => {
+    (tamar, why) = (signed_in("tamar"), "Enter a name of up to 60 characters.")
+    expect rename(tamar, name) fails e and e.message == why
+    expect tamar.send(Server.people.invite(name, "zaza@example.com", :singer)) fails e
+      and e.message == why
+    expect anonymous()
+        .send(Server.account.join(name, "zaza@example.com", "a-password", none)) fails e
+      and e.message == why
+  })
+}
+
+test "an invitation can be sent again under the name that the teacher is shown" with scenarios {
+  play(() => {
+    tamar = signed_in("tamar")
+    for name in [each("Zaza K\u{2800}", "\u{202e}Zaza K", "Zaza  K"), "Zaza K"] {
+      tamar.send(Server.people.invite(name, "zaza@example.com", :singer))
+    }
+  })
+}
+
+// An earlier release saved these. The class of `enroll` has four rounds, and Ana has sung the
+// first. Beka is "Nino" and U+2800, Dato is U+202E and "oniN", and Luka is just U+2800.
+const old_0: [u8] = embed "../test/before_names/state.0"
+const old_1: [u8] = embed "../test/before_names/state.1"
+const old_end: [u8] = embed "../test/before_names/state.end"
+
+test "names that were already saved are shown in the same way, and can be changed"
+    with scenarios, test_tabs {
+  play_on([("data/state.0", old_0), ("data/state.1", old_1), ("data/state.end", old_end)], () => {
+    wait(24h * 14 + 1h)
+    (tab, lukas) = (signed_in("tamar").open_tab("/"), "No name (Luka@example.com)")
+    expect tab.texts(css(".stats dd")) == ["7 of 8", "4", "0", "1 of 1"]
+    expect roll(tab) == ["Ana", "Eka", "Gio", ninos, bekas, lukas, "oniN", "Teacher"]
+    tab.click("Running order")
+    expect rooms_in(tab, 1) == "Room 1 · Chakrulo, Held it, Ana, {ninos}, Gio"
+    expect rooms_in(tab, 3) == "Room 1 · Suliko, Move, Sing, Eka, oniN, {lukas}"
+
+    for name in ["Beka", "Dato", "Luka"] {
+      own = signed_in(name).open_tab("/account")
+      own.type("Your name", name)
+      own.click("Save name")
+    }
+
+    wait(5s)
+    expect roll(tab) == ["Ana", "Beka", "Dato", "Eka", "Gio", "Luka", "Nino", "Teacher"]
   })
 }

@@ -1,0 +1,2 @@
+
+3707255555 28345 59 3 5836
