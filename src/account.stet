@@ -10,7 +10,7 @@ pub type UserName = state.UserName
 
 pub data Me { id: Text, name: Text, is_teacher: Bool }
 
-pub fn name_of(db: State, id: Str) -> Text { db.singers.get(id)?.name else "" }
+pub fn name_of(db: State, id: Str) -> Text { db.singers.get(id)?.shown_name() else "" }
 
 export query me(user: User, db: State) -> Me {
   Me { id: user.id, name: name_of(db, user.id), is_teacher: roles.with_rank(user.role) is :teacher }
@@ -18,9 +18,9 @@ export query me(user: User, db: State) -> Me {
 
 export mutation rename(edit db: State, edit tx: Tx, name: Edit<UserName>) -> UserName {
   var singer = db.singers.get(tx.user_id) else fail calls.not_found()
-  singer.name = name.over(singer.name)
+  singer.rename(name.over(singer.shown_name()))
   db.singers.put(tx.user_id, singer)
-  singer.name
+  singer.shown_name()
 }
 
 // The page calls this twice: the first call mails a code, and the second brings it. Without that, a
@@ -39,7 +39,7 @@ export mutation join(
   if not anyone_may_join { fail calls.forbidden("You need an invitation to join.") }
   account_mail.check_can_send()
   backend.sign_up_with_code(edit session, email, password, code, database, (draft, user) => {
-    draft.state.singers.insert(user.id, Singer { name })
+    draft.state.singers.insert(user.id, Singer(name))
   })
 }
 

@@ -8,22 +8,22 @@ pub fn label(db: State, accounts: Members, id: Str) -> Text {
   claim is_label(result, db, accounts, id)
 
   singer = singer_of(db, id)
-  if not is_shared(db, id, singer) { return singer.name }
+  if not is_shared(db, id, singer) { return singer.shown_name() }
 
   // Someone whose invitation was withdrawn has no account.
-  "{singer.name} ({accounts.get(id)?.name else "left"})"
+  "{singer.shown_name()} ({accounts.get(id)?.name else "left"})"
 }
 
 pub fn label_in_turn(db: State, accounts: Members, id: Str) -> Text {
   claim db.singers.row(id) is some(row)
     and if row.has_left and has_shared_name(db, id, row) {
-      result == "{row.name} (left)"
+      result == "{row.shown_name()} (left)"
     } else {
       is_label(result, db, accounts, id)
     }
 
   singer = singer_of(db, id)
-  if singer.has_left and is_shared(db, id, singer) { return "{singer.name} (left)" }
+  if singer.has_left and is_shared(db, id, singer) { return "{singer.shown_name()} (left)" }
   label(db, accounts, id)
 }
 
@@ -35,7 +35,7 @@ fn singer_of(db: State, id: Str) -> state.Singer {
 fn is_shared(db: State, id: Str, singer: state.Singer) -> Bool {
   claim result == has_shared_name(db, id, singer)
 
-  if singer.name.has('@') { return true }
+  if singer.shown_name().has('@') { return true }
   for row in db.singers.all_with_key(it => it.name, singer.name_key()) {
     if row.key() != id { return true }
   }
@@ -48,16 +48,16 @@ fn is_shared(db: State, id: Str, singer: state.Singer) -> Bool {
 pub spec fn is_label(shown: Text, db: State, accounts: Members, id: Text) -> Bool {
   db.singers.row(id) is some(singer)
     and if not has_shared_name(db, id, singer) {
-      shown == singer.name
+      shown == singer.shown_name()
     } else if accounts.get(id) is some(account) {
-      shown == "{singer.name} ({account.name})"
+      shown == "{singer.shown_name()} ({account.name})"
     } else {
-      shown == "{singer.name} (left)"
+      shown == "{singer.shown_name()} (left)"
     }
 }
 
 spec fn has_shared_name(db: State, id: Text, singer: state.Singer) -> Bool {
-  singer.name.has('@') or any other: Text {
+  singer.shown_name().has('@') or any other: Text {
     other != id
       and db.singers.row(other) is some(row)
       and not row.has_left

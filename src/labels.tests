@@ -1,6 +1,7 @@
 import calls { Edit }
 import test_tabs { BrowserTab, css }
 import time { Date }
+import unicode
 import server/scenarios { TestClient, anonymous, wait }
 import ../share/voices { ByVoice, Trio, Voice }
 import ./account { signed_in }
@@ -121,10 +122,10 @@ test "the Singers screen's menus and questions say which Nino they're about"
 
 // Everyone is called Nino, even the teacher, and there's something for each part of a screen to
 // show.
-fn all_called_nino(mailbox_end: Str = "") -> Class {
+fn all_called_nino(mailbox_end: Str = "", typed: Str = "Nino") -> Class {
   class = two_ninos(mailbox_end)
   Class { tamar, ana, gio, nino_k, nino_b, suliko, day } = class
-  for person in [copy tamar, copy ana.client, copy gio.client] { rename(person, "Nino") }
+  for person in [copy tamar, copy ana.client, copy gio.client] { rename(person, typed) }
   singers = ByVoice { top: nino_k.id, middle: ana.id, bass: gio.id }
   trio = Trio { song: suliko, learning: :middle, singers }
   for _ in 0..3 { tamar.send(Server.turns.record(day, trio, :held, "")) }
@@ -224,7 +225,7 @@ test "no screen, question or notice shows a teacher a shared name without its ad
     with scenarios, test_tabs {
   set_time_limit(2m)
   play(() => {
-    class = all_called_nino()
+    class = all_called_nino(typed: each("Nino", "\u{202e}Ni\u{2800}no"))
     tab = class.tamar.open_tab("/")
     tour(class, tab, () => {
       // `screen` has what a screen reader says too. The link to one's own account has a plain name.
@@ -232,6 +233,7 @@ test "no screen, question or notice shows a teacher a shared name without its ad
       after_names = shown.replace("St Nino's", "").split_text("Nino").list()[1..]
       expect not after_names.is_empty()
       expect after_names.filter(it => not starts_with_address(it)) == []
+      expect unseen.filter(it => shown.contains(it)) == []
     })
   })
 }
@@ -329,7 +331,7 @@ test "an open invitation shares a name, and a withdrawn one doesn't" with scenar
 }
 
 fn are_same(one: state.UserName, other: state.UserName) -> Bool {
-  state.Singer { name: one }.name_key() == state.Singer { name: other }.name_key()
+  state.Singer(one).name_key() == state.Singer(other).name_key()
 }
 
 test "capitals, spaces and characters that don't show make no new name, but other letters do" {
@@ -377,6 +379,35 @@ test "a blank braille cell makes no new name, and an override doesn't turn one a
     expect turn_lines(anas)[1] == "Mar 15, 2027, with Nino and Gio"
     expect not anas.received_text().contains("@example.com")
   })
+}
+
+// Each of Unicode's controls for the direction of text, and then the characters that draw nothing
+// but may take up room. A browser would let any of them change how a name looks.
+const unseen: List<Text> = [
+  "\u{61c}", "\u{200e}", "\u{200f}", "\u{202a}", "\u{202b}", "\u{202c}", "\u{202d}", "\u{202e}",
+  "\u{2066}", "\u{2067}", "\u{2068}", "\u{2069}", "\u{2800}", "\u{115f}", "\u{1160}", "\u{3164}",
+  "\u{ffa0}", "\u{fff9}", "\u{fffa}", "\u{fffb}", "\u{fffc}",
+]
+
+// Each is a place in a name, and which character goes there.
+type Insertions = List<(u8, u8)> where it.size <= 20
+
+test "whatever is hidden in a name, and wherever, it's shown and compared as the plain name" (
+  insertions: Insertions,
+) {
+  plain = each("Nino", "Nino B", "oniN", "ნინო", "Zoë", "نینو")
+  var pieces = unicode.graphemes(plain).list().map(it => Text(it))
+  for (at, pick) in insertions {
+    pieces.insert(Int(at) % (pieces.size + 1), unseen[Int(pick) % unseen.size])
+  }
+
+  typed = pieces.join("")
+  expect state.Singer(typed).shown_name() == plain and are_same(typed, plain)
+}
+
+test "none of those characters is shown, or stands in for a space" {
+  typed = "Nino{unseen[each(0..unseen.size)]}B"
+  expect state.Singer(typed).shown_name() == "NinoB" and are_same(typed, "NinoB")
 }
 
 test "names in other scripts read as they were typed" with scenarios, test_tabs {

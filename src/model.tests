@@ -48,6 +48,12 @@ table Name | typed: Str                | reads_as: Str {
   spaced   | "nino  b"                 | "nino b"
   forged   | "nino (nino@example.com)" | "nino (nino@example.com)"
   teacher  | "teacher"                 | "teacher"
+  padded   | "nino\u{2800}"            | "nino"
+  turned   | "\u{202e}onin"            | "onin"
+}
+
+fn Name.shown(self) -> Str {
+  if self is :padded | :turned { @reads_as } else { @typed }
 }
 
 data ModelPart { who: Who, song: Song, voice: Voice }
@@ -124,19 +130,19 @@ fn Model.is_shared(self, who: Who) -> Bool {
 }
 
 fn Model.label(self, who: Who) -> Text {
-  typed = @name(who).typed
-  if @is_shared(who) { "{typed} ({who.name}@example.com)" } else { Text(typed) }
+  shown = @name(who).shown()
+  if @is_shared(who) { "{shown} ({who.name}@example.com)" } else { Text(shown) }
 }
 
 fn Model.label_in_turn(self, who: Who) -> Text {
-  if @is_shared(who) and @disabled.has(who) { "{@name(who).typed} (left)" } else { @label(who) }
+  if @is_shared(who) and @disabled.has(who) { "{@name(who).shown()} (left)" } else { @label(who) }
 }
 
 // Those who haven't left, as they're listed.
 fn Model.in_choir(self) -> List<Who> {
   Who.all
     .filter(who => not @disabled.has(who))
-    .sorted_by(who => alphabet.sort_key(@name(who).typed))
+    .sorted_by(who => alphabet.sort_key(@name(who).shown()))
 }
 
 fn learners_part(trio: ModelTrio) -> ModelPart {
@@ -466,7 +472,7 @@ fn Choir.check_singer(self, model: Model, who: Who) {
         model.answer(day, who),
       )
     )
-  @check_turns(singer.send(Server.turns.mine()), sung, other => Text(model.name(other).typed))
+  @check_turns(singer.send(Server.turns.mine()), sung, other => Text(model.name(other).shown()))
   @check_own_slots(model, who, coming_up)
 }
 
@@ -581,6 +587,9 @@ test "the server agrees with the model as names come to be shared, and cease to 
     :set_disabled(:gio, false),
     :rename(:luka, :nino_b),
     :rename(:gio, :spaced),
+    :rename(:luka, :turned),
+    :set_disabled(:nino, false),
+    :rename(:gio, :padded),
     :restart,
   ])
 }

@@ -28,7 +28,7 @@ pub fn add_first_teacher() {
     database,
     Role.teacher.rank(),
     (draft, teacher) => {
-      draft.state.singers.insert(teacher.id, Singer { name: "Teacher" })
+      draft.state.singers.insert(teacher.id, Singer("Teacher"))
     },
   )
 }
@@ -78,14 +78,14 @@ Invitation is backend.Change {
     member = password_reset.invite(edit tx, @email, members.as_staff(staff), database)
     members.set_role(edit tx, member.id, @role.rank(), members.as_staff(staff), database)
     invitee = db.singers.get(member.id) else {
-      db.singers.insert(member.id, Singer { name: @name })
+      db.singers.insert(member.id, Singer(@name))
       return
     }
 
     // Under another name it may be another person, who would get this one's standing and turns.
-    if unicode.name_key(invitee.name) != unicode.name_key(@name) {
+    if unicode.name_key(invitee.shown_name()) != unicode.name_key(@name) {
       fail calls.invalid(
-        "That address has already been invited as {invitee.name}. Use that name to send a new link, or withdraw the invitation first.",
+        "That address has already been invited as {invitee.shown_name()}. Use that name to send a new link, or withdraw the invitation first.",
         field: "email",
       )
     }

@@ -20,7 +20,7 @@ fn sample_state() -> State {
     ("Gio", :bass),
     ("Luka", :bass),
   ] {
-    db.singers.put(id, Singer { name: id })
+    db.singers.put(id, Singer(id))
     db.set_attendance(today, id, :coming)
     standing: Standing = if voice is :middle { :learning } else { :steady }
     for song in ["Nana", "Suliko"] { db.set_standing(Part { singer: id, song, voice }, standing) }
@@ -63,7 +63,7 @@ test "learners and supporters take turns, and a room is empty once nobody is fre
 test "ties go by the names and titles, and not by the ids" {
   var db = sample_state()
   for (id, name) in [(Text("Ana"), "Zoia"), ("Eka", "zaza"), ("Gio", "Vano")] {
-    db.singers.put(id, Singer { name })
+    db.singers.put(id, Singer(name))
   }
 
   db.songs.put("Nana", Song { details: SongDetails { title: "Tsintskaro" } })
@@ -94,7 +94,7 @@ test "a song that's put away, and anyone who is away or has left, gets no slot" 
   var db = sample_state()
   db.songs.put("Nana", Song { details: SongDetails { title: "Nana" }, is_put_away: true })
   db.set_attendance(today, "Ana", each(:away, :unanswered))
-  db.singers.put("Gio", Singer { name: "Gio", has_left: true })
+  _ = db.singers.update("Gio", gio => { gio.has_left = true })
   expect lines(new_order(db, today, [], 30, 6)) == ["1.1 Beka/Suliko (Eka, Luka)"]
 }
 
@@ -139,7 +139,7 @@ type Event =
 fn state_of(members: [Member]) -> State {
   var db = empty_state()
   for i, member in members {
-    db.singers.put("{i}", Singer { name: "Singer {member.rank}" })
+    db.singers.put("{i}", Singer("Singer {member.rank}"))
     db.set_attendance(today, "{i}", :coming)
     for song, voices in member.songs {
       db.songs.put("{song}", Song { details: SongDetails { title: "Song {song}" } })

@@ -25,7 +25,7 @@ pub fn everyone(db: State) -> List<(Text, Singer)> {
   claim every id: Text { result.any(it => it.0 == id) == is_in_choir(db, id) }
 
   var staying = db.singers.all().to_list().filter(((_, singer)) => not singer.has_left)
-  staying.sort_by(((_, singer)) => alphabet.sort_key(singer.name))
+  staying.sort_by(((_, singer)) => alphabet.sort_key(singer.shown_name()))
   staying
 }
 
@@ -37,7 +37,7 @@ pub fn roll(db: State, accounts: Members, day: Date) -> List<RollEntry> {
 
   everyone(db).map(((id, singer)) => RollEntry {
     person: Person { id, label: labels.label(db, accounts, id) },
-    avatar_name: singer.name,
+    avatar_name: singer.shown_name(),
     attendance: db.attendance(day, id),
   })
 }

@@ -20,7 +20,16 @@ pub type UserName = Text
 
 // Everyone who has an account is a singer, and that includes the teachers. Someone who has left is
 // on no list and in no trio, but keeps their row, since past turns name them.
-pub data Singer { name: UserName, has_left: Bool = false }
+// `name` is as it was typed, and is private so that only `shown_name` can reach a screen.
+pub type Singer { name: UserName, pub has_left: Bool = false }
+
+pub Singer is store.Row
+
+pub fn Singer.new(name: UserName) -> Singer { Singer { name } }
+
+pub fn Singer.rename(edit self, name: UserName) { @name = name }
+
+pub fn Singer.shown_name(self) -> UserName { @name }
 
 // Names are the same if they differ only in capitals, extra spaces or characters that don't show.
 pub fn Singer.name_key(self) -> Text {

@@ -17,7 +17,9 @@ pub fn choir_of(members: [Member]) -> State {
   db.songs.put("song", Song { details: SongDetails { title: "Suliko" } })
   for i, member in members {
     singer: Text = "{i}"
-    db.singers.put(singer, Singer { name: "Singer {i}", has_left: member.has_left })
+    var row = Singer("Singer {i}")
+    row.has_left = member.has_left
+    db.singers.put(singer, row)
     db.set_attendance(day, singer, member.attendance)
     for voice in Voice.all {
       db.set_standing(Part { singer, song: "song", voice }, member.voices.of(voice))
