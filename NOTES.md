@@ -38,6 +38,8 @@ A *part* is one voice of one song: top, middle or bass. In each part, a singer h
 ## Other rules
 - Anyone may join, with an email address that's theirs, and is on the roll at once. To have the teacher invite everyone, change share/joining.stet.
 - No name is refused for being another's. A name is *shared* when someone else who hasn't left has the same one, ignoring capitals, extra spaces and characters that don't show. Teachers and open invitations count, and a name with an @ in it is always shared.
+- Everyone is shown a name without the characters that set the direction of text, and without blank ones such as U+2800, a braille cell. It's sorted and compared as it's shown, whenever it was saved. Joiners are kept, since they shape the letters.
+- A new name in which nothing shows is refused. One that's already saved is shown as "No name", which is always shared.
 - A teacher is shown a shared name with its address, as "Nino (nino.k@example.com)", and any other name alone. That's a *label*, and it follows the names as they are now. A singer who isn't a teacher sees plain names.
 - In a past turn, someone who has left and whose name is shared is "Nino (left)". Elsewhere they keep their address, unless it went with a withdrawn invitation.
 - The Singers screen has each address under its name, and uses labels in its menus and questions. The link to one's own account has a plain name.

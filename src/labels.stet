@@ -31,11 +31,13 @@ fn singer_of(db: State, id: Str) -> state.Singer {
   db.singers.get(id) else panic("a singer's row is never removed")
 }
 
-// A name with an @ in it could imitate another's label.
+// A name with an @ in it could imitate another's label, and someone with no name has only an
+// address to be known by.
 fn is_shared(db: State, id: Str, singer: state.Singer) -> Bool {
   claim result == has_shared_name(db, id, singer)
 
-  if singer.shown_name().has('@') { return true }
+  name = singer.shown_name()
+  if name.has('@') or name == state.no_name { return true }
   for row in db.singers.all_with_key(it => it.name, singer.name_key()) {
     if row.key() != id { return true }
   }
@@ -57,7 +59,7 @@ pub spec fn is_label(shown: Text, db: State, accounts: Members, id: Text) -> Boo
 }
 
 spec fn has_shared_name(db: State, id: Text, singer: state.Singer) -> Bool {
-  singer.shown_name().has('@') or any other: Text {
+  singer.shown_name().has('@') or singer.shown_name() == state.no_name or any other: Text {
     other != id
       and db.singers.row(other) is some(row)
       and not row.has_left

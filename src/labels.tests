@@ -5,7 +5,6 @@ import unicode
 import server/scenarios { TestClient, anonymous, wait }
 import ../share/voices { ByVoice, Trio, Voice }
 import ./account { signed_in }
-import ./board
 import ./main { play, play_on }
 import ./my_parts
 import ./my_rehearsals
@@ -381,12 +380,22 @@ test "a blank braille cell makes no new name, and an override doesn't turn one a
   })
 }
 
-// Each of Unicode's controls for the direction of text, and then the characters that draw nothing
-// but may take up room. A browser would let any of them change how a name looks.
-const unseen: List<Text> = [
+const direction_controls: List<Text> = [
   "\u{61c}", "\u{200e}", "\u{200f}", "\u{202a}", "\u{202b}", "\u{202c}", "\u{202d}", "\u{202e}",
-  "\u{2066}", "\u{2067}", "\u{2068}", "\u{2069}", "\u{2800}", "\u{115f}", "\u{1160}", "\u{3164}",
-  "\u{ffa0}", "\u{fff9}", "\u{fffa}", "\u{fffb}", "\u{fffc}",
+  "\u{2066}", "\u{2067}", "\u{2068}", "\u{2069}",
+]
+
+// A browser draws nothing for any of these, but would let them change how a name looks.
+const unseen: List<Text> = direction_controls + [
+  "\u{2800}",
+  "\u{115f}",
+  "\u{1160}",
+  "\u{3164}",
+  "\u{ffa0}",
+  "\u{fff9}",
+  "\u{fffa}",
+  "\u{fffb}",
+  "\u{fffc}",
 ]
 
 // Each is a place in a name, and which character goes there.
@@ -424,11 +433,25 @@ test "names in other scripts read as they were typed" with scenarios, test_tabs 
   })
 }
 
-test "a new name in which nothing shows is refused" with scenarios {
+test "an address can't set the direction of text, or have a blank braille cell" with scenarios {
+  play(() => {
+    tamar = signed_in("tamar")
+    for hidden in direction_controls + ["\u{2800}"] {
+      expect tamar.send(Server.people.invite("Zaza", "{hidden}z@example.com", :singer)) fails e
+        and e.kind is :invalid
+    }
+  })
+}
+
+test "a new name in which nothing shows is refused" with scenarios, test_tabs {
   name = each("\u{2800}", "\u{202e}", " \u{2800}\u{ad}\u{200b}")
   play(() => {
     (tamar, why) = (signed_in("tamar"), "Enter a name of up to 60 characters.")
     expect rename(tamar, name) fails e and e.message == why
+    tab = tamar.open_tab("/account")
+    tab.type("Your name", name)
+    tab.click("Save name")
+    expect tab.is_visible(why)
     expect tamar.send(Server.people.invite(name, "zaza@example.com", :singer)) fails e
       and e.message == why
     expect anonymous()
@@ -443,6 +466,8 @@ test "an invitation can be sent again under the name that the teacher is shown" 
     for name in [each("Zaza K\u{2800}", "\u{202e}Zaza K", "Zaza  K"), "Zaza K"] {
       tamar.send(Server.people.invite(name, "zaza@example.com", :singer))
     }
+
+    expect tamar.send(Server.people.list()).size == 2
   })
 }
 

@@ -5,7 +5,6 @@
 // read what's private to them. People choose their own passwords, by a link that's mailed to them.
 import calls
 import fields
-import unicode
 import server/backend { After, Staff, Tx }
 import server/members
 import server/password_reset
@@ -27,9 +26,7 @@ pub fn add_first_teacher() {
     "ADMIN_PASSWORD",
     database,
     Role.teacher.rank(),
-    (draft, teacher) => {
-      draft.state.singers.insert(teacher.id, Singer("Teacher"))
-    },
+    (draft, teacher) => { draft.state.singers.insert(teacher.id, Singer("Teacher")) },
   )
 }
 
@@ -67,6 +64,7 @@ export query list(staff: Staff) -> List<Account> {
 // Checking the mail settings needs a port, which a transaction can't use. So this returns `After`,
 // and Invitation's `save` is the transaction.
 export mutation invite(_: Staff, name: UserName, email: Text, role: Role) -> After<Invitation, ()> {
+  account.check_shows(name)
   account_mail.check_can_send()
   After(Invitation { name, email, role })
 }
@@ -83,7 +81,7 @@ Invitation is backend.Change {
     }
 
     // Under another name it may be another person, who would get this one's standing and turns.
-    if unicode.name_key(invitee.shown_name()) != unicode.name_key(@name) {
+    if invitee.name_key() != Singer(@name).name_key() {
       fail calls.invalid(
         "That address has already been invited as {invitee.shown_name()}. Use that name to send a new link, or withdraw the invitation first.",
         field: "email",

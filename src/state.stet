@@ -29,12 +29,39 @@ pub fn Singer.new(name: UserName) -> Singer { Singer { name } }
 
 pub fn Singer.rename(edit self, name: UserName) { @name = name }
 
-pub fn Singer.shown_name(self) -> UserName { @name }
+// This stands in for a name in which nothing shows, which earlier releases accepted.
+pub const no_name = "No name"
+
+// Other characters that don't show are kept, since some shape the letters beside them, as a
+// non-joiner does in Persian.
+pub fn Singer.shown_name(self) -> Text {
+  if shows_nothing(@name) { no_name } else { unicode.split_where(@name, is_misleading).join("") }
+}
 
 // Names are the same if they differ only in capitals, extra spaces or characters that don't show.
 pub fn Singer.name_key(self) -> Text {
-  shown = unicode.split_where(@name, unicode.is_default_ignorable).join("")
-  unicode.name_key(unicode.words(shown).join(" "))
+  unicode.name_key(unicode.words(visible_part(@shown_name())).join(" "))
+}
+
+pub fn shows_nothing(name: Str) -> Bool { visible_part(name).is_blank() }
+
+fn visible_part(name: Str) -> Text {
+  unicode.split_where(name, c => is_misleading(c) or unicode.is_default_ignorable(c)).join("")
+}
+
+// These draw nothing, but can make one name look like another.
+fn is_misleading(c: Char) -> Bool {
+  match c {
+    // The marks, embeddings, overrides and isolates that set the direction of text.
+    '\u{61c}' | '\u{200e}' | '\u{200f}' | '\u{202a}'..='\u{202e}' | '\u{2066}'..='\u{2069}' => true
+
+    // The blank braille cell and the Hangul fillers, which can pass for a space.
+    '\u{2800}' | '\u{115f}' | '\u{1160}' | '\u{3164}' | '\u{ffa0}' => true
+
+    // The marks for annotations and objects, which Unicode doesn't call ignorable.
+    '\u{fff9}'..='\u{fffc}' => true
+    else => false
+  }
 }
 
 pub data SingerIndexes { name: store.Index<Text> }
