@@ -8,6 +8,7 @@ import ./my_parts
 import ./my_rehearsals
 import ./people { invited }
 import ./sample_choir { coming }
+import ./sample_class { Class, enroll }
 import ./songs { add_song }
 import ./standings { mark }
 import ./turns
@@ -381,6 +382,31 @@ test "a zone is found by its city, and an open form keeps its own" with scenario
     expect tab.value("Time zone") == "UTC"
     tab.type("Time zone", "new york")
     expect tab.texts(role(:option)).filter(it => it.contains("/")) == ["America/New_York"]
+  })
+}
+
+test "the form saves the time and place that it offered, though another teacher has scheduled"
+    with scenarios, test_tabs {
+  play(() => {
+    Class { tamar, eka, .. } = enroll()
+    _ = tamar.send(Server.people.set_role(eka.id, :teacher))
+    tab = tamar.open_tab("/rehearsals")
+    tab.click("Schedule a rehearsal")
+    tab.type("Day", "2027-03-22")
+    tab.type("Note for the singers", "Bring water")
+
+    starts = time.TimeOfDay { hour: 6, minute: 0, second: 0, ms: 0 }
+    details = RehearsalDetails { starts, place: "Airport" }
+    eka.client.send(Server.rehearsals.schedule("Asia/Tbilisi", march(29), 1, details))
+    wait(1m)
+    expect ["Starts at", "Place", "Time zone"].map(field => tab.value(field))
+      == ["19:30", "St Nino's hall", "UTC"]
+    tab.click("Schedule")
+    expect tab.texts(css(".rehearsals li:nth-child(2) :is(h3, p)"))
+      == ["Monday, Mar 22", "7:30 PM · St Nino's hall", "Bring water"]
+
+    tab.click("Schedule a rehearsal")
+    expect tab.value("Place") == "Airport"
   })
 }
 

@@ -4,6 +4,7 @@ import ../share/attendance { Attendance }
 import ./main { play }
 import ./board
 import ./labels { rename }
+import ./orders
 import ./people
 import ./rehearsals { schedule_on }
 import ./sample_class { Class, enroll, four_rounds }
@@ -122,6 +123,28 @@ test "a teacher plans two rounds in three rooms, and is asked before planning ag
     tab.click("Plan")
     tab.click("Replace")
     expect class.slots() == four_rounds[..2] and left_out(tab) == "Left out: Dato"
+  })
+}
+
+test "the form plans the numbers that it offered, and asks, though another teacher has planned"
+    with scenarios, test_tabs {
+  is_planned = each(true, false)
+  play(() => {
+    class = enroll()
+    Class { tamar, eka, day, .. } = class
+    _ = tamar.send(Server.people.set_role(eka.id, :teacher))
+    if is_planned { class.plan(4, 1) }
+    tab = open_order(class)
+    tab.click(if is_planned { "Plan again" } else { "Plan the evening" })
+    eka.client.send(Server.orders.plan(day, 2, 3, true))
+    wait(1m)
+    offered = if is_planned { 4 } else { 12 }
+    expect (tab.value("Rounds"), tab.value("Rooms")) == ("{offered}", "1")
+    tab.click("Plan")
+    expect tab.is_visible("Replace the running order?") and class.order()?.rooms == 3
+    tab.click("Replace")
+    expect class.order()?.rounds == offered and class.order()?.rooms == 1
+    expect class.slots() == four_rounds
   })
 }
 
