@@ -64,6 +64,7 @@ A *part* is one voice of one song: top, middle or bass. In each part, a singer h
 - Someone who has been invited can be given a standing, and be marked as coming, before they accept. Inviting their address again sends a new link if the name is the same, and is refused if it isn't.
 - When a teacher who has joined is disabled or made a singer, everyone who is invited as a teacher becomes invited as a singer, whoever invited them, and even if their link has ended. They keep their links and standings. The teacher who did it is told who they are, in a notice that stays until it's dismissed.
 - Making a disabled teacher a singer does that too. Disabling them a second time doesn't, and nor does any change to a singer or to someone who's only invited.
+- The scheduling form and "Rounds and rooms" keep what they offered when they opened, whatever another teacher does meanwhile. Whether Plan asks first goes by the order as it is when it's pressed.
 - A form in a dialog stays open at a tap beside it. Only Cancel or Escape throws away what's typed.
 
 ## The running order

@@ -3,9 +3,8 @@
 import calls { Edit }
 import test_tabs { BrowserTab }
 import time { TimeOfDay }
-import server/scenarios { TestClient, wait }
+import server/scenarios { TestClient, move_clock, wait }
 import ./main { play }
-import ./my_rehearsals
 import ./orders
 import ./people { invited }
 import ./rehearsals { RehearsalDetails, march }
@@ -41,7 +40,10 @@ fn make_change(class: Class, keti: TestClient, change: Meanwhile) {
     :record => class.record(class.in_suliko(class.dato, class.nino, class.gio))
     :add_song => _ = add_song(keti, "Nana")
     :invite => keti.send(Server.people.invite("Mari", "mari@example.com", :teacher))
-    :wait_a_day => wait(24h)
+    :wait_a_day => {
+      move_clock(24h)
+      wait(5m)  // The page asks again this often.
+    }
   }
 }
 

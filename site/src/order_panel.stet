@@ -123,6 +123,10 @@ view RoundList(day: Date, order: RunningOrder, can_move: Bool, can_sing: Bool, o
 }
 
 view PlanDialog(day: Date, saved: RunningOrder?, on.close) {
+  // These stay as they were when the form opened, though `saved` follows another teacher's plan.
+  var offered_rounds = saved?.rounds else 12
+  var offered_rooms = saved?.rooms else 1
+
   fn plan(rounds: Rounds, rooms: Rooms) {
     may_replace = saved is not none
     if may_replace
@@ -150,7 +154,7 @@ view PlanDialog(day: Date, saved: RunningOrder?, on.close) {
           label="Rounds"
           name="rounds"
           inputmode="numeric"
-          value="{saved?.rounds else 12}"
+          value="{@offered_rounds}"
           required
           autofocus
           autocomplete="off"
@@ -159,7 +163,7 @@ view PlanDialog(day: Date, saved: RunningOrder?, on.close) {
           label="Rooms"
           name="rooms"
           inputmode="numeric"
-          value="{saved?.rooms else 1}"
+          value="{@offered_rooms}"
           required
           autocomplete="off"
         />

@@ -9,10 +9,13 @@ import ../../src/rehearsals { RehearsalDetails, RehearsalInfo, Zones }
 import ./layout { Field }
 import ./rehearsal_parts { day_name, other_zone }
 
-// `usual` is another rehearsal's details, whose time and place are offered again.
+// `usual` is another rehearsal's details, whose time and place are offered again. What's offered is
+// kept in vars, so that it doesn't follow what another teacher does while the form is open.
 pub view ScheduleDialog(usual: RehearsalDetails?, zones: Zones, on.close) {
   var offered = zones.last else locale.zone_name() else "UTC"
   var today = locale.local_date(Clock.now(), @offered)
+  var starts = usual?.starts else evening
+  var place = usual?.place else ""
 
   <dialog.AlertDialog aria-label="Schedule a rehearsal" on.close={on.close()}>
     <h2>"Schedule a rehearsal"</h2>
@@ -25,16 +28,10 @@ pub view ScheduleDialog(usual: RehearsalDetails?, zones: Zones, on.close) {
     >
       <div class="field-pair">
         <Field label="Day" name="day" type="date" value={@today} required autofocus/>
-        <Field
-          label="Starts at"
-          name="starts"
-          type="time"
-          value="{usual?.starts else evening}"
-          required
-        />
+        <Field label="Starts at" name="starts" type="time" value="{@starts}" required/>
       </div>
       <ZoneField offered={@offered} listed={zones.listed}/>
-      <Field label="Place" name="place" value={usual?.place else ""} autocomplete="off"/>
+      <Field label="Place" name="place" value={@place} autocomplete="off"/>
       <Field label="Note for the singers" name="note" autocomplete="off"/>
       <label>
         "Repeat"
