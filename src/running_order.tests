@@ -4,6 +4,7 @@ import ../share/attendance { Attendance }
 import ./main { play }
 import ./board
 import ./labels { rename }
+import ./my_rehearsals
 import ./orders
 import ./people
 import ./rehearsals { schedule_on }
@@ -145,6 +146,40 @@ test "the form plans the numbers that it offered, and asks, though another teach
     tab.click("Replace")
     expect class.order()?.rounds == offered and class.order()?.rooms == 1
     expect class.slots() == four_rounds
+  })
+}
+
+test "a learner who has no trio is left out too, and is marked as lacking support"
+    with scenarios, test_tabs {
+  play(() => {
+    class = enroll()
+    Class { beka, nino, day, .. } = class
+    nino.client.send(Server.my_rehearsals.answer(day, :away))
+    class.plan(4, 1)
+    tab = open_order(class)
+    expect class.slots() == ["1.1 Ana/Suliko (Eka, Gio)", "2.1 Dato/Suliko (Eka, Luka)"]
+    expect left_out(tab) == "Left out: Beka (lacking support)"
+    class.plan(1, 1)
+    wait(5s)
+    expect left_out(tab) == "Left out: Beka (lacking support), Dato"
+    beka.client.send(Server.my_rehearsals.answer(day, :away))
+    wait(5s)
+    expect left_out(tab) == "Left out: Dato"
+  })
+}
+
+test "when nobody can sing, each learner who hasn't had a turn is left out"
+    with scenarios, test_tabs {
+  play(() => {
+    class = enroll()
+    class.plan(4, 1)
+    class.record(class.in_chakrulo(class.ana))
+    for leaver in [copy class.nino, copy class.eka] {
+      leaver.client.send(Server.my_rehearsals.answer(class.day, :away))
+    }
+
+    class.repair()
+    expect left_out(open_order(class)) == "Left out: Beka (lacking support), Dato (lacking support)"
   })
 }
 
