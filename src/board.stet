@@ -46,6 +46,7 @@ fn board_for(teacher: User, db: State, accounts: Members, now: Moment, day: Date
     if db.order_on(day) is some(saved) and db.rehearsals.row(day)?.is_canceled == false {
       result.order is some(shown)
         and right_order.is_shown(shown, saved, db, accounts, day)
+        and right_order.are_left_out(shown.left_out, saved, db, day, result.roll)
         and every slot in shown.slots { right_order.is_sound_if_waiting(slot, db, day) }
     } else {
       result.order is none

@@ -120,6 +120,12 @@ fn Model.is_there(self, day: Day, who: Who) -> Bool {
   @answer(day, who) is :coming and not @disabled.has(who)
 }
 
+fn Model.is_learner(self, day: Day, who: Who) -> Bool {
+  @is_there(day, who) and @standings.any((part, standing) => {
+    part.who == who and standing is :learning and not @put_away.has(part.song)
+  })
+}
+
 fn Model.name(self, who: Who) -> Name { @names[Int(who)] }
 
 // The teacher is called "Teacher", and never leaves.
@@ -401,8 +407,9 @@ fn Choir.check_order(self, shown: running_order.RunningOrder?, model: Model, day
   evening = model.evening(day)
   expect order.next_round
     == slots.filter(it => evening.status(it) is :waiting).map(it => it.round).min()
-  expect order.left_out.map(it => it.label)
-    == evening.left_out(slots).map(id => model.label(who_is(id)))
+  learners = Who.all.filter(who => model.is_learner(day, who)).map(who => Text(who.name))
+  expect order.left_out.map(it => (it.person.label, it.lacks_support))
+    == evening.left_out(slots, learners).map(((id, lacks)) => (model.label(who_is(id)), lacks))
   expect order.slots.size == slots.size
   for i, slot in slots {
     (sent, trio) = (order.slots[i], without_ids(slot.trio))
@@ -628,6 +635,19 @@ test "the server agrees with the model over the life of a running order" with sc
     :set_canceled(:second, true),
     :remove_rehearsal(:second),
     :schedule(:second, :utc),
+  ])
+}
+
+test "the server agrees with the model about who is left out" with scenarios {
+  set_time_limit(2m)
+  compare([
+    :plan(:first, 1, 1, true),
+    :mark(ModelPart { who: :gio, song: :suliko, voice: :top }, :learning),
+    :record_sound(:first, 0, :not_yet),
+    :answer(:nino, :first, :away),
+    :repair(:first),
+    :set_put_away(:suliko, true),
+    :set_disabled(:gio, true),
   ])
 }
 

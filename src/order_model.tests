@@ -70,11 +70,11 @@ pub fn Evening.move(
   slots
 }
 
-pub fn Evening.left_out(self, slots: [Slot]) -> List<Text> {
-  @roll.filter(who => {
-    @sound.any(it => it.part().singer == who)
-      and not @tonight(slots).any(it => it.part().singer == who)
-  })
+// `learners` are those on the board. Each who is left out comes with whether they lack support.
+pub fn Evening.left_out(self, slots: [Slot], learners: [Text]) -> List<(Text, Bool)> {
+  @roll
+    .filter(who => learners.has(who) and not @tonight(slots).any(it => it.part().singer == who))
+    .map(who => (who, not @sound.any(it => it.part().singer == who)))
 }
 
 fn Evening.recorded(self) -> List<Trio> { @turns.filter(it => it.0 == @day).map(it => it.1) }

@@ -5,7 +5,9 @@ import ../share/voices { ByVoice, Part, Trio, Voice }
 import ./access { OwnSlot }
 import ./labels
 import ./moves { Move, Place }
-import ./running_order { RunningOrder, ShownSlot }
+import ./right_plan
+import ./roster { RollEntry }
+import ./running_order { LeftOut, RunningOrder, ShownSlot }
 import ./songs { SongName }
 import ./state { Order, Slot, State }
 
@@ -165,6 +167,45 @@ pub spec fn is_sound_if_waiting(shown: ShownSlot, db: State, day: Date) -> Bool 
   singers = ByVoice { top: top.id, middle: middle.id, bass: bass.id }
   shown.status is not :waiting
     or db.is_sound(day, Trio { song: shown.song.id, learning: shown.part.voice, singers })
+}
+
+// Each learner who has no turn is listed once, and nobody else is. So the list is empty only if
+// every learner on the board has a turn.
+pub spec fn are_left_out(
+  listed: [LeftOut],
+  order: Order,
+  db: State,
+  day: Date,
+  roll: [RollEntry],
+) -> Bool {
+  listed.all_distinct(it => it.person.id)
+    and (every id: Text {
+      listed.any(it => it.person.id == id)
+        == (is_on_board(id, db, day) and not has_turn_tonight(id, order, db, day))
+    })
+    and every entry in listed {
+      roster.is_named_as_on(roll, entry.person)
+        and entry.lacks_support == not has_a_trio(entry.person.id, db, day)
+    }
+}
+
+pub spec fn is_on_board(learner: Text, db: State, day: Date) -> Bool {
+  any part: Part { part.singer == learner and right_plan.is_due(db, day, part) }
+}
+
+pub spec fn has_a_trio(learner: Text, db: State, day: Date) -> Bool {
+  any trio: Trio {
+    trio.part().singer == learner
+      and db.is_sound(day, trio)
+      and db.songs.row(trio.song)?.is_put_away == false
+  }
+}
+
+// It's either been recorded or is in a waiting slot. Supporting someone else doesn't count.
+pub spec fn has_turn_tonight(learner: Text, order: Order, db: State, day: Date) -> Bool {
+  (any turn: Text { db.learner_in(day, turn) == learner }) or any slot in order.slots {
+    slot.trio.part().singer == learner and db.waits(day, slot.trio)
+  }
 }
 
 // ## What a singer is told

@@ -24,13 +24,17 @@ pub data ShownSlot {
   status: Status,
 }
 
+// A learner who has no turn tonight. One who lacks support has no trio in any part, so more rounds
+// won't help them.
+pub data LeftOut { person: Person, lacks_support: Bool }
+
 // `rounds` and `rooms` are what the teacher chose. The slots go by round and then by room.
 pub data RunningOrder {
   rounds: Int,
   rooms: Int,
   slots: List<ShownSlot>,
   next_round: Int?,
-  left_out: List<Person>,
+  left_out: List<LeftOut>,
 }
 
 // `recorded` has this rehearsal's turns, oldest first.
@@ -61,7 +65,8 @@ pub fn show(
     next_round: waiting.first()?.round,
     left_out: roll
       .map(it => it.person)
-      .filter(it => with_card.has(it.id) and not with_turn.has(it.id)),
+      .filter(it => with_card.has(it.id) and not with_turn.has(it.id))
+      .map(person => LeftOut { person, lacks_support: false }),
   }
 }
 

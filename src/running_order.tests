@@ -69,7 +69,7 @@ test "the order has labels, and only a sung slot says (left)" with scenarios {
       "1.1 Ana/Chakrulo (Nino (left), {gios}) Held it",
       "2.1 Beka/Chakrulo ({ninos}, {gios}) {ninos} has left.",
     ]
-    expect class.left_out() == ["Nino (Dato@example.com)"]
+    expect class.left_out() == ["Beka (lacking support)", "Nino (Dato@example.com)"]
   })
 }
 

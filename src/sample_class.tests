@@ -72,7 +72,11 @@ pub fn Class.slots(self) -> List<Text> {
   })
 }
 
-pub fn Class.left_out(self) -> List<Text> { (@order()?.left_out else []).map(it => it.label) }
+pub fn Class.left_out(self) -> List<Text> {
+  (@order()?.left_out else []).map(it => {
+    if it.lacks_support { "{it.person.label} (lacking support)" } else { it.person.label }
+  })
+}
 
 pub fn Class.in_chakrulo(self, learner: Singer) -> Trio {
   singers = ByVoice { top: learner.id, middle: @nino.id, bass: @gio.id }

@@ -71,7 +71,7 @@ view LeftOut(order: RunningOrder) {
   } else {
     <p class="left-out">
       <strong class="lacking">"Left out: "</strong>
-      {order.left_out.map(it => it.label).join(", ")}
+      {order.left_out.map(it => it.person.label).join(", ")}
     </p>
   }
 }
