@@ -24,6 +24,7 @@ A *part* is one voice of one song: top, middle or bass. In each part, a singer h
 16. Only a teacher plans, repairs or moves a slot, and only until the rehearsal's day is over, and not while it's canceled. Nothing else changes an order, and an order is removed with its rehearsal.
 17. A move adds no trio to the order and loses none, and a sung slot never moves.
 18. Once a teacher is disabled or made a singer, no invitation that was open then makes anyone a teacher, unless a teacher chooses so afterward.
+19. "Nobody is left out." is never shown while a learner on the board has no turn tonight.
 
 | | A visitor | A singer | A teacher |
 |-|-|-|-|
@@ -76,7 +77,7 @@ A *part* is one voice of one song: top, middle or bass. In each part, a singer h
 - In 1 and 2, only turns as the learner count, held or not. Having supported someone last week doesn't move anyone down.
 - A slot is *sung* if its part has a turn at this rehearsal, however that was recorded, and shows the latest one's result and singers. Otherwise it's *broken* if its trio isn't sound or its song is put away, and gives one reason. Otherwise it's *waiting*, and from the rehearsal's day it opens the turn's dialog with its supporters chosen.
 - The first round with a waiting slot is marked "Next". Empty rounds at the end aren't shown.
-- Once there's an order, "Left out" has each learner who has a trio card but no turn tonight as a learner, in the roll's order.
+- Once there's an order, "Left out" has each learner on the board who has no turn tonight as a learner, once, in the roll's order. One who has no trio card in any part is marked "(lacking support)".
 - "Repair" empties all broken slots, and then refills those in order. Each keeps its part if that can be chosen, with supporters by 3, and is otherwise filled as above, so it may take the part of a later broken slot. No other slot changes, and a sung slot's planned three still aren't free in its round.
 - "Repair" is offered while a slot is broken, and doesn't ask first. It never fills a room that was already empty, even one that a move or an earlier repair emptied.
 - Each waiting slot has "Move", which offers every round and room that was planned, including the empty rounds at the end. The slot goes to an empty place, or changes places with a waiting slot, which is shown first. It keeps its song and singers, and no other slot shifts. Moving it to where it is changes nothing.

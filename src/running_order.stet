@@ -7,6 +7,7 @@ import ./access { FoundTurn }
 import ./labels
 import ./plan { Plan }
 import ./right_order
+import ./right_plan
 import ./roster { Person, RollEntry }
 import ./songs { SongName }
 import ./state { Order, Slot, State }
@@ -47,27 +48,98 @@ pub fn show(
   roll: [RollEntry],
   cards: Plan,
 ) -> RunningOrder {
+  proved require roster.is_roll(roll, db, day) and right_plan.is_right(cards, db, day, roll)
+  claim if succeeds {
+    right_order.are_left_out(result.left_out, order, db, day, roll)
+  }
+
   claim if succeeds { right_order.is_shown(result, order, db, accounts, day) }
   claim if succeeds {
     every slot in result.slots { right_order.is_sound_if_waiting(slot, db, day) }
   }
 
   slots = order.slots.map(slot => show_slot(db, accounts, day, slot, recorded))
-  waiting = slots.filter(slot => slot.status is :waiting)
-  with_card = Set.of(cards.practices.map(it => it.part.singer))
-  with_turn =
-    Set.of(recorded.map(it => it.turn.trio.part().singer) + waiting.map(it => it.part.singer))
-
   RunningOrder {
     rounds: order.rounds,
     rooms: order.rooms,
     slots,
-    next_round: waiting.first()?.round,
-    left_out: roll
-      .map(it => it.person)
-      .filter(it => with_card.has(it.id) and not with_turn.has(it.id))
-      .map(person => LeftOut { person, lacks_support: false }),
+    next_round: slots.first_where(it => it.status is :waiting)?.round,
+    left_out: who_is_left_out(db, day, order, roll, cards),
   }
+}
+
+fn who_is_left_out(
+  db: State,
+  day: Date,
+  order: Order,
+  roll: [RollEntry],
+  cards: Plan,
+) -> List<LeftOut> {
+  proved require roster.is_roll(roll, db, day) and right_plan.is_right(cards, db, day, roll)
+  claim right_order.are_left_out(result, order, db, day, roll)
+
+  with_card = learners_with_cards(db, day, roll, cards)
+  on_board = learners_on_board(db, day, roll, cards)
+  with_turn = learners_tonight(db, day, order)
+  listed = roll.filter(it => on_board.has(it.person.id) and not with_turn.has(it.person.id))
+  prove every id: Text {
+    if on_board.has(id) { roll.any(it => it.person.id == id) }
+  }
+
+  prove every id: Text {
+    listed.any(it => it.person.id == id) == (on_board.has(id) and not with_turn.has(id))
+  }
+
+  listed.map(it => LeftOut { person: it.person, lacks_support: not with_card.has(it.person.id) })
+}
+
+fn learners_with_cards(db: State, day: Date, roll: [RollEntry], cards: Plan) -> Set<Text> {
+  proved require right_plan.is_right(cards, db, day, roll)
+  claim every id: Text { result.has(id) == right_order.has_a_trio(id, db, day) }
+
+  prove every trio: Trio {
+    if db.is_sound(day, trio) and db.songs.row(trio.song)?.is_put_away == false {
+      right_plan.is_due(db, day, trio.part())
+        and right_plan.times_listed(cards, trio.part()) == 1
+        and not cards.shortages.any(it => it.part == trio.part())
+        and cards.practices.any(it => it.part == trio.part())
+    }
+  }
+
+  prove every card in cards.practices {
+    right_plan.times_listed(cards, card.part) > 0
+      and right_order.has_a_trio(card.part.singer, db, day)
+  }
+
+  Set.of(cards.practices.map(it => it.part.singer))
+}
+
+fn learners_on_board(db: State, day: Date, roll: [RollEntry], cards: Plan) -> Set<Text> {
+  proved require right_plan.is_right(cards, db, day, roll)
+  claim every id: Text { result.has(id) == right_order.is_on_board(id, db, day) }
+
+  parts = cards.practices.map(it => it.part) + cards.shortages.map(it => it.part)
+  prove every part: Part {
+    parts.has(part) == (right_plan.times_listed(cards, part) > 0)
+  }
+
+  prove every part: Part { parts.has(part) == right_plan.is_due(db, day, part) }
+  Set.of(parts.map(it => it.singer))
+}
+
+fn learners_tonight(db: State, day: Date, order: Order) -> Set<Text> {
+  claim every id: Text {
+    result.has(id) == right_order.has_turn_tonight(id, order, db, day)
+  }
+
+  recorded = db.learners_on(day)
+  waiting = order.slots.filter(it => db.is_waiting(day, it.trio)).map(it => it.trio.part().singer)
+  prove every id: Text {
+    waiting.has(id)
+      == any slot in order.slots { slot.trio.part().singer == id and db.waits(day, slot.trio) }
+  }
+
+  Set.of(recorded + waiting)
 }
 
 fn show_slot(

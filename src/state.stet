@@ -211,6 +211,20 @@ pub fn State.turns_of(self, learner: Str) -> List<TurnRow> {
 // Oldest first.
 pub fn State.turns_on(self, day: Date) -> List<TurnRow> { @turns.all().under(day).to_list() }
 
+// The learner in each of that day's turns.
+pub fn State.learners_on(self, day: Date) -> List<Text> {
+  claim every learner: Text {
+    result.has(learner) == any id: Text { @learner_in(day, id) == learner }
+  }
+
+  keys = @turns.all().under(day).keys()
+  prove every key: (Date, Text) {
+    keys.has(key) == (key.0 == day and @turns.row(key) is not none)
+  }
+
+  keys.filter_map(key => @turns.get(key)?.owner)
+}
+
 // The day of each turn in this part, oldest first.
 pub fn State.days_sung(self, part: Part) -> List<Date> {
   claim every day: Date { result.has(day) == @has_turn_in(day, part) }

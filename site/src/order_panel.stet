@@ -71,7 +71,13 @@ view LeftOut(order: RunningOrder) {
   } else {
     <p class="left-out">
       <strong class="lacking">"Left out: "</strong>
-      {order.left_out.map(it => it.person.label).join(", ")}
+      for i, learner in order.left_out key learner.person.id {
+        if i > 0 { ", " }
+
+        // Two names that run from right to left would otherwise change places around the mark.
+        <bdi>{learner.person.label}</bdi>
+        if learner.lacks_support { " " <small class="lacking">"(lacking support)"</small> }
+      }
     </p>
   }
 }
