@@ -410,6 +410,53 @@ test "the form saves the time and place that it offered, though another teacher 
   })
 }
 
+test "a canceled rehearsal whose day is over is under Earlier, where a teacher can remove it"
+    with scenarios, test_tabs {
+  play(() => {
+    tamar = signed_in("tamar")
+    _ = schedule_on(tamar, Date { year: 2027, month: 2, day: 28 }, zone: "Pacific/Honolulu")
+    tamar.send(
+      Server.rehearsals.set_canceled(schedule_on(tamar, march(1), zone: "Asia/Tbilisi"), true)
+    )
+    wait_until(march(1), 21, 0)
+    tab = device_in("America/New_York", "tamar")
+    expect tab.texts(css("td")).filter(it => it != "")
+      == ["Monday, March 1, 2027 Canceled", "Remove", "Sunday, February 28, 2027", "0", "0"]
+
+    tab.click("Schedule a rehearsal")
+    schedule_by_form(tab, march(1), "America/New_York")
+    expect tab.is_visible(
+      "There's a canceled rehearsal on March 1. It can be removed, to free that day."
+    )
+    tab.click("Cancel")
+    expect joined("ana").open_tab("/rehearsals").texts(css("main :is(p, h2, h3, td)"))
+      == ["No rehearsal is coming up."]
+
+    for (answer, rows) in [("Keep it", 2), ("Remove", 1)] {
+      tab.click("Remove Monday, March 1, 2027")
+      expect tab.is_visible("Remove the rehearsal on Monday, Mar 1?")
+      tab.click(css("dialog button", text: answer))
+      expect tab.count(css("tbody tr")) == rows
+    }
+
+    tab.click("Schedule a rehearsal")
+    schedule_by_form(tab, march(1), "America/New_York")
+    tab.visit("/")
+    expect tab.texts(css("h1")) == ["Monday, Mar 1 Today"] and tab.is_visible("Running order")
+  })
+}
+
+test "a series that meets a canceled rehearsal says so, and adds nothing" with scenarios {
+  play(() => {
+    tamar = signed_in("tamar")
+    tamar.send(Server.rehearsals.set_canceled(schedule_on(tamar, march(11)), true))
+    expect schedule_on(tamar, march(4), weeks: 3) fails e
+      and e.message
+        == "There's a canceled rehearsal on March 11. It can be removed, to free that day."
+    expect timings(tamar).size == 1
+  })
+}
+
 // The release before zones saved these, after Tamar scheduled March 2 from Tbilisi.
 const old_0: [u8] = embed "../test/before_zones/state.0"
 const old_1: [u8] = embed "../test/before_zones/state.1"
