@@ -74,6 +74,11 @@ pub EarlierRehearsal is fields.Fields
 
 // The rehearsals that have been held, latest first.
 export query earlier(_: Staff, db: State, now: Now) -> List<EarlierRehearsal> {
+  // One that's on no list could never be removed, and would keep its day from being scheduled.
+  claim if succeeds {
+    every day: Date { result.any(it => it.day == day) == is_over(db, day, now) }
+  }
+
   var found = List<EarlierRehearsal>()
   for row in db.rehearsals.all().reversed() {
     (day, rehearsal) = (row.key(), row.value())
@@ -83,6 +88,10 @@ export query earlier(_: Staff, db: State, now: Now) -> List<EarlierRehearsal> {
   }
 
   found
+}
+
+spec fn is_over(db: State, day: Date, now: Moment) -> Bool {
+  db.rehearsals.row(day) is some(saved) and saved.day_ends <= now
 }
 
 // For someone who stays away after all, or turns up unannounced. It also works once the day is

@@ -356,6 +356,14 @@ fn Choir.check_turns(
     })
 }
 
+// Each rehearsal is on just one of the teacher's two lists.
+fn Choir.check_lists(self, model: Model) {
+  coming_up = @tamar.send(Server.my_rehearsals.list()).map(it => it.info.day)
+  earlier = @tamar.send(Server.board.earlier()).map(it => it.day)
+  expect (earlier + coming_up).sorted()
+    == Day.all.filter(day => model.is_canceled.has(day)).map(date_of)
+}
+
 fn Choir.check_board(self, model: Model, day: Day) {
   if not model.is_canceled.has(day) {
     expect @tamar.send(Server.board.on_day(date_of(day))) fails e and e.kind is :not_found
@@ -547,6 +555,7 @@ fn compare(steps: [Step]) {
     for step in steps {
       take_step(edit choir, edit model, step)
       expect choir.tamar.send(Server.rehearsals.zones()).last == model.last_zone.iana
+      choir.check_lists(model)
       for day in Day.all { choir.check_board(model, day) }
       for who in Who.all { choir.check_singer(model, who) }
     }
@@ -613,6 +622,8 @@ test "the server agrees with the model about a rehearsal in another zone" with s
     :restart,
     :wait_a_day,
     :answer(:ana, :first, :away),
+    :set_canceled(:first, true),
+    :remove_rehearsal(:first),
   ])
 }
 
