@@ -54,7 +54,8 @@ A *part* is one voice of one song: top, middle or bass. In each part, a singer h
 - The form offers the zone in which any teacher last scheduled, even if that rehearsal has been removed, and today's date there. If none is saved, it offers the device's, or UTC if that names none. A scheduling that's refused saves no zone. The list has UTC and the zones that are named for places, such as America/New_York.
 - Where a rehearsal's zone isn't the device's, its starting time is followed by the zone's name, and isn't converted. Zones are compared by name, so a device that says Asia/Calcutta is shown "(Asia/Kolkata)".
 - A rehearsal that was saved before there were zones keeps its day, and shows no zone.
-- A rehearsal can't be moved to another day, since the answers were about that day. A canceled one keeps its answers, and stays listed until its day is over or a teacher removes it. One that has turns can't be canceled, and the page can't cancel one, or put it back on, once its day is over.
+- A rehearsal can't be moved to another day, since the answers were about that day. A canceled one keeps its answers, and everyone sees it until its day is over or a teacher removes it. One that has turns can't be canceled, and the page can't cancel one, or put it back on, once its day is over.
+- Once its day is over, a canceled rehearsal is under a teacher's "Earlier", marked as canceled and with no counts, and can be removed there. Until it's removed it keeps its date from being scheduled, and the refusal says so.
 - After the day, a teacher can still correct the roll and record a turn, which goes by the standings as they are then.
 - A singer can't answer for a canceled rehearsal, though a teacher can still correct its roll. Removing a rehearsal removes its answers and its running order, so the page asks first.
 - A turn can be removed but not edited. It stays if a standing or an answer changes later.

@@ -68,11 +68,11 @@ fn board_for(teacher: User, db: State, accounts: Members, now: Moment, day: Date
   Board { rehearsal, roll, plan: days_plan, order, turns: turns.on_day(db, accounts, teacher, day) }
 }
 
-pub data EarlierRehearsal { key day: Date, came: Int, turns: Int }
+pub data EarlierRehearsal { key day: Date, is_canceled: Bool, came: Int, turns: Int }
 
 pub EarlierRehearsal is fields.Fields
 
-// The rehearsals that have been held, latest first.
+// The rehearsals whose day is over, latest first. Nobody came to one that was canceled.
 export query earlier(_: Staff, db: State, now: Now) -> List<EarlierRehearsal> {
   // One that's on no list could never be removed, and would keep its day from being scheduled.
   claim if succeeds {
@@ -82,9 +82,10 @@ export query earlier(_: Staff, db: State, now: Now) -> List<EarlierRehearsal> {
   var found = List<EarlierRehearsal>()
   for row in db.rehearsals.all().reversed() {
     (day, rehearsal) = (row.key(), row.value())
-    if now < rehearsal.day_ends or rehearsal.is_canceled { continue }
-    came = db.singers.all().keys().count(singer => db.is_present(day, singer))
-    found.push(EarlierRehearsal { day, came, turns: db.turn_count(day) })
+    if now < rehearsal.day_ends { continue }
+    is_canceled = rehearsal.is_canceled
+    came = db.singers.all().keys().count(singer => not is_canceled and db.is_present(day, singer))
+    found.push(EarlierRehearsal { day, is_canceled, came, turns: db.turn_count(day) })
   }
 
   found

@@ -388,8 +388,10 @@ test "earlier rehearsals are listed with who came and what was sung" with scenar
     wait(72h)
 
     tab = choir.tamar.open_tab("/rehearsals")
-    expect tab.texts(css("td"))
-      == ["Wednesday, March 3, 2027", "0", "0", "Monday, March 1, 2027", "3", "2"]
+    expect tab.texts(css("td :is(a, .badge, button), td:not(:first-child)")) == [
+      "Wednesday, March 3, 2027", "0", "0", "Tuesday, March 2, 2027", "Canceled", "Remove", "", "",
+      "Monday, March 1, 2027", "3", "2",
+    ]
     tab.click("Monday, March 1, 2027")
     expect tab.texts(css(".stats dd")) == ["3 of 5", "1 of 2"]
     expect tab.texts(css(".outcome")) == ["Held it", "Not yet"]
@@ -397,7 +399,7 @@ test "earlier rehearsals are listed with who came and what was sung" with scenar
     // The list and the board still agree once someone has left.
     _ = choir.tamar.send(Server.people.set_disabled(choir.gio.id, true))
     expect becomes_true(5s, () => tab.texts(css(".stats dd")) == ["2 of 4", "1 of 2"])
-    expect choir.tamar.send(Server.board.earlier())[1].came == 2
+    expect choir.tamar.send(Server.board.earlier())[2].came == 2
     expect choir.ana.client.send(Server.board.earlier()) fails e and e.kind is :forbidden
   })
 }

@@ -92,15 +92,21 @@ export mutation schedule(
   db.last_zone = zone
   for week in 0..weeks {
     date = days_after(day, 7 * week)
-    if db.rehearsals.has(date) {
-      fail calls.invalid(
-        "There's already a rehearsal on {time.month_names[date.month - 1]} {date.day}.",
-        field: "day",
-      )
+    if db.rehearsals.get(date) is some(there) {
+      fail calls.invalid(why_taken(date, there), field: "day")
     }
 
     (day_begins, day_ends) = (clocks.start_of_day(date), clocks.start_of_day(days_after(date, 1)))
     db.rehearsals.insert(date, Rehearsal { details, day_begins, day_ends, zone })
+  }
+}
+
+fn why_taken(day: Date, there: Rehearsal) -> Text {
+  name = "{time.month_names[day.month - 1]} {day.day}"
+  if there.is_canceled {
+    "There's a canceled rehearsal on {name}. It can be removed, to free that day."
+  } else {
+    "There's already a rehearsal on {name}."
   }
 }
 

@@ -420,8 +420,8 @@ test "a canceled rehearsal whose day is over is under Earlier, where a teacher c
     )
     wait_until(march(1), 21, 0)
     tab = device_in("America/New_York", "tamar")
-    expect tab.texts(css("td")).filter(it => it != "")
-      == ["Monday, March 1, 2027 Canceled", "Remove", "Sunday, February 28, 2027", "0", "0"]
+    expect tab.texts(css("td :is(a, .badge, button)"))
+      == ["Monday, March 1, 2027", "Canceled", "Remove", "Sunday, February 28, 2027"]
 
     tab.click("Schedule a rehearsal")
     schedule_by_form(tab, march(1), "America/New_York")
@@ -443,6 +443,21 @@ test "a canceled rehearsal whose day is over is under Earlier, where a teacher c
     schedule_by_form(tab, march(1), "America/New_York")
     tab.visit("/")
     expect tab.texts(css("h1")) == ["Monday, Mar 1 Today"] and tab.is_visible("Running order")
+  })
+}
+
+test "on a phone, Remove fits beside a canceled rehearsal, and isn't under the row's link"
+    with scenarios, test_tabs {
+  play(() => {
+    tamar = signed_in("tamar")
+    tamar.send(Server.rehearsals.set_canceled(schedule_on(tamar, march(3)), true))
+    wait(72h)
+    tab = tamar.open_tab("/rehearsals")
+    tab.resize(360, 800)
+    button = tab.bounding_box("Remove Wednesday, March 3, 2027")
+    expect button.x + button.width <= 360.0
+    tab.tap("Remove Wednesday, March 3, 2027")
+    expect tab.is_visible("Remove the rehearsal on Wednesday, Mar 3?")
   })
 }
 

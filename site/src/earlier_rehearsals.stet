@@ -1,7 +1,8 @@
-// The teacher's list of the rehearsals that have been held.
+// The teacher's list of the rehearsals whose day is over.
 import locale
 import extra/data_table
-import ../../src/board
+import ../../src/board { EarlierRehearsal }
+import ./rehearsal_forms
 import ./table_parts { Pages }
 
 pub view EarlierRehearsals() {
@@ -19,8 +20,8 @@ pub view EarlierRehearsals() {
       <data_table.Table table={@table} label="Earlier rehearsals" cards={false}>
         view cell(row, field) {
           if field == "day" {
-            <a class="row-link" href="/rehearsals/{row.day}">{locale.date(row.day, :full)}</a>
-          } else {
+            <DayCell rehearsal={row}/>
+          } else if not row.is_canceled {
             "{@table.cell_text(row, field)}"
           }
         }
@@ -28,4 +29,23 @@ pub view EarlierRehearsals() {
       <Pages table={@table}/>
     </section>
   }
+}
+
+// The button has no column of its own, which a phone would have no room for.
+view DayCell(rehearsal: EarlierRehearsal) {
+  name = locale.date(rehearsal.day, :full)
+
+  <div class="row">
+    <a class="row-link" href="/rehearsals/{rehearsal.day}">{name}</a>
+    if rehearsal.is_canceled {
+      <span class="badge danger">"Canceled"</span>
+      <button
+        class="small"
+        aria-label="Remove {name}"
+        on.click={rehearsal_forms.remove(rehearsal.day)}
+      >
+        "Remove"
+      </button>
+    }
+  </div>
 }

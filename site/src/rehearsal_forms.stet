@@ -1,4 +1,4 @@
-// The dialogs in which a teacher schedules a rehearsal and edits one.
+// The dialogs in which a teacher schedules a rehearsal, edits one and removes one.
 import editing { Draft }
 import locale
 import text_search
@@ -99,4 +99,20 @@ pub view EditRehearsalDialog(rehearsal: RehearsalInfo, on.close) {
       </footer>
     </form>
   </dialog.AlertDialog>
+}
+
+pub action remove(day: time.Date) {
+  skip if running
+
+  question = "Remove the rehearsal on {day_name(day)}?"
+  detail = "Everyone's answers and any running order go too, and the singers will no longer see that it was canceled. This can't be undone."
+  if await dialog.confirm(
+    question,
+    detail,
+    accept: "Remove",
+    decline: "Keep it",
+    is_destructive: true,
+  ) {
+    await Server.rehearsals.remove(day)
+  }
 }

@@ -1,7 +1,5 @@
 // The rehearsals that are coming up.
 import icons { Icon }
-import time { Date }
-import widgets/dialog
 import widgets/menus
 import ../../src/access { OwnSlot }
 import ../../src/account
@@ -85,26 +83,12 @@ view RehearsalMenu(rehearsal: RehearsalInfo) {
       if rehearsal.is_canceled { "Put it back on" } else { "Cancel it" }
     </menus.MenuItem>
     if rehearsal.is_canceled {
-      <menus.MenuItem on.click={remove(@day)}>"Remove it from the list"</menus.MenuItem>
+      <menus.MenuItem on.click={rehearsal_forms.remove(@day)}>
+        "Remove it from the list"
+      </menus.MenuItem>
     }
   </menus.Menu>
   if @is_editing {
     <EditRehearsalDialog rehearsal={rehearsal} on.close={@is_editing = false}/>
-  }
-}
-
-action remove(day: Date) {
-  skip if running
-
-  question = "Remove the rehearsal on {day_name(day)}?"
-  detail = "Everyone's answers and any running order go too, and the singers will no longer see that it was canceled. This can't be undone."
-  if await dialog.confirm(
-    question,
-    detail,
-    accept: "Remove",
-    decline: "Keep it",
-    is_destructive: true,
-  ) {
-    await Server.rehearsals.remove(day)
   }
 }
