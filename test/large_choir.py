@@ -1,5 +1,5 @@
 #!/usr/bin/env python3
-"""Fills the built server with a very large choir, and checks its board and its running order.
+"""Fills the built server with a very large choir, and checks its board, its order and its roles.
 
 Of 60 singers, 54 are each steady in one voice of 40 songs, and 6 are learning a voice of each song.
 They share 20 names, so each is shown with an address.
@@ -7,6 +7,7 @@ They share 20 names, so each is shown with an address.
 import http.cookiejar
 import json
 import os
+import re
 import subprocess
 import time
 import urllib.error
@@ -132,6 +133,33 @@ def check_moves():
     assert full_order() == slots
 
 
+def check_left_out():
+    """Everyone who is steady goes home, so no learner has a trio."""
+    accounts = call("people/list")
+    for account in accounts:
+        if account["cover"]["steady"]:
+            call("board/set_attendance", singer=account["id"], day=DAY, attendance="away")
+
+    left_out = timed("board/on_day", day=DAY)["order"]["left_out"]
+    assert len(left_out) == LEARNERS and all(it["lacks_support"] for it in left_out)
+
+
+def check_removing_a_teacher():
+    """Everyone is invited to be a teacher, and the one who accepts is disabled."""
+    for account in call("people/list"):
+        if account["is_invited"]:
+            call("people/set_role", id=account["id"], role="teacher")
+
+    with open("server.log") as log:
+        code = re.search(r"/reset#([\w.-]+)", log.read())[1]
+    call("reset/set_password", code=code, password=TEACHER["password"])
+    [other] = [it for it in call("people/list") if it["may_change"] and not it["is_invited"]]
+    told = timed("people/set_disabled", id=other["id"], is_disabled=True)
+    invitees = [it for it in call("people/list") if it["is_invited"]]
+    assert len(told) == SINGERS - 1 and set(told) == {it["label"] for it in invitees}
+    assert all(it["role"] == "singer" for it in invitees)
+
+
 def main():
     settings = os.environ | {
         "ADMIN_EMAIL": TEACHER["email"],
@@ -146,6 +174,8 @@ def main():
         check_board()
         check_order()
         check_moves()
+        check_left_out()
+        check_removing_a_teacher()
     finally:
         server.terminate()
         server.wait()
