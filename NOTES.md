@@ -1,7 +1,7 @@
 # Notes
 
 ## Open questions
-- Should a move ever put someone in two rooms at once? The ticket on moving lets a slot go to any place that's empty or has a waiting slot, but with two or more rooms that can break rule 13. From 2 rounds in 3 rooms, moving Beka's Chakrulo to the empty room of round 1 would need Nino and Gio in rooms 1 and 3. For now rule 13 wins, and such a move is refused.
+None.
 
 ## Rules that always hold
 A *part* is one voice of one song: top, middle or bass. In each part, a singer has not started, is learning, or is steady. A *turn* is one learner singing their part in a trio. A *slot* is one trio, in one room of one round of a rehearsal's running order.
