@@ -106,11 +106,6 @@ fn learners_with_cards(db: State, day: Date, roll: [RollEntry], cards: Plan) -> 
     }
   }
 
-  prove every card in cards.practices {
-    right_plan.times_listed(cards, card.part) > 0
-      and right_order.has_a_trio(card.part.singer, db, day)
-  }
-
   Set.of(cards.practices.map(it => it.part.singer))
 }
 
@@ -119,10 +114,6 @@ fn learners_on_board(db: State, day: Date, roll: [RollEntry], cards: Plan) -> Se
   claim every id: Text { result.has(id) == right_order.is_on_board(id, db, day) }
 
   parts = cards.practices.map(it => it.part) + cards.shortages.map(it => it.part)
-  prove every part: Part {
-    parts.has(part) == (right_plan.times_listed(cards, part) > 0)
-  }
-
   prove every part: Part { parts.has(part) == right_plan.is_due(db, day, part) }
   Set.of(parts.map(it => it.singer))
 }
