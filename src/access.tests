@@ -6,22 +6,23 @@ import server/scenarios { TestClient, anonymous }
 import server/two_worlds
 import ../share/progress { Outcome }
 import ../share/voices { Trio, by_voice }
-import ./account { joined, signed_in }
 import ./board
-import ./labels { Class, two_ninos }
+import ./helpers/accounts { id_of, invited, joined, signed_in }
+import ./helpers/dates { march }
+import ./helpers/sample_choir { Choir, anas_trio, gather }
+import ./helpers/sample_class { enroll }
+import ./helpers/sample_namesakes { Namesakes, two_ninos }
+import ./helpers/teaching { add_song, mark, schedule_on, seen_move }
 import ./main { play }
-import ./moves { Move, Place, seen_move }
+import ./moves { Move, Place }
 import ./my_parts
 import ./my_rehearsals
 import ./orders
-import ./people { id_of, invited }
-import ./rehearsals { march, schedule_on }
+import ./people
+import ./rehearsals
 import ./roles { Role }
-import ./sample_choir { Choir, gather }
-import ./sample_class { enroll }
-import ./songs { add_song }
-import ./standings { Mark, mark }
-import ./turns { anas_trio }
+import ./standings { Mark }
+import ./turns
 
 // This fails if a singer can see or change what's another's, or use what's only for teachers. It
 // finds each export by itself. What everyone is meant to share is listed here.
@@ -165,7 +166,7 @@ test "only a teacher can tell what a singer's email address is" with scenarios {
 test "a learner can't tell the address of a supporter whose name is shared" with scenarios {
   set_time_limit(5m)
   two_worlds.run(play, worlds => {
-    Class { tamar, ana, gio, suliko, .. } = two_ninos()
+    Namesakes { tamar, ana, gio, suliko, .. } = two_ninos()
     _ = worlds.secretly_either(
       owner: tamar,
       outsiders: [copy ana.client, anonymous()],

@@ -3,17 +3,16 @@ import test_tabs { BoundingBox, BrowserTab, css }
 import server/scenarios { anonymous, becomes_true, wait }
 import ../share/voices { ByVoice, Trio }
 import ./account
+import ./helpers/accounts { id_of }
+import ./helpers/dates { march }
+import ./helpers/sample_choir { Choir, coming, gather, open_board, record_turn }
+import ./helpers/teaching { add_song, mark, schedule_on }
 import ./main { play }
 import ./my_parts
 import ./my_rehearsals
-import ./people { id_of }
-import ./rehearsals { march, schedule_on }
-import ./sample_choir { Choir, coming, gather }
-import ./songs { add_song }
-import ./standings { mark }
-import ./turns { record_turn }
-
-pub fn open_board(choir: Choir) -> BrowserTab { choir.tamar.open_tab("/rehearsals/{choir.day}") }
+import ./people
+import ./rehearsals
+import ./turns
 
 // Three names for each trio, from the top down.
 fn trio_names(tab: BrowserTab) -> List<Text> { tab.texts(css(".trio-card .stave strong")) }

@@ -1,57 +1,20 @@
 import calls { Edit }
 import test_tabs { BrowserTab, css }
-import time { Date }
 import unicode
 import server/scenarios { TestClient, anonymous, wait }
 import ../share/voices { ByVoice, Trio, Voice }
-import ./account { signed_in }
+import ./account
+import ./helpers/accounts { id_of, rename, signed_in }
+import ./helpers/sample_class { enroll, open_order }
+import ./helpers/sample_namesakes { Namesakes, two_ninos }
+import ./helpers/screens { roll, rooms_in }
+import ./helpers/teaching { add_song, mark, schedule_on }
 import ./main { play, play_on }
-import ./my_parts
 import ./my_rehearsals
 import ./orders
-import ./people { id_of }
-import ./rehearsals { march, schedule_on }
-import ./running_order { open_order, rooms_in }
-import ./sample_choir { Singer, coming }
-import ./sample_class { enroll }
-import ./songs { add_song }
-import ./standings { mark }
+import ./people
+import ./standings
 import ./turns
-
-pub data Class {
-  tamar: TestClient,
-  ana: Singer,
-  gio: Singer,
-  nino_k: Singer,
-  nino_b: Singer,
-  suliko: Text,
-  day: Date,
-}
-
-// In Suliko, Ana is learning the middle, Gio is steady in the bass, and two who are called Nino are
-// steady on top. All four are coming today.
-pub fn two_ninos(mailbox_end: Str = "") -> Class {
-  tamar = signed_in("tamar")
-  (suliko, day) = (add_song(tamar, "Suliko"), schedule_on(tamar, march(1)))
-  ana = coming_as("ana{mailbox_end}", "Ana", day)
-  gio = coming_as("gio{mailbox_end}", "Gio", day)
-  nino_k = coming_as("nino.k{mailbox_end}", "Nino", day)
-  nino_b = coming_as("nino.b{mailbox_end}", "Nino", day)
-  ana.client.send(Server.my_parts.ask(suliko, :middle))
-  mark(tamar, gio.id, suliko, :bass)
-  for id in [copy nino_k.id, copy nino_b.id] { mark(tamar, id, suliko, :top) }
-  Class { tamar, ana, gio, nino_k, nino_b, suliko, day }
-}
-
-fn coming_as(mailbox: Str, name: Str, day: Date) -> Singer {
-  singer = coming(mailbox, day)
-  rename(singer.client, name)
-  singer
-}
-
-pub fn rename(person: TestClient, name: Str) {
-  _ = person.send(Server.account.rename(Edit.of(person.send(Server.account.me()).name, name)))
-}
 
 const k_label = "Nino (nino.k@example.com)"
 const b_label = "Nino (nino.b@example.com)"
@@ -62,17 +25,12 @@ fn card(tab: BrowserTab) -> List<Text> {
   tab.texts(css(".trio-card .stave :is(strong, small)"))
 }
 
-fn roll(tab: BrowserTab) -> List<Text> {
-  tab.click("Who's coming")
-  tab.texts(css(".roll li > div")).map(it => it.replace("No answer yet", "").trim())
-}
-
 fn turn_lines(tab: BrowserTab) -> List<Text> { tab.texts(css(".turn-title, .turns small")) }
 
 test "a teacher tells two Ninos apart by their addresses, which a singer is never sent"
     with scenarios, test_tabs {
   play(() => {
-    Class { tamar, ana, suliko, .. } = two_ninos()
+    Namesakes { tamar, ana, suliko, .. } = two_ninos()
     tab = tamar.open_tab("/")
     expect card(tab) == [k_label, "or {b_label}", "Ana", "is learning", "Gio"]
     tab.click(sing)
@@ -98,7 +56,7 @@ test "a teacher tells two Ninos apart by their addresses, which a singer is neve
 test "the Singers screen's menus and questions say which Nino they're about"
     with scenarios, test_tabs {
   play(() => {
-    Class { tamar, nino_k, nino_b, .. } = two_ninos()
+    Namesakes { tamar, nino_k, nino_b, .. } = two_ninos()
     tamar.send(Server.people.invite("Nino", "nino.z@example.com", :singer))
     tab = tamar.open_tab("/singers")
     expect tab.texts(css(".account-name a")) == ["Ana", "Gio", "Nino", "Nino", "Nino", "Teacher"]
@@ -121,9 +79,9 @@ test "the Singers screen's menus and questions say which Nino they're about"
 
 // Everyone is called Nino, even the teacher, and there's something for each part of a screen to
 // show.
-fn all_called_nino(mailbox_end: Str = "", typed: Str = "Nino") -> Class {
-  class = two_ninos(mailbox_end)
-  Class { tamar, ana, gio, nino_k, nino_b, suliko, day } = class
+fn all_called_nino(mailbox_end: Str = "", typed: Str = "Nino") -> Namesakes {
+  choir = two_ninos(mailbox_end)
+  Namesakes { tamar, ana, gio, nino_k, nino_b, suliko, day } = choir
   for person in [copy tamar, copy ana.client, copy gio.client] { rename(person, typed) }
   singers = ByVoice { top: nino_k.id, middle: ana.id, bass: gio.id }
   trio = Trio { song: suliko, learning: :middle, singers }
@@ -141,20 +99,20 @@ fn all_called_nino(mailbox_end: Str = "", typed: Str = "Nino") -> Class {
   mark(tamar, nino_b.id, nana, :top, :learning)
   for voice in [Voice.middle, Voice.bass] { mark(tamar, gio.id, nana, voice) }
   mark(tamar, id_of(tamar), nana, :bass)
-  class
+  choir
 }
 
 // Calls `look` on each screen, dialog, question and notice that names a singer to a teacher.
-fn tour(class: Class, tab: BrowserTab, look: fn()) {
+fn tour(choir: Namesakes, tab: BrowserTab, look: fn()) {
   open_turn = css(".trio-card footer button")
   look()
   tab.click(open_turn)
   look()
-  class.gio.client.send(Server.my_rehearsals.answer(class.day, :away))
+  choir.gio.client.send(Server.my_rehearsals.answer(choir.day, :away))
   tab.click("Held it")
   expect tab.has_text(css("dialog"), "isn't marked as coming.")
   look()
-  class.gio.client.send(Server.my_rehearsals.answer(class.day, :coming))
+  choir.gio.client.send(Server.my_rehearsals.answer(choir.day, :coming))
   wait(5s)
   tab.click("Held it")
   expect tab.has_text(css(".toasts"), "turn has been recorded.")
@@ -171,19 +129,19 @@ fn tour(class: Class, tab: BrowserTab, look: fn()) {
   tab.click(css(".turns li:last-child button"))
   look()
   tab.click("Cancel")
-  for address in ["/songs/{class.suliko}", "/singers/{class.ana.id}"] {
+  for address in ["/songs/{choir.suliko}", "/singers/{choir.ana.id}"] {
     tab.visit(address)
     expect tab.count(css(".turns")) == 1
     look()
   }
 
-  tour_order(class, tab, look)
+  tour_order(choir, tab, look)
 }
 
 // Two Ninos' slots are shown for a move. Then one has a slot, which is waiting, then broken and
 // then sung, and the other is left out.
-fn tour_order(class: Class, tab: BrowserTab, look: fn()) {
-  Class { tamar, ana, gio, nino_k, nino_b, day, .. } = class
+fn tour_order(choir: Namesakes, tab: BrowserTab, look: fn()) {
+  Namesakes { tamar, ana, gio, nino_k, nino_b, day, .. } = choir
   chakrulo = add_song(tamar, "Chakrulo")
   for id in [copy nino_k.id, copy nino_b.id] { mark(tamar, id, chakrulo, :top, :learning) }
   mark(tamar, ana.id, chakrulo, :middle)
@@ -224,9 +182,9 @@ test "no screen, question or notice shows a teacher a shared name without its ad
     with scenarios, test_tabs {
   set_time_limit(2m)
   play(() => {
-    class = all_called_nino(typed: each("Nino", "\u{202e}Ni\u{2800}no"))
-    tab = class.tamar.open_tab("/")
-    tour(class, tab, () => {
+    choir = all_called_nino(typed: each("Nino", "\u{202e}Ni\u{2800}no"))
+    tab = choir.tamar.open_tab("/")
+    tour(choir, tab, () => {
       // `screen` has what a screen reader says too. The link to one's own account has a plain name.
       shown = "{tab.title()} {tab.screen()}".replace("Your account: NNino", "")
       after_names = shown.replace("St Nino's", "").split_text("Nino").list()[1..]
@@ -240,10 +198,10 @@ test "no screen, question or notice shows a teacher a shared name without its ad
 test "long addresses fit a phone's width, wherever they're shown" with scenarios, test_tabs {
   set_time_limit(2m)
   play(() => {
-    class = all_called_nino("w".repeat(54))
-    tab = class.tamar.open_tab("/")
+    choir = all_called_nino("w".repeat(54))
+    tab = choir.tamar.open_tab("/")
     tab.resize(360, 800)
-    tour(class, tab, () => {
+    tour(choir, tab, () => {
       for part in [css("html"), css("dialog"), css(".toasts"), css(".voice-table")] {
         expect tab.count(part) != 1 or not tab.overflows_horizontally(part)
       }
@@ -258,7 +216,7 @@ test "long addresses fit a phone's width, wherever they're shown" with scenarios
 
 test "a teacher is told to ask each Nino by her own address" with scenarios, test_tabs {
   play(() => {
-    Class { tamar, nino_k, nino_b, day, .. } = two_ninos()
+    Namesakes { tamar, nino_k, nino_b, day, .. } = two_ninos()
     for nino in [nino_k, nino_b] { nino.client.send(Server.my_rehearsals.answer(day, :away)) }
     expect tamar.open_tab("/").texts(css(".shortage > *")) == [
       "Ana",
@@ -272,7 +230,7 @@ test "a teacher is told to ask each Nino by her own address" with scenarios, tes
 test "addresses come and go as people rename themselves, and nobody can imitate a label"
     with scenarios, test_tabs {
   play(() => {
-    Class { tamar, ana, gio, nino_b, .. } = two_ninos()
+    Namesakes { tamar, ana, gio, nino_b, .. } = two_ninos()
     tab = tamar.open_tab("/")
     rename(nino_b.client, "Nino B")
     wait(5s)
@@ -287,18 +245,18 @@ test "addresses come and go as people rename themselves, and nobody can imitate 
   })
 }
 
-fn record_with_nino_b(class: Class) {
-  singers = ByVoice { top: class.nino_b.id, middle: class.ana.id, bass: class.gio.id }
-  trio = Trio { song: class.suliko, learning: :middle, singers }
-  class.tamar.send(Server.turns.record(class.day, trio, :held, ""))
+fn record_with_nino_b(choir: Namesakes) {
+  singers = ByVoice { top: choir.nino_b.id, middle: choir.ana.id, bass: choir.gio.id }
+  trio = Trio { song: choir.suliko, learning: :middle, singers }
+  choir.tamar.send(Server.turns.record(choir.day, trio, :held, ""))
 }
 
 test "a Nino who has left is marked so in a teacher's turns, until she comes back"
     with scenarios, test_tabs {
   play(() => {
-    class = two_ninos()
-    Class { tamar, ana, nino_b, .. } = class
-    record_with_nino_b(class)
+    choir = two_ninos()
+    Namesakes { tamar, ana, nino_b, .. } = choir
+    record_with_nino_b(choir)
     _ = tamar.send(Server.people.set_disabled(nino_b.id, true))
     tab = tamar.open_tab("/")
     expect roll(tab) == ["Ana", "Gio", "Nino", "Teacher"]
@@ -318,7 +276,7 @@ test "a Nino who has left is marked so in a teacher's turns, until she comes bac
 
 test "an open invitation shares a name, and a withdrawn one doesn't" with scenarios {
   play(() => {
-    Class { tamar, ana, suliko, .. } = two_ninos()
+    Namesakes { tamar, ana, suliko, .. } = two_ninos()
     tamar.send(Server.people.invite("ana", "ana.t@example.com", :singer))
     listed = tamar.send(Server.standings.in_song(suliko)).map(it => it.singer)
     expect listed[..2].map(it => it.label) == ["Ana (ana@example.com)", "ana (ana.t@example.com)"]
@@ -342,7 +300,7 @@ test "capitals, spaces and characters that don't show make no new name, but othe
 test "a turn's dialog follows the names while it's open, and keeps its trio"
     with scenarios, test_tabs {
   play(() => {
-    Class { tamar, gio, nino_b, .. } = two_ninos()
+    Namesakes { tamar, gio, nino_b, .. } = two_ninos()
     tab = tamar.open_tab("/")
     tab.click(sing)
     tab.click("{b_label} sings top")
@@ -358,8 +316,8 @@ test "a turn's dialog follows the names while it's open, and keeps its trio"
 
 // ## Characters that don't show
 
-const ninos = "Nino (Nino@example.com)"
-const bekas = "Nino (Beka@example.com)"
+const ninos_label = "Nino (Nino@example.com)"
+const bekas_label = "Nino (Beka@example.com)"
 
 test "a blank braille cell makes no new name, and an override doesn't turn one around"
     with scenarios, test_tabs {
@@ -369,9 +327,9 @@ test "a blank braille cell makes no new name, and an override doesn't turn one a
     rename(class.dato.client, "\u{202e}oniN")
     class.plan(4, 1)
     tab = open_order(class)
-    expect rooms_in(tab, 2) == "Room 1 · Chakrulo, Move, Sing, {bekas}, {ninos}, Gio"
+    expect rooms_in(tab, 2) == "Room 1 · Chakrulo, Move, Sing, {bekas_label}, {ninos_label}, Gio"
     expect rooms_in(tab, 3) == "Room 1 · Suliko, Move, Sing, Eka, oniN, Luka"
-    expect roll(tab) == ["Ana", "Eka", "Gio", "Luka", ninos, bekas, "oniN", "Teacher"]
+    expect roll(tab) == ["Ana", "Eka", "Gio", "Luka", ninos_label, bekas_label, "oniN", "Teacher"]
 
     class.record(class.in_chakrulo(class.ana))
     anas = class.ana.client.open_tab("/")
@@ -421,7 +379,7 @@ test "none of those characters is shown, or stands in for a space" {
 
 test "names in other scripts read as they were typed" with scenarios, test_tabs {
   play(() => {
-    Class { tamar, ana, .. } = two_ninos()
+    Namesakes { tamar, ana, .. } = two_ninos()
     tab = tamar.open_tab("/")
 
     // The last has a non-joiner, which doesn't show but changes the shape of its neighbors.
@@ -483,9 +441,9 @@ test "names that were already saved are shown in the same way, and can be change
     wait(24h * 14 + 1h)
     (tab, lukas) = (signed_in("tamar").open_tab("/"), "No name (Luka@example.com)")
     expect tab.texts(css(".stats dd")) == ["7 of 8", "4", "0", "1 of 1"]
-    expect roll(tab) == ["Ana", "Eka", "Gio", ninos, bekas, lukas, "oniN", "Teacher"]
+    expect roll(tab) == ["Ana", "Eka", "Gio", ninos_label, bekas_label, lukas, "oniN", "Teacher"]
     tab.click("Running order")
-    expect rooms_in(tab, 1) == "Room 1 · Chakrulo, Held it, Ana, {ninos}, Gio"
+    expect rooms_in(tab, 1) == "Room 1 · Chakrulo, Held it, Ana, {ninos_label}, Gio"
     expect rooms_in(tab, 3) == "Room 1 · Suliko, Move, Sing, Eka, oniN, {lukas}"
 
     for name in ["Beka", "Dato", "Luka"] {

@@ -1,6 +1,8 @@
 // Scenes run the real main on a simulated network, disk and clock.
 import server/scenarios
-import ./account { joined }  // so that stet eval has it
+
+// allow(unread): It's here so that `stet eval` has it.
+import ./helpers/accounts { joined }
 
 // Starts the server and runs a scene.
 pub fn play(scene: fn()) { play_on([], scene) }

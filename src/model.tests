@@ -6,22 +6,22 @@ import server/scenarios { TestClient, kill, start, wait }
 import ../share/attendance { Attendance }
 import ../share/progress { Outcome }
 import ../share/voices { ByVoice, Part, Standing, Trio, Voice, by_voice }
-import ./account { signed_in }
 import ./alphabet
 import ./board
-import ./labels { rename }
+import ./helpers/accounts { rename, signed_in }
+import ./helpers/dates { march }
+import ./helpers/order_model { Evening }
+import ./helpers/sample_choir { Singer, coming }
+import ./helpers/teaching { add_song, schedule_on, seen_move }
 import ./main { play }
-import ./moves { seen_move }
 import ./my_parts
 import ./my_rehearsals
 import ./my_slots
-import ./order_model { Evening }
 import ./orders { Rooms, Rounds }
 import ./people
-import ./rehearsals { march, schedule_on }
+import ./rehearsals
 import ./running_order
-import ./sample_choir { Singer, coming }
-import ./songs { add_song }
+import ./songs
 import ./standings { Mark }
 import ./state { Slot }
 import ./turns
@@ -280,19 +280,20 @@ fn Model.apply(edit self, step: Step) {
 
 // ## The server
 
-data Choir { tamar: TestClient, singers: List<Singer>, song_ids: List<Text> }
+// The same choir as the model has, on the real server.
+data Real { tamar: TestClient, singers: List<Singer>, song_ids: List<Text> }
 
 fn date_of(day: Day) -> Date { march(1 + Int(day)) }
-fn Choir.id(self, who: Who) -> Text { @singers[Int(who)].id }
-fn Choir.client(self, who: Who) -> TestClient { @singers[Int(who)].client }
-fn Choir.song(self, song: Song) -> Text { @song_ids[Int(song)] }
+fn Real.id(self, who: Who) -> Text { @singers[Int(who)].id }
+fn Real.client(self, who: Who) -> TestClient { @singers[Int(who)].client }
+fn Real.song(self, song: Song) -> Text { @song_ids[Int(song)] }
 
-fn Choir.part(self, part: ModelPart) -> Part {
+fn Real.part(self, part: ModelPart) -> Part {
   Part { singer: @id(part.who), song: @song(part.song), voice: part.voice }
 }
 
 // `model` is as it was before this step.
-fn Choir.send(edit self, model: Model, step: Step) {
+fn Real.send(edit self, model: Model, step: Step) {
   match step {
     :ask(part) => @client(part.who).send(Server.my_parts.ask(@song(part.song), part.voice))
     :withdraw(part) =>
@@ -343,7 +344,7 @@ fn Choir.send(edit self, model: Model, step: Step) {
 
 // ## Comparing them
 
-fn Choir.check_turns(
+fn Real.check_turns(
   self,
   shown: [turns.TurnInfo],
   expected: [ModelTurn],
@@ -357,14 +358,14 @@ fn Choir.check_turns(
 }
 
 // Each rehearsal is on just one of the teacher's two lists.
-fn Choir.check_lists(self, model: Model) {
+fn Real.check_lists(self, model: Model) {
   coming_up = @tamar.send(Server.my_rehearsals.list()).map(it => it.info.day)
   earlier = @tamar.send(Server.board.earlier()).map(it => it.day)
   expect (earlier + coming_up).sorted()
     == Day.all.filter(day => model.is_canceled.has(day)).map(date_of)
 }
 
-fn Choir.check_board(self, model: Model, day: Day) {
+fn Real.check_board(self, model: Model, day: Day) {
   if not model.is_canceled.has(day) {
     expect @tamar.send(Server.board.on_day(date_of(day))) fails e and e.kind is :not_found
     return
@@ -409,7 +410,7 @@ fn Choir.check_board(self, model: Model, day: Day) {
   @check_order(shown.order, model, day)
 }
 
-fn Choir.check_order(self, shown: running_order.RunningOrder?, model: Model, day: Day) {
+fn Real.check_order(self, shown: running_order.RunningOrder?, model: Model, day: Day) {
   expect (shown is not none) == (model.orders.has(day) and model.is_on(day))
   (some(order), some(slots)) = (shown, model.orders.get(day)) else return
   evening = model.evening(day)
@@ -441,7 +442,7 @@ fn Choir.check_order(self, shown: running_order.RunningOrder?, model: Model, day
   }
 }
 
-fn Choir.check_own_slots(self, model: Model, who: Who, coming_up: [Day]) {
+fn Real.check_own_slots(self, model: Model, who: Who, coming_up: [Day]) {
   var expected = List<(Date, Int, Int, Text, Voice, Bool)>()
   for day in coming_up.filter(day => model.is_on(day)) {
     for slot in model.orders.get(day) else [] {
@@ -459,7 +460,7 @@ fn Choir.check_own_slots(self, model: Model, who: Who, coming_up: [Day]) {
     == expected
 }
 
-fn Choir.check_singer(self, model: Model, who: Who) {
+fn Real.check_singer(self, model: Model, who: Who) {
   sung = model.turns.filter(it => learners_part(it.trio).who == who)
   page = @tamar.send(Server.standings.of_singer(@id(who)))
   expect page.singer.label == model.label(who)
@@ -491,7 +492,7 @@ fn Choir.check_singer(self, model: Model, who: Who) {
   @check_own_slots(model, who, coming_up)
 }
 
-fn take_step(edit choir: Choir, edit model: Model, drawn: Step) {
+fn take_step(edit real: Real, edit model: Model, drawn: Step) {
   step = if drawn is :record_sound(day, pick, outcome) {
     possible = model.trios(day)
     if possible.is_empty() { return }
@@ -500,7 +501,7 @@ fn take_step(edit choir: Choir, edit model: Model, drawn: Step) {
     drawn
   }
 
-  choir.send(model, step) catch e {
+  real.send(model, step) catch e {
     expect not model.allows(step)
     expect e.kind is :invalid | :not_found | :signed_out
     return
@@ -512,28 +513,28 @@ fn take_step(edit choir: Choir, edit model: Model, drawn: Step) {
 
 // Everyone is coming on both days, and there's a trio for a learner in each of the three voices.
 // The first day has a running order.
-fn start_choir(edit model: Model) -> Choir {
+fn start_server(edit model: Model) -> Real {
   tamar = signed_in("tamar")
   _ = schedule_on(tamar, date_of(:first))
-  var choir = Choir {
+  var real = Real {
     tamar,
     singers: Who.all.map(who => coming(who.name, date_of(:first))),
     song_ids: Song.all.map(song => add_song(tamar, song.name)),
   }
 
   model.apply(:schedule(:first, :utc))
-  take_step(edit choir, edit model, :schedule(:second, :utc))
+  take_step(edit real, edit model, :schedule(:second, :utc))
   for who in Who.all {
     model.apply(:answer(who, :first, :coming))
-    take_step(edit choir, edit model, :answer(who, :second, :coming))
+    take_step(edit real, edit model, :answer(who, :second, :coming))
   }
 
   for (who, song, voice, standing) in first_standings {
-    take_step(edit choir, edit model, :mark(ModelPart { who, song, voice }, standing))
+    take_step(edit real, edit model, :mark(ModelPart { who, song, voice }, standing))
   }
 
-  take_step(edit choir, edit model, :plan(:first, 3, 1, false))
-  choir
+  take_step(edit real, edit model, :plan(:first, 3, 1, false))
+  real
 }
 
 const first_standings: List<(Who, Song, Voice, Standing)> = [
@@ -551,13 +552,13 @@ const first_standings: List<(Who, Song, Voice, Standing)> = [
 fn compare(steps: [Step]) {
   play(() => {
     var model = Model {}
-    var choir = start_choir(edit model)
+    var real = start_server(edit model)
     for step in steps {
-      take_step(edit choir, edit model, step)
-      expect choir.tamar.send(Server.rehearsals.zones()).last == model.last_zone.iana
-      choir.check_lists(model)
-      for day in Day.all { choir.check_board(model, day) }
-      for who in Who.all { choir.check_singer(model, who) }
+      take_step(edit real, edit model, step)
+      expect real.tamar.send(Server.rehearsals.zones()).last == model.last_zone.iana
+      real.check_lists(model)
+      for day in Day.all { real.check_board(model, day) }
+      for who in Who.all { real.check_singer(model, who) }
     }
   })
 }

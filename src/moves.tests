@@ -1,40 +1,19 @@
 import tasks
 import test_tabs { BrowserTab, css }
 import server/scenarios { TestClient, kill, start, wait }
-import ../share/voices { by_voice }
-import ./account { signed_in }
 import ./board
-import ./labels { rename }
+import ./helpers/accounts { rename, signed_in }
+import ./helpers/sample_choir { rounds_of }
+import ./helpers/sample_class { Class, enroll, four_rounds, open_order }
+import ./helpers/screens { left_out, rooms_in, rounds }
+import ./helpers/teaching { seen_move }
 import ./main { play }
 import ./my_rehearsals
-import ./my_slots { rounds_of }
+import ./my_slots
 import ./orders
 import ./people
 import ./rehearsals
-import ./running_order { left_out, open_order, rooms_in, rounds }
-import ./sample_class { Class, enroll, four_rounds }
 import ./turns
-
-// Each pair is a round and a room. This has what the teacher's board shows there now.
-pub fn seen_move(
-  teacher: TestClient,
-  day: Date,
-  source: (Int, Int),
-  target: (Int, Int),
-) -> Seen<Move> {
-  slots = teacher.send(Server.board.on_day(day)).order?.slots else []
-  places = [source, target].map(((round, room)) => {
-    trio = slots.first_where(it => it.round == round and it.room == room).map(slot => Trio {
-      song: slot.part.song,
-      learning: slot.part.voice,
-      singers: by_voice(voice => slot.singers.of(voice).id),
-    })
-
-    Place { round, room, trio }
-  })
-
-  Seen.of(Move { source: places[0], target: places[1] })
-}
 
 fn move(class: Class, source: (Int, Int), target: (Int, Int)) {
   class.tamar.send(Server.orders.move(class.day, seen_move(class.tamar, class.day, source, target)))

@@ -1,11 +1,10 @@
 import test_tabs { BrowserTab, css }
 import server/scenarios { anonymous }
-import ./account { joined, signed_in }
+import ./helpers/accounts { joined, signed_in }
+import ./helpers/screens { shown_standings }
+import ./helpers/teaching { add_song }
 import ./main { play }
-import ./songs { add_song }
-
-// What a table of standings shows for each voice, song by song.
-pub fn shown_standings(tab: BrowserTab) -> List<Text> { tab.texts(css(".ask, .standing")) }
+import ./songs
 
 test "a singer asks to learn a voice and withdraws, and nobody else's standing changes"
     with scenarios, test_tabs {

@@ -1,8 +1,10 @@
 import test_tabs { css }
 import server/scenarios { TestClient, kill, start, wait }
-import ./account { joined, signed_in }
+import ./helpers/accounts { joined, signed_in }
+import ./helpers/dates { march }
+import ./helpers/teaching { schedule_on }
 import ./main { play }
-import ./rehearsals { march, schedule_on }
+import ./rehearsals
 
 fn answers(singer: TestClient) -> List<Attendance> {
   singer.send(Server.my_rehearsals.list()).map(it => it.attendance)

@@ -1,22 +1,19 @@
 import calls { Edit }
 import test_tabs { BrowserTab, css }
 import server/scenarios { wait }
+import ./helpers/accounts { id_of }
+import ./helpers/dates { march }
+import ./helpers/sample_choir { Singer, rounds_of }
+import ./helpers/sample_class { Class, enroll, open_order }
+import ./helpers/teaching { schedule_on }
 import ./main { play }
 import ./my_rehearsals
 import ./my_slots
 import ./orders
-import ./people { id_of }
-import ./rehearsals { march, schedule_on }
-import ./running_order { open_order }
-import ./sample_choir { Singer }
-import ./sample_class { Class, enroll }
+import ./rehearsals
 import ./songs { SongDetails }
 
 fn shown(tab: BrowserTab) -> List<Text> { tab.texts(css(".my-slots li > *")) }
-
-pub fn rounds_of(singer: Singer) -> List<Int> {
-  singer.client.send(Server.my_slots.list()).map(it => it.round)
-}
 
 test "Ana and Luka see their own slots, and he's sent nobody else's name or id"
     with scenarios, test_tabs {

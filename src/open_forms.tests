@@ -4,12 +4,14 @@ import calls { Edit }
 import test_tabs { BrowserTab }
 import time { TimeOfDay }
 import server/scenarios { TestClient, move_clock, wait }
+import ./helpers/accounts { invited }
+import ./helpers/dates { march }
+import ./helpers/sample_class { Class, enroll }
+import ./helpers/teaching { add_song }
 import ./main { play }
 import ./orders
-import ./people { invited }
-import ./rehearsals { RehearsalDetails, march }
-import ./sample_class { Class, enroll }
-import ./songs { add_song }
+import ./people
+import ./rehearsals { RehearsalDetails }
 
 // Each is at an address, and is opened by these presses.
 const forms: List<(Text, List<Text>)> = [

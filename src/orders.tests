@@ -2,13 +2,14 @@ import tasks
 import test_tabs { css }
 import server/scenarios { wait }
 import ./board
+import ./helpers/accounts { invited }
+import ./helpers/dates { march }
+import ./helpers/sample_class { Class, enroll, four_rounds, open_order }
+import ./helpers/screens { left_out, rooms_in, rounds }
+import ./helpers/teaching { mark, schedule_on }
 import ./main { play }
 import ./my_rehearsals
-import ./people { invited }
-import ./rehearsals { march, schedule_on }
-import ./running_order { left_out, open_order, rooms_in, rounds }
-import ./sample_class { Class, enroll, four_rounds }
-import ./standings { mark }
+import ./people
 import ./turns
 
 test "30 rounds in one room give just four, and two rounds leave Dato out" with scenarios {

@@ -1,27 +1,17 @@
 import tasks
 import test_tabs { css }
 import server/scenarios { Checkpoint, TestClient, anonymous, checkpoint, wait }
-import ./account { mailed_code, signed_in }
+import ./account
 import ./board
+import ./helpers/accounts { accept, id_of, invited, is_teacher, mailed_code, signed_in }
+import ./helpers/sample_class { Class, enroll }
+import ./helpers/teaching { add_song, mark }
 import ./main { play }
+import ./my_parts
 import ./people
 import ./reset
 import ./roles { Role }
-import ./sample_class { Class, enroll }
-import ./songs { add_song }
-import ./standings { mark }
-import ./my_parts
-
-// Returns someone whom the teacher has invited, and their account's id.
-pub fn invited(name: Str, role: Role = :singer) -> (TestClient, Text) {
-  (tamar, since) = (signed_in("tamar"), checkpoint())
-  tamar.send(Server.people.invite(name, "{name}@example.com", role))
-  anonymous().send(Server.reset.set_password(mailed_code(name, since), "a-password"))
-  invitee = signed_in(name)
-  (copy invitee, id_of(invitee))
-}
-
-pub fn id_of(person: TestClient) -> Text { person.send(Server.account.me()).id }
+import ./standings
 
 test "a teacher invites another, demotes them, and disables them" with scenarios, test_tabs {
   play(() => {
@@ -196,14 +186,6 @@ fn account_at(teacher: TestClient, mailbox: Str) -> Account {
   teacher.send(Server.people.list()).first_where(it => it.email == "{mailbox}@example.com")
     else panic("nobody has that address")
 }
-
-// Uses the newest link that they've been mailed.
-fn accept(mailbox: Str, since: Checkpoint) -> TestClient {
-  anonymous().send(Server.reset.set_password(mailed_code(mailbox, since), "a-password"))
-  signed_in(mailbox)
-}
-
-fn is_teacher(person: TestClient) -> Bool { person.send(Server.account.me()).is_teacher }
 
 // Eka is a teacher too. She has invited a second address of her own as a teacher, and Zaza as a
 // singer. Tamar has invited Mari as a teacher, who is steady in the bass of Suliko.

@@ -1,8 +1,8 @@
 import calls { Seen }
 import server/saved_state
 import ../share/voices { Standing }
+import ./helpers/order_model { Evening }
 import ./moves { Move, Place }
-import ./order_model { Evening }
 import ./state { Singer, Song, SongDetails, Turn, empty_state }
 
 const today = Date { year: 2027, month: 3, day: 15 }

@@ -2,26 +2,16 @@ import tasks
 import test_tabs { BrowserTab, css, open_blank_tab, role }
 import server/scenarios { TestClient, kill, start, wait }
 import ../share/voices { ByVoice, Trio }
-import ./account { joined, sign_in_by_form, signed_in }
+import ./helpers/accounts { invited, joined, sign_in_by_form, signed_in }
+import ./helpers/dates { march, wait_until }
+import ./helpers/sample_choir { coming }
+import ./helpers/sample_class { Class, enroll }
+import ./helpers/teaching { add_song, mark, schedule_on }
 import ./main { play, play_on }
 import ./my_parts
 import ./my_rehearsals
-import ./people { invited }
-import ./sample_choir { coming }
-import ./sample_class { Class, enroll }
-import ./songs { add_song }
-import ./standings { mark }
+import ./people
 import ./turns
-
-// A scene starts on Monday, March 1, just after 09:00 UTC.
-pub fn march(day: Int) -> Date { Date.of(2027, 3, day) else panic("March has no such day") }
-
-pub fn schedule_on(teacher: TestClient, day: Date, weeks: Weeks = 1, zone: Str = "UTC") -> Date {
-  starts = time.TimeOfDay { hour: 19, minute: 30, second: 0, ms: 0 }
-  details = RehearsalDetails { starts, place: "St Nino's hall" }
-  teacher.send(Server.rehearsals.schedule(zone, day, weeks, details))
-  day
-}
 
 fn timings(person: TestClient) -> List<Timing> {
   person.send(Server.my_rehearsals.list()).map(it => it.info.timing)
@@ -184,12 +174,6 @@ fn schedule_by_form(tab: BrowserTab, day: Date, zone: Str) {
   tab.type("Starts at", "19:30")
   choose_zone(tab, zone)
   tab.click("Schedule")
-}
-
-fn wait_until(day: Date, hour: Int, minute: Int) {
-  moment =
-    time.parse("{day}T{hour.zero_pad(2)}:{minute.zero_pad(2)}:00Z") else panic("that's a time")
-  wait(moment - Clock.now())
 }
 
 fn times(tab: BrowserTab) -> List<Text> { tab.texts(css(".rehearsal-words .muted")) }

@@ -1,16 +1,17 @@
 import test_tabs { BrowserTab, css }
 import server/scenarios { kill, start, wait }
 import ../share/attendance { Attendance }
-import ./main { play }
 import ./board
-import ./labels { rename }
+import ./helpers/accounts { rename }
+import ./helpers/sample_class { Class, enroll, four_rounds, open_order }
+import ./helpers/screens { left_out, rooms_in, rounds }
+import ./helpers/teaching { mark, schedule_on }
+import ./main { play }
 import ./my_rehearsals
 import ./orders
 import ./people
-import ./rehearsals { schedule_on }
-import ./sample_class { Class, enroll, four_rounds }
+import ./rehearsals
 import ./songs
-import ./standings { mark }
 
 test "a slot says why it's broken, and is waiting again once that's put right" with scenarios {
   play(() => {
@@ -74,21 +75,6 @@ test "the order has labels, and only a sung slot says (left)" with scenarios {
 }
 
 // ## The tab
-
-pub fn open_order(class: Class) -> BrowserTab {
-  tab = class.tamar.open_tab("/rehearsals/{class.day}")
-  tab.click("Running order")
-  tab
-}
-
-pub fn rounds(tab: BrowserTab) -> List<Text> { tab.texts(css(".round h2")) }
-pub fn left_out(tab: BrowserTab) -> Text { tab.texts(css(".left-out"))[0] }
-
-// A round's rooms, each with its three singers from the top down.
-pub fn rooms_in(tab: BrowserTab, round: Int) -> Text {
-  shown = ":is(h3, strong, button, .outcome, .lacking, .empty-room)"
-  tab.texts(css(".round:nth-of-type({round}) {shown}")).join(", ")
-}
 
 fn plan_by_form(tab: BrowserTab, rounds: Int, rooms: Int) {
   tab.type("Rounds", "{rounds}")

@@ -1,14 +1,10 @@
 import test_tabs { css, open_tab }
 import server/scenarios { TestClient, anonymous, becomes_true, kill, start, wait }
-import ./account { join_by_form, joined, signed_in }
+import ./helpers/accounts { join_by_form, joined, signed_in }
+import ./helpers/teaching { add_song }
 import ./main { play }
 import ./my_parts
 import ./people
-
-// Returns the new song's id.
-pub fn add_song(teacher: TestClient, title: Str, region: Str = "") -> Text {
-  teacher.send(Server.songs.add(SongDetails { title, region }))
-}
 
 test "a teacher adds songs, and a singer who joins sees them in order" with scenarios, test_tabs {
   play(() => {

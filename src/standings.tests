@@ -2,25 +2,11 @@ import tasks
 import test_tabs { css, role }
 import server/scenarios { TestClient, becomes_true }
 import ../share/voices { Voice }
-import ./account { joined, signed_in }
+import ./helpers/accounts { id_of, joined, signed_in }
+import ./helpers/screens { shown_standings }
+import ./helpers/teaching { add_song, mark }
 import ./main { play }
-import ./my_parts { shown_standings }
-import ./people { id_of }
-import ./songs { add_song }
-
-// Sets a standing, whatever it was.
-pub fn mark(
-  teacher: TestClient,
-  singer: Str,
-  song: Str,
-  voice: Voice,
-  standing: Standing = :steady,
-) {
-  rows = teacher.send(Server.standings.in_song(song))
-  row = rows.first_where(it => it.singer.id == singer) else panic("there's no such singer")
-  seen = Mark { part: Part { singer, song, voice }, standing: row.voices.of(voice) }
-  teacher.send(Server.standings.set(Seen.of(seen), standing))
-}
+import ./my_parts
 
 fn own_standing(singer: TestClient, voice: Voice) -> Standing {
   singer.send(Server.my_parts.list())[0].voices.of(voice)

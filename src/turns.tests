@@ -2,23 +2,14 @@ import tasks
 import test_tabs { css }
 import server/scenarios { TestClient, wait }
 import ../share/voices { Standing }
+import ./helpers/dates { march }
+import ./helpers/sample_choir { Choir, anas_trio, gather, record_turn }
+import ./helpers/teaching { add_song, mark }
 import ./main { play }
-import ./my_rehearsals
-import ./rehearsals { march }
-import ./sample_choir { Choir, gather }
-import ./songs { add_song }
-import ./standings { mark }
 import ./my_parts
-
-// Ana on the middle voice of Suliko, between Nino and Gio.
-pub fn anas_trio(choir: Choir) -> Trio {
-  singers = ByVoice { top: choir.nino.id, middle: choir.ana.id, bass: choir.gio.id }
-  Trio { song: choir.suliko, learning: :middle, singers }
-}
-
-pub fn record_turn(choir: Choir, outcome: Outcome = :held, note: Str = "") {
-  choir.tamar.send(Server.turns.record(choir.day, anas_trio(choir), outcome, note))
-}
+import ./my_rehearsals
+import ./rehearsals
+import ./songs
 
 fn refusal(choir: Choir, trio: Trio? = none) -> Text {
   choir.tamar.send(Server.turns.record(choir.day, trio else anas_trio(choir), :held, "")) catch e {

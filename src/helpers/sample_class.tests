@@ -1,17 +1,17 @@
-// The class for the scenes about running orders.
+// A class of seven with two songs, for any scene that needs several learners or a running order.
+import test_tabs { BrowserTab }
 import time { Date }
 import server/scenarios { TestClient, wait }
-import ../share/progress { Outcome }
-import ../share/voices { ByVoice, Trio }
-import ./account { signed_in }
-import ./board
-import ./orders { Rooms, Rounds }
-import ./rehearsals { march, schedule_on }
-import ./running_order { RunningOrder }
+import ../../share/progress { Outcome }
+import ../../share/voices { ByVoice, Trio }
+import ../board
+import ../orders { Rooms, Rounds }
+import ../running_order { RunningOrder }
+import ../turns
+import ./accounts { signed_in }
+import ./dates { march }
 import ./sample_choir { Singer, coming }
-import ./songs { add_song }
-import ./standings { mark }
-import ./turns
+import ./teaching { add_song, mark, schedule_on }
 
 pub data Class {
   tamar: TestClient,
@@ -90,6 +90,12 @@ pub fn Class.in_suliko(self, learner: Singer, top: Singer, bass: Singer) -> Trio
 
 pub fn Class.record(self, trio: Trio, outcome: Outcome = :held) {
   @tamar.send(Server.turns.record(@day, trio, outcome, ""))
+}
+
+pub fn open_order(class: Class) -> BrowserTab {
+  tab = class.tamar.open_tab("/rehearsals/{class.day}")
+  tab.click("Running order")
+  tab
 }
 
 // What 4 or more rounds in one room give.

@@ -1,7 +1,7 @@
 // A plain model of the running order, written from NOTES.md. It works everything out afresh for
 // each slot, and shares no code with the planner.
-import ../share/voices { Part, Trio, Voice }
-import ./state { Slot }
+import ../../share/voices { Part, Trio, Voice }
+import ../state { Slot }
 
 // Days are numbered, and a song's id sorts as its title does.
 pub data Evening {

@@ -1,13 +1,16 @@
 // A small choir, for the scenes about trios and turns.
+import test_tabs { BrowserTab }
 import time { Date }
 import server/scenarios { TestClient }
-import ./account { joined, signed_in }
-import ./my_parts
-import ./my_rehearsals
-import ./people { id_of }
-import ./rehearsals { march, schedule_on }
-import ./songs { add_song }
-import ./standings { mark }
+import ../../share/progress { Outcome }
+import ../../share/voices { ByVoice, Trio }
+import ../my_parts
+import ../my_rehearsals
+import ../my_slots
+import ../turns
+import ./accounts { id_of, joined, signed_in }
+import ./dates { march }
+import ./teaching { add_song, mark, schedule_on }
 
 pub data Singer { client: TestClient, id: Text }
 
@@ -40,4 +43,20 @@ pub fn coming(name: Str, day: Date) -> Singer {
   client = joined(name)
   client.send(Server.my_rehearsals.answer(day, :coming))
   Singer { client, id: id_of(client) }
+}
+
+// Ana on the middle voice of Suliko, between Nino and Gio.
+pub fn anas_trio(choir: Choir) -> Trio {
+  singers = ByVoice { top: choir.nino.id, middle: choir.ana.id, bass: choir.gio.id }
+  Trio { song: choir.suliko, learning: :middle, singers }
+}
+
+pub fn record_turn(choir: Choir, outcome: Outcome = :held, note: Str = "") {
+  choir.tamar.send(Server.turns.record(choir.day, anas_trio(choir), outcome, note))
+}
+
+pub fn open_board(choir: Choir) -> BrowserTab { choir.tamar.open_tab("/rehearsals/{choir.day}") }
+
+pub fn rounds_of(singer: Singer) -> List<Int> {
+  singer.client.send(Server.my_slots.list()).map(it => it.round)
 }

@@ -1,0 +1,84 @@
+// The people in a scene: signing them in, and what they do to their own accounts.
+import calls { Edit }
+import test_tabs { BrowserTab }
+import server/scenarios {
+  Checkpoint, Reply, TestClient, anonymous, as_user, becomes_true, checkpoint, last_as_reply,
+}
+import ../../share/joining { anyone_may_join }
+import ../account
+import ../people
+import ../reset
+import ../roles { Role }
+
+// The settings in `play` add a teacher, who is `signed_in("tamar")`.
+pub fn signed_in(name: Str) -> TestClient {
+  signing_in = Server.account.sign_in("{name}@example.com", "a-password")
+  as_user(name).with_login(anonymous().post_call(signing_in))
+}
+
+// `Server.FILE.NAME(…)` makes the call that the page would. A client's `send` sends it and returns
+// the result, or fails as it would on the page. `post_call` returns the whole reply.
+pub fn joined(name: Str) -> TestClient {
+  if not anyone_may_join { return invited(name).0 }
+  since = checkpoint()
+  _ = post_join(name, none)
+  as_user(name).with_login(post_join(name, mailed_code(name, since)))
+}
+
+pub fn post_join(name: Str, code: Text?) -> Reply {
+  anonymous().post_call(Server.account.join(name, "{name}@example.com", "a-password", code))
+}
+
+// Returns someone whom the teacher has invited, and their account's id.
+pub fn invited(name: Str, role: Role = :singer) -> (TestClient, Text) {
+  (tamar, since) = (signed_in("tamar"), checkpoint())
+  tamar.send(Server.people.invite(name, "{name}@example.com", role))
+  anonymous().send(Server.reset.set_password(mailed_code(name, since), "a-password"))
+  invitee = signed_in(name)
+  (copy invitee, id_of(invitee))
+}
+
+// Uses the newest link that they've been mailed.
+pub fn accept(mailbox: Str, since: Checkpoint) -> TestClient {
+  anonymous().send(Server.reset.set_password(mailed_code(mailbox, since), "a-password"))
+  signed_in(mailbox)
+}
+
+// Returns the code in the newest mail to them, which starts with that or with a link that ends in
+// it.
+pub fn mailed_code(name: Str, since: Checkpoint) -> Text {
+  to_them: Text = "MAIL {name.lower_ascii()}@example.com"
+  expect becomes_true(20s, () => not since.outgoing_calls(to_them).is_empty())
+  line = copy last_as_reply(since.outgoing_calls(to_them)).body.lines()[0]
+  Text(line.cut('#').1 else line)
+}
+
+pub fn join_by_form(tab: BrowserTab, name: Str) {
+  if not anyone_may_join {
+    _ = invited(name)
+    return sign_in_by_form(tab, name, "a-password")
+  }
+
+  tab.click("Create an account")
+  tab.type("Email", "{name}@example.com")
+  tab.type("Name", name)
+  tab.type("Password", "a-password")
+  since = checkpoint()
+  tab.click("Join")
+  tab.type("Code", mailed_code(name, since))
+  tab.click("Join")
+}
+
+pub fn sign_in_by_form(tab: BrowserTab, name: Str, password: Str) {
+  tab.type("Email", "{name}@example.com")
+  tab.type("Password", password)
+  tab.click("Sign in")
+}
+
+pub fn id_of(person: TestClient) -> Text { person.send(Server.account.me()).id }
+
+pub fn is_teacher(person: TestClient) -> Bool { person.send(Server.account.me()).is_teacher }
+
+pub fn rename(person: TestClient, name: Str) {
+  _ = person.send(Server.account.rename(Edit.of(person.send(Server.account.me()).name, name)))
+}
