@@ -3,7 +3,7 @@ import test_tabs { BoundingBox, BrowserTab, css }
 import server/scenarios { anonymous, becomes_true, wait }
 import ../share/voices { ByVoice, Trio }
 import ./account
-import ./helpers/accounts { id_of }
+import ./helpers/accounts { id_of, rename }
 import ./helpers/dates { march }
 import ./helpers/sample_choir { Choir, coming, gather, open_board, record_turn }
 import ./helpers/teaching { add_song, mark, schedule_on }
@@ -231,9 +231,7 @@ test "buttons that are side by side are level, whichever is chosen" with scenari
 test "on a phone, a supporter's long name fits in the turn's dialog" with scenarios, test_tabs {
   play(() => {
     choir = gather()
-    _ = choir.nino.client.send(
-      Server.account.rename(Edit.of("Nino", "Nino Gvaramadze-Mchedlishvili"))
-    )
+    rename(choir.nino.client, "Nino Gvaramadze-Mchedlishvili")
     tab = open_board(choir)
     tab.resize(360, 800)
     tab.click(sing)
@@ -248,8 +246,7 @@ test "the longest names, title and note fit a phone's width, on each screen that
     choir = gather()
     Choir { tamar, ana, nino, gio, luka, suliko, .. } = choir
     for singer in [copy ana, nino, gio, luka] {
-      name = singer.client.send(Server.account.me()).name
-      _ = singer.client.send(Server.account.rename(Edit.of(name, name.pad_end(60, 'w'))))
+      rename(singer.client, singer.client.send(Server.account.me()).name.pad_end(60, 'w'))
     }
 
     long_song = add_song(tamar, "W".repeat(80))

@@ -4,7 +4,8 @@ import unicode
 import server/scenarios { TestClient, anonymous, wait }
 import ../share/voices { ByVoice, Trio, Voice }
 import ./account
-import ./helpers/accounts { id_of, rename, signed_in }
+import ./helpers/accounts { id_of, is_teacher, rename, signed_in }
+import ./helpers/old_data { before_names }
 import ./helpers/sample_class { enroll, open_order }
 import ./helpers/sample_namesakes { Namesakes, two_ninos }
 import ./helpers/screens { roll, rooms_in }
@@ -25,7 +26,7 @@ fn card(tab: BrowserTab) -> List<Text> {
   tab.texts(css(".trio-card .stave :is(strong, small)"))
 }
 
-fn turn_lines(tab: BrowserTab) -> List<Text> { tab.texts(css(".turn-title, .turns small")) }
+fn turn_headings(tab: BrowserTab) -> List<Text> { tab.texts(css(".turn-title, .turns small")) }
 
 test "a teacher tells two Ninos apart by their addresses, which a singer is never sent"
     with scenarios, test_tabs {
@@ -39,14 +40,14 @@ test "a teacher tells two Ninos apart by their addresses, which a singer is neve
     tab.click("Held it")
     expect roll(tab) == ["Ana", "Gio", k_label, b_label, "Teacher"]
     tab.click("Turns")
-    expect turn_lines(tab) == ["Ana · Middle in Suliko", "Mar 1, 2027, with {b_label} and Gio"]
+    expect turn_headings(tab) == ["Ana · Middle in Suliko", "Mar 1, 2027, with {b_label} and Gio"]
     tab.visit("/songs/{suliko}")
     expect tab.texts(css("td a")) == ["Ana", "Gio", k_label, b_label, "Teacher"]
 
     anas = ana.client.open_tab("/rehearsals")
     for address in [Text("/"), "/songs/{suliko}"] {
       anas.visit(address)
-      expect turn_lines(anas) == ["Middle in Suliko", "Mar 1, 2027, with Nino and Gio"]
+      expect turn_headings(anas) == ["Middle in Suliko", "Mar 1, 2027, with Nino and Gio"]
     }
 
     expect anas.received_text().contains("Nino") and not anas.received_text().contains("nino.")
@@ -66,8 +67,7 @@ test "the Singers screen's menus and questions say which Nino they're about"
     tab.click("Make a teacher")
     expect tab.is_visible("Make {b_label} a teacher?")
     tab.click("Yes, make them one")
-    expect [nino_k, nino_b].map(it => it.client.send(Server.account.me()).is_teacher)
-      == [false, true]
+    expect [nino_k, nino_b].map(it => is_teacher(it.client)) == [false, true]
 
     tab.click("Account of Nino (nino.z@example.com)")
     tab.click("Withdraw the invitation")
@@ -262,13 +262,13 @@ test "a Nino who has left is marked so in a teacher's turns, until she comes bac
     expect roll(tab) == ["Ana", "Gio", "Nino", "Teacher"]
     expect card(tab) == ["Nino", "Ana", "is learning", "Gio"]
     tab.click("Turns")
-    expect turn_lines(tab)[1] == "Mar 1, 2027, with Nino (left) and Gio"
-    expect turn_lines(ana.client.open_tab("/"))[1] == "Mar 1, 2027, with Nino and Gio"
+    expect turn_headings(tab)[1] == "Mar 1, 2027, with Nino (left) and Gio"
+    expect turn_headings(ana.client.open_tab("/"))[1] == "Mar 1, 2027, with Nino and Gio"
     expect tamar.send(Server.standings.of_singer(nino_b.id)).singer.label == b_label
 
     _ = tamar.send(Server.people.set_disabled(nino_b.id, false))
     wait(5s)
-    expect turn_lines(tab)[1] == "Mar 1, 2027, with {b_label} and Gio"
+    expect turn_headings(tab)[1] == "Mar 1, 2027, with {b_label} and Gio"
     expect roll(tab) == ["Ana", "Gio", k_label, b_label, "Teacher"]
     expect card(tab) == [k_label, "or {b_label}", "Ana", "is learning", "Gio"]
   })
@@ -333,7 +333,7 @@ test "a blank braille cell makes no new name, and an override doesn't turn one a
 
     class.record(class.in_chakrulo(class.ana))
     anas = class.ana.client.open_tab("/")
-    expect turn_lines(anas)[1] == "Mar 15, 2027, with Nino and Gio"
+    expect turn_headings(anas)[1] == "Mar 15, 2027, with Nino and Gio"
     expect not anas.received_text().contains("@example.com")
   })
 }
@@ -429,15 +429,9 @@ test "an invitation can be sent again under the name that the teacher is shown" 
   })
 }
 
-// An earlier release saved these. The class of `enroll` has four rounds, and Ana has sung the
-// first. Beka is "Nino" and U+2800, Dato is U+202E and "oniN", and Luka is just U+2800.
-const old_0: [u8] = embed "../test/before_names/state.0"
-const old_1: [u8] = embed "../test/before_names/state.1"
-const old_end: [u8] = embed "../test/before_names/state.end"
-
 test "names that were already saved are shown in the same way, and can be changed"
     with scenarios, test_tabs {
-  play_on([("data/state.0", old_0), ("data/state.1", old_1), ("data/state.end", old_end)], () => {
+  play_on(before_names, () => {
     wait(24h * 14 + 1h)
     (tab, lukas) = (signed_in("tamar").open_tab("/"), "No name (Luka@example.com)")
     expect tab.texts(css(".stats dd")) == ["7 of 8", "4", "0", "1 of 1"]

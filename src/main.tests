@@ -7,8 +7,9 @@ import ./helpers/accounts { joined }
 // Starts the server and runs a scene.
 pub fn play(scene: fn()) { play_on([], scene) }
 
-// `files` are on the disk from the start. Put any settings that the server needs here.
-pub fn play_on(files: [(Str, [u8])], scene: fn()) {
+// `saved` has the files that are in the data folder from the start. Put any settings that the
+// server needs here.
+pub fn play_on(saved: [(Str, [u8])], scene: fn()) {
   settings: [Str] = [
     "ADMIN_EMAIL=tamar@example.com",
     "ADMIN_PASSWORD=a-password",
@@ -17,5 +18,7 @@ pub fn play_on(files: [(Str, [u8])], scene: fn()) {
     "SITE_URL=https://app.example",
   ]
 
+  paths = saved.map(((name, _)) => Text("data/{name}"))
+  files = List.filled_by(saved.size, i => (paths[i][..], saved[i].1))
   scenarios.run(main, settings: settings, files: files, scene)
 }

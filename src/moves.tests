@@ -11,7 +11,6 @@ import ./main { play }
 import ./my_rehearsals
 import ./my_slots
 import ./orders
-import ./people
 import ./rehearsals
 import ./turns
 
@@ -189,15 +188,10 @@ test "the planned three of a sung or broken slot aren't free in its round" with 
 
 // ## At the same time
 
-fn make_teacher(class: Class) -> TestClient {
-  _ = class.tamar.send(Server.people.set_role(class.eka.id, :teacher))
-  signed_in("Eka")
-}
-
 test "a move is refused if another teacher has just changed either place" with scenarios {
   play(() => {
     class = enroll()
-    eka = make_teacher(class)
+    eka = class.make_eka_a_teacher()
     class.plan(4, 1)
     tamars = seen_move(class.tamar, class.day, (3, 1), (1, 1))
     round = each(3, 1)
@@ -231,7 +225,7 @@ test "a place has changed if it's been filled, emptied or repaired, but others d
 test "of two moves at once that would together double-book someone, one is refused" with scenarios {
   play(() => {
     class = enroll()
-    teachers = [copy class.tamar, make_teacher(class)]
+    teachers = [copy class.tamar, class.make_eka_a_teacher()]
     class.plan(3, 2)
     calls_made = [1, 2].map(n => {
       Server.orders.move(class.day, seen_move(class.tamar, class.day, (n, 1), (3, n)))
@@ -382,7 +376,7 @@ test "a press is refused if Eka has changed either place, whether or not the pag
     with scenarios, test_tabs {
   play(() => {
     class = enroll()
-    eka = make_teacher(class)
+    eka = class.make_eka_a_teacher()
     class.plan(4, 1)
     tab = open_order(class)
     choose(tab, (3, 1), (1, 1))

@@ -1,7 +1,6 @@
 import tasks
 import test_tabs { css }
 import server/scenarios { Checkpoint, TestClient, anonymous, checkpoint, wait }
-import ./account
 import ./board
 import ./helpers/accounts { accept, id_of, invited, is_teacher, mailed_code, signed_in }
 import ./helpers/sample_class { Class, enroll }
@@ -21,9 +20,8 @@ test "a teacher invites another, demotes them, and disables them" with scenarios
     tab.type("Their email", "ann@example.com")
     tab.type("Their role", "Teacher")
     tab.click("Invite")
-    anonymous().send(Server.reset.set_password(mailed_code("ann", since), "a-password"))
 
-    ann = signed_in("ann")
+    ann = accept("ann", since)
     expect ann.send(Server.people.list()).size == 2
     tab.click("Account of ann")
     tab.click("Make a singer")
@@ -100,11 +98,11 @@ test "an invitee can be marked steady, and goes when the invitation is withdrawn
 test "making someone a teacher asks first" with scenarios, test_tabs {
   play(() => {
     ((ana, _), tab) = (invited("ana"), signed_in("tamar").open_tab("/singers"))
-    for (answer, is_teacher) in [("Cancel", false), ("Yes, make them one", true)] {
+    for (answer, is_made_one) in [("Cancel", false), ("Yes, make them one", true)] {
       tab.click("Account of ana")
       tab.click("Make a teacher")
       tab.click(answer)
-      expect ana.send(Server.account.me()).is_teacher == is_teacher
+      expect is_teacher(ana) == is_made_one
     }
   })
 }
@@ -160,7 +158,7 @@ test "inviting someone else at an invitee's address is refused, and the invitee 
     // Her link still works, and her role hasn't changed.
     anonymous().send(Server.reset.set_password(code, "a-password"))
     keti = signed_in("family")
-    expect not keti.send(Server.account.me()).is_teacher
+    expect not is_teacher(keti)
     expect keti.send(Server.my_parts.list())[0].voices.top is :steady
   })
 }
@@ -191,14 +189,14 @@ fn account_at(teacher: TestClient, mailbox: Str) -> Account {
 // singer. Tamar has invited Mari as a teacher, who is steady in the bass of Suliko.
 fn with_invitations(first_role: Role = :teacher) -> Class {
   class = enroll()
-  Class { tamar, eka, suliko, .. } = class
-  _ = tamar.send(Server.people.set_role(eka.id, :teacher))
+  Class { tamar, suliko, .. } = class
+  eka = class.make_eka_a_teacher()
   tamar.send(Server.people.invite("Mari", "mari@example.com", :teacher))
   mark(tamar, account_at(tamar, "mari").id, suliko, :bass)
-  eka.client.send(Server.people.invite("Eka B", "eka.b@example.com", first_role))
-  eka.client.send(Server.people.invite("Zaza", "zaza@example.com", :singer))
+  eka.send(Server.people.invite("Eka B", "eka.b@example.com", first_role))
+  eka.send(Server.people.invite("Zaza", "zaza@example.com", :singer))
   if first_role is :singer {
-    _ = eka.client.send(Server.people.set_role(account_at(tamar, "eka.b").id, :teacher))
+    _ = eka.send(Server.people.set_role(account_at(tamar, "eka.b").id, :teacher))
   }
 
   class

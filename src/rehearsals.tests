@@ -4,13 +4,13 @@ import server/scenarios { TestClient, kill, start, wait }
 import ../share/voices { ByVoice, Trio }
 import ./helpers/accounts { invited, joined, sign_in_by_form, signed_in }
 import ./helpers/dates { march, wait_until }
+import ./helpers/old_data { before_zones }
 import ./helpers/sample_choir { coming }
 import ./helpers/sample_class { Class, enroll }
 import ./helpers/teaching { add_song, mark, schedule_on }
 import ./main { play, play_on }
 import ./my_parts
 import ./my_rehearsals
-import ./people
 import ./turns
 
 fn timings(person: TestClient) -> List<Timing> {
@@ -372,16 +372,16 @@ test "a zone is found by its city, and an open form keeps its own" with scenario
 test "the form saves the time and place that it offered, though another teacher has scheduled"
     with scenarios, test_tabs {
   play(() => {
-    Class { tamar, eka, .. } = enroll()
-    _ = tamar.send(Server.people.set_role(eka.id, :teacher))
-    tab = tamar.open_tab("/rehearsals")
+    class = enroll()
+    eka = class.make_eka_a_teacher()
+    tab = class.tamar.open_tab("/rehearsals")
     tab.click("Schedule a rehearsal")
     tab.type("Day", "2027-03-22")
     tab.type("Note for the singers", "Bring water")
 
     starts = time.TimeOfDay { hour: 6, minute: 0, second: 0, ms: 0 }
     details = RehearsalDetails { starts, place: "Airport" }
-    eka.client.send(Server.rehearsals.schedule("Asia/Tbilisi", march(29), 1, details))
+    eka.send(Server.rehearsals.schedule("Asia/Tbilisi", march(29), 1, details))
     wait(1m)
     expect ["Starts at", "Place", "Time zone"].map(field => tab.value(field))
       == ["19:30", "St Nino's hall", "UTC"]
@@ -456,14 +456,9 @@ test "a series that meets a canceled rehearsal says so, and adds nothing" with s
   })
 }
 
-// The release before zones saved these, after Tamar scheduled March 2 from Tbilisi.
-const old_0: [u8] = embed "../test/before_zones/state.0"
-const old_1: [u8] = embed "../test/before_zones/state.1"
-const old_end: [u8] = embed "../test/before_zones/state.end"
-
 test "a rehearsal that was saved before zones keeps its day, and shows none"
     with scenarios, test_tabs {
-  play_on([("data/state.0", old_0), ("data/state.1", old_1), ("data/state.end", old_end)], () => {
+  play_on(before_zones, () => {
     wait(1m)
     zone = each("Asia/Tbilisi", "America/New_York")
     tab = device_in(zone, "tamar")

@@ -118,12 +118,11 @@ test "the form plans the numbers that it offered, and asks, though another teach
   is_planned = each(true, false)
   play(() => {
     class = enroll()
-    Class { tamar, eka, day, .. } = class
-    _ = tamar.send(Server.people.set_role(eka.id, :teacher))
+    eka = class.make_eka_a_teacher()
     if is_planned { class.plan(4, 1) }
     tab = open_order(class)
     tab.click(if is_planned { "Plan again" } else { "Plan the evening" })
-    eka.client.send(Server.orders.plan(day, 2, 3, true))
+    eka.send(Server.orders.plan(class.day, 2, 3, true))
     wait(1m)
     offered = if is_planned { 4 } else { 12 }
     expect (tab.value("Rounds"), tab.value("Rooms")) == ("{offered}", "1")

@@ -1,4 +1,7 @@
 // The people in a scene: signing them in, and what they do to their own accounts.
+//
+// `Server.FILE.NAME(…)` makes the call that the page would. A client's `send` sends it and returns
+// the result, or fails as it would on the page. `post_call` returns the whole reply.
 import calls { Edit }
 import test_tabs { BrowserTab }
 import server/scenarios {
@@ -16,8 +19,6 @@ pub fn signed_in(name: Str) -> TestClient {
   as_user(name).with_login(anonymous().post_call(signing_in))
 }
 
-// `Server.FILE.NAME(…)` makes the call that the page would. A client's `send` sends it and returns
-// the result, or fails as it would on the page. `post_call` returns the whole reply.
 pub fn joined(name: Str) -> TestClient {
   if not anyone_may_join { return invited(name).0 }
   since = checkpoint()
@@ -33,12 +34,11 @@ pub fn post_join(name: Str, code: Text?) -> Reply {
 pub fn invited(name: Str, role: Role = :singer) -> (TestClient, Text) {
   (tamar, since) = (signed_in("tamar"), checkpoint())
   tamar.send(Server.people.invite(name, "{name}@example.com", role))
-  anonymous().send(Server.reset.set_password(mailed_code(name, since), "a-password"))
-  invitee = signed_in(name)
+  invitee = accept(name, since)
   (copy invitee, id_of(invitee))
 }
 
-// Uses the newest link that they've been mailed.
+// Accepts an invitation by the newest link that they've been mailed, and signs them in.
 pub fn accept(mailbox: Str, since: Checkpoint) -> TestClient {
   anonymous().send(Server.reset.set_password(mailed_code(mailbox, since), "a-password"))
   signed_in(mailbox)

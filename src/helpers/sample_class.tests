@@ -6,6 +6,7 @@ import ../../share/progress { Outcome }
 import ../../share/voices { ByVoice, Trio }
 import ../board
 import ../orders { Rooms, Rounds }
+import ../people
 import ../running_order { RunningOrder }
 import ../turns
 import ./accounts { signed_in }
@@ -47,6 +48,12 @@ pub fn enroll(today: Int = 15) -> Class {
   for id in [copy eka.id, copy nino.id] { mark(tamar, id, suliko, :top) }
   for id in [copy gio.id, copy luka.id] { mark(tamar, id, suliko, :bass) }
   Class { tamar, ana, beka, dato, eka, gio, luka, nino, chakrulo, suliko, day }
+}
+
+// Returns Eka's client.
+pub fn Class.make_eka_a_teacher(self) -> TestClient {
+  _ = @tamar.send(Server.people.set_role(@eka.id, :teacher))
+  @eka.client
 }
 
 pub fn Class.plan(self, rounds: Rounds, rooms: Rooms) {
