@@ -1,12 +1,13 @@
 import server/saved_state
+import ../share/attendance { Attendance }
 import ../share/voices { Standing }
+import ./helpers/sample_rows { Member, learner, state_of, steady_in, today }
 import ./state { Song, SongDetails }
-import ./trios { Member, choir_of, day, learner, steady_in }
 
 // No name here is shared, so nobody needs an account.
 fn plan_of(db: State) -> Plan {
   accounts = saved_state.fake_tx("", Moment.epoch(), 0).members
-  for_day(db, day, roster.roll(db, accounts, day))
+  for_day(db, today, roster.roll(db, accounts, today))
 }
 
 fn ids(singers: ByVoice<Person>) -> Text {
@@ -20,13 +21,13 @@ fn gap_texts(shortage: Shortage) -> List<Text> {
 
 test "the suggestions share the work among the steady singers" {
   (top, bass) = (steady_in([:top]), steady_in([:bass]))
-  plan = plan_of(choir_of([learner, learner, learner, top, bass, bass]))
+  plan = plan_of(state_of([learner, learner, learner, top, bass, bass]))
   expect plan.practices.map(it => ids(it.suggested)) == ["3 0 4", "3 1 5", "3 2 4"]
   expect plan.practices.map(it => it.trio_count) == [2, 2, 2]
 }
 
 test "someone who is needed on top isn't offered for the bass" {
-  plan = plan_of(choir_of([learner, steady_in([:top, :bass]), steady_in([:bass])]))
+  plan = plan_of(state_of([learner, steady_in([:top, :bass]), steady_in([:bass])]))
   expect plan.practices[0].choices.bass.map(it => it.id) == ["2"]
 }
 
@@ -38,19 +39,19 @@ test "a shortage names just the lacking voice, and those who could fill it" {
     Member { ..bass, attendance: :away, has_left: true },
     Member { ..top, attendance: :away },
   ]
-  shortage = copy plan_of(choir_of([learner, top] + absent)).shortages[0]
+  shortage = copy plan_of(state_of([learner, top] + absent)).shortages[0]
   expect gap_texts(shortage) == ["bass: 2 3"] and shortage.only_supporter is none
 }
 
 test "a shortage says when one person is all there is for both voices" {
   away = Member { ..steady_in([:bass]), attendance: :away }
-  shortage = copy plan_of(choir_of([learner, steady_in([:top, :bass]), away])).shortages[0]
+  shortage = copy plan_of(state_of([learner, steady_in([:top, :bass]), away])).shortages[0]
   expect gap_texts(shortage) == ["top: ", "bass: 2"] and shortage.only_supporter?.id == "1"
 }
 
 test "a song that's been put away has no trios and no shortages" {
-  var db = choir_of([learner, steady_in([:top]), steady_in([each(Voice.bass, Voice.top)])])
-  db.songs.put("song", Song { details: SongDetails { title: "Suliko" }, is_put_away: true })
+  var db = state_of([learner, steady_in([:top]), steady_in([each(Voice.bass, Voice.top)])])
+  db.songs.put("0", Song { details: SongDetails { title: "Song 0" }, is_put_away: true })
   expect plan_of(db) == Plan {}
 }
 
@@ -65,7 +66,7 @@ fn model_trios(members: [Member], learner_at: Int, voice: Voice) -> List<List<In
         places: List<Int> = [top, middle, bass]
         fits = Voice.all.all(sung => {
           member = members[places[Int(sung)]]
-          is_here(member) and (sung == voice or member.voices.of(sung) is :steady)
+          is_here(member) and (sung == voice or member.songs[0].of(sung) is :steady)
         })
 
         if fits and Set.of(places).size == 3 and places[Int(voice)] == learner_at {
@@ -81,9 +82,9 @@ fn model_trios(members: [Member], learner_at: Int, voice: Voice) -> List<List<In
 fn is_here(member: Member) -> Bool { member.attendance is :coming and not member.has_left }
 
 fn check_part(plan: Plan, members: [Member], learner_at: Int, voice: Voice) {
-  part = Part { singer: "{learner_at}", song: "song", voice }
+  part = Part { singer: "{learner_at}", song: "0", voice }
   member = members[learner_at]
-  is_planned = is_here(member) and member.voices.of(voice) is :learning
+  is_planned = is_here(member) and member.songs[0].of(voice) is :learning
   expected = if is_planned { model_trios(members, learner_at, voice) } else { [] }
   expect plan.shortages.count(it => it.part == part)
     == if is_planned and expected.is_empty() { 1 } else { 0 }
@@ -101,10 +102,16 @@ fn check_part(plan: Plan, members: [Member], learner_at: Int, voice: Voice) {
 // Three members always come, since a choir that's all drawn at random seldom has a trio.
 test "each learner who is there gets the model's trios, or a shortage if it has none" (
   regulars: [ByVoice<Standing>; 3],
-  others: [Member; 4],
+  others: [(ByVoice<Standing>, Attendance, Bool); 4],
 ) {
-  members = regulars.map(voices => Member { voices }) + others
-  plan = plan_of(choir_of(members))
+  members = regulars.map(voices => Member { songs: [voices] })
+    + others.map(((voices, attendance, has_left)) => Member {
+      songs: [voices],
+      attendance,
+      has_left,
+    })
+
+  plan = plan_of(state_of(members))
   for learner_at in 0..members.size {
     for voice in Voice.all { check_part(plan, members, learner_at, voice) }
   }

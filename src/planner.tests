@@ -2,10 +2,9 @@ import calls { Seen }
 import server/saved_state
 import ../share/voices { Standing }
 import ./helpers/order_model { Evening }
+import ./helpers/sample_rows { Member, state_of, today }
 import ./moves { Move, Place }
 import ./state { Singer, Song, SongDetails, Turn, empty_state }
-
-const today = Date { year: 2027, month: 3, day: 15 }
 
 // Everyone is coming, and their ids are their names. In both songs, Ana and Beka are learning the
 // middle, Eka and Nino are steady on top, and Gio and Luka in the bass.
@@ -126,8 +125,8 @@ type Rank = Int where 0 <= it <= 9
 type DayOfMarch = Int where 12 <= it <= 16
 type FewRounds = Int where 1 <= it <= 8
 
-// Names sort by `rank`, and the two songs are "0" and "1".
-data Member { rank: Rank, songs: [ByVoice<Standing>; 2] }
+// Nine who are all coming, each with the rank of their name and their standings in two songs.
+type Drawn = [(Rank, [ByVoice<Standing>; 2]); 9]
 
 // `pick` chooses among the members, or among the sound trios.
 type Event =
@@ -135,22 +134,6 @@ type Event =
   | drop_out(pick: u8)
   | mark(pick: u8, Standing)
   | put_away
-
-fn state_of(members: [Member]) -> State {
-  var db = empty_state()
-  for i, member in members {
-    db.singers.put("{i}", Singer("Singer {member.rank}"))
-    db.set_attendance(today, "{i}", :coming)
-    for song, voices in member.songs {
-      db.songs.put("{song}", Song { details: SongDetails { title: "Song {song}" } })
-      for voice in Voice.all {
-        db.set_standing(Part { singer: "{i}", song: "{song}", voice }, voices.of(voice))
-      }
-    }
-  }
-
-  db
-}
 
 fn sound_trios(db: State, ids: [Text]) -> List<Trio> {
   var found = List<Trio>()
@@ -168,6 +151,11 @@ fn sound_trios(db: State, ids: [Text]) -> List<Trio> {
   }
 
   found
+}
+
+fn evening_of(db: State, members: Drawn) -> Evening {
+  roll = List.filled_by(9, i => i).sorted_by(i => members[i].0).map(i => "{i}")
+  Evening { day: today.day, roll, sound: sound_trios(db, roll), turns: [] }
 }
 
 fn happen(events: [Event], edit db: State, edit evening: Evening) {
@@ -200,16 +188,15 @@ fn recorded_in(evening: Evening) -> List<Trio> {
 }
 
 test "planning and repairing agree with the model" (
-  members: [Member; 9],
+  members: Drawn,
   history: [(u8, DayOfMarch); 8],
   rounds: FewRounds,
   rooms: Rooms,
   changes: [[Event; 3]; 2],
 ) {
   set_time_limit(2m)
-  var db = state_of(members)
-  roll = List.filled_by(9, i => i).sorted_by(i => members[i].rank).map(i => "{i}")
-  var evening = Evening { day: today.day, roll, sound: sound_trios(db, roll), turns: [] }
+  var db = state_of(members.map(((rank, songs)) => Member { rank, songs }))
+  var evening = evening_of(db, members)
   happen(history.map(((pick, day)) => Event.turn(pick, day)), edit db, edit evening)
   var order = new_order(db, today, recorded_in(evening), rounds, rooms)
   expect order.slots == evening.plan(rounds, rooms)
@@ -224,15 +211,14 @@ test "planning and repairing agree with the model" (
 
 // Each move picks a slot, a round and a room.
 test "moving agrees with the model, and so does a repair that follows" (
-  members: [Member; 9],
+  members: Drawn,
   rounds: FewRounds,
   rooms: Rooms,
   changes: [([Event; 2], [(u8, u8, u8); 8]); 2],
 ) {
   set_time_limit(2m)
-  var db = state_of(members)
-  roll = List.filled_by(9, i => i).sorted_by(i => members[i].rank).map(i => "{i}")
-  var evening = Evening { day: today.day, roll, sound: sound_trios(db, roll), turns: [] }
+  var db = state_of(members.map(((rank, songs)) => Member { rank, songs }))
+  var evening = evening_of(db, members)
   accounts = saved_state.fake_tx("tamar", Moment.epoch(), 0).members
   var order = new_order(db, today, [], rounds, rooms)
   for (events, picks) in changes {

@@ -1,51 +1,8 @@
-import ../share/attendance { Attendance }
-import ../share/voices { by_voice }
-import ./state { Singer, Song, SongDetails, empty_state }
-
-pub const day = Date { year: 2027, month: 3, day: 4 }
-
-// One singer in a choir that sings one song.
-pub data Member {
-  voices: ByVoice<Standing>,
-  attendance: Attendance = :coming,
-  has_left: Bool = false,
-}
-
-// Each singer's id is their place in the list.
-pub fn choir_of(members: [Member]) -> State {
-  var db = empty_state()
-  db.songs.put("song", Song { details: SongDetails { title: "Suliko" } })
-  for i, member in members {
-    singer: Text = "{i}"
-    var row = Singer("Singer {i}")
-    row.has_left = member.has_left
-    db.singers.put(singer, row)
-    db.set_attendance(day, singer, member.attendance)
-    for voice in Voice.all {
-      db.set_standing(Part { singer, song: "song", voice }, member.voices.of(voice))
-    }
-  }
-
-  db
-}
-
-pub fn steady_in(voices: [Voice]) -> Member {
-  Member {
-    voices: by_voice(voice => if voices.has(voice) {
-      Standing.steady
-    } else {
-      Standing.not_started
-    }),
-  }
-}
-
-pub const learner = Member {
-  voices: ByVoice { top: :not_started, middle: :learning, bass: :not_started },
-}
+import ./helpers/sample_rows { Member, learner, state_of, steady_in, today }
 
 // The trios for the first member's middle voice. "1 0 2" has 1 on top and 2 in the bass.
 fn trios_of(members: [Member]) -> List<Text> {
-  trios = possible(choir_of(members), day, Part { singer: "0", song: "song", voice: :middle })
+  trios = possible(state_of(members), today, Part { singer: "0", song: "0", voice: :middle })
   trios.map(trio => "{trio.singers.top} {trio.singers.middle} {trio.singers.bass}")
 }
 
@@ -57,7 +14,7 @@ test "every pair of steady singers makes a trio, once" {
 
 test "nobody sings two voices at once, even the learner" {
   expect trios_of([learner, steady_in([:top, :bass])]).is_empty()
-  versatile = Member { voices: ByVoice { top: :steady, middle: :learning, bass: :steady } }
+  versatile = Member { songs: [ByVoice { top: :steady, middle: :learning, bass: :steady }] }
   expect trios_of([versatile, steady_in([:bass])]).is_empty()
 }
 
@@ -67,7 +24,7 @@ test "a supporter has to be there, and steady in that very voice" {
     Member { ..bass, attendance: :away },
     Member { ..bass, attendance: :unanswered },
     Member { ..bass, has_left: true },
-    Member { voices: ByVoice { top: :steady, middle: :steady, bass: :learning } },
+    Member { songs: [ByVoice { top: :steady, middle: :steady, bass: :learning }] },
   )
   expect trios_of([learner, top, no_help]).is_empty()
 }
