@@ -6,7 +6,7 @@ import ../share/voices { ByVoice, Trio, Voice }
 import ./account
 import ./helpers/accounts { id_of, is_teacher, rename, signed_in }
 import ./helpers/old_data { before_names }
-import ./helpers/sample_class { enroll, open_order }
+import ./helpers/sample_class { Class, enroll, open_order }
 import ./helpers/sample_namesakes { Namesakes, two_ninos }
 import ./helpers/screens { roll, rooms_in }
 import ./helpers/teaching { add_song, mark, schedule_on }
@@ -335,6 +335,19 @@ test "a blank braille cell makes no new name, and an override doesn't turn one a
     anas = class.ana.client.open_tab("/")
     expect turn_headings(anas)[1] == "Mar 15, 2027, with Nino and Gio"
     expect not anas.received_text().contains("@example.com")
+  })
+}
+
+test "someone who calls himself No name is shown with his address, except to himself"
+    with scenarios, test_tabs {
+  play(() => {
+    Class { tamar, beka, dato, .. } = enroll()
+    rename(beka.client, "No name")
+    rename(dato.client, "Ni\u{200b}no")
+    (datos, bekas) = ("Ni\u{200b}no (Dato@example.com)", "No name (Beka@example.com)")
+    expect roll(tamar.open_tab("/"))
+      == ["Ana", "Eka", "Gio", "Luka", ninos_label, datos, bekas, "Teacher"]
+    expect beka.client.send(Server.account.me()).name == "No name"
   })
 }
 

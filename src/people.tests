@@ -238,6 +238,33 @@ test "disabling a singer, or changing someone who's only invited, changes nobody
   })
 }
 
+test "disabling a teacher again changes no invitation, but making her a singer then does"
+    with scenarios, test_tabs {
+  play(() => {
+    class = enroll()
+    Class { tamar, eka, .. } = class
+    _ = class.make_eka_a_teacher()
+    _ = tamar.send(Server.people.set_disabled(eka.id, true))
+    for name in ["Zaza", "Mari", "Keti"] {
+      tamar.send(Server.people.invite(name, "{name}@example.com", :teacher))
+    }
+
+    expect tamar.send(Server.people.set_disabled(eka.id, true)) == []
+    tab = tamar.open_tab("/singers")
+    tab.click("Account of Eka")
+    tab.click("Make a singer")
+    expect tab.texts(css(".toast")) == ["Keti, Mari and Zaza are now invited as singers. ×"]
+  })
+}
+
+test "a teacher can't set her own role, even to the one that she has" with scenarios {
+  play(() => {
+    tamar = signed_in("tamar")
+    giving = Server.people.set_role(id_of(tamar), each(Role.singer, Role.teacher))
+    expect tamar.send(giving) fails e and e.kind is :forbidden
+  })
+}
+
 // Eka is a teacher, Luka is a singer, and Keti and Mari are invited to be teachers.
 type Who = eka | luka | keti | mari
 type Change = invite(Role) | set_role(Role) | disable | enable | accept

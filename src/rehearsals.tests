@@ -2,15 +2,17 @@ import tasks
 import test_tabs { BrowserTab, css, open_blank_tab, role }
 import server/scenarios { TestClient, kill, start, wait }
 import ../share/voices { ByVoice, Trio }
+import ./board
 import ./helpers/accounts { invited, joined, sign_in_by_form, signed_in }
 import ./helpers/dates { march, wait_until }
 import ./helpers/old_data { before_zones }
 import ./helpers/sample_choir { coming }
 import ./helpers/sample_class { Class, enroll }
-import ./helpers/teaching { add_song, mark, schedule_on }
+import ./helpers/teaching { add_song, mark, schedule_on, seen_move }
 import ./main { play, play_on }
 import ./my_parts
 import ./my_rehearsals
+import ./orders
 import ./turns
 
 fn timings(person: TestClient) -> List<Timing> {
@@ -149,6 +151,30 @@ test "removing a canceled rehearsal asks first, since its answers go too"
     expect ana.send(Server.my_rehearsals.list()).map(it => it.attendance) == [:coming]
     tab.click("Keep it")
     expect ana.send(Server.my_rehearsals.list()).map(it => it.attendance) == [:coming]
+  })
+}
+
+test "a rehearsal that's both canceled and over is refused as canceled, but its roll can be corrected"
+    with scenarios {
+  play(() => {
+    class = enroll()
+    Class { tamar, ana, day, .. } = class
+    class.plan(4, 1)
+    moving = seen_move(tamar, day, (3, 1), (1, 1))
+    tamar.send(Server.rehearsals.set_canceled(day, true))
+    wait(24h)
+
+    why = "That rehearsal has been canceled."
+    expect class.plan(4, 1) fails e and e.message == why
+    expect class.repair() fails e and e.message == why
+    expect tamar.send(Server.orders.move(day, moving)) fails e and e.message == why
+    expect class.record(class.in_chakrulo(ana)) fails e and e.message == why
+    expect ana.client.send(Server.my_rehearsals.answer(day, :away)) fails e and e.message == why
+
+    tamar.send(Server.board.set_attendance(ana.id, day, :away))
+    board = tamar.send(Server.board.on_day(day))
+    expect board.rehearsal.timing is :past and board.rehearsal.is_canceled
+    expect (board.roll[0].person.label, board.roll[0].attendance) == ("Ana", :away)
   })
 }
 
@@ -391,6 +417,19 @@ test "the form saves the time and place that it offered, though another teacher 
 
     tab.click("Schedule a rehearsal")
     expect tab.value("Place") == "Airport"
+  })
+}
+
+test "with no rehearsal coming up, the form offers the last zone, but not its time or place"
+    with scenarios, test_tabs {
+  play(() => {
+    _ = schedule_on(enroll().tamar, march(22), zone: "Asia/Tbilisi")
+    wait_until(march(23), 9, 0)
+    tab = signed_in("tamar").open_tab("/rehearsals")
+    expect tab.is_visible("No rehearsal is coming up.")
+    tab.click("Schedule a rehearsal")
+    expect ["Day", "Starts at", "Place", "Time zone"].map(field => tab.value(field))
+      == ["2027-03-23", "19:00", "", "Asia/Tbilisi"]
   })
 }
 

@@ -41,6 +41,24 @@ test "a slot says why it's broken, and is waiting again once that's put right" w
   })
 }
 
+test "a broken slot names who is away first, and a refused turn names the highest voice first"
+    with scenarios {
+  play(() => {
+    class = enroll()
+    Class { tamar, dato, eka, luka, suliko, day, .. } = class
+    class.plan(4, 1)
+    tamar.send(Server.board.set_attendance(eka.id, day, :unanswered))
+    tamar.send(Server.board.set_attendance(luka.id, day, :away))
+    trio = class.in_suliko(dato, eka, luka)
+    expect class.slots() == four_rounds[..2] + four_rounds[2..].map(it => "{it} Luka isn't coming.")
+    expect class.record(trio) fails e and e.message == "Eka isn't marked as coming."
+
+    tamar.send(Server.songs.set_put_away(suliko, true))
+    expect class.slots()[2..] == four_rounds[2..].map(it => "{it} Suliko has been put away.")
+    expect class.record(trio) fails e and e.message == "That song has been put away for now."
+  })
+}
+
 test "a sung slot shows its latest turn, whatever has become of its trio" with scenarios {
   play(() => {
     class = enroll()
@@ -113,6 +131,26 @@ test "a teacher plans two rounds in three rooms, and is asked before planning ag
   })
 }
 
+test "a card names who could stand in, and a slot doesn't" with scenarios, test_tabs {
+  play(() => {
+    class = enroll()
+    class.plan(4, 1)
+    tab = open_order(class)
+    expect tab.texts(css(".slot .stave dd > *")) == [
+      "Ana", "learner", "Nino", "Gio",
+      "Beka", "learner", "Nino", "Gio",
+      "Eka", "Dato", "learner", "Luka",
+      "Eka", "Ana", "learner", "Luka",
+    ]
+
+    tab.click("Trios")
+    expect tab.texts(css(".song-trios:last-child .stave dd > *")) == [
+      "Eka", "or Nino", "Ana", "is learning", "Luka", "or Gio",
+      "Eka", "or Nino", "Dato", "is learning", "Luka", "or Gio",
+    ]
+  })
+}
+
 test "the form plans the numbers that it offered, and asks, though another teacher has planned"
     with scenarios, test_tabs {
   is_planned = each(true, false)
@@ -150,6 +188,23 @@ test "a learner who has no trio is left out too, and is marked as lacking suppor
     beka.client.send(Server.my_rehearsals.answer(day, :away))
     wait(5s)
     expect left_out(tab) == "Left out: Dato"
+  })
+}
+
+test "a learner who is left out is only marked if none of their parts has a trio"
+    with scenarios, test_tabs {
+  play(() => {
+    class = enroll()
+    Class { tamar, dato, nino, chakrulo, suliko, day, .. } = class
+    mark(tamar, dato.id, chakrulo, :top, :learning)
+    nino.client.send(Server.my_rehearsals.answer(day, :away))
+    class.plan(1, 1)
+    expect class.slots() == ["1.1 Ana/Suliko (Eka, Gio)"]
+    expect tamar.open_tab("/").texts(css(".shortage h3")) == ["Ana", "Beka", "Dato"]
+    expect left_out(open_order(class)) == "Left out: Beka (lacking support), Dato"
+
+    tamar.send(Server.songs.set_put_away(suliko, true))
+    expect class.left_out() == ["Ana", "Beka", "Dato"].map(name => "{name} (lacking support)")
   })
 }
 
