@@ -52,6 +52,9 @@ pub fn Trio.part(self) -> Part {
   Part { singer: @singers.of(@learning), song: @song, voice: @learning }
 }
 
+// From the higher voice down.
+pub fn Trio.supporters(self) -> List<Text> { @learning.others().map(voice => @singers.of(voice)) }
+
 pub fn Trio.has(self, singer: Str) -> Bool {
   @singers.top == singer or @singers.middle == singer or @singers.bass == singer
 }

@@ -111,13 +111,13 @@ input.zone { width: 100% }
 .board-header { display: flex; flex-wrap: nowrap; align-items: center; gap: 1rem }
 .lacking { color: var(--lacking) }
 
-.plan-notice { margin-bottom: 1.5rem }
-.plan { display: grid; gap: 2rem; align-items: start }
+.cards-notice { margin-bottom: 1.5rem }
+.cards-panel { display: grid; gap: 2rem; align-items: start }
 @media (min-width: 60rem) {
-  .plan { grid-template-columns: 1fr 19rem }
+  .cards-panel { grid-template-columns: 1fr 19rem }
   .shortages { order: 1 }
 }
-.plan-songs { display: grid; gap: 2rem }
+.cards-by-song { display: grid; gap: 2rem }
 .song-trios, .shortages { display: grid; gap: .75rem }
 .song-trios h2 a { color: inherit; text-decoration: none }
 .song-trios h2 small { margin-inline-start: .25rem; font-family: var(--font-sans); font-weight: 400; color: var(--muted-foreground) }

@@ -1,26 +1,30 @@
 // The teacher's view of one rehearsal.
 import fields
+import json { Json }
 import time { Date }
 import server/backend { Now, Staff, User }
 import server/members { Members }
 import ../share/attendance { Attendance }
 import ./access
-import ./plan { Plan }
 import ./rehearsals { RehearsalInfo }
+import ./right_cards
 import ./right_order
-import ./right_plan
 import ./roster { RollEntry }
 import ./running_order { RunningOrder }
 import ./state { State, database }
+import ./trio_cards { Cards }
 import ./turns { TurnInfo }
 
 pub data Board {
   rehearsal: RehearsalInfo,
   roll: List<RollEntry>,
-  plan: Plan,
+  cards: Cards,
   order: RunningOrder?,  // none until it's planned, and while the rehearsal is canceled
   turns: List<TurnInfo>,
 }
+
+// The field keeps its first name in a reply, since open tabs and scripts go by that.
+pub Board is Json { cards as "plan" }
 
 // A query that takes `db` can't read the accounts, so this reads both for itself.
 export query on_day(staff: Staff, now: Now, day: Date) -> Board {
@@ -30,15 +34,15 @@ export query on_day(staff: Staff, now: Now, day: Date) -> Board {
 }
 
 fn board_for(teacher: User, db: State, accounts: Members, now: Moment, day: Date) -> Board {
-  // This is what the teacher gets. A canceled rehearsal has a roll, but nobody on its plan.
+  // This is what the teacher gets. A canceled rehearsal has a roll, but no cards.
   claim if succeeds {
     roster.is_roll(result.roll, db, day)
       and roster.has_right_labels(result.roll, db, accounts)
       and db.rehearsals.row(day) is some(saved)
       and if saved.is_canceled {
-        result.plan == Plan {}
+        result.cards == Cards {}
       } else {
-        right_plan.is_right(result.plan, db, day, result.roll)
+        right_cards.is_right(result.cards, db, day, result.roll)
       }
   }
 
@@ -55,17 +59,15 @@ fn board_for(teacher: User, db: State, accounts: Members, now: Moment, day: Date
 
   rehearsal = RehearsalInfo(day, rehearsals.saved_rehearsal(db, day), now)
   roll = roster.roll(db, accounts, day)
-  var days_plan = if rehearsal.is_canceled { Plan {} } else { plan.for_day(db, day, roll) }
-  for edit practice in days_plan.practices {
-    practice.progress = turns.progress_in(db, teacher, practice.part)
-  }
+  var cards = if rehearsal.is_canceled { Cards {} } else { trio_cards.for_day(db, day, roll) }
+  for edit card in cards.ready { card.progress = turns.progress_in(db, teacher, card.part) }
 
   saved_order = if rehearsal.is_canceled { none } else { db.order_on(day) }
   order = saved_order.map(it => {
-    running_order.show(db, accounts, day, it, access.turns_on(db, teacher, day), roll, days_plan)
+    running_order.show(db, accounts, day, it, access.turns_on(db, teacher, day), roll, cards)
   })
 
-  Board { rehearsal, roll, plan: days_plan, order, turns: turns.on_day(db, accounts, teacher, day) }
+  Board { rehearsal, roll, cards, order, turns: turns.on_day(db, accounts, teacher, day) }
 }
 
 pub data EarlierRehearsal { key day: Date, is_canceled: Bool, came: Int, turns: Int }

@@ -384,7 +384,7 @@ fn Real.check_board(self, model: Model, day: Day) {
   )
 
   possible = model.trios(day)
-  var practices = List<(Part, Int, Int, Int)>(), shortages = List<Part>()
+  var ready = List<(Part, Int, Int, Int)>(), shortages = List<Part>()
   for song in Song.all {
     if model.put_away.has(song) or not model.is_on(day) { continue }
     for who in model.in_choir() {
@@ -397,16 +397,15 @@ fn Real.check_board(self, model: Model, day: Day) {
         if trio_count == 0 {
           shortages.push(@part(part))
         } else {
-          practices.push((@part(part), trio_count, held, sung.size))
+          ready.push((@part(part), trio_count, held, sung.size))
         }
       }
     }
   }
 
-  expect shown.plan.practices.map(
-    it => (it.part, it.trio_count, it.progress.held, it.progress.total)
-  ) == practices
-  expect shown.plan.shortages.map(it => it.part) == shortages
+  expect shown.cards.ready.map(it => (it.part, it.trio_count, it.progress.held, it.progress.total))
+    == ready
+  expect shown.cards.shortages.map(it => it.part) == shortages
   @check_order(shown.order, model, day)
 }
 

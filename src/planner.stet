@@ -1,7 +1,6 @@
 // Choosing the trio for each slot of a running order. NOTES.md numbers the three rules for that.
 import time { Date }
 import ../share/voices { ByVoice, Part, Trio, Voice, by_voice }
-import ./plan
 import ./right_order { has_slot, is_empty_room, is_settled }
 import ./roster
 import ./songs { SongName }
@@ -71,11 +70,11 @@ pub fn repaired(db: State, day: Date, recorded: [Trio], order: Order) -> Order {
   Order { ..order, slots: planner.slots.sorted_by(it => (it.round, it.room)) }
 }
 
-// A part that someone is learning, and who is there for each of its voices, in the roll's order.
-type Card { part: Part, there: ByVoice<List<Text>> }
+// A part that could still get a slot, and who is there for each of its voices, in the roll's order.
+type OpenPart { part: Part, there: ByVoice<List<Text>> }
   claim every id in @there.of(@part.voice) { id == @part.singer }
 
-fn Card.new(db: State, day: Date, part: Part, present: [Text]) -> Card {
+fn OpenPart.new(db: State, day: Date, part: Part, present: [Text]) -> OpenPart {
   claim result.part == part
   claim if every id: Text { present.has(id) == db.is_present(day, id) } {
     every trio: Trio {
@@ -88,16 +87,16 @@ fn Card.new(db: State, day: Date, part: Part, present: [Text]) -> Card {
   }
 
   there = by_voice(voice => present.filter(id => trios.is_candidate(db, day, part, voice, id)))
-  Card { part, there }
+  OpenPart { part, there }
 }
 
 // The parts that have no turn at this rehearsal, in the order that rules 1 and 2 give them while
 // nobody has a turn tonight.
-fn unsung_cards(db: State, day: Date) -> List<Card> {
-  claim every card in result { card.offers_only_waiting(db, day) }
+fn open_parts(db: State, day: Date) -> List<OpenPart> {
+  claim every open_part in result { open_part.offers_only_waiting(db, day) }
   claim every trio: Trio {
     if db.waits(day, trio) {
-      any card in result { card.offers(trio) }
+      any open_part in result { open_part.offers(trio) }
     }
   }
 
@@ -127,7 +126,7 @@ fn unsung_cards(db: State, day: Date) -> List<Card> {
     if db.waits(day, trio) { parts.has(trio.part()) }
   }
 
-  parts.map(part => Card(db, day, part, present))
+  parts.map(part => OpenPart(db, day, part, present))
 }
 
 fn unsung_parts(db: State, day: Date, learner: Str, in_use: [SongName]) -> List<Part> {
@@ -145,7 +144,7 @@ fn unsung_parts(db: State, day: Date, learner: Str, in_use: [SongName]) -> List<
   }
 
   in_use
-    .flat_map(song => plan.learned_by(db, learner, song.id))
+    .flat_map(song => trios.learned_by(db, learner, song.id))
     .filter(part => not db.is_sung(day, part))
     .sorted_by(part => last_before(day, db.days_sung(part)))
 }
@@ -155,15 +154,15 @@ fn last_before(day: Date, oldest_first: [Date]) -> List<Date> {
   oldest_first.filter(it => it < day).last_items(1)
 }
 
-// `cards` has the parts that have no slot or turn. The two maps count each singer's turns tonight.
+// `open` has the parts that have no slot or turn. The two maps count each singer's turns tonight.
 type Planner {
   slots: List<Slot>,
-  cards: List<Card>,
+  open: List<OpenPart>,
   as_learner: Map<Text, Int> = Map(),
   as_supporter: Map<Text, Int> = Map(),
 }
-  claim every card in @cards {
-    every slot in @slots { slot.trio.part() != card.part }
+  claim every open_part in @open {
+    every slot in @slots { slot.trio.part() != open_part.part }
   }
 
 fn Planner.new(db: State, day: Date, recorded: [Trio], slots: [Slot]) -> Planner {
@@ -171,10 +170,7 @@ fn Planner.new(db: State, day: Date, recorded: [Trio], slots: [Slot]) -> Planner
   claim result.misses_none(db, day)
 
   planned = Set.of(slots.map(it => it.trio.part()))
-  var planner = Planner {
-    slots,
-    cards: unsung_cards(db, day).filter(it => not planned.has(it.part)),
-  }
+  var planner = Planner { slots, open: open_parts(db, day).filter(it => not planned.has(it.part)) }
 
   for trio in recorded { planner.count(trio) }
   for slot in slots {
@@ -185,19 +181,19 @@ fn Planner.new(db: State, day: Date, recorded: [Trio], slots: [Slot]) -> Planner
 }
 
 fn Planner.count(edit self, trio: Trio) {
-  claim identical(@slots, old @slots) and identical(@cards, old @cards)
+  claim identical(@slots, old @slots) and identical(@open, old @open)
 
   @as_learner.get_or_insert(trio.part().singer, 0) += 1
-  for singer in plan.supporters(trio) { @as_supporter.get_or_insert(singer, 0) += 1 }
+  for singer in trio.supporters() { @as_supporter.get_or_insert(singer, 0) += 1 }
 }
 
 // The room keeps the part that it `had` if that can be chosen, and stays empty if no part can.
 fn Planner.fill(edit self, round: Int, room: Int, had: Part? = none) {
-  claim every card in @cards { (old @cards).has(card) }
-  claim every card in old @cards { @cards.has(card) or has_slot(@slots, card.part) }
-  claim not is_empty_room(@slots, round, room) or every card in @cards {
+  claim every open_part in @open { (old @open).has(open_part) }
+  claim every open_part in old @open { @open.has(open_part) or has_slot(@slots, open_part.part) }
+  claim not is_empty_room(@slots, round, room) or every open_part in @open {
     every trio: Trio {
-      if card.offers(trio) { right_order.is_busy(@slots, round, trio) }
+      if open_part.offers(trio) { right_order.is_busy(@slots, round, trio) }
     }
   }
 
@@ -206,7 +202,7 @@ fn Planner.fill(edit self, round: Int, room: Int, had: Part? = none) {
     (old @slots).has(slot)
       or (slot.round == round
         and slot.room == room
-        and any card in old @cards { card.offers(slot.trio) })
+        and any open_part in old @open { open_part.offers(slot.trio) })
   }
 
   claim if has_no_clash(old @slots) and is_empty_room(old @slots, round, room) {
@@ -214,42 +210,43 @@ fn Planner.fill(edit self, round: Int, room: Int, had: Part? = none) {
   }
 
   busy = @slots.filter(it => it.round == round).map(it => it.trio)
-  kept = if @cards.first_where(it => it.part == had) is some(card) {
-    @trio_for(card, busy)
+  kept = if @open.first_where(it => it.part == had) is some(open_part) {
+    @trio_for(open_part, busy)
   } else {
     none
   }
 
   trio = kept else @next_trio(busy) else return
   part = trio.part()
-  @cards.retain(card => card.part != part)
+  @open.retain(open_part => open_part.part != part)
   @count(trio)
   @slots.push(Slot { round, room, trio })
 }
 
-// Of the cards that have a trio, this takes the first whose learner has the fewest turns tonight.
+// Of the open parts that have a trio, this takes the first whose learner has the fewest turns
+// tonight.
 fn Planner.next_trio(self, busy: [Trio]) -> Trio? {
   claim if result is none {
-    every card in @cards { card.has_no_free_trio(busy) }
+    every open_part in @open { open_part.has_no_free_trio(busy) }
   }
 
   claim if result is some(trio) {
-    is_free(trio, busy) and any card in @cards { card.offers(trio) }
+    is_free(trio, busy) and any open_part in @open { open_part.offers(trio) }
   }
 
   var best: Trio? = none, fewest = 0
-  for done, card in @cards {
+  for done, open_part in @open {
     invariant if best is none {
-      every other in @cards[..done] { other.has_no_free_trio(busy) }
+      every other in @open[..done] { other.has_no_free_trio(busy) }
     }
 
     invariant if best is some(found) {
-      is_free(found, busy) and any other in @cards { other.offers(found) }
+      is_free(found, busy) and any other in @open { other.offers(found) }
     }
 
-    turns = @as_learner.get(card.part.singer) else 0
+    turns = @as_learner.get(open_part.part.singer) else 0
     if best is not none and turns >= fewest { continue }
-    trio = @trio_for(card, busy) else continue
+    trio = @trio_for(open_part, busy) else continue
     (best, fewest) = (trio, turns)
   }
 
@@ -257,34 +254,34 @@ fn Planner.next_trio(self, busy: [Trio]) -> Trio? {
 }
 
 // Rule 3, among those who aren't in a busy trio.
-fn Planner.trio_for(self, card: Card, busy: [Trio]) -> Trio? {
-  claim if result is none { card.has_no_free_trio(busy) }
-  claim if result is some(trio) { card.offers(trio) and is_free(trio, busy) }
+fn Planner.trio_for(self, open_part: OpenPart, busy: [Trio]) -> Trio? {
+  claim if result is none { open_part.has_no_free_trio(busy) }
+  claim if result is some(trio) { open_part.offers(trio) and is_free(trio, busy) }
 
-  free = by_voice(voice => card.there.of(voice).filter(id => not busy.any(it => it.has(id))))
-  plan.lightest(trios.among(card.part, free), @as_supporter)
+  free = by_voice(voice => open_part.there.of(voice).filter(id => not busy.any(it => it.has(id))))
+  trios.lightest(trios.among(open_part.part, free), @as_supporter)
 }
 
 // ## For the proofs
 
-spec fn Card.offers(self, trio: Trio) -> Bool {
+spec fn OpenPart.offers(self, trio: Trio) -> Bool {
   trio.part() == @part and trios.is_among(trio, @part, @there)
 }
 
-spec fn Card.offers_only_waiting(self, db: State, day: Date) -> Bool {
+spec fn OpenPart.offers_only_waiting(self, db: State, day: Date) -> Bool {
   every trio: Trio {
     if @offers(trio) { db.waits(day, trio) }
   }
 }
 
 spec fn Planner.offers_only_waiting(self, db: State, day: Date) -> Bool {
-  every card in @cards { card.offers_only_waiting(db, day) }
+  every open_part in @open { open_part.offers_only_waiting(db, day) }
 }
 
 spec fn Planner.misses_none(self, db: State, day: Date) -> Bool {
   every trio: Trio {
     if db.waits(day, trio) {
-      has_slot(@slots, trio.part()) or any card in @cards { card.offers(trio) }
+      has_slot(@slots, trio.part()) or any open_part in @open { open_part.offers(trio) }
     }
   }
 }
@@ -293,6 +290,6 @@ spec fn is_free(trio: Trio, busy: [Trio]) -> Bool {
   every other in busy { not right_order.overlap(other, trio) }
 }
 
-spec fn Card.has_no_free_trio(self, busy: [Trio]) -> Bool {
+spec fn OpenPart.has_no_free_trio(self, busy: [Trio]) -> Bool {
   every trio: Trio { not (@offers(trio) and is_free(trio, busy)) }
 }

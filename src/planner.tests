@@ -41,7 +41,7 @@ fn sing(edit db: State, day_of_march: Int, trio: Trio) {
 fn lines(order: Order) -> List<Text> {
   order.slots.map(slot => {
     Part { singer, song, .. } = slot.trio.part()
-    "{slot.round}.{slot.room} {singer}/{song} ({plan.supporters(slot.trio).join(", ")})"
+    "{slot.round}.{slot.room} {singer}/{song} ({slot.trio.supporters().join(", ")})"
   })
 }
 

@@ -5,7 +5,7 @@ import ../share/voices { ByVoice, Part, Trio, Voice }
 import ./access { OwnSlot }
 import ./labels
 import ./moves { Move, Place }
-import ./right_plan
+import ./right_cards
 import ./roster { RollEntry }
 import ./running_order { LeftOut, RunningOrder, ShownSlot }
 import ./songs { SongName }
@@ -190,7 +190,7 @@ pub spec fn are_left_out(
 }
 
 pub spec fn is_on_board(learner: Text, db: State, day: Date) -> Bool {
-  any part: Part { part.singer == learner and right_plan.is_due(db, day, part) }
+  any part: Part { part.singer == learner and right_cards.is_due(db, day, part) }
 }
 
 pub spec fn has_a_trio(learner: Text, db: State, day: Date) -> Bool {

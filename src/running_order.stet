@@ -5,12 +5,12 @@ import ../share/progress { Outcome }
 import ../share/voices { ByVoice, Part, Trio, Voice, by_voice }
 import ./access { FoundTurn }
 import ./labels
-import ./plan { Plan }
+import ./right_cards
 import ./right_order
-import ./right_plan
 import ./roster { Person, RollEntry }
 import ./songs { SongName }
 import ./state { Order, Slot, State }
+import ./trio_cards { Cards }
 import ./turns
 
 pub type Status = sung(Outcome) | broken(why: Text) | waiting
@@ -46,9 +46,9 @@ pub fn show(
   order: Order,
   recorded: [FoundTurn],
   roll: [RollEntry],
-  cards: Plan,
+  cards: Cards,
 ) -> RunningOrder {
-  proved require roster.is_roll(roll, db, day) and right_plan.is_right(cards, db, day, roll)
+  proved require roster.is_roll(roll, db, day) and right_cards.is_right(cards, db, day, roll)
   claim if succeeds {
     right_order.are_left_out(result.left_out, order, db, day, roll)
   }
@@ -73,9 +73,9 @@ fn who_is_left_out(
   day: Date,
   order: Order,
   roll: [RollEntry],
-  cards: Plan,
+  cards: Cards,
 ) -> List<LeftOut> {
-  proved require roster.is_roll(roll, db, day) and right_plan.is_right(cards, db, day, roll)
+  proved require roster.is_roll(roll, db, day) and right_cards.is_right(cards, db, day, roll)
   claim right_order.are_left_out(result, order, db, day, roll)
 
   with_card = learners_with_cards(db, day, roll, cards)
@@ -93,28 +93,28 @@ fn who_is_left_out(
   listed.map(it => LeftOut { person: it.person, lacks_support: not with_card.has(it.person.id) })
 }
 
-fn learners_with_cards(db: State, day: Date, roll: [RollEntry], cards: Plan) -> Set<Text> {
-  proved require right_plan.is_right(cards, db, day, roll)
+fn learners_with_cards(db: State, day: Date, roll: [RollEntry], cards: Cards) -> Set<Text> {
+  proved require right_cards.is_right(cards, db, day, roll)
   claim every id: Text { result.has(id) == right_order.has_a_trio(id, db, day) }
 
   prove every trio: Trio {
     if db.is_sound(day, trio) and db.songs.row(trio.song)?.is_put_away == false {
-      right_plan.is_due(db, day, trio.part())
-        and right_plan.times_listed(cards, trio.part()) == 1
+      right_cards.is_due(db, day, trio.part())
+        and right_cards.times_listed(cards, trio.part()) == 1
         and not cards.shortages.any(it => it.part == trio.part())
-        and cards.practices.any(it => it.part == trio.part())
+        and cards.ready.any(it => it.part == trio.part())
     }
   }
 
-  Set.of(cards.practices.map(it => it.part.singer))
+  Set.of(cards.ready.map(it => it.part.singer))
 }
 
-fn learners_on_board(db: State, day: Date, roll: [RollEntry], cards: Plan) -> Set<Text> {
-  proved require right_plan.is_right(cards, db, day, roll)
+fn learners_on_board(db: State, day: Date, roll: [RollEntry], cards: Cards) -> Set<Text> {
+  proved require right_cards.is_right(cards, db, day, roll)
   claim every id: Text { result.has(id) == right_order.is_on_board(id, db, day) }
 
-  parts = cards.practices.map(it => it.part) + cards.shortages.map(it => it.part)
-  prove every part: Part { parts.has(part) == right_plan.is_due(db, day, part) }
+  parts = cards.ready.map(it => it.part) + cards.shortages.map(it => it.part)
+  prove every part: Part { parts.has(part) == right_cards.is_due(db, day, part) }
   Set.of(parts.map(it => it.singer))
 }
 

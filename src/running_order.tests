@@ -106,7 +106,7 @@ test "a teacher plans two rounds in three rooms, and is asked before planning ag
     class = enroll()
     tab = open_order(class)
     expect tab.is_visible("No running order has been planned for this rehearsal.")
-    cards = class.tamar.send(Server.board.on_day(class.day)).plan
+    cards = class.tamar.send(Server.board.on_day(class.day)).cards
     tab.click("Plan the evening")
     plan_by_form(tab, 31, 0)
     expect tab.is_visible("Choose from 1 to 30 rounds.")
@@ -118,7 +118,7 @@ test "a teacher plans two rounds in three rooms, and is asked before planning ag
     expect rooms_in(tab, 2)
       == "Room 1 · Chakrulo, Move, Sing, Beka, Nino, Gio, Room 2 · Suliko, Move, Sing, Eka, Ana, Luka, Room 3 is empty"
     expect tab.texts(css(".slot .learner strong")) == ["Ana", "Dato", "Beka", "Ana"]
-    expect class.tamar.send(Server.board.on_day(class.day)).plan == cards
+    expect class.tamar.send(Server.board.on_day(class.day)).cards == cards
 
     tab.click("Plan again")
     expect (tab.value("Rounds"), tab.value("Rooms")) == ("2", "3")
@@ -247,7 +247,7 @@ test "a slot opens the turn's dialog with its own supporters, and not the card's
     with scenarios, test_tabs {
   play(() => {
     class = enroll()
-    card = copy class.tamar.send(Server.board.on_day(class.day)).plan.practices[3]
+    card = copy class.tamar.send(Server.board.on_day(class.day)).cards.ready[3]
     expect card.part.singer == class.dato.id and card.suggested.bass.label == "Luka"
     class.record(class.in_chakrulo(class.beka))
     for _ in 0..2 {

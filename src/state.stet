@@ -289,7 +289,7 @@ pub fn State.is_present(self, day: Date, singer: Str) -> Bool {
 // The brief's rule for a trio: three different people, all present, of whom one is learning their
 // voice and the other two are steady in theirs.
 pub fn State.is_sound(self, day: Date, trio: Trio) -> Bool {
-  // The rules, the plan and their claims all call this, so only this would notice a mistake in it.
+  // The rules, the cards and their claims all call this, so only this would notice a mistake in it.
   spec singers = trio.singers
   claim result
     == (singers.top != singers.middle

@@ -1,4 +1,5 @@
-// Finding the trios that put a learner between two steady singers.
+// Finding the trios that put a learner between two steady singers. The cards and the running order
+// both choose from these.
 import time { Date }
 import ../share/voices { ByVoice, Part, Standing, Trio, Voice, by_voice }
 import ./state { State }
@@ -77,4 +78,24 @@ pub fn is_candidate(db: State, day: Date, part: Part, voice: Voice, singer: Str)
   is_learner == (voice == part.voice)
     and db.is_present(day, singer)
     and db.standing(Part { singer, song: part.song, voice }) == needed
+}
+
+// The trio whose supporters have the least to do so far, so that the work is shared out.
+pub fn lightest(possible: [Trio], loads: Map<Text, Int>) -> Trio? {
+  claim if result is some(trio) { possible.has(trio) } else { possible.is_empty() }
+
+  possible.min_by(trio => trio.supporters().sum(singer => loads.get(singer) else 0))
+}
+
+// The parts of a song that someone is learning, from the top voice down.
+pub fn learned_by(db: State, singer: Str, song: Str) -> List<Part> {
+  claim result.all_distinct(it => it)
+  claim every part: Part {
+    result.has(part)
+      == (part.singer == singer and part.song == song and db.standing(part) is :learning)
+  }
+
+  Voice.all
+    .map(voice => Part { singer, song, voice })
+    .filter(part => db.standing(part) is :learning)
 }

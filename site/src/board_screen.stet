@@ -2,9 +2,9 @@
 import time { Date }
 import widgets/tabs
 import ../../src/board { Board }
+import ./cards_panel { CardsPanel }
 import ./layout { Shell }
 import ./order_panel { OrderPanel }
-import ./plan_panel { PlanPanel }
 import ./rehearsal_parts { DayTile, TimingBadge, day_name, time_and_place }
 import ./roll_panel { RollPanel }
 import ./turn_parts { TurnList }
@@ -46,7 +46,7 @@ pub view BoardView(board: Board) {
   </tabs.Tabs>
   <tabs.Panel id="board">
     match @section {
-      :trios => <PlanPanel board={board}/>
+      :trios => <CardsPanel board={board}/>
       :order => <OrderPanel board={board}/>
       :roll => <RollPanel day={@rehearsal.day} roll={board.roll}/>
       :turns => <TurnList
@@ -61,7 +61,7 @@ pub view BoardView(board: Board) {
 view Figures(board: Board) {
   is_over = board.rehearsal.timing is :past
   coming = board.roll.count(entry => entry.attendance is :coming)
-  lacking = board.plan.shortages.size
+  lacking = board.cards.shortages.size
   held = board.turns.count(turn => turn.outcome is :held)
 
   <dl class="stats">
@@ -72,7 +72,7 @@ view Figures(board: Board) {
       <dd>"{coming} of {board.roll.size}"</dd>
     </div>
     if not is_over {
-      <div><dt>"Trios ready"</dt><dd>"{board.plan.practices.size}"</dd></div>
+      <div><dt>"Trios ready"</dt><dd>"{board.cards.ready.size}"</dd></div>
       <div><dt>"Lacking support"</dt><dd class.lacking={lacking > 0}>"{lacking}"</dd></div>
     }
     if board.rehearsal.timing is not :upcoming {

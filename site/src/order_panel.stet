@@ -4,8 +4,8 @@ import time { Date }
 import widgets/dialog
 import ../../src/board { Board }
 import ../../src/orders { Rooms, Rounds }
-import ../../src/plan { Practice }
 import ../../src/running_order { RunningOrder, ShownSlot }
+import ../../src/trio_cards { Card }
 import ./layout { Field }
 import ./move_dialog { MoveDialog }
 import ./slot_card { SlotCard }
@@ -14,7 +14,7 @@ import ./turn_dialog { TurnDialog }
 pub view OrderPanel(board: Board) {
   live rehearsal = board.rehearsal
   var is_planning = false
-  var singing: Practice? = none
+  var singing: Card? = none
 
   <div class="order">
     if @rehearsal.is_canceled {
@@ -40,7 +40,7 @@ pub view OrderPanel(board: Board) {
           order={order}
           can_move={@rehearsal.timing is not :past}
           can_sing={@rehearsal.timing is not :upcoming}
-          on.sing={@singing = practice_in(board, value)}
+          on.sing={@singing = card_in(board, value)}
         />
       }
     }
@@ -48,21 +48,16 @@ pub view OrderPanel(board: Board) {
   if @is_planning {
     <PlanDialog day={@rehearsal.day} saved={board.order} on.close={@is_planning = false}/>
   }
-  if @singing is some(practice) {
-    <TurnDialog
-      day={@rehearsal.day}
-      practice={practice}
-      roll={board.roll}
-      on.close={@singing = none}
-    />
+  if @singing is some(card) {
+    <TurnDialog day={@rehearsal.day} card={card} roll={board.roll} on.close={@singing = none}/>
   }
 }
 
 // A waiting slot's trio card, with the slot's supporters in place of those that it suggests.
-fn practice_in(board: Board, slot: ShownSlot) -> Practice {
-  card = board.plan.practices.first_where(it => it.part == slot.part)
+fn card_in(board: Board, slot: ShownSlot) -> Card {
+  card = board.cards.ready.first_where(it => it.part == slot.part)
     else panic("a waiting slot is a sound trio, so its part has a card")
-  Practice { ..card, suggested: slot.singers }
+  Card { ..card, suggested: slot.singers }
 }
 
 view LeftOut(order: RunningOrder) {

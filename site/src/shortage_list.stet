@@ -1,6 +1,6 @@
 // The learners who are coming and have no trio, with whom the teacher might call.
 import icons { Icon }
-import ../../src/plan { Gap, Shortage }
+import ../../src/trio_cards { Gap, Shortage }
 
 pub view ShortageList(shortages: List<Shortage>) {
   <aside class="shortages" aria-label="Lacking support">

@@ -3,18 +3,18 @@ import calls { Seen }
 import icons { Icon }
 import widgets/toasts
 import ../../share/voices { Voice }
-import ../../src/plan { Practice }
 import ../../src/standings { Mark }
+import ../../src/trio_cards { Card }
 import ./turn_parts { ProgressLine }
 
-pub view TrioCard(practice: Practice, sung_here: Int, can_sing: Bool, on.sing) {
-  live learner = practice.suggested.of(practice.part.voice).label
-  live name = "{@learner}, {practice.part.voice.name} in {practice.song.label}"
-  live decision = calls.deciding_on(Mark { part: practice.part, standing: :learning })
+pub view TrioCard(card: Card, sung_here: Int, can_sing: Bool, on.sing) {
+  live learner = card.suggested.of(card.part.voice).label
+  live name = "{@learner}, {card.part.voice.name} in {card.song.label}"
+  live decision = calls.deciding_on(Mark { part: card.part, standing: :learning })
 
   <article class="card trio-card">
-    <Stave practice={practice}/>
-    if practice.progress.looks_ready() {
+    <Stave card={card}/>
+    if card.progress.looks_ready() {
       <p class="looks-ready">
         "Held the last three"
         <button
@@ -28,9 +28,9 @@ pub view TrioCard(practice: Practice, sung_here: Int, can_sing: Bool, on.sing) {
     }
     <footer>
       <div>
-        <ProgressLine progress={practice.progress}/>
+        <ProgressLine progress={card.progress}/>
         <small class="trio-count">
-          {practice.trio_count.with_noun("possible trio", "possible trios")}
+          {card.trio_count.with_noun("possible trio", "possible trios")}
           if sung_here > 0 { " · {sung_here} sung" }
         </small>
       </div>
@@ -54,17 +54,17 @@ action mark_steady(seen: Seen<Mark>, learner: Text) {
   }
 }
 
-view Stave(practice: Practice) {
+view Stave(card: Card) {
   <dl class="stave">
     for voice in Voice.all {
-      <div class.learner={voice == practice.part.voice}>
+      <div class.learner={voice == card.part.voice}>
         <dt>{voice.label}</dt>
         <dd>
-          <strong>{practice.suggested.of(voice).label}</strong>
-          if voice == practice.part.voice {
+          <strong>{card.suggested.of(voice).label}</strong>
+          if voice == card.part.voice {
             <small>"is learning"</small>
           } else {
-            <StandIns practice={practice} voice={voice}/>
+            <StandIns card={card} voice={voice}/>
           }
         </dd>
       </div>
@@ -75,10 +75,10 @@ view Stave(practice: Practice) {
 const first_named = 3
 
 // The others who could take a supporting voice.
-view StandIns(practice: Practice, voice: Voice) {
+view StandIns(card: Card, voice: Voice) {
   var names_all = false
 
-  others = practice.choices.of(voice).filter(it => it.id != practice.suggested.of(voice).id)
+  others = card.choices.of(voice).filter(it => it.id != card.suggested.of(voice).id)
   named = if @names_all { others.size } else { min(others.size, first_named) }
 
   if named > 0 {

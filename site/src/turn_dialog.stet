@@ -5,18 +5,18 @@ import widgets/dialog
 import widgets/toasts
 import ../../share/progress { Outcome }
 import ../../share/voices { ByVoice, Trio, Voice, by_voice }
-import ../../src/plan { Practice }
 import ../../src/roster { Person, RollEntry }
+import ../../src/trio_cards { Card }
 import ../../src/turns
 
-// `practice` is as it was when the dialog opened, so that the trio doesn't change in mid-song. The
+// `card` is as it was when the dialog opened, so that the trio doesn't change in mid-song. The
 // labels follow `roll`.
-pub view TurnDialog(day: Date, practice: Practice, roll: List<RollEntry>, on.close) {
-  var singers = by_voice(voice => practice.suggested.of(voice).id)
-  live learner = label_now(roll, practice.suggested.of(practice.part.voice))
+pub view TurnDialog(day: Date, card: Card, roll: List<RollEntry>, on.close) {
+  var singers = by_voice(voice => card.suggested.of(voice).id)
+  live learner = label_now(roll, card.suggested.of(card.part.voice))
 
   fn record(outcome: Outcome, note: turns.Note) {
-    trio = Trio { song: practice.part.song, learning: practice.part.voice, singers: @singers }
+    trio = Trio { song: card.part.song, learning: card.part.voice, singers: @singers }
     await Server.turns.record(day, trio, outcome, note)
     toasts.show("{@learner}'s turn has been recorded.", kind: :success)
     await on.close()
@@ -25,25 +25,25 @@ pub view TurnDialog(day: Date, practice: Practice, roll: List<RollEntry>, on.clo
   <dialog.AlertDialog aria-label="{@learner}'s turn" class="turn-dialog" on.close={on.close()}>
     <hgroup>
       <h2>"{@learner}'s turn"</h2>
-      <p>"{practice.part.voice.label} in {practice.song.label}"</p>
+      <p>"{card.part.voice.label} in {card.song.label}"</p>
     </hgroup>
     <form on.submit={await record(form)}>
       <dl class="stave">
         for voice in Voice.all {
-          <div class.learner={voice == practice.part.voice}>
+          <div class.learner={voice == card.part.voice}>
             <dt>{voice.label}</dt>
             <dd>
-              if voice == practice.part.voice {
+              if voice == card.part.voice {
                 <strong>{@learner}</strong>
               } else {
-                for person in practice.choices.of(voice) {
+                for person in card.choices.of(voice) {
                   label = label_now(roll, person)
                   <button
                     type="button"
                     class="small choice"
                     aria-label="{label} sings {voice.name}"
                     aria-pressed={@singers.of(voice) == person.id}
-                    on.click={@singers = with_supporter(practice, @singers, voice, person.id)}
+                    on.click={@singers = with_supporter(card, @singers, voice, person.id)}
                   >
                     if @singers.of(voice) == person.id { <Icon name={icons.check}/> }
                     {label}
@@ -76,16 +76,11 @@ fn label_now(roll: [RollEntry], person: Person) -> Text {
 }
 
 // Gives `voice` to `singer`. If they had the other supporting voice, that goes to someone else.
-fn with_supporter(
-  practice: Practice,
-  singers: ByVoice<Text>,
-  voice: Voice,
-  singer: Str,
-) -> ByVoice<Text> {
+fn with_supporter(card: Card, singers: ByVoice<Text>, voice: Voice, singer: Str) -> ByVoice<Text> {
   by_voice(other => {
     if other == voice { return Text(singer) }
     if singers.of(other) != singer { return singers.of(other) }
-    practice.choices.of(other).first_where(it => it.id != singer)?.id
+    card.choices.of(other).first_where(it => it.id != singer)?.id
       else panic("each choice is in a trio, so the other voice has someone else")
   })
 }

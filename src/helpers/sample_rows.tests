@@ -39,6 +39,7 @@ pub const learner = Member {
 }
 
 pub fn steady_in(voices: [Voice]) -> Member {
-  standings = by_voice(voice => if voices.has(voice) { Standing.steady } else { Standing.not_started })
+  standings =
+    by_voice(voice => if voices.has(voice) { Standing.steady } else { Standing.not_started })
   Member { songs: [standings] }
 }

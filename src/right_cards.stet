@@ -1,23 +1,23 @@
-// What it takes for a plan to be right. The claims on `plan.for_day` and `board.on_day` are in
-// these terms, and none of this is ever run.
+// What it takes for the cards to be right. The claims on `trio_cards.for_day` and `board.on_day`
+// are in these terms, and none of this is ever run.
 import time { Date }
 import ../share/voices { ByVoice, Part, Trio, Voice, by_voice }
-import ./plan { Gap, Plan, Practice, Shortage }
 import ./roster { Person, RollEntry }
 import ./songs { SongName }
 import ./state { State }
+import ./trio_cards { Card, Cards, Gap, Shortage }
 
-pub spec fn is_right(plan: Plan, db: State, day: Date, roll: [RollEntry]) -> Bool {
-  lists_each_learner_once(plan, db, day)
-    and (every practice in plan.practices { is_right_practice(practice, db, day, roll) })
-    and (every shortage in plan.shortages { is_right_shortage(shortage, db, day, roll) })
+pub spec fn is_right(cards: Cards, db: State, day: Date, roll: [RollEntry]) -> Bool {
+  lists_each_learner_once(cards, db, day)
+    and (every card in cards.ready { is_right_card(card, db, day, roll) })
+    and (every shortage in cards.shortages { is_right_shortage(shortage, db, day, roll) })
 }
 
-// ## Who is on it
+// ## Who is listed
 
-// Each learner who is there is on the plan once for each part, and nobody else is on it.
-pub spec fn lists_each_learner_once(plan: Plan, db: State, day: Date) -> Bool {
-  every part: Part { times_listed(plan, part) == Int(is_due(db, day, part)) }
+// Each learner who is there is listed once for each part, and nobody else is.
+pub spec fn lists_each_learner_once(cards: Cards, db: State, day: Date) -> Bool {
+  every part: Part { times_listed(cards, part) == Int(is_due(db, day, part)) }
 }
 
 // Whether someone who is there is learning this part, in a song that isn't put away.
@@ -26,20 +26,20 @@ pub spec fn is_due(db: State, day: Date, part: Part) -> Bool {
     and db.is_there_as(day, part.singer, part.song, part.voice.name, :learning)
 }
 
-pub spec fn times_listed(plan: Plan, part: Part) -> Int {
-  plan.practices.count(it => it.part == part) + plan.shortages.count(it => it.part == part)
+pub spec fn times_listed(cards: Cards, part: Part) -> Int {
+  cards.ready.count(it => it.part == part) + cards.shortages.count(it => it.part == part)
 }
 
 // ## A learner who has a trio
 
 // The suggested trio is sound, and is this learner's. The teacher picks by name, so those are right
 // too.
-pub spec fn is_right_practice(practice: Practice, db: State, day: Date, roll: [RollEntry]) -> Bool {
-  is_trio_for(practice.part, suggested_trio(practice), db, day)
-    and names_song_of(practice.part, practice.song, db)
+pub spec fn is_right_card(card: Card, db: State, day: Date, roll: [RollEntry]) -> Bool {
+  is_trio_for(card.part, suggested_trio(card), db, day)
+    and names_song_of(card.part, card.song, db)
     and every voice: Voice {
-      roster.is_named_as_on(roll, practice.suggested.of(voice))
-        and are_right_choices(practice.choices.of(voice), db, day, roll, practice.part, voice)
+      roster.is_named_as_on(roll, card.suggested.of(voice))
+        and are_right_choices(card.choices.of(voice), db, day, roll, card.part, voice)
     }
 }
 
@@ -66,10 +66,10 @@ pub spec fn is_trio_for(part: Part, trio: Trio, db: State, day: Date) -> Bool {
   trio.part() == part and db.is_sound(day, trio)
 }
 
-spec fn suggested_trio(practice: Practice) -> Trio {
-  ByVoice { top, middle, bass } = practice.suggested
+spec fn suggested_trio(card: Card) -> Trio {
+  ByVoice { top, middle, bass } = card.suggested
   singers = ByVoice { top: top.id, middle: middle.id, bass: bass.id }
-  Trio { song: practice.part.song, learning: practice.part.voice, singers }
+  Trio { song: card.part.song, learning: card.part.voice, singers }
 }
 
 pub spec fn names_song_of(part: Part, song: SongName, db: State) -> Bool {

@@ -1,8 +1,9 @@
-// The plan for a rehearsal: a trio for each learner who is there, or else what they lack.
+// The board's cards: a suggested trio for each learner who is there, or else what they lack.
+import json { Json }
 import time { Date }
 import ../share/progress { Progress }
 import ../share/voices { ByVoice, Part, Trio, Voice, by_voice }
-import ./right_plan { is_due, is_trio_for, is_unsung, names_song_of, times_listed }
+import ./right_cards { is_due, is_trio_for, is_unsung, names_song_of, times_listed }
 import ./roster { Person, RollEntry }
 import ./songs { SongName }
 import ./state { State }
@@ -10,7 +11,7 @@ import ./trios
 
 // A learner who can practice a part. `choices` has everyone who takes each voice in one of their
 // possible trios. `progress` comes from private rows, so the board fills it in.
-pub data Practice {
+pub data Card {
   part: Part,
   song: SongName,
   suggested: ByVoice<Person>,
@@ -33,40 +34,43 @@ pub data Shortage {
 }
 
 // Both lists go by song, then by the learner's name, and then from the top voice down.
-pub data Plan { practices: List<Practice> = [], shortages: List<Shortage> = [] }
+pub data Cards { ready: List<Card> = [], shortages: List<Shortage> = [] }
 
-pub fn for_day(db: State, day: Date, roll: [RollEntry]) -> Plan {
+// The field keeps its first name in a reply, since open tabs and scripts go by that.
+pub Cards is Json { ready as "practices" }
+
+pub fn for_day(db: State, day: Date, roll: [RollEntry]) -> Cards {
   proved require roster.is_roll(roll, db, day)
-  claim right_plan.is_right(result, db, day, roll)
+  claim right_cards.is_right(result, db, day, roll)
 
   names = songs.all_names(db)
-  var plan = Plan {}, loads = Map<Text, Int>()
+  var cards = Cards {}, loads = Map<Text, Int>()
   for songs_done, song in names {
     invariant every part: Part {
-      times_listed(plan, part)
+      times_listed(cards, part)
         == Int(is_due(db, day, part) and names[..songs_done].any(it => it.id == part.song))
     }
 
     if song.is_put_away { continue }
     parts = parts_being_learned(db, day, roll, song.id)
-    spec earlier = plan
+    spec earlier = cards
     for parts_done, part in parts {
       invariant every other: Part {
-        times_listed(plan, other)
+        times_listed(cards, other)
           == times_listed(earlier, other) + Int(parts[..parts_done].has(other))
       }
 
       possible = trios.possible(db, day, part)
-      if lightest(possible, loads) is some(suggested) {
-        for singer in supporters(suggested) { loads.get_or_insert(singer, 0) += 1 }
-        plan.practices.push(practice_for(db, day, roll, song, suggested, possible))
+      if trios.lightest(possible, loads) is some(suggested) {
+        for singer in suggested.supporters() { loads.get_or_insert(singer, 0) += 1 }
+        cards.ready.push(card_for(db, day, roll, song, suggested, possible))
       } else {
-        plan.shortages.push(shortage_for(db, day, roll, song, part))
+        cards.shortages.push(shortage_for(db, day, roll, song, part))
       }
     }
   }
 
-  plan
+  cards
 }
 
 fn parts_being_learned(db: State, day: Date, roll: [RollEntry], song: Str) -> List<Part> {
@@ -88,54 +92,31 @@ fn parts_being_learned(db: State, day: Date, roll: [RollEntry], song: Str) -> Li
     }
 
     if entry.attendance is not :coming { continue }
-    parts.append(learned_by(db, entry.person.id, song))
+    parts.append(trios.learned_by(db, entry.person.id, song))
   }
 
   parts
 }
 
-pub fn learned_by(db: State, singer: Str, song: Str) -> List<Part> {
-  claim result.all_distinct(it => it)
-  claim every part: Part {
-    result.has(part)
-      == (part.singer == singer and part.song == song and db.standing(part) is :learning)
-  }
-
-  Voice.all
-    .map(voice => Part { singer, song, voice })
-    .filter(part => db.standing(part) is :learning)
-}
-
-// The trio whose supporters have been suggested least so far, so that the work is shared out.
-pub fn lightest(possible: [Trio], loads: Map<Text, Int>) -> Trio? {
-  claim if result is some(trio) { possible.has(trio) } else { possible.is_empty() }
-
-  possible.min_by(trio => supporters(trio).sum(singer => loads.get(singer) else 0))
-}
-
-pub fn supporters(trio: Trio) -> List<Text> {
-  trio.learning.others().map(voice => trio.singers.of(voice))
-}
-
-fn practice_for(
+fn card_for(
   db: State,
   day: Date,
   roll: [RollEntry],
   song: SongName,
   suggested: Trio,
   possible: [Trio],
-) -> Practice {
+) -> Card {
   proved require roster.is_roll(roll, db, day) and names_song_of(suggested.part(), song, db)
   proved require possible.has(suggested)
   proved require every trio: Trio {
     possible.has(trio) == is_trio_for(suggested.part(), trio, db, day)
   }
 
-  claim result.part == suggested.part() and right_plan.is_right_practice(result, db, day, roll)
+  claim result.part == suggested.part() and right_cards.is_right_card(result, db, day, roll)
 
   choices = by_voice(voice => takers(roll, possible, voice))
   prove every voice: Voice {
-    right_plan.are_right_choices(choices.of(voice), db, day, roll, suggested.part(), voice)
+    right_cards.are_right_choices(choices.of(voice), db, day, roll, suggested.part(), voice)
   } by {
     spec offered = choices.of(voice)
     prove every trio in possible { roster.is_in_choir(db, trio.singers.of(voice)) }
@@ -143,7 +124,7 @@ fn practice_for(
     prove every person in offered { possible.any(it => it.singers.of(voice) == person.id) }
   }
 
-  Practice {
+  Card {
     part: suggested.part(),
     song,
     suggested: by_voice(voice => person_on(roll, suggested.singers.of(voice))),
@@ -170,13 +151,13 @@ fn takers(roll: [RollEntry], possible: [Trio], voice: Voice) -> List<Person> {
 
 fn shortage_for(db: State, day: Date, roll: [RollEntry], song: SongName, part: Part) -> Shortage {
   proved require roster.is_roll(roll, db, day) and names_song_of(part, song, db)
-  proved require is_due(db, day, part) and right_plan.has_no_trio(db, day, part)
-  claim result.part == part and right_plan.is_right_shortage(result, db, day, roll)
+  proved require is_due(db, day, part) and right_cards.has_no_trio(db, day, part)
+  claim result.part == part and right_cards.is_right_shortage(result, db, day, roll)
 
   others = part.voice.others()
   there = by_voice(voice => trios.candidates(db, day, part, voice))
   unsung = others.filter(voice => there.of(voice).is_empty())
-  proof right_plan.why_there_is_no_trio(db, day, part, there, others)
+  proof right_cards.why_there_is_no_trio(db, day, part, there, others)
 
   // If each voice has someone and there's still no trio, they're one and the same person.
   only_supporter = if unsung.is_empty() { there.of(others[0]).first() } else { none }
@@ -196,7 +177,7 @@ fn shortage_for(db: State, day: Date, roll: [RollEntry], song: SongName, part: P
 
 fn gap(db: State, day: Date, roll: [RollEntry], song: Str, voice: Voice) -> Gap {
   proved require roster.is_roll(roll, db, day)
-  claim result.voice == voice and right_plan.says_whom_to_call(result, db, day, roll, song)
+  claim result.voice == voice and right_cards.says_whom_to_call(result, db, day, roll, song)
 
   absent = roll.filter(entry => {
     entry.attendance is not :coming

@@ -1,59 +1,52 @@
-// A rehearsal's trios, song by song, beside the learners who lack support.
+// A rehearsal's trio cards, song by song, beside the learners who lack support.
 import ../../src/board { Board }
-import ../../src/plan { Practice }
 import ../../src/songs { SongName }
+import ../../src/trio_cards { Card }
 import ./shortage_list { ShortageList }
 import ./trio_card { TrioCard }
 import ./turn_dialog { TurnDialog }
 
-pub view PlanPanel(board: Board) {
-  live plan = board.plan
-  var singing: Practice? = none
+pub view CardsPanel(board: Board) {
+  live cards = board.cards
+  var singing: Card? = none
 
   if board.rehearsal.is_canceled {
     <p class="empty">"This rehearsal has been canceled, so it has no trios."</p>
-  } else if @plan.practices.is_empty() and @plan.shortages.is_empty() {
+  } else if @cards.ready.is_empty() and @cards.shortages.is_empty() {
     <p class="empty">
       "Nobody who is coming has asked to learn a voice yet. Trios appear here as the answers come in."
     </p>
   } else {
     if board.rehearsal.timing is :past {
-      <p class="alert plan-notice">
+      <p class="alert cards-notice">
         "This rehearsal is over. These trios go by today's standings, in case you have a turn to record late."
       </p>
     } else if board.rehearsal.timing is :upcoming {
-      <p class="muted plan-notice">
+      <p class="muted cards-notice">
         "These go by the answers so far. You can record turns on the day."
       </p>
     }
-    <div class="plan">
-      <ShortageList shortages={@plan.shortages}/>
-      <div class="plan-songs">
-        if @plan.practices.is_empty() {
+    <div class="cards-panel">
+      <ShortageList shortages={@cards.shortages}/>
+      <div class="cards-by-song">
+        if @cards.ready.is_empty() {
           <p class="empty">"No trio can be made from those who are coming."</p>
         }
-        for song in songs_of(@plan.practices) {
+        for song in songs_of(@cards.ready) {
           <SongTrios song={song} board={board} on.sing={@singing = value}/>
         }
       </div>
     </div>
   }
-  if @singing is some(practice) {
-    <TurnDialog
-      day={board.rehearsal.day}
-      practice={practice}
-      roll={board.roll}
-      on.close={@singing = none}
-    />
+  if @singing is some(card) {
+    <TurnDialog day={board.rehearsal.day} card={card} roll={board.roll} on.close={@singing = none}/>
   }
 }
 
-fn songs_of(practices: [Practice]) -> List<SongName> {
-  Map.of(practices, it => (it.song.id, it.song)).values()
-}
+fn songs_of(ready: [Card]) -> List<SongName> { Map.of(ready, it => (it.song.id, it.song)).values() }
 
-view SongTrios(song: SongName, board: Board, on.sing: Practice) {
-  practices = board.plan.practices.filter(it => it.song.id == song.id)
+view SongTrios(song: SongName, board: Board, on.sing: Card) {
+  in_song = board.cards.ready.filter(it => it.song.id == song.id)
 
   <div class="song-trios">
     <h2>
@@ -62,12 +55,12 @@ view SongTrios(song: SongName, board: Board, on.sing: Practice) {
       <small>{song.region}</small>
     </h2>
     <div class="trio-cards">
-      for practice in practices key "{practice.part.singer} {practice.part.voice.name}" {
+      for card in in_song key "{card.part.singer} {card.part.voice.name}" {
         <TrioCard
-          practice={practice}
-          sung_here={board.turns.count(turn => turn.part == practice.part)}
+          card={card}
+          sung_here={board.turns.count(turn => turn.part == card.part)}
           can_sing={board.rehearsal.timing is not :upcoming}
-          on.sing={on.sing(practice)}
+          on.sing={on.sing(card)}
         />
       }
     </div>

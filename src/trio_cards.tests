@@ -5,7 +5,7 @@ import ./helpers/sample_rows { Member, learner, state_of, steady_in, today }
 import ./state { Song, SongDetails }
 
 // No name here is shared, so nobody needs an account.
-fn plan_of(db: State) -> Plan {
+fn cards_of(db: State) -> Cards {
   accounts = saved_state.fake_tx("", Moment.epoch(), 0).members
   for_day(db, today, roster.roll(db, accounts, today))
 }
@@ -21,14 +21,14 @@ fn gap_texts(shortage: Shortage) -> List<Text> {
 
 test "the suggestions share the work among the steady singers" {
   (top, bass) = (steady_in([:top]), steady_in([:bass]))
-  plan = plan_of(state_of([learner, learner, learner, top, bass, bass]))
-  expect plan.practices.map(it => ids(it.suggested)) == ["3 0 4", "3 1 5", "3 2 4"]
-  expect plan.practices.map(it => it.trio_count) == [2, 2, 2]
+  cards = cards_of(state_of([learner, learner, learner, top, bass, bass]))
+  expect cards.ready.map(it => ids(it.suggested)) == ["3 0 4", "3 1 5", "3 2 4"]
+  expect cards.ready.map(it => it.trio_count) == [2, 2, 2]
 }
 
 test "someone who is needed on top isn't offered for the bass" {
-  plan = plan_of(state_of([learner, steady_in([:top, :bass]), steady_in([:bass])]))
-  expect plan.practices[0].choices.bass.map(it => it.id) == ["2"]
+  cards = cards_of(state_of([learner, steady_in([:top, :bass]), steady_in([:bass])]))
+  expect cards.ready[0].choices.bass.map(it => it.id) == ["2"]
 }
 
 test "a shortage names just the lacking voice, and those who could fill it" {
@@ -39,20 +39,20 @@ test "a shortage names just the lacking voice, and those who could fill it" {
     Member { ..bass, attendance: :away, has_left: true },
     Member { ..top, attendance: :away },
   ]
-  shortage = copy plan_of(state_of([learner, top] + absent)).shortages[0]
+  shortage = copy cards_of(state_of([learner, top] + absent)).shortages[0]
   expect gap_texts(shortage) == ["bass: 2 3"] and shortage.only_supporter is none
 }
 
 test "a shortage says when one person is all there is for both voices" {
   away = Member { ..steady_in([:bass]), attendance: :away }
-  shortage = copy plan_of(state_of([learner, steady_in([:top, :bass]), away])).shortages[0]
+  shortage = copy cards_of(state_of([learner, steady_in([:top, :bass]), away])).shortages[0]
   expect gap_texts(shortage) == ["top: ", "bass: 2"] and shortage.only_supporter?.id == "1"
 }
 
 test "a song that's been put away has no trios and no shortages" {
   var db = state_of([learner, steady_in([:top]), steady_in([each(Voice.bass, Voice.top)])])
   db.songs.put("0", Song { details: SongDetails { title: "Song 0" }, is_put_away: true })
-  expect plan_of(db) == Plan {}
+  expect cards_of(db) == Cards {}
 }
 
 // ## Against a plain model
@@ -81,20 +81,20 @@ fn model_trios(members: [Member], learner_at: Int, voice: Voice) -> List<List<In
 
 fn is_here(member: Member) -> Bool { member.attendance is :coming and not member.has_left }
 
-fn check_part(plan: Plan, members: [Member], learner_at: Int, voice: Voice) {
+fn check_part(cards: Cards, members: [Member], learner_at: Int, voice: Voice) {
   part = Part { singer: "{learner_at}", song: "0", voice }
   member = members[learner_at]
-  is_planned = is_here(member) and member.songs[0].of(voice) is :learning
-  expected = if is_planned { model_trios(members, learner_at, voice) } else { [] }
-  expect plan.shortages.count(it => it.part == part)
-    == if is_planned and expected.is_empty() { 1 } else { 0 }
-  expect plan.practices.count(it => it.part == part) == if expected.is_empty() { 0 } else { 1 }
+  is_listed = is_here(member) and member.songs[0].of(voice) is :learning
+  expected = if is_listed { model_trios(members, learner_at, voice) } else { [] }
+  expect cards.shortages.count(it => it.part == part)
+    == if is_listed and expected.is_empty() { 1 } else { 0 }
+  expect cards.ready.count(it => it.part == part) == if expected.is_empty() { 0 } else { 1 }
 
-  practice = plan.practices.first_where(it => it.part == part) else return
-  expect practice.trio_count == expected.size
-  expect expected.any(places => "{places[0]} {places[1]} {places[2]}" == ids(practice.suggested))
+  card = cards.ready.first_where(it => it.part == part) else return
+  expect card.trio_count == expected.size
+  expect expected.any(places => "{places[0]} {places[1]} {places[2]}" == ids(card.suggested))
   for sung in Voice.all {
-    offered = practice.choices.of(sung).map(it => it.id)
+    offered = card.choices.of(sung).map(it => it.id)
     expect Set.of(offered) == Set.of(expected.map(places => "{places[Int(sung)]}"))
   }
 }
@@ -111,8 +111,8 @@ test "each learner who is there gets the model's trios, or a shortage if it has 
       has_left,
     })
 
-  plan = plan_of(state_of(members))
+  cards = cards_of(state_of(members))
   for learner_at in 0..members.size {
-    for voice in Voice.all { check_part(plan, members, learner_at, voice) }
+    for voice in Voice.all { check_part(cards, members, learner_at, voice) }
   }
 }
