@@ -3,21 +3,15 @@ import calls { Edit }
 import server/backend { Password, Session, Tx, User }
 import ../share/joining { anyone_may_join }
 import ./account_mail
+import ./names
 import ./roles
-import ./state { database, Singer, State }
+import ./state { Singer, State, database }
 
-pub type UserName = state.UserName
+pub type UserName = names.UserName
 
 pub data Me { id: Text, name: Text, is_teacher: Bool }
 
 pub fn name_of(db: State, id: Str) -> Text { db.singers.get(id)?.shown_name() else "" }
-
-// This isn't part of UserName, since names that are already saved have to go on opening.
-pub fn check_shows(name: UserName) {
-  if state.shows_nothing(name) {
-    fail calls.invalid("Enter a name of up to 60 characters.", field: "name")
-  }
-}
 
 export query me(user: User, db: State) -> Me {
   Me { id: user.id, name: name_of(db, user.id), is_teacher: roles.with_rank(user.role) is :teacher }
@@ -26,7 +20,7 @@ export query me(user: User, db: State) -> Me {
 export mutation rename(edit db: State, edit tx: Tx, name: Edit<UserName>) -> UserName {
   var singer = db.singers.get(tx.user_id) else fail calls.not_found()
   typed = name.over(singer.shown_name())
-  check_shows(typed)
+  names.check_shows(typed)
   singer.rename(typed)
   db.singers.put(tx.user_id, singer)
   singer.shown_name()
@@ -46,7 +40,7 @@ export mutation join(
   safe to repeat
 
   if not anyone_may_join { fail calls.forbidden("You need an invitation to join.") }
-  check_shows(name)
+  names.check_shows(name)
   account_mail.check_can_send()
   backend.sign_up_with_code(edit session, email, password, code, database, (draft, user) => {
     draft.state.singers.insert(user.id, Singer(name))

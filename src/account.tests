@@ -2,8 +2,11 @@ import test_tabs { BrowserTab, open_tab }
 import server/scenarios {
   Checkpoint, Reply, TestClient, anonymous, as_user, becomes_true, checkpoint, last_as_reply,
 }
-import ./helpers/accounts { invited, joined, mailed_code, post_join, sign_in_by_form, signed_in }
+import ./helpers/accounts {
+  invited, joined, mailed_code, post_join, rename, sign_in_by_form, signed_in,
+}
 import ./main { play }
+import ./people
 
 test "signing in takes the right password, which its owner can change" with scenarios, test_tabs {
   play(() => {
@@ -37,5 +40,32 @@ test "anyone can change their own name" with scenarios, test_tabs {
     tab.type("Your name", "თამარ")
     tab.click("Save name")
     expect tamar.send(Server.account.me()).name == "თამარ"
+  })
+}
+
+test "a new name in which nothing shows is refused" with scenarios, test_tabs {
+  name = each("\u{2800}", "\u{202e}", " \u{2800}\u{ad}\u{200b}")
+  play(() => {
+    (tamar, why) = (signed_in("tamar"), "Enter a name of up to 60 characters.")
+    expect rename(tamar, name) fails e and e.message == why
+    tab = tamar.open_tab("/account")
+    tab.type("Your name", name)
+    tab.click("Save name")
+    expect tab.is_visible(why)
+    expect tamar.send(Server.people.invite(name, "zaza@example.com", :singer)) fails e
+      and e.message == why
+    expect anonymous()
+        .send(Server.account.join(name, "zaza@example.com", "a-password", none)) fails e
+      and e.message == why
+  })
+}
+
+test "a name that's too long is refused in the same words as one in which nothing shows"
+    with scenarios, test_tabs {
+  play(() => {
+    tab = signed_in("tamar").open_tab("/account")
+    tab.type("Your name", "w".repeat(61))
+    tab.click("Save name")
+    expect tab.is_visible("Enter a name of up to 60 characters.")
   })
 }

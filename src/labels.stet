@@ -1,6 +1,7 @@
 // What a teacher is shown in place of a singer's name, so that no two are taken for each other.
 // A label may have an email address in it, so main.stet says who may ask for one.
 import server/members { Members }
+import ./names
 import ./state { State }
 
 // The name, with the address if the name is shared.
@@ -37,7 +38,7 @@ fn is_shared(db: State, id: Str, singer: state.Singer) -> Bool {
   claim result == has_shared_name(db, id, singer)
 
   name = singer.shown_name()
-  if name.has('@') or name == state.no_name { return true }
+  if name.has('@') or name == names.no_name { return true }
   for row in db.singers.all_with_key(it => it.name, singer.name_key()) {
     if row.key() != id { return true }
   }
@@ -59,7 +60,7 @@ pub spec fn is_label(shown: Text, db: State, accounts: Members, id: Text) -> Boo
 }
 
 spec fn has_shared_name(db: State, id: Text, singer: state.Singer) -> Bool {
-  singer.shown_name().has('@') or singer.shown_name() == state.no_name or any other: Text {
+  singer.shown_name().has('@') or singer.shown_name() == names.no_name or any other: Text {
     other != id
       and db.singers.row(other) is some(row)
       and not row.has_left

@@ -1,6 +1,5 @@
 import calls { Edit }
 import test_tabs { BrowserTab, css }
-import unicode
 import server/scenarios { TestClient, anonymous, wait }
 import ../share/voices { ByVoice, Trio, Voice }
 import ./account
@@ -10,6 +9,7 @@ import ./helpers/sample_class { Class, enroll, open_order }
 import ./helpers/sample_namesakes { Namesakes, two_ninos }
 import ./helpers/screens { roll, rooms_in }
 import ./helpers/teaching { add_song, mark, schedule_on }
+import ./helpers/unseen_characters { direction_controls, unseen }
 import ./main { play, play_on }
 import ./my_rehearsals
 import ./orders
@@ -287,16 +287,6 @@ test "an open invitation shares a name, and a withdrawn one doesn't" with scenar
   })
 }
 
-fn are_same(one: state.UserName, other: state.UserName) -> Bool {
-  state.Singer(one).name_key() == state.Singer(other).name_key()
-}
-
-test "capitals, spaces and characters that don't show make no new name, but other letters do" {
-  expect are_same("Nino B", each("nino b", " NINO\tB\n", "Nino \u{a0} B", "Ni\u{200b}no B"))
-  expect are_same("ნინო", "ᲜᲘᲜᲝ") and are_same("Zo\u{eb}", "Zoe\u{308}")
-  expect not are_same("Nino B", each("NinoB", "Niño B", "Nin\u{43e} B"))
-}
-
 test "a turn's dialog follows the names while it's open, and keeps its trio"
     with scenarios, test_tabs {
   play(() => {
@@ -351,45 +341,6 @@ test "someone who calls himself No name is shown with his address, except to him
   })
 }
 
-const direction_controls: List<Text> = [
-  "\u{61c}", "\u{200e}", "\u{200f}", "\u{202a}", "\u{202b}", "\u{202c}", "\u{202d}", "\u{202e}",
-  "\u{2066}", "\u{2067}", "\u{2068}", "\u{2069}",
-]
-
-// A browser draws nothing for any of these, but would let them change how a name looks.
-const unseen: List<Text> = direction_controls + [
-  "\u{2800}",
-  "\u{115f}",
-  "\u{1160}",
-  "\u{3164}",
-  "\u{ffa0}",
-  "\u{fff9}",
-  "\u{fffa}",
-  "\u{fffb}",
-  "\u{fffc}",
-]
-
-// Each is a place in a name, and which character goes there.
-type Insertions = List<(u8, u8)> where it.size <= 20
-
-test "whatever is hidden in a name, and wherever, it's shown and compared as the plain name" (
-  insertions: Insertions,
-) {
-  plain = each("Nino", "Nino B", "oniN", "ნინო", "Zoë", "نینو")
-  var pieces = unicode.graphemes(plain).list().map(it => Text(it))
-  for (at, pick) in insertions {
-    pieces.insert(Int(at) % (pieces.size + 1), unseen[Int(pick) % unseen.size])
-  }
-
-  typed = pieces.join("")
-  expect state.Singer(typed).shown_name() == plain and are_same(typed, plain)
-}
-
-test "none of those characters is shown, or stands in for a space" {
-  typed = "Nino{unseen[each(0..unseen.size)]}B"
-  expect state.Singer(typed).shown_name() == "NinoB" and are_same(typed, "NinoB")
-}
-
 test "names in other scripts read as they were typed" with scenarios, test_tabs {
   play(() => {
     Namesakes { tamar, ana, .. } = two_ninos()
@@ -411,23 +362,6 @@ test "an address can't set the direction of text, or have a blank braille cell" 
       expect tamar.send(Server.people.invite("Zaza", "{hidden}z@example.com", :singer)) fails e
         and e.kind is :invalid
     }
-  })
-}
-
-test "a new name in which nothing shows is refused" with scenarios, test_tabs {
-  name = each("\u{2800}", "\u{202e}", " \u{2800}\u{ad}\u{200b}")
-  play(() => {
-    (tamar, why) = (signed_in("tamar"), "Enter a name of up to 60 characters.")
-    expect rename(tamar, name) fails e and e.message == why
-    tab = tamar.open_tab("/account")
-    tab.type("Your name", name)
-    tab.click("Save name")
-    expect tab.is_visible(why)
-    expect tamar.send(Server.people.invite(name, "zaza@example.com", :singer)) fails e
-      and e.message == why
-    expect anonymous()
-        .send(Server.account.join(name, "zaza@example.com", "a-password", none)) fails e
-      and e.message == why
   })
 }
 

@@ -10,13 +10,12 @@ import server/members
 import server/password_reset
 import ../share/voices { Cover }
 import ./account
-import ./account { UserName }
 import ./account_mail
 import ./alphabet
 import ./labels
-import ./roles
+import ./names { UserName }
 import ./roles { Role }
-import ./state { database, Singer, State }
+import ./state { Singer, State, database }
 
 // If the role went to whoever joined first, a stranger could take over a new server. If no teacher
 // can sign in, a new ADMIN_EMAIL adds another, who can then disable the old ones.
@@ -64,7 +63,7 @@ export query list(staff: Staff) -> List<Account> {
 // Checking the mail settings needs a port, which a transaction can't use. So this returns `After`,
 // and Invitation's `save` is the transaction.
 export mutation invite(_: Staff, name: UserName, email: Text, role: Role) -> After<Invitation, ()> {
-  account.check_shows(name)
+  names.check_shows(name)
   account_mail.check_can_send()
   After(Invitation { name, email, role })
 }

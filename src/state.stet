@@ -10,13 +10,10 @@ import server/store
 import ../share/attendance { Attendance }
 import ../share/progress { Outcome }
 import ../share/voices { ByVoice, Part, Standing, Trio, Voice }
+import ./names { UserName }
 import ./roles { Role }
 
 // ## Singers
-
-// A form shows the message that follows each `where`.
-pub type UserName = Text
-  where not it.is_blank() and it.char_count() <= 60, "Enter a name of up to 60 characters."
 
 // Everyone who has an account is a singer, and that includes the teachers. Someone who has left is
 // on no list and in no trio, but keeps their row, since past turns name them.
@@ -29,40 +26,9 @@ pub fn Singer.new(name: UserName) -> Singer { Singer { name } }
 
 pub fn Singer.rename(edit self, name: UserName) { @name = name }
 
-// This stands in for a name in which nothing shows, which earlier releases accepted.
-pub const no_name = "No name"
+pub fn Singer.shown_name(self) -> Text { names.shown(@name) }
 
-// Other characters that don't show are kept, since some shape the letters beside them, as a
-// non-joiner does in Persian.
-pub fn Singer.shown_name(self) -> Text {
-  if shows_nothing(@name) { no_name } else { unicode.split_where(@name, is_misleading).join("") }
-}
-
-// Names are the same if they differ only in capitals, extra spaces or characters that don't show.
-pub fn Singer.name_key(self) -> Text {
-  unicode.name_key(unicode.words(visible_part(@shown_name())).join(" "))
-}
-
-pub fn shows_nothing(name: Str) -> Bool { visible_part(name).is_blank() }
-
-fn visible_part(name: Str) -> Text {
-  unicode.split_where(name, c => is_misleading(c) or unicode.is_default_ignorable(c)).join("")
-}
-
-// These draw nothing, but can make one name look like another.
-fn is_misleading(c: Char) -> Bool {
-  match c {
-    // The marks, embeddings, overrides and isolates that set the direction of text.
-    '\u{61c}' | '\u{200e}' | '\u{200f}' | '\u{202a}'..='\u{202e}' | '\u{2066}'..='\u{2069}' => true
-
-    // The blank braille cell and the Hangul fillers, which can pass for a space.
-    '\u{2800}' | '\u{115f}' | '\u{1160}' | '\u{3164}' | '\u{ffa0}' => true
-
-    // The marks for annotations and objects, which Unicode doesn't call ignorable.
-    '\u{fff9}'..='\u{fffc}' => true
-    else => false
-  }
-}
+pub fn Singer.name_key(self) -> Text { names.key(@name) }
 
 pub data SingerIndexes { name: store.Index<Text> }
 
@@ -74,6 +40,7 @@ pub SingerIndexes is store.Indexes<Text, Singer> {
 
 // ## Songs
 
+// A form shows the message that follows each `where`.
 pub type Title = Text
   where not it.is_blank() and it.char_count() <= 80, "Enter a title of up to 80 characters."
 
