@@ -7,6 +7,7 @@ import ../share/attendance { Attendance }
 import ../share/voices { Part, Standing, Voice }
 import ./right_order { tells_of }
 import ./roles { Role }
+import ./slot_status { is_waiting, waits }
 import ./songs { SongName }
 import ./state { Slot, State, Turn, TurnRow }
 
@@ -73,7 +74,7 @@ pub fn own_slots(db: State, user: User, day: Date) -> List<OwnSlot> {
 
   claim if db.order_on(day) is some(saved) {
     every slot in saved.slots {
-      if slot.trio.has(user.id) and db.waits(day, slot.trio) {
+      if slot.trio.has(user.id) and waits(db, day, slot.trio) {
         any told in result { tells_of(told, slot, user.id, db, day) }
       }
     }
@@ -86,7 +87,7 @@ pub fn own_slots(db: State, user: User, day: Date) -> List<OwnSlot> {
 fn own_slot(db: State, user: User, day: Date, slot: Slot) -> OwnSlot? {
   Slot { round, room, trio } = slot
   voice = try Voice.all.first_where(it => trio.singers.of(it) == user.id)
-  if not db.is_waiting(day, trio) { return none }
+  if not is_waiting(db, day, trio) { return none }
   song = db.songs.get(trio.song) else panic("a waiting slot has a song")
   OwnSlot {
     day,

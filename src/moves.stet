@@ -5,6 +5,7 @@ import server/members { Members }
 import ../share/voices { ByVoice, Trio }
 import ./labels
 import ./right_order
+import ./slot_status { is_sung, is_waiting, waits }
 import ./state { Order, Slot, State, has_no_clash }
 
 // One room of one round, and the trio that's planned there.
@@ -25,7 +26,7 @@ pub fn moved(db: State, accounts: Members, day: Date, order: Order, seen: Seen<M
   }
 
   claim if succeeds {
-    every slot in result.slots { order.slots.has(slot) or db.waits(day, slot.trio) }
+    every slot in result.slots { order.slots.has(slot) or waits(db, day, slot.trio) }
   }
 
   Move { source, target } = seen.value
@@ -87,8 +88,8 @@ fn open_place(db: State, day: Date, order: Order, round: Int, room: Int) -> Plac
   }
 
   trio = order.slots.first_where(it => it.round == round and it.room == room)?.trio
-  if trio is some(planned) and not db.is_waiting(day, planned) {
-    why = if db.is_sung(day, planned.part()) { "has been sung" } else { "is broken" }
+  if trio is some(planned) and not is_waiting(db, day, planned) {
+    why = if is_sung(db, day, planned.part()) { "has been sung" } else { "is broken" }
     fail calls.invalid("The slot in round {round}, room {room} {why}, so it stays where it is.")
   }
 

@@ -3,7 +3,9 @@ import time { Date }
 import ../share/voices { ByVoice, Part, Trio, Voice, by_voice }
 import ./right_order { has_slot, is_empty_room, is_settled }
 import ./roster
+import ./slot_status { has_broken, is_broken, is_sung, is_waiting, waits }
 import ./songs { SongName }
+import ./soundness { is_sound }
 import ./state { Order, Rooms, Rounds, Slot, State, has_no_clash }
 import ./trios
 
@@ -22,7 +24,7 @@ pub fn new_order(db: State, day: Date, recorded: [Trio], rounds: Rounds, rooms: 
 
     invariant planner.offers_only_waiting(db, day) and has_no_clash(planner.slots)
     invariant every slot in planner.slots {
-      db.waits(day, slot.trio) and 1 <= slot.round < round and 1 <= slot.room <= rooms
+      waits(db, day, slot.trio) and 1 <= slot.round < round and 1 <= slot.room <= rooms
     }
 
     for room in 1..=rooms {
@@ -34,7 +36,7 @@ pub fn new_order(db: State, day: Date, recorded: [Trio], rounds: Rounds, rooms: 
       invariant every other in 1..room { is_settled(planner.slots, round, other, db, day) }
       invariant planner.offers_only_waiting(db, day) and has_no_clash(planner.slots)
       invariant every slot in planner.slots {
-        db.waits(day, slot.trio)
+        waits(db, day, slot.trio)
           and 1 <= slot.round <= round
           and 1 <= slot.room <= rooms
           and (slot.round < round or slot.room < room)
@@ -52,19 +54,20 @@ pub fn repaired(db: State, day: Date, recorded: [Trio], order: Order) -> Order {
   claim if has_no_clash(order.slots) { has_no_clash(result.slots) }
   claim right_order.is_repair_of(order.slots, result.slots, db, day)
 
-  var planner = Planner(db, day, recorded, order.slots.filter(it => not db.is_broken(day, it.trio)))
+  var planner =
+    Planner(db, day, recorded, order.slots.filter(it => not is_broken(db, day, it.trio)))
   for done, slot in order.slots {
     invariant planner.offers_only_waiting(db, day)
     invariant right_order.is_repair_of(order.slots, planner.slots, db, day)
     invariant if has_no_clash(order.slots) {
       has_no_clash(planner.slots) and every later in done..order.slots.size {
-        if db.has_broken(day, order.slots[later].trio) {
+        if has_broken(db, day, order.slots[later].trio) {
           is_empty_room(planner.slots, order.slots[later].round, order.slots[later].room)
         }
       }
     }
 
-    if db.is_broken(day, slot.trio) { planner.fill(slot.round, slot.room, slot.trio.part()) }
+    if is_broken(db, day, slot.trio) { planner.fill(slot.round, slot.room, slot.trio.part()) }
   }
 
   Order { ..order, slots: planner.slots.sorted_by(it => (it.round, it.room)) }
@@ -78,12 +81,12 @@ fn OpenPart.new(db: State, day: Date, part: Part, present: [Text]) -> OpenPart {
   claim result.part == part
   claim if every id: Text { present.has(id) == db.is_present(day, id) } {
     every trio: Trio {
-      if trio.part() == part and db.is_sound(day, trio) { result.offers(trio) }
+      if trio.part() == part and is_sound(db, day, trio) { result.offers(trio) }
     }
   }
 
   claim every trio: Trio {
-    if result.offers(trio) { db.is_sound(day, trio) }
+    if result.offers(trio) { is_sound(db, day, trio) }
   }
 
   there = by_voice(voice => present.filter(id => trios.is_candidate(db, day, part, voice, id)))
@@ -95,7 +98,7 @@ fn OpenPart.new(db: State, day: Date, part: Part, present: [Text]) -> OpenPart {
 fn open_parts(db: State, day: Date) -> List<OpenPart> {
   claim every open_part in result { open_part.offers_only_waiting(db, day) }
   claim every trio: Trio {
-    if db.waits(day, trio) {
+    if waits(db, day, trio) {
       any open_part in result { open_part.offers(trio) }
     }
   }
@@ -123,7 +126,7 @@ fn open_parts(db: State, day: Date) -> List<OpenPart> {
   }
 
   prove every trio: Trio {
-    if db.waits(day, trio) { parts.has(trio.part()) }
+    if waits(db, day, trio) { parts.has(trio.part()) }
   }
 
   parts.map(part => OpenPart(db, day, part, present))
@@ -145,7 +148,7 @@ fn unsung_parts(db: State, day: Date, learner: Str, in_use: [SongName]) -> List<
 
   in_use
     .flat_map(song => trios.learned_by(db, learner, song.id))
-    .filter(part => not db.is_sung(day, part))
+    .filter(part => not is_sung(db, day, part))
     .sorted_by(part => last_before(day, db.days_sung(part)))
 }
 
@@ -174,7 +177,7 @@ fn Planner.new(db: State, day: Date, recorded: [Trio], slots: [Slot]) -> Planner
 
   for trio in recorded { planner.count(trio) }
   for slot in slots {
-    if db.is_waiting(day, slot.trio) { planner.count(slot.trio) }
+    if is_waiting(db, day, slot.trio) { planner.count(slot.trio) }
   }
 
   planner
@@ -270,7 +273,7 @@ spec fn OpenPart.offers(self, trio: Trio) -> Bool {
 
 spec fn OpenPart.offers_only_waiting(self, db: State, day: Date) -> Bool {
   every trio: Trio {
-    if @offers(trio) { db.waits(day, trio) }
+    if @offers(trio) { waits(db, day, trio) }
   }
 }
 
@@ -280,7 +283,7 @@ spec fn Planner.offers_only_waiting(self, db: State, day: Date) -> Bool {
 
 spec fn Planner.misses_none(self, db: State, day: Date) -> Bool {
   every trio: Trio {
-    if db.waits(day, trio) {
+    if waits(db, day, trio) {
       has_slot(@slots, trio.part()) or any open_part in @open { open_part.offers(trio) }
     }
   }

@@ -4,6 +4,7 @@ import ../share/voices { Standing }
 import ./helpers/order_model { Evening }
 import ./helpers/sample_rows { Member, state_of, today }
 import ./moves { Move, Place }
+import ./soundness { is_sound }
 import ./state { Singer, Song, SongDetails, Turn, empty_state }
 
 // Everyone is coming, and their ids are their names. In both songs, Ana and Beka are learning the
@@ -144,7 +145,7 @@ fn sound_trios(db: State, ids: [Text]) -> List<Trio> {
         for bass in ids {
           singers = ByVoice { top, middle, bass }
           in_each_voice = Voice.all.map(learning => Trio { song, learning, singers })
-          found.append(in_each_voice.filter(trio => db.is_sound(today, trio)))
+          found.append(in_each_voice.filter(trio => is_sound(db, today, trio)))
         }
       }
     }

@@ -4,6 +4,7 @@ import time { Date }
 import ../share/voices { ByVoice, Part, Trio, Voice, by_voice }
 import ./roster { Person, RollEntry }
 import ./songs { SongName }
+import ./soundness { is_sound }
 import ./state { State }
 import ./trio_cards { Card, Cards, Gap, Shortage }
 
@@ -63,7 +64,7 @@ pub spec fn are_right_choices(
 }
 
 pub spec fn is_trio_for(part: Part, trio: Trio, db: State, day: Date) -> Bool {
-  trio.part() == part and db.is_sound(day, trio)
+  trio.part() == part and is_sound(db, day, trio)
 }
 
 spec fn suggested_trio(card: Card) -> Trio {

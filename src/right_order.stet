@@ -8,7 +8,9 @@ import ./moves { Move, Place }
 import ./right_cards
 import ./roster { RollEntry }
 import ./running_order { LeftOut, RunningOrder, ShownSlot }
+import ./slot_status { has_broken, waits }
 import ./songs { SongName }
+import ./soundness { is_sound }
 import ./state { Order, Slot, State }
 
 // ## Planning and repairing
@@ -16,7 +18,7 @@ import ./state { Order, Slot, State }
 // Every slot of a new order is waiting, and within the rounds and rooms that were chosen.
 pub spec fn is_fresh(order: Order, db: State, day: Date) -> Bool {
   every slot in order.slots {
-    db.waits(day, slot.trio) and 1 <= slot.round <= order.rounds and 1 <= slot.room <= order.rooms
+    waits(db, day, slot.trio) and 1 <= slot.round <= order.rounds and 1 <= slot.room <= order.rooms
   }
 }
 
@@ -30,7 +32,7 @@ pub spec fn is_full(order: Order, db: State, day: Date) -> Bool {
 // The room has a slot, or else no part can be chosen for it.
 pub spec fn is_settled(slots: [Slot], round: Int, room: Int, db: State, day: Date) -> Bool {
   not is_empty_room(slots, round, room) or every trio: Trio {
-    not db.waits(day, trio) or has_slot(slots, trio.part()) or is_busy(slots, round, trio)
+    not waits(db, day, trio) or has_slot(slots, trio.part()) or is_busy(slots, round, trio)
   }
 }
 
@@ -52,14 +54,14 @@ pub spec fn overlap(one: Trio, other: Trio) -> Bool {
 
 // The slots that weren't broken stay, and any other is a waiting one in a broken one's place.
 pub spec fn is_repair_of(was: [Slot], slots: [Slot], db: State, day: Date) -> Bool {
-  (every slot in was { db.has_broken(day, slot.trio) or slots.has(slot) })
+  (every slot in was { has_broken(db, day, slot.trio) or slots.has(slot) })
     and every slot in slots { is_kept_or_refilled(slot, was, db, day) }
 }
 
 pub spec fn is_kept_or_refilled(slot: Slot, was: [Slot], db: State, day: Date) -> Bool {
-  (was.has(slot) and not db.has_broken(day, slot.trio))
-    or (db.waits(day, slot.trio) and any gone in was {
-      db.has_broken(day, gone.trio) and gone.round == slot.round and gone.room == slot.room
+  (was.has(slot) and not has_broken(db, day, slot.trio))
+    or (waits(db, day, slot.trio) and any gone in was {
+      has_broken(db, day, gone.trio) and gone.round == slot.round and gone.room == slot.room
     })
 }
 
@@ -83,7 +85,7 @@ pub spec fn is_as_shown(place: Place, order: Order, db: State, day: Date) -> Boo
   1 <= round <= order.rounds
     and 1 <= room <= order.rooms
     and if trio is some(shown) {
-      order.slots.has(Slot { round, room, trio: shown }) and db.waits(day, shown)
+      order.slots.has(Slot { round, room, trio: shown }) and waits(db, day, shown)
     } else {
       is_empty_room(order.slots, round, room)
     }
@@ -120,7 +122,7 @@ pub spec fn keeps_trios(slots: [Slot], was: [Slot], db: State, day: Date) -> Boo
     and (every slot in slots {
       any kept in was { kept.trio == slot.trio }
     })
-    and every slot in was { db.waits(day, slot.trio) or slots.has(slot) }
+    and every slot in was { waits(db, day, slot.trio) or slots.has(slot) }
 }
 
 // ## What a teacher is shown
@@ -148,7 +150,7 @@ pub spec fn is_slot_shown(
     and shown.room == slot.room
     and shown.part == slot.trio.part()
     and shown.song.id == slot.trio.song
-    and (shown.status is :waiting) == db.waits(day, slot.trio)
+    and (shown.status is :waiting) == waits(db, day, slot.trio)
     and (shown.status is :sung(_)) == db.has_turn_in(day, slot.trio.part())
     and (shown.status is :sung(_) or every voice: Voice {
       shown.singers.of(voice).id == slot.trio.singers.of(voice)
@@ -166,7 +168,7 @@ pub spec fn is_sound_if_waiting(shown: ShownSlot, db: State, day: Date) -> Bool 
   ByVoice { top, middle, bass } = shown.singers
   singers = ByVoice { top: top.id, middle: middle.id, bass: bass.id }
   shown.status is not :waiting
-    or db.is_sound(day, Trio { song: shown.song.id, learning: shown.part.voice, singers })
+    or is_sound(db, day, Trio { song: shown.song.id, learning: shown.part.voice, singers })
 }
 
 // Each learner who has no turn is listed once, and nobody else is. So the list is empty only if
@@ -196,7 +198,7 @@ pub spec fn is_on_board(learner: Text, db: State, day: Date) -> Bool {
 pub spec fn has_a_trio(learner: Text, db: State, day: Date) -> Bool {
   any trio: Trio {
     trio.part().singer == learner
-      and db.is_sound(day, trio)
+      and is_sound(db, day, trio)
       and db.songs.row(trio.song)?.is_put_away == false
   }
 }
@@ -204,7 +206,7 @@ pub spec fn has_a_trio(learner: Text, db: State, day: Date) -> Bool {
 // It's either been recorded or is in a waiting slot. Supporting someone else doesn't count.
 pub spec fn has_turn_tonight(learner: Text, order: Order, db: State, day: Date) -> Bool {
   (any turn: Text { db.learner_in(day, turn) == learner }) or any slot in order.slots {
-    slot.trio.part().singer == learner and db.waits(day, slot.trio)
+    slot.trio.part().singer == learner and waits(db, day, slot.trio)
   }
 }
 
@@ -212,7 +214,7 @@ pub spec fn has_turn_tonight(learner: Text, order: Order, db: State, day: Date) 
 
 // Nothing here depends on who takes the other two voices, or on which of them is learning.
 pub spec fn tells_of(told: OwnSlot, slot: Slot, singer: Text, db: State, day: Date) -> Bool {
-  db.waits(day, slot.trio)
+  waits(db, day, slot.trio)
     and slot.trio.singers.of(told.voice) == singer
     and told.day == day
     and told.round == slot.round

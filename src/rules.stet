@@ -166,7 +166,7 @@ pub State is saved_state.Stored {
     sound_turns = turns.all_changes(before.turns, ((day, _), _, new_turn) => {
       stored = new_turn else return true
       turn = stored.read(private_rows.read_as(stored.owner)) else return false
-      after.is_sound(day, turn.trio)
+      is_sound(after, day, turn.trio)
         and stored.owner == turn.trio.part().singer
         and rehearsals.get(day) is some(rehearsal)
         and rehearsal.day_begins <= tx.now
@@ -215,7 +215,7 @@ pub State is saved_state.Stored {
       order = new_order else return true
       order.slots.all(slot => {
         (old_order is some(was) and was.slots.has(slot))
-          or (after.is_sound(day, slot.trio) and songs.get(slot.trio.song)?.is_put_away == false)
+          or (is_sound(after, day, slot.trio) and songs.get(slot.trio.song)?.is_put_away == false)
       })
     })
 
@@ -236,7 +236,8 @@ pub State is saved_state.Stored {
     sung_stay = orders.all_changes(before.orders, (day, old_order, new_order) => {
       order = new_order else return true
       order.slots.all(slot => {
-        (old_order is some(was) and was.slots.has(slot)) or not after.is_sung(day, slot.trio.part())
+        (old_order is some(was) and was.slots.has(slot))
+          or not is_sung(after, day, slot.trio.part())
       })
     })
 

@@ -8,7 +8,9 @@ import ./labels
 import ./right_cards
 import ./right_order
 import ./roster { Person, RollEntry }
+import ./slot_status { is_sung, is_waiting, waits }
 import ./songs { SongName }
+import ./soundness { is_sound }
 import ./state { Order, Slot, State }
 import ./trio_cards { Cards }
 import ./turns
@@ -98,7 +100,7 @@ fn learners_with_cards(db: State, day: Date, roll: [RollEntry], cards: Cards) ->
   claim every id: Text { result.has(id) == right_order.has_a_trio(id, db, day) }
 
   prove every trio: Trio {
-    if db.is_sound(day, trio) and db.songs.row(trio.song)?.is_put_away == false {
+    if is_sound(db, day, trio) and db.songs.row(trio.song)?.is_put_away == false {
       right_cards.is_due(db, day, trio.part())
         and right_cards.times_listed(cards, trio.part()) == 1
         and not cards.shortages.any(it => it.part == trio.part())
@@ -124,10 +126,10 @@ fn learners_tonight(db: State, day: Date, order: Order) -> Set<Text> {
   }
 
   recorded = db.learners_on(day)
-  waiting = order.slots.filter(it => db.is_waiting(day, it.trio)).map(it => it.trio.part().singer)
+  waiting = order.slots.filter(it => is_waiting(db, day, it.trio)).map(it => it.trio.part().singer)
   prove every id: Text {
     waiting.has(id)
-      == any slot in order.slots { slot.trio.part().singer == id and db.waits(day, slot.trio) }
+      == any slot in order.slots { slot.trio.part().singer == id and waits(db, day, slot.trio) }
   }
 
   Set.of(recorded + waiting)
@@ -145,7 +147,7 @@ fn show_slot(
   Slot { round, room, trio } = slot
   part = trio.part()
   song = SongName(db, trio.song, songs.saved_song(db, trio.song))
-  if db.is_sung(day, part) {
+  if is_sung(db, day, part) {
     turn = recorded.last_where(it => it.turn.trio.part() == part)?.turn
       else panic("a teacher is given every turn")
     singers = people_in(turn.trio, id => labels.label_in_turn(db, accounts, id))
@@ -153,7 +155,7 @@ fn show_slot(
   }
 
   singers = people_in(trio, id => labels.label(db, accounts, id))
-  status: Status = if db.is_waiting(day, trio) {
+  status: Status = if is_waiting(db, day, trio) {
     :waiting
   } else {
     :broken(why_broken(db, accounts, day, trio, song))

@@ -1,4 +1,5 @@
-// What the server saves. rules.stet has the rules that every change has to follow.
+// What the server saves, and the only ways to reach what's private. rules.stet has the rules that
+// every change has to follow.
 part rules
 
 import time { Date, TimeOfDay }
@@ -12,6 +13,8 @@ import ../share/progress { Outcome }
 import ../share/voices { ByVoice, Part, Standing, Trio, Voice }
 import ./names { UserName }
 import ./roles { Role }
+import ./slot_status { is_sung }
+import ./soundness { is_sound }
 
 // ## Singers
 
@@ -168,6 +171,25 @@ pub fn State.attendance(self, day: Date, singer: Str) -> Attendance {
   @attendances.get((day, singer)) else :unanswered
 }
 
+pub fn State.is_present(self, day: Date, singer: Str) -> Bool {
+  @attendance(day, singer) is :coming and @singers.get(singer) is some(row) and not row.has_left
+}
+
+// Whether someone is present, and has this standing in a voice of a song. It's for claims, and
+// reads the saved rows itself, so that it shares no mistake with the code that they check.
+pub spec fn State.is_there_as(
+  self,
+  day: Date,
+  singer: Text,
+  song: Text,
+  voice: Text,
+  standing: Standing,
+) -> Bool {
+  @singers.row(singer)?.has_left == false
+    and @attendances.row((day, singer)) == some(:coming)
+    and @standings.row((singer, song, voice)) == some(standing)
+}
+
 pub type TurnRow = ((Date, Text), Private<Turn>)
 
 // Oldest first.
@@ -246,100 +268,6 @@ pub fn State.remove_turn(edit self, day: Date, id: Str) { @turns.remove((day, id
 pub fn State.set_order(edit self, day: Date, order: Order) { @orders.put(day, order) }
 
 pub fn State.remove_order(edit self, day: Date) { @orders.remove(day) }
-
-// ## Sound trios
-
-pub fn State.is_present(self, day: Date, singer: Str) -> Bool {
-  @attendance(day, singer) is :coming and @singers.get(singer) is some(row) and not row.has_left
-}
-
-// The brief's rule for a trio: three different people, all present, of whom one is learning their
-// voice and the other two are steady in theirs.
-pub fn State.is_sound(self, day: Date, trio: Trio) -> Bool {
-  // The rules, the cards and their claims all call this, so only this would notice a mistake in it.
-  spec singers = trio.singers
-  claim result
-    == (singers.top != singers.middle
-      and singers.top != singers.bass
-      and singers.middle != singers.bass
-      and @is_there_as(day, singers.top, trio.song, "top", needed_if(trio.learning is :top))
-      and @is_there_as(
-        day,
-        singers.middle,
-        trio.song,
-        "middle",
-        needed_if(trio.learning is :middle),
-      )
-      and @is_there_as(day, singers.bass, trio.song, "bass", needed_if(trio.learning is :bass)))
-
-  ByVoice { top, middle, bass } = trio.singers
-  top != middle
-    and top != bass
-    and middle != bass
-    and @can_take(day, trio, :top)
-    and @can_take(day, trio, :middle)
-    and @can_take(day, trio, :bass)
-}
-
-// Whether someone is present, and has this standing in a voice of a song. It's for claims, and
-// reads the saved rows itself, so that it shares no mistake with the code that they check.
-pub spec fn State.is_there_as(
-  self,
-  day: Date,
-  singer: Text,
-  song: Text,
-  voice: Text,
-  standing: Standing,
-) -> Bool {
-  @singers.row(singer)?.has_left == false
-    and @attendances.row((day, singer)) == some(:coming)
-    and @standings.row((singer, song, voice)) == some(standing)
-}
-
-spec fn needed_if(is_learner: Bool) -> Standing {
-  if is_learner { :learning } else { :steady }
-}
-
-fn State.can_take(self, day: Date, trio: Trio, voice: Voice) -> Bool {
-  part = Part { singer: trio.singers.of(voice), song: trio.song, voice }
-  needed: Standing = if voice == trio.learning { :learning } else { :steady }
-  @is_present(day, part.singer) and @standing(part) == needed
-}
-
-// ## How a slot stands
-
-pub fn State.is_sung(self, day: Date, part: Part) -> Bool {
-  claim result == @has_turn_in(day, part)
-
-  @days_sung(part).has(day)
-}
-
-pub fn State.is_waiting(self, day: Date, trio: Trio) -> Bool {
-  claim result == @waits(day, trio)
-
-  not @is_sung(day, trio.part())
-    and @is_sound(day, trio)
-    and @songs.get(trio.song)?.is_put_away == false
-}
-
-pub fn State.is_broken(self, day: Date, trio: Trio) -> Bool {
-  claim result == @has_broken(day, trio)
-
-  not @is_sung(day, trio.part()) and not @is_waiting(day, trio)
-}
-
-// These two say the same for claims, from the saved turns and not from their index.
-pub spec fn State.waits(self, day: Date, trio: Trio) -> Bool {
-  not @has_turn_in(day, trio.part()) and @can_sing(day, trio)
-}
-
-pub spec fn State.has_broken(self, day: Date, trio: Trio) -> Bool {
-  not @has_turn_in(day, trio.part()) and not @can_sing(day, trio)
-}
-
-spec fn State.can_sing(self, day: Date, trio: Trio) -> Bool {
-  @is_sound(day, trio) and @songs.row(trio.song)?.is_put_away == false
-}
 
 // ## Opening the store
 

@@ -2,14 +2,15 @@
 // both choose from these.
 import time { Date }
 import ../share/voices { ByVoice, Part, Standing, Trio, Voice, by_voice }
+import ./soundness { is_sound }
 import ./state { State }
 
 // Every trio in which this learner could practice their part on that day.
 pub fn possible(db: State, day: Date, part: Part) -> List<Trio> {
   // Every trio that's listed is sound, and none that's sound is left out.
-  claim every trio in result { trio.part() == part and db.is_sound(day, trio) }
+  claim every trio in result { trio.part() == part and is_sound(db, day, trio) }
   claim every trio: Trio {
-    if trio.part() == part and db.is_sound(day, trio) { result.has(trio) }
+    if trio.part() == part and is_sound(db, day, trio) { result.has(trio) }
   }
 
   // A learner is never left leaning on someone who isn't there or can't hold their voice.

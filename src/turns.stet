@@ -11,6 +11,7 @@ import ./labels
 import ./rehearsals
 import ./roster
 import ./songs { SongName }
+import ./soundness { is_sound }
 import ./state { State, Turn }
 
 pub type Note = state.Note
@@ -83,7 +84,7 @@ export mutation record(
       and not saved.is_canceled
       and saved.day_begins <= tx.now
       and db.songs.row(trio.song)?.is_put_away == false
-      and (old db).is_sound(day, trio))
+      and is_sound(old db, day, trio))
   claim if succeeds { db.turn_count(day) == (old db).turn_count(day) + 1 }
   claim before State.add_turn(day: saved_day, turn: saved_turn) {
     saved_day == day and saved_turn == Turn { trio, outcome, note }
@@ -99,7 +100,7 @@ export mutation record(
     fail calls.invalid("That song has been put away for now.")
   }
 
-  if not db.is_sound(day, trio) { fail calls.invalid(what_is_wrong(db, tx.members, day, trio)) }
+  if not is_sound(db, day, trio) { fail calls.invalid(what_is_wrong(db, tx.members, day, trio)) }
 
   db.add_turn(day, tx.new_id(), Turn { trio, outcome, note })
 }
