@@ -5,20 +5,23 @@ import ../share/joining { anyone_may_join }
 import ./account_mail
 import ./names
 import ./roles
+import ./singers { known_singer }
 import ./state { Singer, State, database }
 
 pub type UserName = names.UserName
 
 pub data Me { id: Text, name: Text, is_teacher: Bool }
 
-pub fn name_of(db: State, id: Str) -> Text { db.singers.get(id)?.shown_name() else "" }
-
 export query me(user: User, db: State) -> Me {
-  Me { id: user.id, name: name_of(db, user.id), is_teacher: roles.with_rank(user.role) is :teacher }
+  Me {
+    id: user.id,
+    name: known_singer(db, user.id).shown_name(),
+    is_teacher: roles.with_rank(user.role) is :teacher,
+  }
 }
 
 export mutation rename(edit db: State, edit tx: Tx, name: Edit<UserName>) -> UserName {
-  var singer = db.singers.get(tx.user_id) else fail calls.not_found()
+  var singer = known_singer(db, tx.user_id)
   typed = name.over(singer.shown_name())
   names.check_shows(typed)
   singer.rename(typed)

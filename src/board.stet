@@ -11,6 +11,7 @@ import ./right_cards
 import ./right_order
 import ./roster { RollEntry }
 import ./running_order { RunningOrder }
+import ./singers { saved_singer }
 import ./state { State, database }
 import ./trio_cards { Cards }
 import ./turns { TurnInfo }
@@ -113,6 +114,6 @@ export mutation set_attendance(
       or db.attendance(other_day, other) == (old db).attendance(other_day, other)
   }
 
-  _ = (roster.saved_singer(db, singer), rehearsals.saved_rehearsal(db, day))
+  _ = (saved_singer(db, singer), rehearsals.saved_rehearsal(db, day))
   db.set_attendance(day, singer, attendance)
 }

@@ -2,13 +2,14 @@
 // A label may have an email address in it, so main.stet says who may ask for one.
 import server/members { Members }
 import ./names
+import ./singers { known_singer }
 import ./state { State }
 
 // The name, with the address if the name is shared.
 pub fn label(db: State, accounts: Members, id: Str) -> Text {
   claim is_label(result, db, accounts, id)
 
-  singer = singer_of(db, id)
+  singer = known_singer(db, id)
   if not is_shared(db, id, singer) { return singer.shown_name() }
 
   // Someone whose invitation was withdrawn has no account.
@@ -23,13 +24,9 @@ pub fn label_in_turn(db: State, accounts: Members, id: Str) -> Text {
       is_label(result, db, accounts, id)
     }
 
-  singer = singer_of(db, id)
+  singer = known_singer(db, id)
   if singer.has_left and is_shared(db, id, singer) { return "{singer.shown_name()} (left)" }
   label(db, accounts, id)
-}
-
-fn singer_of(db: State, id: Str) -> state.Singer {
-  db.singers.get(id) else panic("a singer's row is never removed")
 }
 
 // A name with an @ in it could imitate another's label, and someone with no name has only an

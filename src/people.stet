@@ -15,6 +15,7 @@ import ./alphabet
 import ./labels
 import ./names { UserName }
 import ./roles { Role }
+import ./singers { known_singer }
 import ./state { Singer, State, database }
 
 // If the role went to whoever joined first, a stranger could take over a new server. If no teacher
@@ -48,7 +49,7 @@ export query list(staff: Staff) -> List<Account> {
   (accounts, db) = (database.members(), database.state())
   accounts.list().items.map(member => Account {
     id: member.id,
-    name: account.name_of(db, member.id),
+    name: known_singer(db, member.id).shown_name(),
     label: labels.label(db, accounts, member.id),
     email: member.name,
     role: roles.with_rank(member.role),

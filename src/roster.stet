@@ -5,14 +5,11 @@ import server/members { Members }
 import ../share/attendance { Attendance }
 import ./alphabet
 import ./labels
+import ./singers { saved_singer }
 import ./state { Singer, State }
 
 // It has no plain name, so that a screen can't show one by mistake.
 pub data Person { key id: Text, label: Text }
-
-pub fn saved_singer(db: State, id: Str) -> Singer {
-  db.singers.get(id) else fail calls.not_found("There's no such singer.")
-}
 
 pub fn person(db: State, accounts: Members, id: Str) -> Person {
   _ = saved_singer(db, id)

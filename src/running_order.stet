@@ -8,6 +8,7 @@ import ./labels
 import ./right_cards
 import ./right_order
 import ./roster { Person, RollEntry }
+import ./singers { known_singer }
 import ./slot_status { is_sung, is_waiting, waits }
 import ./songs { SongName }
 import ./soundness { is_sound }
@@ -173,7 +174,7 @@ fn why_broken(db: State, accounts: Members, day: Date, trio: Trio, song: SongNam
   for voice in Voice.all {
     id = trio.singers.of(voice)
     name = labels.label(db, accounts, id)
-    if roster.saved_singer(db, id).has_left { return "{name} has left." }
+    if known_singer(db, id).has_left { return "{name} has left." }
     if db.attendance(day, id) is :away { return "{name} isn't coming." }
   }
 

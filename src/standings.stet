@@ -4,6 +4,7 @@ import fields
 import server/backend { Staff, User }
 import ../share/voices { ByVoice, Cover, Part, Standing, by_voice }
 import ./roster { Person }
+import ./singers { saved_singer }
 import ./songs { SongRow }
 import ./state { State, database }
 import ./turns { TurnInfo }
@@ -57,7 +58,7 @@ export mutation set(_: Staff, edit db: State, seen: Seen<Mark>, standing: Standi
   }
 
   part = seen.value.part
-  _ = (roster.saved_singer(db, part.singer), songs.saved_song(db, part.song))
+  _ = (saved_singer(db, part.singer), songs.saved_song(db, part.song))
   if db.standing(part) == standing { return }
   seen.check_unchanged(Mark { part, standing: db.standing(part) })
   db.set_standing(part, standing)

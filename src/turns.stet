@@ -10,6 +10,7 @@ import ./account
 import ./labels
 import ./rehearsals
 import ./roster
+import ./singers { known_singer }
 import ./songs { SongName }
 import ./soundness { is_sound }
 import ./state { State, Turn }
@@ -66,7 +67,7 @@ pub fn progress_in(db: State, user: User, part: Part) -> Progress {
 }
 
 export query mine(user: User, db: State) -> List<TurnInfo> {
-  newest_first(db, access.own_turns(db, user), id => account.name_of(db, id))
+  newest_first(db, access.own_turns(db, user), id => known_singer(db, id).shown_name())
 }
 
 export mutation record(
