@@ -27,7 +27,7 @@ pub fn own_attendance(db: State, user: User, day: Date) -> Attendance {
 pub fn open_turn(user: User, stored: Private<Turn>) -> Turn? {
   claim (result is not none) == (stored.owner == user.id or user.role >= Role.teacher.rank())
 
-  reads_for = if user.role >= Role.teacher.rank() { stored.owner } else { user.id }
+  reads_for = if roles.is_teacher(user.role) { stored.owner } else { user.id }
   stored.read(private_rows.read_as(reads_for))
 }
 

@@ -16,7 +16,7 @@ export query me(user: User, db: State) -> Me {
   Me {
     id: user.id,
     name: known_singer(db, user.id).shown_name(),
-    is_teacher: roles.with_rank(user.role) is :teacher,
+    is_teacher: roles.is_teacher(user.role),
   }
 }
 

@@ -6,10 +6,9 @@
 import calls
 import fields
 import server/backend { After, Staff, Tx }
-import server/members
+import server/members { Member }
 import server/password_reset
 import ../share/voices { Cover }
-import ./account
 import ./account_mail
 import ./alphabet
 import ./labels
@@ -74,7 +73,7 @@ data Invitation { name: UserName, email: Text, role: Role }
 Invitation is backend.Change {
   fn save(self, staff: Staff, edit db: State, edit tx: Tx) {
     member = password_reset.invite(edit tx, @email, members.as_staff(staff), database)
-    members.set_role(edit tx, member.id, @role.rank(), members.as_staff(staff), database)
+    give_role(staff, edit tx, member.id, @role)
     invitee = db.singers.get(member.id) else {
       db.singers.insert(member.id, Singer(@name))
       return
@@ -110,13 +109,9 @@ export mutation set_role(
   id: Text,
   role: Role,
 ) -> List<Text> {
-  // Setting a singer's role again would look to the rules like removing a teacher.
   was = tx.members.get(id)
-  if role is :singer and was?.role == role.rank() { return [] }
-
-  members.set_role(edit tx, id, role.rank(), members.as_staff(staff), database)
-  is_removing = role is :singer and was is some(member) and roles.is_teacher(member)
-  if is_removing { demote_invitees(staff, db, edit tx) } else { [] }
+  give_role(staff, edit tx, id, role)
+  demote_invitees_if_removed(staff, db, edit tx, id, was)
 }
 
 // For someone who has left. They're signed out and can't sign in, and their rows stay. It returns
@@ -142,23 +137,47 @@ export mutation set_disabled(
     members.enable(edit tx, id, members.as_staff(staff), database)
   }
 
-  is_removing =
-    is_disabled and was is some(member) and roles.is_teacher(member) and not member.disabled
-  if is_removing { demote_invitees(staff, db, edit tx) } else { [] }
-}
-
-// Any invitation to be a teacher could be a way back in for one who has been removed, so each
-// becomes one to be a singer. Returns those invitees' labels, in alphabetical order.
-fn demote_invitees(staff: Staff, db: State, edit tx: Tx) -> List<Text> {
-  invitees =
-    tx.members.list().items.filter(it => it.invited and roles.with_rank(it.role) is :teacher)
-  for invitee in invitees {
-    members.set_role(edit tx, invitee.id, Role.singer.rank(), members.as_staff(staff), database)
-  }
-
-  invitees.map(it => labels.label(db, tx.members, it.id)).sorted_by(it => alphabet.sort_key(it))
+  demote_invitees_if_removed(staff, db, edit tx, id, was)
 }
 
 spec fn is_marked(db: State, id: Text, has_left: Bool) -> Bool {
   if db.singers.row(id) is some(singer) { singer.has_left == has_left }
+}
+
+// Every role is set here. The rules see each one that's set, but not the one that it replaces, so
+// they take a singer's for a step down. It's therefore only set for someone who isn't a singer yet.
+fn give_role(staff: Staff, edit tx: Tx, id: Str, role: Role) {
+  if role is :teacher or tx.members.get(id)?.role != role.rank() {
+    members.set_role(edit tx, id, role.rank(), members.as_staff(staff), database)
+  }
+}
+
+// ## Removing a teacher
+
+// This follows a change to an account, and is told how that `was`. If a teacher has been removed,
+// any invitation to be one could be a way back in, so each becomes one to be a singer.
+// Returns those invitees' labels, in alphabetical order.
+fn demote_invitees_if_removed(
+  staff: Staff,
+  db: State,
+  edit tx: Tx,
+  id: Str,
+  was: Member?,
+) -> List<Text> {
+  (some(before), some(after)) =
+    (was, tx.members.get(id)) else panic("the account has just been changed")
+  if not removes_a_teacher(before, after) { return [] }
+
+  invitees = tx.members.list().items.filter(it => it.invited and roles.is_teacher(it.role))
+  for invitee in invitees { give_role(staff, edit tx, invitee.id, :singer) }
+  invitees.map(it => labels.label(db, tx.members, it.id)).sorted_by(it => alphabet.sort_key(it))
+}
+
+// Someone who is only invited has had no chance to invite anyone. A teacher who is disabled could
+// be enabled again, so making them a singer still counts.
+fn removes_a_teacher(before: Member, after: Member) -> Bool {
+  has_joined_as_teacher = roles.is_teacher(before.role) and not before.invited
+  is_demoted = not roles.is_teacher(after.role)
+  is_newly_disabled = after.disabled and not before.disabled
+  has_joined_as_teacher and (is_demoted or is_newly_disabled)
 }

@@ -257,6 +257,17 @@ test "disabling a teacher again changes no invitation, but making her a singer t
   })
 }
 
+test "an account that doesn't exist can't be given a role, or be disabled" with scenarios {
+  play(() => {
+    tamar = signed_in("tamar")
+    for role in [Role.singer, Role.teacher] {
+      expect tamar.send(Server.people.set_role("nobody", role)) fails e and e.kind is :not_found
+    }
+
+    expect tamar.send(Server.people.set_disabled("nobody", true)) fails e and e.kind is :not_found
+  })
+}
+
 test "a teacher can't set her own role, even to the one that she has" with scenarios {
   play(() => {
     tamar = signed_in("tamar")

@@ -1,6 +1,5 @@
 // Each account has one role, which is saved as its rank (`user.role`). An export that takes `Staff`
 // in place of `User` refuses anyone who isn't a teacher.
-import server/members { Member }
 
 pub type Role = singer | teacher
 
@@ -10,11 +9,9 @@ pub table Role.rank(self) -> Int {
   :teacher => 5
 }
 
-pub fn with_rank(rank: Int) -> Role {
-  if rank >= Role.teacher.rank() { :teacher } else { :singer }
-}
+// This goes by rank alone, so it's true of a teacher who is disabled or only invited. A caller is
+// neither, since those can't sign in.
+pub fn is_teacher(rank: Int) -> Bool { rank >= Role.teacher.rank() }
 
-// Someone who is only invited to be a teacher isn't one yet. One who is disabled still is.
-pub fn is_teacher(member: Member) -> Bool {
-  with_rank(member.role) is :teacher and not member.invited
-}
+pub fn with_rank(rank: Int) -> Role { if is_teacher(rank) { :teacher } else { :singer } }
+

@@ -11,7 +11,7 @@ pub State is saved_state.Stored {
   fn rules(before: State, after: State, edit tx: saved_state.Tx) {
     // A new table won't compile until it's listed here.
     State { singers, songs, standings, rehearsals, last_zone, attendances, turns, orders } = after
-    is_teacher = tx.role >= Role.teacher.rank()
+    is_teacher = roles.is_teacher(tx.role)
 
     // ## Singers
 
@@ -52,7 +52,10 @@ pub State is saved_state.Stored {
     // removing a teacher.
     no_teacher_leaves = singers.all_changes(before.singers, (id, old_singer, new_singer) => {
       is_leaving = old_singer?.has_left == false and new_singer?.has_left == true
-      not (is_leaving and tx.members.get(id) is some(member) and roles.is_teacher(member))
+      not (is_leaving
+        and tx.members.get(id) is some(it)
+        and roles.is_teacher(it.role)
+        and not it.invited)
     })
 
     nobody_steps_down = tx.members.new_roles().all(given => {
