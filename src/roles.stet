@@ -13,5 +13,6 @@ pub table Role.rank(self) -> Int {
 // neither, since those can't sign in.
 pub fn is_teacher(rank: Int) -> Bool { rank >= Role.teacher.rank() }
 
-pub fn with_rank(rank: Int) -> Role { if is_teacher(rank) { :teacher } else { :singer } }
-
+pub fn with_rank(rank: Int) -> Role {
+  if is_teacher(rank) { :teacher } else { :singer }
+}

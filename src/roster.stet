@@ -1,5 +1,4 @@
 // The choir's singers, as a teacher's screens name them.
-import calls
 import time { Date }
 import server/members { Members }
 import ../share/attendance { Attendance }

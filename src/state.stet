@@ -1,12 +1,12 @@
-// What the server saves, and the only ways to reach what's private. rules.stet has the rules that
-// every change has to follow.
-part rules
+// What the server saves, and the only ways to reach what's private. rules.stet and
+// invariants.stet have the rules that every change has to follow.
+part rules, invariants
 
 import time { Date, TimeOfDay }
 import unicode
 import server/members
 import server/private_rows { Private }
-import server/saved_state
+import server/saved_state { Checks, Tx }
 import server/store
 import ../share/attendance { Attendance }
 import ../share/progress { Outcome }
