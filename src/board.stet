@@ -85,7 +85,7 @@ export query earlier(_: Staff, db: State, now: Now) -> List<EarlierRehearsal> {
   var found = List<EarlierRehearsal>()
   for row in db.rehearsals.all().reversed() {
     (day, rehearsal) = (row.key(), row.value())
-    if now < rehearsal.day_ends { continue }
+    if rehearsals.timing_of(rehearsal, now) is not :past { continue }
     is_canceled = rehearsal.is_canceled
     came = db.singers.all().keys().count(singer => not is_canceled and db.is_present(day, singer))
     found.push(EarlierRehearsal { day, is_canceled, came, turns: db.turn_count(day) })

@@ -31,10 +31,7 @@ export mutation ask(user: User, edit db: State, song_id: Text, voice: Voice) {
     == (db.songs.row(song_id)?.is_put_away == false and (old db).standing(part) is not :steady)
   claim if succeeds { db.standing(part) is :learning }
 
-  if songs.saved_song(db, song_id).is_put_away {
-    fail calls.invalid("That song has been put away for now.")
-  }
-
+  songs.check_is_in_use(db, song_id)
   change_request(user, edit db, song_id, voice, :learning)
 }
 

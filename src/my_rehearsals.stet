@@ -20,8 +20,6 @@ export mutation answer(edit db: State, edit tx: Tx, day: Date, attendance: Atten
     == (db.rehearsals.row(day) is some(saved) and not saved.is_canceled and tx.now < saved.day_ends)
   claim if succeeds { db.attendance(day, tx.user_id) == attendance }
 
-  rehearsal = rehearsals.saved_rehearsal(db, day)
-  if rehearsal.is_canceled { fail calls.invalid("That rehearsal has been canceled.") }
-  if tx.now >= rehearsal.day_ends { fail calls.invalid("That rehearsal is over.") }
+  rehearsals.check_is_open(db, day, tx.now)
   db.set_attendance(day, tx.user_id, attendance)
 }

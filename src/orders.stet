@@ -37,7 +37,7 @@ export mutation plan(
     other == day or db.order_on(other) == (old db).order_on(other)
   }
 
-  check_is_open(db, day, tx.now)
+  rehearsals.check_is_open(db, day, tx.now)
   if not may_replace and db.order_on(day) is not none {
     fail calls.invalid("A running order has just been planned for this rehearsal.")
   }
@@ -57,7 +57,7 @@ export mutation repair(staff: Staff, edit db: State, edit tx: Tx, day: Date) {
     other == day or db.order_on(other) == (old db).order_on(other)
   }
 
-  check_is_open(db, day, tx.now)
+  rehearsals.check_is_open(db, day, tx.now)
   order = saved_order(db, day)
   db.set_order(day, planner.repaired(db, day, recorded_trios(db, staff, day), order))
 }
@@ -82,18 +82,12 @@ export mutation move(_: Staff, edit db: State, edit tx: Tx, day: Date, seen: See
     other == day or db.order_on(other) == (old db).order_on(other)
   }
 
-  check_is_open(db, day, tx.now)
+  rehearsals.check_is_open(db, day, tx.now)
   db.set_order(day, moves.moved(db, tx.members, day, saved_order(db, day), seen))
 }
 
 spec fn is_open(db: State, day: Date, now: Moment) -> Bool {
   db.rehearsals.row(day) is some(saved) and not saved.is_canceled and now < saved.day_ends
-}
-
-fn check_is_open(db: State, day: Date, now: Moment) {
-  rehearsal = rehearsals.saved_rehearsal(db, day)
-  if rehearsal.is_canceled { fail calls.invalid("That rehearsal has been canceled.") }
-  if now >= rehearsal.day_ends { fail calls.invalid("That rehearsal is over.") }
 }
 
 fn saved_order(db: State, day: Date) -> Order {

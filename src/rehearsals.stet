@@ -8,6 +8,11 @@ import ./state { Rehearsal, State }
 pub type RehearsalDetails = state.RehearsalDetails
 pub type Timing = upcoming | today | past
 
+pub fn timing_of(rehearsal: Rehearsal, now: Moment) -> Timing {
+  if now >= rehearsal.day_ends { return :past }
+  if now >= rehearsal.day_begins { :today } else { :upcoming }
+}
+
 pub data RehearsalInfo {
   key day: Date,
   details: RehearsalDetails,
@@ -17,25 +22,32 @@ pub data RehearsalInfo {
 }
 
 pub fn RehearsalInfo.new(day: Date, saved: Rehearsal, now: Moment) -> RehearsalInfo {
-  timing: Timing = if now < saved.day_begins {
-    :upcoming
-  } else if now < saved.day_ends {
-    :today
-  } else {
-    :past
-  }
-
   RehearsalInfo {
     day,
     details: saved.details,
     zone: saved.zone,
-    timing,
+    timing: timing_of(saved, now),
     is_canceled: saved.is_canceled,
   }
 }
 
 pub fn saved_rehearsal(db: State, day: Date) -> Rehearsal {
   db.rehearsals.get(day) else fail calls.not_found("There's no rehearsal on that day.")
+}
+
+// Refuses a rehearsal that's missing or canceled.
+pub fn uncanceled_rehearsal(db: State, day: Date) -> Rehearsal {
+  rehearsal = saved_rehearsal(db, day)
+  if rehearsal.is_canceled { fail calls.invalid("That rehearsal has been canceled.") }
+  rehearsal
+}
+
+// A rehearsal is open to singers' answers, and to changes of its order, until it's canceled or
+// over.
+pub fn check_is_open(db: State, day: Date, now: Moment) {
+  if timing_of(uncanceled_rehearsal(db, day), now) is :past {
+    fail calls.invalid("That rehearsal is over.")
+  }
 }
 
 // Today's and the later ones, soonest first.

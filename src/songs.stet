@@ -60,6 +60,10 @@ pub fn saved_song(db: State, id: Str) -> state.Song {
   db.songs.get(id) else fail calls.not_found("There's no such song.")
 }
 
+pub fn check_is_in_use(db: State, id: Str) {
+  if saved_song(db, id).is_put_away { fail calls.invalid("That song has been put away for now.") }
+}
+
 pub data SongPage { id: Text, details: SongDetails, is_put_away: Bool }
 
 export query one(_: User, db: State, id: Text) -> SongPage {

@@ -91,16 +91,11 @@ export mutation record(
     saved_day == day and saved_turn == Turn { trio, outcome, note }
   }
 
-  rehearsal = rehearsals.saved_rehearsal(db, day)
-  if rehearsal.is_canceled { fail calls.invalid("That rehearsal has been canceled.") }
-  if tx.now < rehearsal.day_begins {
+  if tx.now < rehearsals.uncanceled_rehearsal(db, day).day_begins {
     fail calls.invalid("Turns can be recorded from the day of the rehearsal.")
   }
 
-  if songs.saved_song(db, trio.song).is_put_away {
-    fail calls.invalid("That song has been put away for now.")
-  }
-
+  songs.check_is_in_use(db, trio.song)
   if not is_sound(db, day, trio) { fail calls.invalid(what_is_wrong(db, tx.members, day, trio)) }
 
   db.add_turn(day, tx.new_id(), Turn { trio, outcome, note })
