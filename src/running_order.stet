@@ -5,6 +5,7 @@ import ../share/progress { Outcome }
 import ../share/voices { ByVoice, Part, Trio, Voice, by_voice }
 import ./access { FoundTurn }
 import ./labels
+import ./reasons
 import ./right_cards
 import ./right_order
 import ./roster { Person, RollEntry }
@@ -159,7 +160,7 @@ fn show_slot(
   status: Status = if is_waiting(db, day, trio) {
     :waiting
   } else {
-    :broken(why_broken(db, accounts, day, trio, song))
+    :broken(reasons.why_broken(db, accounts, day, trio, song))
   }
 
   ShownSlot { round, room, part, song, singers, status }
@@ -167,16 +168,4 @@ fn show_slot(
 
 fn people_in(trio: Trio, label_of: fn(Str) -> Text) -> ByVoice<Person> {
   by_voice(voice => Person { id: trio.singers.of(voice), label: label_of(trio.singers.of(voice)) })
-}
-
-fn why_broken(db: State, accounts: Members, day: Date, trio: Trio, song: SongName) -> Text {
-  if song.is_put_away { return "{song.label} has been put away." }
-  for voice in Voice.all {
-    id = trio.singers.of(voice)
-    name = labels.label(db, accounts, id)
-    if known_singer(db, id).has_left { return "{name} has left." }
-    if db.attendance(day, id) is :away { return "{name} isn't coming." }
-  }
-
-  turns.what_is_wrong(db, accounts, day, trio)
 }

@@ -8,6 +8,7 @@ import ../share/voices { ByVoice, Part, Trio, Voice, by_voice }
 import ./access
 import ./account
 import ./labels
+import ./reasons
 import ./rehearsals
 import ./roster
 import ./singers { known_singer }
@@ -96,27 +97,11 @@ export mutation record(
   }
 
   songs.check_is_in_use(db, trio.song)
-  if not is_sound(db, day, trio) { fail calls.invalid(what_is_wrong(db, tx.members, day, trio)) }
-
-  db.add_turn(day, tx.new_id(), Turn { trio, outcome, note })
-}
-
-// Says why a trio isn't sound, which is usually that something has changed since it was suggested.
-pub fn what_is_wrong(db: State, accounts: Members, day: Date, trio: Trio) -> Text {
-  for voice in Voice.all {
-    part = Part { singer: trio.singers.of(voice), song: trio.song, voice }
-    name = roster.person(db, accounts, part.singer).label
-    if not db.is_present(day, part.singer) { return "{name} isn't marked as coming." }
-    if voice == trio.learning and db.standing(part) is not :learning {
-      return "{name} isn't learning the {voice.name} voice of this song."
-    }
-
-    if voice != trio.learning and db.standing(part) is not :steady {
-      return "{name} isn't steady in the {voice.name} voice of this song."
-    }
+  if not is_sound(db, day, trio) {
+    fail calls.invalid(reasons.why_unsound(db, tx.members, day, trio))
   }
 
-  "A trio takes three different people."
+  db.add_turn(day, tx.new_id(), Turn { trio, outcome, note })
 }
 
 // For a turn that was recorded by mistake. A turn is never edited, so its id says what was seen.
