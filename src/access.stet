@@ -31,7 +31,7 @@ pub fn open_turn(user: User, stored: Private<Turn>) -> Turn? {
   stored.read(private_rows.read_as(reads_for))
 }
 
-pub data FoundTurn { day: Date, id: Text, turn: Turn }
+pub data FoundTurn { day: Date, id: Text, learner: Text, turn: Turn }
 
 // Oldest first.
 pub fn own_turns(db: State, user: User) -> List<FoundTurn> {
@@ -47,11 +47,31 @@ pub fn turns_of(db: State, user: User, learner: Str) -> List<FoundTurn> {
 
 // Those of a rehearsal's turns that the user may see, oldest first.
 pub fn turns_on(db: State, user: User, day: Date) -> List<FoundTurn> {
+  claim if roles.is_teacher(user.role) { has_each_learner(result, db, day) }
+
   open_all(user, db.turns_on(day))
 }
 
+// The learners in these turns are just those who have had one at that rehearsal.
+pub spec fn has_each_learner(found: [FoundTurn], db: State, day: Date) -> Bool {
+  every learner: Text {
+    found.any(it => it.learner == learner) == any id: Text { db.learner_in(day, id) == learner }
+  }
+}
+
 fn open_all(user: User, rows: [TurnRow]) -> List<FoundTurn> {
-  rows.filter_map((((day, id), stored)) => FoundTurn { day, id, turn: try open_turn(user, stored) })
+  claim if roles.is_teacher(user.role) {
+    every learner: Text {
+      result.any(it => it.learner == learner) == rows.any(it => it.1.owner == learner)
+    }
+  }
+
+  rows.filter_map((((day, id), stored)) => FoundTurn {
+    day,
+    id,
+    learner: stored.owner,
+    turn: try open_turn(user, stored),
+  })
 }
 
 // All that a singer is told of a slot. It has no place for a person.

@@ -9,6 +9,7 @@ import ./access
 import ./rehearsals { RehearsalInfo }
 import ./right_cards
 import ./right_order
+import ./roles
 import ./roster { RollEntry }
 import ./running_order { RunningOrder }
 import ./singers { saved_singer }
@@ -35,6 +36,9 @@ export query on_day(staff: Staff, now: Now, day: Date) -> Board {
 }
 
 fn board_for(teacher: User, db: State, accounts: Members, now: Moment, day: Date) -> Board {
+  // Only a teacher is given every turn. `Staff` sees to this, but a query's proof can't tell.
+  require roles.is_teacher(teacher.role)
+
   // This is what the teacher gets. A canceled rehearsal has a roll, but no cards.
   claim if succeeds {
     roster.is_roll(result.roll, db, day)
@@ -63,12 +67,10 @@ fn board_for(teacher: User, db: State, accounts: Members, now: Moment, day: Date
   var cards = if rehearsal.is_canceled { Cards {} } else { trio_cards.for_day(db, day, roll) }
   for edit card in cards.ready { card.progress = turns.progress_in(db, teacher, card.part) }
 
+  recorded = access.turns_on(db, teacher, day)
   saved_order = if rehearsal.is_canceled { none } else { db.order_on(day) }
-  order = saved_order.map(it => {
-    running_order.show(db, accounts, day, it, access.turns_on(db, teacher, day), roll, cards)
-  })
-
-  Board { rehearsal, roll, cards, order, turns: turns.on_day(db, accounts, teacher, day) }
+  order = saved_order.map(it => running_order.show(db, accounts, day, it, recorded, roll, cards))
+  Board { rehearsal, roll, cards, order, turns: turns.with_labels(db, accounts, recorded) }
 }
 
 pub data EarlierRehearsal { key day: Date, is_canceled: Bool, came: Int, turns: Int }

@@ -68,8 +68,6 @@ claim never uses State.turns_of except [
 
 claim never uses State.turns_on except [board.on_day, orders.plan, orders.repair]
 
-claim never uses State.learners_on except [board.on_day]
-
 claim never uses State.days_sung except [
   access.own_slots,
   board.on_day,

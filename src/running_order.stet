@@ -53,6 +53,7 @@ pub fn show(
   cards: Cards,
 ) -> RunningOrder {
   proved require roster.is_roll(roll, db, day) and right_cards.is_right(cards, db, day, roll)
+  proved require access.has_each_learner(recorded, db, day)
   claim if succeeds {
     right_order.are_left_out(result.left_out, order, db, day, roll)
   }
@@ -68,7 +69,7 @@ pub fn show(
     rooms: order.rooms,
     slots,
     next_round: slots.first_where(it => it.status is :waiting)?.round,
-    left_out: who_is_left_out(db, day, order, roll, cards),
+    left_out: who_is_left_out(db, day, order, recorded, roll, cards),
   }
 }
 
@@ -76,15 +77,17 @@ fn who_is_left_out(
   db: State,
   day: Date,
   order: Order,
+  recorded: [FoundTurn],
   roll: [RollEntry],
   cards: Cards,
 ) -> List<LeftOut> {
   proved require roster.is_roll(roll, db, day) and right_cards.is_right(cards, db, day, roll)
+  proved require access.has_each_learner(recorded, db, day)
   claim right_order.are_left_out(result, order, db, day, roll)
 
   with_card = learners_with_cards(db, day, roll, cards)
   on_board = learners_on_board(db, day, roll, cards)
-  with_turn = learners_tonight(db, day, order)
+  with_turn = learners_tonight(db, day, order, recorded)
   listed = roll.filter(it => on_board.has(it.person.id) and not with_turn.has(it.person.id))
   prove every id: Text {
     if on_board.has(id) { roll.any(it => it.person.id == id) }
@@ -122,19 +125,19 @@ fn learners_on_board(db: State, day: Date, roll: [RollEntry], cards: Cards) -> S
   Set.of(parts.map(it => it.singer))
 }
 
-fn learners_tonight(db: State, day: Date, order: Order) -> Set<Text> {
+fn learners_tonight(db: State, day: Date, order: Order, recorded: [FoundTurn]) -> Set<Text> {
+  proved require access.has_each_learner(recorded, db, day)
   claim every id: Text {
     result.has(id) == right_order.has_turn_tonight(id, order, db, day)
   }
 
-  recorded = db.learners_on(day)
   waiting = order.slots.filter(it => is_waiting(db, day, it.trio)).map(it => it.trio.part().singer)
   prove every id: Text {
     waiting.has(id)
       == any slot in order.slots { slot.trio.part().singer == id and waits(db, day, slot.trio) }
   }
 
-  Set.of(recorded + waiting)
+  Set.of(recorded.map(it => it.learner) + waiting)
 }
 
 fn show_slot(

@@ -3,6 +3,7 @@ import calls { Seen }
 import fields
 import server/backend { Staff, User }
 import ../share/voices { ByVoice, Cover, Part, Standing, by_voice }
+import ./access
 import ./roster { Person }
 import ./singers { saved_singer }
 import ./songs { SongRow }
@@ -30,7 +31,7 @@ export query of_singer(staff: Staff, singer: Text) -> SingerPage {
   SingerPage {
     singer: roster.person(db, accounts, singer),
     songs: songs.rows(db, (song, voice) => db.standing(Part { singer, song, voice })),
-    turns: turns.of_learner(db, accounts, User.of_staff(staff), singer),
+    turns: turns.with_labels(db, accounts, access.turns_of(db, User.of_staff(staff), singer)),
   }
 }
 

@@ -198,20 +198,14 @@ pub fn State.turns_of(self, learner: Str) -> List<TurnRow> {
 }
 
 // Oldest first.
-pub fn State.turns_on(self, day: Date) -> List<TurnRow> { @turns.all().under(day).to_list() }
-
-// The learner in each of that day's turns.
-pub fn State.learners_on(self, day: Date) -> List<Text> {
+pub fn State.turns_on(self, day: Date) -> List<TurnRow> {
   claim every learner: Text {
-    result.has(learner) == any id: Text { @learner_in(day, id) == learner }
+    result.any(it => it.1.owner == learner) == any id: Text { @learner_in(day, id) == learner }
   }
 
-  keys = @turns.all().under(day).keys()
-  prove every key: (Date, Text) {
-    keys.has(key) == (key.0 == day and @turns.row(key) is not none)
-  }
-
-  keys.filter_map(key => @turns.get(key)?.owner)
+  rows = @turns.all().under(day).to_list()
+  prove every row in rows { @learner_in(day, row.0.1) == row.1.owner }
+  rows
 }
 
 // The day of each turn in this part, oldest first.

@@ -50,16 +50,13 @@ fn newest_first(
   oldest_first.reversed().map(found => TurnInfo(db, found, name_of))
 }
 
-pub fn of_learner(db: State, accounts: Members, teacher: User, learner: Str) -> List<TurnInfo> {
-  newest_first(
-    db,
-    access.turns_of(db, teacher, learner),
-    id => labels.label_in_turn(db, accounts, id),
-  )
-}
-
-pub fn on_day(db: State, accounts: Members, teacher: User, day: Date) -> List<TurnInfo> {
-  newest_first(db, access.turns_on(db, teacher, day), id => labels.label_in_turn(db, accounts, id))
+// For a teacher, newest first.
+pub fn with_labels(
+  db: State,
+  accounts: Members,
+  oldest_first: [access.FoundTurn],
+) -> List<TurnInfo> {
+  newest_first(db, oldest_first, id => labels.label_in_turn(db, accounts, id))
 }
 
 pub fn progress_in(db: State, user: User, part: Part) -> Progress {
