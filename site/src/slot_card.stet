@@ -1,8 +1,8 @@
 // One slot of a running order, as a teacher sees it.
 import icons { Icon }
-import ../../share/voices { Voice }
 import ../../src/running_order { ShownSlot }
 import ./turn_parts { OutcomeBadge }
+import ./voice_parts { Stave }
 
 pub view SlotCard(slot: ShownSlot, can_move: Bool, can_sing: Bool, on.move, on.sing) {
   <article
@@ -33,17 +33,12 @@ pub view SlotCard(slot: ShownSlot, can_move: Bool, can_sing: Bool, on.move, on.s
         </div>
       }
     </header>
-    <dl class="stave">
-      for voice in Voice.all {
-        <div class.learner={voice == slot.part.voice}>
-          <dt>{voice.label}</dt>
-          <dd>
-            <strong>{slot.singers.of(voice).label}</strong>
-            if voice == slot.part.voice { <small>"learner"</small> }
-          </dd>
-        </div>
+    <Stave learning={slot.part.voice}>
+      view singer(voice) {
+        <strong>{slot.singers.of(voice).label}</strong>
+        if voice == slot.part.voice { <small>"learner"</small> }
       }
-    </dl>
+    </Stave>
     if slot.status is :broken(why) { <p class="lacking">{why}</p> }
   </article>
 }

@@ -6,6 +6,7 @@ import ../../share/voices { Voice }
 import ../../src/standings { Mark }
 import ../../src/trio_cards { Card }
 import ./turn_parts { ProgressLine }
+import ./voice_parts { Stave }
 
 pub view TrioCard(card: Card, sung_here: Int, can_sing: Bool, on.sing) {
   live learner = card.suggested.of(card.part.voice).label
@@ -13,7 +14,16 @@ pub view TrioCard(card: Card, sung_here: Int, can_sing: Bool, on.sing) {
   live decision = calls.deciding_on(Mark { part: card.part, standing: :learning })
 
   <article class="card trio-card">
-    <Stave card={card}/>
+    <Stave learning={card.part.voice}>
+      view singer(voice) {
+        <strong>{card.suggested.of(voice).label}</strong>
+        if voice == card.part.voice {
+          <small>"is learning"</small>
+        } else {
+          <StandIns card={card} voice={voice}/>
+        }
+      }
+    </Stave>
     if card.progress.looks_ready() {
       <p class="looks-ready">
         "Held the last three"
@@ -52,24 +62,6 @@ action mark_steady(seen: Seen<Mark>, learner: Text) {
     // allow(unchecked-edit): Undo is about the mark that has just been made.
     await Server.standings.set(Seen.of(Mark { ..seen.value, standing: :steady }), :learning)
   }
-}
-
-view Stave(card: Card) {
-  <dl class="stave">
-    for voice in Voice.all {
-      <div class.learner={voice == card.part.voice}>
-        <dt>{voice.label}</dt>
-        <dd>
-          <strong>{card.suggested.of(voice).label}</strong>
-          if voice == card.part.voice {
-            <small>"is learning"</small>
-          } else {
-            <StandIns card={card} voice={voice}/>
-          }
-        </dd>
-      </div>
-    }
-  </dl>
 }
 
 const first_named = 3

@@ -8,6 +8,7 @@ import ../../share/voices { ByVoice, Trio, Voice, by_voice }
 import ../../src/roster { Person, RollEntry }
 import ../../src/trio_cards { Card }
 import ../../src/turns
+import ./voice_parts { Stave }
 
 // `card` is as it was when the dialog opened, so that the trio doesn't change in mid-song. The
 // labels follow `roll`.
@@ -28,32 +29,27 @@ pub view TurnDialog(day: Date, card: Card, roll: List<RollEntry>, on.close) {
       <p>"{card.part.voice.label} in {card.song.label}"</p>
     </hgroup>
     <form on.submit={await record(form)}>
-      <dl class="stave">
-        for voice in Voice.all {
-          <div class.learner={voice == card.part.voice}>
-            <dt>{voice.label}</dt>
-            <dd>
-              if voice == card.part.voice {
-                <strong>{@learner}</strong>
-              } else {
-                for person in card.choices.of(voice) {
-                  label = label_now(roll, person)
-                  <button
-                    type="button"
-                    class="small choice"
-                    aria-label="{label} sings {voice.name}"
-                    aria-pressed={@singers.of(voice) == person.id}
-                    on.click={@singers = with_supporter(card, @singers, voice, person.id)}
-                  >
-                    if @singers.of(voice) == person.id { <Icon name={icons.check}/> }
-                    {label}
-                  </button>
-                }
-              }
-            </dd>
-          </div>
+      <Stave learning={card.part.voice}>
+        view singer(voice) {
+          if voice == card.part.voice {
+            <strong>{@learner}</strong>
+          } else {
+            for person in card.choices.of(voice) {
+              label = label_now(roll, person)
+              <button
+                type="button"
+                class="small choice"
+                aria-label="{label} sings {voice.name}"
+                aria-pressed={@singers.of(voice) == person.id}
+                on.click={@singers = with_supporter(card, @singers, voice, person.id)}
+              >
+                if @singers.of(voice) == person.id { <Icon name={icons.check}/> }
+                {label}
+              </button>
+            }
+          }
         }
-      </dl>
+      </Stave>
       <div>
         <label>
           "A note for {@learner}, if you like" <textarea name="note" rows="2"></textarea>

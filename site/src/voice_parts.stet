@@ -12,6 +12,15 @@ pub view VoiceCard(voice: Voice, children: view()) {
   </div>
 }
 
+// A trio's three voices, with the learner's marked. `singer` draws whoever takes one of them.
+pub view Stave(learning: Voice, singer: view(Voice)) {
+  <dl class="stave">
+    for voice in Voice.all {
+      <div class.learner={voice == learning}><dt>{voice.label}</dt><dd>singer(voice)</dd></div>
+    }
+  </dl>
+}
+
 pub view CoverBadges(cover: Cover) {
   Cover { steady, learning } = cover
 
