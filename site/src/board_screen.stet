@@ -2,11 +2,13 @@
 import time { Date }
 import widgets/tabs
 import ../../src/board { Board }
+import ../../src/trio_cards { Card }
 import ./cards_panel { CardsPanel }
 import ./layout { Shell }
 import ./order_panel { OrderPanel }
 import ./rehearsal_parts { DayTile, TimingBadge, day_name, time_and_place }
 import ./roll_panel { RollPanel }
+import ./turn_dialog { TurnDialog }
 import ./turn_parts { TurnList }
 
 view BoardScreen(day: Date) at "/rehearsals/{day}" in Shell {
@@ -26,6 +28,7 @@ table Section | label: Str {
 pub view BoardView(board: Board) {
   live rehearsal = board.rehearsal
   var section = if board.rehearsal.timing is :past { Section.turns } else { Section.trios }
+  var singing: Card? = none
 
   <header class="board-header">
     <DayTile day={@rehearsal.day}/>
@@ -46,14 +49,17 @@ pub view BoardView(board: Board) {
   </tabs.Tabs>
   <tabs.Panel id="board">
     match @section {
-      :trios => <CardsPanel board={board}/>
-      :order => <OrderPanel board={board}/>
+      :trios => <CardsPanel board={board} on.sing={@singing = value}/>
+      :order => <OrderPanel board={board} on.sing={@singing = value}/>
       :roll => <RollPanel day={@rehearsal.day} roll={board.roll}/>
       :turns => <TurnList
         turns={board.turns}
         is_teacher={true}
         empty="No turns have been sung at this rehearsal."
       />
+    }
+    if @singing is some(card) {
+      <TurnDialog day={@rehearsal.day} card={card} roll={board.roll} on.close={@singing = none}/>
     }
   </tabs.Panel>
 }

@@ -4,11 +4,9 @@ import ../../src/songs { SongName }
 import ../../src/trio_cards { Card }
 import ./shortage_list { ShortageList }
 import ./trio_card { TrioCard }
-import ./turn_dialog { TurnDialog }
 
-pub view CardsPanel(board: Board) {
+pub view CardsPanel(board: Board, on.sing: Card) {
   live cards = board.cards
-  var singing: Card? = none
 
   if board.rehearsal.is_canceled {
     <p class="empty">"This rehearsal has been canceled, so it has no trios."</p>
@@ -33,13 +31,10 @@ pub view CardsPanel(board: Board) {
           <p class="empty">"No trio can be made from those who are coming."</p>
         }
         for song in songs_of(@cards.ready) {
-          <SongTrios song={song} board={board} on.sing={@singing = value}/>
+          <SongTrios song={song} board={board} on.sing={on.sing(value)}/>
         }
       </div>
     </div>
-  }
-  if @singing is some(card) {
-    <TurnDialog day={board.rehearsal.day} card={card} roll={board.roll} on.close={@singing = none}/>
   }
 }
 

@@ -1,20 +1,17 @@
 // A rehearsal's running order, round by round.
 import icons { Icon }
 import time { Date }
-import widgets/dialog
 import ../../src/board { Board }
-import ../../src/orders { Rooms, Rounds }
+import ../../src/orders
 import ../../src/running_order { RunningOrder, ShownSlot }
 import ../../src/trio_cards { Card }
-import ./layout { Field }
 import ./move_dialog { MoveDialog }
+import ./plan_dialog { PlanDialog }
 import ./slot_card { SlotCard }
-import ./turn_dialog { TurnDialog }
 
-pub view OrderPanel(board: Board) {
+pub view OrderPanel(board: Board, on.sing: Card) {
   live rehearsal = board.rehearsal
   var is_planning = false
-  var singing: Card? = none
 
   <div class="order">
     if @rehearsal.is_canceled {
@@ -40,16 +37,13 @@ pub view OrderPanel(board: Board) {
           order={order}
           can_move={@rehearsal.timing is not :past}
           can_sing={@rehearsal.timing is not :upcoming}
-          on.sing={@singing = card_in(board, value)}
+          on.sing={on.sing(card_in(board, value))}
         />
       }
     }
   </div>
   if @is_planning {
     <PlanDialog day={@rehearsal.day} saved={board.order} on.close={@is_planning = false}/>
-  }
-  if @singing is some(card) {
-    <TurnDialog day={@rehearsal.day} card={card} roll={board.roll} on.close={@singing = none}/>
   }
 }
 
@@ -121,58 +115,4 @@ view RoundList(day: Date, order: RunningOrder, can_move: Bool, can_sing: Bool, o
   if @moving is some(slot) {
     <MoveDialog day={day} order={order} pressed={slot} on.close={@moving = none}/>
   }
-}
-
-view PlanDialog(day: Date, saved: RunningOrder?, on.close) {
-  // These stay as they were when the form opened, though `saved` follows another teacher's plan.
-  var offered_rounds = saved?.rounds else 12
-  var offered_rooms = saved?.rooms else 1
-
-  fn plan(rounds: Rounds, rooms: Rooms) {
-    may_replace = saved is not none
-    if may_replace
-        and not await dialog.confirm(
-          "Replace the running order?",
-          "Every slot is planned afresh. The turns that have been recorded stay.",
-          accept: "Replace",
-          decline: "Keep it",
-          is_destructive: true,
-        ) {
-      return
-    }
-
-    await Server.orders.plan(day, rounds, rooms, may_replace)
-    await on.close()
-  }
-
-  <dialog.AlertDialog aria-label="Rounds and rooms" on.close={on.close()}>
-    <h2>"Rounds and rooms"</h2>
-    // allow(unchecked-edit): It only suggests the last numbers, and `plan` asks before replacing.
-    <form on.submit={await plan(form)}>
-      <p class="muted">"In each round, one trio sings in each room."</p>
-      <div class="field-pair">
-        <Field
-          label="Rounds"
-          name="rounds"
-          inputmode="numeric"
-          value="{@offered_rounds}"
-          required
-          autofocus
-          autocomplete="off"
-        />
-        <Field
-          label="Rooms"
-          name="rooms"
-          inputmode="numeric"
-          value="{@offered_rooms}"
-          required
-          autocomplete="off"
-        />
-      </div>
-      <footer>
-        <button type="button" on.click={on.close()}>"Cancel"</button>
-        <button class="primary">"Plan"</button>
-      </footer>
-    </form>
-  </dialog.AlertDialog>
 }

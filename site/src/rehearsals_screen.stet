@@ -9,9 +9,9 @@ import ../../src/rehearsals { RehearsalInfo, Zones }
 import ./earlier_rehearsals { EarlierRehearsals }
 import ./layout { Shell }
 import ./my_answer { MyAnswer }
+import ./my_slot_list { MySlotList }
 import ./rehearsal_forms { EditRehearsalDialog, ScheduleDialog }
 import ./rehearsal_parts { DayTile, TimingBadge, day_name, time_and_place }
-import ./slot_list { MySlots }
 
 view RehearsalsScreen() at "/rehearsals" in Shell {
   live me = await Server.account.me()
@@ -66,7 +66,7 @@ view RehearsalRow(mine: MyRehearsal, slots: List<OwnSlot>, is_teacher: Bool) {
     </div>
     if not rehearsal.is_canceled { <MyAnswer rehearsal={mine}/> }
     if is_teacher { <RehearsalMenu rehearsal={rehearsal}/> }
-    <MySlots day={rehearsal.day} slots={slots}/>
+    <MySlotList day={rehearsal.day} slots={slots}/>
   </li>
 }
 

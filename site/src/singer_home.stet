@@ -7,8 +7,8 @@ import ../../src/my_rehearsals { MyRehearsal }
 import ../../src/songs { SongName, SongRow }
 import ../../src/turns { TurnInfo }
 import ./my_answer { MyAnswer }
+import ./my_slot_list { MySlotList }
 import ./rehearsal_parts { DayTile, TimingBadge, day_name, time_and_place }
-import ./slot_list { MySlots }
 import ./turn_parts { ProgressLine, TurnList }
 
 pub view SingerHome(
@@ -56,7 +56,7 @@ view NextRehearsal(rehearsals: List<MyRehearsal>, slots: List<OwnSlot>) {
         if not next.info.details.note.is_blank() { <p>{next.info.details.note}</p> }
       </div>
       <MyAnswer rehearsal={next}/>
-      <MySlots day={next.info.day} slots={slots}/>
+      <MySlotList day={next.info.day} slots={slots}/>
     </div>
   } else {
     <p class="empty">"No rehearsal is coming up."</p>

@@ -4,7 +4,7 @@ import ../../src/access { OwnSlot }
 import ./rehearsal_parts { day_name }
 
 // `slots` may have other days' too.
-pub view MySlots(day: Date, slots: List<OwnSlot>) {
+pub view MySlotList(day: Date, slots: List<OwnSlot>) {
   that_day = slots.filter(it => it.day == day)
 
   if not that_day.is_empty() {
