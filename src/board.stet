@@ -25,7 +25,7 @@ pub data Board {
   turns: List<TurnInfo>,
 }
 
-// The field keeps its first name in a reply, since open tabs and scripts go by that.
+// In a reply the field keeps its old name, since open tabs and scripts go by that.
 pub Board is Json { cards as "plan" }
 
 // A query that takes `db` can't read the accounts, so this reads both for itself.

@@ -144,8 +144,8 @@ spec fn is_marked(db: State, id: Text, has_left: Bool) -> Bool {
   if db.singers.row(id) is some(singer) { singer.has_left == has_left }
 }
 
-// Every role is set here. The rules see each one that's set, but not the one that it replaces, so
-// they take a singer's for a step down. It's therefore only set for someone who isn't a singer yet.
+// Give every role through this. The rules see each role that's set, but not the one that it
+// replaces, so they'd take a singer who was made a singer again for a teacher who was demoted.
 fn give_role(staff: Staff, edit tx: Tx, id: Str, role: Role) {
   if role is :teacher or tx.members.get(id)?.role != role.rank() {
     members.set_role(edit tx, id, role.rank(), members.as_staff(staff), database)

@@ -1,7 +1,7 @@
 // The rules about saved data. They run after every change, and if one is broken, nothing is saved.
 // For a `keeps_rule`, `stet prove` also shows that no mutation can break it, including any that's
-// added later. Each rule has a function of its own. Those that `rules` lists are below, and those
-// that `invariants` lists are in invariants.stet.
+// added later. The functions that `rules` lists are below, one for each rule, and those that
+// `invariants` lists are in invariants.stet.
 part of state
 
 pub State is saved_state.Stored {

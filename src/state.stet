@@ -141,7 +141,8 @@ pub type State {
   standings: store.Table<(Text, Text, Text), Standing> = store.Table(),
   attendances: store.Table<(Date, Text), Attendance> = store.Table(),  // by day and singer
 
-  // By day and id. Each turn's owner is its learner, and only access.stet can look inside one.
+  // By day and id. Each turn's owner is its learner, and only access.stet and the rules look
+  // inside.
   turns: store.Table<(Date, Text), Private<Turn>, store.InMemory, TurnIndexes> = store.Table(),
   orders: store.Table<Date, Order> = store.Table(),
 }

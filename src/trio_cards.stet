@@ -36,7 +36,7 @@ pub data Shortage {
 // Both lists go by song, then by the learner's name, and then from the top voice down.
 pub data Cards { ready: List<Card> = [], shortages: List<Shortage> = [] }
 
-// The field keeps its first name in a reply, since open tabs and scripts go by that.
+// In a reply the field keeps its old name, since open tabs and scripts go by that.
 pub Cards is Json { ready as "practices" }
 
 pub fn for_day(db: State, day: Date, roll: [RollEntry]) -> Cards {
