@@ -60,6 +60,7 @@ pub spec fn has_each_learner(found: [FoundTurn], db: State, day: Date) -> Bool {
 }
 
 fn open_all(user: User, rows: [TurnRow]) -> List<FoundTurn> {
+  claim every found in result { rows.any(it => it.0 == (found.day, found.id)) }
   claim if roles.is_teacher(user.role) {
     every learner: Text {
       result.any(it => it.learner == learner) == rows.any(it => it.1.owner == learner)

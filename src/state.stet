@@ -195,6 +195,8 @@ pub type TurnRow = ((Date, Text), Private<Turn>)
 
 // Oldest first.
 pub fn State.turns_of(self, learner: Str) -> List<TurnRow> {
+  claim every row in result { @learner_in(row.0.0, row.0.1) == learner }
+
   @turns.all_with_key(it => it.learner, learner).to_list()
 }
 
